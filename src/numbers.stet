@@ -1,0 +1,143 @@
+// Numbers as a calculator prints them. They're exact, so that a figure that's right on the edge of
+// its tolerance isn't pushed over it by binary rounding.
+import big { Integer }
+
+const digits = ascii_set("0123456789")
+
+// No floating-point format needs more, and a longer one would take a long time to expand.
+const max_exponent_digits = 4
+
+// The value is numerator / denominator. The denominator is a power of ten that shows how many
+// places were printed.
+pub type Number { pub readonly numerator: Integer, pub readonly denominator: Integer }
+
+// Reads a text that's one number and nothing else, such as -0.5, 1,200 or 3.1e-4.
+pub fn Number.read(text: Str) -> Number? {
+  (number, end) = try number_at(text, 0)
+  if end == text.size { number } else { none }
+}
+
+pub fn Number.equals(self, other: Number) -> Bool { gap(self, other).is_zero() }
+
+// Whether the two differ by no more than half of the last place of the one that has fewer places.
+pub fn Number.is_rounding_of(self, other: Number) -> Bool {
+  order = @denominator.compare(other.denominator)
+  finer = if order > 0 { @denominator } else { other.denominator }
+  order != 0 and gap(self, other).abs().mul_int(2).compare(finer) <= 0
+}
+
+// Returns none if `before` is zero.
+pub fn percent_change(before: Number, after: Number) -> F64? {
+  gap(after, before).mul_int(100).divide_to_float(before.numerator.abs().mul(after.denominator))
+}
+
+// Returns a - b, times both denominators.
+fn gap(a: Number, b: Number) -> Integer {
+  a.numerator.mul(b.denominator).sub(b.numerator.mul(a.denominator))
+}
+
+// Returns the number that starts at byte `start`, and where it ends.
+pub fn number_at(text: Str, start: Size) -> (Number, Size)? {
+  bytes = text.bytes
+  is_negative = bytes.get(start) == '-'
+  first = if is_negative or bytes.get(start) == '+' { start + 1 } else { start }
+  if first >= bytes.size { return none }
+  var at = bytes.skip(first, digits), places = 0
+  if 1 <= at - first <= 3 and bytes[first] != '0' {
+    while bytes.get(at) == ',' and bytes.skip(at + 1, digits) == at + 4 { at += 4 }
+  }
+
+  if bytes.get(at) == '.' and bytes.get(at + 1) is some('0'..='9') {
+    places = bytes.skip(at + 1, digits) - at - 1
+    at += places + 1
+  }
+
+  magnitude = try Integer.parse_decimal(try bytes[first..at].filter(b => b.is_digit()).utf8())
+  (exponent, end) = exponent_at(bytes, at) else (0, at)
+  ten = Integer.from_int(10)
+  numerator = magnitude.mul(ten.pow(max(exponent - places, 0)))
+  number = Number {
+    numerator: if is_negative { numerator.neg() } else { numerator },
+    denominator: ten.pow(max(places - exponent, 0)),
+  }
+
+  (number, end)
+}
+
+// Fortran writes D in place of E.
+fn exponent_at(bytes: [u8], start: Size) -> (Int, Size)? {
+  if bytes.get(start) is not some('e' | 'E' | 'D') { return none }
+  first = if bytes.get(start + 1) is some('+' | '-') { start + 2 } else { start + 1 }
+  end = bytes.skip(first, digits)
+  if end - first > max_exponent_digits { return none }
+  (try bytes[start + 1..end].to_int(), end)
+}
+
+// A text with its numbers taken out: "0.5 to 2 m/s2" has the shape "# to # m/s2".
+pub data Template { shape: Text, numbers: List<Number> }
+
+pub fn Template.of(text: Str) -> Template {
+  plain = text.replace("−", "-").words().list().join(" ")
+  var shape = "", numbers = List<Number>(), copied = 0
+  while find_number(plain, copied) is some((start, number, end)) {
+    shape.add("{plain[copied..start]}#")
+    numbers.push(number)
+    copied = end
+  }
+
+  Template { shape: shape + plain[copied..], numbers }
+}
+
+// Returns the first number from byte `from` on, between its start and its end. Digits that end a
+// name or a unit, as in K2 and m^2, aren't one.
+pub fn find_number(text: Str, from: Size) -> (Size, Number, Size)? {
+  for at in from..text.size {
+    if at > 0 and (text[at - 1].is_letter() or text[at - 1] is '0'..='9' | '^' | '_') { continue }
+    if number_at(text, at) is some((number, end)) { return (at, number, end) }
+  }
+
+  none
+}
+
+// How far a figure may move: by a percentage of its old value, or by an amount in its own units.
+pub type Tolerance { text: Text, pub readonly amount: Number, pub readonly is_percent: Bool }
+
+pub Tolerance is Shown {
+  fn text(self) -> Text { @text }
+}
+
+pub Tolerance is FromText {
+  misfit = "must be a percentage such as 0.5%, or an amount such as 0.01"
+
+  fn read(text: Str) -> Tolerance? {
+    amount = try Number.read(text.trim_suffix("%"))
+    if amount.numerator.negative { return none }
+    Tolerance { text, amount, is_percent: text.ends_with("%") }
+  }
+}
+
+spec fn size_of(n: Int) -> Int { max(n, -n) }
+
+// Says |after - before| <= amount, or <= amount% of |before|, with the fractions multiplied out.
+pub spec fn is_within(tolerance: Tolerance, before: Number, after: Number) -> Bool {
+  (a, b) = (before.numerator.value(), before.denominator.value())
+  (c, d) = (after.numerator.value(), after.denominator.value())
+  (t, u) = (tolerance.amount.numerator.value(), tolerance.amount.denominator.value())
+  if tolerance.is_percent {
+    size_of(c * b - a * d) * u * 100 <= t * size_of(a) * d
+  } else {
+    size_of(c * b - a * d) * u <= t * b * d
+  }
+}
+
+pub fn Tolerance.allows(self, before: Number, after: Number) -> Bool {
+  claim result == is_within(self, before, after)
+
+  moved = gap(after, before).abs().mul(@amount.denominator)
+  if @is_percent {
+    allowed = @amount.numerator.mul(before.numerator.abs()).mul(after.denominator)
+    moved.mul_int(100).compare(allowed) <= 0
+  } else {
+    moved.compare(@amount.numerator.mul(before.denominator).mul(after.denominator)) <= 0
+  }
+}
