@@ -1,0 +1,191 @@
+// Takes a prompt such as "Rated power (kW) [5000]: " apart into its words, units and default.
+import ./numbers { Number, Template }
+import ./units
+
+// `doubtful_units` is bracketed text that could be a choice or a unit that isn't known here, as in
+// [auto] or (counts/tick). `is_surely_question` is set by marks that output seldom has.
+pub data Prompt {
+  text: Text = "",
+  units: Text = "",
+  default: Text? = none,
+  doubtful_units: Text = "",
+  is_surely_question: Bool = false,
+}
+
+pub fn Prompt.read(line: Str) -> Prompt {
+  var prompt = Prompt { is_surely_question: line.contains("?") }
+  var rest = line, words = ""
+  while next_group(rest) is some((start, end)) {
+    words.add("{rest[..start]} ")
+    is_square = rest[start] == '['
+    inside = rest[start + 1..end - 1].trim()
+    rest = rest[end..]
+    if is_square and prompt.is_default(inside, is_last: not rest.contains("[")) {
+      prompt.set_default(inside)
+    } else {
+      for note in inside.replace("; ", ", ").split_text(", ") { words.add(prompt.add_note(note)) }
+    }
+  }
+
+  words.add(rest)
+  prompt.text = prompt.without_units(words.replace("?", " ").trim_chars(punctuation))
+  prompt
+}
+
+const punctuation = ascii_set(" \t:>=.,")
+
+// Returns where the first bracketed group starts and ends.
+pub fn next_group(text: Str) -> (Size, Size)? {
+  start = try text.bytes.find_where(byte => byte is '(' | '[')
+  var depth = 0
+  for at in start..text.size {
+    if text[at] is '(' | '[' { depth += 1 }
+    if text[at] is ')' | ']' { depth -= 1 }
+    if depth == 0 { return (start, at + 1) }
+  }
+
+  none
+}
+
+// Whether the text in a pair of square brackets is a default, and not units, a range or choices.
+fn Prompt.is_default(self, inside: Str, is_last: Bool) -> Bool {
+  if not is_last or named_default(inside) is not none or is_yes_or_no(inside) { return false }
+  if range_units(inside) is not none or inside.lower_ascii().contains(", default") { return false }
+  if units.standard(inside) is none { return true }
+
+  // A letter such as N or A is a unit, unless the prompt offers a choice.
+  (inside == "N" and @is_surely_question) or (inside.size == 1 and @doubtful_units != "")
+}
+
+fn Prompt.set_default(edit self, shown: Str) {
+  @is_surely_question = true
+  (value, value_units) = split_units(shown.trim_chars(ascii_set(" \"'")))
+  if Number.read(value) is not none {
+    @add_units(value_units)
+    @default = value
+  } else {
+    if @doubtful_units == "" { @doubtful_units = shown }
+    @default = shown.trim_chars(ascii_set(" \"'"))
+  }
+}
+
+fn Prompt.add_units(edit self, more: Str) {
+  if more != "" and more != @units {
+    @units = if @units == "" { more } else { "{@units}, {more}" }
+  }
+}
+
+// Handles one remark in brackets, and returns any of it that belongs among the prompt's words.
+fn Prompt.add_note(edit self, note: Str) -> Text {
+  if named_default(note) is some(value) {
+    @set_default(value)
+  } else if is_yes_or_no(note) {
+    @is_surely_question = true
+    if note.starts_with("Y") and note.contains("/n") { @default = note.cut('/').0.lower_ascii() }
+    if note.starts_with("y") and note.contains("/N") { @default = note.cut('/').1?.lower_ascii() }
+  } else if (units.standard(note.trim_prefix("in ")) else range_units(note)) is some(known) {
+    @add_units(known)
+  } else if Number.read(note) is not none {
+    @set_default(note)
+  } else if note.contains(" ") or note.lower_ascii() is "kp" | "ki" | "kd" {
+    return ", {note} "
+  } else if note.contains("|") or (note.contains("/") and not note.split('/').any(is_unit)) {
+    @doubtful_units = note
+  } else if note.lower_ascii() is not "optional" | "required" {
+    @add_units(note)  // An unknown word may be a unit, so a change to it has to count as one.
+  }
+
+  ""
+}
+
+fn is_unit(text: Str) -> Bool { units.standard(text) is not none }
+
+fn is_yes_or_no(note: Str) -> Bool { note.lower_ascii() is "y/n" | "yes/no" }
+
+// Reads "default 5", "default: 5" or "default is 5".
+fn named_default(note: Str) -> Str? {
+  if not note.lower_ascii().starts_with("default") { return none }
+  value = note["default".size..].trim_prefix(" is").trim_prefix("s to").trim_chars(ascii_set(" :="))
+  if value == "" { none } else { value }
+}
+
+// Returns the units of a range such as "0-90 deg" or ">0", or none if the note isn't a range.
+fn range_units(note: Str) -> Text? {
+  shape = Template.of(note).shape.replace(" ", "")
+  for range in ["#-#", "#–#", "#..#", "#.#", "#to#", ">#", "<#", ">=#", "<=#"] {
+    if shape.strip_prefix(range) is some(after) and not after.starts_with(".") {
+      return if after == "" { "" } else { units.standard(after) }
+    }
+  }
+
+  none
+}
+
+// Splits a value such as "0.52 rad/s" or "5%" from its units, which are "" if it has no known ones.
+pub fn split_units(value: Str) -> (Str, Text) {
+  end = if numbers.number_at(value, 0) is some((_, after)) { after } else { value.find_or_end(' ') }
+  if units.standard(value[end..]) is some(known) { (value[..end], known) } else { (value, "") }
+}
+
+// Takes units out of running text, as in "Rated power in kW", "Height, m" or "Rated rpm".
+fn Prompt.without_units(edit self, text: Str) -> Text {
+  var words = text.replace(",", " , ").words().map(word => copy word)
+  for start in 1..max(words.size, 1) {
+    if Number.read(words[start - 1]) is not none { continue }
+    is_announced = words[start - 1] is "in" | ","
+    for end in reverse start + 1..min(start + 5, words.size) + 1 {
+      ends_phrase = words.get(end) is none or words[end] is "," | "of" | "at" | "for" | "above"
+      if not ends_phrase or not (is_announced or is_only_ever_unit(words[start])) { continue }
+      @add_units(units.standard(words[start..end].join(" ")) else continue)
+      words.remove_range(if is_announced { start - 1 } else { start }, end)
+      return words.join(" ").replace(" ,", ",").trim_chars(punctuation)
+    }
+  }
+
+  words.join(" ").replace(" ,", ",")
+}
+
+fn is_only_ever_unit(word: Str) -> Bool {
+  word.contains("/") or word is "%" | "rpm" | "RPM" | "Hz" | "kW" | "MW" | "kNm" | "deg" | "rad"
+}
+
+// Splits a line of a transcript into a prompt and what follows it, if it has that shape.
+pub fn split_answer(line: Str) -> (Str, Str)? {
+  ends = prompt_ends(line)
+  likeliest = ends.last_where(end => {
+    after = line[end..].trim()
+    line[end - 1] is ']' | ')' | '?'
+      or (end >= 2 and line[end - 2] is ']' | ')')
+      or numbers.number_at(after, 0) is not none
+      or after == ""
+  })
+
+  end = try (likeliest else ends.first())
+  (line[..end], line[end..].trim())
+}
+
+// Returns the places where a prompt could end.
+fn prompt_ends(line: Str) -> List<Size> {
+  var ends = List<Size>(), at = 0
+  while at < line.size {
+    var can_end = line[at] is ':' | '?' | '>' | '='
+    if line[at] is '(' | '[' and next_group(line[at..]) is some((_, size)) {
+      // A group after a colon is the answer if it's a list, as in "Speeds: [4 8 12]".
+      follows_end = ends.last() is some(end) and line[end..at].is_blank()
+      is_list = line[at..at + size].contains(" ") and not line[at..].contains("default")
+      can_end = if follows_end {
+        not is_list
+      } else {
+        ends.is_empty() and at > 0 and line[at] == '['
+      }
+
+      at += size
+    } else {
+      at += 1
+    }
+
+    if can_end and (at == line.size or line[at] is ' ' | '\t') { ends.push(at) }
+  }
+
+  ends
+}

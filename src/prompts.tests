@@ -1,0 +1,76 @@
+fn parts(line: Str) -> Text {
+  prompt = Prompt.read(line)
+  "{prompt.text}|{prompt.units}|{prompt.default else "none"}"
+}
+
+test "units and defaults are found wherever they're written" {
+  line = each(
+    "Rated power (kW) [5000]: ",
+    "Rated power [kW] [5000] > ",
+    "Rated power [5000 kW]:",
+    "Rated power in kilowatts (default: 5000)? ",
+    "Rated power, kW [default=5000] = ",
+    "Rated power (kW, default 5000): ",
+    "Rated power [kW, default 5000]: ",
+    "Rated power (100-9000 kW) [5000]: ",
+    "Rated power kW (optional): [5000] ",
+  )
+
+  expect parts(line) == "Rated power|kW|5000"
+}
+
+test "other prompts" {
+  expect parts("Torque gain (Nm/(rad/s)^2): ") == "Torque gain|N·m·s^2/rad^2|none"
+  expect parts("Damping ratio [-] [0..1]: ") == "Damping ratio||none"
+  expect parts("Thrust limit [N]: ") == "Thrust limit|N|none"
+  expect parts("Floating? (y/n) [N]: ") == "Floating||N"
+  expect parts("Floating? [Y/n] ") == "Floating||y"
+  expect parts("Floating [yes/NO]: ") == "Floating||no"
+  expect parts("Mode (PI/PID) [PI]: ") == "Mode||PI"
+  expect parts("Speeds (m/s) [4, 8, 12]: ") == "Speeds|m/s|4, 8, 12"
+  expect parts("Pitch at 12 m/s (deg): ") == "Pitch at 12 m/s|deg|none"
+  expect parts("Damping in second mode: ") == "Damping in second mode||none"
+  expect parts("Speed (at the shaft, rpm): ") == "Speed, at the shaft|rpm|none"
+  expect parts("Overspeed (% of rated): ") == "Overspeed of rated|%|none"
+}
+
+test "a word in brackets that isn't known is kept as a possible unit" {
+  expect parts("Height (furlongs): ") == "Height|furlongs|none"
+  expect parts("Height [furlongs] [2]: ") == "Height|furlongs|2"
+  expect Prompt.read("Height [furlongs]: ").doubtful_units == "furlongs"
+  expect Prompt.read("Rate (counts/tick): ").doubtful_units == "counts/tick"
+}
+
+fn marked(line: Str) -> Text {
+  (prompt, answer) = split_answer(line) else return "none"
+  "{prompt}|{answer}"
+}
+
+test "a line is split where the typing began" {
+  expected = each(
+    "Diameter (m) [120]:|126",
+    "Diameter (default: 120):|",
+    "Diameter (m) [120]|126",
+    "Diameter: [120]|126",
+    "Pitch: damping:|0.7",
+    "Floating? [Y/n]|n",
+    "Floating? (y/n) [y]:|n",
+    "Notes:|site: north",
+    "Speeds:|[4 8 12]",
+    "Start:|12:30",
+    "Kp =|0.5",
+  )
+
+  expect marked(expected.replace("|", " ")) == expected
+  expect marked(each("ann@host:~$ ./tune", "[Pitch]", "Working...", "")) == "none"
+}
+
+test "any line can be read" (picks: List<u8>, text: Text) {
+  pieces = ["(", ")", "[", "]", ":", " ", "?", "default", "é", "5", "m", "in", ",", "Y/n", "-", "/"]
+  for line in [text, picks.map(pick => pieces[pick % 16]).join("")] {
+    _ = Prompt.read(line)
+    if split_answer(line) is some((prompt, answer)) {
+      expect line.starts_with(prompt) and line.trim_end().ends_with(answer)
+    }
+  }
+}
