@@ -1,0 +1,145 @@
+// Follows the headings in a calculator's output, to know which section each line is in.
+import unicode
+import ./numbers { Template }
+import ./prompts
+
+// Headings of one style are at one level, so a new one replaces the last and all that's below it.
+pub data Heading { style: Text, title: Text, starts_results: Bool = false }
+
+pub type Outline { open: List<Heading> = [], has_asked: Bool = false }
+
+pub fn Outline.new() -> Outline { Outline {} }
+
+pub fn Outline.enter(edit self, heading: Heading) {
+  if @open.find_where(other => other.style == heading.style) is some(at) { @open.truncate(at) }
+
+  // A banner with a version number would make every section differ between releases.
+  if not @has_asked and has_version(heading.title) { return }
+  @open.push(Heading { ..heading, starts_results: heading.starts_results and @has_asked })
+}
+
+pub fn Outline.is_in_results(self) -> Bool { @open.any(heading => heading.starts_results) }
+
+// Results come after a question, and the next question ends them.
+pub fn Outline.note_question(edit self) {
+  @has_asked = true
+  if @open.find_where(heading => heading.starts_results) is some(at) { @open.truncate(at) }
+}
+
+// Such as "Pitch / Filter". Among the results, it starts at their heading.
+pub fn Outline.section(self) -> Text {
+  start = @open.find_where(heading => heading.starts_results) else 0
+  @open[start..].map(heading => heading.title).join(" / ")
+}
+
+fn has_version(title: Str) -> Bool {
+  title.words().any(word => {
+    word.lower_ascii() is "version" | "release"
+      or Template.of(word.trim_prefix("v")).shape == "#" and (word.contains(".") or word[0] == 'v')
+      or Template.of(word.trim_prefix("v")).shape == "#.#"
+  })
+}
+
+fn is_decoration(c: Char) -> Bool {
+  c is '=' | '-' | '*' | '#' | '~' | '_' | '\u{2500}'..='\u{259f}'
+}
+
+// Whether the line is only a rule, such as "-----".
+pub fn is_rule(line: Str) -> Bool {
+  line.char_list().count(is_decoration) >= 3
+    and line.char_list().all(c => is_decoration(c) or c is ' ' | '+' | '|')
+}
+
+// Reads a heading that's marked on its own line: "== Pitch ==", "## Pitch", "[Pitch]", "PITCH",
+// "Step 2: Pitch" or "Pitch:".
+pub fn Heading.read(whole_line: Str) -> Heading? {
+  line = whole_line.trim()
+  (marks, _) = unicode.split_prefix_where(line, is_decoration)
+  inner = unicode.trim_where(line, c => is_decoration(c) or c == ' ')
+  if marks.char_count() >= 2 or (marks == "#" and line.starts_with("# ")) {
+    return Heading.titled(
+      if marks[0] == '#' { marks } else { unicode.first_graphemes(marks, 1) },
+      inner,
+    )
+  }
+
+  if line.starts_with("[") and prompts.next_group(line) == (0, line.size) {
+    return Heading.titled("[]", line[1..line.size - 1])
+  }
+
+  if prompts.split_answer(without_step(line)) is none {
+    if without_step(line).size < line.size { return Heading.titled("step", line) }
+    is_plain = line.bytes.all(byte => byte is 'A'..='Z' | ' ' | '-' | '&' | '/')
+    return if is_plain and line.size > 3 { Heading.titled("capitals", line) } else { none }
+  }
+
+  // A prompt has a space after its colon, or else some mark of a question.
+  prompt = prompts.Prompt.read(line)
+  is_prompt = prompt.is_surely_question or prompt.units != ""
+  if whole_line.ends_with(":") and not is_prompt { Heading.titled(":", line) } else { none }
+}
+
+pub fn Heading.titled(style: Str, text: Str) -> Heading? {
+  var title = without_step(text.trim()).trim_suffix(":")
+  if title.cut(' ') is (first, some(rest)) and first.bytes.all(b => b is '0'..='9' | '.' | ')') {
+    title = rest.trim()
+  }
+
+  if not title.char_list().any(unicode.is_letter) { return none }
+  starts_results = title.lower_ascii().words().any(word => {
+    word is "result" | "results" | "summary" | "figures" | "recommended"
+  })
+
+  Heading { style, title, starts_results }
+}
+
+// Drops "Step 2 of 5:" or "[2/5]", since steps are renumbered when a release reorders them.
+pub fn without_step(text: Str) -> Str {
+  if prompts.next_group(text) is some((0, end)) and Template.of(text[1..end - 1]).shape == "#/#" {
+    return text[end..].trim_start()
+  }
+
+  (first, some(rest)) = text.cut(' ') else return text
+  if first.lower_ascii() is not "step" | "section" | "part" or rest.get(0) is not some('0'..='9') {
+    return text
+  }
+
+  numbering = ascii_set("0123456789/.:)- ")
+  after = rest[rest.bytes.skip(0, numbering)..].trim_prefix("of ")
+  title = after[after.bytes.skip(0, numbering)..]
+  if title == "" { text } else { title }
+}
+
+fn title_of(line: Str) -> Text? { (try Heading.read(line)).title }
+
+test "the ways to write a heading" {
+  line = each(
+    "== Pitch ==",
+    "--- 2. Pitch",
+    "# Pitch",
+    "[Pitch]",
+    "── Pitch ──",
+    "Step 2 of 5: Pitch",
+    "== [2/5] Pitch ==",
+    "Pitch:",
+  )
+
+  expect title_of(line) == "Pitch"
+  expect title_of("PITCH LOOP") == "PITCH LOOP"
+}
+
+expect title_of(each("Pitch: ", "Pitch (deg):", "- a bullet", "=====", "Kp = 1", "OK", "")) is none
+
+test "headings nest by their style" {
+  var outline = Outline.new()
+  for line in ["*** Tuner 2.1 ***", "== Pitch ==", "-- Gains --", "-- Filter --"] {
+    outline.enter(Heading.read(line) else panic("a heading"))
+  }
+
+  expect outline.section() == "Pitch / Filter"
+  outline.note_question()
+  outline.enter(Heading.read("== Results ==") else panic("a heading"))
+  expect outline.section() == "Results" and outline.is_in_results()
+}
+
+test "any line can be tried as a heading" (line: Text) { _ = Heading.read(line) }
