@@ -189,3 +189,9 @@ fn prompt_ends(line: Str) -> List<Size> {
 
   ends
 }
+
+// Returns the last known units that the text has in brackets or after "in", or "".
+pub fn known_units(text: Str) -> Text {
+  found = Prompt.read(text).units.split_text(", ").filter(is_unit)
+  copy (found.last() else "")
+}

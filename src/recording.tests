@@ -1,0 +1,53 @@
+fn read(log: Str) -> Recording { Recording.read(log.lines().map(line => copy line)) }
+
+fn answers_in(log: Str) -> List<Text> {
+  read(log).answers.map(answer => "{answer.question.label} = {answer.value()}")
+}
+
+test "answers are found with their sections, units and accepted defaults" {
+  log = """
+    ann@rig:~$ ./tune
+    *** Tuner 2.1 ***
+    Note: press Enter for a default
+
+    Geometry (m)
+    ------------
+    1. Rotor diameter [120]: 126
+    2. Tilt (deg) [5]:
+    Swept area = 12469 m2
+
+    Pitch
+    -----
+    Gain scheduling? [Y/n]
+    Damping ratio: 0.7
+
+    Results
+    -------
+    Kp (s): 0.52
+    Save? [y/N] y
+    """
+  expect answers_in(log) == [
+    "Geometry (m) / Rotor diameter (m) = 126",
+    "Geometry (m) / Tilt (deg) = 5",
+    "Pitch / Gain scheduling = y",
+    "Pitch / Damping ratio = 0.7",
+    "Save = y",
+  ]
+}
+
+test "an answer may be on the line after its question" {
+  expect answers_in("Blades:\n3\nSite name\n> North Sea\nHeight (m) [90]\n>\n")
+    == ["Blades = 3", "Site name = North Sea", "Height (m) = 90"]
+}
+
+test "an answer that the old release refused is marked" {
+  recording = read("Blades: 30\nError: 2 or 3\nBlades: 3\nGain: 1\nGain: 2\nToo high\nTilt: 5\n")
+  expect recording.answers.map(answer => answer.was_rejected) == [true, false, false, false, false]
+}
+
+test "any lines can be read" (picks: List<u8>) {
+  pieces = [
+    "\n", "\n", "==", "Results", ": ", "?", "> ", "5", " ", "[", "]", "-----", "é", "1) ", "=",
+  ]
+  _ = read(picks.map(pick => pieces[pick % 15]).join(""))
+}
