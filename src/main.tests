@@ -18,6 +18,7 @@ test "show prints how a recording is read" with scenarios {
     expect run_command("show old.log").stdout.lines() == [
       "answer  Rotor / Rotor diameter (m) = 126",
       "answer  Rotor / Damping ratio = 0.7 (the old default)",
+      "figure  Results / Gain (s) = 0.52",
     ]
     expect run_command("show x")
       == CommandResult { exit_code: 2, stderr: "reprise: \"x\": no such file or folder\n" }

@@ -1,4 +1,5 @@
-// Finds the answers in the transcript of an old session.
+// Finds the answers and the final figures in the transcript of an old session.
+import ./figures { Figure }
 import ./numbers { Number }
 import ./prompts { Prompt }
 import ./sections { Heading }
@@ -17,7 +18,7 @@ pub fn Answer.value(self) -> Text {
   if @typed != "" { @typed } else { @question.default else "" }
 }
 
-pub data Recording { answers: List<Answer> }
+pub data Recording { answers: List<Answer>, figures: List<Figure> }
 
 pub fn Recording.read(lines: [Text]) -> Recording {
   var seen = Transcript.new(), answers = List<Answer>(), at = 0, has_complained = false
@@ -41,7 +42,7 @@ pub fn Recording.read(lines: [Text]) -> Recording {
     at += exchange.line_count
   }
 
-  Recording { answers }
+  Recording { answers, figures: seen.figures() }
 }
 
 data Exchange { prompt: Text, typed: Text, line_count: Size }

@@ -51,3 +51,49 @@ test "any lines can be read" (picks: List<u8>) {
   ]
   _ = read(picks.map(pick => pieces[pick % 15]).join(""))
 }
+
+fn figures_in(log: Str) -> List<Text> {
+  read(log).figures.map(figure => "{figure.label} = {figure.value}")
+}
+
+test "figures are found in lists, tables and sentences" {
+  log = """
+    Blades: 3
+    Swept area = 12469 m2
+    Took 3 passes
+    == Results ==
+    Kp (s): 0.52
+    Limit: NaN rpm
+    Stable:  yes
+    Poles:   2
+    -- Filter --
+    a = 0.5, b = 0.25
+    Notch 1 depth     3 dB
+    The phase margin is 45.2 deg
+    -- Schedule --
+    Wind (m/s) | Kp (s) | Ki
+    -----------+--------+-----
+    12         | 0.52   | 0.21
+    14         | 0.48   | n/a
+    """
+  expect figures_in(log) == [
+    "Swept area (m^2) = 12469",
+    "Results / Kp (s) = 0.52",
+    "Results / Limit (rpm) = NaN",
+    "Results / Stable = yes",
+    "Results / Poles = 2",
+    "Results / Filter / a = 0.5",
+    "Results / Filter / b = 0.25",
+    "Results / Filter / Notch 1 depth (dB) = 3",
+    "Results / Filter / The phase margin is (deg) = 45.2",
+    "Results / Schedule / Kp at Wind 12 m/s (s) = 0.52",
+    "Results / Schedule / Ki at Wind 12 m/s = 0.21",
+    "Results / Schedule / Kp at Wind 14 m/s (s) = 0.48",
+    "Results / Schedule / Ki at Wind 14 m/s = n/a",
+  ]
+}
+
+test "a figure that's worked out again replaces the earlier one" {
+  expect figures_in("Go? y\nPole = 1\nPole = 2\nPole = 3\nAgain? y\nPole = 4\nPole = 5\n")
+    == ["Pole = 4", "Pole #2 = 5"]
+}

@@ -3,6 +3,7 @@ import ./recording { Answer, Recording }
 
 pub fn recording_lines(recording: Recording) -> List<Text> {
   recording.answers.map(answer => "answer  {describe(answer)}")
+    + recording.figures.map(figure => "figure  {figure.label} = {figure.value}")
 }
 
 fn describe(answer: Answer) -> Text {

@@ -69,7 +69,8 @@ pub fn Heading.read(whole_line: Str) -> Heading? {
 
   if prompts.split_answer(without_step(line)) is none {
     if without_step(line).size < line.size { return Heading.titled("step", line) }
-    is_plain = line.bytes.all(byte => byte is 'A'..='Z' | ' ' | '-' | '&' | '/')
+    is_plain =
+      line.bytes.all(byte => byte is 'A'..='Z' | ' ' | '-' | '&' | '/') and not line.contains("  ")
     return if is_plain and line.size > 3 { Heading.titled("capitals", line) } else { none }
   }
 

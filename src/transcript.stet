@@ -1,37 +1,70 @@
 // Follows a calculator's output a line at a time. Recordings and live runs both go through this, so
 // the same text always gets the same label.
+import ./figures { Figure, FinalFigures }
 import ./labels { Label }
 import ./prompts { Prompt }
 import ./sections { Heading, Outline }
 
 pub data Question { label: Label, default: Text? = none, doubtful_units: Text = "" }
 
-// `previous` is the last line, if it could still turn out to be an underlined heading.
-pub type Transcript { outline: Outline, previous: Text = "" }
+pub type Transcript {
+  outline: Outline,
+  final_figures: FinalFigures,
+  // The last line, if it could still turn out to be an underlined heading.
+  possible_title: Text = "",
+  // The columns of the table that the next line could be a row of.
+  column_titles: List<Text>? = none,
+}
 
-pub fn Transcript.new() -> Transcript { Transcript { outline: Outline.new() } }
+pub fn Transcript.new() -> Transcript {
+  Transcript { outline: Outline.new(), final_figures: FinalFigures.new() }
+}
 
 pub fn Transcript.is_in_results(self) -> Bool { @outline.is_in_results() }
 
+pub fn Transcript.figures(self) -> List<Figure> { @final_figures.list() }
+
 // Takes a line that the calculator printed without waiting for an answer.
 pub fn Transcript.print(edit self, line: Str) {
-  previous = replace(edit @previous, "")
+  title = replace(edit @possible_title, "")
   if sections.is_rule(line) {
     style = "underlined {line.trim().char_list()[0]}"
-    if Heading.titled(style, previous) is some(heading) { @outline.enter(heading) }
-  } else if Heading.read(line) is some(heading) {
-    @outline.enter(heading)
-  } else if prompts.split_answer(line) is none {
-    @previous = line
+    if Heading.titled(style, title) is some(heading) { @outline.enter(heading) }
+    return
+  }
+
+  if @column_titles is some(titles) and figures.row_figures(titles, line) is some(row) {
+    return @add_figures(row)
+  }
+
+  @column_titles = figures.column_titles(line)
+  if Heading.read(line) is some(heading) { return @outline.enter(heading) }
+  if is_remark(line) and not @is_in_results() { return }
+  var found = figures.named_figures(line)
+  if found.is_empty() and @is_in_results() and figures.loose_figure(line) is some(figure) {
+    found.push(figure)
+  }
+
+  @add_figures(found)
+  if found.is_empty() and @column_titles is none { @possible_title = line }
+}
+
+fn Transcript.add_figures(edit self, found: [Figure]) {
+  for figure in found {
+    label = @label(figure.label.text, figure.label.units)
+    @final_figures.add(Figure { label, value: figure.value })
   }
 }
 
 // Takes a line at which the calculator waited for an answer.
 pub fn Transcript.ask(edit self, line: Str) -> Question {
   @outline.note_question()
-  @previous = ""
+  @final_figures.note_question()
+  @possible_title = ""
+  @column_titles = none
   prompt = read_prompt(line)
-  Question { label: @label(prompt), default: prompt.default, doubtful_units: prompt.doubtful_units }
+  label = @label(prompt.text, prompt.units)
+  Question { label, default: prompt.default, doubtful_units: prompt.doubtful_units }
 }
 
 // Leaves out the question's number, which changes when questions are reordered.
@@ -45,10 +78,9 @@ fn read_prompt(line: Str) -> Prompt {
 }
 
 // Units in a heading, as in "Geometry (m)", apply to whatever is under it that has none.
-fn Transcript.label(self, prompt: Prompt) -> Label {
+fn Transcript.label(self, text: Str, units: Str) -> Label {
   section = @outline.section()
-  units = if prompt.units == "" { prompts.known_units(section) } else { prompt.units }
-  Label { section, text: prompt.text, units }
+  Label { section, text, units: if units == "" { prompts.known_units(section) } else { units } }
 }
 
 // Whether the line is a message such as "Note: speeds are in rpm", which only looks like an answer.

@@ -1,0 +1,106 @@
+// Finds the figures in a calculator's output: named values, and the cells of tables.
+import unicode
+import ./labels { Label }
+import ./numbers { Number }
+import ./prompts { Prompt }
+
+// `value` is as it was printed, without its units.
+pub data Figure { label: Label, value: Text }
+
+pub fn Figure.new(name: Str, printed: Str) -> Figure {
+  prompt = Prompt.read(name)
+  (value, value_units) = prompts.split_units(printed.trim())
+  var units = List<Text>()
+  for found in [prompt.units, prompt.doubtful_units, value_units] {
+    if found != "" { units.push_unique(found) }
+  }
+
+  text = if prompt.text == "" { "Value" } else { prompt.text }
+  Figure { label: Label { text, units: units.join(", ") }, value }
+}
+
+// Reads "Kp: 0.5 s" or "Kp = 0.5, Ki = 0.2".
+pub fn named_figures(line: Str) -> List<Figure> {
+  pieces = line.replace("; ", ", ")
+    .split_text(", ")
+    .filter(piece => not piece.is_blank())
+    .map(named_figure)
+  if pieces.all(piece => piece is not none) { return pieces.filter_map(piece => piece) }
+  if named_figure(line) is some(figure) { [figure] } else { [] }
+}
+
+fn named_figure(text: Str) -> Figure? {
+  (name, rest) = if text.contains(" = ") { text.cut_text(" = ") } else { text.cut_text(": ") }
+  value = try rest
+  if value.is_blank() or name.contains("=") { none } else { Figure(name, value) }
+}
+
+// Reads any line that has a number, such as "Stable with a margin of 45 deg".
+pub fn loose_figure(line: Str) -> Figure? {
+  columns = cells(line)
+  (first_number, _, _) = try numbers.find_number(line, 0)
+  if columns.size > 1 and columns[0].char_list().any(unicode.is_letter) {
+    return Figure(columns[0], columns[1..].join(" "))
+  }
+
+  Figure(line[..first_number], line[first_number..])
+}
+
+fn cells(line: Str) -> List<Text> {
+  line
+    .replace("\t", "  ")
+    .replace("|", "  ")
+    .replace("│", "  ")
+    .split_text("  ")
+    .filter(cell => not cell.is_blank())
+    .map(cell => copy cell.trim())
+}
+
+// Returns the titles of the columns, if the line could be the top of a table.
+pub fn column_titles(line: Str) -> List<Text>? {
+  if line.contains(":") or line.contains(" = ") { return none }
+  titles = cells(line)
+  if titles.size < 2 or titles.any(starts_with_number) { none } else { titles }
+}
+
+fn starts_with_number(cell: Str) -> Bool { numbers.number_at(cell, 0) is not none }
+
+// Returns a figure for each cell after the first, which names the row, or none if the line isn't a
+// row of this table.
+pub fn row_figures(titles: [Text], line: Str) -> List<Figure>? {
+  row = cells(line)
+  if row.size != titles.size or not row.any(starts_with_number) { return none }
+  first = Figure(titles[0], row[0])
+  row_name = "{first.label.text} {first.value} {first.label.units}"
+  List.filled_by(row.size - 1, at => {
+    cell = Figure(titles[at + 1], row[at + 1])
+    text = "{cell.label.text} at {row_name.trim()}"
+    Figure { label: Label { ..cell.label, text }, value: cell.value }
+  })
+}
+
+// The last value of each figure. Those that were printed under one label with no question between
+// them are different figures, which are numbered.
+pub type FinalFigures { values: Map<Label, List<Text>>, since_question: Set<Label> }
+
+pub fn FinalFigures.new() -> FinalFigures { FinalFigures { values: Map(), since_question: Set() } }
+
+pub fn FinalFigures.note_question(edit self) { @since_question = Set() }
+
+pub fn FinalFigures.add(edit self, figure: Figure) {
+  edit values = @values.get_or_insert(figure.label, [])
+  if @since_question.add(figure.label) { values.clear() }
+  values.push(figure.value)
+}
+
+pub fn FinalFigures.list(self) -> List<Figure> {
+  var figures = List<Figure>()
+  for label, values in @values {
+    for at, value in values {
+      text = if at == 0 { label.text } else { "{label.text} #{at + 1}" }
+      figures.push(Figure { label: Label { ..label, text }, value })
+    }
+  }
+
+  figures
+}
