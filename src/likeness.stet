@@ -1,0 +1,82 @@
+// Scores how alike two labels are, by their words, section and units.
+import ./labels { Label }
+import ./words { Wording }
+
+// A match has to lead every rival by this many points. The scores below are chosen so that the same
+// keywords, section and units lead anything else by that, and the very same label leads those too.
+pub const margin = 10
+
+const same_words = 75
+const most_for_other_words = 64
+const same_section = 25
+const most_for_other_section = 15
+const same_units = 10
+
+// One changed word in four is a rewording, but one in three is more likely another question.
+const min_percent_of_words = 71
+
+// A label with its keywords, so that they're worked out only once.
+pub type Topic { pub readonly label: Label, wording: Wording }
+
+pub fn Topic.new(label: Label) -> Topic {
+  section = words.keywords(label.section)
+  Topic { label, wording: Wording { words: words.keywords(label.text), section } }
+}
+
+pub const same_label = same_words + same_section + same_units + margin
+
+pub type Points = Int where 0 <= it <= same_label
+
+// `is_plausible` says whether the words are close enough for a match. A label that falls short can
+// still be a rival.
+pub data Likeness { points: Points, is_plausible: Bool }
+
+pub fn likeness(a: Topic, b: Topic) -> Likeness {
+  claim if a.label == b.label { result.points == same_label and result.is_plausible }
+  claim if a.label != b.label { result.points + margin <= same_label }
+
+  if a.label == b.label { return Likeness { points: same_label, is_plausible: true } }
+  (x, y) = (a.wording, b.wording)
+  word_percent = overlap(x.words, y.words, x.section, y.section)
+  if word_percent == 0 or words.contradict(x, y) {
+    return Likeness { points: 0, is_plausible: false }
+  }
+
+  word_points = if is_same_set(x.words, y.words) {
+    same_words
+  } else {
+    most_for_other_words * word_percent / 100
+  }
+
+  section_points = if is_same_set(x.section, y.section) {
+    same_section
+  } else {
+    most_for_other_section * overlap(x.section, y.section) / 100
+  }
+
+  unit_points = if a.label.units == b.label.units { same_units } else { 0 }
+  Likeness {
+    points: word_points + section_points + unit_points,
+    is_plausible: word_percent >= min_percent_of_words,
+  }
+}
+
+fn is_same_set(a: [Text], b: [Text]) -> Bool {
+  a.all(word => b.has(word)) and b.all(word => a.has(word))
+}
+
+type Percent = Int where 0 <= it <= 100
+
+// Returns the mean of the share of all the words that are common, and the share of
+// the shorter wording's. So an added word costs less than a changed one. A word that has moved
+// between a question and its section costs nothing.
+fn overlap(a: [Text], b: [Text], a_section: [Text] = [], b_section: [Text] = []) -> Percent {
+  if is_same_set(a, b) { return 100 }
+  common = a.count(word => b.has(word))
+  if common == 0 { return 0 }
+  only_a = a.count(word => not b.has(word) and not b_section.has(word))
+  only_b = b.count(word => not a.has(word) and not a_section.has(word))
+  of_all = 200 * common / (2 * common + only_a + only_b)
+  of_shorter = 100 * common / (common + min(only_a, only_b))
+  (of_all + of_shorter) / 2
+}

@@ -1,0 +1,170 @@
+// Reduces a wording to the words that carry its meaning, and knows which of those rule each other
+// out. The vocabulary is that of turbine control.
+import unicode
+import ./numbers { Number }
+
+const fillers: Set<Text> = word_set(
+  "a an the of for at in on with by is are be do does you your we it this that what which how many"
+    + " please enter give specify input choose select provide set want would like should use using"
+    + " enable desired target value number setting parameter option to and"
+)
+
+// The first word of each entry stands for the others.
+const synonyms = [
+  "rated nominal nom",
+  "maximum max highest upper",
+  "minimum min lowest lower",
+  "frequency freq",
+  "generator gen",
+  "diameter diam dia",
+  "speed velocity",
+  "ratio factor",
+  "controller control loop",
+  "coefficient coeff coef",
+  "proportional kp",
+  "integral ki",
+  "derivative kd",
+  "gearbox gear",
+  "1 first 1st",
+  "2 second 2nd",
+  "3 third 3rd",
+  "not no disable without skip exclude",
+  "result summary figure",
+]
+
+// Written as one word, so that "cut-in" and "cut-out" don't share most of their words.
+const compounds = [
+  "cut in", "cut out", "low pass", "high pass", "band pass", "fore aft", "side side", "drive train",
+  "set point", "low speed", "high speed", "over speed",
+]
+
+// Two wordings that both have words from one of these lists must have the same ones, in the same
+// order. The rotor's speed is never the generator's, however alike the rest is.
+const alternatives = [
+  "rotor generator wind blade",
+  "proportional integral derivative",
+  "cutin cutout rated",
+  "lowpass highpass bandpass notch",
+  "foreaft sideside",
+  "lowspeed highspeed",
+  "above below",
+  "onshore offshore",
+  "electrical mechanical aerodynamic",
+  "flapwise edgewise",
+  "start end",
+  "diameter radius",
+  "open closed",
+  "low high",
+  "positive negative",
+]
+
+// The same goes for these, which name a control loop, and are also looked for in the section.
+const loops: Set<Text> = word_set("pitch torque yaw tower drivetrain")
+
+// A wording that has one of these never means the same as one that lacks it.
+const qualifiers: Set<Text> = word_set("not minimum maximum")
+
+const standard_words: Map<Text, Text> = synonym_table()
+const alternative_lists: List<Set<Text>> = alternatives.map(list => word_set(list))
+
+fn word_set(words: Str) -> Set<Text> { Set.of(words.words().map(word => copy word)) }
+
+fn synonym_table() -> Map<Text, Text> {
+  var table = Map<Text, Text>()
+  for entry in synonyms {
+    for word in entry.words() { table[word] = entry.cut(' ').0 }
+  }
+
+  table
+}
+
+// Returns the meaningful words in order, each once. A wording that has none keeps its fillers.
+pub fn keywords(text: Str) -> List<Text> {
+  all = split(text)
+  var words = List<Text>()
+  for word in all {
+    if not fillers.has(word) { words.push_unique(standard_words.get(word) else word) }
+  }
+
+  // A limit is an upper one unless it says otherwise.
+  if words.find("limit") is some(at) {
+    _ = words.remove(at)
+    if not words.has("minimum") { words.push_unique("maximum") }
+  }
+
+  if words.is_empty() { all } else { words }
+}
+
+// Splits at punctuation, but keeps a number such as -12.5 whole.
+fn split(text: Str) -> List<Text> {
+  var words = List<Text>()
+  for at, spaced in unicode.words(text) {
+    bare = spaced.trim_chars(ascii_set("#,;:()"))
+    if Number.read(bare) is not none {
+      words.push(if bare.contains(".") { bare.without_trailing_zeros() } else { bare })
+    } else if bare == "A" and at > 0 {
+      words.push("A")  // As in "Filter A", where it isn't the article.
+    } else {
+      for part in unicode.split_where(unicode.lower(bare).replace("'s", ""), is_separator) {
+        add_word(edit words, part)
+      }
+    }
+  }
+
+  words
+}
+
+fn is_separator(c: Char) -> Bool { not unicode.is_letter(c) and not unicode.is_digit(c) }
+
+fn add_word(edit words: List<Text>, written: Str) {
+  if written == "" { return }
+  is_plural = written.size > 3
+    and written.ends_with("s")
+    and not written.ends_with("ss")
+    and not fillers.has(written)
+  word = if not is_plural {
+    copy written
+  } else if written.ends_with("ies") {
+    "{written.trim_suffix("ies")}y"
+  } else {
+    copy written.trim_suffix("s")
+  }
+
+  if edit words.last() is some(last) and compounds.has("{last} {word}") {
+    last.add(word)
+  } else {
+    words.push(word)
+  }
+}
+
+// A wording's keywords, and those of its section.
+pub data Wording { words: List<Text>, section: List<Text> }
+
+// Whether the two are surely about different things.
+pub fn contradict(a: Wording, b: Wording) -> Bool {
+  if a.words.any(word => qualifiers.has(word) and not b.words.has(word)) { return true }
+  if b.words.any(word => qualifiers.has(word) and not a.words.has(word)) { return true }
+  alternative_lists.any(list => {
+    clash(a.words.filter(word => list.has(word)), b.words.filter(word => list.has(word)))
+  })
+    or clash(a.loop_names(), b.loop_names())
+    or clash(a.identifiers(), b.identifiers())
+}
+
+fn clash(a: [Text], b: [Text]) -> Bool { not a.is_empty() and not b.is_empty() and a != b }
+
+fn Wording.loop_names(self) -> List<Text> {
+  own = @words.filter(word => loops.has(word))
+  if own.is_empty() { @section.filter(word => loops.has(word)) } else { own }
+}
+
+// Numbers and letters that tell like things apart, as in "Notch 2", "3P" or "Filter B".
+fn Wording.identifiers(self) -> List<Text> {
+  (@section + @words).filter(word => word.size == 1 or word.bytes.any(byte => byte.is_digit()))
+}
+
+expect keywords("Please enter the nominal generator's speeds") == ["rated", "generator", "speed"]
+expect keywords("Cut-in speed at -12.50, #2") == ["cutin", "speed", "-12.5", "2"]
+expect keywords("Pitch rate limit") == ["pitch", "rate", "maximum"]
+expect keywords("Lower limit of filter A") == ["minimum", "filter", "A"]
+expect keywords("Value") == ["value"]
