@@ -1,0 +1,94 @@
+import ./recording { Recording }
+import ./transcript { Transcript }
+
+// Plays a release that prints these lines, and waits at each that isn't a heading. Returns what was
+// typed in the run that counted, with "!" where it gave up.
+fn play(log: Str, release: Str) -> List<Text> {
+  var ledger = Ledger.new(Recording.read(log.lines().map(line => copy line)).answers)
+  while not finishes(edit ledger, release) {}
+  ledger.exchanges.map(exchange => exchange.typed else "!")
+}
+
+fn finishes(edit ledger: Ledger, release: Str) -> Bool {
+  var seen = Transcript.new()
+  for line in release.lines() {
+    if line.starts_with("==") {
+      seen.print(line)
+      continue
+    }
+
+    match ledger.reply(seen.ask(line)) {
+      :enter(_) => {}
+      :give_up => break
+      :start_over => return false
+    }
+  }
+
+  true
+}
+
+test "answers follow their questions when those are reworded and reordered" {
+  log = "Rated power (kW): 5000\n== Pitch ==\nDamping: 0.7\n== Torque ==\nDamping: 0.9"
+  release = "== Torque loop ==\nDamping:\nNominal power in kilowatts:\n== Pitch loop ==\nDamping:"
+  expect play(log, release) == ["0.9", "5000", "0.7"]
+}
+
+test "an accepted default is typed as its old value" {
+  expect play("Damping [0.7]: ", "Damping [0.8]:") == ["0.7"]
+  expect play("Floating? [Y/n] ", "Floating? [y/N]") == ["y"]
+}
+
+test "an answer isn't reused in other units" {
+  expect play("Power (kW): 5000", each("Power (MW):", "Power:", "Power in watts:")) == ["!"]
+  expect play("Power (kW): 5000", "Power (MW) [3]:") == [""]
+  expect play("Height [furlongs]: 2", "Height [chains]:") == [""]
+  expect play("== Size (m) ==\nHeight: 90", "== Size (ft) ==\nHeight:") == ["!"]
+}
+
+test "units tell two questions apart" {
+  expect play("Speed (rpm): 12\nSpeed (rad/s): 1.3", "Speed (rad/s):\nSpeed (rpm):")
+    == ["1.3", "12"]
+}
+
+test "an answer isn't reused on a tie" {
+  expect play("Speed filter order: 2\nPower filter order: 4", "Filter order:") == ["!"]
+  expect play("Filter order: 2", "Speed filter order [1]:\nPower filter order [1]:") == ["", ""]
+}
+
+test "an answer goes to a later question that fits it better" {
+  expect play("Filter order: 2", "Speed filter order [1]:\nFilter order:") == ["", "2"]
+}
+
+test "an answer is used once, and not if the old release refused it" {
+  expect play("Blades: 3", "Blades [2]:\nBlades [2]:") == ["3", "!"]
+  expect play("Blades: 30\nInvalid\nBlades: 3", "Blades:") == ["3"]
+  expect play("Blades: 3", "Tilt [2]:\nTilt [2]:") == ["", "!"]
+}
+
+test "a yes isn't typed as a number" {
+  expect play("Use notch filter? y", "Notch filter depth [3]:") == [""]
+}
+
+const questions = [
+  "Rotor speed (rpm)",
+  "Rotor speed (rad/s)",
+  "Rated rotor speed (rpm)",
+  "Filter order",
+  "Speed filter order",
+  "Power filter order",
+  "Notch filter",
+  "Use notch filter",
+  "Damping",
+  "Pitch damping",
+]
+
+test "in any order, unchanged questions get their own answers and new ones get none" (
+  old_picks: List<u8>,
+  new_picks: List<u8>,
+) {
+  before = Set.of(old_picks.map(pick => Int(pick % 10))).keys()
+  after = Set.of(new_picks.map(pick => Int(pick % 10)) + before.reversed()).keys()
+  log = before.map(at => "{questions[at]} [0]: {at}").join("\n")
+  release = after.map(at => "{questions[at]} [0]:").join("\n")
+  expect play(log, release) == after.map(at => if before.has(at) { "{at}" } else { "" })
+}
