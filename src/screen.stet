@@ -20,6 +20,13 @@ pub fn Screen.take_lines(edit self) -> List<Text> {
   @terminal.take_lines().lines().map(line => copy line)
 }
 
+// Returns the unfinished line that the cursor is on. Take the finished ones first.
+pub fn Screen.open_line(self) -> Text {
+  var terminal = copy @terminal
+  terminal.flush_line()
+  terminal.take_lines().trim_suffix("\n")
+}
+
 // Returns the lines of a log from `script`, or of plain text.
 pub fn lines_of_log(log: [u8]) -> List<Text> {
   var screen = Screen.new(recorded_columns(log) else 80)

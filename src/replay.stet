@@ -1,0 +1,45 @@
+// Plays one recording against the release.
+import ./figures { Figure }
+import ./ledger { Ledger }
+import ./recording { Recording }
+import ./release { Ending, Limits, Release }
+import ./transcript { Transcript }
+
+// `ending` is none if the replay gave up at a question, which is the ledger's last. `last_line` is
+// the last thing printed since the last answer, which often says what went wrong.
+pub data Run { ledger: Ledger, figures: List<Figure>, ending: Ending?, last_line: Text }
+
+pub fn Run.is_complete(self) -> Bool { @ending == :exited(0) }
+
+// The time limit is for the whole session, however often it has to start over.
+pub fn replay(recording: Recording, command: Command, limits: Limits) -> Run {
+  deadline = Clock.monotonic() + limits.time
+  var ledger = Ledger.new(recording.answers)
+  loop {
+    remaining = Limits { ..limits, time: deadline - Clock.monotonic() }
+    if attempt(edit ledger, command, remaining) is some(run) { return run }
+  }
+}
+
+// Returns none if the ledger asks to start over.
+fn attempt(edit ledger: Ledger, command: Command, limits: Limits) -> Run? {
+  var release = Release.start(command, limits), seen = Transcript.new()
+  loop {
+    turn = release.next_turn()
+    for line in turn.lines { seen.print(line) }
+    ending: Ending? = match turn.event {
+      :ended(ending) => ending
+      :question(prompt) => match ledger.reply(seen.ask(prompt)) {
+        :enter(text) => {
+          release.enter(text)
+          continue
+        }
+        :start_over => return none
+        :give_up => none
+      }
+    }
+
+    last_line = (turn.lines.last_where(line => not line.is_blank()) else "").trim()
+    return Run { ledger, figures: seen.figures(), ending, last_line }
+  }
+}
