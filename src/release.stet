@@ -3,6 +3,7 @@ import error
 import exec
 import net
 import tasks
+import ./activity { Activity }
 import ./screen { Screen }
 
 // Wide enough that a release has no reason to break a question over two lines.
@@ -10,9 +11,6 @@ const columns = 200
 
 // Linux drops whatever is typed on a line beyond this.
 const max_typed_bytes = 4095
-
-// How long a prompt has to stand unchanged before it's taken for a question.
-const settle_time = 500ms
 
 pub data Limits { time: Duration, output_bytes: Size }
 
@@ -87,6 +85,7 @@ fn Release.send(self, keys: Str) {
 // Waits until the release asks something or ends.
 pub fn Release.next_turn(edit self) -> Turn {
   var lines = List<Text>(), last_output = Clock.monotonic(), pause = 1ms
+  var last_seen = Activity.busy
   var open_line: Text? = none  // This is worked out once for each pause in the output.
   while @ending is none {
     if @time_left() <= 0s or tasks.is_canceled() {
@@ -99,6 +98,7 @@ pub fn Release.next_turn(edit self) -> Turn {
       :ok(_) => {
         @show(chunk, edit lines)
         last_output = Clock.monotonic()
+        last_seen = :busy
         open_line = none
         pause = 1ms
       }
@@ -110,11 +110,14 @@ pub fn Release.next_turn(edit self) -> Turn {
         line = copy (open_line else @unanswered(@screen.open_line()))
         open_line = line
         (prompt, line_count) = prompt_after(lines, line)
-        if looks_like_prompt(prompt) and Clock.monotonic() - last_output >= settle_time {
+
+        // The look at /proc came before the read that found nothing, so the prompt is all there.
+        if Clock.monotonic() - last_output >= settle_time(last_seen, prompt) {
           lines.truncate(line_count)
           return Turn { lines, event: :question(prompt) }
         }
 
+        last_seen = @activity()
         pause = min(pause * 2, 50ms)
       }
     }
@@ -160,6 +163,24 @@ fn prompt_after(lines: [Text], open_line: Str) -> (Text, Size) {
   (open_line, lines.size)
 }
 
-fn looks_like_prompt(line: Str) -> Bool {
-  line.trim().bytes.last() is some(':' | '?' | '>' | '=' | ']' | ')')
+// A line editor polls the terminal, and gives itself away by turning off the kernel's own editing.
+fn Release.activity(self) -> Activity {
+  seen = activity.activity_of(Exec.pid(@child))
+  if seen is :polling and @takes_single_keys() { :reading } else { seen }
+}
+
+fn Release.takes_single_keys(self) -> Bool {
+  Exec.modes(@terminal) is :ok(modes) and not modes.has(:icanon)
+}
+
+// How long the release has to be silent before its last line is taken for a question.
+fn settle_time(seen: Activity, line: Str) -> Duration {
+  looks_like_prompt = line.trim().bytes.last() is some(':' | '?' | '>' | '=' | ']' | ')')
+  match seen {
+    :busy => forever
+    :reading if looks_like_prompt => 0s
+    // With nothing new on the screen, it may be that the last answer hasn't woken it yet.
+    :reading => if line.is_blank() { 2s } else { 100ms }
+    :polling | :unknown => if looks_like_prompt { 500ms } else { forever }
+  }
 }

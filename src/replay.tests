@@ -1,6 +1,12 @@
 import exec { FakeExec, FakeStreams, Script, ScriptStep, Scripts }
+import system { Disks, FakeDisk }
+import unix { FakeProcess }
 
-with Exec, Scripts = FakeExec.new(), Net = FakeStreams.new()
+// This disk has no /proc, so questions are recognized by the silence after them.
+with Exec, Scripts = FakeExec.new(),
+  Net = FakeStreams.new(),
+  Process = FakeProcess.new(),
+  Fs, Disk, Disks, FileInfo, FileControl = FakeDisk.new()
 
 fn run_against(log: Str, steps: List<ScriptStep>, code: Int = 0) -> Run {
   Exec.register("tune", Script { steps, code })
