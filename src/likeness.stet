@@ -80,3 +80,9 @@ fn overlap(a: [Text], b: [Text], a_section: [Text] = [], b_section: [Text] = [])
   of_shorter = 100 * common / (common + min(only_a, only_b))
   (of_all + of_shorter) / 2
 }
+
+// Whether a name that the user gave picks out this label: each of its keywords is in the label's
+// words or section.
+pub fn Topic.is_covered_by(self, name: Str) -> Bool {
+  words.keywords(name).all(word => @wording.words.has(word) or @wording.section.has(word))
+}

@@ -1,0 +1,128 @@
+// Compares the final figures of an old session with those of its replay.
+import ./figures { Figure }
+import ./labels { Label }
+import ./likeness { Topic, likeness }
+import ./matching
+import ./numbers { Template, Tolerance }
+
+// `special` has tolerances for the figures with certain names, of which the last that fits counts.
+pub data Rules {
+  tolerance: Tolerance,
+  special: List<(Text, Tolerance)> = [],
+  ignored: List<Text> = [],
+}
+
+pub fn Rules.ignores(self, label: Label) -> Bool {
+  @ignored.any(name => Topic(label).is_covered_by(name))
+}
+
+fn Rules.tolerance_for(self, before: Label, after: Label) -> Tolerance {
+  rule = @special.last_where(((name, _)) => {
+    Topic(before).is_covered_by(name) or Topic(after).is_covered_by(name)
+  })
+
+  if rule is some((_, tolerance)) { tolerance } else { @tolerance }
+}
+
+// What became of an old figure. Each case holds the new one.
+pub type Shift = held(Figure) | moved(Figure) | other_units(Figure) | ambiguous | missing
+
+pub data Comparison { before: Figure, shift: Shift }
+
+pub fn Comparison.after(self) -> Figure? {
+  if @shift is :held(figure) | :moved(figure) | :other_units(figure) { figure } else { none }
+}
+
+pub fn compare(before: [Figure], after: [Figure], rules: Rules) -> List<Comparison> {
+  // No old figure is skipped, and one only holds if the release printed it within tolerance.
+  claim result.size == before.size
+  claim every at in 0..before.size { result[at].before == before[at] }
+  claim every comparison in result {
+    if comparison.shift is :held(figure) {
+      after.has(figure) and holds(comparison.before, figure, rules)
+    }
+  }
+
+  partners = pair_up(before.map(figure => figure.label), after.map(figure => figure.label))
+  var comparisons = List<Comparison>()
+  for at, figure in before {
+    shift: Shift = match partners[at] {
+      :at(new) if figure.label.units != after[new].label.units => :other_units(after[new])
+      :at(new) => if holds(figure, after[new], rules) {
+        :held(after[new])
+      } else {
+        :moved(after[new])
+      }
+      :ambiguous => :ambiguous
+      :missing => :missing
+    }
+
+    comparisons.push(Comparison { before: figure, shift })
+  }
+
+  comparisons
+}
+
+fn holds(before: Figure, after: Figure, rules: Rules) -> Bool {
+  before.label.units == after.label.units
+    and agree(
+      Template.of(before.value),
+      Template.of(after.value),
+      rules.tolerance_for(before.label, after.label),
+    )
+}
+
+// Any words in a value have to be the same, and each of its numbers within tolerance.
+fn agree(before: Template, after: Template, tolerance: Tolerance) -> Bool {
+  claim result
+    == (before.shape == after.shape
+      and before.numbers.size == after.numbers.size
+      and every at in 0..before.numbers.size {
+        numbers.is_within(tolerance, before.numbers[at], after.numbers[at])
+      })
+
+  if before.shape != after.shape or before.numbers.size != after.numbers.size { return false }
+  for at, number in before.numbers {
+    if not tolerance.allows(number, after.numbers[at]) { return false }
+  }
+
+  true
+}
+
+type Partner = at(Size) | ambiguous | missing
+
+// Figures are matched as questions are. Unchanged labels are paired first, to keep large tables
+// quick.
+fn pair_up(before: [Label], after: [Label]) -> List<Partner> {
+  var unpaired = Map<Label, Size>()
+  for at, label in after { unpaired[label] = at }
+  var partners = List.filled(before.size, Partner.missing), left_over = List<Size>()
+  for at, label in before {
+    if unpaired.swap_remove(label) is some(new) {
+      partners[at] = :at(new)
+    } else {
+      left_over.push(at)
+    }
+  }
+
+  recorded = left_over.map(at => Topic(before[at]))
+  live = unpaired.keys().map(label => Topic(label))
+  for topic in live {
+    match matching.find(topic, recorded.map(other => likeness(topic, other)), recorded, live) {
+      :clear(at) =>
+        partners[left_over[at]] = :at(unpaired.get(topic.label) else panic("it's a key"))
+      :tied(at, _) | :contested(at, _) => {
+        if partners[left_over[at]] is :missing { partners[left_over[at]] = :ambiguous }
+      }
+      :unmatched => {}
+    }
+  }
+
+  partners
+}
+
+// Returns the new figures that no old one was compared with.
+pub fn without_partner(after: [Figure], comparisons: [Comparison]) -> List<Figure> {
+  taken = Set.of(comparisons.filter_map(comparison => comparison.after()?.label))
+  after.filter(figure => not taken.has(figure.label))
+}
