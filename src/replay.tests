@@ -3,10 +3,10 @@ import system { Disks, FakeDisk }
 import unix { FakeProcess }
 
 // This disk has no /proc, so questions are recognized by the silence after them.
-with Exec, Scripts = FakeExec.new(),
+with Fs, Disk, Disks, FileInfo, FileControl = FakeDisk.new(),
+  Exec, Scripts = FakeExec.new(),
   Net = FakeStreams.new(),
-  Process = FakeProcess.new(),
-  Fs, Disk, Disks, FileInfo, FileControl = FakeDisk.new()
+  Process = FakeProcess.new()
 
 fn run_against(log: Str, steps: List<ScriptStep>, code: Int = 0) -> Run {
   Exec.register("tune", Script { steps, code })
