@@ -9,13 +9,18 @@ pub data Figure { label: Label, value: Text }
 
 pub fn Figure.new(name: Str, printed: Str) -> Figure {
   prompt = Prompt.read(name)
+  text = if prompt.text == "" { "Value" } else { prompt.text }
+  Figure.with_units(text, [prompt.units, prompt.doubtful_units], printed)
+}
+
+// Its units are those that came with its name, and any that are printed after its value.
+pub fn Figure.with_units(text: Str, named_units: [Text], printed: Str) -> Figure {
   (value, value_units) = prompts.split_units(printed.trim())
   var units = List<Text>()
-  for found in [prompt.units, prompt.doubtful_units, value_units] {
+  for found in named_units + [value_units] {
     if found != "" { units.push_unique(found) }
   }
 
-  text = if prompt.text == "" { "Value" } else { prompt.text }
   Figure { label: Label { text, units: units.join(", ") }, value }
 }
 

@@ -1,0 +1,161 @@
+// Works out what one replay showed: the fate of each answer and figure, and the verdict.
+import ./compare { Comparison, Rules }
+import ./figures { Figure }
+import ./labels { Label }
+import ./ledger { Exchange, Ledger, yes_or_no }
+import ./numbers { Number }
+import ./recording { Answer, Recording }
+import ./replay { Run }
+
+// What became of a recorded answer. A number is the position of an exchange in the ledger.
+pub type Fate =
+  | used(Size)
+  | withheld(Size)
+  | rejected     // The old release refused it.
+  | not_reached  // The replay stopped early.
+  | not_asked
+  | printed  // The release prints this line, so it's compared as a figure.
+  | ignored
+
+pub data Outcome {
+  name: Text,
+  run: Run,
+  fates: List<Fate>,
+  comparisons: List<Comparison>,
+  new_figures: List<Figure>,
+}
+
+pub fn Outcome.new(name: Str, recording: Recording, take run: Run, rules: Rules) -> Outcome {
+  // Each answer has one fate, which is `used` exactly if it was typed.
+  claim result.fates.size == result.run.ledger.answers.size
+  claim every at in 0..result.fates.size {
+    (result.fates[at] is :used(_)) == was_typed(result.run.ledger, at)
+  }
+
+  var fates = List.filled_by(run.ledger.answers.size, at => fate_of(run, at, rules))
+  if not run.is_complete() {
+    return Outcome { name, run, fates, comparisons: [], new_figures: [] }
+  }
+
+  after = run.figures.filter(figure => not rules.ignores(figure.label))
+  before = recording.figures.filter(figure => not rules.ignores(figure.label))
+  var comparisons = compare.compare(before, after, rules)
+
+  // In a transcript, "Gain: 0.5" could be an answer or a result. If the release prints it, it was a
+  // result.
+  doubtful = unasked_answers(run.ledger.answers, fates)
+  as_figures = doubtful.map(at => as_figure(run.ledger.answers[at]))
+  for index, comparison in compare.compare(
+    as_figures,
+    compare.without_partner(after, comparisons),
+    rules,
+  ) {
+    if comparison.after() is not none and fates[doubtful[index]] is :not_asked {
+      fates[doubtful[index]] = :printed
+      comparisons.push(comparison)
+    }
+  }
+
+  Outcome {
+    name,
+    run,
+    fates,
+    comparisons,
+    new_figures: compare.without_partner(after, comparisons),
+  }
+}
+
+spec fn was_typed(ledger: Ledger, at: Int) -> Bool {
+  any exchange in ledger.exchanges { exchange.decision is :reused(used) and used == at }
+}
+
+fn fate_of(run: Run, at: Size, rules: Rules) -> Fate {
+  claim (result is :used(_)) == was_typed(run.ledger, at)
+
+  (answers, exchanges) = (run.ledger.answers, run.ledger.exchanges)
+  if exchanges.find_where(exchange => exchange.decision == :reused(at)) is some(use) {
+    return :used(use)
+  }
+
+  if answers[at].was_rejected { return :rejected }
+  label = answers[at].question.label
+  refusal = exchanges.find_where(exchange => match exchange.decision {
+    :tied(a, b) => answers[a].question.label == label or answers[b].question.label == label
+    :reused(_) | :asked_again(_) | :new => false
+    :other_units(meant) | :contested(meant, _) => meant == at
+  })
+
+  if refusal is some(exchange) { return :withheld(exchange) }
+  if not run.is_complete() {
+    :not_reached
+  } else if rules.ignores(label) {
+    :ignored
+  } else {
+    :not_asked
+  }
+}
+
+// Leaves out those with a number for a default, which were surely questions.
+fn unasked_answers(answers: [Answer], fates: [Fate]) -> List<Size> {
+  var unasked = List<Size>()
+  for at, answer in answers {
+    if fates[at] is :not_asked and Number.read(answer.question.default else "") is none {
+      unasked.push(at)
+    }
+  }
+
+  unasked
+}
+
+fn as_figure(answer: Answer) -> Figure {
+  question = answer.question
+  figure = Figure.with_units(
+    question.label.text,
+    [question.label.units, question.doubtful_units],
+    answer.typed,
+  )
+  Figure { label: Label { ..figure.label, section: question.label.section }, value: figure.value }
+}
+
+// Returns the old default and the new one, if this exchange's question has had its default changed.
+// A number in other units isn't comparable, so that's left to the change of units.
+pub fn changed_default(ledger: Ledger, exchange: Exchange) -> (Text?, Text?)? {
+  :reused(at) = exchange.decision else return none
+  (before, after) = (ledger.answers[at].question.default, exchange.question.default)
+  if before is some(a) and after is some(b) and is_same_value(a, b) { return none }
+  if before is none and after is none { none } else { (before, after) }
+}
+
+// Whether the two are one value, as 0.7 and 0.70 are, or Y and yes.
+pub fn is_same_value(a: Str, b: Str) -> Bool {
+  if Number.read(a) is some(x) and Number.read(b) is some(y) { return x.equals(y) }
+  a == b or (yes_or_no(a) is some(choice) and yes_or_no(b) == choice)
+}
+
+pub table Verdict | exit_code: u8 {
+  same            | 0
+  different       | 1
+  unchecked       | 3
+}
+
+pub fn Outcome.verdict(self) -> Verdict {
+  // "Same" is never said of a run that broke off, compared nothing, or didn't get the old inputs.
+  claim if result == :same { @run.ending == :exited(0) and @comparisons.size > 0 }
+  claim if result == :same {
+    every comparison in @comparisons { comparison.shift is :held(_) }
+  }
+
+  claim if result == :same {
+    every fate in @fates { fate is not :withheld(_) | :not_asked | :not_reached }
+  }
+
+  claim if result == :same {
+    every exchange in @run.ledger.exchanges { changed_default(@run.ledger, exchange) is none }
+  }
+
+  if not @run.is_complete() or @comparisons.is_empty() { return :unchecked }
+  is_same = @comparisons.all(comparison => comparison.shift is :held(_))
+    and @fates.all(fate => fate is :used(_) | :rejected | :printed | :ignored)
+    and @run.ledger.exchanges.all(exchange => changed_default(@run.ledger, exchange) is none)
+  if is_same { :same } else { :different }
+}

@@ -1,0 +1,36 @@
+// Builds the outcome of a replay from two transcripts, with no child process.
+import ./compare { Rules }
+import ./ledger { Ledger }
+import ./numbers { Tolerance }
+import ./outcome { Outcome }
+import ./recording { Recording }
+import ./replay { Run }
+import ./transcript { Transcript }
+
+// The release waits at each of its lines that ends with an underscore.
+pub fn outcome_of(name: Str, log: Str, release: Str, ignored: List<Text> = []) -> Outcome {
+  recording = Recording.read(log.lines().map(line => copy line))
+  rules = Rules { tolerance: Tolerance.read("1%") else panic("a tolerance"), ignored }
+  var ledger = Ledger.new(recording.answers)
+  loop {
+    if play(edit ledger, release) is some(run) { return Outcome(name, recording, run, rules) }
+  }
+}
+
+fn play(edit ledger: Ledger, release: Str) -> Run? {
+  var seen = Transcript.new()
+  for line in release.lines() {
+    prompt = line.strip_suffix("_") else {
+      seen.print(line)
+      continue
+    }
+
+    match ledger.reply(seen.ask(prompt)) {
+      :enter(_) => {}
+      :give_up => return Run { ledger, figures: [], ending: none, last_line: "" }
+      :start_over => return none
+    }
+  }
+
+  Run { ledger, figures: seen.figures(), ending: :exited(0), last_line: "" }
+}
