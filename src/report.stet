@@ -3,7 +3,7 @@ import ./compare { Comparison }
 import ./figures { Figure }
 import ./ledger { Exchange, Ledger }
 import ./numbers { Number }
-import ./outcome { Fate, Outcome, changed_default }
+import ./outcome { Fate, Outcome, Verdict, changed_default }
 import ./recording { Answer, Recording }
 import ./replay { Run }
 
@@ -36,6 +36,13 @@ pub fn session_lines(outcome: Outcome) -> List<Text> {
   }
 
   lines
+}
+
+pub fn totals(outcomes: [Outcome]) -> Text {
+  counts = Verdict.all.map(
+    verdict => "{outcomes.count(outcome => outcome.verdict() == verdict)} {verdict}"
+  )
+  "{outcomes.size.with_noun("session", "sessions")}: {counts.join(", ")}"
 }
 
 fn answer_items(outcome: Outcome) -> List<Item> {
