@@ -14,6 +14,7 @@ import ./release { Limits }
 import ./replay { replay }
 import ./report
 import ./screen
+import ./summary
 
 // Replays recorded tuning sessions against a new release, and reports what changed.
 type Action =
@@ -102,7 +103,7 @@ fn replay_all(files: [cli.File], options: Options) -> u8 {
   })
 
   for outcome in outcomes { print(report.session_lines(outcome) + [""]) }
-  print([report.totals(outcomes)])
+  print(summary.lines(outcomes) + [report.totals(outcomes)])
   outcomes.map(outcome => outcome.verdict().exit_code).max() else panic("there's a session")
 }
 

@@ -18,7 +18,7 @@ fn describe(answer: Answer) -> Text {
   "{answer.question.label} = {or_nothing(answer.value())}{note}"
 }
 
-fn or_nothing(value: Text?) -> Text {
+pub fn or_nothing(value: Text?) -> Text {
   if value is some(text) and text != "" { text } else { "(nothing)" }
 }
 
@@ -115,9 +115,7 @@ fn unanswered_item(exchange: Exchange) -> Item? {
 
 fn figure_items(outcome: Outcome) -> List<Item> {
   if not outcome.run.is_complete() {
-    last_words = outcome.run.last_line
-    is_telling = outcome.run.ending is not none and last_words != ""
-    notes: List<Text> = if is_telling { ["its last line was \"{last_words}\""] } else { [] }
+    notes: List<Text> = if outcome.run.ending is none { [] } else { [last_words(outcome.run)] }
     return [Item { mark: "stopped", text: why_stopped(outcome.run), notes }]
   }
 
@@ -147,6 +145,10 @@ pub fn why_stopped(run: Run) -> Text {
     :too_much_output => "the release printed too much"
     :answer_too_long => "an answer is longer than a terminal takes"
   }
+}
+
+pub fn last_words(run: Run) -> Text {
+  if run.last_line == "" { "it gave no message" } else { "its last line was \"{run.last_line}\"" }
 }
 
 fn shift_item(comparison: Comparison) -> Item? {

@@ -1,0 +1,96 @@
+// Groups the differences of all the sessions by their likely cause, and puts that into words.
+import ./causes { Cause, Difference }
+import ./outcome { Outcome }
+import ./report
+
+data Group { cause: Cause, members: List<Difference> }
+
+fn group(differences: [Difference]) -> List<Group> {
+  // Each cause has one group, which has all of its differences and no others.
+  claim every difference in differences {
+    any found in result { found.cause == difference.cause }
+  }
+
+  claim every later in 0..result.size {
+    every earlier in 0..later { result[earlier].cause != result[later].cause }
+  }
+
+  claim every found in result {
+    found.members == differences.filter(difference => difference.cause == found.cause)
+  }
+
+  var groups = List<Group>()
+  for first in differences {
+    if groups.any(found => found.cause == first.cause) { continue }
+    members = differences.filter(difference => difference.cause == first.cause)
+    groups.push(Group { cause: first.cause, members })
+  }
+
+  groups
+}
+
+// The causes that touch the most sessions come first, apart from those that do no harm.
+pub fn lines(outcomes: [Outcome]) -> List<Text> {
+  groups = group(causes.differences(outcomes)).sorted_by(
+    found => (found.cause is :rewording | :extra_figures, -sessions_of(found.members).size)
+  )
+  if groups.is_empty() { return [] }
+
+  var written: List<Text> = ["Differences by likely cause", ""]
+  for at, found in groups {
+    written.push("{at + 1}. {title(found.cause)}")
+    for effect, members in found.members.group_by(difference => difference.effect) {
+      count = sessions_of(members).size.with_noun("session", "sessions")
+      written.push("   - {effect}{spread(members)} ({count})")
+    }
+
+    written.append(session_names(sessions_of(found.members), outcomes) + [""])
+  }
+
+  written
+}
+
+fn sessions_of(members: [Difference]) -> List<Size> {
+  Set.of(members.map(difference => difference.session)).keys()
+}
+
+fn title(cause: Cause) -> Text {
+  match cause {
+    :other_units(label) => "The units changed in \"{label}\""
+    :ambiguous(label) => "\"{label}\" has no clear match"
+    :dropped(label) => "\"{label}\" is no longer asked"
+    :new_question(label) => "\"{label}\" has no recorded answer"
+    :asked_again(label) => "\"{label}\" was asked again, so its old answer may have been refused"
+    :changed_default(label) => "The default changed in \"{label}\""
+    :broke_off(reason) => "The replay broke off: {reason}"
+    :nothing_to_compare => "No figures were found in the recording"
+    :calculation => "The calculation changed"
+    :printout => "The results are printed differently"
+    :extra_figures => "New figures are printed"
+    :rewording => "Questions were reworded, and got their old answers"
+  }
+}
+
+fn spread(members: [Difference]) -> Text {
+  percents = members.filter_map(difference => difference.percent)
+  least = report.signed(percents.min_by(percent => percent) else return "")
+  most = report.signed(percents.max_by(percent => percent) else return "")
+  if least == most { " by {least}" } else { " by {least} to {most}" }
+}
+
+const line_width = 100
+
+fn session_names(sessions: [Size], outcomes: [Outcome]) -> List<Text> {
+  if sessions.size == outcomes.size > 1 { return ["   in every session"] }
+  var written = List<Text>(), line = "   in"
+  for at, session in sessions {
+    name = outcomes[session].name
+    if at > 0 and line.size + name.size + 2 > line_width {
+      written.push(replace(edit line, "     "))
+    }
+
+    line.add(" {name}{if at + 1 < sessions.size { "," } else { "" }}")
+  }
+
+  written + [line]
+}
