@@ -1,4 +1,5 @@
 // Lists the differences in all the sessions, each with its likely cause.
+import ./blame { Blame }
 import ./compare { Comparison }
 import ./labels { Label }
 import ./ledger { Exchange, Ledger }
@@ -16,6 +17,8 @@ pub type Cause =
   | broke_off(reason: Text)
   | nothing_to_compare
   | calculation
+  | calculation_where(Label, answer: Text)
+  | rounding
   | printout  // Figures are printed in other units, under unclear names or not at all.
   | extra_figures
   | rewording
@@ -25,6 +28,7 @@ pub type Cause =
 pub data Difference { session: Size, cause: Cause, effect: Text, percent: F64? = none }
 
 pub fn differences(outcomes: [Outcome]) -> List<Difference> {
+  blame = Blame(outcomes)
   var found = List<Difference>()
   for session, outcome in outcomes {
     for (cause, effect) in question_changes(outcome) + other_changes(outcome) {
@@ -32,7 +36,9 @@ pub fn differences(outcomes: [Outcome]) -> List<Difference> {
     }
 
     for comparison in outcome.comparisons {
-      if figure_difference(session, comparison) is some(difference) { found.push(difference) }
+      if figure_difference(session, comparison, blame) is some(difference) {
+        found.push(difference)
+      }
     }
   }
 
@@ -106,7 +112,7 @@ fn other_changes(outcome: Outcome) -> List<(Cause, Text)> {
   outcome.new_figures.map(figure => (Cause.extra_figures, "{figure.label}"))
 }
 
-fn figure_difference(session: Size, comparison: Comparison) -> Difference? {
+fn figure_difference(session: Size, comparison: Comparison, blame: Blame) -> Difference? {
   claim (result is none) == (comparison.shift is :held(_))
 
   before = comparison.before
@@ -114,11 +120,15 @@ fn figure_difference(session: Size, comparison: Comparison) -> Difference? {
     :held(_) => none
     :moved(after) => Difference {
       session,
-      cause: :calculation,
+      cause: blame.for_moved(session, before, after),
       effect: "{after.label} moved",
       percent: report.change(before, after),
     }
-    :missing => Difference { session, cause: :printout, effect: "{before.label} is missing" }
+    :missing => Difference {
+      session,
+      cause: blame.for_missing(session, before),
+      effect: "{before.label} is missing",
+    }
     :other_units(after) => Difference {
       session,
       cause: :printout,

@@ -38,13 +38,21 @@ pub fn lines(outcomes: [Outcome]) -> List<Text> {
 
   var written: List<Text> = ["Differences by likely cause", ""]
   for at, found in groups {
+    sessions = sessions_of(found.members)
     written.push("{at + 1}. {title(found.cause)}")
     for effect, members in found.members.group_by(difference => difference.effect) {
       count = sessions_of(members).size.with_noun("session", "sessions")
       written.push("   - {effect}{spread(members)} ({count})")
     }
 
-    written.append(session_names(sessions_of(found.members), outcomes) + [""])
+    if found.cause is :calculation
+        and sessions.all(session => has_new_question(outcomes[session])) {
+      written.push(
+        "   It could also be the default of a new question, as each of these sessions had one."
+      )
+    }
+
+    written.append(session_names(sessions, outcomes) + [""])
   }
 
   written
@@ -52,6 +60,10 @@ pub fn lines(outcomes: [Outcome]) -> List<Text> {
 
 fn sessions_of(members: [Difference]) -> List<Size> {
   Set.of(members.map(difference => difference.session)).keys()
+}
+
+fn has_new_question(outcome: Outcome) -> Bool {
+  outcome.run.ledger.exchanges.any(exchange => exchange.decision is :new)
 }
 
 fn title(cause: Cause) -> Text {
@@ -65,6 +77,8 @@ fn title(cause: Cause) -> Text {
     :broke_off(reason) => "The replay broke off: {reason}"
     :nothing_to_compare => "No figures were found in the recording"
     :calculation => "The calculation changed"
+    :calculation_where(label, answer) => "The calculation changed where \"{label}\" is {answer}"
+    :rounding => "Figures are printed to a different number of places"
     :printout => "The results are printed differently"
     :extra_figures => "New figures are printed"
     :rewording => "Questions were reworded, and got their old answers"

@@ -19,7 +19,7 @@ test "sessions that differ for one reason are in one group" {
        - from 0.7 to 0.8, and a typed answer overrode it (1 session)
        in a, b, c
 
-    2. The calculation changed
+    2. The calculation changed where "Damping" is 0.7
        - Gain moved by -20.0% to +10.0% (2 sessions)
        in a, c
 
@@ -65,3 +65,8 @@ test "a long list of sessions is wrapped" {
 }
 
 expect lines([outcome_of("s", "Go? y\nGain = 1", "Go? _\nGain = 1")]) == []
+
+test "a new question that can't be ruled out is mentioned" {
+  written = lines([outcome_of("s", "Go? y\nGain = 1", "Go? _\nTilt [5]: _\nGain = 2")])
+  expect written.any(line => line.contains("could also be the default of a new question"))
+}
