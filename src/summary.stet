@@ -16,7 +16,7 @@ fn group(differences: [Difference]) -> List<Group> {
   }
 
   claim every found in result {
-    found.members == differences.filter(difference => difference.cause == found.cause)
+    identical(found.members, differences.filter(difference => difference.cause == found.cause))
   }
 
   var groups = List<Group>()
