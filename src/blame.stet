@@ -4,7 +4,7 @@
 import ./causes { Cause }
 import ./figures { Figure }
 import ./labels { Label }
-import ./ledger { yes_or_no }
+import ./ledger { Exchange, yes_or_no }
 import ./numbers { Number }
 import ./outcome { Outcome }
 
@@ -23,25 +23,23 @@ fn Inputs.of(outcome: Outcome) -> Inputs {
     value = plain(answer.value())
     match outcome.fates[at] {
       :used(use) => _ = inputs.facts.add(:calculation_where(exchanges[use].question.label, value))
-      :withheld(use) => {
-        label = exchanges[use].question.label
-        inputs.lost.push(
-          (
-            if exchanges[use].decision is :other_units(_) {
-              :other_units(label)
-            } else {
-              :ambiguous(label)
-            },
-            value,
-          )
-        )
-      }
+      :withheld(use) => inputs.lost.push((why_withheld(exchanges[use]), value))
       :not_asked => inputs.lost.push((:dropped(answer.question.label), value))
       :rejected | :not_reached | :printed | :ignored => {}
     }
   }
 
   inputs
+}
+
+fn why_withheld(exchange: Exchange) -> Cause {
+  label = exchange.question.label
+  match exchange.decision {
+    :other_units(_) => :other_units(label)
+    :not_offered(_) => :other_choices(label)
+    :tied(_, _) | :contested(_, _) => :ambiguous(label)
+    :reused(_) | :asked_again(_) | :new => panic("only a refusal withholds an answer")
+  }
 }
 
 fn plain(value: Str) -> Text {

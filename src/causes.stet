@@ -9,6 +9,7 @@ import ./report { or_nothing }
 // A question goes by its new label, since the recordings may come from several old releases.
 pub type Cause =
   | other_units(Label)
+  | other_choices(Label)
   | ambiguous(Label)
   | dropped(Label)
   | new_question(Label)
@@ -70,6 +71,9 @@ fn exchange_changes(ledger: Ledger, exchange: Exchange) -> List<(Cause, Text)> {
     :asked_again(_) => [(:asked_again(label), instead)]
     :tied(_, _) | :contested(_, _) => [
       (:ambiguous(label), "the old answer was withheld, and {instead}"),
+    ]
+    :not_offered(at) => [
+      (:other_choices(label), "\"{ledger.answers[at].value()}\" isn't offered, and {instead}"),
     ]
     :other_units(at) => [
       (

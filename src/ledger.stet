@@ -10,6 +10,7 @@ import ./transcript { Question }
 pub type Decision =
   | reused(Size)
   | other_units(Size)
+  | not_offered(Size)  // The menu no longer has the old choice.
   | tied(Size, Size)
   | contested(Size, rival: Text)
   | asked_again(Size)
@@ -18,7 +19,12 @@ pub type Decision =
 // The recorded answer that fitted best, whether or not it was used.
 pub fn Decision.answer(self) -> Size? {
   match self {
-    :reused(at) | :other_units(at) | :tied(at, _) | :contested(at, _) | :asked_again(at) => at
+    :reused(at)
+      | :other_units(at)
+      | :not_offered(at)
+      | :tied(at, _)
+      | :contested(at, _)
+      | :asked_again(at) => at
     :new => none
   }
 }
@@ -40,7 +46,8 @@ pub type Ledger {
     if exchange.decision is :reused(at) {
       at < @answers.size
         and @answers[at].question.label.units == exchange.question.label.units
-        and exchange.typed == some(@answers[at].value())
+        and exchange.typed is not none
+        and exchange.typed == @answers[at].keys_for(exchange.question)
     }
   }
   // No other live question, earlier or later, fits a reused answer about as well.
@@ -98,7 +105,7 @@ pub fn Ledger.reply(edit self, question: Question) -> Reply {
   decision = @decide(question, topic)
   is_repeat = @exchanges.last()?.question.label == question.label
   typed: Text? = match decision {
-    :reused(at) => @answers[at].value()
+    :reused(at) => @answers[at].keys_for(question)
     :asked_again(_) => none
     else => if question.default is none or is_repeat { none } else { "" }
   }
@@ -123,6 +130,7 @@ fn Ledger.decide(self, question: Question, topic: Topic) -> Decision {
   }
 
   claim if result is :reused(at) { @answers[at].question.label.units == question.label.units }
+  claim if result is :reused(at) { @answers[at].keys_for(question) is not none }
 
   var scores = List<Likeness>()
   for at, recorded in @topics {
@@ -148,6 +156,7 @@ fn Ledger.decide(self, question: Question, topic: Topic) -> Decision {
     :tied(at, rival) => :tied(at, rival)
     :contested(at, rival) => :contested(at, "{@live[rival].label}")
     :clear(at) if has_other_units(@answers[at], question) => :other_units(at)
+    :clear(at) if @answers[at].keys_for(question) is none => :not_offered(at)
     :clear(at) if @exchanges.any(exchange => exchange.decision == :reused(at)) => :asked_again(at)
     :clear(at) => :reused(at)
   }

@@ -82,7 +82,7 @@ fn fate_of(run: Run, at: Size, rules: Rules) -> Fate {
   refusal = exchanges.find_where(exchange => match exchange.decision {
     :tied(a, b) => answers[a].question.label == label or answers[b].question.label == label
     :reused(_) | :asked_again(_) | :new => false
-    :other_units(meant) | :contested(meant, _) => meant == at
+    :other_units(meant) | :not_offered(meant) | :contested(meant, _) => meant == at
   })
 
   if refusal is some(exchange) { return :withheld(exchange) }

@@ -1,4 +1,5 @@
 // Takes a prompt such as "Rated power (kW) [5000]: " apart into its words, units and default.
+import ./menus { Choice }
 import ./numbers { Number, Template }
 import ./units
 
@@ -10,6 +11,7 @@ pub data Prompt {
   default: Text? = none,
   doubtful_units: Text = "",
   is_surely_question: Bool = false,
+  choices: List<Choice> = [],
 }
 
 pub fn Prompt.read(line: Str) -> Prompt {
@@ -87,6 +89,8 @@ fn Prompt.add_note(edit self, note: Str) -> Text {
     @add_units(known)
   } else if Number.read(note) is not none {
     @set_default(note)
+  } else if Choice.read(note) is some(choice) {
+    @choices.push(choice)
   } else if note.contains(" ") or note.lower_ascii() is "kp" | "ki" | "kd" {
     return ", {note} "
   } else if note.contains("|") or (note.contains("/") and not note.split('/').any(is_unit)) {

@@ -1,12 +1,13 @@
 // Finds the answers and the final figures in the transcript of an old session.
 import ./figures { Figure }
+import ./menus { Menu }
 import ./numbers { Number }
 import ./prompts { Prompt }
 import ./sections { Heading }
 import ./transcript { Question, Transcript }
 
-// `typed` is empty if Enter alone was pressed. `was_rejected` means that the old release complained
-// and asked again.
+// `typed` is empty if Enter alone was pressed, and at a menu is the text of the choice.
+// `was_rejected` means that the old release complained and asked again.
 pub data Answer { question: Question, typed: Text, was_rejected: Bool = false }
 
 // What the old release went on with: what was typed, or else the default that it showed.
@@ -18,26 +19,48 @@ pub fn Answer.value(self) -> Text {
   if @typed != "" { @typed } else { @question.default else "" }
 }
 
+// Returns what to type at a question to give it this answer, or none if its menu doesn't offer
+// that.
+pub fn Answer.keys_for(self, asked: Question) -> Text? {
+  claim if asked.choices.is_empty() and @question.choices.is_empty() { result == some(@value()) }
+
+  // A key on the menu is only typed if its choice is the old one.
+  claim if result is some(keys) and asked.choices.any(choice => choice.key == keys) {
+    any choice in asked.choices { choice.key == keys and choice.means(@value()) }
+  }
+
+  value = @value()
+  if asked.choices.count(choice => choice.means(value)) > 1 { return none }
+  for choice in asked.choices {
+    if choice.means(value) { return choice.key }
+  }
+
+  was_choice = @question.choices.any(choice => choice.text == value)
+  is_key = asked.choices.any(choice => choice.key == value)
+  if is_key or was_choice { none } else { value }
+}
+
 pub data Recording { answers: List<Answer>, figures: List<Figure> }
 
 pub fn Recording.read(lines: [Text]) -> Recording {
   var seen = Transcript.new(), answers = List<Answer>(), at = 0, has_complained = false
   while at < lines.size {
-    exchange = exchange_at(lines[at..], seen.is_in_results()) else {
-      seen.print(lines[at])
-      if transcript.is_complaint(lines[at]) { has_complained = true }
-      at += 1
-      continue
-    }
+    exchange = menu_exchange_at(lines[at..])
+      else exchange_at(lines[at..], seen.is_in_results()) else {
+        seen.print(lines[at])
+        if transcript.is_complaint(lines[at]) { has_complained = true }
+        at += 1
+        continue
+      }
 
-    question = seen.ask(exchange.prompt)
+    question = seen.ask(exchange.prompt, exchange.menu)
     if has_complained
         and edit answers.last() is some(last)
         and last.question.label == question.label {
       last.was_rejected = true
     }
 
-    answers.push(Answer { question, typed: exchange.typed })
+    answers.push(Answer { question, typed: question.spell_out(exchange.typed) })
     has_complained = false
     at += exchange.line_count
   }
@@ -45,7 +68,28 @@ pub fn Recording.read(lines: [Text]) -> Recording {
   Recording { answers, figures: seen.figures() }
 }
 
-data Exchange { prompt: Text, typed: Text, line_count: Size }
+data Exchange { prompt: Text, typed: Text, line_count: Size, menu: Menu = Menu {} }
+
+// Returns the menu, prompt and answer that the lines start with, if they do.
+fn menu_exchange_at(lines: [Text]) -> Exchange? {
+  (menu, size) = try Menu.at(lines)
+  line = (try lines.get(size)).trim()
+  exchange = if is_bare_answer(line) {
+    Exchange { prompt: "", typed: line, line_count: 1 }
+  } else {
+    try exchange_at(lines[size..], is_in_results: false)
+  }
+
+  // A numbered list among the results may be followed by a figure.
+  is_asked = exchange.typed == ""
+    or menu.choices.any(choice => choice.key.equals_no_case_ascii(exchange.typed))
+    or Prompt.read(exchange.prompt).is_surely_question
+  if is_asked {
+    Exchange { ..exchange, menu, line_count: size + exchange.line_count }
+  } else {
+    none
+  }
+}
 
 // Returns the question and answer that the lines start with, if they do.
 fn exchange_at(lines: [Text], is_in_results: Bool) -> Exchange? {

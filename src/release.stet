@@ -4,6 +4,7 @@ import exec
 import net
 import tasks
 import ./activity { Activity }
+import ./menus { Choice }
 import ./screen { Screen }
 
 // Wide enough that a release has no reason to break a question over two lines.
@@ -154,9 +155,9 @@ fn Release.wait_for_end(self) -> Ending {
 }
 
 // Returns the prompt, and how many of the lines come before it. It's the line that the cursor is
-// on, unless that has no words.
+// on, unless that has no words and doesn't follow a menu.
 fn prompt_after(lines: [Text], open_line: Str) -> (Text, Size) {
-  if open_line.trim() is "" | ">" and lines.last() is some(last) {
+  if open_line.trim() is "" | ">" and lines.last() is some(last) and Choice.read(last) is none {
     return (if open_line.is_blank() { last } else { "{last} > " }, lines.size - 1)
   }
 

@@ -26,10 +26,12 @@ fn attempt(edit ledger: Ledger, command: Command, limits: Limits) -> Run? {
   var release = Release.start(command, limits), seen = Transcript.new()
   loop {
     turn = release.next_turn()
-    for line in turn.lines { seen.print(line) }
     ending: Ending? = match turn.event {
-      :ended(ending) => ending
-      :question(prompt) => match ledger.reply(seen.ask(prompt)) {
+      :ended(ending) => {
+        for line in turn.lines { seen.print(line) }
+        ending
+      }
+      :question(prompt) => match ledger.reply(seen.ask_after(turn.lines, prompt)) {
         :enter(text) => {
           release.enter(text)
           continue

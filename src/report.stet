@@ -93,6 +93,7 @@ fn why_withheld(ledger: Ledger, exchange: Exchange) -> Text {
   label = exchange.question.label
   match exchange.decision {
     :other_units(_) => "the units differ in \"{label}\""
+    :not_offered(_) => "it isn't on the menu of \"{label}\""
     :tied(a, b) => "\"{label}\" matches \"{ledger.answers[a].question.label}\" and \"{ledger.answers[b].question.label}\" about equally well"
     :contested(_, rival) => "\"{label}\" and \"{rival}\" match it about equally well"
     :reused(_) | :asked_again(_) | :new => panic("only a refusal withholds an answer")
@@ -105,7 +106,7 @@ fn unanswered_item(exchange: Exchange) -> Item? {
     :reused(_) => return none
     :new => "new"
     :asked_again(_) => "again"
-    :other_units(_) | :tied(_, _) | :contested(_, _) => "withheld"
+    :other_units(_) | :not_offered(_) | :tied(_, _) | :contested(_, _) => "withheld"
   }
 
   label = exchange.question.label

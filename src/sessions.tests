@@ -18,19 +18,20 @@ pub fn outcome_of(name: Str, log: Str, release: Str, ignored: List<Text> = []) -
 }
 
 fn play(edit ledger: Ledger, release: Str) -> Run? {
-  var seen = Transcript.new()
+  var seen = Transcript.new(), printed = List<Text>()
   for line in release.lines() {
     prompt = line.strip_suffix("_") else {
-      seen.print(line)
+      printed.push(line)
       continue
     }
 
-    match ledger.reply(seen.ask(prompt)) {
+    match ledger.reply(seen.ask_after(replace(edit printed, []), prompt)) {
       :enter(_) => {}
       :give_up => return Run { ledger, figures: [], ending: none, last_line: "" }
       :start_over => return none
     }
   }
 
+  for line in printed { seen.print(line) }
   Run { ledger, figures: seen.figures(), ending: :exited(0), last_line: "" }
 }

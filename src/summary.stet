@@ -69,6 +69,7 @@ fn has_new_question(outcome: Outcome) -> Bool {
 fn title(cause: Cause) -> Text {
   match cause {
     :other_units(label) => "The units changed in \"{label}\""
+    :other_choices(label) => "The menu changed in \"{label}\""
     :ambiguous(label) => "\"{label}\" has no clear match"
     :dropped(label) => "\"{label}\" is no longer asked"
     :new_question(label) => "\"{label}\" has no recorded answer"

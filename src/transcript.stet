@@ -2,10 +2,22 @@
 // the same text always gets the same label.
 import ./figures { Figure, FinalFigures }
 import ./labels { Label }
+import ./menus { Choice, Menu }
 import ./prompts { Prompt }
 import ./sections { Heading, Outline }
 
-pub data Question { label: Label, default: Text? = none, doubtful_units: Text = "" }
+// At a menu, `default` is the text of a choice.
+pub data Question {
+  label: Label,
+  default: Text? = none,
+  doubtful_units: Text = "",
+  choices: List<Choice> = [],
+}
+
+// Returns the text of the choice that has this key, or else the key itself.
+pub fn Question.spell_out(self, key: Str) -> Text {
+  @choices.first_where(choice => choice.key.equals_no_case_ascii(key))?.text else key
+}
 
 pub type Transcript {
   outline: Outline,
@@ -56,15 +68,42 @@ fn Transcript.add_figures(edit self, found: [Figure]) {
   }
 }
 
+// Takes a prompt with the lines that came before it, which may end with its menu.
+pub fn Transcript.ask_after(edit self, lines: [Text], prompt: Str) -> Question {
+  for at, line in lines {
+    if Menu.at(lines[at..]) is some((menu, size)) and at + size == lines.size {
+      return @ask(prompt, menu)
+    }
+
+    @print(line)
+  }
+
+  @ask(prompt)
+}
+
 // Takes a line at which the calculator waited for an answer.
-pub fn Transcript.ask(edit self, line: Str) -> Question {
+pub fn Transcript.ask(edit self, line: Str, menu: Menu = Menu {}) -> Question {
   @outline.note_question()
   @final_figures.note_question()
   @possible_title = ""
   @column_titles = none
   prompt = read_prompt(line)
-  label = @label(prompt.text, prompt.units)
-  Question { label, default: prompt.default, doubtful_units: prompt.doubtful_units }
+  wording = if menu.title != "" and menus.is_bare(prompt.text) {
+    read_prompt(menu.title)
+  } else {
+    prompt
+  }
+
+  label = @label(wording.text, wording.units)
+  var question = Question {
+    label,
+    doubtful_units: prompt.doubtful_units,
+    choices: menu.choices_for(prompt) + prompt.choices,
+  }
+
+  shown = prompt.default else question.choices.first_where(choice => choice.is_default)?.key
+  question.default = shown.map(key => question.spell_out(key))
+  question
 }
 
 // Leaves out the question's number, which changes when questions are reordered.
