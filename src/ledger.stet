@@ -169,7 +169,19 @@ fn Ledger.is_candidate(self, at: Size, question: Question) -> Bool {
   (value, default) = (answer.value(), question.default else "")
   is_other_kind = (yes_or_no(value) is not none and is_number(default))
     or (is_number(value) and yes_or_no(default) is not none)
-  not answer.was_rejected and (answer.question == question or not is_other_kind)
+  not answer.was_rejected
+    and (answer.question == question or not is_other_kind)
+    and @is_for_round(answer.question, question.round)
+}
+
+// In a session that went round more than once, each round has its own answers. If the release goes
+// round more often, the last of them is found to have been used.
+fn Ledger.is_for_round(self, recorded: Question, round: Int) -> Bool {
+  recorded.round == round
+    or (recorded.round < round
+      and not @answers.any(
+        later => later.question.label == recorded.label and later.question.round > recorded.round
+      ))
 }
 
 fn has_other_units(answer: Answer, question: Question) -> Bool {

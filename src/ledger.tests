@@ -65,6 +65,17 @@ test "an answer is used once, and not if the old release refused it" {
   expect play("Blades: 3", "Tilt [2]:\nTilt [2]:") == ["", "!"]
 }
 
+test "each round of a session gets its own answers" {
+  log = "Damping: 0.7\n== Results ==\nAgain? y\nDamping: 0.9\n== Results ==\nAgain? n"
+  round = "Damping:\n== Results ==\nAgain?\n"
+  expect play(log, round.repeat(3)) == ["0.7", "y", "0.9", "n", "!"]
+  expect play(log, "== Tuning ==\nTilt [1]:\n== Summary ==\nDamping:") == ["", "0.7"]
+}
+
+test "a question that's repeated within a round is a tie" {
+  expect play("Frequency: 1\nFrequency: 2", "Frequency:\nFrequency:") == ["!"]
+}
+
 test "a yes isn't typed as a number" {
   expect play("Use notch filter? y", "Notch filter depth [3]:") == [""]
 }

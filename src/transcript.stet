@@ -6,12 +6,14 @@ import ./menus { Choice, Menu }
 import ./prompts { Prompt }
 import ./sections { Heading, Outline }
 
-// At a menu, `default` is the text of a choice.
+// At a menu, `default` is the text of a choice. `round` is how often the question has come up
+// before and been followed by results.
 pub data Question {
   label: Label,
   default: Text? = none,
   doubtful_units: Text = "",
   choices: List<Choice> = [],
+  round: Int = 0,
 }
 
 // Returns the text of the choice that has this key, or else the key itself.
@@ -26,10 +28,18 @@ pub type Transcript {
   possible_title: Text = "",
   // The columns of the table that the next line could be a row of.
   column_titles: List<Text>? = none,
+  // The round that each question is in, and the questions that were asked since the last results.
+  rounds: Map<Label, Int>,
+  since_results: Set<Label>,
 }
 
 pub fn Transcript.new() -> Transcript {
-  Transcript { outline: Outline.new(), final_figures: FinalFigures.new() }
+  Transcript {
+    outline: Outline.new(),
+    final_figures: FinalFigures.new(),
+    rounds: Map(),
+    since_results: Set(),
+  }
 }
 
 pub fn Transcript.is_in_results(self) -> Bool { @outline.is_in_results() }
@@ -83,6 +93,10 @@ pub fn Transcript.ask_after(edit self, lines: [Text], prompt: Str) -> Question {
 
 // Takes a line at which the calculator waited for an answer.
 pub fn Transcript.ask(edit self, line: Str, menu: Menu = Menu {}) -> Question {
+  if @is_in_results() {
+    for label in replace(edit @since_results, Set()) { @rounds.increment(label) }
+  }
+
   @outline.note_question()
   @final_figures.note_question()
   @possible_title = ""
@@ -95,8 +109,10 @@ pub fn Transcript.ask(edit self, line: Str, menu: Menu = Menu {}) -> Question {
   }
 
   label = @label(wording.text, wording.units)
+  _ = @since_results.add(label)
   var question = Question {
     label,
+    round: @rounds.get(label) else 0,
     doubtful_units: prompt.doubtful_units,
     choices: menu.choices_for(prompt) + prompt.choices,
   }
