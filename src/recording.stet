@@ -45,6 +45,11 @@ pub data Recording { answers: List<Answer>, figures: List<Figure> }
 pub fn Recording.read(lines: [Text]) -> Recording {
   var seen = Transcript.new(), answers = List<Answer>(), at = 0, has_complained = false
   while at < lines.size {
+    if prompts.is_pause(lines[at]) {
+      at += 1
+      continue
+    }
+
     exchange = menu_exchange_at(lines[at..])
       else exchange_at(lines[at..], seen.is_in_results()) else {
         seen.print(lines[at])

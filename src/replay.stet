@@ -1,6 +1,7 @@
 // Plays one recording against the release.
 import ./figures { Figure }
 import ./ledger { Ledger }
+import ./prompts
 import ./recording { Recording }
 import ./release { Ending, Limits, Release }
 import ./transcript { Transcript }
@@ -30,6 +31,11 @@ fn attempt(edit ledger: Ledger, command: Command, limits: Limits) -> Run? {
       :ended(ending) => {
         for line in turn.lines { seen.print(line) }
         ending
+      }
+      :question(prompt) if prompts.is_pause(prompt) => {
+        for line in turn.lines { seen.print(line) }
+        release.enter("")
+        continue
       }
       :question(prompt) => match ledger.reply(seen.ask_after(turn.lines, prompt)) {
         :enter(text) => {

@@ -32,6 +32,15 @@ test "the release is run again when a later question is the better match" {
   expect Exec.calls.size == 2 and Exec.stdin_of(1) == "\r2\r" and run.is_complete()
 }
 
+test "a pause gets Enter, and isn't a question in either release" {
+  run = run_against(
+    "Press Enter to start: \nBlades: 3",
+    ask("Blades: ") + ask("Gain = 2\r\nPress Enter..."),
+  )
+  expect Exec.stdin_of(0) == "3\r\r" and run.is_complete() and run.figures.size == 1
+  expect run.ledger.answers.size == 1 and run.ledger.exchanges.size == 1
+}
+
 test "a question with no answer and no default stops the run" {
   run = run_against("Power (kW): 5000", ask("Power (MW): "))
   expect run.ending is none and Exec.stdin_of(0) == ""
