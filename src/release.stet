@@ -22,8 +22,9 @@ pub type Event = question(Text) | ended(Ending)
 // The lines that the release printed, and what it did next.
 pub data Turn { lines: List<Text>, event: Event }
 
-// The line that was last answered, as it stood, until the cursor leaves it.
-data Answered { prompt: Text, typed: Text }
+// The line that was last answered, as it stood, until the cursor leaves it. `held_back` has the
+// keys that are still to be sent.
+data Answered { prompt: Text, typed: Text, held_back: Text }
 
 // Dropping a Release kills it and every process that it started.
 pub type Release {
@@ -68,15 +69,20 @@ pub fn Release.start(command: Command, limits: Limits) -> Release {
 
 fn Release.time_left(self) -> Duration { @deadline - Clock.monotonic() }
 
-// Types the text and Enter.
+// Types the text and Enter. A release may act on one key, and would take any more as the answer to
+// its next question. So where that could be, the rest is held back until it's seen to wait for
+// them.
 pub fn Release.enter(edit self, text: Str) {
   if text.size > max_typed_bytes {
     @ending = :answer_too_long
     return
   }
 
-  @answered = Answered { prompt: @screen.open_line(), typed: text }
-  @send("{text}\r")
+  keys = "{text}\r"
+  could_be_one_key = (text.size == 1 or text.lower_ascii() is "yes" | "no") and @takes_single_keys()
+  count = if could_be_one_key { 1 } else { keys.size }
+  @answered = Answered { prompt: @screen.open_line(), typed: text, held_back: keys[count..] }
+  @send(keys[..count])
 }
 
 // If the release has gone or has stopped reading, the next turn finds that out.
@@ -114,7 +120,13 @@ pub fn Release.next_turn(edit self) -> Turn {
         (prompt, line_count) = prompt_after(lines, line)
 
         // The look at /proc came before the read that found nothing, so the prompt is all there.
-        if Clock.monotonic() - last_output >= settle_time(last_seen, prompt) {
+        silence = Clock.monotonic() - last_output
+        if line.is_blank() and edit @answered is some(answered) and answered.held_back != "" {
+          if silence >= next_key_time(last_seen) {
+            @send(replace(edit answered.held_back, ""))
+            last_output = Clock.monotonic()
+          }
+        } else if silence >= settle_time(last_seen, prompt) {
           lines.truncate(line_count)
           return Turn { lines, event: :question(prompt) }
         }
@@ -173,6 +185,15 @@ fn Release.activity(self) -> Activity {
 
 fn Release.takes_single_keys(self) -> Bool {
   Exec.modes(@terminal) is :ok(modes) and not modes.has(:icanon)
+}
+
+// How long the release has to be silent after one key before it's taken to want more.
+fn next_key_time(seen: Activity) -> Duration {
+  match seen {
+    :busy => forever
+    :reading => 100ms
+    :polling | :unknown => 500ms
+  }
 }
 
 // How long the release has to be silent before its last line is taken for a question.

@@ -76,3 +76,28 @@ product = ask("Rotor diameter (m): ") * ask("Blades [3]: ")
 print(f"== Results ==\nProduct: {product}")
 END
 is_same python3 polling.py
+
+# It acts on single keys, at a menu, a yes or no and a pause. No key may spill into the next question.
+cat > old.log <<'END'
+Floating? [y/N] yes
+Controller:
+1) PI
+2) PID
+Choice: 2
+Rotor diameter (m) [90]: 126
+== Results ==
+Setup: y 1 126
+END
+cat > keys.sh <<'END'
+read -r -n 1 -p $'Controller:\n1) PID\n2) PI\nChoice: ' controller; echo
+read -r -n 1 -s -p 'Floating? [y/N] ' floating; sleep 0.7; echo
+read -r -n 1 -s -p 'Press any key to continue'; echo
+read -r -p 'Rotor diameter (m) [90]: ' diameter
+printf '== Results ==\nSetup: %s\n' "$floating $controller $diameter"
+END
+is_same bash keys.sh
+
+# A line editor gets the whole of such an answer.
+sed -i 's/Setup: y/Setup: yes/' old.log
+sed -i '1,2s/-n 1\( -s\)\?/-e/' keys.sh
+is_same bash keys.sh
