@@ -60,10 +60,10 @@ fn question_changes(outcome: Outcome) -> List<(Cause, Text)> {
 
 fn exchange_changes(ledger: Ledger, exchange: Exchange) -> List<(Cause, Text)> {
   label = exchange.question.label
-  instead = if exchange.typed is none {
-    "the replay stopped"
-  } else {
-    "the release's default was taken"
+  instead = match exchange.typed {
+    none => "the replay stopped"
+    some("") => "the release's default was taken"
+    some(typed) => "{typed} was entered from --answer"
   }
 
   match exchange.decision {

@@ -33,10 +33,12 @@ pub fn Decision.answer(self) -> Size? {
 pub data Exchange { question: Question, topic: Topic, decision: Decision, typed: Text? }
 
 // `topics` has the label of each answer. `live` has the questions that the release is known to ask,
-// from this run and any that was abandoned. `exchanges` is this run's.
+// from this run and any that was abandoned. `exchanges` is this run's. `supplied` has the user's
+// own values, each after some words of its question, for where there's no old answer to type.
 pub type Ledger {
   pub readonly answers: List<Answer>,
   topics: List<Topic>,
+  supplied: List<(Text, Text)>,
   live: List<Topic> = [],
   pub readonly exchanges: List<Exchange> = [],
 }
@@ -69,8 +71,12 @@ spec fn is_behind(other: Topic, asked: Topic, recorded: Topic) -> Bool {
     or likeness(other, recorded).points + margin <= likeness(asked, recorded).points
 }
 
-pub fn Ledger.new(answers: [Answer]) -> Ledger {
-  Ledger { answers: copy answers, topics: answers.map(answer => Topic(answer.question.label)) }
+pub fn Ledger.new(answers: [Answer], supplied: [(Text, Text)] = []) -> Ledger {
+  Ledger {
+    answers: copy answers,
+    supplied: copy supplied,
+    topics: answers.map(answer => Topic(answer.question.label)),
+  }
 }
 
 pub type Reply =
@@ -81,12 +87,14 @@ pub type Reply =
   | start_over
 
 pub fn Ledger.reply(edit self, question: Question) -> Reply {
-  // Whatever is typed is on the record, and is the old answer or else just Enter.
+  // Whatever is typed is on the record, and is the old answer, the user's value or just Enter.
   claim if result is :enter(text) {
     @exchanges.last() is some(last)
       and last.question == question
       and last.typed == some(text)
-      and (last.decision is :reused(_) or text == "")
+      and (last.decision is :reused(_)
+        or text == ""
+        or @supplied.any(((_, value)) => value == text))
   }
 
   claim @answers == old @answers
@@ -107,11 +115,19 @@ pub fn Ledger.reply(edit self, question: Question) -> Reply {
   typed: Text? = match decision {
     :reused(at) => @answers[at].keys_for(question)
     :asked_again(_) => none
-    else => if question.default is none or is_repeat { none } else { "" }
+    else => if is_repeat { none } else { @fallback(question, topic) }
   }
 
   @exchanges.push(Exchange { question, topic, decision, typed })
   if typed is some(text) { :enter(text) } else { :give_up }
+}
+
+fn Ledger.fallback(self, question: Question, topic: Topic) -> Text? {
+  for _, (name, value) in reverse @supplied {
+    if topic.is_covered_by(name) { return value }
+  }
+
+  if question.default is none { none } else { "" }
 }
 
 fn Ledger.is_contested_by(self, topic: Topic, exchange: Exchange) -> Bool {

@@ -32,11 +32,16 @@ data Options {
   tolerance: Tolerance?,    // how far a figure may move, as 0.5% or 0.01 (default: 0.1%)
   // the same, for figures that have these words in their name
   tolerance_for: List<(Text, Tolerance)>,
-  ignore: List<Text>,       // leave out figures that have these words in their name
+  ignore: List<Text>,  // leave out figures that have these words in their name
+  // type this at a question with these words, if it gets no old answer
+  answers: List<(Text, Text)>,
   jobs: Jobs = 1,           // how many sessions to run at once
   timeout: Duration = 60s,  // how long a session may take
   max_output: ByteCount?,   // how much a session may print (default: 16M)
-} where timeout > 0s, "--timeout has to be above zero"
+}
+  where timeout > 0s, "--timeout has to be above zero",
+    answers.all(((_, value)) => value.bytes.all(byte => byte >= ' ' and byte != 127)),
+    "--answer can't have control characters"
 
 Options is cli.Cli {
   release as "-r --release PROGRAM",
@@ -44,6 +49,7 @@ Options is cli.Cli {
   tolerance as "-t --tolerance AMOUNT",
   tolerance_for as "--tolerance-for WORDS=AMOUNT",
   ignore as "--ignore WORDS",
+  answers as "--answer WORDS=VALUE",
   jobs as "-j --jobs N",
   max_output as "--max-output SIZE"
 }
@@ -99,7 +105,8 @@ fn replay_all(files: [cli.File], options: Options) -> u8 {
   rules = Rules { tolerance, special: options.tolerance_for, ignored: options.ignore }
 
   outcomes = tasks.map(sessions, max_tasks: options.jobs, session => {
-    Outcome(session.name, session.recording, replay(session.recording, command, limits), rules)
+    played = replay(session.recording, command, limits, options.answers)
+    Outcome(session.name, session.recording, played, rules)
   })
 
   for outcome in outcomes { print(report.session_lines(outcome) + [""]) }

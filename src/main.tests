@@ -95,6 +95,18 @@ test "options set the tolerance and the limits" with scenarios {
   })
 }
 
+test "a supplied value is only typed where there's no old answer" with scenarios {
+  with_tool(() => {
+    Exec.register("tune", calculator())
+    result = run_command(
+      "replay -r tune --answer diameter=80 --answer rotor=90 --answer damping=1 old.log all/c.log"
+    )
+    expect Exec.stdin_of(0) == "0.7\r126\r" and Exec.stdin_of(1) == "1\r90\r"
+    expect result.stdout.contains("new      Rotor / Damping factor = 1 (from --answer)")
+    expect run_command("replay -r tune --answer rotor=1\u{3} old.log").exit_code == 2
+  })
+}
+
 test "nothing is run if a recording is missing" with scenarios {
   with_tool(() => {
     Exec.register("tune", calculator())

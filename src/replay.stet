@@ -13,9 +13,14 @@ pub data Run { ledger: Ledger, figures: List<Figure>, ending: Ending?, last_line
 pub fn Run.is_complete(self) -> Bool { @ending == :exited(0) }
 
 // The time limit is for the whole session, however often it has to start over.
-pub fn replay(recording: Recording, command: Command, limits: Limits) -> Run {
+pub fn replay(
+  recording: Recording,
+  command: Command,
+  limits: Limits,
+  supplied: [(Text, Text)] = [],
+) -> Run {
   deadline = Clock.monotonic() + limits.time
-  var ledger = Ledger.new(recording.answers)
+  var ledger = Ledger.new(recording.answers, supplied)
   loop {
     remaining = Limits { ..limits, time: deadline - Clock.monotonic() }
     if attempt(edit ledger, command, remaining) is some(run) { return run }

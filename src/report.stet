@@ -110,7 +110,11 @@ fn unanswered_item(exchange: Exchange) -> Item? {
   }
 
   label = exchange.question.label
-  if exchange.typed is none { return Item { mark, text: "{label}" } }
+  typed = exchange.typed else return Item { mark, text: "{label}" }
+  if typed != "" {
+    return Item { mark, text: "{label} = {typed} (from --answer)" }
+  }
+
   Item { mark, text: "{label} = {or_nothing(exchange.question.default)} (the release's default)" }
 }
 
