@@ -8,4 +8,17 @@ pub Label is Shown {
   }
 }
 
+// Replaces old wording with new, in the text and the section. The units are left as they were.
+pub fn Label.renamed(self, renames: [(Text, Text)]) -> Label {
+  claim result.units == @units
+
+  var label = copy self
+  for (before, after) in renames {
+    label.text = label.text.replace(before, after)
+    label.section = label.section.replace(before, after)
+  }
+
+  label
+}
+
 expect "{Label { section: "Pitch", text: "Rate", units: "deg/s" }}" == "Pitch / Rate (deg/s)"

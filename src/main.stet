@@ -35,11 +35,13 @@ data Options {
   ignore: List<Text>,  // leave out figures that have these words in their name
   // type this at a question with these words, if it gets no old answer
   answers: List<(Text, Text)>,
-  jobs: Jobs = 1,           // how many sessions to run at once
-  timeout: Duration = 60s,  // how long a session may take
-  max_output: ByteCount?,   // how much a session may print (default: 16M)
+  renames: List<(Text, Text)>,  // replace this wording in the recordings' questions and figures
+  jobs: Jobs = 1,               // how many sessions to run at once
+  timeout: Duration = 60s,      // how long a session may take
+  max_output: ByteCount?,       // how much a session may print (default: 16M)
 }
   where timeout > 0s, "--timeout has to be above zero",
+    renames.all(((before, _)) => before != ""), "--rename needs the old wording",
     answers.all(((_, value)) => value.bytes.all(byte => byte >= ' ' and byte != 127)),
     "--answer can't have control characters"
 
@@ -50,6 +52,7 @@ Options is cli.Cli {
   tolerance_for as "--tolerance-for WORDS=AMOUNT",
   ignore as "--ignore WORDS",
   answers as "--answer WORDS=VALUE",
+  renames as "--rename OLD=NEW",
   jobs as "-j --jobs N",
   max_output as "--max-output SIZE"
 }
@@ -99,6 +102,7 @@ fn print(lines: [Text]) {
 fn replay_all(files: [cli.File], options: Options) -> u8 {
   var sessions = List<Session>()
   for file in files { sessions.append(read_sessions(file)) }
+  for edit session in sessions { session.recording.rename(options.renames) }
   command = exec.any_program(options.release.setting(), options.args.map(arg => arg.text()))
   limits = Limits { time: options.timeout, output_bytes: options.max_output?.bytes else (16 << 20) }
   tolerance = options.tolerance else Tolerance.read("0.1%") else panic("it's a percentage")

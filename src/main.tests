@@ -21,6 +21,8 @@ fn with_tool(scene: fn()) {
       ("all/c.log", "Blades: 3"),
       ("all/.git/config", "bare = false"),
       ("none/.keep", ""),
+      ("greek.log", session.replace("Damping ratio", "Zeta").replace("Gain", "Kappa")),
+      ("feet.log", session.replace("Rotor diameter (m)", "Span (ft)")),
     ],
     scene,
   )
@@ -104,6 +106,17 @@ test "a supplied value is only typed where there's no old answer" with scenarios
     expect Exec.stdin_of(0) == "0.7\r126\r" and Exec.stdin_of(1) == "1\r90\r"
     expect result.stdout.contains("new      Rotor / Damping factor = 1 (from --answer)")
     expect run_command("replay -r tune --answer rotor=1\u{3} old.log").exit_code == 2
+  })
+}
+
+test "a rename bridges a rewording, but not a change of units" with scenarios {
+  with_tool(() => {
+    Exec.register("tune", calculator())
+    renames = "--rename Zeta=Damping --rename Kappa=Gain --rename Span=Diameter"
+    expect run_command("replay -r tune greek.log").exit_code == 1
+    expect run_command("replay -r tune {renames} greek.log").exit_code == 0
+    expect run_command("replay -r tune {renames} feet.log").stdout.contains("the units differ")
+    expect run_command("replay -r tune --rename =x greek.log").exit_code == 2
   })
 }
 

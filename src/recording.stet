@@ -42,6 +42,14 @@ pub fn Answer.keys_for(self, asked: Question) -> Text? {
 
 pub data Recording { answers: List<Answer>, figures: List<Figure> }
 
+pub fn Recording.rename(edit self, renames: [(Text, Text)]) {
+  for edit answer in @answers {
+    answer.question.label = answer.question.label.renamed(renames)
+  }
+
+  for edit figure in @figures { figure.label = figure.label.renamed(renames) }
+}
+
 pub fn Recording.read(lines: [Text]) -> Recording {
   var seen = Transcript.new(), answers = List<Answer>(), at = 0, has_complained = false
   while at < lines.size {
