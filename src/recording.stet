@@ -53,7 +53,7 @@ pub fn Recording.rename(edit self, renames: [(Text, Text)]) {
 pub fn Recording.read(lines: [Text]) -> Recording {
   var seen = Transcript.new(), answers = List<Answer>(), at = 0, has_complained = false
   while at < lines.size {
-    if prompts.is_pause(lines[at]) {
+    if prompts.is_pause(lines[at]) or is_from_shell(lines[at]) {
       at += 1
       continue
     }
@@ -79,6 +79,16 @@ pub fn Recording.read(lines: [Text]) -> Recording {
   }
 
   Recording { answers, figures: seen.figures() }
+}
+
+// Whether the line is such as "ann@rig-2:~$ ./tune", from before or after the calculator ran.
+fn is_from_shell(line: Str) -> Bool {
+  (user, after) = line.cut('@')
+  line.starts_with("Last login: ")
+    or line.starts_with("$ ")
+    or (after is some(rest)
+      and not user.contains(" ")
+      and ["$ ", "# ", "% "].any(mark => "{rest} ".contains(mark)))
 }
 
 data Exchange { prompt: Text, typed: Text, line_count: Size, menu: Menu = Menu {} }
@@ -113,7 +123,14 @@ fn exchange_at(lines: [Text], is_in_results: Bool) -> Exchange? {
     return Exchange { prompt: line, typed: next[1..].trim(), line_count: 2 }
   }
 
-  (prompt, typed) = try prompts.split_answer(line)
+  (prompt, typed) = prompts.split_answer(line) else {
+    is_asked = not is_in_results
+      and is_bare_answer(next)
+      and line.words().count() > 1
+      and Heading.read(line) is none
+    return if is_asked { Exchange { prompt: line, typed: next, line_count: 2 } } else { none }
+  }
+
   is_sure = Prompt.read(prompt).is_surely_question
   if not is_sure and (is_in_results or prompt.ends_with("=")) { return none }
   if typed == "" and is_bare_answer(next) { return Exchange { prompt, typed: next, line_count: 2 } }

@@ -38,6 +38,14 @@ test "answers are found with their sections, units and accepted defaults" {
 test "an answer may be on the line after its question" {
   expect answers_in("Blades:\n3\nSite name\n> North Sea\nHeight (m) [90]\n>\n")
     == ["Blades = 3", "Site name = North Sea", "Height (m) = 90"]
+  expect answers_in("Enter the number of blades\n3\n== Results ==\nBest gain\n2")
+    == ["Enter the number of blades = 3"]
+}
+
+test "the shell's lines are left out" {
+  log =
+    "Last login: Tue Mar 3\nann@ws-12:~$ ./tune\nBlades: 3\nRESULTS\n[ann@ws-12 tune]$ exit\n$ cd 2"
+  expect answers_in(log) == ["Blades = 3"] and figures_in(log) == []
 }
 
 test "an answer that the old release refused is marked" {
