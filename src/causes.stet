@@ -85,10 +85,12 @@ fn exchange_changes(ledger: Ledger, exchange: Exchange) -> List<(Cause, Text)> {
       answer = ledger.answers[at]
       var changes = List<(Cause, Text)>()
       if changed_default(ledger, exchange) is some((before, after)) {
-        kept = if answer.typed == "" {
-          "the old default was entered"
-        } else {
+        kept = if answer.typed != "" {
           "a typed answer overrode it"
+        } else if before is none {
+          "only Enter was pressed, as before"
+        } else {
+          "the old default was entered"
         }
 
         changes.push(

@@ -70,3 +70,8 @@ test "a new question that can't be ruled out is mentioned" {
   written = lines([outcome_of("s", "Go? y\nGain = 1", "Go? _\nTilt [5]: _\nGain = 2")])
   expect written.any(line => line.contains("could also be the default of a new question"))
 }
+
+test "an old default that was never shown isn't said to have been entered" {
+  written = lines([outcome_of("s", "Tilt (deg): \nGain = 1", "Tilt (deg) [5]: _\nGain = 1")])
+  expect written[3] == "   - from (nothing) to 5, and only Enter was pressed, as before (1 session)"
+}
