@@ -6,6 +6,7 @@ import io
 import printf
 import settings { SizeBase }
 import tasks
+import unix { Stderr, Terminal }
 import ./compare { Rules }
 import ./numbers { Tolerance }
 import ./outcome { Outcome }
@@ -99,6 +100,10 @@ fn print(lines: [Text]) {
   for line in lines { Console.print(printf.replace_control_chars(line)) }
 }
 
+fn show_progress(text: Str) {
+  if Terminal.is_terminal(:error) { _ = Stderr.write("\u{1b}[K{text}\r") }
+}
+
 fn replay_all(files: [cli.File], options: Options) -> u8 {
   var sessions = List<Session>()
   for file in files { sessions.append(read_sessions(file)) }
@@ -108,10 +113,17 @@ fn replay_all(files: [cli.File], options: Options) -> u8 {
   tolerance = options.tolerance else Tolerance.read("0.1%") else panic("it's a percentage")
   rules = Rules { tolerance, special: options.tolerance_for, ignored: options.ignore }
 
-  outcomes = tasks.map(sessions, max_tasks: options.jobs, session => {
-    played = replay(session.recording, command, limits, options.answers)
-    Outcome(session.name, session.recording, played, rules)
+  runs = tasks.map(List.filled_by(sessions.size, at => at), max_tasks: options.jobs, at => {
+    show_progress("replaying {at + 1} of {sessions.size}")
+    replay(sessions[at].recording, command, limits, options.answers)
   })
+
+  // Comparing waits till now, so that a large table can't use up another session's time.
+  show_progress("")
+  var outcomes = List<Outcome>()
+  for at, played in take runs {
+    outcomes.push(Outcome(sessions[at].name, sessions[at].recording, played, rules))
+  }
 
   for outcome in outcomes { print(report.session_lines(outcome) + [""]) }
   print(summary.lines(outcomes) + [report.totals(outcomes)])

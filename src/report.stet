@@ -40,7 +40,7 @@ pub fn session_lines(outcome: Outcome) -> List<Text> {
 
 pub fn totals(outcomes: [Outcome]) -> Text {
   counts = Verdict.all.map(
-    verdict => "{outcomes.count(outcome => outcome.verdict() == verdict)} {verdict}"
+    verdict => "{outcomes.count(outcome => outcome.verdict() == verdict).with_commas()} {verdict}"
   )
   "{outcomes.size.with_noun("session", "sessions")}: {counts.join(", ")}"
 }
@@ -130,7 +130,7 @@ fn figure_items(outcome: Outcome) -> List<Item> {
   } else {
     Item {
       mark: "held",
-      text: "{held} of {outcome.comparisons.size.with_noun("figure", "figures")}",
+      text: "{held.with_commas()} of {outcome.comparisons.size.with_noun("figure", "figures")}",
     }
   }
 
