@@ -32,6 +32,14 @@ pub fn Outcome.new(name: Str, recording: Recording, take run: Run, rules: Rules)
     (result.fates[at] is :used(_)) == was_typed(result.run.ledger, at)
   }
 
+  // After a complete run, each old figure is compared unless the user left it out.
+  claim if result.run.is_complete() {
+    every figure in recording.figures {
+      rules.ignores(figure.label)
+        or any comparison in result.comparisons { comparison.before == figure }
+    }
+  }
+
   var fates = List.filled_by(run.ledger.answers.size, at => fate_of(run, at, rules))
   if not run.is_complete() {
     return Outcome { name, run, fates, comparisons: [], new_figures: [] }
