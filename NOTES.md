@@ -5,7 +5,10 @@
   transcripts, as `script` writes them or as someone pasted them. A transcript doesn't mark what was
   typed, so that's worked out from the shape of each line.
 - **What happens after an answer is withheld?** The spec only says that it isn't reused. The replay
-  takes the release's default and says so, and stops that session if there is none.
+  takes a value from `--answer` or else the release's default, and says so. With neither, it stops
+  that session.
+- **Is a question that's asked twice a tie?** Yes, unless a results heading came between the two. Then
+  the session is taken to have gone round again, and each round gets its own answers.
 - **What is the tolerance?** None is given, so it's 0.1% of the old figure unless an option sets it.
 
 ## Rules that must always hold
@@ -19,3 +22,36 @@
    tolerance.
 6. Every difference is in exactly one group of the summary.
 7. No release is left running, and one that hangs can't hold up the other sessions.
+
+## Other rules
+**Reading**
+- A folder stands for every file in and below it that isn't hidden. If one can't be read, nothing runs.
+- Results start at a heading with "results", "summary", "figures" or "recommended" in it. There, any
+  line with a name or a number is a figure, and prose with no number isn't compared.
+- Elsewhere `Name = 5` is a figure, unless it shows a default or a question mark. `Name: 5` is an
+  answer, but is compared as a figure if the release prints it and doesn't ask it.
+- Only the last value of a figure counts, if it's worked out again after a question.
+- An answer that the old release complained of and asked for again isn't reused.
+
+**Answering**
+- Units are never converted. Spellings of one unit are the same, and an unknown word in brackets counts
+  as a unit. Units that appear or disappear count as different.
+- A new question is treated as one whose answer is withheld. It doesn't make a session different, and
+  nor does a rewording or a new figure.
+- A menu choice is followed by its text, and is withheld if that's no longer offered.
+- If the release asks a question again in the same round, the session stops.
+- "Press Enter to continue" gets Enter, and isn't listed.
+- An answer of more than 4,095 bytes stops the session, since Linux would cut it short.
+
+**Running**
+- The release runs in the current folder, with TERM=dumb, on a terminal 200 columns wide.
+- It's killed and run again if a later question turns out to be a rival for an answer that has been
+  typed. So it may run more than once for a session.
+- /proc tells whether it's waiting for input. Where /proc doesn't say, a question is a line that ends
+  like a prompt, followed by half a second of silence.
+- The figures of a release that doesn't exit with 0 aren't compared.
+
+**Causes**
+- A moved figure is put down to the first of these that fits: rounding, an old answer that didn't reach
+  the release, a new question or an answer that exactly the moved sessions share, or the calculation.
+- A changed default is never given as the cause of a move.
