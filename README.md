@@ -51,8 +51,8 @@ These start from the questions, answers and figures as they were read off the sc
 - An old answer only goes to a question that has the same units, and to no more than one.
 - It only goes there if its likeness score clearly leads both ways: over the other recorded questions
   that could be meant, and over the other live ones that have been seen.
-- What's handed over to be typed is the old answer, or the old default where that was accepted. At a
-  menu, a listed key is only chosen if its text has the old choice's keywords.
+- Away from menus, what's handed over to be typed is the old answer, or the old default where that was
+  accepted. At a menu, a listed key is only chosen if its text was judged to be the old choice.
 - Each recorded answer has one entry in the listing, marked used exactly if it was handed over.
 - A session is only called the same if the release exited with 0, no answer was withheld or left
   unasked, no changed default was found, and every old figure that isn't ignored came back in its
@@ -61,9 +61,10 @@ These start from the questions, answers and figures as they were read off the sc
 
 ## What's only tested
 - Reading a screen: its prompts, units, defaults, menus, sections, numbers and figures.
-- The scores, and so which rewordings count as one question, and which recorded ones could be meant.
-  The vocabulary is in src/words.stet.
-- Pairing old figures with new ones, spotting a changed default, listing the differences and choosing
-  their likely causes.
-- Everything to do with the terminal: telling a question from a slow calculation, typing, starting
-  over, the limits, and leaving no process running. The scripts in test/ do this with real programs.
+- The scores, and so which rewordings count as one question or choice, and which recorded questions
+  could be meant. The vocabulary is in src/words.stet.
+- Pairing old figures with new ones, picking each one's tolerance, spotting a changed default, listing
+  the differences and choosing their likely causes.
+- The code that joins these steps, and everything to do with the terminal: telling a question from a
+  slow calculation, typing, starting over, the limits, and leaving no process running. The scripts in
+  test/ try those on real programs.

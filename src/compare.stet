@@ -16,7 +16,7 @@ pub fn Rules.ignores(self, label: Label) -> Bool {
   @ignored.any(name => Topic(label).is_covered_by(name))
 }
 
-fn Rules.tolerance_for(self, before: Label, after: Label) -> Tolerance {
+pub fn Rules.tolerance_for(self, before: Label, after: Label) -> Tolerance {
   rule = @special.last_where(((name, _)) => {
     Topic(before).is_covered_by(name) or Topic(after).is_covered_by(name)
   })
@@ -63,7 +63,15 @@ pub fn compare(before: [Figure], after: [Figure], rules: Rules) -> List<Comparis
   comparisons
 }
 
-fn holds(before: Figure, after: Figure, rules: Rules) -> Bool {
+pub fn holds(before: Figure, after: Figure, rules: Rules) -> Bool {
+  claim result
+    == (before.label.units == after.label.units
+      and is_near(
+        Template.of(before.value),
+        Template.of(after.value),
+        rules.tolerance_for(before.label, after.label),
+      ))
+
   before.label.units == after.label.units
     and agree(
       Template.of(before.value),
@@ -73,13 +81,16 @@ fn holds(before: Figure, after: Figure, rules: Rules) -> Bool {
 }
 
 // Any words in a value have to be the same, and each of its numbers within tolerance.
+pub spec fn is_near(before: Template, after: Template, tolerance: Tolerance) -> Bool {
+  before.shape == after.shape
+    and before.numbers.size == after.numbers.size
+    and every at in 0..before.numbers.size {
+      numbers.is_within(tolerance, before.numbers[at], after.numbers[at])
+    }
+}
+
 fn agree(before: Template, after: Template, tolerance: Tolerance) -> Bool {
-  claim result
-    == (before.shape == after.shape
-      and before.numbers.size == after.numbers.size
-      and every at in 0..before.numbers.size {
-        numbers.is_within(tolerance, before.numbers[at], after.numbers[at])
-      })
+  claim result == is_near(before, after, tolerance)
 
   if before.shape != after.shape or before.numbers.size != after.numbers.size { return false }
   for at, number in before.numbers {

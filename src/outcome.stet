@@ -40,6 +40,10 @@ pub fn Outcome.new(name: Str, recording: Recording, take run: Run, rules: Rules)
     }
   }
 
+  claim every comparison in result.comparisons {
+    if comparison.shift is :held(figure) { compare.holds(comparison.before, figure, rules) }
+  }
+
   var fates = List.filled_by(run.ledger.answers.size, at => fate_of(run, at, rules))
   if not run.is_complete() {
     return Outcome { name, run, fates, comparisons: [], new_figures: [] }
