@@ -137,3 +137,227 @@ test "a release that can't be started is an error, and not a verdict" with scena
     expect result.exit_code == 2 and result.stdout == ""
   })
 }
+
+// A release that asks these questions and then prints one figure.
+fn asking(prompts: [Text], figure: Str) -> Script {
+  questions = prompts.flat_map(prompt => ask(prompt))
+  Script { steps: questions + [:stdout("== Results ==\r\n{figure}\r\n")] }
+}
+
+test "a unit beside a word in brackets counts" with scenarios {
+  with_tool(() => {
+    log = """
+      Rated power (kW electrical) [5000]: 3300
+      == Results ==
+      Power demand = 3.3 MW
+      """
+    prompts: List<Text> = ["Rated power (MW electrical) [5]: "]
+    stdout = """
+      old.txt: different
+        unused   Rated power electrical (kW) = 3300
+                   the units differ in "Rated power electrical (MW)"
+        withheld Rated power electrical (MW) = 5 (the release's default)
+        moved    Results / Power demand (MW) = 3.3, now 5 (+51.5%)
+        held     0 of 1 figure
+
+      Differences by likely cause
+
+      1. The units changed in "Rated power electrical (MW)"
+         - the answer to "Rated power electrical (kW)" was withheld, and the release's default was taken (1 session)
+         - Results / Power demand (MW) moved by +51.5% (1 session)
+         in old.txt
+
+      1 session: 0 same, 1 different, 0 unchecked
+
+      """
+    scenarios.write_file("old.txt", log)
+    Exec.register("tune", asking(prompts, "Power demand = 5 MW"))
+    result = run_command("replay -r tune old.txt")
+    expect Exec.stdin_of(0) == "\r"
+    expect result == CommandResult { exit_code: 1, stdout }
+  })
+}
+
+test "a unit in the middle of a sentence counts" with scenarios {
+  with_tool(() => {
+    log = """
+      Enter the delay in seconds before the pitch brake engages [1]: 0.2
+      == Results ==
+      Kp = 1.5
+      """
+    prompts: List<Text> = ["Enter the delay in milliseconds before the pitch brake engages [1]: "]
+    stdout = """
+      old.txt: different
+        unused   Enter the delay before the pitch brake engages (s) = 0.2
+                   the units differ in "Enter the delay before the pitch brake engages (ms)"
+        withheld Enter the delay before the pitch brake engages (ms) = 1 (the release's default)
+        held     1 of 1 figure
+
+      Differences by likely cause
+
+      1. The units changed in "Enter the delay before the pitch brake engages (ms)"
+         - the answer to "Enter the delay before the pitch brake engages (s)" was withheld, and the release's default was taken (1 session)
+         in old.txt
+
+      1 session: 0 same, 1 different, 0 unchecked
+
+      """
+    scenarios.write_file("old.txt", log)
+    Exec.register("tune", asking(prompts, "Kp = 1.5"))
+    result = run_command("replay -r tune old.txt")
+    expect Exec.stdin_of(0) == "\r"
+    expect result == CommandResult { exit_code: 1, stdout }
+  })
+}
+
+test "a unit after a dash or in angle brackets counts" with scenarios {
+  with_tool(() => {
+    log = """
+      Minimum blade pitch angle - degrees [0]: 2
+      Maximum generator torque <Nm> [47000]:
+      == Results ==
+      Kp = 1.5
+      """
+    prompts: List<Text> = [
+      "Minimum blade pitch angle - radians [0]: ",
+      "Maximum generator torque <kNm> [47]: ",
+    ]
+    stdout = """
+      old.txt: different
+        unused   Minimum blade pitch angle (deg) = 2
+                   the units differ in "Minimum blade pitch angle (rad)"
+        unused   Maximum generator torque (N·m) = 47000 (the old default)
+                   the units differ in "Maximum generator torque (kN·m)"
+        withheld Minimum blade pitch angle (rad) = 0 (the release's default)
+        withheld Maximum generator torque (kN·m) = 47 (the release's default)
+        held     1 of 1 figure
+
+      Differences by likely cause
+
+      1. The units changed in "Minimum blade pitch angle (rad)"
+         - the answer to "Minimum blade pitch angle (deg)" was withheld, and the release's default was taken (1 session)
+         in old.txt
+
+      2. The units changed in "Maximum generator torque (kN·m)"
+         - the answer to "Maximum generator torque (N·m)" was withheld, and the release's default was taken (1 session)
+         in old.txt
+
+      1 session: 0 same, 1 different, 0 unchecked
+
+      """
+    scenarios.write_file("old.txt", log)
+    Exec.register("tune", asking(prompts, "Kp = 1.5"))
+    result = run_command("replay -r tune old.txt")
+    expect Exec.stdin_of(0) == "\r\r"
+    expect result == CommandResult { exit_code: 1, stdout }
+  })
+}
+
+test "a supplied value is typed where the units differ" with scenarios {
+  with_tool(() => {
+    log = """
+      Rated power (kW electrical) [5000]: 3300
+      == Results ==
+      Power demand = 3.3 MW
+      """
+    prompts: List<Text> = ["Rated power (MW electrical) [5]: "]
+    stdout = """
+      old.txt: different
+        unused   Rated power electrical (kW) = 3300
+                   the units differ in "Rated power electrical (MW)"
+        withheld Rated power electrical (MW) = 3.3 (from --answer)
+        held     1 of 1 figure
+
+      Differences by likely cause
+
+      1. The units changed in "Rated power electrical (MW)"
+         - the answer to "Rated power electrical (kW)" was withheld, and 3.3 was entered from --answer (1 session)
+         in old.txt
+
+      1 session: 0 same, 1 different, 0 unchecked
+
+      """
+    scenarios.write_file("old.txt", log)
+    Exec.register("tune", asking(prompts, "Power demand = 3.3 MW"))
+    result = run_command("replay -r tune --answer rated-power=3.3 old.txt")
+    expect Exec.stdin_of(0) == "3.3\r"
+    expect result == CommandResult { exit_code: 1, stdout }
+  })
+}
+
+test "a figure doesn't hold if a unit in its name changed" with scenarios {
+  with_tool(() => {
+    log = """
+      Gain [1]: 2
+      == Results ==
+      Speed filter corner frequency (Hz nominal) = 0.25
+      """
+    prompts: List<Text> = ["Gain [1]: "]
+    stdout = """
+      old.txt: different
+        used     Gain = 2
+        units    Results / Speed filter corner frequency nominal (Hz) = 0.25, now Results / Speed filter corner frequency nominal (rad/s) = 0.25
+        held     0 of 1 figure
+
+      Differences by likely cause
+
+      1. The results are printed differently
+         - Results / Speed filter corner frequency nominal (Hz) is now Results / Speed filter corner frequency nominal (rad/s) (1 session)
+         in old.txt
+
+      1 session: 0 same, 1 different, 0 unchecked
+
+      """
+    scenarios.write_file("old.txt", log)
+    Exec.register("tune", asking(prompts, "Speed filter corner frequency (rad/s nominal) = 0.25"))
+    result = run_command("replay -r tune old.txt")
+    expect Exec.stdin_of(0) == "2\r"
+    expect result == CommandResult { exit_code: 1, stdout }
+  })
+}
+
+test "respelled units, and words that only look like units, withhold nothing" with scenarios {
+  with_tool(() => {
+    log = """
+      Rated power (kW electrical) [5000]: 3300
+      Min pitch angle (deg) [0]: 2
+      Second tower mode frequency (Hz) [2.9]: 3.1
+      Cut-in wind speed (m/s) [3]: 4
+      == Results ==
+      Power demand = 3300 kW
+      """
+    prompts: List<Text> = [
+      "Rated power (kilowatts electrical) [5000]: ",
+      "Minimum pitch angle (deg) [0]: ",
+      "Frequency of the second tower mode (Hz) [2.9]: ",
+      "Wind speed at cut in (m/s) [3]: ",
+    ]
+    stdout = """
+      old.txt: same
+        used     Rated power electrical (kW) = 3300
+        used     Min pitch angle (deg) = 2
+                   now asked as "Minimum pitch angle (deg)"
+        used     Second tower mode frequency (Hz) = 3.1
+                   now asked as "Frequency of the second tower mode (Hz)"
+        used     Cut-in wind speed (m/s) = 4
+                   now asked as "Wind speed at cut in (m/s)"
+        held     1 of 1 figure
+
+      Differences by likely cause
+
+      1. Questions were reworded, and got their old answers
+         - "Min pitch angle (deg)" is now "Minimum pitch angle (deg)" (1 session)
+         - "Second tower mode frequency (Hz)" is now "Frequency of the second tower mode (Hz)" (1 session)
+         - "Cut-in wind speed (m/s)" is now "Wind speed at cut in (m/s)" (1 session)
+         in old.txt
+
+      1 session: 1 same, 0 different, 0 unchecked
+
+      """
+    scenarios.write_file("old.txt", log)
+    Exec.register("tune", asking(prompts, "Power demand = 3300 kW"))
+    result = run_command("replay -r tune old.txt")
+    expect Exec.stdin_of(0) == "3300\r2\r3.1\r4\r"
+    expect result == CommandResult { exit_code: 0, stdout }
+  })
+}
