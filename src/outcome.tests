@@ -54,3 +54,95 @@ test "what's ignored makes no difference" {
   )
   expect outcome.verdict() == :same and outcome.fates == [:ignored, :used(0)]
 }
+
+// Each entry has two spellings of one unit.
+const spellings = [
+  ("kW", "kilowatts"),
+  ("MW", "megawatts"),
+  ("mW", "milliwatts"),
+  ("s", "seconds"),
+  ("ms", "Milliseconds"),
+  ("min", "minutes"),
+  ("m", "metres"),
+  ("°", "degrees"),
+  ("%", "percent"),
+  ("Nm", "N m"),
+  ("kNm", "kN-m"),
+  ("m/s", "metres per second"),
+  ("m/s²", "m s^-2"),
+  ("kg/m3", "kilograms per cubic metre"),
+  ("1/s", "s^-1"),
+  ("Nm/(rad/s)^2", "N·m·s^2/rad^2"),
+]
+
+// The ways to write a unit, which goes in place of the @.
+const settings = [
+  "in @",
+  "- @ -",
+  ", @,",
+  "(@)",
+  "[@]",
+  "<@>",
+  "\{@}",
+  "\"@\"",
+  "(@ nominal)",
+  "(nominal @)",
+  "(measured in @ on site)",
+  "(units: @)",
+  "[in @]",
+  "at 12 @",
+]
+
+// The name is long, so that the other words alone would make a match.
+fn name_with(unit: Str, setting: u8, place: u8) -> Text {
+  var words: List<Text> = ["Peak", "level", "before", "the", "pitch", "brake", "engages"]
+  words.insert(
+    Int(place) % words.size + 1,
+    settings[Int(setting) % settings.size].replace("@", unit),
+  )
+  words.join(" ")
+}
+
+test "an answer is typed exactly if the unit is the same, wherever it stands" (
+  unit: u8,
+  setting: u8,
+  place: u8,
+) {
+  before = Int(unit) % spellings.size
+  recorded = "{name_with(spellings[before].0, setting, place)} [1]: 7"
+  for after, (short, long) in spellings {
+    for spelling in [short, long] {
+      asked = "{name_with(spelling, setting, place)} [1]: _"
+      typed = outcome_of("s", recorded, asked).run.ledger.exchanges[0].typed else "!"
+      expect (recorded, asked, typed) == (recorded, asked, if after == before { "7" } else { "" })
+    }
+  }
+}
+
+type Layout = equals | colon | column | row
+
+test "a figure holds exactly if the unit is the same, wherever it stands" (
+  unit: u8,
+  setting: u8,
+  place: u8,
+  layout: Layout,
+) {
+  lines = match layout {
+    :equals => "Go? _\n== Results ==\n@ = 7"
+    :colon => "Go? _\n== Results ==\n@: 7"
+    :column => "Go? _\n== Results ==\nCase | @\n1 | 7"
+    :row => "Go? _\n== Results ==\nName | Mean\n@ | 7"
+  }
+
+  before = Int(unit) % spellings.size
+  name = name_with(spellings[before].0, setting, place)
+  if layout is :column and name.contains(":") { return }  // A table's titles have no colon.
+  recorded = lines.replace("_", "y").replace("@", name)
+  for after, (short, long) in spellings {
+    for spelling in [short, long] {
+      printed = lines.replace("@", name_with(spelling, setting, place))
+      verdict: Verdict = if after == before { :same } else { :different }
+      expect (recorded, printed, verdict_of(recorded, printed)) == (recorded, printed, verdict)
+    }
+  }
+}
