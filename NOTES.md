@@ -1,18 +1,11 @@
 # Notes
 
 ## Open questions
-- **What do the recordings look like?** The spec doesn't say. They're taken to be terminal
-  transcripts, as `script` writes them or as someone pasted them. A transcript doesn't mark what was
-  typed, so that's worked out from the shape of each line.
-- **What happens after an answer is withheld?** The spec only says that it isn't reused. The replay
-  takes a value from `--answer` or else the release's default, and says so. With neither, it stops
-  that session.
-- **Is a question that's asked twice a tie?** Yes, unless a results heading came between the two. Then
-  the session is taken to have gone round again, and each round gets its own answers.
-- **What is the tolerance?** None is given, so it's 0.1% of the old figure unless an option sets it.
+None.
 
 ## Rules that must always hold
-1. An old answer is never typed at a question that has other units.
+1. An old answer is never typed at a question that names other units, wherever in the question they
+   stand and however alike the other words are.
 2. An old answer is never typed on a guess: not when two recorded questions match a live one about
    equally well, and no result rests on one that two live questions match about equally well.
 3. Where the old session accepted a default, the old value is typed, and a changed default is
@@ -22,6 +15,8 @@
    tolerance.
 6. Every difference is in exactly one group of the summary.
 7. No release is left running, and one that hangs can't hold up the other sessions.
+8. A figure never holds against one in other units.
+9. A question that hasn't changed, or only spells its unit another way, still gets its old answer.
 
 ## Other rules
 **Reading**
@@ -36,6 +31,12 @@
 **Answering**
 - Units are never converted. Spellings of one unit are the same, and an unknown word in brackets counts
   as a unit. Units that appear or disappear count as different.
+- A heading's units apply to what's under it, unless that states its own. A unit that's only mentioned
+  in passing, as in `Yield per year`, counts beside the heading's. In a heading, it doesn't count.
+- After a withheld answer, the replay takes a value from `--answer` or else the release's default, and
+  says so. With neither, it stops that session.
+- A question that's asked twice is a tie, unless a results heading came between the two. Then each
+  round gets its own answers.
 - A new question is treated as one whose answer is withheld. It doesn't make a session different, and
   nor does a rewording or a new figure.
 - A menu choice is followed by its text, and is withheld if that's no longer offered.

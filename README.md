@@ -45,6 +45,32 @@ was typed, so check how one of yours is read before you trust a replay:
 
     tmp/main show demo/sessions/2023-north-bank.txt
 
+## How units are read
+A unit that the program knows (see src/units.stet) counts wherever it stands in a question or a
+figure's name. It's listed in its standard spelling after the remaining words, so
+`Rated power (kilowatts electrical)` becomes `Rated power electrical (kW)`. Several units all have to
+be the same, in the same order.
+
+Some words may or may not be units: "in", "min", "second" and a lone letter. **Such a word counts as
+a unit, unless a word, a number or a unit comes next and nothing introduces it as one.** It's
+introduced by a number, by "in", or by punctuation such as a bracket, a comma or a dash.
+
+| A unit | Not a unit |
+|-|-|
+| `Hub height m`, `Tip clearance <in>` | `Enter min pitch angle`, `Filter A order` |
+| `Time in min before a restart` | `Second tower mode`, `Gain in region 2` |
+| `Hub height (m above ground)` | `Pitch min (deg)`, `Inertia J (kg m2)` |
+
+The rule has limits:
+- Some things are always taken as words: "cut in", "Min" with a capital, `(min 2)`, a letter that's
+  the whole name, "in" before a word, and "second" before a word unless it follows a number.
+- It can see a unit that isn't there. `Order of filter A` is read as amperes, and `Polynomial degree`
+  as degrees. Such a question gets its answer while it's unchanged, but a rewording may be withheld.
+- It can miss one. `Height m above ground` is read as having none, so it doesn't answer
+  `Height (m) above ground`, and does answer `Height above ground`.
+- **Units that are named only in a line of help text aren't seen,** so a change there withholds nothing.
+- A unit that the program doesn't know only counts if it's alone in round or square brackets.
+
 ## What's proved
 These start from the questions, answers and figures as they were read off the screen.
 

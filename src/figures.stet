@@ -3,25 +3,24 @@ import unicode
 import ./labels { Label }
 import ./numbers { Number }
 import ./prompts { Prompt }
+import ./units { Units }
 
 // `value` is as it was printed, without its units.
 pub data Figure { label: Label, value: Text }
 
-pub fn Figure.new(name: Str, printed: Str) -> Figure {
-  prompt = Prompt.read(name)
+// In a sentence, such as "Converged in 12 passes", the name isn't the end of a phrase.
+pub fn Figure.new(name: Str, printed: Str, is_sentence: Bool = false) -> Figure {
+  prompt = Prompt.read(name, goes_on: is_sentence or prompts.split_units(printed.trim()).1 != "")
   text = if prompt.text == "" { "Value" } else { prompt.text }
-  Figure.with_units(text, [prompt.units, prompt.doubtful_units], printed)
+  Figure.labeled(Label { text, units: prompt.units }, prompt.doubtful_units, printed)
 }
 
 // Its units are those that came with its name, and any that are printed after its value.
-pub fn Figure.with_units(text: Str, named_units: [Text], printed: Str) -> Figure {
+pub fn Figure.labeled(take label: Label, doubtful_units: Str, printed: Str) -> Figure {
   (value, value_units) = prompts.split_units(printed.trim())
-  var units = List<Text>()
-  for found in named_units + [value_units] {
-    if found != "" { units.push_unique(found) }
-  }
-
-  Figure { label: Label { text, units: units.join(", ") }, value }
+  label.units.add(Units.own(doubtful_units))
+  label.units.add(Units.own(value_units))
+  Figure { label, value }
 }
 
 // Reads "Kp: 0.5 s" or "Kp = 0.5, Ki = 0.2".
@@ -48,7 +47,7 @@ pub fn loose_figure(line: Str) -> Figure? {
     return Figure(columns[0], columns[1..].join(" "))
   }
 
-  Figure(line[..first_number], line[first_number..])
+  Figure(line[..first_number], line[first_number..], is_sentence: true)
 }
 
 fn cells(line: Str) -> List<Text> {
@@ -76,7 +75,7 @@ pub fn row_figures(titles: [Text], line: Str) -> List<Figure>? {
   row = cells(line)
   if row.size != titles.size or not row.any(starts_with_number) { return none }
   first = Figure(titles[0], row[0])
-  row_name = "{first.label.text} {first.value} {first.label.units}"
+  row_name = "{first.label.text} {first.value} {first.label.units.listed}"
   List.filled_by(row.size - 1, at => {
     cell = Figure(titles[at + 1], row[at + 1])
     text = "{cell.label.text} at {row_name.trim()}"

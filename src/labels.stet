@@ -1,10 +1,12 @@
-// What a question or a figure is known by. `units` is in its standard spelling, and "" for none.
-pub data Label { section: Text = "", text: Text, units: Text = "" }
+import ./units { Units }
+
+// What a question or a figure is known by.
+pub data Label { section: Text = "", text: Text, units: Units = Units {} }
 
 pub Label is Shown {
   fn text(self) -> Text {
     section = if @section == "" { "" } else { "{@section} / " }
-    if @units == "" { section + @text } else { "{section}{@text} ({@units})" }
+    if @units.listed == "" { section + @text } else { "{section}{@text} ({@units.listed})" }
   }
 }
 
@@ -21,4 +23,5 @@ pub fn Label.renamed(self, renames: [(Text, Text)]) -> Label {
   label
 }
 
-expect "{Label { section: "Pitch", text: "Rate", units: "deg/s" }}" == "Pitch / Rate (deg/s)"
+expect "{Label { section: "Pitch", text: "Rate", units: Units.own("deg/s") }}"
+  == "Pitch / Rate (deg/s)"

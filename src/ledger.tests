@@ -45,6 +45,31 @@ test "an answer isn't reused in other units" {
   expect play("== Size (m) ==\nHeight: 90", "== Size (ft) ==\nHeight:") == ["!"]
 }
 
+test "a heading's units still count if a question only mentions others in passing" {
+  question = each(
+    "Yield per year",
+    "Yield in year 1",
+    "Yield in peak hours",
+    "Yield - A",
+    "Loss of the rpm sensor",
+  )
+  log = "== Energy (kWh) ==\n{question}: 9"
+  expect play(log, "== Energy (MWh) ==\n{question}:") == ["!"]
+  expect play(log, "== Energy <kWh> ==\n{question}:") == ["9"]
+}
+
+test "a question's own units take the place of a heading's" {
+  question = each("Tilt - degrees", "Tilt <deg>", "Tilt degrees", "Tilt (units: deg)")
+  expect play("== Size (m) ==\nTilt (deg): 5", "== Size (ft) ==\n{question}:") == ["5"]
+}
+
+test "a heading's units count however it states them" {
+  heading = each("Loads (@ peak)", "Loads <@>", "Loads @", "Loads (@, s)", "Loads (@) per year")
+  log = "== {heading.replace("@", "kN")} ==\nThrust: 9"
+  expect play(log, "== {heading.replace("@", "MN")} ==\nThrust:") == ["!"]
+  expect play(log, "== {heading.replace("@", "kilonewtons")} ==\nThrust:") == ["9"]
+}
+
 test "units tell two questions apart" {
   expect play("Speed (rpm): 12\nSpeed (rad/s): 1.3", "Speed (rad/s):\nSpeed (rpm):")
     == ["1.3", "12"]

@@ -59,7 +59,7 @@ pub fn Menu.choices_for(self, prompt: Prompt) -> List<Choice> {
     and not @choices.any(
       choice => choice.key.equals_no_case_ascii(default) or choice.means(default)
     )
-  if is_off_menu or (prompt.units != "" and not is_bare(prompt.text)) { [] } else { @choices }
+  if is_off_menu or (prompt.shows_units and not is_bare(prompt.text)) { [] } else { @choices }
 }
 
 fn is_title(line: Str) -> Bool {

@@ -1,7 +1,6 @@
 // Works out what one replay showed: the fate of each answer and figure, and the verdict.
 import ./compare { Comparison, Rules }
 import ./figures { Figure }
-import ./labels { Label }
 import ./ledger { Exchange, Ledger, yes_or_no }
 import ./numbers { Number }
 import ./recording { Answer, Recording }
@@ -120,13 +119,7 @@ fn unasked_answers(answers: [Answer], fates: [Fate]) -> List<Size> {
 }
 
 fn as_figure(answer: Answer) -> Figure {
-  question = answer.question
-  figure = Figure.with_units(
-    question.label.text,
-    [question.label.units, question.doubtful_units],
-    answer.typed,
-  )
-  Figure { label: Label { ..figure.label, section: question.label.section }, value: figure.value }
+  Figure.labeled(answer.question.label, answer.question.doubtful_units, answer.typed)
 }
 
 // Returns the old default and the new one, if this exchange's question has had its default changed.

@@ -1,26 +1,35 @@
 // Takes a prompt such as "Rated power (kW) [5000]: " apart into its words, units and default.
+import ./mentions
 import ./menus { Choice }
 import ./numbers { Number, Template }
-import ./units
+import ./units { Units }
+import ./tokens
 
 // `doubtful_units` is bracketed text that could be a choice or a unit that isn't known here, as in
 // [auto] or (counts/tick). `is_surely_question` is set by marks that output seldom has.
+// `shows_units` is set by units in brackets, or where else a prompt usually has them.
 pub data Prompt {
   text: Text = "",
-  units: Text = "",
+  units: Units = Units {},
   default: Text? = none,
   doubtful_units: Text = "",
   is_surely_question: Bool = false,
+  shows_units: Bool = false,
   choices: List<Choice> = [],
 }
 
-pub fn Prompt.read(line: Str) -> Prompt {
+// `goes_on` says that a word or a unit comes straight after the line.
+pub fn Prompt.read(line: Str, goes_on: Bool = false) -> Prompt {
   var prompt = Prompt { is_surely_question: line.contains("?") }
   var rest = line, words = ""
-  while next_group(rest) is some((start, end)) {
-    words.add("{rest[..start]} ")
+  while next_remarks(rest) is some((start, end)) {
     is_square = rest[start] == '['
     inside = rest[start + 1..end - 1].trim()
+    has_units = inside == "-"
+      or tokens.split(inside).any(token => token.kind is :word and units.is_known(token.text))
+    words.add(
+      prompt.without_units(rest[..start], has_units or (words == "" and is_name(rest[..start])))
+    )
     rest = rest[end..]
     if is_square and prompt.is_default(inside, is_last: not rest.contains("[")) {
       prompt.set_default(inside)
@@ -29,9 +38,39 @@ pub fn Prompt.read(line: Str) -> Prompt {
     }
   }
 
-  words.add(rest)
-  prompt.text = prompt.without_units(words.replace("?", " ").trim_chars(punctuation))
+  words.add(prompt.without_units(rest, goes_on or (words == "" and is_name(rest))))
+  spaced = words.replace("?", " ").trim_chars(punctuation).replace(",", " , ")
+  prompt.text = spaced.words().list().join(" ").replace(" ,", ",")
   prompt
+}
+
+// Adds the units that are in running text, and returns its other words.
+fn Prompt.without_units(edit self, text: Str, goes_on: Bool = false) -> Text {
+  reading = mentions.read(text, goes_on)
+  @units.add(reading.units)
+  if reading.is_like_prompt { @shows_units = true }
+  "{reading.text} "
+}
+
+// A letter that's the whole of a name, as in "K = 2", isn't a unit.
+fn is_name(text: Str) -> Bool {
+  not text.trim_chars(punctuation).trim_prefix("- ").contains(" ")
+}
+
+// Returns the first bracketed group that isn't a part of a longer unit, as in "Nm/(rad/s)^2".
+fn next_remarks(text: Str) -> (Size, Size)? {
+  var from = 0
+  loop {
+    (start, end) = try next_group(text[from..])
+    (before, after) = (text[..from + start], text[from + end..])
+    is_joined = ["/", "*", "·"].any(sign => before.ends_with(sign))
+      or ["/", "^", "²"].any(sign => after.starts_with(sign))
+    if not (is_joined and units.is_known(text[from + start..from + end])) {
+      return (from + start, from + end)
+    }
+
+    from += end
+  }
 }
 
 const punctuation = ascii_set(" \t:>=.,")
@@ -72,9 +111,8 @@ fn Prompt.set_default(edit self, shown: Str) {
 }
 
 fn Prompt.add_units(edit self, more: Str) {
-  if more != "" and more != @units {
-    @units = if @units == "" { more } else { "{@units}, {more}" }
-  }
+  @units.add(Units.own(more))
+  if more != "" { @shows_units = true }
 }
 
 // Handles one remark in brackets, and returns any of it that belongs among the prompt's words.
@@ -92,8 +130,8 @@ fn Prompt.add_note(edit self, note: Str) -> Text {
   } else if Choice.read(note) is some(choice) {
     @choices.push(choice)
   } else if note.contains(" ") or note.lower_ascii() is "kp" | "ki" | "kd" {
-    return ", {note} "
-  } else if note.contains("|") or (note.contains("/") and not note.split('/').any(is_unit)) {
+    return @without_units(", {note}")
+  } else if note.contains("|") or (note.contains("/") and not note.split('/').any(units.is_known)) {
     @doubtful_units = note
   } else if note.lower_ascii() is not "optional" | "required" {
     @add_units(note)  // An unknown word may be a unit, so a change to it has to count as one.
@@ -101,8 +139,6 @@ fn Prompt.add_note(edit self, note: Str) -> Text {
 
   ""
 }
-
-fn is_unit(text: Str) -> Bool { units.standard(text) is not none }
 
 fn is_yes_or_no(note: Str) -> Bool { note.lower_ascii() is "y/n" | "yes/no" }
 
@@ -129,28 +165,6 @@ fn range_units(note: Str) -> Text? {
 pub fn split_units(value: Str) -> (Str, Text) {
   end = if numbers.number_at(value, 0) is some((_, after)) { after } else { value.find_or_end(' ') }
   if units.standard(value[end..]) is some(known) { (value[..end], known) } else { (value, "") }
-}
-
-// Takes units out of running text, as in "Rated power in kW", "Height, m" or "Rated rpm".
-fn Prompt.without_units(edit self, text: Str) -> Text {
-  var words = text.replace(",", " , ").words().map(word => copy word)
-  for start in 1..max(words.size, 1) {
-    if Number.read(words[start - 1]) is not none { continue }
-    is_announced = words[start - 1] is "in" | ","
-    for end in reverse start + 1..min(start + 5, words.size) + 1 {
-      ends_phrase = words.get(end) is none or words[end] is "," | "of" | "at" | "for" | "above"
-      if not ends_phrase or not (is_announced or is_only_ever_unit(words[start])) { continue }
-      @add_units(units.standard(words[start..end].join(" ")) else continue)
-      words.remove_range(if is_announced { start - 1 } else { start }, end)
-      return words.join(" ").replace(" ,", ",").trim_chars(punctuation)
-    }
-  }
-
-  words.join(" ").replace(" ,", ",")
-}
-
-fn is_only_ever_unit(word: Str) -> Bool {
-  word.contains("/") or word is "%" | "rpm" | "RPM" | "Hz" | "kW" | "MW" | "kNm" | "deg" | "rad"
 }
 
 // Splits a line of a transcript into a prompt and what follows it, if it has that shape.
@@ -192,12 +206,6 @@ fn prompt_ends(line: Str) -> List<Size> {
   }
 
   ends
-}
-
-// Returns the last known units that the text has in brackets or after "in", or "".
-pub fn known_units(text: Str) -> Text {
-  found = Prompt.read(text).units.split_text(", ").filter(is_unit)
-  copy (found.last() else "")
 }
 
 // Whether the line only asks for a key, as "Press Enter to continue" does.

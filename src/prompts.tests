@@ -1,6 +1,6 @@
 fn parts(line: Str) -> Text {
   prompt = Prompt.read(line)
-  "{prompt.text}|{prompt.units}|{prompt.default else "none"}"
+  "{prompt.text}|{prompt.units.listed}|{prompt.default else "none"}"
 }
 
 test "units and defaults are found wherever they're written" {
@@ -14,6 +14,13 @@ test "units and defaults are found wherever they're written" {
     "Rated power [kW, default 5000]: ",
     "Rated power (100-9000 kW) [5000]: ",
     "Rated power kW (optional): [5000] ",
+    "Rated power - kilowatts [5000]: ",
+    "Rated power <kW> [5000]: ",
+    "Rated power (units: kW) [5000]: ",
+    "Rated power, in units of kW [5000]: ",
+    "Rated kW power [5000]: ",
+    "kW Rated power [5000]: ",
+    "Rated power_kW [5000]: ",
   )
 
   expect parts(line) == "Rated power|kW|5000"
@@ -32,6 +39,44 @@ test "other prompts" {
   expect parts("Damping in second mode: ") == "Damping in second mode||none"
   expect parts("Speed (at the shaft, rpm): ") == "Speed, at the shaft|rpm|none"
   expect parts("Overspeed (% of rated): ") == "Overspeed of rated|%|none"
+}
+
+test "a unit of several words is read whole" {
+  expect parts("Gain in Nm/(rad/s)^2 below rated: ") == "Gain below rated|N·m·s^2/rad^2|none"
+  expect parts("Rate in degrees per sample: ") == "Rate|deg/sample|none"
+  expect parts("Samples per second: ") == "Samples|1/s|none"
+  expect parts("Oil in degrees C when cold: ") == "Oil when cold|°C|none"
+}
+
+test "units are listed in the order in which they stand" {
+  expect parts("Delay (s) after a gust in ms: ") == "Delay after a gust|s, ms|none"
+  expect parts("Delay in ms after a gust (s): ") == "Delay after a gust|ms, s|none"
+}
+
+fn listed(line: Str) -> Text { Prompt.read(line).units.listed }
+
+// A doubtful word is a unit unless the sentence goes on after it, or if it's introduced as one.
+test listed {
+  "Hub height m: "                           => "m"
+  "Tip clearance <in>: "                     => "in"
+  "Tip clearance in in: "                    => "in"
+  "Settling time min: "                      => "min"
+  "Time in min before a restart: "           => "min"
+  "Hub height (m above ground): "            => "m"
+  "Averaging time in s for the wind (m/s): " => "s, m/s"
+  "Enter the min. pitch: "                   => ""
+  "Enter min/max pitch (deg): "              => "deg"
+  "Pitch min (deg): "                        => "deg"
+  "Pitch (deg, min 0, max 90): "             => "deg"
+  "Enter min rpm: "                          => "rpm"
+  "Tower - second mode: "                    => ""
+  "Gain (in region 2): "                     => ""
+  "Power in kW in region 2: "                => "kW"
+  "Speed at cut in: "                        => ""
+  "Inertia J [kg m2]: "                      => "kg·m^2"
+  "Filter A order: "                         => ""
+  "K: "                                      => ""
+  "The rotor's K2, e.g. zero: "              => ""
 }
 
 test "a word in brackets that isn't known is kept as a possible unit" {

@@ -42,6 +42,15 @@ test "an answer may be on the line after its question" {
     == ["Enter the number of blades = 3"]
 }
 
+test "a heading that mentions a unit is still a heading" {
+  expect answers_in("Filter A:\nOrder: 2\nOperating hours:\nShare: 1\nAngles - degrees:\nTilt: 5")
+    == ["Filter A / Order = 2", "Operating hours / Share = 1", "Angles - degrees / Tilt (deg) = 5"]
+}
+
+test "a question that mentions a unit keeps its menu" {
+  expect answers_in("1) Linear\n2) Cubic\nPolynomial degree [1]: 2") == ["Polynomial (deg) = Cubic"]
+}
+
 test "the shell's lines are left out" {
   log =
     "Last login: Tue Mar 3\nann@ws-12:~$ ./tune\nBlades: 3\nRESULTS\n[ann@ws-12 tune]$ exit\n$ cd 2"
@@ -104,4 +113,14 @@ test "figures are found in lists, tables and sentences" {
 test "a figure that's worked out again replaces the earlier one" {
   expect figures_in("Go? y\nPole = 1\nPole = 2\nPole = 3\nAgain? y\nPole = 4\nPole = 5\n")
     == ["Pole = 4", "Pole #2 = 5"]
+}
+
+test "a figure's name may end in a doubtful word, or be nothing but a unit" {
+  log = "Go? y\n== Results ==\nPitch min = 2 deg\nK = 3\nRPM = 12\nConverged in 9 passes"
+  expect figures_in(log) == [
+    "Results / Pitch min (deg) = 2",
+    "Results / K = 3",
+    "Results / Value (rpm) = 12",
+    "Results / Converged in = 9 passes",
+  ]
 }

@@ -2,6 +2,7 @@
 import unicode
 import ./numbers { Template }
 import ./prompts
+import ./units { Units }
 
 // Headings of one style are at one level, so a new one replaces the last and all that's below it.
 pub data Heading { style: Text, title: Text, starts_results: Bool = false }
@@ -26,10 +27,23 @@ pub fn Outline.note_question(edit self) {
   if @open.find_where(heading => heading.starts_results) is some(at) { @open.truncate(at) }
 }
 
-// Such as "Pitch / Filter". Among the results, it starts at their heading.
-pub fn Outline.section(self) -> Text {
-  start = @open.find_where(heading => heading.starts_results) else 0
-  @open[start..].map(heading => heading.title).join(" / ")
+// Among the results, the headings above theirs don't apply.
+fn Outline.headings(self) -> [Heading] {
+  @open[(@open.find_where(heading => heading.starts_results) else 0)..]
+}
+
+// Such as "Pitch / Filter".
+pub fn Outline.section(self) -> Text { @headings().map(heading => heading.title).join(" / ") }
+
+// Returns the known units of the nearest heading that states any, as "Geometry (m)" does.
+pub fn Outline.units(self) -> Units {
+  for _, heading in reverse @headings() {
+    stated = prompts.Prompt.read(heading.title).units
+    known = stated.known()
+    if stated.are_own and not known.is_empty() { return Units.own(known.join(", ")) }
+  }
+
+  Units {}
 }
 
 fn has_version(title: Str) -> Bool {
@@ -76,7 +90,7 @@ pub fn Heading.read(whole_line: Str) -> Heading? {
 
   // A prompt has a space after its colon, or else some mark of a question.
   prompt = prompts.Prompt.read(line)
-  is_prompt = prompt.is_surely_question or prompt.units != ""
+  is_prompt = prompt.is_surely_question or prompt.shows_units
   if whole_line.ends_with(":") and not is_prompt { Heading.titled(":", line) } else { none }
 }
 

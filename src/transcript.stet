@@ -5,6 +5,7 @@ import ./labels { Label }
 import ./menus { Choice, Menu }
 import ./prompts { Prompt }
 import ./sections { Heading, Outline }
+import ./units { Units }
 
 // At a menu, `default` is the text of a choice. `round` is how often the question has come up
 // before and been followed by results.
@@ -132,10 +133,12 @@ fn read_prompt(line: Str) -> Prompt {
   Prompt.read(if is_numbered { rest else text } else { text })
 }
 
-// Units in a heading, as in "Geometry (m)", apply to whatever is under it that has none.
-fn Transcript.label(self, text: Str, units: Str) -> Label {
-  section = @outline.section()
-  Label { section, text, units: if units == "" { prompts.known_units(section) } else { units } }
+// Units in a heading, as in "Geometry (m)", apply to whatever is under it that has none of its own.
+fn Transcript.label(self, text: Str, named: Units) -> Label {
+  var units = Units { ..named, are_own: true }
+  if not named.are_own { units.add(@outline.units()) }
+  is_only_units = text == "" and named.listed != ""
+  Label { section: @outline.section(), text: if is_only_units { "Value" } else { text }, units }
 }
 
 // Whether the line is a message such as "Note: speeds are in rpm", which only looks like an answer.

@@ -13,7 +13,7 @@ const unprefixed = [
   "deg degree ° º", "% percent pct", "rpm rpm", "min minute", "h hr hour", "t tonne", "K kelvin",
   "°C degc celsius ℃", "°F degf fahrenheit", "dB db decibel", "pu p.u.", "ft foot feet",
   "in inch inches", "lb pound", "lbf", "mph", "kn knot", "hp horsepower", "psi", "rev revolution",
-  "Hz hz", "kW kw", "day", "yr year", "mi mile", "yd yard",
+  "Hz hz", "kW kw", "day", "yr year", "mi mile", "yd yard", "°C °celsius", "°F °fahrenheit",
 ]
 
 const prefixes = [
@@ -59,6 +59,31 @@ fn name_table() -> Map<Text, Text> {
   }
 
   table
+}
+
+// The units that a question or a figure names. `listed` has them in order and in their standard
+// spellings, and is "" for none. `are_own` says that its value is surely in one of them, so that a
+// heading's units don't apply.
+pub data Units { listed: Text = "", are_own: Bool = false }
+
+pub fn Units.own(listed: Str) -> Units { Units { listed, are_own: listed != "" } }
+
+pub fn Units.add(edit self, more: Units) {
+  if more.listed != "" and more.listed != @listed {
+    @listed = if @listed == "" { more.listed } else { "{@listed}, {more.listed}" }
+  }
+
+  @are_own = @are_own or more.are_own
+}
+
+// Leaves out the words that only count because they were in brackets.
+pub fn Units.known(self) -> List<Text> {
+  @listed.split_text(", ").filter(is_known).map(unit => copy unit)
+}
+
+pub fn is_known(text: Str) -> Bool {
+  is_one_word = text.bytes.all(byte => byte.is_letter())
+  (if is_one_word { symbols_of(text) } else { standard(text) }) is not none
 }
 
 // A unit, such as kg, and its power.
@@ -109,6 +134,7 @@ fn read_product(edit scanner: scan.Scanner, depth: Size) -> List<Factor>? {
       continue
     }
 
+    spelled_power = if scanner.eat("square ") { 2 } else if scanner.eat("cubic ") { 3 } else { 1 }
     var part = List<Factor>()
     if scanner.eat("(") {
       part = try read_product(edit scanner, depth + 1)
@@ -119,7 +145,7 @@ fn read_product(edit scanner: scan.Scanner, depth: Size) -> List<Factor>? {
 
     // In "kgm2" the power is only the metre's, but in "(rad/s)^2" it's every unit's.
     is_group = scanner.text_since(0).ends_with(")")
-    power = try read_power(edit scanner)
+    power = spelled_power * (try read_power(edit scanner))
     for at, factor in part {
       raised = if is_group or at == part.size - 1 { power } else { 1 }
       factors.push(Factor { symbol: factor.symbol, power: factor.power * raised * sign })
@@ -129,7 +155,10 @@ fn read_product(edit scanner: scan.Scanner, depth: Size) -> List<Factor>? {
 
 fn read_symbols(edit scanner: scan.Scanner) -> Text? {
   if scanner.eat("p.u") { return "pu" }
-  word = scanner.eat_chars_while(c => c is 'a'..='z' | 'A'..='Z' | '%' or Int(c) > 127)
+  symbols_of(scanner.eat_chars_while(c => c is 'a'..='z' | 'A'..='Z' | '%' or Int(c) > 127))
+}
+
+fn symbols_of(word: Str) -> Text? {
   name = word.lower_ascii()
   copy try (symbols.get(word) else names.get(name) else names.get(name.trim_suffix("s")))
 }
@@ -150,6 +179,8 @@ test "one unit has one spelling" {
   expect standard(each("kg m^2", "kgm2", "kg·m²", "kg m**2")) == "kg·m^2"
   expect standard(each("Nm/(rad/s)^2", "N m s^2/rad^2")) == "N·m·s^2/rad^2"
   expect standard(each("RPM", "rpm")) == "rpm" and standard(each("°", "Degrees")) == "deg"
+  expect standard(each("kg/m3", "kilograms per cubic metre")) == "kg/m^3"
+  expect standard(each("deg C", "degrees Celsius")) == "°C"
   expect standard("1/s") == "1/s" and standard("-") == "" and standard("p.u.") == "pu"
 }
 
