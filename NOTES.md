@@ -31,6 +31,7 @@ None.
 **Answering**
 - Units are never converted. Spellings of one unit are the same, and an unknown word in brackets counts
   as a unit. Units that appear or disappear count as different.
+- A word that scales a unit, such as "thousands" or "tenths", has to be the same too.
 - A heading's units apply to what's under it, unless that states its own. A unit that's only mentioned
   in passing, as in `Yield per year`, counts beside the heading's. In a heading, it doesn't count.
 - After a withheld answer, the replay takes a value from `--answer` or else the release's default, and

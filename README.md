@@ -49,7 +49,8 @@ was typed, so check how one of yours is read before you trust a replay:
 A unit that the program knows (see src/units.stet) counts wherever it stands in a question or a
 figure's name. It's listed in its standard spelling after the remaining words, so
 `Rated power (kilowatts electrical)` becomes `Rated power electrical (kW)`. Several units all have to
-be the same, in the same order.
+be the same, in the same order. One that follows a number counts too, but is listed with its number,
+as in `Pitch at 12 m/s (deg)`.
 
 Some words may or may not be units: "in", "min", "second" and a lone letter. **Such a word counts as
 a unit, unless a word, a number or a unit comes next and nothing introduces it as one.** It's

@@ -1,6 +1,7 @@
 // Finds the figures in a calculator's output: named values, and the cells of tables.
 import unicode
 import ./labels { Label }
+import ./mentions
 import ./numbers { Number }
 import ./prompts { Prompt }
 import ./units { Units }
@@ -34,9 +35,23 @@ pub fn named_figures(line: Str) -> List<Figure> {
 }
 
 fn named_figure(text: Str) -> Figure? {
-  (name, rest) = if text.contains(" = ") { text.cut_text(" = ") } else { text.cut_text(": ") }
+  (name, rest) = if text.contains(" = ") { text.cut_text(" = ") } else { cut_at_colon(text) }
   value = try rest
   if value.is_blank() or name.contains("=") { none } else { Figure(name, value) }
+}
+
+// A colon in brackets, as in "Lag (units: s): 0.5", is a part of the name if another follows.
+fn cut_at_colon(text: Str) -> (Str, Str?) {
+  var from = 0
+  while text[from..].find_bytes(": ") is some(at) {
+    if prompts.next_group(text[from..]) is some((start, end)) and start < at {
+      from += end
+    } else {
+      return (text[..from + at], text[from + at + 2..])
+    }
+  }
+
+  text.cut_text(": ")
 }
 
 // Reads any line that has a number, such as "Stable with a margin of 45 deg".
@@ -75,11 +90,15 @@ pub fn row_figures(titles: [Text], line: Str) -> List<Figure>? {
   row = cells(line)
   if row.size != titles.size or not row.any(starts_with_number) { return none }
   first = Figure(titles[0], row[0])
-  row_name = "{first.label.text} {first.value} {first.label.units.listed}"
+  key = mentions.read(first.value, goes_on: prompts.is_name(first.value))
+  row_name = "{first.label.text} {key.text} {first.label.units.listed}"
+  var row_units = key.units
+  row_units.add(Units { in_text: first.label.units.in_text + first.label.units.known() })
   List.filled_by(row.size - 1, at => {
-    cell = Figure(titles[at + 1], row[at + 1])
-    text = "{cell.label.text} at {row_name.trim()}"
-    Figure { label: Label { ..cell.label, text }, value: cell.value }
+    var cell = Figure(titles[at + 1], row[at + 1])
+    cell.label.text.add(" at {row_name.trim()}")
+    cell.label.units.add(row_units)
+    cell
   })
 }
 

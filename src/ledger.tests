@@ -45,6 +45,23 @@ test "an answer isn't reused in other units" {
   expect play("== Size (m) ==\nHeight: 90", "== Size (ft) ==\nHeight:") == ["!"]
 }
 
+test "a unit counts after a number, and with a word that scales it" {
+  (before, after) = each(
+    ("at 12 m/s (deg)", "at 12 mph (deg)"),
+    ("at 5MW (deg)", "at 5mW (deg)"),
+    ("as a 10-min mean (kW)", "as a 10-s mean (kW)"),
+    ("in seconds", "in tenths of a second"),
+    ("(Nm)", "(thousands of Nm)"),
+    ("(rpm)", "(x1000 rpm)"),
+    ("in metres", "in square metres"),
+    ("in deg", "in deg/sample"),
+  )
+
+  name = "Peak level before the pitch brake engages"
+  expect play("{name} {before}: 7", "{name} {after}:") == ["!"]
+  expect play("{name} {after}: 7", "{name} {after}:") == ["7"]
+}
+
 test "a heading's units still count if a question only mentions others in passing" {
   question = each(
     "Yield per year",

@@ -18,7 +18,9 @@ pub fn read(text: Str, goes_on: Bool = false) -> Reading {
     }
 
     if mention.lead is :number {
-      kept.extend(all[at..mention.end])
+      if all[at - 1].is_hyphen() { _ = kept.pop() }
+      kept.push(Token { text: mention.unit, kind: :word, is_attached: mention.unit == "%" })
+      reading.units.in_text.push(mention.unit)
     } else {
       for token in kept.split_off(introduction_start(kept)) {
         if token.closer() is some(closer) { closers.push(closer) }
@@ -31,8 +33,31 @@ pub fn read(text: Str, goes_on: Bool = false) -> Reading {
     at = mention.end
   }
 
+  reading.units.in_text.append(kept.filter_map(scale))
   reading.text = tokens.join(kept)
   reading
+}
+
+// Whether the text is such as "kW electrical", "in kW" or "units: s".
+pub fn starts_with_unit(text: Str) -> Bool {
+  all = tokens.split(text)
+  for at in 0..all.size {
+    if mention_at(all, at, goes_on: false) is some(mention) {
+      return introduction_start(all[..at]) == 0 and (at > 0 or not is_ordinary(mention.written))
+    }
+  }
+
+  false
+}
+
+// Returns the word if it changes what a unit means, as in "tenths of a second" or "x1000 rpm".
+fn scale(token: Token) -> Text? {
+  word = copy token.text.lower_ascii().trim_suffix("s")
+  is_scale = word.trim_suffix("th") is "hundred" | "thousand" | "million"
+    or word is "kilo" | "mega" | "giga" | "centi" | "milli" | "micro"
+    or word is "tenth" | "sq" | "cubed"
+    or word.starts_with("x10")
+  if is_scale { word } else { none }
 }
 
 // What comes straight before a unit. `mark` is any other punctuation that can introduce one.
@@ -94,13 +119,18 @@ fn Mention.is_like_prompt(self) -> Bool {
 // "Gain of the rpm sensor".
 fn Mention.is_own(self) -> Bool {
   if @is_like_prompt() { return true }
-  word = @written.lower_ascii()
-  is_noun = is_period(word) or word is "foot" | "bar" | "degree" | "revolution"
-  if is_noun or is_doubtful(word) or word.starts_with("per ") {
-    @lead is :mark and @sequel is :nothing
-  } else {
-    @is_set_off() or (@sequel is :nothing | :link and not is_period(word.trim_suffix("s")))
-  }
+  if is_ordinary(@written) { return @lead is :mark and @sequel is :nothing }
+  @is_set_off()
+    or (@sequel is :nothing | :link and not is_period(@written.lower_ascii().trim_suffix("s")))
+}
+
+// Whether it's common in a sentence that isn't giving units.
+fn is_ordinary(written: Str) -> Bool {
+  word = written.lower_ascii()
+  is_doubtful(word)
+    or is_period(word)
+    or word is "foot" | "bar" | "degree" | "revolution"
+    or word.starts_with("per ")
 }
 
 fn is_period(word: Str) -> Bool { word is "second" | "minute" | "hour" | "day" | "year" }

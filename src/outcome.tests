@@ -94,20 +94,17 @@ const settings = [
 ]
 
 // The name is long, so that the other words alone would make a match.
-fn name_with(unit: Str, setting: u8, place: u8) -> Text {
+fn name_with(unit: Str, setting: Str, place: u8) -> Text {
   var words: List<Text> = ["Peak", "level", "before", "the", "pitch", "brake", "engages"]
-  words.insert(
-    Int(place) % words.size + 1,
-    settings[Int(setting) % settings.size].replace("@", unit),
-  )
+  words.insert(Int(place) % words.size + 1, setting.replace("@", unit))
   words.join(" ")
 }
 
 test "an answer is typed exactly if the unit is the same, wherever it stands" (
   unit: u8,
-  setting: u8,
   place: u8,
 ) {
+  setting = each(settings)
   before = Int(unit) % spellings.size
   recorded = "{name_with(spellings[before].0, setting, place)} [1]: 7"
   for after, (short, long) in spellings {
@@ -123,7 +120,6 @@ type Layout = equals | colon | column | row
 
 test "a figure holds exactly if the unit is the same, wherever it stands" (
   unit: u8,
-  setting: u8,
   place: u8,
   layout: Layout,
 ) {
@@ -134,6 +130,7 @@ test "a figure holds exactly if the unit is the same, wherever it stands" (
     :row => "Go? _\n== Results ==\nName | Mean\n@ | 7"
   }
 
+  setting = each(settings)
   before = Int(unit) % spellings.size
   name = name_with(spellings[before].0, setting, place)
   if layout is :column and name.contains(":") { return }  // A table's titles have no colon.
@@ -141,8 +138,17 @@ test "a figure holds exactly if the unit is the same, wherever it stands" (
   for after, (short, long) in spellings {
     for spelling in [short, long] {
       printed = lines.replace("@", name_with(spelling, setting, place))
-      verdict: Verdict = if after == before { :same } else { :different }
-      expect (recorded, printed, verdict_of(recorded, printed)) == (recorded, printed, verdict)
+      comparison = outcome_of("s", recorded, printed).comparisons.last() else panic("a figure")
+      has_held = comparison.shift is :held(_)
+      expect comparison.before.value == "7"
+      expect (recorded, printed, has_held) == (recorded, printed, after == before)
     }
   }
+}
+
+test "a table's figures don't hold if its first column is in other units" {
+  lines = "Go? _\n== Results ==\nPower (kW) | Peak level before the brake engages\n{each("5", "rated")} | 7"
+  recorded = lines.replace("_", "y")
+  expect verdict_of(recorded, lines.replace("kW", "MW")) == :different
+  expect verdict_of(recorded, lines.replace("(kW)", "in kilowatts")) == :same
 }

@@ -53,7 +53,7 @@ fn Prompt.without_units(edit self, text: Str, goes_on: Bool = false) -> Text {
 }
 
 // A letter that's the whole of a name, as in "K = 2", isn't a unit.
-fn is_name(text: Str) -> Bool {
+pub fn is_name(text: Str) -> Bool {
   not text.trim_chars(punctuation).trim_prefix("- ").contains(" ")
 }
 
@@ -92,7 +92,7 @@ pub fn next_group(text: Str) -> (Size, Size)? {
 fn Prompt.is_default(self, inside: Str, is_last: Bool) -> Bool {
   if not is_last or named_default(inside) is not none or is_yes_or_no(inside) { return false }
   if range_units(inside) is not none or inside.lower_ascii().contains(", default") { return false }
-  if units.standard(inside) is none { return true }
+  if units.standard(inside) is none { return not mentions.starts_with_unit(inside) }
 
   // A letter such as N or A is a unit, unless the prompt offers a choice.
   (inside == "N" and @is_surely_question) or (inside.size == 1 and @doubtful_units != "")

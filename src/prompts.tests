@@ -38,6 +38,9 @@ test "other prompts" {
   expect parts("Pitch at 12 m/s (deg): ") == "Pitch at 12 m/s|deg|none"
   expect parts("Damping in second mode: ") == "Damping in second mode||none"
   expect parts("Speed (at the shaft, rpm): ") == "Speed, at the shaft|rpm|none"
+  expect parts("Power [kW electrical]: ") == "Power electrical|kW|none"
+  expect parts("Mode [constant rpm]: ") == "Mode||constant rpm"
+  expect parts("Filter [second order]: ") == "Filter||second order"
   expect parts("Overspeed (% of rated): ") == "Overspeed of rated|%|none"
 }
 

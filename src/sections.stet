@@ -40,7 +40,9 @@ pub fn Outline.units(self) -> Units {
   for _, heading in reverse @headings() {
     stated = prompts.Prompt.read(heading.title).units
     known = stated.known()
-    if stated.are_own and not known.is_empty() { return Units.own(known.join(", ")) }
+    if stated.are_own and not known.is_empty() {
+      return Units { ..stated, listed: known.join(", ") }
+    }
   }
 
   Units {}

@@ -61,10 +61,11 @@ fn name_table() -> Map<Text, Text> {
   table
 }
 
-// The units that a question or a figure names. `listed` has them in order and in their standard
-// spellings, and is "" for none. `are_own` says that its value is surely in one of them, so that a
-// heading's units don't apply.
-pub data Units { listed: Text = "", are_own: Bool = false }
+// The units that a question or a figure names, in order and in their standard spellings. `listed`
+// is shown after its words, and is "" for none. `in_text` has those that stay among the words, as
+// in "Pitch at 12 m/s". `are_own` says that the value is surely in one of those that are listed, so
+// that a heading's units don't apply.
+pub data Units { listed: Text = "", in_text: List<Text> = [], are_own: Bool = false }
 
 pub fn Units.own(listed: Str) -> Units { Units { listed, are_own: listed != "" } }
 
@@ -73,6 +74,7 @@ pub fn Units.add(edit self, more: Units) {
     @listed = if @listed == "" { more.listed } else { "{@listed}, {more.listed}" }
   }
 
+  @in_text.extend(more.in_text)
   @are_own = @are_own or more.are_own
 }
 
