@@ -62,6 +62,20 @@ test "a unit counts after a number, and with a word that scales it" {
   expect play("{name} {after}: 7", "{name} {after}:") == ["7"]
 }
 
+test "a unit counts in a default or a range" {
+  question = each(
+    "Speeds [4, 8 @]",
+    "Speeds [mean @]",
+    "Speeds (default: 4 @ each)",
+    "Speeds (0 - 25 @ each)",
+  )
+  answer = each("5", "5, 6")
+  log = "{question.replace("@", "m/s")}: {answer}"
+  expect play(log, "{question.replace("@", "mph")}:")
+    == [if question.contains("25") { "!" } else { "" }]
+  expect play(log, "{question.replace("@", "metres per second")}:") == [answer]
+}
+
 test "a heading's units still count if a question only mentions others in passing" {
   question = each(
     "Yield per year",

@@ -38,6 +38,18 @@ pub fn read(text: Str, goes_on: Bool = false) -> Reading {
   reading
 }
 
+// Returns one spelling for texts that only differ in how they write their units.
+pub fn respelled(text: Str) -> Text {
+  reading = read(text)
+  copy "{reading.text} {reading.units.listed}".trim()
+}
+
+// Whether both texts name units, and those differ.
+pub fn conflict(a: Str, b: Str) -> Bool {
+  (first, second) = (read(a).units.all(), read(b).units.all())
+  not first.is_empty() and not second.is_empty() and first != second
+}
+
 // Whether the text is such as "kW electrical", "in kW" or "units: s".
 pub fn starts_with_unit(text: Str) -> Bool {
   all = tokens.split(text)

@@ -152,3 +152,17 @@ test "a table's figures don't hold if its first column is in other units" {
   expect verdict_of(recorded, lines.replace("kW", "MW")) == :different
   expect verdict_of(recorded, lines.replace("(kW)", "in kilowatts")) == :same
 }
+
+test "a unit counts in a menu's title and in its prompt" {
+  (title, prompt) = each(("Rated power", "Choice (@)"), ("Rated power in @", "Rating"))
+  menu = "Select the {title}\n1) 3\n2) 5\n{prompt} [1]: "
+  recorded = "{menu.replace("@", "kW")}2"
+  expect outcome_of("s", recorded, "{menu.replace("@", "MW")}_").fates == [:withheld(0)]
+  expect outcome_of("s", recorded, "{menu.replace("@", "kilowatts")}_").fates == [:used(0)]
+}
+
+test "a menu's keys aren't units" {
+  menu = "Select the site\nA) Onshore\nB) Offshore\n"
+  recorded = "{menu}Choice {each("[A]", "(A/B)")}: B"
+  expect outcome_of("s", recorded, "{menu}Choice: _").fates == [:used(0)]
+}

@@ -39,6 +39,9 @@ pub fn Prompt.read(line: Str, goes_on: Bool = false) -> Prompt {
   }
 
   words.add(prompt.without_units(rest, goes_on or (words == "" and is_name(rest))))
+
+  // One choice isn't a menu, and may be a range, as in "(0 - 25 m/s each)".
+  if prompt.choices is [only] { prompt.units.add(mentions.read(only.text).units) }
   spaced = words.replace("?", " ").trim_chars(punctuation).replace(",", " , ")
   prompt.text = spaced.words().list().join(" ").replace(" ,", ",")
   prompt
@@ -105,7 +108,7 @@ fn Prompt.set_default(edit self, shown: Str) {
     @add_units(value_units)
     @default = value
   } else {
-    if @doubtful_units == "" { @doubtful_units = shown }
+    if @doubtful_units == "" { @doubtful_units = mentions.respelled(shown) }
     @default = shown.trim_chars(ascii_set(" \"'"))
   }
 }

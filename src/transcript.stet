@@ -103,19 +103,25 @@ pub fn Transcript.ask(edit self, line: Str, menu: Menu = Menu {}) -> Question {
   @possible_title = ""
   @column_titles = none
   prompt = read_prompt(line)
-  wording = if menu.title != "" and menus.is_bare(prompt.text) {
-    read_prompt(menu.title)
-  } else {
-    prompt
+  offered = menu.choices_for(prompt)
+  title = read_prompt(menu.title)
+  is_titled = menu.title != "" and menus.is_bare(prompt.text)
+  (wording, other) = if is_titled { (title, prompt) } else { (prompt, title) }
+
+  // The words come from either the menu's title or the prompt, but both can name units.
+  var units = copy wording.units
+  if is_titled or not offered.is_empty() {
+    known = other.units.known().filter(unit => not menu.choices.any(choice => choice.key == unit))
+    units.add(Units { listed: known.join(", "), in_text: other.units.in_text })
   }
 
-  label = @label(wording.text, wording.units)
+  label = @label(wording.text, units)
   _ = @since_results.add(label)
   var question = Question {
     label,
     round: @rounds.get(label) else 0,
     doubtful_units: prompt.doubtful_units,
-    choices: menu.choices_for(prompt) + prompt.choices,
+    choices: offered + prompt.choices,
   }
 
   shown = prompt.default else question.choices.first_where(choice => choice.is_default)?.key

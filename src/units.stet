@@ -78,6 +78,10 @@ pub fn Units.add(edit self, more: Units) {
   @are_own = @are_own or more.are_own
 }
 
+pub fn Units.all(self) -> List<Text> {
+  if @listed == "" { @in_text } else { @in_text + [@listed] }
+}
+
 // Leaves out the words that only count because they were in brackets.
 pub fn Units.known(self) -> List<Text> {
   @listed.split_text(", ").filter(is_known).map(unit => copy unit)
