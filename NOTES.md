@@ -25,6 +25,7 @@ None.
   line with a name or a number is a figure, and prose with no number isn't compared.
 - Elsewhere `Name = 5` is a figure, unless it shows a default or a question mark. `Name: 5` is an
   answer, but is compared as a figure if the release prints it and doesn't ask it.
+- A name that's nothing but a unit is listed as "Value", as in `Value (rpm)`.
 - Only the last value of a figure counts, if it's worked out again after a question.
 - An answer that the old release complained of and asked for again isn't reused.
 
@@ -44,6 +45,7 @@ None.
 - If the release asks a question again in the same round, the session stops.
 - "Press Enter to continue" gets Enter, and isn't listed.
 - An answer of more than 4,095 bytes stops the session, since Linux would cut it short.
+- The words given to an option may include the units of the question or figure, but not only those.
 
 **Running**
 - The release runs in the current folder, with TERM=dumb, on a terminal 200 columns wide.

@@ -1,3 +1,4 @@
+import ./mentions
 import ./units { Units }
 
 // What a question or a figure is known by.
@@ -16,7 +17,12 @@ pub fn Label.renamed(self, renames: [(Text, Text)]) -> Label {
 
   var label = copy self
   for (before, after) in renames {
-    label.text = label.text.replace(before, after)
+    label.text = if mentions.without(before, @units) is some(words) {
+      label.text.replace(words, mentions.read(after).text)
+    } else {
+      label.text.replace(before, after)
+    }
+
     label.section = label.section.replace(before, after)
   }
 

@@ -361,3 +361,14 @@ test "respelled units, and words that only look like units, withhold nothing" wi
     expect result == CommandResult { exit_code: 0, stdout }
   })
 }
+
+test "an option may name a question or a figure with the units among its words" with scenarios {
+  with_tool(() => {
+    scenarios.write_file("old.txt", "Lag_ms: 5\n== Results ==\nElapsed seconds = 1\nKp = 2 s")
+    Exec.register("tune", asking(["Delay_ms: ", "Rest hours: "], "Elapsed seconds = 9\r\nKp = 2 s"))
+    command = "replay -r tune old.txt --rename Lag_ms=Delay_ms --answer rest-hours=8 --ignore"
+    expect run_command("{command} elapsed-seconds").exit_code == 0 and Exec.stdin_of(0) == "5\r8\r"
+    expect run_command("{command} elapsed-hours").exit_code == 1
+    expect run_command("{command} seconds").stdout.contains("1 of 2 figures")
+  })
+}

@@ -38,6 +38,15 @@ pub fn read(text: Str, goes_on: Bool = false) -> Reading {
   reading
 }
 
+// Returns the words of a name as a label with these units would have them. It's none unless the
+// name has some of those units, no others, and some words.
+pub fn without(name: Str, label_units: Units) -> Text? {
+  reading = read(name)
+  named = reading.units.known() + reading.units.in_text
+  has_all = named.all(unit => label_units.known().has(unit) or label_units.in_text.has(unit))
+  if has_all and not named.is_empty() and reading.text != "" { reading.text } else { none }
+}
+
 // Returns one spelling for texts that only differ in how they write their units.
 pub fn respelled(text: Str) -> Text {
   reading = read(text)
