@@ -63,19 +63,21 @@ introduced by a number, by "in", or by punctuation such as a bracket, a comma or
 | `Hub height (m above ground)` | `Pitch min (deg)`, `Inertia J (kg m2)` |
 
 The rule has limits:
-- Some things are always taken as words: "cut in", "Min" with a capital, `(min 2)`, a letter that's
-  the whole name, "in" before a word, and "second" before a word unless it follows a number.
+- Some things are always taken as words: "cut in", "Min" with a capital, `(min 2)`, a name of one word
+  such as `K` or `T_s`, "in" before a word, and "second" before a word unless it follows a number.
 - It can see a unit that isn't there. `Order of filter A` is read as amperes, and `Polynomial degree`
   as degrees. Such a question gets its answer while it's unchanged, but a rewording may be withheld.
 - It can miss one. `Height m above ground` is read as having none, so it doesn't answer
   `Height (m) above ground`, and does answer `Height above ground`.
 - **Units that are named only in a line of help text aren't seen,** so a change there withholds nothing.
-- A unit that the program doesn't know only counts if it's alone in round or square brackets.
+- A unit that the program doesn't know only counts if it's alone in round or square brackets. A
+  symbol's case matters, so it knows `deg` and `Degrees`, but not `Deg`.
 
 ## What's proved
 These start from the questions, answers and figures as they were read off the screen.
 
-- An old answer only goes to a question that has the same units, and to no more than one.
+- An old answer only goes to a question in which the same units were found, and to no more than one.
+  Finding the units is only tested.
 - It only goes there if its likeness score clearly leads both ways: over the other recorded questions
   that could be meant, and over the other live ones that have been seen.
 - Away from menus, what's handed over to be typed is the old answer, or the old default where that was
@@ -87,7 +89,8 @@ These start from the questions, answers and figures as they were read off the sc
 - Each difference that's found goes into exactly one group.
 
 ## What's only tested
-- Reading a screen: its prompts, units, defaults, menus, sections, numbers and figures.
+- Reading a screen: its prompts, units, defaults, menus, sections, numbers and figures. Generated
+  tests put pairs of units at every place in a question and in a figure's name.
 - The scores, and so which rewordings count as one question or choice, and which recorded questions
   could be meant. The vocabulary is in src/words.stet.
 - Pairing old figures with new ones, picking each one's tolerance, spotting a changed default, listing

@@ -76,6 +76,21 @@ test "a unit counts in a default or a range" {
   expect play(log, "{question.replace("@", "metres per second")}:") == [answer]
 }
 
+test "a change that leaves the units alone withholds nothing" {
+  (before, after, answer) = each(
+    ("Continue y/N?", "Continue Y/n?", "y"),
+    ("Use filter A? [y/N]", "Use filter A? [Y/n]", "y"),
+    ("Use filter A [y/N]:", "Use filter A [Y/n]:", "y"),
+    ("Use filter A? [N]", "Use filter A? [Y]", "y"),
+    ("Height (m):", "Height in <m>:", "7"),
+    ("Torque (lbf in):", "Torque in lbf in:", "7"),
+    ("Delay (s) before braking:", "Delay In s Before Braking:", "7"),
+    ("Rated rotor speed (rpm):", "Rated rotor speed (rpm, usually 12 rpm):", "7"),
+  )
+
+  expect play("{before} {answer}", after) == [answer]
+}
+
 test "a heading's units still count if a question only mentions others in passing" {
   question = each(
     "Yield per year",

@@ -106,7 +106,9 @@ fn mention_at(all: [Token], at: Size, goes_on: Bool) -> Mention? {
   if all.get(end)?.text == "." { end += 1 }
   written = tokens.join(all[at..at + size])
   mention = Mention { unit, written, lead: lead_of(all, at), sequel: sequel_of(all[end..]), end }
-  if not is_doubtful(written) or mention.reads_as_unit(goes_on) { mention } else { none }
+  if not is_doubtful(written) { return mention }
+  is_last = all[end..].all(token => token.kind is :mark and token.text != "?")
+  if mention.reads_as_unit(goes_on and is_last) { mention } else { none }
 }
 
 // Whether it may just as well be a word or a name.
@@ -122,7 +124,8 @@ fn Mention.reads_as_unit(self, goes_on: Bool) -> Bool {
   match @written.lower_ascii() {
     "in" => false
     "second" => @lead is :number
-    else => @sequel is not :number and (@lead is :number or @is_set_off())
+    "min" if @sequel is :number => false
+    else => @lead is :number or @is_set_off()
   }
 }
 
@@ -186,7 +189,8 @@ fn is_unit_word(token: Token) -> Bool {
 fn can_join(rest: [Token], at: Size) -> Bool {
   (before, word) = (rest[at - 1].text, rest[at].text)
   if rest[at].is_attached or is_operator(before) or is_operator(word) { return true }
-  if is_english(word) or (at == 1 and is_english(before)) { return false }
+  if at == 1 and is_english(before) { return false }
+  if is_english(word) and sequel_of(rest[at + 1..]) is not :nothing { return false }
   word is "squared" | "C" or is_unit_word(rest[at])
 }
 
@@ -202,7 +206,7 @@ fn is_free_in(all: [Token], at: Size) -> Bool {
     else => false
   }
 
-  all[at].text == "in" and not is_suffix
+  all[at].text.equals_no_case_ascii("in") and not is_suffix
 }
 
 fn lead_of(all: [Token], at: Size) -> Lead {
@@ -212,7 +216,7 @@ fn lead_of(all: [Token], at: Size) -> Lead {
     return if all[at - 2].kind is :number { :number } else { :word }
   }
 
-  match before.text {
+  match before.text.lower_ascii() {
     "in" if is_free_in(all, at - 1) => :preposition
     "," => :comma
     "-" | "–" | "—" => if at == 1 { :nothing } else { :dash }  // The first would be a bullet.
@@ -224,7 +228,8 @@ fn lead_of(all: [Token], at: Size) -> Lead {
 }
 
 fn sequel_of(rest: [Token]) -> Sequel {
-  next = rest.first_where(token => not token.is_hyphen()) else return :nothing
+  next =
+    rest.first_where(token => not token.is_hyphen() and token.closer() is none) else return :nothing
   match next.kind {
     :mark => :nothing
     :number => :number

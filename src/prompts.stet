@@ -3,7 +3,6 @@ import ./mentions
 import ./menus { Choice }
 import ./numbers { Number, Template }
 import ./units { Units }
-import ./tokens
 
 // `doubtful_units` is bracketed text that could be a choice or a unit that isn't known here, as in
 // [auto] or (counts/tick). `is_surely_question` is set by marks that output seldom has.
@@ -25,8 +24,7 @@ pub fn Prompt.read(line: Str, goes_on: Bool = false) -> Prompt {
   while next_remarks(rest) is some((start, end)) {
     is_square = rest[start] == '['
     inside = rest[start + 1..end - 1].trim()
-    has_units = inside == "-"
-      or tokens.split(inside).any(token => token.kind is :word and units.is_known(token.text))
+    has_units = inside == "-" or not mentions.read(inside).units.all().is_empty()
     words.add(
       prompt.without_units(rest[..start], has_units or (words == "" and is_name(rest[..start])))
     )

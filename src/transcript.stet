@@ -143,6 +143,9 @@ fn read_prompt(line: Str) -> Prompt {
 fn Transcript.label(self, text: Str, named: Units) -> Label {
   var units = Units { ..named, are_own: true }
   if not named.are_own { units.add(@outline.units()) }
+
+  // "Speed (rpm, usually 12 rpm)" names no more units than "Speed (rpm)".
+  if units.in_text.all(unit => unit == units.listed) { units.in_text.clear() }
   is_only_units = text == "" and named.listed != ""
   Label { section: @outline.section(), text: if is_only_units { "Value" } else { text }, units }
 }
