@@ -8,7 +8,7 @@ pub data Choice { key: Text, text: Text, is_default: Bool = false }
 pub fn Choice.read(line: Str) -> Choice? {
   marked = line.trim().trim_prefix("(").trim_prefix("[")
   end = try marked.find_in(ascii_set(")].:-="))
-  (key, rest) = (marked[..end].trim(), marked[end + 1..])
+  (key, rest) = (marked[..end].trim(), marked[end + 1..].replace("[default]", "(default)"))
   is_key =
     key.to_u64() is not none or (key.size == 1 and key[0].is_letter() and marked[end] is ')' | ']')
   if not is_key or not (rest.starts_with(" ") or marked[end] == '=') { return none }

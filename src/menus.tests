@@ -11,6 +11,7 @@ test "a choice follows its text when the menu is renumbered" {
     "Which controller type?\n\n[a] PI\n[b] PID\n\n> B",
     "Select a controller type\n1. PI\n2. PID\n2",
     "Controller type:\n1: PI\n2: PID (default)\nChoice: ",
+    "Controller type:\n1) PI\n2) PID [default]\nChoice: ",
     "Controller type (1=PI, 2=PID) [2]: ",
     "Controller type: pid",
   )

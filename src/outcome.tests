@@ -166,3 +166,37 @@ test "a menu's keys aren't units" {
   recorded = "{menu}Choice {each("[A]", "(A/B)")}: B"
   expect outcome_of("s", recorded, "{menu}Choice: _").fates == [:used(0)]
 }
+
+// Each is another value. None is a unit's symbol or a range, which look the same in brackets.
+const defaults = ["4", "-4", "0.4", "4e3", "4, 8, 12", "5, 8, 12", "1.2.3", "1.2.4", "fast", "slow"]
+
+// The ways to show a default, which goes in place of the @.
+const default_settings = [
+  "[@]",
+  "(default: @)",
+  "(default @)",
+  "[default=@]",
+  "(defaults to @)",
+  "(optional, default is @)",
+]
+
+// What else a prompt may have in brackets, none of which is its default.
+const hints = ["", "(1, 2, 4)", "(0-10)", "(0.5..1.5)", "(>0)", "(optional)", "(m)", "(see page 3)"]
+
+test "an accepted default is typed as it was, and a change is reported, however it's shown" (
+  pick: u8,
+  is_hint_first: Bool,
+) {
+  (setting, hint) = (each(default_settings), each(hints))
+  prompt = if is_hint_first { "Mesh {hint} {setting}: " } else { "Mesh {setting} {hint}: " }
+  before = defaults[Int(pick) % defaults.size]
+  for after in defaults {
+    (recorded, asked) = (prompt.replace("@", before), prompt.replace("@", after))
+    outcome = outcome_of("s", "{recorded}\nGain = 1", "{asked}_\nGain = 1")
+    exchange = outcome.run.ledger.exchanges[0]
+    change: (Text?, Text?)? = if after == before { none } else { (before, after) }
+    expect (asked, exchange.typed) == (asked, some(before))
+    expect (asked, changed_default(outcome.run.ledger, exchange)) == (asked, change)
+    expect outcome.verdict() == if after == before { :same } else { :different }
+  }
+}

@@ -31,8 +31,10 @@ pub fn Prompt.read(line: Str, goes_on: Bool = false) -> Prompt {
     rest = rest[end..]
     if is_square and prompt.is_default(inside, is_last: not rest.contains("[")) {
       prompt.set_default(inside)
+    } else if Number.read(inside) is not none and not is_square and starts_with_word(rest) {
+      words.add("{inside} ")  // As in "Notch (2) depth".
     } else {
-      for note in inside.replace("; ", ", ").split_text(", ") { words.add(prompt.add_note(note)) }
+      for note in notes_in(inside) { words.add(prompt.add_note(note)) }
     }
   }
 
@@ -44,6 +46,32 @@ pub fn Prompt.read(line: Str, goes_on: Bool = false) -> Prompt {
   prompt.text = spaced.words().list().join(" ").replace(" ,", ",")
   prompt
 }
+
+// Whether a word that isn't a unit comes before the next bracket.
+fn starts_with_word(text: Str) -> Bool {
+  mentions.read(text.cut('(').0.cut('[').0).text.bytes.any(byte => byte.is_letter())
+}
+
+// Splits what's in a pair of brackets at its commas, but keeps a list of numbers whole.
+fn notes_in(inside: Str) -> List<Text> {
+  var notes = List<Text>()
+  for part in inside.split_text("; ") {
+    var is_in_list = false
+    for piece in part.split_text(", ") {
+      if is_in_list and is_amount(piece) and edit notes.last() is some(list) {
+        list.add(", {piece}")
+      } else {
+        notes.push(piece)
+        is_in_list = is_amount(named_default(piece) else piece)
+      }
+    }
+  }
+
+  notes
+}
+
+// Whether the text is a number, with or without units.
+fn is_amount(text: Str) -> Bool { Number.read(split_units(text).0) is not none }
 
 // Adds the units that are in running text, and returns its other words.
 fn Prompt.without_units(edit self, text: Str, goes_on: Bool = false) -> Text {
@@ -127,7 +155,9 @@ fn Prompt.add_note(edit self, note: Str) -> Text {
   } else if (units.standard(note.trim_prefix("in ")) else range_units(note)) is some(known) {
     @add_units(known)
   } else if Number.read(note) is not none {
-    @set_default(note)
+    if @default is none { @set_default(note) }
+  } else if note.contains(", ") {
+    for amount in note.split_text(", ") { @add_units(split_units(amount).1) }  // A list of choices.
   } else if Choice.read(note) is some(choice) {
     @choices.push(choice)
   } else if note.contains(" ") or note.lower_ascii() is "kp" | "ki" | "kd" {
@@ -152,8 +182,8 @@ fn named_default(note: Str) -> Str? {
 
 // Returns the units of a range such as "0-90 deg" or ">0", or none if the note isn't a range.
 fn range_units(note: Str) -> Text? {
-  shape = Template.of(note).shape.replace(" ", "")
-  for range in ["#-#", "#–#", "#..#", "#.#", "#to#", ">#", "<#", ">=#", "<=#"] {
+  shape = Template.of(note.replace("...", "..").replace("..", " to ")).shape.replace(" ", "")
+  for range in ["#-#", "#–#", "#to#", ">#", "<#", ">=#", "<=#"] {
     if shape.strip_prefix(range) is some(after) and not after.starts_with(".") {
       return if after == "" { "" } else { units.standard(after) }
     }

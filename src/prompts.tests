@@ -44,6 +44,14 @@ test "other prompts" {
   expect parts("Overspeed (% of rated): ") == "Overspeed of rated|%|none"
 }
 
+test "not every number in brackets is a default" {
+  expect parts("Order {each("(1, 2, 4)", "[0.5..1.5]", "(1...4)")}: ") == "Order||none"
+  expect parts("Order [2] {each("(1, 2, 4)", "(4)")}: ") == "Order||2"
+  expect parts("Power (3, 5 MW): ") == "Power|MW|none"
+  expect parts("Power {each("(kW, 5000)", "(5000) kW", "(5000) [kW]")}: ") == "Power|kW|5000"
+  expect parts("Notch (2) depth: ") == "Notch 2 depth||none"
+}
+
 test "a unit of several words is read whole" {
   expect parts("Gain in Nm/(rad/s)^2 below rated: ") == "Gain below rated|N·m·s^2/rad^2|none"
   expect parts("Rate in degrees per sample: ") == "Rate|deg/sample|none"
