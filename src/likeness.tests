@@ -40,6 +40,7 @@ test "questions about different things are never taken for each other" {
       "Pitch/Damping ratio ~ Torque/Damping ratio",
       "Notch 1/Depth ~ Notch 2/Depth",
       "/Hub height ~ /Air density",
+      "/Pitch gain for wind < 12 ~ /Pitch gain for wind > 12",
     )
   )
 }

@@ -1,6 +1,7 @@
 // Reads numbered menus. A release may renumber one, so a choice is known by its text, not its key.
+import ./mentions
 import ./prompts { Prompt }
-import ./words
+import ./words { Wording }
 
 pub data Choice { key: Text, text: Text, is_default: Bool = false }
 
@@ -23,8 +24,19 @@ fn is_prompt(text: Str) -> Bool {
   Prompt.read(prompt).is_surely_question or typed.words().count() <= 1
 }
 
+// Whether the value is this choice's text, or has the same keywords and units.
 pub fn Choice.means(self, value: Str) -> Bool {
-  @text == value or words.keywords(@text).sorted() == words.keywords(value).sorted()
+  if @text == value { return true }
+  (own, other) = (wording_of(@text), wording_of(value))
+  not own.words.is_empty()
+    and own.words.sorted() == other.words.sorted()
+    and not words.contradict(own, other)
+    and mentions.read(@text).units.in_text == mentions.read(value).units.in_text
+    and not mentions.conflict(@text, value)
+}
+
+fn wording_of(text: Str) -> Wording {
+  Wording { words: words.keywords(mentions.respelled(text)), section: [] }
 }
 
 // `title` is "" if there's none.

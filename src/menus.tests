@@ -51,3 +51,38 @@ test "a numbered list that isn't a menu doesn't get in the way" {
   expect typed("{list}Height (m) [90]: 120", "{list}Height (m) [90]: _") == ["120"]
   expect typed("{list}Blades [3]: 2", "Blades [3]: _") == ["2"]
 }
+
+// No two of these are one choice, though many have the same words.
+const look_alikes = [
+  "5 MW", "5 mW", "5 kW", "5", "5%", "5°", "< 5 MW", "> 5 MW", "≥5 kW", "Rotor to generator",
+  "Generator to rotor", "Power in MW", "Power in mW", "+", "-",
+]
+
+fn menu_of(choices: [Str]) -> Text {
+  lines = List.filled_by(choices.size, at => "{at + 1}) {choices[at]}\n")
+  "Variant:\n{lines.join("")}Choice: "
+}
+
+test "a choice gets its own key if it's still offered, and never a look-alike's" (picks: List<u8>) {
+  chosen = each(0..look_alikes.size)
+  offered = Set.of(picks.map(pick => Int(pick) % look_alikes.size)).keys()
+  release = menu_of(offered.map(at => look_alikes[at]) + ["Custom", "Other"])
+  expected = if offered.find(chosen) is some(at) { "{at + 1}" } else { "!" }
+  expect (release, typed("{menu_of(look_alikes)}{chosen + 1}", "{release}_"))
+    == (release, [expected])
+}
+
+test "a choice is followed when only its unit is spelled another way" {
+  expect typed("{menu_of(["3 MW", "5 MW"])}2", "{menu_of(["5 megawatts", "3 megawatts"])}_")
+    == ["1"]
+}
+
+test "an unchanged choice comes before one with the same keywords" {
+  menu = menu_of(["PI", "PI+"])
+  key = each("1", "2")
+  expect typed("{menu}{key}", "{menu}_") == [key]
+}
+
+test "an old answer isn't typed where it would be taken for a key" {
+  expect typed("Class: {each("b", "B")}", "Class:\nA) Onshore\nB) Offshore\nChoice: _") == ["!"]
+}

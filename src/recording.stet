@@ -30,13 +30,20 @@ pub fn Answer.keys_for(self, asked: Question) -> Text? {
   }
 
   value = @value()
-  if asked.choices.count(choice => choice.means(value)) > 1 { return none }
-  for choice in asked.choices {
-    if choice.means(value) { return choice.key }
-  }
+
+  // The very same text comes before one that only has the same keywords.
+  is_unchanged = asked.choices.any(choice => choice.text == value)
+  fitting = asked.choices.filter(choice => if is_unchanged {
+    choice.text == value
+  } else {
+    choice.means(value)
+  })
+
+  if fitting.size > 1 { return none }
+  if fitting.first() is some(choice) { return choice.key }
 
   was_choice = @question.choices.any(choice => choice.text == value)
-  is_key = asked.choices.any(choice => choice.key == value)
+  is_key = asked.choices.any(choice => choice.key.equals_no_case_ascii(value))
   if is_key or was_choice { none } else { value }
 }
 

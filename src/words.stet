@@ -98,8 +98,14 @@ pub fn keywords(text: Str) -> List<Text> {
 // Splits at punctuation, but keeps a number such as -12.5 whole.
 fn split(text: Str) -> List<Text> {
   var words = List<Text>()
-  for at, spaced in unicode.words(text) {
-    bare = spaced.trim_chars(ascii_set("#,;:()"))
+  all = unicode.words(text).list()
+  for at, spaced in all {
+    var bare = spaced.trim_chars(ascii_set("#,;:()"))
+    if comparison(bare, next: all.get(at + 1) else "") is some(word) {
+      words.push(word)
+      bare = bare.trim_prefix("≤").trim_prefix("≥").trim_chars(ascii_set("<>="))
+    }
+
     if Number.read(bare) is not none {
       words.push(if bare.contains(".") { bare.without_trailing_zeros() } else { bare })
     } else if bare == "A" and at > 0 {
@@ -112,6 +118,17 @@ fn split(text: Str) -> List<Text> {
   }
 
   words
+}
+
+// Returns the word for the sign in "< 5" or ">=5", so that those aren't both just "5".
+fn comparison(word: Str, next: Str) -> Text? {
+  for (sign, meaning) in [("<", "below"), ("≤", "below"), (">", "above"), ("≥", "above")] {
+    rest = (word.strip_prefix(sign) else continue).trim_prefix("=")
+    operand = if rest == "" { next } else { rest }
+    if numbers.number_at(operand, 0) is not none and not rest.contains(">") { return meaning }
+  }
+
+  none
 }
 
 fn is_separator(c: Char) -> Bool { not unicode.is_letter(c) and not unicode.is_digit(c) }
@@ -168,3 +185,4 @@ expect keywords("Cut-in speed at -12.50, #2") == ["cutin", "speed", "-12.5", "2"
 expect keywords("Pitch rate limit") == ["pitch", "rate", "maximum"]
 expect keywords("Lower limit of filter A") == ["minimum", "filter", "A"]
 expect keywords("Value") == ["value"]
+expect keywords("Site > Wind < 4, >=25 <3>") == ["site", "wind", "below", "4", "above", "25", "3"]
