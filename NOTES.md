@@ -21,8 +21,11 @@ None.
 ## Other rules
 **Reading**
 - A folder stands for every file in and below it that isn't hidden. If one can't be read, nothing runs.
-- Results start at a heading with "results", "summary", "figures" or "recommended" in it. There, any
-  line with a name or a number is a figure, and prose with no number isn't compared.
+- Results start at a heading with "results", "summary", "figures" or "recommended" in it. From there
+  to the next question, any line with a name or a number is a figure, and prose with no number isn't
+  compared.
+- A numbered list of results is compared even if a question comes next. It's only taken for a menu
+  alone if its items have no numbers, or the question is like `Choice:` or has a default on the list.
 - Elsewhere `Name = 5` is a figure, unless it shows a default or a question mark. `Name: 5` is an
   answer, but is compared as a figure if the release prints it and doesn't ask it.
 - A name that's nothing but a unit is listed as "Value", as in `Value (rpm)`.

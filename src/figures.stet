@@ -54,10 +54,13 @@ fn cut_at_colon(text: Str) -> (Str, Str?) {
   text.cut_text(": ")
 }
 
-// Reads any line that has a number, such as "Stable with a margin of 45 deg".
+// Reads any line that has a number, such as "Stable with a margin of 45 deg", or is like
+// "Stable=yes".
 pub fn loose_figure(line: Str) -> Figure? {
   columns = cells(line)
-  (first_number, _, _) = try numbers.find_number(line, 0)
+  (first_number, _, _) =
+    numbers.find_number(line, 0) else return named_figure(line.replace("=", " = "))
+
   if columns.size > 1 and columns[0].char_list().any(unicode.is_letter) {
     return Figure(columns[0], columns[1..].join(" "))
   }

@@ -143,6 +143,11 @@ test "each round of a session gets its own answers" {
   expect play(log, "== Tuning ==\nTilt [1]:\n== Summary ==\nDamping:") == ["", "0.7"]
 }
 
+test "a result that reads like a complaint doesn't cost a round its answer" {
+  log = "Damping [1]: 0.7\n== Results ==\nTracking error = 3\nDamping [1]: 0.9"
+  expect play(log, "Damping [1]:\n== Results ==\nDamping [1]:") == ["0.7", "0.9"]
+}
+
 test "a question that's repeated within a round is a tie" {
   expect play("Frequency: 1\nFrequency: 2", "Frequency:\nFrequency:") == ["!"]
 }

@@ -73,10 +73,11 @@ pub fn Recording.read(lines: [Text]) -> Recording {
         continue
       }
 
-    question = seen.ask(exchange.prompt, exchange.menu)
+    question = seen.ask_after(lines[at..at + exchange.menu_size], exchange.prompt)
     if has_complained
         and edit answers.last() is some(last)
-        and last.question.label == question.label {
+        and last.question.label == question.label
+        and last.question.round == question.round {
       last.was_rejected = true
     }
 
@@ -98,7 +99,8 @@ fn is_from_shell(line: Str) -> Bool {
       and ["$ ", "# ", "% "].any(mark => "{rest} ".contains(mark)))
 }
 
-data Exchange { prompt: Text, typed: Text, line_count: Size, menu: Menu = Menu {} }
+// `menu_size` is how many of its lines are a menu's.
+data Exchange { prompt: Text, typed: Text, line_count: Size, menu_size: Size = 0 }
 
 // Returns the menu, prompt and answer that the lines start with, if they do.
 fn menu_exchange_at(lines: [Text]) -> Exchange? {
@@ -115,7 +117,7 @@ fn menu_exchange_at(lines: [Text]) -> Exchange? {
     or menu.choices.any(choice => choice.key.equals_no_case_ascii(exchange.typed))
     or Prompt.read(exchange.prompt).is_surely_question
   if is_asked {
-    Exchange { ..exchange, menu, line_count: size + exchange.line_count }
+    Exchange { ..exchange, menu_size: size, line_count: size + exchange.line_count }
   } else {
     none
   }

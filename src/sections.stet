@@ -7,7 +7,13 @@ import ./units { Units }
 // Headings of one style are at one level, so a new one replaces the last and all that's below it.
 pub data Heading { style: Text, title: Text, starts_results: Bool = false }
 
-pub type Outline { open: List<Heading> = [], has_asked: Bool = false }
+// `is_after_results` says that a results heading has come since the last question, even if another
+// heading has since taken its place.
+pub type Outline {
+  open: List<Heading> = [],
+  has_asked: Bool = false,
+  pub readonly is_after_results: Bool = false,
+}
 
 pub fn Outline.new() -> Outline { Outline {} }
 
@@ -17,6 +23,7 @@ pub fn Outline.enter(edit self, heading: Heading) {
   // A banner with a version number would make every section differ between releases.
   if not @has_asked and has_version(heading.title) { return }
   @open.push(Heading { ..heading, starts_results: heading.starts_results and @has_asked })
+  if @is_in_results() { @is_after_results = true }
 }
 
 pub fn Outline.is_in_results(self) -> Bool { @open.any(heading => heading.starts_results) }
@@ -24,6 +31,7 @@ pub fn Outline.is_in_results(self) -> Bool { @open.any(heading => heading.starts
 // Results come after a question, and the next question ends them.
 pub fn Outline.note_question(edit self) {
   @has_asked = true
+  @is_after_results = false
   if @open.find_where(heading => heading.starts_results) is some(at) { @open.truncate(at) }
 }
 

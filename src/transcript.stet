@@ -3,6 +3,7 @@
 import ./figures { Figure, FinalFigures }
 import ./labels { Label }
 import ./menus { Choice, Menu }
+import ./numbers
 import ./prompts { Prompt }
 import ./sections { Heading, Outline }
 import ./units { Units }
@@ -64,7 +65,7 @@ pub fn Transcript.print(edit self, line: Str) {
   if Heading.read(line) is some(heading) { return @outline.enter(heading) }
   if is_remark(line) and not @is_in_results() { return }
   var found = figures.named_figures(line)
-  if found.is_empty() and @is_in_results() and figures.loose_figure(line) is some(figure) {
+  if found.is_empty() and @outline.is_after_results and figures.loose_figure(line) is some(figure) {
     found.push(figure)
   }
 
@@ -83,6 +84,10 @@ fn Transcript.add_figures(edit self, found: [Figure]) {
 pub fn Transcript.ask_after(edit self, lines: [Text], prompt: Str) -> Question {
   for at, line in lines {
     if Menu.at(lines[at..]) is some((menu, size)) and at + size == lines.size {
+      if @may_be_output(menu, read_prompt(prompt)) {
+        for item in lines[at..] { @print(item) }
+      }
+
       return @ask(prompt, menu)
     }
 
@@ -90,6 +95,15 @@ pub fn Transcript.ask_after(edit self, lines: [Text], prompt: Str) -> Question {
   }
 
   @ask(prompt)
+}
+
+// Whether a numbered list may just happen to come before the prompt, and so may have figures in it.
+fn Transcript.may_be_output(self, menu: Menu, prompt: Prompt) -> Bool {
+  has_numbers = menu.choices.any(choice => numbers.find_number(choice.text, 0) is not none)
+  is_results = @outline.is_after_results or Heading.read(menu.title)?.starts_results == true
+  is_off_menu = menu.choices_for(prompt).is_empty()
+  not menus.is_bare(prompt.text)
+    and (is_off_menu or (is_results and has_numbers and prompt.default is none))
 }
 
 // Takes a line at which the calculator waited for an answer.
