@@ -96,7 +96,7 @@ pub fn row_figures(titles: [Text], line: Str) -> List<Figure>? {
   key = mentions.read(first.value, goes_on: prompts.is_name(first.value))
   row_name = "{first.label.text} {key.text} {first.label.units.listed}"
   var row_units = key.units
-  row_units.add(Units { in_text: first.label.units.in_text + first.label.units.known() })
+  row_units.add(Units { in_text: first.label.units.all() })
   List.filled_by(row.size - 1, at => {
     var cell = Figure(titles[at + 1], row[at + 1])
     cell.label.text.add(" at {row_name.trim()}")

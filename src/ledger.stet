@@ -205,7 +205,8 @@ fn has_other_units(answer: Answer, question: Question) -> Bool {
   (before, after) = (answer.question.doubtful_units, question.doubtful_units)
   answer.question.label.units != question.label.units
     or (before != "" and after != "" and before != after and is_number(answer.value()))
-    or (mentions.conflict(before, after) and numbers.number_at(answer.value(), 0) is not none)
+    or (mentions.in_doubtful(before) != mentions.in_doubtful(after)
+      and numbers.number_at(answer.value(), 0) is not none)
 }
 
 fn is_number(value: Str) -> Bool { Number.read(value) is not none }

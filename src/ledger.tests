@@ -116,6 +116,28 @@ test "a heading's units count however it states them" {
   expect play(log, "== {heading.replace("@", "kilonewtons")} ==\nThrust:") == ["9"]
 }
 
+test "a heading's units count even if it looks like a banner with a version" {
+  log = "== NREL 5.0 geometry (m) ==\nHeight: 90"
+  expect play(log, "== NREL 5.0 geometry (ft) ==\nHeight:") == ["!"]
+  expect play(log, "== NREL 5.1 geometry (metres) ==\nHeight:") == ["90"]
+}
+
+test "units that appear or disappear count, even where they could be a default or choices" {
+  (named, bare) = each(
+    ("Speeds [4, 8 mph]", "Speeds [4, 8]"),
+    ("Power [peak kW]", "Power [3]"),
+    ("Rate (counts/tick)", "Rate"),
+  )
+
+  expect play("{named}: 5", "{bare}:") != ["5"] and play("{bare}: 5", "{named}:") != ["5"]
+  expect play("{named}: 5", "{named}:") == ["5"]
+}
+
+test "a hint that isn't a unit may come or go" {
+  expect play("Blades {each("(2/3)", "(2|3)", "[auto]")}: 3", "Blades [2]:") == ["3"]
+  expect play("Mode (auto/manual): auto", "Mode:") == ["auto"]
+}
+
 test "units tell two questions apart" {
   expect play("Speed (rpm): 12\nSpeed (rad/s): 1.3", "Speed (rad/s):\nSpeed (rpm):")
     == ["1.3", "12"]

@@ -33,7 +33,7 @@ pub fn read(text: Str, goes_on: Bool = false) -> Reading {
     at = mention.end
   }
 
-  reading.units.in_text.append(kept.filter_map(scale))
+  reading.units.in_text.append(kept.filter_map(token => scale(token) else near_symbol(token)))
   reading.text = tokens.join(kept)
   reading
 }
@@ -59,6 +59,14 @@ pub fn conflict(a: Str, b: Str) -> Bool {
   not first.is_empty() and not second.is_empty() and first != second
 }
 
+// Returns the units in bracketed text that could also be a default or a list of choices. A ratio
+// such as "counts/tick" is one, though its words aren't known.
+pub fn in_doubtful(text: Str) -> List<Text> {
+  is_ratio = text.contains("/") and not text.bytes.any(byte => byte.is_digit())
+  known = read(text).units.all()
+  if known.is_empty() and is_ratio { [copy text] } else { known }
+}
+
 // Whether the text is such as "kW electrical", "in kW" or "units: s".
 pub fn starts_with_unit(text: Str) -> Bool {
   all = tokens.split(text)
@@ -79,6 +87,11 @@ fn scale(token: Token) -> Text? {
     or word is "tenth" | "sq" | "cubed"
     or word.starts_with("x10")
   if is_scale { word } else { none }
+}
+
+// "Mw" could be MW or mW, so it isn't respelled, but it has to stay as it is.
+fn near_symbol(token: Token) -> Text? {
+  if units.is_near_symbol(token.text) and not is_doubtful(token.text) { token.text } else { none }
 }
 
 // What comes straight before a unit. `mark` is any other punctuation that can introduce one.

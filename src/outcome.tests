@@ -153,6 +153,12 @@ test "a table's figures don't hold if its first column is in other units" {
   expect verdict_of(recorded, lines.replace("(kW)", "in kilowatts")) == :same
 }
 
+test "a table's figures don't hold if its first column's unknown unit changed" {
+  lines = "Go? _\n== Results ==\nSpan (furlongs) | Peak level before the brake engages\n5 | 7"
+  outcome = outcome_of("s", lines.replace("_", "y"), lines.replace("furlongs", "chains"))
+  expect outcome.comparisons.last()?.shift is some(:other_units(_))
+}
+
 test "a unit counts in a menu's title and in its prompt" {
   (title, prompt) = each(("Rated power", "Choice (@)"), ("Rated power in @", "Rating"))
   menu = "Select the {title}\n1) 3\n2) 5\n{prompt} [1]: "

@@ -34,14 +34,17 @@ pub fn Prompt.read(line: Str, goes_on: Bool = false) -> Prompt {
     } else if Number.read(inside) is not none and not is_square and starts_with_word(rest) {
       words.add("{inside} ")  // As in "Notch (2) depth".
     } else {
+      earlier_choices = prompt.choices.size
       for note in notes_in(inside) { words.add(prompt.add_note(note)) }
+
+      // One choice isn't a menu, and may be a range, as in "(0 - 25 m/s each)".
+      if prompt.choices[earlier_choices..] is [only] {
+        prompt.units.add(mentions.read(only.text).units)
+      }
     }
   }
 
   words.add(prompt.without_units(rest, goes_on or (words == "" and is_name(rest))))
-
-  // One choice isn't a menu, and may be a range, as in "(0 - 25 m/s each)".
-  if prompt.choices is [only] { prompt.units.add(mentions.read(only.text).units) }
   spaced = words.replace("?", " ").trim_chars(punctuation).replace(",", " , ")
   prompt.text = spaced.words().list().join(" ").replace(" ,", ",")
   prompt
@@ -134,9 +137,16 @@ fn Prompt.set_default(edit self, shown: Str) {
     @add_units(value_units)
     @default = value
   } else {
-    if @doubtful_units == "" { @doubtful_units = mentions.respelled(shown) }
+    if @doubtful_units == "" or not mentions.in_doubtful(shown).is_empty() {
+      @add_doubtful(mentions.respelled(shown))
+    }
+
     @default = shown.trim_chars(ascii_set(" \"'"))
   }
+}
+
+fn Prompt.add_doubtful(edit self, more: Str) {
+  @doubtful_units = if @doubtful_units == "" { more } else { "{@doubtful_units}, {more}" }
 }
 
 fn Prompt.add_units(edit self, more: Str) {
@@ -163,7 +173,7 @@ fn Prompt.add_note(edit self, note: Str) -> Text {
   } else if note.contains(" ") or note.lower_ascii() is "kp" | "ki" | "kd" {
     return @without_units(", {note}")
   } else if note.contains("|") or (note.contains("/") and not note.split('/').any(units.is_known)) {
-    @doubtful_units = note
+    @add_doubtful(note)
   } else if note.lower_ascii() is not "optional" | "required" {
     @add_units(note)  // An unknown word may be a unit, so a change to it has to count as one.
   }

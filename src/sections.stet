@@ -5,7 +5,7 @@ import ./prompts
 import ./units { Units }
 
 // Headings of one style are at one level, so a new one replaces the last and all that's below it.
-pub data Heading { style: Text, title: Text, starts_results: Bool = false }
+pub data Heading { style: Text, title: Text, starts_results: Bool = false, is_banner: Bool = false }
 
 // `is_after_results` says that a results heading has come since the last question, even if another
 // heading has since taken its place.
@@ -20,9 +20,16 @@ pub fn Outline.new() -> Outline { Outline {} }
 pub fn Outline.enter(edit self, heading: Heading) {
   if @open.find_where(other => other.style == heading.style) is some(at) { @open.truncate(at) }
 
-  // A banner with a version number would make every section differ between releases.
-  if not @has_asked and has_version(heading.title) { return }
-  @open.push(Heading { ..heading, starts_results: heading.starts_results and @has_asked })
+  // A banner with a version number would make every section differ between releases, so it's only
+  // kept for its units.
+  is_banner = not @has_asked and has_version(heading.title)
+  if is_banner and heading.units() is none { return }
+  @open.push(Heading {
+    ..heading,
+    is_banner,
+    starts_results: heading.starts_results and @has_asked,
+  })
+
   if @is_in_results() { @is_after_results = true }
 }
 
@@ -41,19 +48,27 @@ fn Outline.headings(self) -> [Heading] {
 }
 
 // Such as "Pitch / Filter".
-pub fn Outline.section(self) -> Text { @headings().map(heading => heading.title).join(" / ") }
+pub fn Outline.section(self) -> Text {
+  @headings().filter(heading => not heading.is_banner).map(heading => heading.title).join(" / ")
+}
 
 // Returns the known units of the nearest heading that states any, as "Geometry (m)" does.
 pub fn Outline.units(self) -> Units {
   for _, heading in reverse @headings() {
-    stated = prompts.Prompt.read(heading.title).units
-    known = stated.known()
-    if stated.are_own and not known.is_empty() {
-      return Units { ..stated, listed: known.join(", ") }
-    }
+    if heading.units() is some(stated) { return stated }
   }
 
   Units {}
+}
+
+fn Heading.units(self) -> Units? {
+  stated = prompts.Prompt.read(@title).units
+  known = stated.known()
+  if stated.are_own and not known.is_empty() {
+    Units { ..stated, listed: known.join(", ") }
+  } else {
+    none
+  }
 }
 
 fn has_version(title: Str) -> Bool {

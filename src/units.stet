@@ -5,15 +5,15 @@ import scan
 // Each entry is a symbol and then its other names. A symbol's case matters, and a name's doesn't.
 const prefixable = [
   "m meter metre", "s sec second", "g gram", "N newton", "W watt", "Hz hertz", "Pa pascal",
-  "J joule", "V volt", "A amp ampere", "rad radian", "Wh", "VA", "var", "Ω ohm", "H henry",
+  "J joule", "V volt", "A amp ampere", "rad rad radian", "Wh", "VA", "var", "Ω ohm", "H henry",
   "F farad", "bar",
 ]
 
 const unprefixed = [
-  "deg degree ° º", "% percent pct", "rpm rpm", "min minute", "h hr hour", "t tonne", "K kelvin",
-  "°C degc celsius ℃", "°F degf fahrenheit", "dB db decibel", "pu p.u.", "ft foot feet",
+  "deg deg degree ° º", "% percent pct", "rpm rpm", "min minute", "h hr hour", "t tonne",
+  "K kelvin", "°C degc celsius ℃", "°F degf fahrenheit", "dB db decibel", "pu p.u.", "ft foot feet",
   "in inch inches", "lb pound", "lbf", "mph", "kn knot", "hp horsepower", "psi", "rev revolution",
-  "Hz hz", "kW kw", "day", "yr year", "mi mile", "yd yard", "°C °celsius", "°F °fahrenheit",
+  "Hz hz", "kW kw", "day day", "yr year", "mi mile", "yd yard", "°C °celsius", "°F °fahrenheit",
 ]
 
 const prefixes = [
@@ -30,6 +30,7 @@ const run_together = [("Nm", "N m"), ("Nms", "N m s"), ("gm", "g m"), ("Ns", "N 
 
 const symbols: Map<Text, Text> = symbol_table()
 const names: Map<Text, Text> = name_table()
+const lower_symbols: Set<Text> = Set.of(symbols.keys().map(symbol => symbol.lower_ascii()))
 
 fn symbol_table() -> Map<Text, Text> {
   var table = Map<Text, Text>()
@@ -90,6 +91,12 @@ pub fn Units.known(self) -> List<Text> {
 pub fn is_known(text: Str) -> Bool {
   is_one_word = text.bytes.all(byte => byte.is_letter())
   (if is_one_word { symbols_of(text) } else { standard(text) }) is not none
+}
+
+// Whether the word would be a symbol but for its case or a plural's "s", as kVAr and lbs would.
+pub fn is_near_symbol(word: Str) -> Bool {
+  lower = word.lower_ascii()
+  lower_symbols.has(lower) or (word.size > 2 and lower_symbols.has(lower.trim_suffix("s")))
 }
 
 // A unit, such as kg, and its power.

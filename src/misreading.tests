@@ -1,0 +1,84 @@
+// The claims on units begin once a screen has been read. These tests begin with the screen, and
+// know what's right from their own list of units, which shares nothing with the program's.
+import ./sessions { outcome_of }
+
+// Each entry has the spellings of one unit, and no two entries are the same unit.
+const known = """
+  W|watts; kW|KW|kilowatts; MW|Megawatts; mW|milliwatts; GW|gigawatts; kWh; MWh; kVA; MVA; kvar;
+  Mvar; V|volts; kV|kilovolts; kA|kiloamps; mA|milliamperes; Ω|ohms; mH|millihenry;
+  µF|μF|microfarads; kJ|kilojoules; hp|horsepower; pu|p.u.; m|meters|metres; mm|millimetres;
+  cm|centimetres; km|kilometers; ft|feet; inches; s|sec|secs|seconds; ms|milliseconds;
+  us|µs|microseconds; min|minutes; h|hr|hours; day|days|Days; yr|years; Hz|hz|HZ|hertz;
+  kHz|kilohertz; rpm|RPM; 1/s|s^-1; deg|Deg|DEG|degs|°|degrees; rad|Rad|rads|radians;
+  deg/s|degrees per second; rad/s|Rad/s|rad/sec; m/s|m s^-1; km/h|kilometres per hour; mph;
+  kn|knots; m/s2|m/s²; kg|kilograms; t|tonnes; lb|pounds; N|newtons; kN|kilonewtons;
+  MN|meganewtons; Nm|N m|N·m; kNm|kN-m; MNm|MN m; kg m2|kg·m²; kg/m3|kg/m^3; m2|square metres;
+  Pa|pascals; kPa; MPa|megapascals; bar; psi; °C|deg C|celsius; °F|fahrenheit; kelvin;
+  %|percent; dB|decibels
+  """
+
+// The program needn't know what these are, but must see that they aren't any of the others.
+const loosely_written = "Mw; mw; KNm; NM; kVAr; MVAr; KV; KG; lbs; kgs; mins"
+
+// Each spelling with a number for its unit.
+fn spellings() -> List<(Text, Int)> {
+  var all = List<(Text, Int)>()
+  for unit, entry in "{known}; {loosely_written}".split(';').list() {
+    for spelling in entry.trim().split('|') { all.push((spelling, unit)) }
+  }
+
+  all
+}
+
+// The name is long, so that the other words alone would make a match. The unit replaces the @.
+const names = [
+  "Peak level before the pitch brake engages in @",
+  "Peak level (@) before the pitch brake engages",
+  "Peak level before the pitch brake engages, @",
+  "Peak level before the pitch brake engages (gross/net) (rated, in @)",
+  "Peak level at 12 @ before the pitch brake engages",
+]
+
+fn is_typed(recorded: Str, asked: Str) -> Bool {
+  outcome_of("s", "{recorded}: 7", "{asked}: _").run.ledger.exchanges[0].typed == "7"
+}
+
+fn holds(recorded: Str, printed: Str) -> Bool {
+  outcome =
+    outcome_of("s", "Go? y\n== Results ==\n{recorded}: 7", "Go? _\n== Results ==\n{printed}: 7")
+  outcome.verdict() == :same
+}
+
+test "every spelling is told from every other unit's, and matches its own unit's" {
+  all = spellings()
+  at = each(0..all.size)
+  (before, unit) = all[at]
+  for other_at, (after, other_unit) in all {
+    name = names[(at + other_at) % names.size]
+    (recorded, now) = (name.replace("@", before), name.replace("@", after))
+    expect (recorded, now, is_typed(recorded, now)) == (recorded, now, unit == other_unit)
+    expect (recorded, now, holds(recorded, now)) == (recorded, now, unit == other_unit)
+  }
+}
+
+// What a prompt may have beside its unit.
+const remarks = [
+  "", "(optional)", "(gross/net)", "(a|b)", "[auto]", "[5]", "(default 5)", "(0-10)", "(1, 2, 4)",
+  "(see page 3)", "(m)", "<s>", "at 12 m/s", "(furlongs)", "- A -", "(1=low, 2=high)", "(y/n)",
+]
+
+// The ways to name the unit, which replaces the @.
+const places = [
+  "in @", "(@)", "[@]", "<@>", "(peak @)", "[peak @]", "[@ peak]", "[5 @]", "[4, 8 @]", "(3, 5 @)",
+  "(default 5 @)", "(default: 4, 8 @)", "(0-10 @)", "(0 - 10 @ each)", "(>0 @)", "(@, 5)",
+  "(@/blade)",
+]
+
+test "no other remark hides a unit, before it or after it" {
+  (place, before) = (each(places), each(remarks))
+  for after in remarks {
+    name = "Peak level before the pitch brake engages {before} {place} {after}"
+    (recorded, now) = (name.replace("@", "kW"), name.replace("@", "MW"))
+    expect (now, is_typed(recorded, now), holds(recorded, now)) == (now, false, false)
+  }
+}
