@@ -1,5 +1,6 @@
-// The claims on units begin once a screen has been read. These tests begin with the screen, and
-// know what's right from their own list of units, which shares nothing with the program's.
+// The claims on units and ties begin once a screen has been read and scored. These tests begin with
+// the screen, and know what's right without the program's list of units or its scores.
+import random
 import ./sessions { outcome_of }
 
 // Each entry has the spellings of one unit, and no two entries are the same unit.
@@ -81,4 +82,73 @@ test "no other remark hides a unit, before it or after it" {
     (recorded, now) = (name.replace("@", "kW"), name.replace("@", "MW"))
     expect (now, is_typed(recorded, now), holds(recorded, now)) == (now, false, false)
   }
+}
+
+// A question, and two others that a person would find equally like it.
+const triangles = [
+  ("Filter order", "Speed filter order", "Power filter order"),
+  ("Rated speed", "Rated rotor speed", "Rated generator speed"),
+  ("Notch depth", "Notch 1 depth", "Notch 2 depth"),
+  ("Notch width", "Notch (1) width", "Notch (2) width"),
+  ("Hub height", "Height of the hub", "Enter the hub height"),
+  ("Damping", "== Pitch ==\nDamping", "== Torque ==\nDamping"),
+]
+
+const bystanders = ["Air density", "Number of blades", "Tower mass", "Gearbox ratio"]
+
+// The ways to end a prompt, all with the same unit.
+const endings = [" (Hz) [0]: ", " in hertz (default 0)? ", " [0 Hz] > ", ", Hz (0-9) [0]: "]
+
+// Puts the questions among the bystanders, in an order and with endings that the seed picks.
+fn mixed(questions: [Str], seed: u64) -> List<Text> {
+  var rng = random.new(seed), prompts = List<Text>()
+  for question in questions + bystanders {
+    heading = if question.starts_with("==") { "" } else { "== Setup ==\n" }
+    prompts.push(heading + question + endings[rng.below(endings.size)])
+  }
+
+  rng.shuffle(edit prompts)
+  prompts
+}
+
+// Each recorded answer is a different number. Returns the recorded prompt whose answer each live
+// prompt got, or "" if it got none.
+fn sources(recorded: [Text], asked: [Text]) -> List<Text> {
+  log = List.filled_by(recorded.size, at => "{recorded[at]}{at + 100}").join("\n")
+  outcome = outcome_of("s", log, asked.map(prompt => "{prompt}_").join("\n"))
+  outcome.run.ledger.exchanges.map(exchange => {
+    if (exchange.typed else "").to_int() is some(n) { copy recorded[n - 100] } else { "" }
+  })
+}
+
+fn bystander_in(prompt: Str) -> Size? { bystanders.find_where(name => prompt.contains(name)) }
+
+test "a tie gets no answer, on either side and in any order" (old_seed: u64, new_seed: u64) {
+  (one, left, right) = each(triangles)
+  (recorded, asked) = if each(true, false) {
+    (mixed([left, right], old_seed), mixed([one], new_seed))
+  } else {
+    (mixed([one], old_seed), mixed([left, right], new_seed))
+  }
+
+  found = sources(recorded, asked)
+  expect found.size == asked.size
+  for at, prompt in asked {
+    expect (prompt, bystander_in(found[at])) == (prompt, bystander_in(prompt))
+    expect (found[at] == "") == (bystander_in(prompt) is none)
+  }
+}
+
+test "an unchanged question gets its own answer, however close the others are" (
+  old_seed: u64,
+  new_seed: u64,
+) {
+  (one, left, right) = each(triangles)
+  asked = mixed([one, left, right], new_seed)
+  found = sources(mixed([one, left, right], old_seed), asked)
+  expect found.map(prompt => without_ending(prompt)) == asked.map(prompt => without_ending(prompt))
+}
+
+fn without_ending(prompt: Str) -> Text {
+  prompt.trim_suffix(endings.first_where(ending => prompt.ends_with(ending)) else "")
 }
