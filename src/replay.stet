@@ -34,7 +34,11 @@ fn attempt(edit ledger: Ledger, command: Command, limits: Limits) -> Run? {
     turn = release.next_turn()
     ending: Ending? = match turn.event {
       :ended(ending) => {
-        for line in turn.lines { seen.print(line) }
+        // Reading a flood would use up the other sessions' time, and its figures aren't compared.
+        if ending == :exited(0) {
+          for line in turn.lines { seen.print(line) }
+        }
+
         ending
       }
       :question(prompt) if prompts.is_pause(prompt) => {

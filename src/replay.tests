@@ -60,6 +60,11 @@ test "a release that floods the terminal is stopped" {
     == :too_much_output
 }
 
+test "no time is spent on reading a flood for figures" {
+  run = run_against("Blades: 3", [:stdout("Gain = 1\r\n".repeat(200)), :sleep(1h)])
+  expect run.ending == :too_much_output and run.figures.is_empty()
+}
+
 test "an answer that the terminal would cut short isn't typed" {
   expect run_against("Name: {"x".repeat(4096)}", ask("Name: ")).ending == :answer_too_long
   expect Exec.stdin_of(0) == ""
