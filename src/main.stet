@@ -9,7 +9,7 @@ import tasks
 import unix { Stderr, Terminal }
 import ./compare { Rules }
 import ./numbers { Tolerance }
-import ./outcome { Outcome }
+import ./outcome { Outcome, exit_code }
 import ./recording { Recording }
 import ./release { Limits }
 import ./replay { replay }
@@ -127,7 +127,7 @@ fn replay_all(files: [cli.File], options: Options) -> u8 {
 
   for outcome in outcomes { print(report.session_lines(outcome) + [""]) }
   print(summary.lines(outcomes) + [report.totals(outcomes)])
-  outcomes.map(outcome => outcome.verdict().exit_code).max() else panic("there's a session")
+  exit_code(outcomes)
 }
 
 fn run(action: Action) -> u8 {

@@ -17,7 +17,15 @@ pub fn Number.read(text: Str) -> Number? {
   if end == text.size { number } else { none }
 }
 
-pub fn Number.equals(self, other: Number) -> Bool { gap(self, other).is_zero() }
+pub spec fn is_equal(a: Number, b: Number) -> Bool {
+  a.numerator.value() * b.denominator.value() == b.numerator.value() * a.denominator.value()
+}
+
+pub fn Number.equals(self, other: Number) -> Bool {
+  claim result == is_equal(self, other)
+
+  gap(self, other).is_zero()
+}
 
 // Whether the two differ by no more than half of the last place of the one that has fewer places.
 pub fn Number.is_rounding_of(self, other: Number) -> Bool {

@@ -125,16 +125,44 @@ fn as_figure(answer: Answer) -> Figure {
 // Returns the old default and the new one, if this exchange's question has had its default changed.
 // A number in other units isn't comparable, so that's left to the change of units.
 pub fn changed_default(ledger: Ledger, exchange: Exchange) -> (Text?, Text?)? {
+  claim (result is not none) == has_other_default(ledger, exchange)
+  claim if result is some((before, after)) {
+    exchange.decision is :reused(at)
+      and before == ledger.answers[at].question.default
+      and after == exchange.question.default
+  }
+
   :reused(at) = exchange.decision else return none
   (before, after) = (ledger.answers[at].question.default, exchange.question.default)
   if before is some(a) and after is some(b) and is_same_value(a, b) { return none }
   if before is none and after is none { none } else { (before, after) }
 }
 
+// Whether the question got an old answer, and its default has come, gone or taken another value.
+pub spec fn has_other_default(ledger: Ledger, exchange: Exchange) -> Bool {
+  :reused(at) = exchange.decision else return false
+  answer = ledger.answers.get(at) else return false
+  match (answer.question.default, exchange.question.default) {
+    (some(before), some(after)) => not is_one_value(before, after)
+    (none, none) => false
+    else => true
+  }
+}
+
+spec fn is_one_value(a: Str, b: Str) -> Bool {
+  a == b
+    or (Number.read(a) is some(x) and Number.read(b) is some(y) and numbers.is_equal(x, y))
+    or (a.lower_ascii() is "y" | "yes" and b.lower_ascii() is "y" | "yes")
+    or (a.lower_ascii() is "n" | "no" and b.lower_ascii() is "n" | "no")
+}
+
 // Whether the two are one value, as 0.7 and 0.70 are, or Y and yes.
 pub fn is_same_value(a: Str, b: Str) -> Bool {
-  if Number.read(a) is some(x) and Number.read(b) is some(y) { return x.equals(y) }
-  a == b or (yes_or_no(a) is some(choice) and yes_or_no(b) == choice)
+  claim result == is_one_value(a, b)
+
+  a == b
+    or (Number.read(a) is some(x) and Number.read(b) is some(y) and x.equals(y))
+    or (yes_or_no(a) is some(choice) and yes_or_no(b) == choice)
 }
 
 pub table Verdict | exit_code: u8 {
@@ -155,7 +183,15 @@ pub fn Outcome.verdict(self) -> Verdict {
   }
 
   claim if result == :same {
-    every exchange in @run.ledger.exchanges { changed_default(@run.ledger, exchange) is none }
+    every exchange in @run.ledger.exchanges { not has_other_default(@run.ledger, exchange) }
+  }
+
+  // Nor is it held back without one of those reasons.
+  claim (result == :unchecked) == (@run.ending != :exited(0) or @comparisons.size == 0)
+  claim if result == :different {
+    (any comparison in @comparisons { comparison.shift is not :held(_) })
+      or (any fate in @fates { fate is :withheld(_) | :not_asked | :not_reached })
+      or (any exchange in @run.ledger.exchanges { has_other_default(@run.ledger, exchange) })
   }
 
   if not @run.is_complete() or @comparisons.is_empty() { return :unchecked }
@@ -163,4 +199,13 @@ pub fn Outcome.verdict(self) -> Verdict {
     and @fates.all(fate => fate is :used(_) | :rejected | :printed | :ignored)
     and @run.ledger.exchanges.all(exchange => changed_default(@run.ledger, exchange) is none)
   if is_same { :same } else { :different }
+}
+
+pub fn exit_code(outcomes: [Outcome]) -> u8 {
+  require outcomes.size > 0
+  claim (result == 0) == every outcome in outcomes { outcome.verdict() == :same }
+  claim (result == 3) == any outcome in outcomes { outcome.verdict() == :unchecked }
+  claim result is 0 | 1 | 3
+
+  outcomes.map(outcome => outcome.verdict().exit_code).max() else panic("there's a session")
 }
