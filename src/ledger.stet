@@ -1,6 +1,6 @@
 // Decides what to type at each live question, and keeps account of the recorded answers. This is
 // the only place where an old answer is handed out.
-import ./likeness { Likeness, Topic, likeness, margin }
+import ./likeness { Likeness, Topic, likeness, margin, same_label }
 import ./matching
 import ./mentions
 import ./numbers { Number }
@@ -43,20 +43,44 @@ pub type Ledger {
   live: List<Topic> = [],
   pub readonly exchanges: List<Exchange> = [],
 }
+  // The scores below are those of the questions themselves, and every question that was asked is
+  // among the rivals.
   claim @topics.size == @answers.size
+  claim every at in 0..@topics.size { @topics[at].label == @answers[at].question.label }
+  claim every exchange in @exchanges {
+    exchange.topic.label == exchange.question.label
+      and any known in @live { known.label == exchange.question.label }
+  }
   // An answer only goes to a question with its units, and is typed as it was.
   claim every exchange in @exchanges {
     if exchange.decision is :reused(at) {
       at < @answers.size
         and @answers[at].question.label.units == exchange.question.label.units
+        and not @answers[at].was_rejected
+        and @answers[at].question.round <= exchange.question.round
         and exchange.typed is not none
         and exchange.typed == @answers[at].keys_for(exchange.question)
+    }
+  }
+  // No other recorded question that could be meant fits about as well as the one that's reused.
+  claim every exchange in @exchanges {
+    if exchange.decision is :reused(at) {
+      at < @topics.size and every other in 0..@answers.size {
+        if other != at and could_be_meant(@answers[other], exchange.question) {
+          likeness(exchange.topic, @topics[other]).points + margin
+            <= likeness(exchange.topic, @topics[at]).points
+        }
+      }
     }
   }
   // No other live question, earlier or later, fits a reused answer about as well.
   claim every exchange in @exchanges {
     if exchange.decision is :reused(at) {
-      at < @topics.size and every other in @live { is_behind(other, exchange.topic, @topics[at]) }
+      at < @topics.size and every other in @live {
+        other.label == exchange.topic.label
+          or likeness(other, @topics[at]).points + margin
+            <= likeness(exchange.topic, @topics[at]).points
+      }
     }
   }
   // No answer is used twice.
@@ -67,12 +91,38 @@ pub type Ledger {
     }
   }
 
-spec fn is_behind(other: Topic, asked: Topic, recorded: Topic) -> Bool {
-  other.label == asked.label
-    or likeness(other, recorded).points + margin <= likeness(asked, recorded).points
+// Whether the old release took the answer, in the question's round, and it isn't a case of a yes or
+// no against a number.
+spec fn could_be_meant(answer: Answer, question: Question) -> Bool {
+  (value, default) = (answer.value(), question.default else "")
+  not answer.was_rejected
+    and answer.question.round == question.round
+    and (answer.question == question
+      or (yes_or_no(value) is none and yes_or_no(default) is none)
+      or (Number.read(value) is none and Number.read(default) is none))
+}
+
+// Whether the question is answer `at`'s own, apart from its default, and is the only one like it in
+// its round, both in the recording and so far in this run.
+spec fn Ledger.is_unchanged(self, at: Int, question: Question) -> Bool {
+  answer = @answers.get(at) else return false
+  answer.question.label == question.label
+    and answer.question.doubtful_units == question.doubtful_units
+    and could_be_meant(answer, question)
+    and (every other, rival in @answers {
+      other == at
+        or rival.was_rejected
+        or rival.question.label != question.label
+        or rival.question.round != question.round
+    })
+    and every exchange in @exchanges {
+      exchange.question.label != question.label or exchange.question.round < question.round
+    }
 }
 
 pub fn Ledger.new(answers: [Answer], supplied: [(Text, Text)] = []) -> Ledger {
+  claim result.answers == answers and result.exchanges.is_empty()
+
   Ledger {
     answers: copy answers,
     supplied: copy supplied,
@@ -96,6 +146,29 @@ pub fn Ledger.reply(edit self, question: Question) -> Reply {
       and (last.decision is :reused(_)
         or text == ""
         or @supplied.any(((_, value)) => value == text))
+  }
+
+  // A question that hasn't changed gets its old answer, whatever else is asked or was recorded.
+  claim every at, answer in old @answers {
+    if (old self).is_unchanged(at, question) and answer.keys_for(question) is some(keys) {
+      result == :start_over
+        or (result == :enter(keys) and @exchanges.last()?.decision == :reused(at))
+    }
+  }
+
+  // It only starts over the first time that it sees a question, so it can't do so for ever.
+  claim (old @live).all(known => @live.has(known))
+    and @live.any(known => known.label == question.label)
+  claim if result == :start_over {
+    @exchanges.is_empty() and (old @live).all(known => known.label != question.label)
+  }
+
+  // Otherwise the record gains this question, and loses nothing.
+  claim if result != :start_over {
+    @exchanges.last() is some(last)
+      and @exchanges == old @exchanges + [last]
+      and last.question == question
+      and (last.typed is none) == (result == :give_up)
   }
 
   claim @answers == old @answers
@@ -132,11 +205,17 @@ fn Ledger.fallback(self, question: Question, topic: Topic) -> Text? {
 }
 
 fn Ledger.is_contested_by(self, topic: Topic, exchange: Exchange) -> Bool {
+  claim if not result and exchange.decision is :reused(at) {
+    likeness(topic, @topics[at]).points + margin <= likeness(exchange.topic, @topics[at]).points
+  }
+
   recorded = @topics[exchange.decision.answer() else return false]
   not matching.leads(likeness(exchange.topic, recorded).points, likeness(topic, recorded).points)
 }
 
 fn Ledger.decide(self, question: Question, topic: Topic) -> Decision {
+  proved require topic.label == question.label and any known in @live { known.label == topic.label }
+
   // No other recorded question that could be meant fits about as well as the one that's reused.
   claim if result is :reused(at) {
     at < @answers.size and @is_candidate(at, question) and every other in 0..@answers.size {
@@ -146,8 +225,49 @@ fn Ledger.decide(self, question: Question, topic: Topic) -> Decision {
     }
   }
 
+  claim if result is :reused(at) {
+    every other in @live {
+      other.label == topic.label
+        or likeness(other, @topics[at]).points + margin <= likeness(topic, @topics[at]).points
+    }
+  }
+
   claim if result is :reused(at) { @answers[at].question.label.units == question.label.units }
+  claim if result is :reused(at) { @exchanges.all(exchange => exchange.decision != :reused(at)) }
+  claim if result is :reused(at) {
+    not @answers[at].was_rejected and @answers[at].question.round <= question.round
+  }
+
   claim if result is :reused(at) { @answers[at].keys_for(question) is not none }
+
+  // An answer that clearly leads both ways is only withheld for its units, its menu or an earlier
+  // use.
+  claim every at, answer in @answers {
+    score = likeness(topic, @topics[at])
+    if could_be_meant(answer, question)
+        and score.is_plausible
+        and score.points >= margin
+        and (every other in 0..@answers.size {
+          other == at
+            or not @is_candidate(other, question)
+            or likeness(topic, @topics[other]).points + margin <= score.points
+        })
+        and (every other in @live {
+          other.label == topic.label or likeness(other, @topics[at]).points + margin <= score.points
+        })
+        and answer.question.label.units == question.label.units
+        and answer.question.doubtful_units == question.doubtful_units
+        and answer.keys_for(question) is not none
+        and @exchanges.all(exchange => exchange.decision != :reused(at)) {
+      result == :reused(at)
+    }
+  }
+
+  claim every at, answer in @answers {
+    if @is_unchanged(at, question) and answer.keys_for(question) is not none {
+      result == :reused(at)
+    }
+  }
 
   var scores = List<Likeness>()
   for at, recorded in @topics {
@@ -155,7 +275,7 @@ fn Ledger.decide(self, question: Question, topic: Topic) -> Decision {
       if @is_candidate(done, question) {
         scores[done] == likeness(topic, @topics[done])
       } else {
-        not scores[done].is_plausible
+        scores[done] == Likeness { points: 0, is_plausible: false }
       }
     }
 
@@ -166,6 +286,20 @@ fn Ledger.decide(self, question: Question, topic: Topic) -> Decision {
         Likeness { points: 0, is_plausible: false }
       }
     )
+  }
+
+  // Nothing scores as well as the very same label, so no other question can have had its answer.
+  prove every at in 0..@answers.size {
+    if @is_unchanged(at, question) {
+      scores[at] == Likeness { points: same_label, is_plausible: true }
+        and (every other in 0..scores.size {
+          other == at or scores[other].points + margin <= same_label
+        })
+    }
+  }
+
+  prove every at in 0..@answers.size {
+    if @is_unchanged(at, question) { @exchanges.all(exchange => exchange.decision != :reused(at)) }
   }
 
   match matching.find(topic, scores, @topics, @live) {
@@ -182,6 +316,21 @@ fn Ledger.decide(self, question: Question, topic: Topic) -> Decision {
 // "Use a notch filter?" and "Notch filter depth" have much the same words, but a yes or no is never
 // the answer to a question whose default is a number, nor the other way around.
 fn Ledger.is_candidate(self, at: Size, question: Question) -> Bool {
+  claim if could_be_meant(@answers[at], question) { result }
+  claim if result {
+    not @answers[at].was_rejected and @answers[at].question.round <= question.round
+  }
+
+  // An earlier round's answer never competes with one that was given to that question in this
+  // round.
+  claim every later in @answers {
+    if result
+        and later.question.label == @answers[at].question.label
+        and later.question.round == question.round {
+      @answers[at].question.round == question.round
+    }
+  }
+
   answer = @answers[at]
   (value, default) = (answer.value(), question.default else "")
   is_other_kind = (yes_or_no(value) is not none and is_number(default))
@@ -202,6 +351,12 @@ fn Ledger.is_for_round(self, recorded: Question, round: Int) -> Bool {
 }
 
 fn has_other_units(answer: Answer, question: Question) -> Bool {
+  claim if answer.question.label.units != question.label.units { result }
+  claim if answer.question.label.units == question.label.units
+      and answer.question.doubtful_units == question.doubtful_units {
+    not result
+  }
+
   (before, after) = (answer.question.doubtful_units, question.doubtful_units)
   answer.question.label.units != question.label.units
     or (before != "" and after != "" and before != after and is_number(answer.value()))

@@ -20,6 +20,8 @@ const min_percent_of_words = 71
 pub type Topic { pub readonly label: Label, wording: Wording }
 
 pub fn Topic.new(label: Label) -> Topic {
+  claim result.label == label
+
   section = words.keywords(label.section)
   Topic { label, wording: Wording { words: words.keywords(label.text), section } }
 }

@@ -1,6 +1,6 @@
 // Decides which recorded label a live one is, looking both ways: it has to be that label's clear
 // best match too.
-import ./likeness { Likeness, Points, Topic, likeness, margin }
+import ./likeness { Likeness, Points, Topic, likeness, margin, same_label }
 
 pub type Match =
   | clear(recorded: Size)
@@ -37,6 +37,17 @@ pub fn find(topic: Topic, scores: [Likeness], recorded: [Topic], live: [Topic]) 
         and (every other in live {
           other.label == topic.label
             or likeness(other, recorded[at]).points + margin <= scores[at].points
+        }) {
+      result == :clear(at)
+    }
+  }
+
+  // No other live label can take a recorded one away from its very self.
+  claim every at in 0..scores.size {
+    if recorded[at].label == topic.label
+        and scores[at] == Likeness { points: same_label, is_plausible: true }
+        and (every other in 0..scores.size {
+          other == at or scores[other].points + margin <= same_label
         }) {
       result == :clear(at)
     }

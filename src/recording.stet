@@ -29,6 +29,13 @@ pub fn Answer.keys_for(self, asked: Question) -> Text? {
     any choice in asked.choices { choice.key == keys and choice.means(@value()) }
   }
 
+  // A choice that's still listed, once and in the same words, gets its key.
+  claim every choice in asked.choices {
+    if choice.text == @value() and asked.choices.count(other => other.text == choice.text) == 1 {
+      result == some(choice.key)
+    }
+  }
+
   value = @value()
 
   // The very same text comes before one that only has the same keywords.
