@@ -156,6 +156,18 @@ pub fn Ledger.reply(edit self, question: Question) -> Reply {
     }
   }
 
+  // Nobody can tell which of two answers to the very same question is meant, whatever the scores.
+  claim if result != :start_over and @exchanges.last()?.decision is some(:reused(_)) {
+    every later in 0..@answers.size {
+      every earlier in 0..later {
+        not (@answers[earlier].question == question
+          and not @answers[earlier].was_rejected
+          and @answers[later].question == question
+          and not @answers[later].was_rejected)
+      }
+    }
+  }
+
   // It only starts over the first time that it sees a question, so it can't do so for ever.
   claim (old @live).all(known => @live.has(known))
     and @live.any(known => known.label == question.label)

@@ -38,6 +38,12 @@ pub fn likeness(a: Topic, b: Topic) -> Likeness {
   claim if a.label == b.label { result.points == same_label and result.is_plausible }
   claim if a.label != b.label { result.points + margin <= same_label }
 
+  // Labels never match on their section and units alone, nor if their words rule each other out.
+  claim if result.is_plausible and a.label != b.label {
+    not words.contradict(a.wording, b.wording)
+      and (a.wording.words.is_empty() or a.wording.words.any(word => b.wording.words.has(word)))
+  }
+
   if a.label == b.label { return Likeness { points: same_label, is_plausible: true } }
   (x, y) = (a.wording, b.wording)
   word_percent = overlap(x.words, y.words, x.section, y.section)
@@ -62,6 +68,23 @@ pub fn likeness(a: Topic, b: Topic) -> Likeness {
     points: word_points + section_points + unit_points,
     is_plausible: word_percent >= min_percent_of_words,
   }
+}
+
+// Two labels that only differ in fillers or synonyms are a tie for any third.
+pub proof fn paraphrases_tie(a: Topic, b: Topic, third: Topic) {
+  require a.wording == b.wording, a.label.units == b.label.units
+  require third.label != a.label, third.label != b.label
+  claim likeness(third, a) == likeness(third, b) and likeness(a, third) == likeness(b, third)
+}
+
+// A label that has kept its keywords, section and units is never in a tie with one that hasn't.
+pub proof fn paraphrase_leads(a: Topic, same: Topic, other: Topic) {
+  require same.wording == a.wording, same.label.units == a.label.units, other.label != a.label
+  require not is_same_set(a.wording.words, other.wording.words)
+    or not is_same_set(a.wording.section, other.wording.section)
+    or other.label.units != a.label.units
+  claim likeness(a, same).is_plausible
+  claim likeness(a, other).points + margin <= likeness(a, same).points
 }
 
 fn is_same_set(a: [Text], b: [Text]) -> Bool {

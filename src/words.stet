@@ -159,6 +159,8 @@ pub data Wording { words: List<Text>, section: List<Text> }
 
 // Whether the two are surely about different things.
 pub fn contradict(a: Wording, b: Wording) -> Bool {
+  claim if a == b { not result }
+
   if a.words.any(word => qualifiers.has(word) and not b.words.has(word)) { return true }
   if b.words.any(word => qualifiers.has(word) and not a.words.has(word)) { return true }
   alternative_lists.any(list => {
