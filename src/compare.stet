@@ -13,10 +13,14 @@ pub data Rules {
 }
 
 pub fn Rules.ignores(self, label: Label) -> Bool {
+  claim if @ignored.is_empty() { not result }
+
   @ignored.any(name => Topic(label).is_covered_by(name))
 }
 
 pub fn Rules.tolerance_for(self, before: Label, after: Label) -> Tolerance {
+  claim result == @tolerance or any rule in @special { rule.1 == result }
+
   rule = @special.last_where(((name, _)) => {
     Topic(before).is_covered_by(name) or Topic(after).is_covered_by(name)
   })
@@ -43,6 +47,17 @@ pub fn compare(before: [Figure], after: [Figure], rules: Rules) -> List<Comparis
     }
   }
 
+  // A figure that's printed under its old label, and is within tolerance, always holds.
+  claim if is_each_once(before) and is_each_once(after) {
+    every at, figure in before {
+      every new in after {
+        if new.label == figure.label and holds(figure, new, rules) {
+          result[at].shift == :held(new)
+        }
+      }
+    }
+  }
+
   partners = pair_up(before.map(figure => figure.label), after.map(figure => figure.label))
   var comparisons = List<Comparison>()
   for at, figure in before {
@@ -61,6 +76,12 @@ pub fn compare(before: [Figure], after: [Figure], rules: Rules) -> List<Comparis
   }
 
   comparisons
+}
+
+pub spec fn is_each_once(figures: [Figure]) -> Bool {
+  every later in 0..figures.size {
+    every earlier in 0..later { figures[earlier].label != figures[later].label }
+  }
 }
 
 pub fn holds(before: Figure, after: Figure, rules: Rules) -> Bool {
@@ -105,10 +126,36 @@ type Partner = at(Size) | ambiguous | missing
 // Figures are matched as questions are. Unchanged labels are paired first, to keep large tables
 // quick.
 fn pair_up(before: [Label], after: [Label]) -> List<Partner> {
+  claim result.size == before.size
+  claim every at, label in before {
+    if after.has(label) and not before[..at].has(label) {
+      result[at] is :at(new) and new < after.size and after[new] == label
+    }
+  }
+
   var unpaired = Map<Label, Size>()
-  for at, label in after { unpaired[label] = at }
+  for at, label in after {
+    invariant every known, new in unpaired { new < after.size and after[new] == known }
+    invariant every done in after[..at] { unpaired.has(done) }
+
+    unpaired[label] = at
+  }
+
   var partners = List.filled(before.size, Partner.missing), left_over = List<Size>()
   for at, label in before {
+    invariant partners.size == before.size
+    invariant every known, new in unpaired { new < after.size and after[new] == known }
+    invariant every known in after { unpaired.has(known) or before[..at].has(known) }
+    invariant every left in left_over {
+      left < at and (not after.has(before[left]) or before[..left].has(before[left]))
+    }
+
+    invariant every done in 0..at {
+      if after.has(before[done]) and not before[..done].has(before[done]) {
+        partners[done] is :at(new) and new < after.size and after[new] == before[done]
+      }
+    }
+
     if unpaired.swap_remove(label) is some(new) {
       partners[at] = :at(new)
     } else {

@@ -16,19 +16,47 @@ pub type Fate =
   | printed  // The release prints this line, so it's compared as a figure.
   | ignored
 
-pub data Outcome {
-  name: Text,
-  run: Run,
-  fates: List<Fate>,
-  comparisons: List<Comparison>,
-  new_figures: List<Figure>,
+pub type Outcome {
+  pub readonly name: Text,
+  pub readonly run: Run,
+  pub readonly fates: List<Fate>,
+  pub readonly comparisons: List<Comparison>,
+  pub readonly new_figures: List<Figure>,
+}
+  claim @fates.size == @run.ledger.answers.size
+  claim every at, fate in @fates { is_true_of(fate, @run, at) }
+
+// Whether the run bears out this fate for answer `at`.
+spec fn is_true_of(fate: Fate, run: Run, at: Int) -> Bool {
+  (answers, exchanges) = (run.ledger.answers, run.ledger.exchanges)
+  match fate {
+    :used(use) => exchanges.get(use)?.decision is some(:reused(used)) and used == at
+    :withheld(use) => exchanges.get(use)?.decision
+      is some(:other_units(_) | :not_offered(_) | :tied(_, _) | :contested(_, _))
+    :rejected => answers.get(at)?.was_rejected == true
+    :not_reached => run.ending != :exited(0)
+    :not_asked | :printed | :ignored =>
+      run.ending == :exited(0) and answers.get(at)?.was_rejected == false
+  }
 }
 
 pub fn Outcome.new(name: Str, recording: Recording, take run: Run, rules: Rules) -> Outcome {
-  // Each answer has one fate, which is `used` exactly if it was typed.
-  claim result.fates.size == result.run.ledger.answers.size
+  claim result.run == run
+
+  // An answer's fate is `used` exactly if it was typed.
   claim every at in 0..result.fates.size {
     (result.fates[at] is :used(_)) == was_typed(result.run.ledger, at)
+  }
+
+  // An answer is only excused as ignored if the user said so, and as printed if it's compared.
+  claim every at, answer in result.run.ledger.answers {
+    if result.fates[at] is :ignored { rules.ignores(answer.question.label) }
+  }
+
+  claim every at, answer in result.run.ledger.answers {
+    if result.fates[at] is :printed {
+      any comparison in result.comparisons { comparison.before == as_figure(answer) }
+    }
   }
 
   // After a complete run, each old figure is compared unless the user left it out.
@@ -40,7 +68,26 @@ pub fn Outcome.new(name: Str, recording: Recording, take run: Run, rules: Rules)
   }
 
   claim every comparison in result.comparisons {
-    if comparison.shift is :held(figure) { compare.holds(comparison.before, figure, rules) }
+    if comparison.shift is :held(figure) {
+      run.figures.has(figure) and compare.holds(comparison.before, figure, rules)
+    }
+  }
+
+  // A complete run is the same if it got every answer, kept its defaults and repeated its figures.
+  claim if run.is_complete()
+      and (every at, answer in run.ledger.answers {
+        answer.was_rejected or was_typed(run.ledger, at)
+      })
+      and (every exchange in run.ledger.exchanges { not has_other_default(run.ledger, exchange) })
+      and compare.is_each_once(recording.figures)
+      and compare.is_each_once(run.figures)
+      and (any figure in recording.figures { not rules.ignores(figure.label) })
+      and (every figure in recording.figures {
+        rules.ignores(figure.label) or any new in run.figures {
+          new.label == figure.label and compare.holds(figure, new, rules)
+        }
+      }) {
+    result.verdict() == :same
   }
 
   var fates = List.filled_by(run.ledger.answers.size, at => fate_of(run, at, rules))
@@ -51,6 +98,18 @@ pub fn Outcome.new(name: Str, recording: Recording, take run: Run, rules: Rules)
   after = run.figures.filter(figure => not rules.ignores(figure.label))
   before = recording.figures.filter(figure => not rules.ignores(figure.label))
   var comparisons = compare.compare(before, after, rules)
+  prove if compare.is_each_once(recording.figures) { compare.is_each_once(before) }
+  prove if compare.is_each_once(run.figures) { compare.is_each_once(after) }
+  spec (first_fates, first_comparisons) = (fates, comparisons)
+  prove if compare.is_each_once(recording.figures)
+      and compare.is_each_once(run.figures)
+      and (every figure in recording.figures {
+        rules.ignores(figure.label) or any new in run.figures {
+          new.label == figure.label and compare.holds(figure, new, rules)
+        }
+      }) {
+    every comparison in comparisons { comparison.shift is :held(_) }
+  }
 
   // In a transcript, "Gain: 0.5" could be an answer or a result. If the release prints it, it was a
   // result.
@@ -61,6 +120,9 @@ pub fn Outcome.new(name: Str, recording: Recording, take run: Run, rules: Rules)
     compare.without_partner(after, comparisons),
     rules,
   ) {
+    invariant first_fates.has(:not_asked)
+      or (fates == first_fates and comparisons == first_comparisons)
+
     if comparison.after() is not none and fates[doubtful[index]] is :not_asked {
       fates[doubtful[index]] = :printed
       comparisons.push(comparison)
@@ -82,6 +144,9 @@ spec fn was_typed(ledger: Ledger, at: Int) -> Bool {
 
 fn fate_of(run: Run, at: Size, rules: Rules) -> Fate {
   claim (result is :used(_)) == was_typed(run.ledger, at)
+  claim is_true_of(result, run, at) and result is not :printed
+  claim if run.ledger.answers[at].was_rejected { result is :used(_) | :rejected }
+  claim if result is :ignored { rules.ignores(run.ledger.answers[at].question.label) }
 
   (answers, exchanges) = (run.ledger.answers, run.ledger.exchanges)
   if exchanges.find_where(exchange => exchange.decision == :reused(at)) is some(use) {
