@@ -3,7 +3,7 @@ import ./blame { Blame }
 import ./compare { Comparison }
 import ./labels { Label }
 import ./ledger { Exchange, Ledger }
-import ./outcome { Outcome, changed_default }
+import ./outcome { Outcome, changed_default, has_other_default }
 import ./report { or_nothing }
 
 // A question goes by its new label, since the recordings may come from several old releases.
@@ -28,25 +28,112 @@ pub type Cause =
 // same for other sessions. `percent` is how far a figure moved.
 pub data Difference { session: Size, cause: Cause, effect: Text, percent: F64? = none }
 
+spec fn lists(found: [Difference], session: Int, cause: Cause) -> Bool {
+  any difference in found { difference.session == session and difference.cause == cause }
+}
+
+spec fn lists_effect(found: [Difference], session: Int, effect: Str) -> Bool {
+  any difference in found {
+    difference.session == session and difference.effect == effect
+  }
+}
+
+// What has to be reported of a question that got no old answer.
+spec fn refusal_of(exchange: Exchange) -> Cause? {
+  label = exchange.question.label
+  match exchange.decision {
+    :reused(_) => none
+    :other_units(_) => :other_units(label)
+    :not_offered(_) => :other_choices(label)
+    :tied(_, _) | :contested(_, _) => :ambiguous(label)
+    :asked_again(_) => :asked_again(label)
+    :new => :new_question(label)
+  }
+}
+
+// Whether all that went differently in one session is among the differences.
+pub spec fn covers(found: [Difference], session: Int, outcome: Outcome) -> Bool {
+  (ledger, ending) = (outcome.run.ledger, outcome.run.ending)
+  (every exchange in ledger.exchanges {
+    if refusal_of(exchange) is some(cause) { lists(found, session, cause) }
+  })
+    and (every exchange in ledger.exchanges {
+      if has_other_default(ledger, exchange) {
+        lists(found, session, :changed_default(exchange.question.label))
+      }
+    })
+    and (every at, answer in ledger.answers {
+      if outcome.fates[at] is :not_asked { lists(found, session, :dropped(answer.question.label)) }
+    })
+    and (every comparison in outcome.comparisons {
+      comparison.shift is :held(_) or lists_effect(found, session, effect_of(comparison))
+    })
+    and (ending is none or ending == :exited(0) or any difference in found {
+      difference.session == session and difference.cause is :broke_off(_)
+    })
+    and (ending != :exited(0)
+      or outcome.comparisons.size > 0
+      or lists(found, session, :nothing_to_compare))
+}
+
 pub fn differences(outcomes: [Outcome]) -> List<Difference> {
+  claim every session, outcome in outcomes { covers(result, session, outcome) }
+
   blame = Blame(outcomes)
   var found = List<Difference>()
   for session, outcome in outcomes {
-    for (cause, effect) in question_changes(outcome) + other_changes(outcome) {
-      found.push(Difference { session, cause, effect })
+    invariant every done in 0..session { covers(found, done, outcomes[done]) }
+
+    more = session_differences(session, outcome, blame)
+    prove every done in 0..session + 1 { covers(found + more, done, outcomes[done]) } by {
+      joining_loses_nothing(found, more, done, outcomes[done])
     }
 
-    for comparison in outcome.comparisons {
-      if figure_difference(session, comparison, blame) is some(difference) {
-        found.push(difference)
-      }
-    }
+    found.append(more)
   }
 
   found
 }
 
+// A session can't fail and yet be missing from the differences. `replay` claims what's required.
+pub proof fn no_failure_is_silent(found: [Difference], session: Int, outcome: Outcome) {
+  require covers(found, session, outcome)
+  require outcome.run.ending is not none or outcome.run.ledger.has_given_up()
+  claim outcome.verdict() == :same or any difference in found { difference.session == session }
+}
+
+proof fn joining_loses_nothing(a: [Difference], b: [Difference], session: Int, outcome: Outcome) {
+  require covers(a, session, outcome) or covers(b, session, outcome)
+  claim covers(a + b, session, outcome)
+}
+
+fn session_differences(session: Size, outcome: Outcome, blame: Blame) -> List<Difference> {
+  claim covers(result, session, outcome)
+
+  changes = question_changes(outcome) + other_changes(outcome)
+  changes.map(((cause, effect)) => Difference { session, cause, effect })
+    + outcome.comparisons.filter_map(comparison => figure_difference(session, comparison, blame))
+}
+
 fn question_changes(outcome: Outcome) -> List<(Cause, Text)> {
+  claim every exchange in outcome.run.ledger.exchanges {
+    if refusal_of(exchange) is some(cause) {
+      any change in result { change.0 == cause }
+    }
+  }
+
+  claim every exchange in outcome.run.ledger.exchanges {
+    if has_other_default(outcome.run.ledger, exchange) {
+      any change in result { change.0 == :changed_default(exchange.question.label) }
+    }
+  }
+
+  claim every at, answer in outcome.run.ledger.answers {
+    if outcome.fates[at] is :not_asked {
+      any change in result { change.0 == :dropped(answer.question.label) }
+    }
+  }
+
   ledger = outcome.run.ledger
   var changes = ledger.exchanges.flat_map(exchange => exchange_changes(ledger, exchange))
   for at, answer in ledger.answers {
@@ -59,6 +146,11 @@ fn question_changes(outcome: Outcome) -> List<(Cause, Text)> {
 }
 
 fn exchange_changes(ledger: Ledger, exchange: Exchange) -> List<(Cause, Text)> {
+  claim if refusal_of(exchange) is some(cause) { result.first()?.0 == cause }
+  claim if has_other_default(ledger, exchange) {
+    result.first()?.0 == :changed_default(exchange.question.label)
+  }
+
   label = exchange.question.label
   instead = match exchange.typed {
     none => "the replay stopped"
@@ -108,6 +200,14 @@ fn exchange_changes(ledger: Ledger, exchange: Exchange) -> List<(Cause, Text)> {
 }
 
 fn other_changes(outcome: Outcome) -> List<(Cause, Text)> {
+  claim if outcome.run.ending is some(ending) and ending != :exited(0) {
+    result is [(:broke_off(_), _)]
+  }
+
+  claim if outcome.run.ending == :exited(0) and outcome.comparisons.is_empty() {
+    result is [(:nothing_to_compare, _)]
+  }
+
   run = outcome.run
   if run.ending is none { return [] }  // The question that had no answer is the cause.
   if not run.is_complete() {
@@ -120,30 +220,31 @@ fn other_changes(outcome: Outcome) -> List<(Cause, Text)> {
 
 fn figure_difference(session: Size, comparison: Comparison, blame: Blame) -> Difference? {
   claim (result is none) == (comparison.shift is :held(_))
+  claim if result is some(found) {
+    found.session == session and found.effect == effect_of(comparison)
+  }
 
-  before = comparison.before
+  (before, effect) = (comparison.before, effect_of(comparison))
   match comparison.shift {
     :held(_) => none
     :moved(after) => Difference {
       session,
       cause: blame.for_moved(session, before, after),
-      effect: "{after.label} moved",
+      effect,
       percent: report.change(before, after),
     }
-    :missing => Difference {
-      session,
-      cause: blame.for_missing(session, before),
-      effect: "{before.label} is missing",
-    }
-    :other_units(after) => Difference {
-      session,
-      cause: :printout,
-      effect: "{before.label} is now {after.label}",
-    }
-    :ambiguous => Difference {
-      session,
-      cause: :printout,
-      effect: "{before.label} has no clear match",
-    }
+    :missing => Difference { session, cause: blame.for_missing(session, before), effect }
+    :other_units(_) | :ambiguous => Difference { session, cause: :printout, effect }
+  }
+}
+
+fn effect_of(comparison: Comparison) -> Text {
+  label = comparison.before.label
+  match comparison.shift {
+    :held(_) => ""
+    :moved(after) => "{after.label} moved"
+    :missing => "{label} is missing"
+    :other_units(after) => "{label} is now {after.label}"
+    :ambiguous => "{label} has no clear match"
   }
 }

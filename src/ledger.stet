@@ -130,6 +130,10 @@ pub fn Ledger.new(answers: [Answer], supplied: [(Text, Text)] = []) -> Ledger {
   }
 }
 
+pub spec fn Ledger.has_given_up(self) -> Bool {
+  @exchanges.last() is some(last) and last.typed is none
+}
+
 pub type Reply =
   | enter(Text)
   | give_up

@@ -19,6 +19,10 @@ pub fn replay(
   limits: Limits,
   supplied: [(Text, Text)] = [],
 ) -> Run {
+  // The listing is made from the ledger, so that has to have every recorded answer.
+  claim if succeeds { result.ledger.answers == recording.answers }
+  claim if succeeds { result.ending is not none or result.ledger.has_given_up() }
+
   deadline = Clock.monotonic() + limits.time
   var ledger = Ledger.new(recording.answers, supplied)
   loop {
@@ -29,6 +33,20 @@ pub fn replay(
 
 // Returns none if the ledger asks to start over.
 fn attempt(edit ledger: Ledger, command: Command, limits: Limits) -> Run? {
+  // Nothing is typed but the ledger's reply to the latest question, or Enter at a pause.
+  claim before Release.enter(_, text) {
+    if last prompts.is_pause returned true {
+      text == ""
+    } else {
+      last Ledger.reply returned reply and reply == :enter(text)
+    }
+  }
+
+  claim ledger.answers == old ledger.answers
+  claim if succeeds and result is some(run) {
+    run.ledger.answers == ledger.answers and (run.ending is not none or run.ledger.has_given_up())
+  }
+
   var release = Release.start(command, limits), seen = Transcript.new()
   loop {
     turn = release.next_turn()

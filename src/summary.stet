@@ -31,6 +31,11 @@ fn group(differences: [Difference]) -> List<Group> {
 
 // The causes that touch the most sessions come first, apart from those that do no harm.
 pub fn lines(outcomes: [Outcome]) -> List<Text> {
+  // The group of every difference is printed.
+  claim every difference in causes.differences(outcomes) {
+    any at in 0..result.size { result.has(numbered_title(at, difference.cause)) }
+  }
+
   groups = group(causes.differences(outcomes)).sorted_by(
     found => (found.cause is :rewording | :extra_figures, -sessions_of(found.members).size)
   )
@@ -39,7 +44,7 @@ pub fn lines(outcomes: [Outcome]) -> List<Text> {
   var written: List<Text> = ["Differences by likely cause", ""]
   for at, found in groups {
     sessions = sessions_of(found.members)
-    written.push("{at + 1}. {title(found.cause)}")
+    written.push(numbered_title(at, found.cause))
     for effect, members in found.members.group_by(difference => difference.effect) {
       count = sessions_of(members).size.with_noun("session", "sessions")
       written.push("   - {effect}{spread(members)} ({count})")
@@ -65,6 +70,8 @@ fn sessions_of(members: [Difference]) -> List<Size> {
 fn has_new_question(outcome: Outcome) -> Bool {
   outcome.run.ledger.exchanges.any(exchange => exchange.decision is :new)
 }
+
+fn numbered_title(at: Int, cause: Cause) -> Text { "{at + 1}. {title(cause)}" }
 
 fn title(cause: Cause) -> Text {
   match cause {
