@@ -17,6 +17,9 @@ import ./report
 import ./screen
 import ./summary
 
+// The claims on what's typed are on `attempt`, so nothing else may type.
+claim never uses release.Release.enter except [replay.attempt]
+
 // Replays recorded tuning sessions against a new release, and reports what changed.
 type Action =
   | replay(sessions: Sessions, Options)  // replay each recording, or all those in a folder

@@ -42,6 +42,9 @@ fn attempt(edit ledger: Ledger, command: Command, limits: Limits) -> Run? {
     }
   }
 
+  // An answer that's on the record as typed has gone to the terminal.
+  claim after Ledger.reply(_, _) returned :enter(keys) { Release.enter(text: keys) called }
+
   claim ledger.answers == old ledger.answers
   claim if succeeds and result is some(run) {
     run.ledger.answers == ledger.answers and (run.ending is not none or run.ledger.has_given_up())
