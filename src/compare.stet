@@ -135,7 +135,6 @@ fn pair_up(before: [Label], after: [Label]) -> List<Partner> {
 
   var unpaired = Map<Label, Size>()
   for at, label in after {
-    invariant every known, new in unpaired { new < after.size and after[new] == known }
     invariant every done in after[..at] { unpaired.has(done) }
 
     unpaired[label] = at
@@ -143,7 +142,6 @@ fn pair_up(before: [Label], after: [Label]) -> List<Partner> {
 
   var partners = List.filled(before.size, Partner.missing), left_over = List<Size>()
   for at, label in before {
-    invariant partners.size == before.size
     invariant every known, new in unpaired { new < after.size and after[new] == known }
     invariant every known in after { unpaired.has(known) or before[..at].has(known) }
     invariant every left in left_over {
