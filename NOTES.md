@@ -1,7 +1,9 @@
 # Notes
 
 ## Open questions
-None.
+- Do the real calculators write any of these? Rules 1 and 3 can't be kept for them, as each also has
+  another common meaning: a heading like `Geometry (m):`, a default like `[A]` or `[1-3]`, or a default
+  outside brackets. For now they're read as README.md says. Real samples would settle it.
 
 ## Rules that must always hold
 1. An old answer is never typed at a question that names other units, wherever in the question they
@@ -28,9 +30,11 @@ None.
   alone if its items have no numbers, or the question is like `Choice:` or has a default on the list.
 - Elsewhere `Name = 5` is a figure, unless it shows a default or a question mark. `Name: 5` is an
   answer, but is compared as a figure if the release prints it and doesn't ask it.
+- A lone number in round brackets is a default, unless a word follows it or another default is shown.
+  A list such as `(1, 2, 4)` isn't one.
 - A name that's nothing but a unit is listed as "Value", as in `Value (rpm)`.
 - Only the last value of a figure counts, if it's worked out again after a question.
-- An answer that the old release complained of and asked for again isn't reused.
+- An answer that the old release complained of and asked for again in that round isn't reused.
 
 **Answering**
 - Units are never converted. Spellings of one unit are the same, and an unknown word in brackets counts
@@ -44,7 +48,9 @@ None.
   round gets its own answers.
 - A new question is treated as one whose answer is withheld. It doesn't make a session different, and
   nor does a rewording or a new figure.
-- A menu choice is followed by its text, and is withheld if that's no longer offered.
+- A menu choice is followed by its text, and is withheld if that's no longer offered. The very same
+  text comes first, and then one with the same keywords and units.
+- Before a number, `<` and `>` mean "below" and "above", so one never matches the other.
 - If the release asks a question again in the same round, the session stops.
 - "Press Enter to continue" gets Enter, and isn't listed.
 - An answer of more than 4,095 bytes stops the session, since Linux would cut it short.

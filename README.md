@@ -75,28 +75,63 @@ The rule has limits:
   in a heading. `Height [furlongs]:` could be a default, so its answer still goes to `Height:`.
 - A symbol in the wrong case or in the plural, such as `kVAr` or `lbs`, has to be written the same way.
 
-## What's proved
-These start from the questions, answers and figures as they were read off the screen.
+## How defaults are read
+A default counts if it's in brackets, as in `[0.7]`, `(default: 4, 8, 12)` or `[Y/n]`, or is marked on
+a menu. One that's only in the sentence, as in `Mode, default fast:`, is read as words. Then Enter alone
+is pressed, and a change shows as a rewording or a new question. A default that looks like a unit or a
+range, as `[A]` and `[1-3]` do, is read as one.
 
+## What's proved
+These start from the questions, answers and figures as they were read off the screen. **A misreading
+would pass them all,** and reading is only tested. They say nothing of a run that crashes.
+
+**Answers**
 - An old answer only goes to a question in which the same units were found, and to no more than one.
-  Finding the units is only tested.
+  That leaves out units in brackets that could be a default or choices, such as `[4, 8 m/s]`.
 - It only goes there if its likeness score clearly leads both ways: over the other recorded questions
-  that could be meant, and over the other live ones that have been seen.
-- Away from menus, what's handed over to be typed is the old answer, or the old default where that was
-  accepted. At a menu, a listed key is only chosen if its text was judged to be the old choice.
-- Each recorded answer has one entry in the listing, marked used exactly if it was handed over.
+  of that round, and over every other live one of the run. A recorded question is no rival if its
+  answer was refused, or is a yes or no where the default is a number, or the other way around.
+- If the very same question was answered twice in a round, it gets neither answer. Two wordings with
+  the same keywords, section and units score the same against any third.
+- An unchanged question gets its old answer, whatever else is asked, if it comes once in its round on
+  both sides. Its default may have moved to another number. The replay may start over
+  first, but only once for each question.
+- A rewording gets the old answer too if it's close enough, clearly leads and has the same units,
+  unless that answer has been used or is no longer on the menu.
+- Away from menus, what's typed is the old answer, or the old default where that was accepted. At a
+  menu, a choice that's still listed once in the same words gets its key, and a listed key is only
+  chosen if its text was judged to be the old choice.
+- Nothing is handed to the terminal as an answer but those, a value from `--answer`, or Enter.
+- Each answer that was read from the recording has one entry in the listing, marked used exactly if it
+  was handed to the terminal.
+- At a question that got its old answer, a default counts as changed exactly if it has come, gone or
+  taken another value. 0.7 and 0.70 are one value, as are Y and yes.
+
+**Verdicts**
 - A session is only called the same if the release exited with 0, no answer was withheld or left
-  unasked, no changed default was found, and every old figure that isn't ignored came back in its
-  units and within tolerance. That arithmetic is exact.
-- Each difference that's found goes into exactly one group.
+  unasked, no default changed, and every old figure that isn't ignored came back in its units and
+  within tolerance. That arithmetic is exact. An answer is only excused if the old release refused it,
+  `--ignore` matched it or it's compared as a figure.
+- A session is called the same if the release exited with 0, took every old answer, kept its defaults
+  and printed each old figure within tolerance under its old name. There has to be a figure, and no
+  two may share a name.
+- It's unchecked exactly if it didn't exit with 0 or had nothing to compare. Once the sessions have
+  run, the exit code is 0 exactly if all are the same, and 3 exactly if one is unchecked.
+
+**Differences**
+- Each withheld answer, new or dropped question, changed default, figure that didn't hold and run that
+  broke off is among the differences. So is every session that isn't the same.
+- Each difference goes into exactly one group, and that group's title is in the summary.
 
 ## What's only tested
-- Reading a screen: its prompts, units, defaults, menus, sections, numbers and figures. Generated
-  tests put pairs of units at every place in a question and in a figure's name.
-- The scores, and so which rewordings count as one question or choice, and which recorded questions
-  could be meant. The vocabulary is in src/words.stet.
-- Pairing old figures with new ones, picking each one's tolerance, spotting a changed default, listing
-  the differences and choosing their likely causes.
-- The code that joins these steps, and everything to do with the terminal: telling a question from a
-  slow calculation, typing, starting over, the limits, and leaving no process running. The scripts in
-  test/ try those on real programs.
+- Reading a screen: its prompts, units, defaults, menus, sections, numbers and figures. The tests begin
+  with the screen's text, and know the right answer without asking the program. They try every pair of
+  over 150 spellings of units, a unit beside any two other remarks, each way to show a default,
+  look-alike menu choices, and each layout of a result before each kind of question.
+- Which keywords a wording has, and so which rewordings count as one question or choice. The vocabulary
+  is in src/words.stet. Generated tests put ties on either side, in any order.
+- Pairing a figure whose name has changed, and which names an option's words pick out.
+- Choosing a figure's likely cause, and the text of the listing and of the lines under a group's title.
+- Reading the files and options, and everything to do with the terminal: telling a question from a slow
+  calculation, sending the keys, the limits, and leaving no process running. The scripts in test/ try
+  those on real programs.
