@@ -29,3 +29,90 @@ test "results start at a heading that has punctuation in it" {
   lines = "Go? _\n== Results: pitch ==\nKp = 2\nStable with a margin of 45 deg"
   expect verdict_of(lines, lines.replace("45", "15")) == :different
 }
+
+// The ways to print a result. Its name replaces the N, and its value the V.
+const number_layouts = [
+  "N = V",
+  "N: V deg",
+  "N [deg]: V",
+  "N [dimensionless]: V",
+  "N      V",
+  "N ...... V",
+  "The N is V deg",
+  "--> N = V",
+  "==> N: V",
+  "** N = V deg **",
+  "# N = V",
+  "[N = V]",
+  "*** N V deg ***",
+  "--- V deg of N ---",
+  "Section 3 N V m",
+  "Step 1: V deg of N",
+  "[Ve-3 1.0]",
+  "Warning: N is V",
+  "| N | V |",
+  "Wind | N\n-----+----\n12   | V",
+  "N:\n  V deg",
+]
+
+const word_layouts = [
+  "N = V",
+  "N: V",
+  "N:V",
+  "N      V",
+  "N ...... V",
+  "| N | V |",
+  "--> N: V",
+  "** N = V **",
+  "Check  Status\nN  V",
+  "Warning: N is V",
+]
+
+const result_names = ["margin", "overshoot", "thrust", "chord"]
+
+const result_headings = [
+  "== Results ==",
+  "Results\n-------",
+  "Results",
+  "Summary:",
+  "*** RESULTS! ***",
+  "== Results: pitch ==",
+  "## Final (recommended) gains",
+  "== Results ==\nKp = 2\n== Loads ==",
+]
+
+// Only the result at position `moved` has another value.
+fn printout(picks: [u8], moved: Int?) -> Text {
+  var text = ""
+  for at, pick in picks {
+    layout = Int(pick) % (number_layouts.size + word_layouts.size)
+    line = if number_layouts.get(layout) is some(written) {
+      written.replace("V", if moved == at { "15" } else { "45" })
+    } else {
+      word_layouts[layout - number_layouts.size].replace(
+        "V",
+        if moved == at { "no" } else { "yes" },
+      )
+    }
+
+    text.add("{line.replace("N", result_names[at])}\n")
+  }
+
+  text
+}
+
+test "any one result that moves is noticed, whatever is printed around it" (
+  first: u8,
+  others: List<u8>,
+  pick: u8,
+) {
+  picks = [first] + others.first_items(result_names.size - 1)
+  start = "Go? _\n{each(result_headings)}\n"
+  end = ["", "Again? [y/N] _", "Done."][pick % 3]
+  recorded = start + printout(picks, none) + end
+  expect (recorded, verdict_of(recorded, recorded)) == (recorded, :same)
+  for moved in 0..picks.size {
+    release = start + printout(picks, moved) + end
+    expect (release, verdict_of(recorded, release)) == (release, :different)
+  }
+}
