@@ -24,8 +24,9 @@
 **Reading**
 - A folder stands for every file in and below it that isn't hidden. If one can't be read, nothing runs.
 - Results start at a heading with "results", "summary", "figures" or "recommended" in it. From there
-  to the next question, any line with a name or a number is a figure, and prose with no number isn't
-  compared.
+  to the next question, any line with a name or a number is a figure, even one that looks like a
+  heading. So is a table's title line that has no rows under it. Prose with no number isn't compared.
+- A question that could be a result, as `Thrust: 5` could, doesn't end the search for figures.
 - A numbered list of results is compared even if a question comes next. It's only taken for a menu
   alone if its items have no numbers, or the question is like `Choice:` or has a default on the list.
 - Elsewhere `Name = 5` is a figure, unless it shows a default or a question mark. `Name: 5` is an

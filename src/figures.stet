@@ -24,6 +24,13 @@ pub fn Figure.labeled(take label: Label, doubtful_units: Str, printed: Str) -> F
   Figure { label, value }
 }
 
+// Whether it starts with a whole number and has no units.
+pub fn Figure.is_count(self) -> Bool {
+  @value.cut(' ').0.to_u64() is not none
+    and @label.units.all().is_empty()
+    and mentions.read(@value).units.all().is_empty()
+}
+
 // Reads "Kp: 0.5 s" or "Kp = 0.5, Ki = 0.2".
 pub fn named_figures(line: Str) -> List<Figure> {
   pieces = line.replace("; ", ", ")
@@ -54,18 +61,46 @@ fn cut_at_colon(text: Str) -> (Str, Str?) {
   text.cut_text(": ")
 }
 
-// Reads any line that has a number, such as "Stable with a margin of 45 deg", or is like
-// "Stable=yes".
-pub fn loose_figure(line: Str) -> Figure? {
-  columns = cells(line)
-  (first_number, _, _) =
-    numbers.find_number(line, 0) else return named_figure(line.replace("=", " = "))
+// After a results heading, a figure needn't have a colon or an equals sign.
+pub fn in_results(line: Str) -> List<Figure> {
+  named = named_figures(line)
+  if named.is_empty() and loose_figure(line) is some(figure) { [figure] } else { named }
+}
 
-  if columns.size > 1 and columns[0].char_list().any(unicode.is_letter) {
-    return Figure(columns[0], columns[1..].join(" "))
+// Reads any line that has a number, such as "Stable with a margin of 45 deg", or a word with a
+// name.
+fn loose_figure(line: Str) -> Figure? {
+  (first_number, _, _) = numbers.find_number(line, 0) else return word_figure(line)
+  cells_figure(line) else Figure(line[..first_number], line[first_number..], is_sentence: true)
+}
+
+// Reads "Stable=yes", "Stable:yes", "Stable ..... yes" or "Stable   yes".
+fn word_figure(line: Str) -> Figure? {
+  if cells(line).any(is_status) and cells_figure(line) is some(figure) { return figure }
+  spaced = line.replace("=", " = ").replace(":", ": ")
+  if line.cut_text("....") is (name, some(rest)) {
+    named_figure("{name} = {rest.trim_chars(ascii_set(". "))}")
+  } else {
+    named_figure(spaced)
   }
+}
 
-  Figure(line[..first_number], line[first_number..], is_sentence: true)
+// Takes a line's first cell for a name, and the others for its value.
+pub fn cells_figure(line: Str) -> Figure? {
+  [name, _, ..] = cells(line) else return none
+  if name.char_list().any(unicode.is_letter) {
+    Figure(name, cells(line)[1..].join(" "))
+  } else {
+    none
+  }
+}
+
+// Whether the cell is a result. With one capital, as "Stable", it may be the title of a column.
+fn is_status(cell: Str) -> Bool {
+  word = cell.lower_ascii()
+  (cell == word or cell == cell.upper_ascii())
+    and word is "yes" | "no" | "ok" | "pass" | "passed" | "fail" | "failed" | "stable" | "unstable"
+      | "true" | "false" | "on" | "off" | "none" | "n/a"
 }
 
 fn cells(line: Str) -> List<Text> {
@@ -82,7 +117,8 @@ fn cells(line: Str) -> List<Text> {
 pub fn column_titles(line: Str) -> List<Text>? {
   if line.contains(":") or line.contains(" = ") { return none }
   titles = cells(line)
-  if titles.size < 2 or titles.any(starts_with_number) { none } else { titles }
+  is_row = titles.size < 2 or titles.any(starts_with_number) or titles[1..].any(is_status)
+  if is_row { none } else { titles }
 }
 
 fn starts_with_number(cell: Str) -> Bool { numbers.number_at(cell, 0) is not none }

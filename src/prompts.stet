@@ -261,4 +261,4 @@ pub fn is_pause(line: Str) -> Bool {
         is some("continue" | "proceed" | "start" | "begin" | "exit" | "quit" | "finish" | "close"))
 }
 
-const not_letters = ascii_set_where(c => not c.is_letter())
+pub const not_letters = ascii_set_where(c => not c.is_letter())

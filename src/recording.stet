@@ -149,9 +149,18 @@ fn exchange_at(lines: [Text], is_in_results: Bool) -> Exchange? {
 
   is_sure = Prompt.read(prompt).is_surely_question
   if not is_sure and (is_in_results or prompt.ends_with("=")) { return none }
+  if is_in_results and has_unit_for_default(prompt, typed) { return none }
   if typed == "" and is_bare_answer(next) { return Exchange { prompt, typed: next, line_count: 2 } }
   if Heading.read(line) is not none { return none }
   Exchange { prompt, typed, line_count: 1 }
+}
+
+// Whether it's like "Gain [dimensionless]: 3".
+fn has_unit_for_default(prompt: Str, typed: Str) -> Bool {
+  not prompt.contains("?")
+    and Prompt.read(prompt).default is some(default)
+    and default.bytes.all(byte => not byte.is_digit())
+    and numbers.number_at(typed, 0) is not none
 }
 
 // Whether a line is surely the answer to a prompt that ended with a line break.

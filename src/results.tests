@@ -116,3 +116,15 @@ test "any one result that moves is noticed, whatever is printed around it" (
     expect (release, verdict_of(recorded, release)) == (release, :different)
   }
 }
+
+test "a result that's marked like a heading has its tolerance" {
+  line = each("--> Margin = 45", "*** Margin 45 deg ***", "Section 3 chord 45 m")
+  lines = "Go? _\n== Results ==\n{line}\nKp = 2"
+  expect verdict_of(lines, lines.replace("45", "45.1")) == :same
+}
+
+test "results under numbered headings may be reordered" {
+  heading = each("-- Notch @ --", "*** Notch @ ***", "-- Wind = @ m/s --", "At @ m/s:")
+  (one, two) = ("{heading.replace("@", "1")}\nKp = 3\n", "{heading.replace("@", "2")}\nKp = 4\n")
+  expect verdict_of("Go? _\n== Results ==\n{one}{two}", "Go? _\n== Results ==\n{two}{one}") == :same
+}

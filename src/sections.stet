@@ -1,5 +1,6 @@
 // Follows the headings in a calculator's output, to know which section each line is in.
 import unicode
+import ./mentions
 import ./numbers { Template }
 import ./prompts
 import ./units { Units }
@@ -7,8 +8,10 @@ import ./units { Units }
 // Headings of one style are at one level, so a new one replaces the last and all that's below it.
 pub data Heading { style: Text, title: Text, starts_results: Bool = false, is_banner: Bool = false }
 
-// `is_after_results` says that a results heading has come since the last question, even if another
-// heading has since taken its place.
+pub fn Heading.is_unmarked(self) -> Bool { @style == "" }
+
+// `is_after_results` says that a results heading has come since the last line that was surely a
+// question, even if another heading has since taken its place.
 pub type Outline {
   open: List<Heading> = [],
   has_asked: Bool = false,
@@ -18,6 +21,11 @@ pub type Outline {
 pub fn Outline.new() -> Outline { Outline {} }
 
 pub fn Outline.enter(edit self, heading: Heading) {
+  // A heading with no mark may turn out to be underlined, and is then entered again.
+  if @open.last() is some(last) and last.is_unmarked() and last.title == heading.title {
+    _ = @open.pop()
+  }
+
   if @open.find_where(other => other.style == heading.style) is some(at) { @open.truncate(at) }
 
   // A banner with a version number would make every section differ between releases, so it's only
@@ -35,10 +43,11 @@ pub fn Outline.enter(edit self, heading: Heading) {
 
 pub fn Outline.is_in_results(self) -> Bool { @open.any(heading => heading.starts_results) }
 
-// Results come after a question, and the next question ends them.
-pub fn Outline.note_question(edit self) {
+// Results come after a question, and the next question ends them. But "Thrust: 5" in a recording
+// may be one more result, so a line like that doesn't stop the search for figures.
+pub fn Outline.note_question(edit self, could_be_result: Bool = false) {
   @has_asked = true
-  @is_after_results = false
+  if not could_be_result { @is_after_results = false }
   if @open.find_where(heading => heading.starts_results) is some(at) { @open.truncate(at) }
 }
 
@@ -90,7 +99,7 @@ pub fn is_rule(line: Str) -> Bool {
 }
 
 // Reads a heading that's marked on its own line: "== Pitch ==", "## Pitch", "[Pitch]", "PITCH",
-// "Step 2: Pitch" or "Pitch:".
+// "Step 2: Pitch" or "Pitch:". The word "Results" needs no mark.
 pub fn Heading.read(whole_line: Str) -> Heading? {
   line = whole_line.trim()
   (marks, _) = unicode.split_prefix_where(line, is_decoration)
@@ -110,7 +119,8 @@ pub fn Heading.read(whole_line: Str) -> Heading? {
     if without_step(line).size < line.size { return Heading.titled("step", line) }
     is_plain =
       line.bytes.all(byte => byte is 'A'..='Z' | ' ' | '-' | '&' | '/') and not line.contains("  ")
-    return if is_plain and line.size > 3 { Heading.titled("capitals", line) } else { none }
+    if is_plain and line.size > 3 { return Heading.titled("capitals", line) }
+    return if line is "Results" | "Summary" { Heading.titled("", line) } else { none }
   }
 
   // A prompt has a space after its colon, or else some mark of a question.
@@ -121,16 +131,21 @@ pub fn Heading.read(whole_line: Str) -> Heading? {
 
 pub fn Heading.titled(style: Str, text: Str) -> Heading? {
   var title = without_step(text.trim()).trim_suffix(":")
-  if title.cut(' ') is (first, some(rest)) and first.bytes.all(b => b is '0'..='9' | '.' | ')') {
-    title = rest.trim()
-  }
+  if title.cut(' ') is (first, some(rest)) and is_numbering(first, rest) { title = rest.trim() }
 
   if not title.char_list().any(unicode.is_letter) { return none }
-  starts_results = title.lower_ascii().words().any(word => {
+  starts_results = title.lower_ascii().split_in(prompts.not_letters).any(word => {
     word is "result" | "results" | "summary" | "figures" | "recommended"
   })
 
   Heading { style, title, starts_results }
+}
+
+// Whether a title's first word only numbers it, as in "2.1 Pitch" but not in "45 deg of margin".
+fn is_numbering(first: Str, rest: Str) -> Bool {
+  is_amount = mentions.starts_with_unit(rest) or numbers.number_at(rest, 0) is not none
+  first.bytes.all(b => b is '0'..='9' | '.' | ')')
+    and (first.ends_with(".") or first.ends_with(")") or not is_amount)
 }
 
 // Drops "Step 2 of 5:" or "[2/5]", since steps are renumbered when a release reorders them.
@@ -144,10 +159,16 @@ pub fn without_step(text: Str) -> Str {
     return text
   }
 
-  numbering = ascii_set("0123456789/.:)- ")
-  after = rest[rest.bytes.skip(0, numbering)..].trim_prefix("of ")
-  title = after[after.bytes.skip(0, numbering)..]
+  after = after_number(rest)
+  title = if after.strip_prefix("of ") is some(total) { after_number(total) } else { after }
   if title == "" { text } else { title }
+}
+
+fn after_number(text: Str) -> Str {
+  end = text.bytes.skip(0, ascii_set("0123456789/.:)-"))
+  rest = text[end..].trim_start()
+  if rest.strip_prefix("/ ") is some(total) { return after_number(total) }
+  rest.trim_prefix("- ").trim_prefix(": ").trim_start()
 }
 
 fn title_of(line: Str) -> Text? { (try Heading.read(line)).title }

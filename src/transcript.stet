@@ -30,9 +30,13 @@ pub type Transcript {
   possible_title: Text = "",
   // The columns of the table that the next line could be a row of.
   column_titles: List<Text>? = none,
+  // What those titles say if no row follows them, as with "Tower  clear".
+  titles_as_figure: Figure? = none,
   // The round that each question is in, and the questions that were asked since the last results.
   rounds: Map<Label, Int>,
   since_results: Set<Label>,
+  // Whether a results heading has come since the last question.
+  has_new_results: Bool = false,
 }
 
 pub fn Transcript.new() -> Transcript {
@@ -46,31 +50,70 @@ pub fn Transcript.new() -> Transcript {
 
 pub fn Transcript.is_in_results(self) -> Bool { @outline.is_in_results() }
 
-pub fn Transcript.figures(self) -> List<Figure> { @final_figures.list() }
+pub fn Transcript.figures(self) -> List<Figure> {
+  var ended = copy self
+  ended.end_table()
+  ended.final_figures.list()
+}
 
 // Takes a line that the calculator printed without waiting for an answer.
 pub fn Transcript.print(edit self, line: Str) {
   title = replace(edit @possible_title, "")
   if sections.is_rule(line) {
     style = "underlined {line.trim().char_list()[0]}"
-    if Heading.titled(style, title) is some(heading) { @outline.enter(heading) }
+    if Heading.titled(style, title) is some(heading) { @print_heading(heading, title) }
     return
   }
 
   if @column_titles is some(titles) and figures.row_figures(titles, line) is some(row) {
+    @titles_as_figure = none
     return @add_figures(row)
   }
 
+  @end_table()
   @column_titles = figures.column_titles(line)
-  if Heading.read(line) is some(heading) { return @outline.enter(heading) }
-  if is_remark(line) and not @is_in_results() { return }
-  var found = figures.named_figures(line)
-  if found.is_empty() and @outline.is_after_results and figures.loose_figure(line) is some(figure) {
-    found.push(figure)
+  if Heading.read(line) is some(heading) { return @print_heading(heading, line) }
+  if is_remark(line) and not @outline.is_after_results { return }
+  found = if @outline.is_after_results {
+    figures.in_results(line)
+  } else {
+    figures.named_figures(line)
   }
 
   @add_figures(found)
-  if found.is_empty() and @column_titles is none { @possible_title = line }
+  if not found.is_empty() { return }
+  if @column_titles is none {
+    @possible_title = line
+  } else if @outline.is_after_results {
+    @titles_as_figure = figures.cells_figure(line)
+  }
+}
+
+fn Transcript.end_table(edit self) {
+  @column_titles = none
+  if @titles_as_figure.take() is some(figure) { @add_figures([figure]) }
+}
+
+// A result may be marked as a heading is, as in "*** Margin 45 deg ***" or "--> Stable = yes".
+fn Transcript.print_heading(edit self, heading: Heading, line: Str) {
+  text = heading.title.trim_prefix("> ")
+  may_be_result = @outline.is_after_results and not heading.starts_results
+  found: List<Figure> = if may_be_result { figures.in_results(text) } else { [] }
+
+  // "-- Wind = 12 m/s --" and "*** Notch 2 ***" are also the titles of what follows.
+  is_title = ["--", "==", ":"].any(mark => line.trim().ends_with(mark))
+    or (figures.named_figures(text).is_empty() and found.all(figure => figure.is_count()))
+  if found.is_empty() or is_title { @enter(heading) }
+  @add_figures(found)
+  if heading.is_unmarked() { @possible_title = line }
+}
+
+fn Transcript.enter(edit self, heading: Heading) {
+  @outline.enter(heading)
+  if @is_in_results() and not @has_new_results {
+    @has_new_results = true
+    @final_figures.note_question()
+  }
 }
 
 fn Transcript.add_figures(edit self, found: [Figure]) {
@@ -112,11 +155,13 @@ pub fn Transcript.ask(edit self, line: Str, menu: Menu = Menu {}) -> Question {
     for label in replace(edit @since_results, Set()) { @rounds.increment(label) }
   }
 
-  @outline.note_question()
-  @final_figures.note_question()
+  @end_table()
+  @has_new_results = false
   @possible_title = ""
-  @column_titles = none
   prompt = read_prompt(line)
+  is_sure = line.contains("?") or (prompt.is_surely_question and prompt.doubtful_units == "")
+  @outline.note_question(could_be_result: not is_sure and menu.choices.is_empty())
+  if not @outline.is_after_results { @final_figures.note_question() }
   offered = menu.choices_for(prompt)
   title = read_prompt(menu.title)
   is_titled = menu.title != "" and menus.is_bare(prompt.text)
