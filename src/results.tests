@@ -128,3 +128,29 @@ test "results under numbered headings may be reordered" {
   (one, two) = ("{heading.replace("@", "1")}\nKp = 3\n", "{heading.replace("@", "2")}\nKp = 4\n")
   expect verdict_of("Go? _\n== Results ==\n{one}{two}", "Go? _\n== Results ==\n{two}{one}") == :same
 }
+
+test "a result isn't taken for a question or for the shell's prompt" {
+  line = each(
+    "Gain[1] = 45",
+    "Poles: [45]",
+    "Closed loop poles [45 3]",
+    "Wind  Kp\n12  45\n> 25  3",
+    "Overshoot@12m/s = 45 %",
+    "$ 45 per MWh",
+  )
+
+  lines = "Go? _\n== Results ==\nKp = 2\n{line}"
+  expect (line, verdict_of(lines, lines)) == (line, :same)
+  expect (line, verdict_of(lines, lines.replace("45", "15"))) == (line, :different)
+}
+
+test "results with one name and no heading are compared in order" {
+  lines = "Go? _\nPole: 1\nPole: 2\nPole: 45"
+  expect verdict_of(lines, lines) == :same
+  expect verdict_of(lines, lines.replace("45", "15")) == :different
+}
+
+test "the shell's prompt isn't a result" {
+  lines = "Go? _\n== Results ==\nKp = 2"
+  expect verdict_of("{lines}\n{each("bash-5.1$ exit", "(venv) ann@rig-2:~$ exit")}", lines) == :same
+}
