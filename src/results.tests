@@ -53,6 +53,16 @@ const number_layouts = [
   "| N | V |",
   "Wind | N\n-----+----\n12   | V",
   "N:\n  V deg",
+  "N[1] = V",
+  "N[2]: V",
+  "N: [V]",
+  "N = [V,3]",
+  "The N [V 3]",
+  "N = [[V, 3], [1, 2]]",
+  "Wind  N\n12  3\n> 25  V",
+  "N@12m/s = V %",
+  "N@rated V %",
+  "$ V of N",
 ]
 
 const word_layouts = [
@@ -79,6 +89,18 @@ const result_headings = [
   "== Results: pitch ==",
   "## Final (recommended) gains",
   "== Results ==\nKp = 2\n== Loads ==",
+]
+
+// What a recording may have after the calculator has ended.
+const shell_prompts = [
+  "",
+  "$ exit 0",
+  "ann@rig-2:~/run 7$ exit",
+  "(venv) ann@rig-2:~$ exit",
+  "[ann@rig-2 tune]# exit",
+  "ann@mac-2 tune % exit",
+  "bash-5.1$ exit",
+  "sh-4.2# ",
 ]
 
 // Only the result at position `moved` has another value.
@@ -110,10 +132,11 @@ test "any one result that moves is noticed, whatever is printed around it" (
   start = "Go? _\n{each(result_headings)}\n"
   end = ["", "Again? [y/N] _", "Done."][pick % 3]
   recorded = start + printout(picks, none) + end
-  expect (recorded, verdict_of(recorded, recorded)) == (recorded, :same)
+  log = "{recorded}\n{shell_prompts[Int(pick) / 3 % shell_prompts.size]}"
+  expect (log, verdict_of(log, recorded)) == (log, :same)
   for moved in 0..picks.size {
     release = start + printout(picks, moved) + end
-    expect (release, verdict_of(recorded, release)) == (release, :different)
+    expect (release, verdict_of(log, release)) == (release, :different)
   }
 }
 
