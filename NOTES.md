@@ -31,6 +31,8 @@
   alone if its items have no numbers, or the question is like `Choice:` or has a default on the list.
 - Elsewhere `Name = 5` is a figure, unless it shows a default or a question mark. `Name: 5` is an
   answer, but is compared as a figure if the release prints it and doesn't ask it.
+- After a results heading, `Gain[1]: 5`, `Poles: [5]` and `> 5` are figures, unless an earlier question
+  was written that way.
 - A lone number in round brackets is a default, unless a word follows it or another default is shown.
   A list such as `(1, 2, 4)` isn't one.
 - A name that's nothing but a unit is listed as "Value", as in `Value (rpm)`.

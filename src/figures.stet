@@ -158,10 +158,7 @@ pub fn FinalFigures.add(edit self, figure: Figure) {
 pub fn FinalFigures.list(self) -> List<Figure> {
   var figures = List<Figure>()
   for label, values in @values {
-    for at, value in values {
-      text = if at == 0 { label.text } else { "{label.text} #{at + 1}" }
-      figures.push(Figure { label: Label { ..label, text }, value })
-    }
+    for at, value in values { figures.push(Figure { label: label.numbered(at), value }) }
   }
 
   figures

@@ -11,6 +11,11 @@ pub Label is Shown {
   }
 }
 
+// Tells a figure from this many earlier ones that have its label.
+pub fn Label.numbered(self, earlier: Int) -> Label {
+  Label { ..self, text: if earlier == 0 { @text } else { "{@text} #{earlier + 1}" } }
+}
+
 // Replaces old wording with new, in the text and the section. The units are left as they were.
 pub fn Label.renamed(self, renames: [(Text, Text)]) -> Label {
   claim result.units == @units

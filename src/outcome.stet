@@ -184,7 +184,8 @@ fn unasked_answers(answers: [Answer], fates: [Fate]) -> List<Size> {
 }
 
 fn as_figure(answer: Answer) -> Figure {
-  Figure.labeled(answer.question.label, answer.question.doubtful_units, answer.typed)
+  label = answer.question.label.numbered(answer.repeats)
+  Figure.labeled(label, answer.question.doubtful_units, answer.typed)
 }
 
 // Returns the old default and the new one, if this exchange's question has had its default changed.

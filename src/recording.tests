@@ -124,3 +124,14 @@ test "a figure's name may end in a doubtful word, or be nothing but a unit" {
     "Results / Converged in = 9 passes",
   ]
 }
+
+test "a question after the results is one if it's written as the earlier ones were" {
+  prompt = each("@[3]: 2", "@: [2]", "@\n> 2")
+  log = "{prompt.replace("@", "Blades")}\n== Results ==\nKp = 1\n{prompt.replace("@", "Copies")}"
+  expect answers_in(log) == ["Blades = 2", "Copies = 2"]
+}
+
+test "a default at the end of a line is a question's if it was waited at" {
+  expect answers_in("Go? y\n== Results ==\nCopies: {each("[2] ", "[1] 2")}")
+    == ["Go = y", "Copies = 2"]
+}

@@ -50,6 +50,8 @@ pub fn Transcript.new() -> Transcript {
 
 pub fn Transcript.is_in_results(self) -> Bool { @outline.is_in_results() }
 
+pub fn Transcript.is_after_results(self) -> Bool { @outline.is_after_results }
+
 pub fn Transcript.figures(self) -> List<Figure> {
   var ended = copy self
   ended.end_table()
