@@ -1,3 +1,4 @@
+import random
 import ./sessions { outcome_of }
 
 // The dialogue has a ~ for each answer. Returns what its unchanged release is given.
@@ -27,4 +28,36 @@ test "an answer is found after any prompt that's surely a question" {
 
 test "a word is an answer on the next line, if that's where the others are" {
   expect replayed("Mode [fast]:\n~\nBlades [3]:\n~", ["slow", "2"]) == ["slow", "2"]
+}
+
+// A question's name replaces the N, its default the D and its answer the ~.
+const openings = ["N", "--> N", "-- N", "2. N", "N@rated in %", "N (m)"]
+const defaults = ["[D]", "(default D)"]
+const closings = [": ~", ":~", "? ~", "?~", " > ~", ">~", ":\n~"]
+
+// The name, the default and another answer.
+const questions = [
+  ("Damping", "0.7", "0.65"),
+  ("Solver", "fast", "slow"),
+  ("Speeds", "4, 8", "4 8 12"),
+  ("Floating", "no", "yes"),
+]
+
+test "an unchanged release gets just what the old session had, however it asks" (
+  seed: u64,
+  is_accepted: [Bool; 3],
+) {
+  form = "{each(openings)} {each(defaults)}{each(closings)}\n"
+  var rng = random.new(seed), order: List<Size> = [0, 1, 2, 3]
+  rng.shuffle(edit order)
+  var dialogue = "", typed = List<Text>(), values = List<Text>()
+  for at in order {
+    (name, default, other) = questions[at]
+    dialogue.add(form.replace("D", default).replace("N", name))
+    is_default = at > 0 and is_accepted[at - 1]
+    typed.push(if is_default { "" } else { other })
+    values.push(if is_default { default } else { other })
+  }
+
+  expect (dialogue, replayed(dialogue, typed)) == (dialogue, values)
 }
