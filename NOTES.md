@@ -33,6 +33,8 @@
   answer, but is compared as a figure if the release prints it and doesn't ask it.
 - After a results heading, `Gain[1]: 5`, `Poles: [5]` and `> 5` are figures, unless an earlier question
   was written that way.
+- Numbers, a yes or a no on the line after a prompt are its answer. So is any other text, if the prompt
+  shows a default and most of that recording's answers are on the next line.
 - A lone number in round brackets is a default, unless a word follows it or another default is shown.
   A list such as `(1, 2, 4)` isn't one.
 - A name that's nothing but a unit is listed as "Value", as in `Value (rpm)`.

@@ -9,50 +9,66 @@ import ./transcript { Transcript }
 // `menu_size` is how many of its lines are a menu's.
 pub data Exchange { prompt: Text, typed: Text, line_count: Size, menu_size: Size = 0 }
 
-// The ways of asking that a result can have too, and whether the calculator has used each so far.
-pub data Habits {
+// Ways of asking that a result can have too.
+data Traits {
   attaches_default: Bool = false,   // "Blades[3]: 2", like "Gain[1]: 2"
   ends_with_default: Bool = false,  // "Blades: [3]", like "Poles: [3]"
   has_arrow_line: Bool = false,     // "> 25" on a line of its own, like a row of a table
 }
 
+// How the calculator asks. `answers_below` says that its prompts end with a line break, and `used`
+// has the traits of its questions so far.
+pub type Habits { answers_below: Bool, used: Traits = Traits {} }
+
+pub fn Habits.new(lines: [Text]) -> Habits {
+  var below = 0, beside = 0
+  for at, line in lines {
+    if line.find_in(ascii_set("[(?")) is none { continue }
+    (prompt, typed) = split(line) else continue
+    if not Prompt.read(prompt).is_surely_question { continue }
+    if typed != "" { beside += 1 }
+    if typed == "" and is_numbers_or_yes((lines.get(at + 1) else "").trim()) { below += 1 }
+  }
+
+  Habits { answers_below: below > beside }
+}
+
 // Returns the menu, prompt and answer that the lines start with, if they do.
 pub fn Habits.read(edit self, lines: [Text], seen: Transcript) -> Exchange? {
-  exchange = try (menu_exchange_at(lines) else exchange_at(lines, seen.is_in_results()))
-  shown = habits_of(exchange, lines)
+  exchange = try (@menu_exchange_at(lines) else @exchange_at(lines, seen.is_in_results()))
+  shown = traits_of(exchange, lines)
   if exchange.menu_size == 0 and not exchange.prompt.contains("?") {
     has_waited = lines[0].ends_with("] ") or is_bare_answer(exchange.typed)
-    is_unusual = (shown.attaches_default and not @attaches_default)
-      or (shown.ends_with_default and not @ends_with_default and not has_waited)
-      or (shown.has_arrow_line and not @has_arrow_line)
+    is_unusual = (shown.attaches_default and not @used.attaches_default)
+      or (shown.ends_with_default and not @used.ends_with_default and not has_waited)
+      or (shown.has_arrow_line and not @used.has_arrow_line)
     if is_unusual and (seen.is_after_results() or exchange.prompt.ends_with("=")) { return none }
   }
 
-  @attaches_default = @attaches_default or shown.attaches_default
-  @ends_with_default = @ends_with_default or shown.ends_with_default
-  @has_arrow_line = @has_arrow_line or shown.has_arrow_line
+  @used.attaches_default = @used.attaches_default or shown.attaches_default
+  @used.ends_with_default = @used.ends_with_default or shown.ends_with_default
+  @used.has_arrow_line = @used.has_arrow_line or shown.has_arrow_line
   exchange
 }
 
-fn habits_of(exchange: Exchange, lines: [Text]) -> Habits {
+fn traits_of(exchange: Exchange, lines: [Text]) -> Traits {
   prompt = exchange.prompt
   (name, bracket) = prompt.cut('[')
   has_number = bracket is some(rest) and numbers.find_number(rest, 0) is not none
-  Habits {
+  Traits {
     attaches_default: has_number and name.bytes.last() is some(byte) and byte.is_letter(),
     ends_with_default: has_number and prompt.ends_with("]"),
     has_arrow_line: lines[exchange.line_count - 1].trim_start().starts_with(">"),
   }
 }
 
-// Returns the menu, prompt and answer that the lines start with, if they do.
-fn menu_exchange_at(lines: [Text]) -> Exchange? {
+fn Habits.menu_exchange_at(self, lines: [Text]) -> Exchange? {
   (menu, size) = try Menu.at(lines)
   line = (try lines.get(size)).trim()
   exchange = if is_bare_answer(line) {
     Exchange { prompt: "", typed: line, line_count: 1 }
   } else {
-    try exchange_at(lines[size..], is_in_results: false)
+    try @exchange_at(lines[size..], is_in_results: false)
   }
 
   // A numbered list among the results may be followed by a figure.
@@ -67,15 +83,15 @@ fn menu_exchange_at(lines: [Text]) -> Exchange? {
 }
 
 // Returns the question and answer that the lines start with, if they do.
-fn exchange_at(lines: [Text], is_in_results: Bool) -> Exchange? {
+fn Habits.exchange_at(self, lines: [Text], is_in_results: Bool) -> Exchange? {
   line = lines[0]
   next = (lines.get(1) else "").trim()
-  if line.is_blank() or transcript.is_remark(line) { return none }
+  if line.is_blank() or (transcript.is_remark(line) and not asks_yes_or_no(line)) { return none }
   if (next == ">" or next.starts_with("> ")) and prompts.split_answer(next[1..]) is none {
     return Exchange { prompt: line, typed: next[1..].trim(), line_count: 2 }
   }
 
-  (prompt, typed) = prompts.split_answer(line) else {
+  (prompt, typed) = split(line) else {
     is_asked = not is_in_results
       and is_bare_answer(next)
       and line.words().count() > 1
@@ -86,9 +102,46 @@ fn exchange_at(lines: [Text], is_in_results: Bool) -> Exchange? {
   is_sure = Prompt.read(prompt).is_surely_question
   if not is_sure and (is_in_results or prompt.ends_with("=")) { return none }
   if is_in_results and has_unit_for_default(prompt, typed) { return none }
-  if typed == "" and is_bare_answer(next) { return Exchange { prompt, typed: next, line_count: 2 } }
-  if Heading.read(line) is not none { return none }
+  is_answer_next = is_bare_answer(next)
+    or (is_sure and is_numbers_or_yes(next))
+    or (is_sure
+      and @answers_below
+      and next != ""
+      and split(next) is none
+      and Heading.read(next) is none)
+  if typed == "" and is_answer_next { return Exchange { prompt, typed: next, line_count: 2 } }
+
+  // "--> Damping [0.7]: 3" is marked as a heading is, but only at its start.
+  has_default = Prompt.read(prompt).default is not none
+  if Heading.read(line) is not none and (not has_default or sections.ends_with_decoration(line)) {
+    return none
+  }
+
   Exchange { prompt, typed, line_count: 1 }
+}
+
+// Splits a line into a prompt and what was typed. After a default, there needn't be a space between
+// them, as in "Damping [0.7]:0.65".
+fn split(line: Str) -> (Str, Str)? {
+  var at = 0
+  while prompts.next_group(line[at..]) is some((_, size)) {
+    at += size
+    end = line.bytes.skip(at, ascii_set(":?>"))
+    is_attached = line.get(end) is some(byte) and not byte.is_space()
+    has_end = end > at or line[end..].lower_ascii() is "y" | "n" | "yes" | "no"
+    if is_attached and has_end and Prompt.read(line[..end]).is_surely_question {
+      return (line[..end], line[end..].trim())
+    }
+  }
+
+  prompts.split_answer(line)
+}
+
+// Whether it's like "Warning: close to 3P. Continue? [y/N] y".
+fn asks_yes_or_no(line: Str) -> Bool {
+  (prompt, typed) = split(line) else return false
+  ["y/n", "yes/no"].any(note => prompt.lower_ascii().contains(note))
+    or (prompt.contains("?") and is_bare_answer(typed))
 }
 
 // Whether it's like "Gain [dimensionless]: 3".
@@ -102,6 +155,11 @@ fn has_unit_for_default(prompt: Str, typed: Str) -> Bool {
 // Whether a line is surely the answer to a prompt that ended with a line break.
 fn is_bare_answer(line: Str) -> Bool {
   Number.read(line) is not none or line.lower_ascii() is "y" | "n" | "yes" | "no"
+}
+
+// Also allows a list, as in "4, 8, 12".
+fn is_numbers_or_yes(line: Str) -> Bool {
+  line != "" and line.replace(",", " ").words().all(is_bare_answer)
 }
 
 // Whether the line is such as "ann@rig-2:~$ ./tune", from before or after the calculator ran.
@@ -121,8 +179,7 @@ pub fn is_from_shell(line: Str) -> Bool {
   not user.contains(" ")
     and not is_amount
     and not [": ", "="].any(mark => place.contains(mark))
-    and not (prompts.split_answer(command) is some((rest, _))
-      and Prompt.read(rest).is_surely_question)
+    and not (split(command) is some((rest, _)) and Prompt.read(rest).is_surely_question)
 }
 
 // Drops the "(venv) " that Python puts before a prompt.

@@ -18,6 +18,7 @@ test "an answer is found after any prompt that's surely a question" {
   (dialogue, answer) = each(
     ("Damping [0.7]:~", "0.65"),
     ("Floating [y/N]?~", "y"),
+    ("Solver [fast] > ~", "slow"),
     ("--> Damping [0.7]: ~", "0.65"),
     ("Warning: close to 3P. Continue? [y/N] ~", "y"),
     ("Speeds (m/s) [4 8]:\n~", "4 8 12"),

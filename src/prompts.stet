@@ -214,7 +214,7 @@ pub fn split_answer(line: Str) -> (Str, Str)? {
   likeliest = ends.last_where(end => {
     after = line[end..].trim()
     line[end - 1] is ']' | ')' | '?'
-      or (end >= 2 and line[end - 2] is ']' | ')')
+      or line[..end - 1].trim_end().bytes.last() is some(']' | ')')
       or numbers.number_at(after, 0) is not none
       or after == ""
   })
@@ -239,6 +239,7 @@ fn prompt_ends(line: Str) -> List<Size> {
       }
 
       at += size
+      if line[at..].words().first() is some(":" | "?" | ">" | "=") { can_end = false }
     } else {
       at += 1
     }

@@ -66,7 +66,7 @@ pub fn Recording.rename(edit self, renames: [(Text, Text)]) {
 
 pub fn Recording.read(lines: [Text]) -> Recording {
   var seen = Transcript.new(), answers = List<Answer>(), at = 0, has_complained = false
-  var habits = Habits {}, counts = Map<Label, Int>()
+  var habits = Habits.new(lines), counts = Map<Label, Int>()
   while at < lines.size {
     if prompts.is_pause(lines[at]) or exchanges.is_from_shell(lines[at]) {
       at += 1

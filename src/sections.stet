@@ -92,6 +92,10 @@ fn is_decoration(c: Char) -> Bool {
   c is '=' | '-' | '*' | '#' | '~' | '_' | '\u{2500}'..='\u{259f}'
 }
 
+pub fn ends_with_decoration(line: Str) -> Bool {
+  line.trim().char_list().last() is some(last) and is_decoration(last)
+}
+
 // Whether the line is only a rule, such as "-----".
 pub fn is_rule(line: Str) -> Bool {
   line.char_list().count(is_decoration) >= 3
