@@ -86,3 +86,21 @@ test "an unchanged choice comes before one with the same keywords" {
 test "an old answer isn't typed where it would be taken for a key" {
   expect typed("Class: {each("b", "B")}", "Class:\nA) Onshore\nB) Offshore\nChoice: _") == ["!"]
 }
+
+test "an old key isn't typed at a renumbered menu because of its layout" {
+  menu = each(
+    "Controller:\n1) @\n2) #\n------\nChoice [1]: ",
+    "Controller:\n1) @\n   simple\n2) #\n   simple\nChoice [1]: ",
+    "Controller:\n1) @   2) #\nChoice [1]: ",
+    "Controller (1 for @, 2 for #) [1]: ",
+  )
+
+  log = menu.replace("@", "PI").replace("#", "PID") + "2"
+  expect (menu, typed(log, menu.replace("@", "PID").replace("#", "PI") + "_")) == (menu, ["1"])
+}
+
+test "several keys aren't typed at a renumbered menu" {
+  log = "{menu_of(["Tower", "Blade", "Shaft"])}1,3"
+  expect typed(log, "{menu_of(["Blade", "Tower", "Shaft"])}_") == ["!"]
+  expect typed(log, "{menu_of(["Tower", "Blade", "Shaft", "Hub"])}_") == ["1,3"]
+}
