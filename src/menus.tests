@@ -1,3 +1,4 @@
+import random
 import ./report
 import ./sessions { outcome_of }
 
@@ -100,7 +101,54 @@ test "an old key isn't typed at a renumbered menu because of its layout" {
 }
 
 test "several keys aren't typed at a renumbered menu" {
-  log = "{menu_of(["Tower", "Blade", "Shaft"])}1,3"
+  log = menu_of(["Tower", "Blade", "Shaft"]).replace("Choice", each("Choice [1]", "Choice")) + "1,3"
   expect typed(log, "{menu_of(["Blade", "Tower", "Shaft"])}_") == ["!"]
   expect typed(log, "{menu_of(["Tower", "Blade", "Shaft", "Hub"])}_") == ["1,3"]
+}
+
+// The ways to list a choice, whose key replaces the K and whose text replaces the T.
+const choice_layouts = [
+  "K) T\n",
+  "  [K] T\n\n",
+  "K  T\n",
+  "K. T: usual\n",
+  "K) T [5 MW]\n",
+  "K) T\n    as usual\n",
+  "K) T    ",
+]
+
+const menu_footers = ["", "------\n", "Type a number, or q to quit.\n", "\n====\nSee page 3.\n"]
+
+// The ways to list choices in the prompt: its start, a choice, what's between two, and its end.
+const inline_layouts = [
+  ("(", "K=T", ", ", ")"),
+  ("(", "K=T", "/", ") [1]"),
+  ("(", "K = T", " ", ", default 1)"),
+  ("(", "K for T", ", ", ")"),
+  ("[", "K=T", ", ", "]"),
+  ("[", "K=T", ",", "] [1]"),
+]
+
+fn listed(choices: [Text], layout: Str) -> List<Text> {
+  List.filled_by(choices.size, at => layout.replace("K", "{at + 1}").replace("T", choices[at]))
+}
+
+fn controller_menu(choices: [Text], layout: Size, footer: Str) -> Text {
+  if choice_layouts.get(layout) is some(line) {
+    return "Controller:\n{listed(choices, line).join("").trim_end()}\n{footer}Choice [1]: "
+  }
+
+  (start, choice, between, end) = inline_layouts[layout - choice_layouts.size]
+  "Controller {start}{listed(choices, choice).join(between)}{end}: "
+}
+
+test "the old choice is made in any order and layout of a menu" (seed: u64, pick: u8) {
+  (layout, footer) = (each(0..choice_layouts.size + inline_layouts.size), each(menu_footers))
+  before: List<Text> = ["PI", "PID", "LQR", "Fuzzy"]
+  var after = copy before, rng = random.new(seed)
+  rng.shuffle(edit after)
+  chosen = Int(pick) % before.size
+  key = (after.find(before[chosen]) else panic("it's only shuffled")) + 1
+  log = "{controller_menu(before, layout, footer)}{chosen + 1}"
+  expect (log, typed(log, "{controller_menu(after, layout, footer)}_")) == (log, ["{key}"])
 }
