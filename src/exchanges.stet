@@ -35,7 +35,9 @@ pub fn Habits.new(lines: [Text]) -> Habits {
 
 // Returns the menu, prompt and answer that the lines start with, if they do.
 pub fn Habits.read(edit self, lines: [Text], seen: Transcript) -> Exchange? {
-  exchange = try (@menu_exchange_at(lines) else @exchange_at(lines, seen.is_in_results()))
+  exchange = try (@menu_exchange_at(lines, is_lenient: false)
+    else @menu_exchange_at(lines, is_lenient: true)
+    else @exchange_at(lines, seen.is_in_results()))
   shown = traits_of(exchange, lines)
   if exchange.menu_size == 0 and not exchange.prompt.contains("?") {
     has_waited = lines[0].ends_with("] ") or is_bare_answer(exchange.typed)
@@ -62,8 +64,8 @@ fn traits_of(exchange: Exchange, lines: [Text]) -> Traits {
   }
 }
 
-fn Habits.menu_exchange_at(self, lines: [Text]) -> Exchange? {
-  (menu, size) = try Menu.at(lines)
+fn Habits.menu_exchange_at(self, lines: [Text], is_lenient: Bool) -> Exchange? {
+  (menu, size) = try Menu.at(lines, is_lenient)
   line = (try lines.get(size)).trim()
   exchange = if is_bare_answer(line) {
     Exchange { prompt: "", typed: line, line_count: 1 }
@@ -71,10 +73,13 @@ fn Habits.menu_exchange_at(self, lines: [Text]) -> Exchange? {
     try @exchange_at(lines[size..], is_in_results: false)
   }
 
+  prompt = Prompt.read(exchange.prompt)
+  if is_lenient and not menus.asks_for_choice(prompt) { return none }
+
   // A numbered list among the results may be followed by a figure.
   is_asked = exchange.typed == ""
-    or menu.choices.any(choice => choice.key.equals_no_case_ascii(exchange.typed))
-    or Prompt.read(exchange.prompt).is_surely_question
+    or not menus.keys_in(exchange.typed, menu.choices).is_empty()
+    or prompt.is_surely_question
   if is_asked {
     Exchange { ..exchange, menu_size: size, line_count: size + exchange.line_count }
   } else {

@@ -1,22 +1,88 @@
 // Reads numbered menus. A release may renumber one, so a choice is known by its text, not its key.
 import ./mentions
 import ./prompts { Prompt }
+import ./sections
 import ./words { Wording }
 
 pub data Choice { key: Text, text: Text, is_default: Bool = false }
 
 // Reads "2) PID", "2. PID", "[2] PID", "(b) PID", "2: PID", "2 - PID" or "2=PID".
 pub fn Choice.read(line: Str) -> Choice? {
+  choice = try marked_choice(line)
+  if is_prompt(choice.text) { none } else { choice }
+}
+
+fn marked_choice(line: Str) -> Choice? {
   marked = line.trim().trim_prefix("(").trim_prefix("[")
   end = try marked.find_in(ascii_set(")].:-="))
-  (key, rest) = (marked[..end].trim(), marked[end + 1..].replace("[default]", "(default)"))
+  (key, rest) = (marked[..end].trim(), marked[end + 1..])
   is_key =
     key.to_u64() is not none or (key.size == 1 and key[0].is_letter() and marked[end] is ')' | ']')
-  if not is_key or not (rest.starts_with(" ") or marked[end] == '=') { return none }
-  text = rest.replace("(default)", "").replace("(recommended)", "").trim()
-  if text == "" or is_prompt(text) { return none }
-  Choice { key, text, is_default: rest.contains("(default)") }
+  if is_key and (rest.starts_with(" ") or marked[end] == '=') { keyed(key, rest) } else { none }
 }
+
+// Also reads "2) PID: faster" and "2) DTU [10 MW]", but not "2) Blades: 3" or "2) Site [A]: B".
+fn described_choice(line: Str) -> Choice? {
+  choice = try marked_choice(line)
+  (prompt, typed) = prompts.split_answer(choice.text) else return choice
+  is_description = typed.bytes.first() is some(byte)
+    and byte.is_letter()
+    and not Prompt.read(prompt).is_surely_question
+  if is_description or (typed == "" and line.ends_with("]")) { choice } else { Choice.read(line) }
+}
+
+// Reads "2  PID".
+fn unmarked_choice(line: Str) -> Choice? {
+  (key, some(rest)) = line.trim().cut_text("  ") else return none
+  if key.to_u64() is not none and rest.trim()[0].is_letter() { keyed(key, rest) } else { none }
+}
+
+fn keyed(key: Str, written: Str) -> Choice? {
+  marked = written.replace("[default]", "(default)")
+  text = marked.replace("(default)", "").replace("(recommended)", "").trim()
+  if text == "" {
+    none
+  } else {
+    Choice { key, text, is_default: marked.contains("(default)") }
+  }
+}
+
+// Returns the choices on a line, of which there may be several, as in "1) PI   2) PID".
+fn choices_on(line: Str, is_lenient: Bool) -> List<Choice> {
+  columns = line.split_text("  ").filter(column => not column.is_blank())
+  several = columns.filter_map(column => Choice.read(column))
+  if several.size == columns.size > 1 { return several }
+  one = if is_lenient {
+    described_choice(line) else unmarked_choice(line)
+  } else {
+    Choice.read(line)
+  }
+
+  if one is some(choice) { [choice] } else { [] }
+}
+
+// Rewrites choices such as "1=PI/2=PID" or "1 for PI, 2 for PID" as "1=PI, 2=PID". It's none unless
+// the text starts with a choice and has another.
+pub fn inline_choices(text: Str) -> Text? {
+  var written = "", count = 0, at = 0, copied = 0
+  while at < text.size {
+    end = text.bytes.skip(at, ascii_set("0123456789"))
+    sign = ["=", " =", " for "].first_where(mark => end > at and text[end..].starts_with(mark))
+    if sign is some(mark) and (at == 0 or (count > 0 and separators.has(text[at - 1]))) {
+      written.add(
+        "{text[copied..at].trim_chars(separators)}{if at > 0 { ", " } else { "" }}{text[at..end]}="
+      )
+      copied = end + mark.size
+      count += 1
+    }
+
+    at = max(end, at + 1)
+  }
+
+  if count > 1 { written + text[copied..].trim() } else { none }
+}
+
+const separators = ascii_set(" ,;/|")
 
 // Questions are sometimes numbered too, as in "2. Tilt (deg) [5]: 6".
 fn is_prompt(text: Str) -> Bool {
@@ -42,17 +108,26 @@ fn wording_of(text: Str) -> Wording {
 // `title` is "" if there's none.
 pub data Menu { title: Text = "", choices: List<Choice> = [] }
 
-// Returns the menu that the lines start with, if they do, and how many lines it takes.
-pub fn Menu.at(lines: [Text]) -> (Menu, Size)? {
+// Returns the menu that the lines start with, if they do, and how many lines it takes. A prompt
+// such as "Choice:" surely has a menu, so for that `is_lenient` allows choices that could be
+// something else, as "2  PID" and "2) PID: faster" could, and rules or help after them.
+pub fn Menu.at(lines: [Text], is_lenient: Bool = false) -> (Menu, Size)? {
   first = try lines.first()
-  has_title = Choice.read(first) is none
+  has_title = choices_on(first, is_lenient).is_empty()
   if has_title and not is_title(first) { return none }
-  var choices = List<Choice>(), at = if has_title { 1 } else { 0 }
+  var choices = List<Choice>(), at = if has_title { 1 } else { 0 }, indent = 0
   while at < lines.size {
-    if not lines[at].is_blank() {
-      choice = Choice.read(lines[at]) else break
+    line = lines[at]
+    found = choices_on(line, is_lenient)
+    if found.first() is some(choice) {
       if choices.is_empty() and choice.key is not "0" | "1" | "a" | "A" { return none }
-      choices.push(choice)
+      starts_anew = choice.key is "1" | "a" | "A" and choices.any(earlier => earlier.key != "0")
+      if is_lenient and starts_anew { break }
+      choices.append(found)
+      indent = indent_of(line)
+    } else if not line.is_blank() {
+      is_help = (is_lenient or indent_of(line) > indent) and not is_asking(lines[at..])
+      if choices.is_empty() or not is_help { break }
     }
 
     at += 1
@@ -63,6 +138,17 @@ pub fn Menu.at(lines: [Text]) -> (Menu, Size)? {
   } else {
     (Menu { title: if has_title { first } else { "" }, choices }, at)
   }
+}
+
+fn indent_of(line: Str) -> Int { line.size - line.trim_start().size }
+
+// Whether the first of the lines could be a prompt, with its answer on that line or the next.
+fn is_asking(lines: [Text]) -> Bool {
+  next = (lines.get(1) else "").trim()
+  (prompts.split_answer(lines[0]) is not none and not sections.is_rule(lines[0]))
+    or lines[0].trim().to_u64() is not none
+    or next.starts_with(">")
+    or next.to_u64() is not none
 }
 
 // A numbered list isn't the menu of a question that has units, or a default that isn't on it.
@@ -82,6 +168,17 @@ fn is_title(line: Str) -> Bool {
       or lower.starts_with("choose "))
     and Prompt.read(line).default is none
 }
+
+// Returns the choices that the text names by their keys, as "2" or "1,3" does. It's empty if the
+// text has anything else in it.
+pub fn keys_in(text: Str, choices: [Choice]) -> List<Choice> {
+  keys = text.split_in(ascii_set(" ,;")).filter(key => key != "")
+  named =
+    keys.filter_map(key => choices.first_where(choice => choice.key.equals_no_case_ascii(key)))
+  if named.size == keys.size { named } else { [] }
+}
+
+pub fn asks_for_choice(prompt: Prompt) -> Bool { prompt.text != "" and is_bare(prompt.text) }
 
 // Whether a prompt's words say no more than "Your choice".
 pub fn is_bare(text: Str) -> Bool {

@@ -152,3 +152,9 @@ test "the old choice is made in any order and layout of a menu" (seed: u64, pick
   log = "{controller_menu(before, layout, footer)}{chosen + 1}"
   expect (log, typed(log, "{controller_menu(after, layout, footer)}_")) == (log, ["{key}"])
 }
+
+test "numbered questions aren't a part of the menu that follows them" {
+  lines = "1. Site: @\n2. Mode{each("", " [slow]")}: @\n{each("a) PI\nb) PID", "1  PI\n2  PID")}\nChoice: "
+  log = lines.replace("@", "fast") + if lines.contains("b)") { "b" } else { "2" }
+  expect typed(log, lines.replace("@", "_") + "_").first_items(2) == ["fast", "fast"]
+}

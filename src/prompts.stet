@@ -23,13 +23,17 @@ pub fn Prompt.read(line: Str, goes_on: Bool = false) -> Prompt {
   var rest = line, words = ""
   while next_remarks(rest) is some((start, end)) {
     is_square = rest[start] == '['
-    inside = rest[start + 1..end - 1].trim()
+    written = rest[start + 1..end - 1].trim()
+    choices = menus.inline_choices(written)
+    inside = choices else copy written
     has_units = inside == "-" or not mentions.read(inside).units.all().is_empty()
     words.add(
       prompt.without_units(rest[..start], has_units or (words == "" and is_name(rest[..start])))
     )
     rest = rest[end..]
-    if is_square and prompt.is_default(inside, is_last: not rest.contains("[")) {
+    if is_square
+        and choices is none
+        and prompt.is_default(inside, is_last: not rest.contains("[")) {
       prompt.set_default(inside)
     } else if Number.read(inside) is not none and not is_square and starts_with_word(rest) {
       words.add("{inside} ")  // As in "Notch (2) depth".

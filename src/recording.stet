@@ -2,6 +2,7 @@
 import ./exchanges { Habits }
 import ./figures { Figure }
 import ./labels { Label }
+import ./menus
 import ./prompts
 import ./transcript { Question, Transcript }
 
@@ -51,7 +52,11 @@ pub fn Answer.keys_for(self, asked: Question) -> Text? {
 
   was_choice = @question.choices.any(choice => choice.text == value)
   is_key = asked.choices.any(choice => choice.key.equals_no_case_ascii(value))
-  if is_key or was_choice { none } else { value }
+
+  // Several keys, as in "1,3", have to stand for what they did.
+  has_moved = menus.keys_in(value, @question.choices).map(choice => choice.text)
+    != menus.keys_in(value, asked.choices).map(choice => choice.text)
+  if is_key or was_choice or has_moved { none } else { value }
 }
 
 pub data Recording { answers: List<Answer>, figures: List<Figure> }

@@ -127,8 +127,9 @@ fn Transcript.add_figures(edit self, found: [Figure]) {
 
 // Takes a prompt with the lines that came before it, which may end with its menu.
 pub fn Transcript.ask_after(edit self, lines: [Text], prompt: Str) -> Question {
+  is_bare = menus.asks_for_choice(read_prompt(prompt))
   for at, line in lines {
-    if Menu.at(lines[at..]) is some((menu, size)) and at + size == lines.size {
+    if whole_menu(lines[at..], is_bare) is some(menu) {
       if @may_be_output(menu, read_prompt(prompt)) {
         for item in lines[at..] { @print(item) }
       }
@@ -140,6 +141,14 @@ pub fn Transcript.ask_after(edit self, lines: [Text], prompt: Str) -> Question {
   }
 
   @ask(prompt)
+}
+
+// Returns the menu, if that's all that the lines are.
+fn whole_menu(lines: [Text], is_lenient: Bool) -> Menu? {
+  if Menu.at(lines) is some((menu, size)) and size == lines.size { return menu }
+  if not is_lenient { return none }
+  (menu, size) = try Menu.at(lines, is_lenient)
+  if size == lines.size { menu } else { none }
 }
 
 // Whether a numbered list may just happen to come before the prompt, and so may have figures in it.
