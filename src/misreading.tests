@@ -152,3 +152,14 @@ test "an unchanged question gets its own answer, however close the others are" (
 fn without_ending(prompt: Str) -> Text {
   prompt.trim_suffix(endings.first_where(ending => prompt.ends_with(ending)) else "")
 }
+
+test "an answer isn't typed under a heading with a colon whose units changed" {
+  lines = "Geometry (m):\nHub height [90]: _\nGain = 1"
+  log = lines.replace("_", "120")
+  expect outcome_of("s", log, lines.replace("(m)", "(ft)")).run.ledger.exchanges[0].typed == ""
+  expect outcome_of("s", log, lines).verdict() == :same
+}
+
+test "an answer isn't typed where its unit has been multiplied" {
+  expect not is_typed("Rotor blade mass (kg)", "Rotor blade mass (kg x 1000)")
+}
