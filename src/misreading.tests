@@ -163,3 +163,26 @@ test "an answer isn't typed under a heading with a colon whose units changed" {
 test "an answer isn't typed where its unit has been multiplied" {
   expect not is_typed("Rotor blade mass (kg)", "Rotor blade mass (kg x 1000)")
 }
+
+// The ways to write a heading, whose title replaces the #.
+const headings = ["== # ==", "## #", "[#]", "#:", "#\n-----", "Step 2: #", "2. #:"]
+
+test "every kind of heading gives its units to the questions under it" {
+  title = each("Geometry (@)", "Geometry [@]", "Geometry in @", "Geometry, @")
+  heading = each(headings).replace("## ", "~").replace("#", title).replace("~", "## ")
+  lines = "{heading}\nHub height [90]: _\nGain = 1"
+  log = lines.replace("_", "120").replace("@", "cm")
+  expect (log, outcome_of("s", log, lines.replace("@", "centimetres")).verdict()) == (log, :same)
+  expect (log, outcome_of("s", log, lines.replace("@", "ft")).run.ledger.exchanges[0].typed)
+    == (log, "")
+}
+
+test "a unit that's scaled is another unit, on whichever side the scale is" {
+  scale =
+    each("x", "x ", "×", "× ", "*", "* ", "/", "/ ") + each("1000", "10^3", "10³", "1e3", "0.001")
+  name = each(names.first_items(3))
+  (plain, scaled) =
+    (name.replace("@", "kg"), name.replace("@", each("kg #", "kg#", "# kg").replace("#", scale)))
+  expect (scaled, is_typed(plain, scaled), is_typed(scaled, plain)) == (scaled, false, false)
+  expect (scaled, holds(plain, scaled), is_typed(scaled, scaled)) == (scaled, false, true)
+}
