@@ -35,6 +35,8 @@
   was written that way.
 - Numbers, a yes or a no on the line after a prompt are its answer. So is any other text, if the prompt
   shows a default and most of that recording's answers are on the next line.
+- A line that ends at its colon, with no space, default or question mark, is a heading unless a number,
+  a yes or a no follows it. So `Geometry (m):` gives its units to what's under it.
 - A lone number in round brackets is a default, unless a word follows it or another default is shown.
   A list such as `(1, 2, 4)` isn't one.
 - A name that's nothing but a unit is listed as "Value", as in `Value (rpm)`.
@@ -44,7 +46,7 @@
 **Answering**
 - Units are never converted. Spellings of one unit are the same, and an unknown word in brackets counts
   as a unit. Units that appear or disappear count as different.
-- A word that scales a unit, such as "thousands" or "tenths", has to be the same too.
+- What scales a unit, such as "thousands", "tenths" or "x 1000", has to be the same too.
 - A heading's units apply to what's under it, unless that states its own. A unit that's only mentioned
   in passing, as in `Yield per year`, counts beside the heading's. In a heading, it doesn't count.
 - After a withheld answer, the replay takes a value from `--answer` or else the release's default, and

@@ -70,7 +70,6 @@ The rule has limits:
 - It can miss one. `Height m above ground` is read as having none, so it doesn't answer
   `Height (m) above ground`, and does answer `Height above ground`.
 - **Units that are named only in a line of help text aren't seen,** so a change there withholds nothing.
-  Nor are those of a heading that looks like a prompt, as `Geometry (m):` does.
 - A unit that the program doesn't know only counts if it's alone in round or square brackets, and not
   in a heading. `Height [furlongs]:` could be a default, so its answer still goes to `Height:`.
 - A symbol in the wrong case or in the plural, such as `kVAr` or `lbs`, has to be written the same way.

@@ -34,6 +34,7 @@ pub fn read(text: Str, goes_on: Bool = false) -> Reading {
   }
 
   reading.units.in_text.append(kept.filter_map(token => scale(token) else near_symbol(token)))
+  if not reading.units.all().is_empty() { reading.units.in_text.append(factors(all)) }
   reading.text = tokens.join(kept)
   reading
 }
@@ -86,8 +87,28 @@ fn scale(token: Token) -> Text? {
     or word is "kilo" | "mega" | "giga" | "centi" | "milli" | "micro"
     or word is "tenth" | "sq" | "cubed"
     or word.starts_with("x10")
+    or word.starts_with("x1e")
+    or word.starts_with("x0.")
   if is_scale { word } else { none }
 }
+
+// Returns what a unit is multiplied or divided by, as in "kg x 1000" or "rpm/10".
+fn factors(all: [Token]) -> List<Text> {
+  var found = List<Text>()
+  for at, token in all {
+    if token.text is "x" | "×" | "*" | "/"
+        and all[at + 1..] is [number, ..]
+        and number.kind is :number {
+      if is_power_of_ten(number.text) {
+        found.push("{if token.text == "/" { "/" } else { "x" }}{number.text}")
+      }
+    }
+  }
+
+  found
+}
+
+fn is_power_of_ten(digits: Str) -> Bool { digits.trim_chars(ascii_set("0.")) == "1" }
 
 // "Mw" could be MW or mW, so it isn't respelled, but it has to stay as it is.
 fn near_symbol(token: Token) -> Text? {

@@ -239,7 +239,8 @@ fn prompt_ends(line: Str) -> List<Size> {
       can_end = if follows_end {
         not is_list
       } else {
-        ends.is_empty() and at > 0 and line[at] == '['
+        is_title = at + size == line.size and units.is_known(line[at + 1..at + size - 1])
+        ends.is_empty() and at > 0 and line[at] == '[' and not is_title
       }
 
       at += size

@@ -128,8 +128,7 @@ pub fn Heading.read(whole_line: Str) -> Heading? {
   }
 
   // A prompt has a space after its colon, or else some mark of a question.
-  prompt = prompts.Prompt.read(line)
-  is_prompt = prompt.is_surely_question or prompt.shows_units
+  is_prompt = prompts.Prompt.read(line).is_surely_question
   if whole_line.ends_with(":") and not is_prompt { Heading.titled(":", line) } else { none }
 }
 
@@ -193,7 +192,9 @@ test "the ways to write a heading" {
   expect title_of("PITCH LOOP") == "PITCH LOOP"
 }
 
-expect title_of(each("Pitch: ", "Pitch (deg):", "- a bullet", "=====", "Kp = 1", "OK", "")) is none
+expect title_of(
+  each("Pitch: ", "Pitch (deg): ", "Pitch [5]:", "- a bullet", "=====", "Kp = 1", "OK", "")
+) is none
 
 test "headings nest by their style" {
   var outline = Outline.new()
