@@ -186,3 +186,14 @@ test "a unit that's scaled is another unit, on whichever side the scale is" {
   expect (scaled, is_typed(plain, scaled), is_typed(scaled, plain)) == (scaled, false, false)
   expect (scaled, holds(plain, scaled), is_typed(scaled, scaled)) == (scaled, false, true)
 }
+
+test "an answer doesn't go to the opposite section, or to a peak in place of an rms" {
+  expect not is_typed("== Fore-aft mode ==\nFrequency (Hz)", "== Side-side mode ==\nFrequency (Hz)")
+  expect not is_typed("Grid line voltage limit (V rms)", "Grid line voltage limit (V peak)")
+}
+
+test "a sentence doesn't hold against its opposite" {
+  lines = "Go? _\n== Results ==\nThe closed loop is stable with a gain margin of 6 dB"
+  outcome = outcome_of("s", lines.replace("_", "y"), lines.replace("stable", "unstable"))
+  expect outcome.verdict() == :different
+}
