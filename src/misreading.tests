@@ -197,3 +197,38 @@ test "a sentence doesn't hold against its opposite" {
   outcome = outcome_of("s", lines.replace("_", "y"), lines.replace("stable", "unstable"))
   expect outcome.verdict() == :different
 }
+
+const opposites = [
+  ("fore-aft", "side-side"),
+  ("below rated", "above rated"),
+  ("cut-in", "cut-out"),
+  ("minimum", "maximum"),
+  ("lower", "upper"),
+  ("onshore", "offshore"),
+  ("flapwise", "edgewise"),
+  ("low-pass", "high-pass"),
+  ("pitch", "torque"),
+  ("open loop", "closed loop"),
+  ("stable", "unstable"),
+  ("passed", "failed"),
+  ("pass", "fail"),
+  ("rms", "peak"),
+]
+
+// The word replaces the @.
+const word_places = [
+  "== Setup ==\nLevel before the brake engages, @",
+  "== Setup, @ ==\nLevel before the brake engages",
+  "== Setup, @ ==\n-- Brake --\nLevel before the brake engages",
+]
+
+test "opposites never match, whether they're in the name or in a heading above it" {
+  (one, other) = each(opposites)
+  (place, new_place) = (each(word_places), each(word_places))
+  for (before, after) in [(one, other), (other, one)] {
+    (recorded, now) = (place.replace("@", before), new_place.replace("@", after))
+    expect (recorded, now, is_typed(recorded, now), holds(recorded, now))
+      == (recorded, now, false, false)
+    expect is_typed(recorded, recorded.replace("Level", "The level"))
+  }
+}
