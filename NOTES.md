@@ -58,6 +58,7 @@
 - A menu choice is followed by its text, and is withheld if that's no longer offered. The very same
   text comes first, and then one with the same keywords and units. Several keys, as in `1,3`, are
   withheld unless each still stands for the same text.
+- Opposites such as fore-aft and side-side never match, even if one is only in a heading.
 - Before a number, `<` and `>` mean "below" and "above", so one never matches the other.
 - If the release asks a question again in the same round, the session stops.
 - "Press Enter to continue" gets Enter, and isn't listed.

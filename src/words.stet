@@ -39,9 +39,10 @@ const compounds = [
 ]
 
 // Two wordings that both have words from one of these lists must have the same ones, in the same
-// order. The rotor's speed is never the generator's, however alike the rest is.
+// order. A wording that has none from a list goes by its section's.
 const alternatives = [
-  "rotor generator wind blade",
+  "pitch torque yaw tower drivetrain",
+  "minimum maximum",
   "proportional integral derivative",
   "cutin cutout rated",
   "lowpass highpass bandpass notch",
@@ -56,10 +57,13 @@ const alternatives = [
   "open closed",
   "low high",
   "positive negative",
+  "stable unstable",
+  "pass passed fail failed",
+  "rms peak",
 ]
 
-// The same goes for these, which name a control loop, and are also looked for in the section.
-const loops: Set<Text> = word_set("pitch torque yaw tower drivetrain")
+// These aren't looked for in the section, since "Rated power" may move from "Rotor" to "Generator".
+const parts: Set<Text> = word_set("rotor generator wind blade")
 
 // A wording that has one of these never means the same as one that lacks it.
 const qualifiers: Set<Text> = word_set("not minimum maximum")
@@ -163,18 +167,16 @@ pub fn contradict(a: Wording, b: Wording) -> Bool {
 
   if a.words.any(word => qualifiers.has(word) and not b.words.has(word)) { return true }
   if b.words.any(word => qualifiers.has(word) and not a.words.has(word)) { return true }
-  alternative_lists.any(list => {
-    clash(a.words.filter(word => list.has(word)), b.words.filter(word => list.has(word)))
-  })
-    or clash(a.loop_names(), b.loop_names())
+  alternative_lists.any(list => clash(a.words_among(list), b.words_among(list)))
+    or clash(a.words.filter(word => parts.has(word)), b.words.filter(word => parts.has(word)))
     or clash(a.identifiers(), b.identifiers())
 }
 
 fn clash(a: [Text], b: [Text]) -> Bool { not a.is_empty() and not b.is_empty() and a != b }
 
-fn Wording.loop_names(self) -> List<Text> {
-  own = @words.filter(word => loops.has(word))
-  if own.is_empty() { @section.filter(word => loops.has(word)) } else { own }
+fn Wording.words_among(self, list: Set<Text>) -> List<Text> {
+  own = @words.filter(word => list.has(word))
+  if own.is_empty() { @section.filter(word => list.has(word)) } else { own }
 }
 
 // Numbers and letters that tell like things apart, as in "Notch 2", "3P" or "Filter B".
