@@ -245,3 +245,12 @@ test "a menu after the results isn't one of them" {
   outcome = outcome_of("s", recorded, lines.replace("@", "5 MW").replace("#", "3 MW") + "_")
   expect outcome.comparisons.size == 1 and outcome.run.ledger.exchanges[1].typed == "1"
 }
+
+fn typed_after_enter(prompt: Str) -> Text? {
+  outcome_of("s", prompt, "{prompt}_").run.ledger.exchanges[0].typed
+}
+
+test "the words around a default aren't typed, and nor is a hint" {
+  expect typed_after_enter("Damping [current: 0.7]: ") == "0.7"
+  expect typed_after_enter("Notch frequency (Hz) [Enter to skip]: ") == ""
+}
