@@ -254,3 +254,37 @@ test "the words around a default aren't typed, and nor is a hint" {
   expect typed_after_enter("Damping [current: 0.7]: ") == "0.7"
   expect typed_after_enter("Notch frequency (Hz) [Enter to skip]: ") == ""
 }
+
+test "Enter stands for the value that's named for it, in either kind of brackets" {
+  wording = each(
+    "current: @",
+    "currently @",
+    "Enter = @",
+    "Enter for @",
+    "press Enter for @",
+    "blank = @",
+    "@, recommended",
+  )
+  prompt = each("Damping [#]: ", "Damping (#): ").replace("#", wording)
+  (recorded, asked) = (prompt.replace("@", "0.7"), prompt.replace("@", "0.8"))
+  ledger = outcome_of("s", recorded, "{asked}_").run.ledger
+  change: (Text?, Text?)? = ("0.7", "0.8")
+  expect (asked, ledger.exchanges[0].typed) == (asked, some("0.7"))
+  expect changed_default(ledger, ledger.exchanges[0]) == change
+}
+
+test "a hint is never typed, and doesn't hide the default beside it" {
+  hint = each(
+    "optional",
+    "Optional",
+    "Enter to skip",
+    "blank for none",
+    "leave empty to compute",
+    "e.g. 0.3",
+    "fast|slow",
+  )
+  (default, expected) = each(("", ""), ("[5]", "5"), ("(default 5)", "5"))
+  prompt =
+    each("Notch [{hint}] {default}: ", "Notch {default} [{hint}]: ", "Notch ({hint}) {default}: ")
+  expect (prompt, typed_after_enter(prompt)) == (prompt, some(expected))
+}
