@@ -33,11 +33,12 @@ pub fn Prompt.read(line: Str, goes_on: Bool = false) -> Prompt {
     rest = rest[end..]
     if is_square
         and choices is none
-        and prompt.is_default(inside, is_last: not rest.contains("[")) {
+        and prompt.is_default(inside, is_last: not has_value_in_brackets(rest)) {
       prompt.set_default(inside)
     } else if Number.read(inside) is not none and not is_square and starts_with_word(rest) {
       words.add("{inside} ")  // As in "Notch (2) depth".
     } else {
+      if is_square and is_hint(inside) { prompt.is_surely_question = true }
       earlier_choices = prompt.choices.size
       for note in notes_in(inside) { words.add(prompt.add_note(note)) }
 
@@ -52,6 +53,11 @@ pub fn Prompt.read(line: Str, goes_on: Bool = false) -> Prompt {
   spaced = words.replace("?", " ").trim_chars(punctuation).replace(",", " , ")
   prompt.text = spaced.words().list().join(" ").replace(" ,", ",")
   prompt
+}
+
+// Whether there's something in square brackets that isn't a hint.
+fn has_value_in_brackets(text: Str) -> Bool {
+  text.split('[').list()[1..].any(rest => not is_hint(rest.cut(']').0))
 }
 
 // Whether a word that isn't a unit comes before the next bracket.
@@ -128,10 +134,30 @@ pub fn next_group(text: Str) -> (Size, Size)? {
 fn Prompt.is_default(self, inside: Str, is_last: Bool) -> Bool {
   if not is_last or named_default(inside) is not none or is_yes_or_no(inside) { return false }
   if range_units(inside) is not none or inside.lower_ascii().contains(", default") { return false }
+  if is_hint(inside) { return false }
   if units.standard(inside) is none { return not mentions.starts_with_unit(inside) }
 
   // A letter such as N or A is a unit, unless the prompt offers a choice.
   (inside == "N" and @is_surely_question) or (inside.size == 1 and @doubtful_units != "")
+}
+
+// Whether the text tells what may be typed, as "Enter to skip", "e.g. 5" and "fast|slow" do.
+fn is_hint(text: Str) -> Bool {
+  lower = text.lower_ascii()
+  lower is "optional" | "required"
+    or lower.contains("|")
+    or lower.starts_with("e.g.")
+    or lower.ends_with(", recommended")
+    or after_enter(text) is not none
+}
+
+// Returns the rest of a note that starts with a way to say Enter, as "press Enter for 5" does.
+fn after_enter(note: Str) -> Str? {
+  lower = note.lower_ascii()
+  rest = lower.trim_prefix("press ").trim_prefix("hit ").trim_prefix("leave ")
+  key = try ["enter", "return", "blank", "empty"].first_where(word => rest.starts_with(word))
+  after = note[note.size - rest.size + key.size..]
+  if [" to ", " for ", " =", "=", ":"].any(link => after.starts_with(link)) { after } else { none }
 }
 
 fn Prompt.set_default(edit self, shown: Str) {
@@ -178,7 +204,7 @@ fn Prompt.add_note(edit self, note: Str) -> Text {
     return @without_units(", {note}")
   } else if note.contains("|") or (note.contains("/") and not note.split('/').any(units.is_known)) {
     @add_doubtful(note)
-  } else if note.lower_ascii() is not "optional" | "required" {
+  } else if note.lower_ascii() is not "optional" | "required" | "recommended" {
     @add_units(note)  // An unknown word may be a unit, so a change to it has to count as one.
   }
 
@@ -189,9 +215,19 @@ fn is_yes_or_no(note: Str) -> Bool { note.lower_ascii() is "y/n" | "yes/no" }
 
 // Reads "default 5", "default: 5" or "default is 5".
 fn named_default(note: Str) -> Str? {
-  if not note.lower_ascii().starts_with("default") { return none }
+  if not note.lower_ascii().starts_with("default") { return amount_for_enter(note) }
   value = note["default".size..].trim_prefix(" is").trim_prefix("s to").trim_chars(ascii_set(" :="))
   if value == "" { none } else { value }
+}
+
+// Reads "Enter for 5" or "current: 5". In "blank for none", the word may not be one to type.
+fn amount_for_enter(note: Str) -> Str? {
+  lead = ["current:", "current =", "currently "].first_where(
+    start => note.lower_ascii().starts_with(start)
+  )
+  rest = if lead is some(start) { note[start.size..] } else { try after_enter(note) }
+  value = rest.trim_prefix(" for ").trim_chars(ascii_set(" :="))
+  if is_amount(value) { value } else { none }
 }
 
 // Returns the units of a range such as "0-90 deg" or ">0", or none if the note isn't a range.

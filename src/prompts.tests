@@ -136,3 +136,5 @@ expect is_pause(each("Press Enter to continue...", "-- Hit <Return> --", "Press 
 expect not is_pause(
   each("Press Enter to accept 5: ", "Press Enter to quit, or a gain: ", "Enter: ")
 )
+
+expect Prompt.read("Notch [optional]:").is_surely_question
