@@ -62,3 +62,18 @@ test "an unchanged release gets just what the old session had, however it asks" 
 
   expect (dialogue, replayed(dialogue, typed)) == (dialogue, values)
 }
+
+fn typed_at(log: Str, release: Str) -> List<Text> {
+  outcome_of("s", log, release).run.ledger.exchanges.map(exchange => exchange.typed else "!")
+}
+
+test "an answer that was corrected is used, though the complaint looks like an answer" {
+  log = "Power [5000]: 7,5\nInvalid value: 7,5\nPower [5000]: 7500"
+  expect typed_at(log, "Power [5000]: _") == ["7500"]
+}
+
+test "each round gets its answers, though the results have a second heading" {
+  round = "== Pitch ==\nDamping [1]: _\n== Results ==\nKp = 1\n== Loads ==\nThrust = 2\n"
+  expect typed_at(round.replace("_", "0.7") + round.replace("_", "0.9"), round + round)
+    == ["0.7", "0.9"]
+}
