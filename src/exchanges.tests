@@ -77,3 +77,40 @@ test "each round gets its answers, though the results have a second heading" {
   expect typed_at(round.replace("_", "0.7") + round.replace("_", "0.9"), round + round)
     == ["0.7", "0.9"]
 }
+
+const complaints = [
+  "",
+  "Invalid number, try again",
+  "Error: 1 to 9",
+  "Invalid value: x",
+  "Value must be between: 1 and 9",
+  "ValueError: could not convert string to float: 'x'",
+  "Out of range: 99",
+  "Invalid value: x\n",
+]
+
+const reports = [
+  "== Results ==\nKp = 1",
+  "== Results ==\nKp = 1\n== Loads ==\nThrust = 2",
+  "Summary:\nKp: 1\nLoads:\nThrust = 2",
+  "RESULTS\nKp = 1\nLOADS\nThrust: 2",
+]
+
+test "each round gets the answer that the old release went on with" (first: u8, others: List<u8>) {
+  report = each(reports)
+  var log = "", release = "", expected = List<Text>()
+  for round, pick in [first] + others.first_items(3) {
+    complaint = complaints[Int(pick) % complaints.size]
+    slip = if complaint == "" { "" } else { "Damping [1]: 99\n{complaint}\n" }
+    log.add("== Pitch ==\n{slip}Damping [1]: {round}\n{report}\n")
+    release.add("== Pitch ==\nDamping [1]: _\n{report}\n")
+    expected.push("{round}")
+  }
+
+  expect (log, typed_at(log, release)) == (log, expected)
+
+  // "Thrust: 2" may be an answer, and only the last round's is found to be a figure. See NOTES.md.
+  has_unused = report.ends_with(": 2") and expected.size > 1
+  expect (log, outcome_of("s", log, release).verdict())
+    == (log, if has_unused { :different } else { :same })
+}
