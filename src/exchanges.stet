@@ -17,8 +17,8 @@ data Traits {
 }
 
 // How the calculator asks. `answers_below` says that its prompts end with a line break, and `used`
-// has the traits of its questions so far.
-pub type Habits { answers_below: Bool, used: Traits = Traits {} }
+// has the traits of its questions so far. `last_opening` is how the last one began.
+pub type Habits { answers_below: Bool, used: Traits = Traits {}, last_opening: Text = "" }
 
 pub fn Habits.new(lines: [Text]) -> Habits {
   var below = 0, beside = 0
@@ -50,7 +50,18 @@ pub fn Habits.read(edit self, lines: [Text], seen: Transcript) -> Exchange? {
   @used.attaches_default = @used.attaches_default or shown.attaches_default
   @used.ends_with_default = @used.ends_with_default or shown.ends_with_default
   @used.has_arrow_line = @used.has_arrow_line or shown.has_arrow_line
+  @last_opening = (if exchange.menu_size > 0 { lines[0] } else { exchange.prompt }).trim()
   exchange
+}
+
+// Whether the lines start with a refusal, such as "Invalid value: 7,5", and then the last question.
+pub fn Habits.is_asked_again(self, lines: [Text]) -> Bool {
+  next = lines[1..].first_where(line => not line.is_blank()) else return false
+  @last_opening != ""
+    and next.trim().starts_with(@last_opening)
+    and not lines[0].trim().starts_with(@last_opening)
+    and transcript.is_refusal(lines[0].cut('(').0)
+    and not (split(lines[0]) is some((prompt, _)) and Prompt.read(prompt).is_surely_question)
 }
 
 fn traits_of(exchange: Exchange, lines: [Text]) -> Traits {

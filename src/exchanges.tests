@@ -97,13 +97,13 @@ const reports = [
 ]
 
 test "each round gets the answer that the old release went on with" (first: u8, others: List<u8>) {
-  report = each(reports)
+  (report, prompt) = (each(reports), each("Damping [1]: ", "Damping: "))
   var log = "", release = "", expected = List<Text>()
   for round, pick in [first] + others.first_items(3) {
     complaint = complaints[Int(pick) % complaints.size]
-    slip = if complaint == "" { "" } else { "Damping [1]: 99\n{complaint}\n" }
-    log.add("== Pitch ==\n{slip}Damping [1]: {round}\n{report}\n")
-    release.add("== Pitch ==\nDamping [1]: _\n{report}\n")
+    slip = if complaint == "" { "" } else { "{prompt}99\n{complaint}\n" }
+    log.add("== Pitch ==\n{slip}{prompt}{round}\n{report}\n")
+    release.add("== Pitch ==\n{prompt}_\n{report}\n")
     expected.push("{round}")
   }
 
@@ -113,4 +113,9 @@ test "each round gets the answer that the old release went on with" (first: u8, 
   has_unused = report.ends_with(": 2") and expected.size > 1
   expect (log, outcome_of("s", log, release).verdict())
     == (log, if has_unused { :different } else { :same })
+}
+
+test "a question isn't taken for a complaint" {
+  between = each("Depth (must be over 0): 3", "Depth must be over [1]: 3", "Tracking error: 3")
+  expect typed_at("Notch: 1\n{between}\nNotch: 2", "Notch: _") == ["!"]
 }

@@ -71,15 +71,23 @@ pub fn Recording.rename(edit self, renames: [(Text, Text)]) {
 
 pub fn Recording.read(lines: [Text]) -> Recording {
   var seen = Transcript.new(), answers = List<Answer>(), at = 0, has_complained = false
-  var habits = Habits.new(lines), counts = Map<Label, Int>()
+  var habits = Habits.new(lines), counts = Map<Label, Int>(), is_after_answer = false
   while at < lines.size {
     if prompts.is_pause(lines[at]) or exchanges.is_from_shell(lines[at]) {
       at += 1
       continue
     }
 
+    // That's neither an answer nor a figure, whatever it looks like.
+    if is_after_answer and not lines[at].is_blank() and habits.is_asked_again(lines[at..]) {
+      has_complained = true
+      at += 1
+      continue
+    }
+
     exchange = habits.read(lines[at..], seen) else {
       seen.print(lines[at])
+      if not lines[at].is_blank() { is_after_answer = false }
       if transcript.is_complaint(lines[at]) { has_complained = true }
       at += 1
       continue
@@ -97,6 +105,7 @@ pub fn Recording.read(lines: [Text]) -> Recording {
     counts.increment(question.label)
     answers.push(Answer { question, typed: question.spell_out(exchange.typed), repeats })
     has_complained = false
+    is_after_answer = true
     at += exchange.line_count
   }
 

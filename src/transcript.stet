@@ -162,12 +162,11 @@ fn Transcript.may_be_output(self, menu: Menu, prompt: Prompt) -> Bool {
 
 // Takes a line at which the calculator waited for an answer.
 pub fn Transcript.ask(edit self, line: Str, menu: Menu = Menu {}) -> Question {
-  if @is_in_results() {
+  if replace(edit @has_new_results, false) {
     for label in replace(edit @since_results, Set()) { @rounds.increment(label) }
   }
 
   @end_table()
-  @has_new_results = false
   @possible_title = ""
   prompt = read_prompt(line)
   is_sure = line.contains("?") or (prompt.is_surely_question and prompt.doubtful_units == "")
@@ -226,13 +225,19 @@ pub fn is_remark(line: Str) -> Bool {
   first.trim().lower_ascii() is "note" | "warning" | "error" | "hint" | "tip" | "info" | "version"
 }
 
-const complaints = [
-  "error", "invalid", "must ", "out of range", "try again", "expected", "not a ", "not valid",
-  "please enter", "too high", "too low", "too large", "too small",
+const refusals = [
+  "invalid", "must ", "out of range", "try again", "not a ", "not valid", "could not", "too high",
+  "too low", "too large", "too small",
 ]
 
 // Whether the line could be the calculator's refusal of an answer.
 pub fn is_complaint(line: Str) -> Bool {
   lower = line.lower_ascii()
-  complaints.any(complaint => lower.contains(complaint))
+  is_refusal(line) or ["error", "expected", "please enter"].any(words => lower.contains(words))
+}
+
+// Leaves out the words that a question may well have, as "Tracking error: 3" does.
+pub fn is_refusal(line: Str) -> Bool {
+  lower = line.lower_ascii()
+  lower.trim_start().starts_with("error:") or refusals.any(words => lower.contains(words))
 }
