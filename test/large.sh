@@ -31,3 +31,8 @@ test "$(grep -c '^  used ' out)" = 6000
 record 1 50000 > table.log
 "$PROGRAM" replay -r sh --arg release.sh --arg 50000 table.log > out
 grep -q '50,000 of 50,000 figures' out
+
+# Every figure has another name, as the heading has changed.
+sed -i 's/Results/Summary/' table.log
+timeout 60 "$PROGRAM" replay -r sh --arg release.sh --arg 50000 table.log > out
+grep -q '50,000 of 50,000 figures' out
