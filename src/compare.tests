@@ -41,3 +41,48 @@ test "a named figure can have its own tolerance" {
     special,
   ) == "held moved held"
 }
+
+// Sets every figure that's left over against every other.
+fn slow_pair_up(before: [Label], after: [Label]) -> List<Partner> {
+  var partners = before.map(label => if after.find(label) is some(at) {
+    Partner.at(at)
+  } else {
+    Partner.missing
+  })
+
+  left_over = List.filled_by(before.size, at => at).filter(at => partners[at] is :missing)
+  recorded = left_over.map(at => Topic(before[at]))
+  live = after.filter(label => not before.has(label)).map(label => Topic(label))
+  for topic in live {
+    match matching.find(topic, recorded.map(other => likeness(topic, other)), recorded, live) {
+      :clear(at) =>
+        partners[left_over[at]] = :at(after.find(topic.label) else panic("it's one of them"))
+      :tied(at, _) | :contested(at, _) => {
+        if partners[left_over[at]] is :missing { partners[left_over[at]] = :ambiguous }
+      }
+      :unmatched => {}
+    }
+  }
+
+  partners
+}
+
+fn labels_from(picks: [u8]) -> List<Label> {
+  sections = ["Results", "Summary", "Pitch", "Case 1"]
+  names = [
+    "Gain", "The gain", "Pitch gain", "Gain margin", "Phase margin", "Filter gain", "Mass", "Gains",
+  ]
+  rows = ["", "", "", " 1", " at wind 1", " at wind 2", " at wind", " 2"]
+  Set.of(picks.first_items(12).map(pick => Label {
+    section: sections[pick % 4],
+    text: names[pick / 4 % 8] + rows[pick / 32],
+  })).keys()
+}
+
+test "figures are paired as if each were set against every other" (
+  old_picks: List<u8>,
+  new_picks: List<u8>,
+) {
+  (before, after) = (labels_from(old_picks), labels_from(new_picks))
+  expect pair_up(before, after) == slow_pair_up(before, after)
+}

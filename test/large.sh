@@ -32,7 +32,16 @@ record 1 50000 > table.log
 "$PROGRAM" replay -r sh --arg release.sh --arg 50000 table.log > out
 grep -q '50,000 of 50,000 figures' out
 
-# Every figure has another name, as the heading has changed.
-sed -i 's/Results/Summary/' table.log
-timeout 60 "$PROGRAM" replay -r sh --arg release.sh --arg 50000 table.log > out
-grep -q '50,000 of 50,000 figures' out
+# Expects this many figures to hold, and soon, once sed has changed the recording.
+holds_after() {
+  sed "$1" table.log > changed.log
+  timeout 60 "$PROGRAM" replay -r sh --arg release.sh --arg 50000 changed.log > out || test $? = 1
+  grep -q "^  held     $2 of" out
+}
+
+# Every figure has another heading, column, row or unit. Last, one figure has become the table.
+holds_after 's/Results/Summary/' 50,000
+holds_after 's/^Wind  Gain/Wind  The gain/' 50,000
+holds_after 's/^\([0-9]*\)  /\1.0  /' 50,000
+holds_after 's/^Wind  Gain/Wind  Gain (dB)/' 0
+holds_after '/^[0-9]/d; s/^Wind  Gain/Gain = 1/' 0
