@@ -1,7 +1,7 @@
 // Compares the final figures of an old session with those of its replay.
 import ./figures { Figure }
 import ./labels { Label }
-import ./likeness { Topic, likeness }
+import ./likeness { Topic }
 import ./matching
 import ./numbers { Template, Tolerance }
 
@@ -163,10 +163,10 @@ fn pair_up(before: [Label], after: [Label]) -> List<Partner> {
 
   recorded = left_over.map(at => Topic(before[at]))
   live = unpaired.keys().map(label => Topic(label))
-  for topic in live {
-    match matching.find(topic, recorded.map(other => likeness(topic, other)), recorded, live) {
+  for new, found in matching.find_all(recorded, live) {
+    match found {
       :clear(at) =>
-        partners[left_over[at]] = :at(unpaired.get(topic.label) else panic("it's a key"))
+        partners[left_over[at]] = :at(unpaired.get(live[new].label) else panic("it's a key"))
       :tied(at, _) | :contested(at, _) => {
         if partners[left_over[at]] is :missing { partners[left_over[at]] = :ambiguous }
       }

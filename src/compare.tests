@@ -1,3 +1,5 @@
+import ./likeness { likeness }
+
 fn tolerance(text: Str) -> Tolerance { Tolerance.read(text) else panic("not a tolerance") }
 
 fn shifts(before: Str, after: Str, special: List<(Text, Tolerance)> = []) -> Text {

@@ -26,6 +26,9 @@ pub fn Topic.new(label: Label) -> Topic {
   Topic { label, wording: Wording { words: words.keywords(label.text), section } }
 }
 
+// Two topics that both have some are nothing alike, unless these are the same.
+pub fn Topic.identifiers(self) -> List<Text> { @wording.identifiers() }
+
 pub const same_label = same_words + same_section + same_units + margin
 
 pub type Points = Int where 0 <= it <= same_label

@@ -70,6 +70,60 @@ pub fn find(topic: Topic, scores: [Likeness], recorded: [Topic], live: [Topic]) 
   if contender is some(rival) { :contested(best, rival) } else { :clear(best) }
 }
 
+// Returns what `find` would for each live label. The rows of a table differ in their numbers, so
+// most pairs needn't be scored.
+pub fn find_all(recorded: [Topic], live: [Topic]) -> List<Match> {
+  everything: List<Size> = List.filled_by(recorded.size, at => at)
+  by_identifiers = everything.group_by(at => recorded[at].identifiers())
+  unnumbered = by_identifiers.get(List<Text>()) else List<Size>()
+
+  // A recorded label's strongest rival is always one of the two live ones that are most like it.
+  var leaders = List.filled(recorded.size, List<Candidate>())
+  var all_candidates = List<List<Candidate>>()
+  for new, topic in live {
+    identifiers = topic.identifiers()
+    possible = if identifiers.is_empty() {
+      copy everything
+    } else {
+      ((by_identifiers.get(identifiers) else List<Size>())[..] + unnumbered[..]).sorted()
+    }
+
+    candidates = possible
+      .map(at => Candidate { recorded: at, live: new, score: likeness(topic, recorded[at]) })
+      .filter(candidate => candidate.score.points > 0)
+    for candidate in candidates {
+      edit best = leaders[candidate.recorded]
+      best.push(candidate)
+      best.sort_by(leader => -leader.score.points)
+      best.truncate(2)
+    }
+
+    all_candidates.push(candidates)
+  }
+
+  List.filled_by(live.size, new => {
+    candidates = all_candidates[new]
+    rivals =
+      candidates.flat_map(candidate => leaders[candidate.recorded].map(leader => leader.live))
+    found = find(
+      live[new],
+      candidates.map(candidate => candidate.score),
+      candidates.map(candidate => recorded[candidate.recorded]),
+      rivals.map(rival => live[rival]),
+    )
+
+    match found {
+      :clear(at) => Match.clear(candidates[at].recorded)
+      :tied(at, rival) => :tied(candidates[at].recorded, candidates[rival].recorded)
+      :contested(at, rival) => :contested(candidates[at].recorded, rivals[rival])
+      :unmatched => :unmatched
+    }
+  })
+}
+
+// The positions of a pair of labels that are somewhat alike.
+data Candidate { recorded: Size, live: Size, score: Likeness }
+
 fn best_plausible(scores: [Likeness]) -> Size? {
   claim (result is none) == scores.all(score => not score.is_plausible)
   claim if result is some(at) { at < scores.size and scores[at].is_plausible }

@@ -180,7 +180,7 @@ fn Wording.words_among(self, list: Set<Text>) -> List<Text> {
 }
 
 // Numbers and letters that tell like things apart, as in "Notch 2", "3P" or "Filter B".
-fn Wording.identifiers(self) -> List<Text> {
+pub fn Wording.identifiers(self) -> List<Text> {
   (@section + @words).filter(word => word.size == 1 or word.bytes.any(byte => byte.is_digit()))
 }
 
