@@ -33,8 +33,9 @@
   answer, but is compared as a figure if the release prints it and doesn't ask it.
 - After a results heading, `Gain[1]: 5`, `Poles: [5]` and `> 5` are figures, unless an earlier question
   was written that way.
-- Numbers, a yes or a no on the line after a prompt are its answer. So is any other text, if the prompt
-  shows a default and most of that recording's answers are on the next line.
+- A number, a yes or a no on the line after a prompt is its answer, as is a list if its default is one.
+  So is other text, if the prompt shows a default and most of the recording's answers are on the next
+  line.
 - A line that ends at its colon, with no space, default or question mark, is a heading unless a number,
   a yes or a no follows it. So `Geometry (m):` gives its units to what's under it.
 - A lone number in round brackets is a default, unless a word follows it or another default is shown.

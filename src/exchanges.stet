@@ -27,7 +27,7 @@ pub fn Habits.new(lines: [Text]) -> Habits {
     (prompt, typed) = split(line) else continue
     if not Prompt.read(prompt).is_surely_question { continue }
     if typed != "" { beside += 1 }
-    if typed == "" and is_numbers_or_yes((lines.get(at + 1) else "").trim()) { below += 1 }
+    if typed == "" and is_answer_to(prompt, (lines.get(at + 1) else "").trim()) { below += 1 }
   }
 
   Habits { answers_below: below > beside }
@@ -118,8 +118,7 @@ fn Habits.exchange_at(self, lines: [Text], is_in_results: Bool) -> Exchange? {
   is_sure = Prompt.read(prompt).is_surely_question
   if not is_sure and (is_in_results or prompt.ends_with("=")) { return none }
   if is_in_results and has_unit_for_default(prompt, typed) { return none }
-  is_answer_next = is_bare_answer(next)
-    or (is_sure and is_numbers_or_yes(next))
+  is_answer_next = is_answer_to(prompt, next)
     or (is_sure
       and @answers_below
       and next != ""
@@ -173,9 +172,14 @@ fn is_bare_answer(line: Str) -> Bool {
   Number.read(line) is not none or line.lower_ascii() is "y" | "n" | "yes" | "no"
 }
 
-// Also allows a list, as in "4, 8, 12".
-fn is_numbers_or_yes(line: Str) -> Bool {
-  line != "" and line.replace(",", " ").words().all(is_bare_answer)
+// Also allows a list such as "4, 8, 12", if the prompt's default is one.
+fn is_answer_to(prompt: Str, line: Str) -> Bool {
+  is_bare_answer(line) or (is_list(line) and is_list(Prompt.read(prompt).default else ""))
+}
+
+fn is_list(text: Str) -> Bool {
+  items = text.replace(",", " ")
+  items.words().count() > 1 and items.words().all(item => Number.read(item) is not none)
 }
 
 // Whether the line is such as "ann@rig-2:~$ ./tune", from before or after the calculator ran.

@@ -119,3 +119,12 @@ test "a question isn't taken for a complaint" {
   between = each("Depth (must be over 0): 3", "Depth must be over [1]: 3", "Tracking error: 3")
   expect typed_at("Notch: 1\n{between}\nNotch: 2", "Notch: _") == ["!"]
 }
+
+test "a row of output isn't the answer to the question above it" {
+  expect typed_at("Show gains? [Y/n] \n12 0.5 0.2", "Show gains? [Y/n] _\n12 0.5 0.2") == ["y"]
+}
+
+test "a heading with a colon in it still ends the results" {
+  lines = "Go? _\n## Results\nKp = 1\n## Pitch: gains\nDamping: _\n## Torque: gains\nDamping: _"
+  expect typed_at(lines.replace("_", "7"), lines) == ["7", "7", "7"]
+}

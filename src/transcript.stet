@@ -102,8 +102,10 @@ fn Transcript.print_heading(edit self, heading: Heading, line: Str) {
   may_be_result = @outline.is_after_results and not heading.starts_results
   found: List<Figure> = if may_be_result { figures.in_results(text) } else { [] }
 
-  // "-- Wind = 12 m/s --" and "*** Notch 2 ***" are also the titles of what follows.
+  // "-- Wind = 12 m/s --", "*** Notch 2 ***" and "## Pitch: gains" are also titles of what follows.
+  is_pointed_at = text != heading.title or text.contains("=")
   is_title = ["--", "==", ":"].any(mark => line.trim().ends_with(mark))
+    or (not is_pointed_at and numbers.find_number(text, 0) is none)
     or (figures.named_figures(text).is_empty() and found.all(figure => figure.is_count()))
   if found.is_empty() or is_title { @enter(heading) }
   @add_figures(found)
