@@ -88,9 +88,10 @@ would pass them all,** and reading is only tested. They say nothing of a run tha
 **Answers**
 - An old answer only goes to a question in which the same units were found, and to no more than one.
   That leaves out units in brackets that could be a default or choices, such as `[4, 8 m/s]`.
-- It only goes there if its likeness score clearly leads both ways: over the other recorded questions
-  of that round, and over every other live one of the run. A recorded question is no rival if its
-  answer was refused, or is a yes or no where the default is a number, or the other way around.
+- It only goes there if the wording was judged close enough, and its likeness score clearly leads both
+  ways: over the other recorded questions of that round, and over every other live one of the run. A
+  recorded question is no rival if its answer was refused, or is a yes or no where the default is a
+  number, or the other way around.
 - If the very same question was answered twice in a round, it gets neither answer. Two wordings with
   the same keywords, section and units score the same against any third.
 - An unchanged question gets its old answer, whatever else is asked, if it comes once in its round on

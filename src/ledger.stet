@@ -62,6 +62,12 @@ pub type Ledger {
         and exchange.typed == @answers[at].keys_for(exchange.question)
     }
   }
+  // An answer only goes to a question whose words are close enough, even if it has no rival.
+  claim every exchange in @exchanges {
+    if exchange.decision is :reused(at) {
+      at < @topics.size and likeness(exchange.topic, @topics[at]).is_plausible
+    }
+  }
   // No other recorded question that could be meant fits about as well as the one that's reused.
   claim every exchange in @exchanges {
     if exchange.decision is :reused(at) {
@@ -248,6 +254,7 @@ fn Ledger.decide(self, question: Question, topic: Topic) -> Decision {
     }
   }
 
+  claim if result is :reused(at) { likeness(topic, @topics[at]).is_plausible }
   claim if result is :reused(at) { @answers[at].question.label.units == question.label.units }
   claim if result is :reused(at) { @exchanges.all(exchange => exchange.decision != :reused(at)) }
   claim if result is :reused(at) {
