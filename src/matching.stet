@@ -79,7 +79,7 @@ pub fn find_all(recorded: [Topic], live: [Topic]) -> List<Match> {
 
   // A recorded label's strongest rival is always one of the two live ones that are most like it.
   var leaders = List.filled(recorded.size, List<Candidate>())
-  var all_candidates = List<List<Candidate>>()
+  var shortlists = List<List<Candidate>>()
   for new, topic in live {
     identifiers = topic.identifiers()
     possible = if identifiers.is_empty() {
@@ -93,16 +93,17 @@ pub fn find_all(recorded: [Topic], live: [Topic]) -> List<Match> {
       .filter(candidate => candidate.score.points > 0)
     for candidate in candidates {
       edit best = leaders[candidate.recorded]
+      if best is [_, second] and second.score.points >= candidate.score.points { continue }
       best.push(candidate)
       best.sort_by(leader => -leader.score.points)
       best.truncate(2)
     }
 
-    all_candidates.push(candidates)
+    shortlists.push(shortlist(candidates))
   }
 
   List.filled_by(live.size, new => {
-    candidates = all_candidates[new]
+    candidates = shortlists[new]
     rivals =
       candidates.flat_map(candidate => leaders[candidate.recorded].map(leader => leader.live))
     found = find(
@@ -119,6 +120,13 @@ pub fn find_all(recorded: [Topic], live: [Topic]) -> List<Match> {
       :unmatched => :unmatched
     }
   })
+}
+
+// Keeps the best match and its strongest rival, which are all that `find` goes by.
+fn shortlist(candidates: [Candidate]) -> List<Candidate> {
+  best = candidates[best_plausible(candidates.map(candidate => candidate.score)) else return []]
+  others = candidates.filter(other => other.recorded != best.recorded)
+  if others.max_by(other => other.score.points) is some(rival) { [best, rival] } else { [best] }
 }
 
 // The positions of a pair of labels that are somewhat alike.
