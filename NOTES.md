@@ -1,9 +1,34 @@
 # Notes
 
 ## Open questions
-- Do the real calculators write any of these? Rules 1 and 3 can't be kept for them, as each also has
-  another common meaning: a heading like `Geometry (m):`, a default like `[A]` or `[1-3]`, or a default
-  outside brackets. For now they're read as README.md says. Real samples would settle it.
+Do the real calculators write any of these? Each has another common meaning, so real samples would
+have to settle it. For now they're read as below.
+
+**These give no warning, and a session can be called the same.**
+- Units (rule 1) that are only in a line of help, in a table's titles that are one space apart, or are
+  unknown and outside brackets. An answer "in samples" is typed "in cycles", and one to
+  `Height m above ground` at `Height above ground`.
+- A default (rule 3) like `[1-3]` or `Mode, default fast:`. Enter is pressed, and a change is missed.
+  One like `[5,000]` or `[fast/slow]` is typed just as it's shown.
+- A question that's under `Rotor` in one release and under `Generator` in the next. It's taken to have
+  moved, and gets its answer. That's right for "Rated power", and wrong for "Inertia".
+- A menu that isn't recognized, as in `Controller, 1=PI, 2=PID:`. It gets the old key.
+- An answer that looks like a prompt: of `Title: kp = 3`, only the 3 is typed. And a word on the line
+  after `Mode [fast]:` is taken for output, unless the recording's other answers are on that line too.
+- A result (rule 5) like `UNSTABLE` or `Gain x45`, which isn't compared, or `120,240,360`, which is read
+  as one number.
+
+**These leave a session different or unchecked when it needn't be.**
+- A default like `[A]` or `<0.7>` that changes, or a word for a default where a number was typed. The
+  old answer isn't used.
+- A prompt like `Blades:3` or `Press Enter to calculate`, or one like `Save as: out` straight after the
+  results. The replay stops there, unless `--answer` covers it.
+- A result like `Stable? yes` or `Margin (45): ok`, which is read as a question. So is `Thrust: 5` under
+  a second heading, in all but the last round. And a line of some 300 KB isn't read alike on both sides.
+- A complaint in unusual words, as `Sorry, that's no good`. The slip and its correction are then a tie.
+
+Are there tables with thousands of rows whose names have no numbers? If all of those are renamed, 2,000
+take 3 s to pair, and the time grows with the square. `--timeout` doesn't cover that.
 
 ## Rules that must always hold
 1. An old answer is never typed at a question that names other units, wherever in the question they
@@ -41,6 +66,8 @@
 - A lone number in round brackets is a default, unless a word follows it or another default is shown.
   A list such as `(1, 2, 4)` isn't one.
 - A name that's nothing but a unit is listed as "Value", as in `Value (rpm)`.
+- A version in a line after the results, as in `*** End of Tuner 1.4 ***`, is a figure like any other.
+  `--ignore` leaves it out.
 - Only the last value of a figure counts, if it's worked out again after a question.
 - An answer that the old release complained of and asked for again in that round isn't reused.
 

@@ -45,6 +45,8 @@ was typed, so check how one of yours is read before you trust a replay:
 
     tmp/main show demo/sessions/2023-north-bank.txt
 
+NOTES.md starts with the layouts that are known to be misread.
+
 ## How units are read
 A unit that the program knows (see src/units.stet) counts wherever it stands in a question or a
 figure's name. It's listed in its standard spelling after the remaining words, so
@@ -75,11 +77,12 @@ The rule has limits:
 - A symbol in the wrong case or in the plural, such as `kVAr` or `lbs`, has to be written the same way.
 
 ## How defaults are read
-A default counts if it's in round or square brackets, as in `[0.7]`, `(default: 4, 8, 12)`,
-`[Enter for 5]` or `[Y/n]`, or is marked on a menu. It's typed as it's shown, even if that's `5,000` or
-`same as rated`. A hint such as `[optional]` or `[Enter to skip]` isn't one. One that's only in the sentence, as in `Mode, default fast:`, is read as words. Then Enter alone
-is pressed, and a change shows as a rewording or a new question. A default that looks like a unit or a
-range, as `[A]` and `[1-3]` do, is read as one.
+A default counts if it's in round or square brackets, as in `[0.7]`, `(default: 4, 8, 12)`, `[Enter for
+5]` or `[Y/n]`, or is marked on a menu. It's typed as it's shown, even if that's `5,000` or `same as
+rated`. A hint such as `[optional]` or `[Enter to skip]` isn't one. One that's only in the sentence, as
+in `Mode, default fast:`, is read as words. Then Enter alone is pressed, and a change shows as a
+rewording or a new question. A default that looks like a unit or a range, as `[A]` and `[1-3]` do, is
+read as one.
 
 ## What's proved
 These start from the questions, answers and figures as they were read off the screen. **A misreading
@@ -128,9 +131,11 @@ would pass them all,** and reading is only tested. They say nothing of a run tha
 - Reading a screen: its prompts, units, defaults, menus, sections, numbers and figures. The tests begin
   with the screen's text, and know the right answer without asking the program. They try every pair of
   over 150 spellings of units, a unit beside any two other remarks, each way to show a default,
-  look-alike menu choices, and each layout of a result before each kind of question.
+  look-alike menu choices, shuffled menus, 84 forms of prompt, corrected answers in several rounds, and
+  printouts that mix some 40 layouts of a result.
 - Which keywords a wording has, and so which rewordings count as one question or choice. The vocabulary
   is in src/words.stet. Generated tests put ties on either side, in any order.
+- Withholding several keys at once, as `1,3`, at a menu that has been renumbered.
 - Pairing a figure whose name has changed, and which names an option's words pick out.
 - Choosing a figure's likely cause, and the text of the listing and of the lines under a group's title.
 - Reading the files and options, and everything to do with the terminal: telling a question from a slow
