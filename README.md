@@ -77,12 +77,13 @@ The rule has limits:
 - A symbol in the wrong case or in the plural, such as `kVAr` or `lbs`, has to be written the same way.
 
 ## How defaults are read
-A default counts if it's in round or square brackets, as in `[0.7]`, `(default: 4, 8, 12)`, `[Enter for
-5]` or `[Y/n]`, or is marked on a menu. It's typed as it's shown, even if that's `5,000` or `same as
-rated`. A hint such as `[optional]` or `[Enter to skip]` isn't one. One that's only in the sentence, as
-in `Mode, default fast:`, is read as words. Then Enter alone is pressed, and a change shows as a
-rewording or a new question. A default that looks like a unit or a range, as `[A]` and `[1-3]` do, is
-read as one.
+A default counts if it's marked on a menu, or is in round or square brackets, as in `[0.7]`, `[Y/n]`,
+`(default: 4, 8, 12)` or `[Enter for 5]`. It's typed as it's shown, even if that's `5,000` or
+`same as rated`. A hint such as `[optional]` or `[Enter to skip]` isn't one.
+
+A default that's only in the sentence, as in `Mode, default fast:`, is read as words. Then Enter alone is
+pressed, and a change shows as a rewording or a new question. One that looks like a unit or a range, as
+`[A]` and `[1-3]` do, is read as that.
 
 ## What's proved
 These start from the questions, answers and figures as they were read off the screen. **A misreading
