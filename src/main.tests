@@ -372,3 +372,80 @@ test "an option may name a question or a figure with the units among its words" 
     expect run_command("{command} seconds").stdout.contains("1 of 2 figures")
   })
 }
+
+// The release waits at each of its lines that ends with an underscore.
+fn script_of(release: Str) -> Script {
+  steps = release.lines().flat_map(line => if line.strip_suffix("_") is some(prompt) {
+    ask(prompt)
+  } else {
+    [:stdout("{line}\r\n")]
+  })
+
+  Script { steps }
+}
+
+fn replayed(log: Str, options: Str = "") -> CommandResult {
+  scenarios.write_file("old.txt", log)
+  run_command("replay -r tune old.txt {options}".trim())
+}
+
+test "a loop that became unstable is different" with scenarios {
+  log = "Gain [1]: 2\n== Results ==\nKp = 1.5\nThe loop is stable"
+  release = "Gain [1]: _\n== Results ==\nKp = 1.5\nThe loop is UNSTABLE"
+  stdout = """
+    old.txt: different
+      used     Gain = 2
+      missing  Results / "The loop is stable"
+      extra    Results / "The loop is UNSTABLE"
+      held     1 of 1 figure
+
+    Differences by likely cause
+
+    1. The results say something else
+       - Results / "The loop is stable" is missing (1 session)
+       - Results / "The loop is UNSTABLE" is new (1 session)
+       in old.txt
+
+    1 session: 0 same, 1 different, 0 unchecked
+
+    """
+  with_tool(() => {
+    Exec.register("tune", script_of(release))
+    expect replayed(log) == CommandResult { exit_code: 1, stdout }
+    expect Exec.stdin_of(Exec.calls.size - 1) == "2\r"
+  })
+}
+
+test "a bare word in the results is compared, and an ignored remark isn't" with scenarios {
+  log = "Gain [1]: 2\n== Results ==\nPrinted on Monday\nKp = 1.5\nAll limits are met.\nSTABLE"
+  release = """
+    Gain [1]: _
+    == Results ==
+    Printed on Friday
+    Kp = 1.5
+    all limits are met
+    UNSTABLE
+    """
+  stdout = """
+    old.txt: different
+      used     Gain = 2
+      missing  Results / "STABLE"
+      extra    Results / "UNSTABLE"
+      held     1 of 1 figure
+
+    Differences by likely cause
+
+    1. The results say something else
+       - Results / "STABLE" is missing (1 session)
+       - Results / "UNSTABLE" is new (1 session)
+       in old.txt
+
+    1 session: 0 same, 1 different, 0 unchecked
+
+    """
+  with_tool(() => {
+    Exec.register("tune", script_of(release))
+    expect replayed(log, "--ignore printed") == CommandResult { exit_code: 1, stdout }
+    expect Exec.stdin_of(Exec.calls.size - 1) == "2\r"
+  })
+}
