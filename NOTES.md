@@ -15,8 +15,7 @@ have to settle it. For now they're read as below.
 - A menu that isn't recognized, as in `Controller, 1=PI, 2=PID:`. It gets the old key.
 - An answer that looks like a prompt: of `Title: kp = 3`, only the 3 is typed. And a word on the line
   after `Mode [fast]:` is taken for output, unless the recording's other answers are on that line too.
-- A result (rule 5) like `UNSTABLE` or `Gain x45`, which isn't compared, or `120,240,360`, which is read
-  as one number.
+- A result (rule 5) like `120,240,360`, which is read as one number.
 
 **These leave a session different or unchecked when it needn't be.**
 - A default like `[A]` or `<0.7>` that changes, or a word for a default where a number was typed. The
@@ -44,13 +43,15 @@ take 3 s to pair, and the time grows with the square. `--timeout` doesn't cover 
 7. No release is left running, and one that hangs can't hold up the other sessions.
 8. A figure never holds against one in other units.
 9. A question that hasn't changed, or only spells its unit another way, still gets its old answer.
+10. A session is never called the same if a remark in its old results is gone, unless it's ignored.
+11. No change to this program makes a session stop being the same against an unchanged release.
 
 ## Other rules
 **Reading**
 - A folder stands for every file in and below it that isn't hidden. If one can't be read, nothing runs.
 - Results start at a heading with "results", "summary", "figures" or "recommended" in it. From there
   to the next question, any line with a name or a number is a figure, even one that looks like a
-  heading. So is a table's title line that has no rows under it. Prose with no number isn't compared.
+  heading. So is a table's title line that has no rows under it.
 - A question that could be a result, as `Thrust: 5` could, doesn't end the search for figures.
 - A numbered list of results is compared even if a question comes next. It's only taken for a menu
   alone if its items have no numbers, or the question is like `Choice:` or has a default on the list.
@@ -70,6 +71,17 @@ take 3 s to pair, and the time grows with the square. `--timeout` doesn't cover 
   `--ignore` leaves it out.
 - Only the last value of a figure counts, if it's worked out again after a question.
 - An answer that the old release complained of and asked for again in that round isn't reused.
+
+**Remarks**
+- The remarks of every round count, and one that was made twice has to come back twice.
+- A remark may move, be wrapped to another width or come back as a heading. But two that change places
+  between headings or rounds are both lost. `--rename` doesn't apply to a remark's words.
+- `<` and `>` between words count as words. An item's number doesn't.
+- Between the results and a question, a line in capitals, between stars, after an arrow, above a rule or
+  with a word like "stable" or "failed" is a remark, and not that question's heading. A list there is
+  remarks too, unless the prompt is like `Choice:` or was answered from the list.
+- The shell's lines run from its prompt to the calculator's next question. A complaint about an answer
+  isn't a remark either.
 
 **Answering**
 - Units are never converted. Spellings of one unit are the same, and an unknown word in brackets counts

@@ -34,7 +34,7 @@ unchecked, because they stopped early or had no figures. It's 2 if the replay co
 | `--arg WORD` | Passes an argument to the release. |
 | `--tolerance 0.5%` | Sets how far a figure may move, as a percentage or an amount. The default is 0.1%. |
 | `--tolerance-for "phase margin=0.5"` | Sets that for the figures that have these words in their name or section. |
-| `--ignore "elapsed time"` | Leaves out the figures that have these words. |
+| `--ignore "elapsed time"` | Leaves out the figures and remarks that have these words. |
 | `--answer "water depth=30"` | Types this at a question that has these words, if it gets no old answer. |
 | `--rename Zeta=Damping` | Replaces wording in the recordings, where a rewording is too great to follow. |
 | `--jobs 8` | Runs several sessions at once. The default is 1, in case the release writes files. |
@@ -46,6 +46,15 @@ was typed, so check how one of yours is read before you trust a replay:
     tmp/main show demo/sessions/2023-north-bank.txt
 
 NOTES.md starts with the layouts that are known to be misread.
+
+## Remarks
+In the results, a line of words is a remark unless it's a figure, a question, a part of a menu, a heading
+over one of those, or the shell's. `The loop is stable` is one, and so is a bare `STABLE`.
+
+Each old remark has to come back with the same words, whatever their case, spacing or punctuation, or
+the session is different. A lost one is listed as `missing`. A new one is listed as `extra`, and changes
+no verdict. Remarks aren't figures, so a recording with nothing else is unchecked, and `show` doesn't
+list them.
 
 ## How units are read
 A unit that the program knows (see src/units.stet) counts wherever it stands in a question or a

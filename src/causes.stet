@@ -4,6 +4,7 @@ import ./compare { Comparison }
 import ./labels { Label }
 import ./ledger { Exchange, Ledger }
 import ./outcome { Outcome, changed_default, has_other_default }
+import ./prose { Line }
 import ./report { or_nothing }
 
 // A question goes by its new label, since the recordings may come from several old releases.
@@ -21,6 +22,7 @@ pub type Cause =
   | calculation_where(Label, answer: Text)
   | rounding
   | printout  // Figures are printed in other units, under unclear names or not at all.
+  | other_remarks
   | extra_figures
   | rewording
 
@@ -68,6 +70,9 @@ pub spec fn covers(found: [Difference], session: Int, outcome: Outcome) -> Bool 
     and (every comparison in outcome.comparisons {
       comparison.shift is :held(_) or lists_effect(found, session, effect_of(comparison))
     })
+    and (every remark in outcome.remark_changes.lost {
+      lists_effect(found, session, loss_of(remark))
+    })
     and (ending is none or ending == :exited(0) or any difference in found {
       difference.session == session and difference.cause is :broke_off(_)
     })
@@ -113,7 +118,15 @@ fn session_differences(session: Size, outcome: Outcome, blame: Blame) -> List<Di
   changes = question_changes(outcome) + other_changes(outcome)
   changes.map(((cause, effect)) => Difference { session, cause, effect })
     + outcome.comparisons.filter_map(comparison => figure_difference(session, comparison, blame))
+    + remark_effects(outcome).map(effect => Difference { session, cause: :other_remarks, effect })
 }
+
+fn remark_effects(outcome: Outcome) -> List<Text> {
+  outcome.remark_changes.lost.map(loss_of)
+    + outcome.remark_changes.new.map(remark => "{remark} is new")
+}
+
+fn loss_of(remark: Line) -> Text { "{remark} is missing" }
 
 fn question_changes(outcome: Outcome) -> List<(Cause, Text)> {
   claim every exchange in outcome.run.ledger.exchanges {

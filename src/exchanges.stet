@@ -102,7 +102,7 @@ fn Habits.menu_exchange_at(self, lines: [Text], is_lenient: Bool) -> Exchange? {
 fn Habits.exchange_at(self, lines: [Text], is_in_results: Bool) -> Exchange? {
   line = lines[0]
   next = (lines.get(1) else "").trim()
-  if line.is_blank() or (transcript.is_remark(line) and not asks_yes_or_no(line)) { return none }
+  if line.is_blank() or (transcript.is_message(line) and not asks_yes_or_no(line)) { return none }
   if (next == ">" or next.starts_with("> ")) and prompts.split_answer(next[1..]) is none {
     return Exchange { prompt: line, typed: next[1..].trim(), line_count: 2 }
   }
@@ -185,7 +185,7 @@ fn is_list(text: Str) -> Bool {
 // Whether the line is such as "ann@rig-2:~$ ./tune", from before or after the calculator ran.
 pub fn is_from_shell(line: Str) -> Bool {
   if line.starts_with("Last login: ") { return true }
-  (prompt, command) = shell_prompt(line) else return false
+  (prompt, command) = shell_prompt(line, ["$ ", "# ", "% "]) else return false
   if prompt == "" {
     return line.starts_with("$") and numbers.number_at(command, 0) is none
   }
@@ -202,6 +202,25 @@ pub fn is_from_shell(line: Str) -> Bool {
     and not (split(command) is some((rest, _)) and Prompt.read(rest).is_surely_question)
 }
 
+// A line that has no figure in it is also the shell's if it's like "rig% ls" or "logout".
+pub fn may_be_from_shell(line: Str) -> Bool {
+  is_farewell = line.trim() is "exit" | "logout" | "^C" | "^D"
+    or line.starts_with("Script done")
+    or (line.starts_with("Connection to ") and line.ends_with(" closed."))
+  if is_farewell or is_from_shell(line) or line.starts_with("➜  ") { return true }
+  (whole_prompt, command) = shell_prompt(line, ["$ ", "# ", "% ", "> ", "❯ "]) else return false
+  prompt = without_environment(whole_prompt)
+  if command.trim() is "exit" | "logout" { return true }
+  if prompt == "" {
+    return line[whole_prompt.size] == '$'
+      or command.cut(' ').0 is "" | "ls" | "cd" | "pwd" | "cat"
+      or command.starts_with("./")
+  }
+
+  is_like_host = prompt[0] is 'a'..='z' | '[' and not prompt.ends_with(" ")
+  is_like_host or prompt.words().last() is some(path) and path[0] is '~' | '/'
+}
+
 // Drops the "(venv) " that Python puts before a prompt.
 fn without_environment(prompt: Str) -> Str {
   if prompts.next_group(prompt) is some((0, end)) and prompt[0] == '(' {
@@ -212,8 +231,8 @@ fn without_environment(prompt: Str) -> Str {
 }
 
 // Splits the line at the first mark that could end a shell's prompt.
-fn shell_prompt(line: Str) -> (Text, Text)? {
+fn shell_prompt(line: Str, marks: [Str]) -> (Text, Text)? {
   spaced = "{line} "
-  at = try ["$ ", "# ", "% "].filter_map(mark => spaced.find_bytes(mark)).min()
+  at = try marks.filter_map(mark => spaced.find_bytes(mark)).min()
   (spaced[..at], spaced[at + 2..])
 }

@@ -96,7 +96,7 @@ pub fn cells_figure(line: Str) -> Figure? {
 }
 
 // Whether the cell is a result. With one capital, as "Stable", it may be the title of a column.
-fn is_status(cell: Str) -> Bool {
+pub fn is_status(cell: Str) -> Bool {
   word = cell.lower_ascii()
   (cell == word or cell == cell.upper_ascii())
     and word is "yes" | "no" | "ok" | "pass" | "passed" | "fail" | "failed" | "stable" | "unstable"

@@ -36,7 +36,7 @@ data Options {
   tolerance: Tolerance?,    // how far a figure may move, as 0.5% or 0.01 (default: 0.1%)
   // the same, for figures that have these words in their name
   tolerance_for: List<(Text, Tolerance)>,
-  ignore: List<Text>,  // leave out figures that have these words in their name
+  ignore: List<Text>,  // leave out figures and remarks that have these words
   // type this at a question with these words, if it gets no old answer
   answers: List<(Text, Text)>,
   renames: List<(Text, Text)>,  // replace this wording in the recordings' questions and figures

@@ -160,6 +160,13 @@ pub fn Menu.choices_for(self, prompt: Prompt) -> List<Choice> {
   if is_off_menu or (prompt.shows_units and not is_bare(prompt.text)) { [] } else { @choices }
 }
 
+// Whether this is an answer to the menu, and not to a question that only follows a list.
+pub fn Menu.takes(self, answer: Str) -> Bool {
+  not keys_in(answer, @choices).is_empty()
+    or @choices.any(choice => choice.means(answer))
+    or answer.lower_ascii() is "q" | "quit" | "exit"
+}
+
 fn is_title(line: Str) -> Bool {
   lower = line.trim().lower_ascii()
   (lower.ends_with(":")

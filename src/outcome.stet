@@ -4,6 +4,7 @@ import ./figures { Figure }
 import ./ledger { Exchange, Ledger, yes_or_no }
 import ./numbers { Number }
 import ./recording { Answer, Recording }
+import ./remarks { Changes }
 import ./replay { Run }
 
 // What became of a recorded answer. A number is the position of an exchange in the ledger.
@@ -22,6 +23,7 @@ pub type Outcome {
   pub readonly fates: List<Fate>,
   pub readonly comparisons: List<Comparison>,
   pub readonly new_figures: List<Figure>,
+  pub readonly remark_changes: Changes,
 }
   claim @fates.size == @run.ledger.answers.size
   claim every at, fate in @fates { is_true_of(fate, @run, at) }
@@ -73,8 +75,18 @@ pub fn Outcome.new(name: Str, recording: Recording, take run: Run, rules: Rules)
     }
   }
 
-  // A complete run is the same if it got every answer, kept its defaults and repeated its figures.
+  // A session is never the same if an old remark has gone, unless the user left it out.
+  claim if result.verdict() == :same {
+    every line in recording.prose.lines {
+      if line.is_remark and not rules.ignores(line.label) {
+        remarks.has_come_back(line, recording.prose, run.prose)
+      }
+    }
+  }
+
+  // A complete run is the same if it got every answer, kept its defaults and repeated its results.
   claim if run.is_complete()
+      and remarks.changes(recording.prose, run.prose, rules).lost.is_empty()
       and (every at, answer in run.ledger.answers {
         answer.was_rejected or was_typed(run.ledger, at)
       })
@@ -92,7 +104,14 @@ pub fn Outcome.new(name: Str, recording: Recording, take run: Run, rules: Rules)
 
   var fates = List.filled_by(run.ledger.answers.size, at => fate_of(run, at, rules))
   if not run.is_complete() {
-    return Outcome { name, run, fates, comparisons: [], new_figures: [] }
+    return Outcome {
+      name,
+      run,
+      fates,
+      comparisons: [],
+      new_figures: [],
+      remark_changes: Changes {},
+    }
   }
 
   after = run.figures.filter(figure => not rules.ignores(figure.label))
@@ -129,12 +148,14 @@ pub fn Outcome.new(name: Str, recording: Recording, take run: Run, rules: Rules)
     }
   }
 
+  remark_changes = remarks.changes(recording.prose, run.prose, rules)
   Outcome {
     name,
     run,
     fates,
     comparisons,
     new_figures: compare.without_partner(after, comparisons),
+    remark_changes,
   }
 }
 
@@ -252,16 +273,20 @@ pub fn Outcome.verdict(self) -> Verdict {
     every exchange in @run.ledger.exchanges { not has_other_default(@run.ledger, exchange) }
   }
 
+  claim if result == :same { @remark_changes.lost.is_empty() }
+
   // Nor is it held back without one of those reasons.
   claim (result == :unchecked) == (@run.ending != :exited(0) or @comparisons.size == 0)
   claim if result == :different {
     (any comparison in @comparisons { comparison.shift is not :held(_) })
+      or not @remark_changes.lost.is_empty()
       or (any fate in @fates { fate is :withheld(_) | :not_asked | :not_reached })
       or (any exchange in @run.ledger.exchanges { has_other_default(@run.ledger, exchange) })
   }
 
   if not @run.is_complete() or @comparisons.is_empty() { return :unchecked }
   is_same = @comparisons.all(comparison => comparison.shift is :held(_))
+    and @remark_changes.lost.is_empty()
     and @fates.all(fate => fate is :used(_) | :rejected | :printed | :ignored)
     and @run.ledger.exchanges.all(exchange => changed_default(@run.ledger, exchange) is none)
   if is_same { :same } else { :different }

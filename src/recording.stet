@@ -4,6 +4,7 @@ import ./figures { Figure }
 import ./labels { Label }
 import ./menus
 import ./prompts
+import ./prose { Prose }
 import ./transcript { Question, Transcript }
 
 // `typed` is empty if Enter alone was pressed, and at a menu is the text of the choice.
@@ -59,7 +60,7 @@ pub fn Answer.keys_for(self, asked: Question) -> Text? {
   if is_key or was_choice or has_moved { none } else { value }
 }
 
-pub data Recording { answers: List<Answer>, figures: List<Figure> }
+pub data Recording { answers: List<Answer>, figures: List<Figure>, prose: Prose }
 
 pub fn Recording.rename(edit self, renames: [(Text, Text)]) {
   for edit answer in @answers {
@@ -67,13 +68,17 @@ pub fn Recording.rename(edit self, renames: [(Text, Text)]) {
   }
 
   for edit figure in @figures { figure.label = figure.label.renamed(renames) }
+  @prose.rename_sections(renames)
 }
 
 pub fn Recording.read(lines: [Text]) -> Recording {
   var seen = Transcript.new(), answers = List<Answer>(), at = 0, has_complained = false
   var habits = Habits.new(lines), counts = Map<Label, Int>(), is_after_answer = false
+  var prose_at_answer: Size = 0
   while at < lines.size {
-    if prompts.is_pause(lines[at]) or exchanges.is_from_shell(lines[at]) {
+    is_from_shell = exchanges.is_from_shell(lines[at])
+    if is_from_shell { seen.note_shell(lines[at]) }
+    if is_from_shell or prompts.is_pause(lines[at]) {
       at += 1
       continue
     }
@@ -94,11 +99,13 @@ pub fn Recording.read(lines: [Text]) -> Recording {
     }
 
     question = seen.ask_after(lines[at..at + exchange.menu_size], exchange.prompt)
+    seen.answer(question, exchange.typed)
     if has_complained
         and edit answers.last() is some(last)
         and last.question.label == question.label
         and last.question.round == question.round {
       last.was_rejected = true
+      seen.note_complaint(prose_at_answer)
     }
 
     repeats = counts.get(question.label) else 0
@@ -106,8 +113,9 @@ pub fn Recording.read(lines: [Text]) -> Recording {
     answers.push(Answer { question, typed: question.spell_out(exchange.typed), repeats })
     has_complained = false
     is_after_answer = true
+    prose_at_answer = seen.prose.lines.size
     at += exchange.line_count
   }
 
-  Recording { answers, figures: seen.figures() }
+  Recording { answers, figures: seen.figures(), prose: seen.prose }
 }

@@ -33,7 +33,7 @@ const layouts = [
   "a) No resonance\nb) @",
 ]
 
-const changes = [
+const reversals = [
   ("The loop is stable", "The loop is UNSTABLE"),
   ("STABLE", "UNSTABLE"),
   ("CONVERGED", "DIVERGED"),
@@ -52,15 +52,25 @@ const openings = [
 const closings = ["", "Done.", "Again? [y/N] _", "Again? _", "Again? _\n== Results ==\nKp = 2"]
 
 test "a remark that changes or goes is noticed, however and wherever it's printed" {
-  (opening, closing, (before, after)) = (each(openings), each(closings), each(changes))
+  (opening, closing, (before, after)) = (each(openings), each(closings), each(reversals))
 
   // In the style of the results' own heading, it would be the question's section.
   if opening.contains("RESULTS") and closing.contains("?") { return }
-  lines = "{opening}{each(layouts)}\n{closing}"
+  layout = each(layouts)
+  lines = "{opening}{layout}\n{closing}"
   log = lines.replace("@", before)
   expect (log, verdict_of(log, log), listed(log, log)) == (log, :same, [])
-  expect (log, verdict_of(log, lines.replace("@", after))) == (log, :different)
   expect (log, verdict_of(log, opening + closing)) == (log, :different)
+
+  // Under a second heading it's in the question's section too, where opposites stop the replay.
+  is_like_heading = layout is "*** @ ***" | "--> @" | "@\n----------"
+    or (before == "STABLE" and layout is "@" | "Notes:\n@")
+  stops = opening.contains("Loads")
+    and is_like_heading
+    and after.contains("UNSTABLE")
+    and closing.starts_with("Again? _")
+  expect (log, verdict_of(log, lines.replace("@", after)))
+    == (log, if stops { :unchecked } else { :different })
 }
 
 // Each entry has the ways to write one remark.
@@ -135,7 +145,7 @@ test "what the shell printed isn't a remark" {
     "% ",
     "# exit",
     "~/tune $ make\nNothing to be done",
-    "rig:tune ann$ pwd\n/home/ann",
+    "[tune]$ pwd\n/home/ann",
     "(venv) $ deactivate",
   )
 

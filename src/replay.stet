@@ -2,13 +2,20 @@
 import ./figures { Figure }
 import ./ledger { Ledger }
 import ./prompts
+import ./prose { Prose }
 import ./recording { Recording }
 import ./release { Ending, Limits, Release }
 import ./transcript { Transcript }
 
 // `ending` is none if the replay gave up at a question, which is the ledger's last. `last_line` is
 // the last thing printed since the last answer, which often says what went wrong.
-pub data Run { ledger: Ledger, figures: List<Figure>, ending: Ending?, last_line: Text }
+pub data Run {
+  ledger: Ledger,
+  figures: List<Figure>,
+  prose: Prose,
+  ending: Ending?,
+  last_line: Text,
+}
 
 pub fn Run.is_complete(self) -> Bool { @ending == :exited(0) }
 
@@ -63,21 +70,26 @@ fn attempt(edit ledger: Ledger, command: Command, limits: Limits) -> Run? {
         ending
       }
       :question(prompt) if prompts.is_pause(prompt) => {
-        for line in turn.lines { seen.print(line) }
         release.enter("")
+        for line in turn.lines { seen.print(line) }
+        seen.pause(prompt)
         continue
       }
-      :question(prompt) => match ledger.reply(seen.ask_after(turn.lines, prompt)) {
-        :enter(text) => {
-          release.enter(text)
-          continue
+      :question(prompt) => {
+        question = seen.ask_after(turn.lines, prompt)
+        match ledger.reply(question) {
+          :enter(text) => {
+            release.enter(text)
+            seen.answer(question, text)
+            continue
+          }
+          :start_over => return none
+          :give_up => none
         }
-        :start_over => return none
-        :give_up => none
       }
     }
 
     last_line = (turn.lines.last_where(line => not line.is_blank()) else "").trim()
-    return Run { ledger, figures: seen.figures(), ending, last_line }
+    return Run { ledger, figures: seen.figures(), prose: seen.prose, ending, last_line }
   }
 }

@@ -139,6 +139,8 @@ fn figure_items(outcome: Outcome) -> List<Item> {
       mark: "extra",
       text: "{figure.label} = {figure.value}",
     })
+    + outcome.remark_changes.lost.map(remark => Item { mark: "missing", text: "{remark}" })
+    + outcome.remark_changes.new.map(remark => Item { mark: "extra", text: "{remark}" })
     + [total]
 }
 

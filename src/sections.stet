@@ -1,21 +1,39 @@
 // Follows the headings in a calculator's output, to know which section each line is in.
 import unicode
+import ./figures
 import ./mentions
 import ./numbers { Template }
 import ./prompts
 import ./units { Units }
 
 // Headings of one style are at one level, so a new one replaces the last and all that's below it.
-pub data Heading { style: Text, title: Text, starts_results: Bool = false, is_banner: Bool = false }
+// `position` is its line's among the prose of the results.
+pub data Heading {
+  style: Text,
+  title: Text,
+  starts_results: Bool = false,
+  is_banner: Bool = false,
+  position: Size? = none,
+}
+
+// Whether it may well be a remark that's made to stand out, or that has a rule after it.
+pub fn Heading.may_be_remark(self) -> Bool {
+  @style is "capitals" | "*"
+    or @style.starts_with("underlined")
+    or @title.starts_with("> ")
+    or @title.lower_ascii().split_in(prompts.not_letters).any(figures.is_status)
+}
 
 pub fn Heading.is_unmarked(self) -> Bool { @style == "" }
 
 // `is_after_results` says that a results heading has come since the last line that was surely a
-// question, even if another heading has since taken its place.
+// question, even if another heading has since taken its place. `printouts` counts the times that
+// the results have started.
 pub type Outline {
   open: List<Heading> = [],
   has_asked: Bool = false,
   pub readonly is_after_results: Bool = false,
+  pub readonly printouts: Int = 0,
 }
 
 pub fn Outline.new() -> Outline { Outline {} }
@@ -38,7 +56,10 @@ pub fn Outline.enter(edit self, heading: Heading) {
     starts_results: heading.starts_results and @has_asked,
   })
 
-  if @is_in_results() { @is_after_results = true }
+  if @is_in_results() and not @is_after_results {
+    @is_after_results = true
+    @printouts += 1
+  }
 }
 
 pub fn Outline.is_in_results(self) -> Bool { @open.any(heading => heading.starts_results) }
@@ -52,13 +73,15 @@ pub fn Outline.note_question(edit self, could_be_result: Bool = false) {
 }
 
 // Among the results, the headings above theirs don't apply.
-fn Outline.headings(self) -> [Heading] {
+pub fn Outline.headings(self) -> [Heading] {
   @open[(@open.find_where(heading => heading.starts_results) else 0)..]
 }
 
 // Such as "Pitch / Filter".
-pub fn Outline.section(self) -> Text {
-  @headings().filter(heading => not heading.is_banner).map(heading => heading.title).join(" / ")
+pub fn Outline.section(self) -> Text { path(@headings()) }
+
+pub fn path(headings: [Heading]) -> Text {
+  headings.filter(heading => not heading.is_banner).map(heading => heading.title).join(" / ")
 }
 
 // Returns the known units of the nearest heading that states any, as "Geometry (m)" does.

@@ -25,13 +25,14 @@ fn play(edit ledger: Ledger, release: Str) -> Run? {
       continue
     }
 
-    match ledger.reply(seen.ask_after(replace(edit printed, []), prompt)) {
-      :enter(_) => {}
-      :give_up => return Run { ledger, figures: [], ending: none, last_line: "" }
+    question = seen.ask_after(replace(edit printed, []), prompt)
+    match ledger.reply(question) {
+      :enter(text) => seen.answer(question, text)
+      :give_up => return Run { ledger, figures: [], prose: seen.prose, ending: none, last_line: "" }
       :start_over => return none
     }
   }
 
   for line in printed { seen.print(line) }
-  Run { ledger, figures: seen.figures(), ending: :exited(0), last_line: "" }
+  Run { ledger, figures: seen.figures(), prose: seen.prose, ending: :exited(0), last_line: "" }
 }

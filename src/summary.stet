@@ -36,9 +36,8 @@ pub fn lines(outcomes: [Outcome]) -> List<Text> {
     any at in 0..result.size { result.has(numbered_title(at, difference.cause)) }
   }
 
-  groups = group(causes.differences(outcomes)).sorted_by(
-    found => (found.cause is :rewording | :extra_figures, -sessions_of(found.members).size)
-  )
+  groups = group(causes.differences(outcomes))
+    .sorted_by(found => (is_harmless(found.cause, outcomes), -sessions_of(found.members).size))
   if groups.is_empty() { return [] }
 
   var written: List<Text> = ["Differences by likely cause", ""]
@@ -61,6 +60,11 @@ pub fn lines(outcomes: [Outcome]) -> List<Text> {
   }
 
   written
+}
+
+fn is_harmless(cause: Cause, outcomes: [Outcome]) -> Bool {
+  cause is :rewording | :extra_figures
+    or (cause is :other_remarks and outcomes.all(outcome => outcome.remark_changes.lost.is_empty()))
 }
 
 fn sessions_of(members: [Difference]) -> List<Size> {
@@ -88,6 +92,7 @@ fn title(cause: Cause) -> Text {
     :calculation_where(label, answer) => "The calculation changed where \"{label}\" is {answer}"
     :rounding => "Figures are printed to a different number of places"
     :printout => "The results are printed differently"
+    :other_remarks => "The results say something else"
     :extra_figures => "New figures are printed"
     :rewording => "Questions were reworded, and got their old answers"
   }

@@ -1,10 +1,12 @@
 // Follows a calculator's output a line at a time. Recordings and live runs both go through this, so
 // the same text always gets the same label.
+import ./exchanges
 import ./figures { Figure, FinalFigures }
 import ./labels { Label }
 import ./menus { Choice, Menu }
 import ./numbers
 import ./prompts { Prompt }
+import ./prose { Place, Prose }
 import ./sections { Heading, Outline }
 import ./units { Units }
 
@@ -26,6 +28,11 @@ pub fn Question.spell_out(self, key: Str) -> Text {
 pub type Transcript {
   outline: Outline,
   final_figures: FinalFigures,
+  pub readonly prose: Prose,
+  // Where the last line is in the prose, if it's there.
+  last_position: Size? = none,
+  // The list before the last question, and where it starts in the prose.
+  possible_menu: (Menu, Size)? = none,
   // The last line, if it could still turn out to be an underlined heading.
   possible_title: Text = "",
   // The columns of the table that the next line could be a row of.
@@ -43,6 +50,7 @@ pub fn Transcript.new() -> Transcript {
   Transcript {
     outline: Outline.new(),
     final_figures: FinalFigures.new(),
+    prose: Prose.new(),
     rounds: Map(),
     since_results: Set(),
   }
@@ -60,6 +68,22 @@ pub fn Transcript.figures(self) -> List<Figure> {
 
 // Takes a line that the calculator printed without waiting for an answer.
 pub fn Transcript.print(edit self, line: Str) {
+  @read_line(line)
+  @prose.end_line(line)
+}
+
+// Takes a line of a recording that's the shell's prompt, unless it's a result like "$ per MWh =
+// 45".
+pub fn Transcript.note_shell(edit self, line: Str) {
+  if not line.contains(" = ") and not line.contains(": ") { @prose.note_shell() }
+}
+
+// Takes a line at which the calculator only waited for Enter.
+pub fn Transcript.pause(edit self, line: Str) {
+  @prose.note_prompt(line, @outline.is_after_results)
+}
+
+fn Transcript.read_line(edit self, line: Str) {
   title = replace(edit @possible_title, "")
   if sections.is_rule(line) {
     style = "underlined {line.trim().char_list()[0]}"
@@ -69,13 +93,19 @@ pub fn Transcript.print(edit self, line: Str) {
 
   if @column_titles is some(titles) and figures.row_figures(titles, line) is some(row) {
     @titles_as_figure = none
+    @prose.dismiss(@last_position.take())
     return @add_figures(row)
   }
 
   @end_table()
   @column_titles = figures.column_titles(line)
-  if Heading.read(line) is some(heading) { return @print_heading(heading, line) }
-  if is_remark(line) and not @outline.is_after_results { return }
+  @last_position = none
+  if Heading.read(line) is some(heading) {
+    @add_prose(line)
+    return @print_heading(heading, line)
+  }
+
+  if is_message(line) and not @outline.is_after_results { return }
   found = if @outline.is_after_results {
     figures.in_results(line)
   } else {
@@ -83,12 +113,33 @@ pub fn Transcript.print(edit self, line: Str) {
   }
 
   @add_figures(found)
-  if not found.is_empty() { return }
+  if not found.is_empty() {
+    if numbers.find_number(line, 0) is none { @add_prose(line, is_figure: true) }
+    return
+  }
+
   if @column_titles is none {
     @possible_title = line
   } else if @outline.is_after_results {
     @titles_as_figure = figures.cells_figure(line)
   }
+
+  @add_prose(line, is_figure: @titles_as_figure is not none)
+}
+
+fn Transcript.add_prose(edit self, line: Str, is_figure: Bool = false) {
+  if not @outline.is_after_results { return }
+  if not is_figure and exchanges.may_be_from_shell(line) { @prose.note_shell() }
+  @last_position = @prose.add(line, @outline.section(), @place(@outline.headings()))
+  if is_figure or prompts.is_pause(line) { @prose.dismiss(@last_position) }
+}
+
+fn Transcript.place(self, headings: [Heading]) -> Place {
+  sure = headings.filter(heading => {
+    heading.position is none or @prose.is_dismissed(heading.position) or not heading.may_be_remark()
+  })
+
+  Place { printout: @outline.printouts, headings: sections.path(sure) }
 }
 
 fn Transcript.end_table(edit self) {
@@ -107,13 +158,22 @@ fn Transcript.print_heading(edit self, heading: Heading, line: Str) {
   is_title = ["--", "==", ":"].any(mark => line.trim().ends_with(mark))
     or (not is_pointed_at and numbers.find_number(text, 0) is none)
     or (figures.named_figures(text).is_empty() and found.all(figure => figure.is_count()))
-  if found.is_empty() or is_title { @enter(heading) }
+  if found.is_empty() or is_title { @enter(Heading { ..heading, position: @last_position }) }
+  if not found.is_empty() { @prose.dismiss(@last_position) }
   @add_figures(found)
   if heading.is_unmarked() { @possible_title = line }
 }
 
 fn Transcript.enter(edit self, heading: Heading) {
   @outline.enter(heading)
+
+  // As a remark, it isn't under the headings that it has closed, unless it has closed them all.
+  open = @outline.headings()
+  if heading.position is some(at) and open.size > 1 {
+    above = open[..open.size - 1]
+    @prose.relocate(at, sections.path(above), @place(above))
+  }
+
   if @is_in_results() and not @has_new_results {
     @has_new_results = true
     @final_figures.note_question()
@@ -121,6 +181,8 @@ fn Transcript.enter(edit self, heading: Heading) {
 }
 
 fn Transcript.add_figures(edit self, found: [Figure]) {
+  if found.is_empty() { return }
+  for heading in @outline.headings() { @prose.dismiss(heading.position) }
   for figure in found {
     label = @label(figure.label.text, figure.label.units)
     @final_figures.add(Figure { label, value: figure.value })
@@ -132,8 +194,12 @@ pub fn Transcript.ask_after(edit self, lines: [Text], prompt: Str) -> Question {
   is_bare = menus.asks_for_choice(read_prompt(prompt))
   for at, line in lines {
     if whole_menu(lines[at..], is_bare) is some(menu) {
-      if @may_be_output(menu, read_prompt(prompt)) {
-        for item in lines[at..] { @print(item) }
+      if not menus.is_bare(read_prompt(prompt).text) {
+        @possible_menu = (menu, @prose.lines.size)
+        is_output = @may_be_output(menu, read_prompt(prompt))
+        for item in lines[at..] {
+          if is_output { @print(item) } else { @add_prose(item) }
+        }
       }
 
       return @ask(prompt, menu)
@@ -158,9 +224,19 @@ fn Transcript.may_be_output(self, menu: Menu, prompt: Prompt) -> Bool {
   has_numbers = menu.choices.any(choice => numbers.find_number(choice.text, 0) is not none)
   is_results = @outline.is_after_results or Heading.read(menu.title)?.starts_results == true
   is_off_menu = menu.choices_for(prompt).is_empty()
-  not menus.is_bare(prompt.text)
-    and (is_off_menu or (is_results and has_numbers and prompt.default is none))
+  is_off_menu or (is_results and has_numbers and prompt.default is none)
 }
+
+// Takes what was typed at the last question, which shows whether a list before it was its menu.
+pub fn Transcript.answer(edit self, question: Question, typed: Str) {
+  if typed != "" { @prose.end_line(typed) }
+  (menu, start) = @possible_menu.take() else return
+  value = if typed == "" { question.default else "" } else { typed }
+  if menu.takes(value) { @prose.dismiss_from(start) }
+}
+
+// Says that the prose from this position on was only a complaint about an answer.
+pub fn Transcript.note_complaint(edit self, start: Size) { @prose.dismiss_from(start) }
 
 // Takes a line at which the calculator waited for an answer.
 pub fn Transcript.ask(edit self, line: Str, menu: Menu = Menu {}) -> Question {
@@ -172,7 +248,7 @@ pub fn Transcript.ask(edit self, line: Str, menu: Menu = Menu {}) -> Question {
   @possible_title = ""
   prompt = read_prompt(line)
   is_sure = line.contains("?") or (prompt.is_surely_question and prompt.doubtful_units == "")
-  @outline.note_question(could_be_result: not is_sure and menu.choices.is_empty())
+  @note_question(line, could_be_result: not is_sure and menu.choices.is_empty())
   if not @outline.is_after_results { @final_figures.note_question() }
   offered = menu.choices_for(prompt)
   title = read_prompt(menu.title)
@@ -200,6 +276,21 @@ pub fn Transcript.ask(edit self, line: Str, menu: Menu = Menu {}) -> Question {
   question
 }
 
+// A question after the results may be under "-- Export --", but not under a STABLE that's itself
+// under their heading.
+fn Transcript.note_question(edit self, line: Str, could_be_result: Bool) {
+  @prose.note_prompt(line, @outline.is_after_results)
+  @prose.end_line(line)
+  var is_among_results = false
+  for heading in @outline.headings() {
+    is_title = not (is_among_results and heading.may_be_remark())
+    if heading.starts_results or @prose.is_dismissed(heading.position) { is_among_results = true }
+    if is_title { @prose.dismiss(heading.position) }
+  }
+
+  @outline.note_question(could_be_result)
+}
+
 // Leaves out the question's number, which changes when questions are reordered.
 fn read_prompt(line: Str) -> Prompt {
   text = sections.without_step(line.trim().trim_prefix("? "))
@@ -222,7 +313,7 @@ fn Transcript.label(self, text: Str, named: Units) -> Label {
 }
 
 // Whether the line is a message such as "Note: speeds are in rpm", which only looks like an answer.
-pub fn is_remark(line: Str) -> Bool {
+pub fn is_message(line: Str) -> Bool {
   (first, some(_)) = line.cut(':') else return false
   first.trim().lower_ascii() is "note" | "warning" | "error" | "hint" | "tip" | "info" | "version"
 }

@@ -135,7 +135,7 @@ fn comparison(word: Str, next: Str) -> Text? {
   none
 }
 
-fn is_separator(c: Char) -> Bool { not unicode.is_letter(c) and not unicode.is_digit(c) }
+pub fn is_separator(c: Char) -> Bool { not unicode.is_letter(c) and not unicode.is_digit(c) }
 
 fn add_word(edit words: List<Text>, written: Str) {
   if written == "" { return }
