@@ -449,3 +449,29 @@ test "a bare word in the results is compared, and an ignored remark isn't" with 
     expect Exec.stdin_of(Exec.calls.size - 1) == "2\r"
   })
 }
+
+test "an answer in kWe isn't typed in MWe" with scenarios {
+  log = "Rated generator output power in kWe [5000]: 3300\n== Results ==\nKp = 1.5"
+  release = "Rated generator output power in MWe [5]: _\n== Results ==\nKp = 1.5"
+  stdout = """
+    old.txt: different
+      unused   Rated generator output power in kWe = 3300
+                 the units differ in "Rated generator output power in MWe"
+      withheld Rated generator output power in MWe = 5 (the release's default)
+      held     1 of 1 figure
+
+    Differences by likely cause
+
+    1. The units changed in "Rated generator output power in MWe"
+       - the answer to "Rated generator output power in kWe" was withheld, and the release's default was taken (1 session)
+       in old.txt
+
+    1 session: 0 same, 1 different, 0 unchecked
+
+    """
+  with_tool(() => {
+    Exec.register("tune", script_of(release))
+    expect replayed(log) == CommandResult { exit_code: 1, stdout }
+    expect Exec.stdin_of(Exec.calls.size - 1) == "\r"
+  })
+}
