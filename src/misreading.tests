@@ -232,3 +232,58 @@ test "opposites never match, whether they're in the name or in a heading above i
     expect is_typed(recorded, recorded.replace("Level", "The level"))
   }
 }
+
+// Each entry has the spellings of one unit. The program knows only the last three.
+const unusual = [
+  "kWe", "MWe", "mWe", "kW_e", "kW_th", "msec", "usec", "samples|Samples", "cycles", "samples/s",
+  "cycles/s", "counts/tick", "counts/frame", "kW|kilowatts", "s|sec", "ms",
+]
+
+// The ways to end a name with "in" and a unit, which replaces the @.
+const closings = [
+  "Peak level before the brake engages in @",
+  "Peak level before the brake engages, in @ (optional)",
+  "Peak level before the brake engages (in @)",
+  "Peak level of the rpm sensor before the brake engages in @ (see page 3)",
+  "-- Brake (s) --\nPeak level before the brake engages in @",
+]
+
+fn unusual_spellings() -> List<(Text, Text)> {
+  unusual.flat_map(entry => entry.split('|').map(spelling => (copy spelling, copy entry)))
+}
+
+test "the word after a closing \"in\" is a unit, whether or not it's known" {
+  (name, (before, unit)) = (each(closings), each(unusual_spellings()))
+  for (after, other_unit) in unusual_spellings() {
+    (recorded, now) = (name.replace("@", before), name.replace("@", after))
+    expect (recorded, now, is_typed(recorded, now)) == (recorded, now, unit == other_unit)
+    expect (recorded, now, holds(recorded, now)) == (recorded, now, unit == other_unit)
+  }
+}
+
+test "that word counts in a table, in a figure that's repeated and in a menu's title" {
+  layout = each(
+    "== Results ==\nCase | @\n1 | 7",
+    "== Results ==\nName | Mean\n@ | 7",
+    "== Results ==\n@ | Mean\n1 | 7",
+    "== Results ==\n@ ...... 7",
+    "@ = 7\n@ = 8",
+    "@:\n1) 3\n2) 5\nChoice [1]: _\nKp = 1",
+  )
+
+  lines = "Go? _\n{layout.replace("@", "Peak level before the brake engages in samples")}"
+  log = lines.replace("_", "2")
+  expect outcome_of("s", log, lines).verdict() == :same
+  expect outcome_of("s", log, lines.replace("samples", "cycles")).verdict() == :different
+}
+
+test "a rewording still gets its answer unless both names close with \"in\" and a word" {
+  (recorded, now) = each(
+    ("Peak tower load in operation", "Peak tower operation load"),
+    ("Peak tower load in operation (kN)", "Peak tower load in service (kN)"),
+    ("Peak tower load (kN) in operation", "Peak tower load in operation in kN"),
+    ("Cut in speed", "Cut in velocity"),
+  )
+
+  expect is_typed(recorded, now) and is_typed(now, recorded) and holds(recorded, now)
+}
