@@ -6,8 +6,8 @@ have to settle it. For now they're read as below.
 
 **These give no warning, and a session can be called the same.**
 - Units (rule 1) that are only in a line of help, in a table's titles that are one space apart, or are
-  unknown and outside brackets. An answer "in samples" is typed "in cycles", and one to
-  `Height m above ground` at `Height above ground`.
+  unknown and in the middle of a name. An answer to `Delay in samples before braking` is typed at
+  `Delay in cycles before braking`, and one to `Height m above ground` at `Height above ground`.
 - A default (rule 3) like `[1-3]` or `Mode, default fast:`. Enter is pressed, and a change is missed.
   One like `[5,000]` or `[fast/slow]` is typed just as it's shown.
 - A question that's under `Rotor` in one release and under `Generator` in the next. It's taken to have
@@ -86,6 +86,8 @@ take 3 s to pair, and the time grows with the square. `--timeout` doesn't cover 
 **Answering**
 - Units are never converted. Spellings of one unit are the same, and an unknown word in brackets counts
   as a unit. Units that appear or disappear count as different.
+- A name still ends with "in" and a word if brackets follow, unless they have a known unit. The word's
+  case doesn't matter if it has four letters or more and doesn't start with M. "Cut in" doesn't count.
 - What scales a unit, such as "thousands", "tenths" or "x 1000", has to be the same too.
 - A heading's units apply to what's under it, unless that states its own. A unit that's only mentioned
   in passing, as in `Yield per year`, counts beside the heading's. In a heading, it doesn't count.

@@ -73,7 +73,11 @@ introduced by a number, by "in", or by punctuation such as a bracket, a comma or
 | `Time in min before a restart` | `Second tower mode`, `Gain in region 2` |
 | `Hub height (m above ground)` | `Pitch min (deg)`, `Inertia J (kg m2)` |
 
-The rule has limits:
+Two names that each end with "in" and one word, as `in kWe` and `in MWe` do, have other units if those
+words differ, unless they're known spellings of one unit. That goes for `in operation` and `in service`
+too, and `--rename` doesn't bridge it.
+
+These rules have limits:
 - Some things are always taken as words: "cut in", "Min" with a capital, `(min 2)`, a name of one word
   such as `K` or `T_s`, "in" before a word, and "second" before a word unless it follows a number.
 - It can see a unit that isn't there. `Order of filter A` is read as amperes, and `Polynomial degree`
@@ -81,7 +85,7 @@ The rule has limits:
 - It can miss one. `Height m above ground` is read as having none, so it doesn't answer
   `Height (m) above ground`, and does answer `Height above ground`.
 - **Units that are named only in a line of help text aren't seen,** so a change there withholds nothing.
-- A unit that the program doesn't know only counts if it's alone in round or square brackets, and not
+- Otherwise a unit that isn't known only counts if it's alone in round or square brackets, and not
   in a heading. `Height [furlongs]:` could be a default, so its answer still goes to `Height:`.
 - A symbol in the wrong case or in the plural, such as `kVAr` or `lbs`, has to be written the same way.
 

@@ -4,6 +4,7 @@ import ./labels { Label }
 import ./likeness { Topic }
 import ./matching
 import ./numbers { Template, Tolerance }
+import ./units { closings_differ }
 
 // `special` has tolerances for the figures with certain names, of which the last that fits counts.
 pub data Rules {
@@ -62,7 +63,7 @@ pub fn compare(before: [Figure], after: [Figure], rules: Rules) -> List<Comparis
   var comparisons = List<Comparison>()
   for at, figure in before {
     shift: Shift = match partners[at] {
-      :at(new) if figure.label.units != after[new].label.units => :other_units(after[new])
+      :at(new) if has_other_units(figure, after[new]) => :other_units(after[new])
       :at(new) => if holds(figure, after[new], rules) {
         :held(after[new])
       } else {
@@ -87,18 +88,26 @@ pub spec fn is_each_once(figures: [Figure]) -> Bool {
 pub fn holds(before: Figure, after: Figure, rules: Rules) -> Bool {
   claim result
     == (before.label.units == after.label.units
+      and (before.closing_unit == after.closing_unit
+        or before.closing_unit == ""
+        or after.closing_unit == "")
       and is_near(
         Template.of(before.value),
         Template.of(after.value),
         rules.tolerance_for(before.label, after.label),
       ))
 
-  before.label.units == after.label.units
+  not has_other_units(before, after)
     and agree(
       Template.of(before.value),
       Template.of(after.value),
       rules.tolerance_for(before.label, after.label),
     )
+}
+
+fn has_other_units(before: Figure, after: Figure) -> Bool {
+  before.label.units != after.label.units
+    or closings_differ(before.closing_unit, after.closing_unit)
 }
 
 // Any words in a value have to be the same, and each of its numbers within tolerance.

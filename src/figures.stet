@@ -7,13 +7,14 @@ import ./prompts { Prompt }
 import ./units { Units }
 
 // `value` is as it was printed, without its units.
-pub data Figure { label: Label, value: Text }
+pub data Figure { label: Label, value: Text, closing_unit: Text = "" }
 
 // In a sentence, such as "Converged in 12 passes", the name isn't the end of a phrase.
 pub fn Figure.new(name: Str, printed: Str, is_sentence: Bool = false) -> Figure {
   prompt = Prompt.read(name, goes_on: is_sentence or prompts.split_units(printed.trim()).1 != "")
   text = if prompt.text == "" { "Value" } else { prompt.text }
-  Figure.labeled(Label { text, units: prompt.units }, prompt.doubtful_units, printed)
+  figure = Figure.labeled(Label { text, units: prompt.units }, prompt.doubtful_units, printed)
+  Figure { ..figure, closing_unit: prompts.closing_unit(name) }
 }
 
 // Its units are those that came with its name, and any that are printed after its value.
@@ -133,17 +134,20 @@ pub fn row_figures(titles: [Text], line: Str) -> List<Figure>? {
   row_name = "{first.label.text} {key.text} {first.label.units.listed}"
   var row_units = key.units
   row_units.add(Units { in_text: first.label.units.all() })
+  row_closing = prompts.closing_unit(row[0])
   List.filled_by(row.size - 1, at => {
     var cell = Figure(titles[at + 1], row[at + 1])
     cell.label.text.add(" at {row_name.trim()}")
     cell.label.units.add(row_units)
+    closings = [cell.closing_unit[..], first.closing_unit[..], row_closing[..]]
+    cell.closing_unit = closings.filter(unit => unit != "").join(", ")
     cell
   })
 }
 
 // The last value of each figure. Those that were printed under one label with no question between
 // them are different figures, which are numbered.
-pub type FinalFigures { values: Map<Label, List<Text>>, since_question: Set<Label> }
+pub type FinalFigures { values: Map<Label, List<Figure>>, since_question: Set<Label> }
 
 pub fn FinalFigures.new() -> FinalFigures { FinalFigures { values: Map(), since_question: Set() } }
 
@@ -152,13 +156,13 @@ pub fn FinalFigures.note_question(edit self) { @since_question = Set() }
 pub fn FinalFigures.add(edit self, figure: Figure) {
   edit values = @values.get_or_insert(figure.label, [])
   if @since_question.add(figure.label) { values.clear() }
-  values.push(figure.value)
+  values.push(figure)
 }
 
 pub fn FinalFigures.list(self) -> List<Figure> {
   var figures = List<Figure>()
   for label, values in @values {
-    for at, value in values { figures.push(Figure { label: label.numbered(at), value }) }
+    for at, figure in values { figures.push(Figure { ..figure, label: label.numbered(at) }) }
   }
 
   figures

@@ -6,6 +6,7 @@ import ./mentions
 import ./numbers { Number }
 import ./recording { Answer }
 import ./transcript { Question }
+import ./units { closings_differ }
 
 // What was made of a live question. Each number is the position of a recorded answer.
 pub type Decision =
@@ -62,6 +63,15 @@ pub type Ledger {
         and exchange.typed == @answers[at].keys_for(exchange.question)
     }
   }
+  // Nor does one "in kWe" go to a question "in MWe", though those aren't known units.
+  claim every exchange in @exchanges {
+    if exchange.decision is :reused(at) {
+      at < @answers.size
+        and (@answers[at].question.closing_unit == exchange.question.closing_unit
+          or @answers[at].question.closing_unit == ""
+          or exchange.question.closing_unit == "")
+    }
+  }
   // An answer only goes to a question whose words are close enough, even if it has no rival.
   claim every exchange in @exchanges {
     if exchange.decision is :reused(at) {
@@ -114,6 +124,7 @@ spec fn Ledger.is_unchanged(self, at: Int, question: Question) -> Bool {
   answer = @answers.get(at) else return false
   answer.question.label == question.label
     and answer.question.doubtful_units == question.doubtful_units
+    and not closings_differ(answer.question.closing_unit, question.closing_unit)
     and could_be_meant(answer, question)
     and (every other, rival in @answers {
       other == at
@@ -256,6 +267,10 @@ fn Ledger.decide(self, question: Question, topic: Topic) -> Decision {
 
   claim if result is :reused(at) { likeness(topic, @topics[at]).is_plausible }
   claim if result is :reused(at) { @answers[at].question.label.units == question.label.units }
+  claim if result is :reused(at) {
+    not closings_differ(@answers[at].question.closing_unit, question.closing_unit)
+  }
+
   claim if result is :reused(at) { @exchanges.all(exchange => exchange.decision != :reused(at)) }
   claim if result is :reused(at) {
     not @answers[at].was_rejected and @answers[at].question.round <= question.round
@@ -280,6 +295,7 @@ fn Ledger.decide(self, question: Question, topic: Topic) -> Decision {
         })
         and answer.question.label.units == question.label.units
         and answer.question.doubtful_units == question.doubtful_units
+        and not closings_differ(answer.question.closing_unit, question.closing_unit)
         and answer.keys_for(question) is not none
         and @exchanges.all(exchange => exchange.decision != :reused(at)) {
       result == :reused(at)
@@ -375,13 +391,16 @@ fn Ledger.is_for_round(self, recorded: Question, round: Int) -> Bool {
 
 fn has_other_units(answer: Answer, question: Question) -> Bool {
   claim if answer.question.label.units != question.label.units { result }
+  claim if closings_differ(answer.question.closing_unit, question.closing_unit) { result }
   claim if answer.question.label.units == question.label.units
-      and answer.question.doubtful_units == question.doubtful_units {
+      and answer.question.doubtful_units == question.doubtful_units
+      and not closings_differ(answer.question.closing_unit, question.closing_unit) {
     not result
   }
 
   (before, after) = (answer.question.doubtful_units, question.doubtful_units)
   answer.question.label.units != question.label.units
+    or closings_differ(answer.question.closing_unit, question.closing_unit)
     or (before != "" and after != "" and before != after and is_number(answer.value()))
     or (mentions.in_doubtful(before) != mentions.in_doubtful(after)
       and numbers.number_at(answer.value(), 0) is not none)

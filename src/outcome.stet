@@ -206,7 +206,8 @@ fn unasked_answers(answers: [Answer], fates: [Fate]) -> List<Size> {
 
 fn as_figure(answer: Answer) -> Figure {
   label = answer.question.label.numbered(answer.repeats)
-  Figure.labeled(label, answer.question.doubtful_units, answer.typed)
+  figure = Figure.labeled(label, answer.question.doubtful_units, answer.typed)
+  Figure { ..figure, closing_unit: answer.question.closing_unit }
 }
 
 // Returns the old default and the new one, if this exchange's question has had its default changed.

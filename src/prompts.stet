@@ -55,6 +55,48 @@ pub fn Prompt.read(line: Str, goes_on: Bool = false) -> Prompt {
   prompt
 }
 
+// Returns the word after "in" if the name ends with those two, or else "". It may be a unit that
+// isn't known here, as in "Power in kWe [5]:". A known one is given in its standard spelling.
+pub fn closing_unit(line: Str) -> Text {
+  if not line.lower_ascii().contains("in ") { return "" }
+  var name = "", rest = line, notes = line
+  while next_group(rest) is some((start, end)) {
+    name.add("{rest[..start]} ")
+    if rest[start..].starts_with("(in ") {
+      name.add(rest[start + 1..end - 1].cut(',').0)
+      notes = rest[end..]
+    } else if rest[..start].trim_chars(closing_marks) != "" {
+      notes = rest[start..]
+    }
+
+    rest = rest[end..]
+  }
+
+  if rest.trim_chars(closing_marks) != "" { notes = "" }
+  word = word_after_in(name + rest) else return ""
+
+  // "Load in operation" has no such word, whether "in kN" or "(kN)" comes after it.
+  if units.standard(word) is some(known) {
+    return if word_after_in(Prompt.read(line).text) is none { known } else { "" }
+  }
+
+  if Prompt.read(notes).units.known().is_empty() { word } else { "" }
+}
+
+const closing_marks = ascii_set(" \t:>=.,?-")
+
+fn word_after_in(name: Str) -> Text? {
+  words = name.trim_chars(closing_marks).words().list()
+  [.., link, word] = words else return none
+  is_cut_in = words is [.., first, _, _] and first.equals_no_case_ascii("cut")
+  if not link.equals_no_case_ascii("in") or is_cut_in or Number.read(word) is not none {
+    return none
+  }
+
+  // A capital only matters in a symbol, or where it could stand for mega.
+  if word.size <= 3 or word[0] == 'M' { word } else { word.lower_ascii() }
+}
+
 // Whether there's something in square brackets that isn't a hint.
 fn has_value_in_brackets(text: Str) -> Bool {
   text.split('[').list()[1..].any(rest => not is_hint(rest.cut(']').0))

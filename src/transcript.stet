@@ -16,6 +16,7 @@ pub data Question {
   label: Label,
   default: Text? = none,
   doubtful_units: Text = "",
+  closing_unit: Text = "",
   choices: List<Choice> = [],
   round: Int = 0,
 }
@@ -185,7 +186,7 @@ fn Transcript.add_figures(edit self, found: [Figure]) {
   for heading in @outline.headings() { @prose.dismiss(heading.position) }
   for figure in found {
     label = @label(figure.label.text, figure.label.units)
-    @final_figures.add(Figure { label, value: figure.value })
+    @final_figures.add(Figure { ..figure, label })
   }
 }
 
@@ -264,10 +265,12 @@ pub fn Transcript.ask(edit self, line: Str, menu: Menu = Menu {}) -> Question {
 
   label = @label(wording.text, units)
   _ = @since_results.add(label)
+  names: List<Text> = if is_titled or not offered.is_empty() { [line, menu.title] } else { [line] }
   var question = Question {
     label,
     round: @rounds.get(label) else 0,
     doubtful_units: prompt.doubtful_units,
+    closing_unit: names.map(prompts.closing_unit).first_where(unit => unit != "") else "",
     choices: offered + prompt.choices,
   }
 
