@@ -475,3 +475,21 @@ test "an answer in kWe isn't typed in MWe" with scenarios {
     expect Exec.stdin_of(Exec.calls.size - 1) == "\r"
   })
 }
+
+test "a choice is followed in a prompt with no brackets" with scenarios {
+  log = "Controller, 1=PI, 2=PID: 2\n== Results ==\nKd = 0.2"
+  release = "Controller, 1=PID, 2=PI: _\n== Results ==\nKd = 0.2"
+  stdout = """
+    old.txt: same
+      used     Controller = PID
+      held     1 of 1 figure
+
+    1 session: 1 same, 0 different, 0 unchecked
+
+    """
+  with_tool(() => {
+    Exec.register("tune", script_of(release))
+    expect replayed(log) == CommandResult { exit_code: 0, stdout }
+    expect Exec.stdin_of(Exec.calls.size - 1) == "1\r"
+  })
+}
