@@ -127,6 +127,14 @@ const inline_layouts = [
   ("(", "K for T", ", ", ")"),
   ("[", "K=T", ", ", "]"),
   ("[", "K=T", ",", "] [1]"),
+  (", ", "K=T", ", ", ""),
+  ("", "K=T", " ", " [1]"),
+  ("- ", "K = T", "; ", " (default 1)"),
+  (": ", "K=T", "/", ", default 1"),
+  ("? ", "K=T (usual)", ", ", ""),
+  (", ", "K for T", ", ", " (1-4)"),
+  (", ", "K for T", " or ", ""),
+  (", ", "K - T", ", ", " [1]"),
 ]
 
 fn listed(choices: [Text], layout: Str) -> List<Text> {
@@ -157,4 +165,40 @@ test "numbered questions aren't a part of the menu that follows them" {
   lines = "1. Site: @\n2. Mode{each("", " [slow]")}: @\n{each("a) PI\nb) PID", "1  PI\n2  PID")}\nChoice: "
   log = lines.replace("@", "fast") + if lines.contains("b)") { "b" } else { "2" }
   expect typed(log, lines.replace("@", "_") + "_").first_items(2) == ["fast", "fast"]
+}
+
+test "a choice is followed when its brackets come or go" {
+  forms = ["Region 2 controller (@) [#]: ", "Region 2 controller, @ [#]: "]
+  log = each(forms).replace("@", "1=PI, 2=PID").replace("#", "2")
+  release = each(forms).replace("@", "1=PID, 2=PI").replace("#", "1")
+  expect report.session_lines(outcome_of("s", "{log}\nKp = 1", "{release}_\nKp = 1")) == [
+    "s: same",
+    "  used     Region 2 controller = PID (the old default)",
+    "  held     1 of 1 figure",
+  ]
+
+  expect typed(log, "{release}_") == ["1"]
+  expect typed(log, "{release.replace("PID", "LQR")}_") == [""]
+}
+
+test "reading choices outside brackets costs an unchanged release nothing" {
+  lines = each(
+    "Type, 1=PI, 2=PID: _\nType, 1=notch, 2=lowpass: _",
+    "Enter 1 for PI, 2 for PID: _\nEnter 1 for land, 2 for sea: _",
+    "Gain of notch 1 for mode 2 for pitch: _\nGain of notch 2 for mode 3 for pitch: _",
+    "Slot, 1=spare, 2=spare: _",
+    "Go? _\nFlag, 1 for stable, 0 for unstable: 1",
+  ) + "\nKp = 1"
+  log = lines.replace("_", "2")
+  expect (log, typed(log, lines)) == (log, List.filled(lines.count("_"), copy "2"))
+  expect (log, outcome_of("s", log, lines).verdict()) == (log, :same)
+}
+
+test "questions that only their choices tell apart each get their own choice" {
+  log = "Type, 1=PI, 2=PID: 2\nType, 1=notch, 2=lag: 1"
+  expect typed(log, "Type, 1=lag, 2=notch: _\nType, 1=PID, 2=PI: _") == ["2", "1"]
+}
+
+test "a value that isn't a choice keeps the units that follow the choices" {
+  expect typed("Delay 0=off 1=auto in ms: 40", "Delay 0=off 1=auto in s: _") == ["!"]
 }
