@@ -12,7 +12,7 @@ have to settle it. For now they're read as below.
   One like `[5,000]` or `[fast/slow]` is typed just as it's shown.
 - A question that's under `Rotor` in one release and under `Generator` in the next. It's taken to have
   moved, and gets its answer. That's right for "Rated power", and wrong for "Inertia".
-- A menu that isn't recognized, as in `Controller, 1=PI, 2=PID:`. It gets the old key.
+- A menu that isn't recognized, as in `Controller [1] PI [2] PID:`. It gets the old key.
 - An answer that looks like a prompt: of `Title: kp = 3`, only the 3 is typed. And a word on the line
   after `Mode [fast]:` is taken for output, unless the recording's other answers are on that line too.
 - A result (rule 5) like `120,240,360`, which is read as one number.
@@ -100,6 +100,8 @@ take 3 s to pair, and the time grows with the square. `--timeout` doesn't cover 
 - A menu choice is followed by its text, and is withheld if that's no longer offered. The very same
   text comes first, and then one with the same keywords and units. Several keys, as in `1,3`, are
   withheld unless each still stands for the same text.
+- Choices in a prompt count with or without brackets. Without, they stay in the question's name if
+  they tell it from another recorded one, or if something else was typed.
 - Opposites such as fore-aft and side-side never match, even if one is only in a heading.
 - Before a number, `<` and `>` mean "below" and "above", so one never matches the other.
 - If the release asks a question again in the same round, the session stops.

@@ -82,6 +82,53 @@ pub fn inline_choices(text: Str) -> Text? {
   if count > 1 { written + text[copied..].trim() } else { none }
 }
 
+// Rewrites "Controller, 1=PI, 2=PID [1]:" as "Controller (1=PI, 2=PID) [1]:". It's none unless the
+// prompt has choices outside brackets.
+pub fn with_brackets(prompt: Str) -> Text? {
+  var at = 0
+  while at < prompt.size {
+    if prompt[at] is '(' | '[' and prompts.next_group(prompt[at..]) is some((_, size)) {
+      at += size
+      continue
+    }
+
+    if prompt[at].is_digit() and (at == 0 or separators.has(prompt[at - 1])) {
+      end = at + end_of_choices(prompt[at..])
+      if listed_choices(prompt[at..end]) is some(listed) {
+        return "{prompt[..at].trim_chars(ascii_set(" ,;:-"))} ({listed}){prompt[end..]}"
+      }
+    }
+
+    at += 1
+  }
+
+  none
+}
+
+// Leaves out a default or a range after the choices, but not the last one's own note.
+fn end_of_choices(text: Str) -> Size {
+  end = text.bytes.find_last_where(byte => byte is not ' ' | ':' | '?' | '>' | '.') else return 0
+  start = text.bytes.find_last_where(byte => byte is '(' | '[') else return end + 1
+  note = text[start..end + 1]
+  is_own = note is "(default)" | "(recommended)"
+    or (text[..start].has('(') and Prompt.read(note).default is none)
+  if is_own or text[end] is not ')' | ']' { end + 1 } else { end_of_choices(text[..start]) }
+}
+
+// Returns the text as choices are written in brackets, if it starts with several different ones.
+fn listed_choices(text: Str) -> Text? {
+  is_sentence = text.cut(' ').1?.starts_with("for ") == true
+    and (text.has('=') or not [",", ";", "/", " or "].any(mark => text.contains(mark)))
+  keyed_list = inline_choices(text.replace(" or ", ", "))
+  listed = keyed_list else copy text
+  choices = listed.split_text(", ").filter_map(note => Choice.read(note))
+  are_choices = choices.size > 1
+    and Choice.read(listed.cut(',').0) is not none
+    and Set.of(choices.map(choice => choice.text)).size == choices.size
+    and (keyed_list is not none or choices.all(choice => choice.text[0].is_letter()))
+  if are_choices and not is_sentence { listed } else { none }
+}
+
 const separators = ascii_set(" ,;/|")
 
 // Questions are sometimes numbered too, as in "2. Tilt (deg) [5]: 6".

@@ -205,9 +205,15 @@ fn unasked_answers(answers: [Answer], fates: [Fate]) -> List<Size> {
 }
 
 fn as_figure(answer: Answer) -> Figure {
-  label = answer.question.label.numbered(answer.repeats)
-  figure = Figure.labeled(label, answer.question.doubtful_units, answer.typed)
-  Figure { ..figure, closing_unit: answer.question.closing_unit }
+  question = answer.question
+  var label = question.label, printed = answer.typed
+  if question.whole_name is some(name) {
+    label.text = name
+    printed = question.choices.first_where(choice => choice.text == answer.typed)?.key else printed
+  }
+
+  figure = Figure.labeled(label.numbered(answer.repeats), question.doubtful_units, printed)
+  Figure { ..figure, closing_unit: question.closing_unit }
 }
 
 // Returns the old default and the new one, if this exchange's question has had its default changed.

@@ -1,6 +1,7 @@
 // Finds the answers and the final figures in the transcript of an old session.
 import ./exchanges { Habits }
 import ./figures { Figure }
+import ./hints { Hints }
 import ./labels { Label }
 import ./menus
 import ./prompts
@@ -60,7 +61,7 @@ pub fn Answer.keys_for(self, asked: Question) -> Text? {
   if is_key or was_choice or has_moved { none } else { value }
 }
 
-pub data Recording { answers: List<Answer>, figures: List<Figure>, prose: Prose }
+pub data Recording { answers: List<Answer>, figures: List<Figure>, prose: Prose, hints: Hints }
 
 pub fn Recording.rename(edit self, renames: [(Text, Text)]) {
   for edit answer in @answers {
@@ -72,7 +73,35 @@ pub fn Recording.rename(edit self, renames: [(Text, Text)]) {
 }
 
 pub fn Recording.read(lines: [Text]) -> Recording {
-  var seen = Transcript.new(), answers = List<Answer>(), at = 0, has_complained = false
+  first = Recording.read_with(lines, Hints {})
+  hints = Hints { whole_names: whole_names(first.answers) }
+  if hints == first.hints { first } else { Recording.read_with(lines, hints) }
+}
+
+// Choices stay in a name if they tell it from another question. So they do if something else was
+// typed, whose units may be among them.
+fn whole_names(answers: [Answer]) -> List<Text> {
+  answers
+    .filter(answer => answer.question.whole_name is not none)
+    .filter(
+      answer => answer.is_off_menu() or answers.any(other => {
+        other.question.label == answer.question.label
+          and other.question.choices != answer.question.choices
+      })
+    )
+    .map(answer => answer.question.label.text)
+}
+
+fn Answer.is_off_menu(self) -> Bool {
+  (value, choices) = (@value(), @question.choices)
+  not @was_rejected
+    and value != ""
+    and not choices.any(choice => choice.means(value))
+    and menus.keys_in(value, choices).is_empty()
+}
+
+fn Recording.read_with(lines: [Text], hints: Hints) -> Recording {
+  var seen = Transcript.new(hints), answers = List<Answer>(), at = 0, has_complained = false
   var habits = Habits.new(lines), counts = Map<Label, Int>(), is_after_answer = false
   var prose_at_answer: Size = 0
   while at < lines.size {
@@ -117,5 +146,5 @@ pub fn Recording.read(lines: [Text]) -> Recording {
     at += exchange.line_count
   }
 
-  Recording { answers, figures: seen.figures(), prose: seen.prose }
+  Recording { answers, figures: seen.figures(), prose: seen.prose, hints }
 }

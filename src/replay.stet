@@ -1,5 +1,6 @@
 // Plays one recording against the release.
 import ./figures { Figure }
+import ./hints { Hints }
 import ./ledger { Ledger }
 import ./prompts
 import ./prose { Prose }
@@ -34,12 +35,12 @@ pub fn replay(
   var ledger = Ledger.new(recording.answers, supplied)
   loop {
     remaining = Limits { ..limits, time: deadline - Clock.monotonic() }
-    if attempt(edit ledger, command, remaining) is some(run) { return run }
+    if attempt(edit ledger, recording.hints, command, remaining) is some(run) { return run }
   }
 }
 
 // Returns none if the ledger asks to start over.
-fn attempt(edit ledger: Ledger, command: Command, limits: Limits) -> Run? {
+fn attempt(edit ledger: Ledger, hints: Hints, command: Command, limits: Limits) -> Run? {
   // Nothing is typed but the ledger's reply to the latest question, or Enter at a pause.
   claim before Release.enter(_, text) {
     if last prompts.is_pause returned true {
@@ -57,7 +58,7 @@ fn attempt(edit ledger: Ledger, command: Command, limits: Limits) -> Run? {
     run.ledger.answers == ledger.answers and (run.ending is not none or run.ledger.has_given_up())
   }
 
-  var release = Release.start(command, limits), seen = Transcript.new()
+  var release = Release.start(command, limits), seen = Transcript.new(hints)
   loop {
     turn = release.next_turn()
     ending: Ending? = match turn.event {

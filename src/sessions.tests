@@ -1,5 +1,6 @@
 // Builds the outcome of a replay from two transcripts, with no child process.
 import ./compare { Rules }
+import ./hints { Hints }
 import ./ledger { Ledger }
 import ./numbers { Tolerance }
 import ./outcome { Outcome }
@@ -13,12 +14,14 @@ pub fn outcome_of(name: Str, log: Str, release: Str, ignored: List<Text> = []) -
   rules = Rules { tolerance: Tolerance.read("1%") else panic("a tolerance"), ignored }
   var ledger = Ledger.new(recording.answers)
   loop {
-    if play(edit ledger, release) is some(run) { return Outcome(name, recording, run, rules) }
+    if play(edit ledger, recording.hints, release) is some(run) {
+      return Outcome(name, recording, run, rules)
+    }
   }
 }
 
-fn play(edit ledger: Ledger, release: Str) -> Run? {
-  var seen = Transcript.new(), printed = List<Text>()
+fn play(edit ledger: Ledger, hints: Hints, release: Str) -> Run? {
+  var seen = Transcript.new(hints), printed = List<Text>()
   for line in release.lines() {
     prompt = line.strip_suffix("_") else {
       printed.push(line)

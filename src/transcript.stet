@@ -2,6 +2,7 @@
 // the same text always gets the same label.
 import ./exchanges
 import ./figures { Figure, FinalFigures }
+import ./hints { Hints }
 import ./labels { Label }
 import ./menus { Choice, Menu }
 import ./numbers
@@ -11,7 +12,8 @@ import ./sections { Heading, Outline }
 import ./units { Units }
 
 // At a menu, `default` is the text of a choice. `round` is how often the question has come up
-// before and been followed by results.
+// before and been followed by results. `whole_name` is its words with any choices that were among
+// them.
 pub data Question {
   label: Label,
   default: Text? = none,
@@ -19,6 +21,7 @@ pub data Question {
   closing_unit: Text = "",
   choices: List<Choice> = [],
   round: Int = 0,
+  whole_name: Text? = none,
 }
 
 // Returns the text of the choice that has this key, or else the key itself.
@@ -27,6 +30,7 @@ pub fn Question.spell_out(self, key: Str) -> Text {
 }
 
 pub type Transcript {
+  hints: Hints,
   outline: Outline,
   final_figures: FinalFigures,
   pub readonly prose: Prose,
@@ -47,8 +51,9 @@ pub type Transcript {
   has_new_results: Bool = false,
 }
 
-pub fn Transcript.new() -> Transcript {
+pub fn Transcript.new(hints: Hints = Hints {}) -> Transcript {
   Transcript {
+    hints,
     outline: Outline.new(),
     final_figures: FinalFigures.new(),
     prose: Prose.new(),
@@ -247,7 +252,13 @@ pub fn Transcript.ask(edit self, line: Str, menu: Menu = Menu {}) -> Question {
 
   @end_table()
   @possible_title = ""
-  prompt = read_prompt(line)
+  bracketed = menus.with_brackets(line)
+  var prompt = read_prompt(bracketed else line), named = bracketed else line
+  if bracketed is not none and @hints.whole_names.has(prompt.text) {
+    prompt = Prompt { ..read_prompt(line), choices: prompt.choices }
+    named = line
+  }
+
   is_sure = line.contains("?") or (prompt.is_surely_question and prompt.doubtful_units == "")
   @note_question(line, could_be_result: not is_sure and menu.choices.is_empty())
   if not @outline.is_after_results { @final_figures.note_question() }
@@ -265,13 +276,19 @@ pub fn Transcript.ask(edit self, line: Str, menu: Menu = Menu {}) -> Question {
 
   label = @label(wording.text, units)
   _ = @since_results.add(label)
-  names: List<Text> = if is_titled or not offered.is_empty() { [line, menu.title] } else { [line] }
+  names: List<Text> = if is_titled or not offered.is_empty() {
+    [named, menu.title]
+  } else {
+    [named]
+  }
+
   var question = Question {
     label,
     round: @rounds.get(label) else 0,
     doubtful_units: prompt.doubtful_units,
     closing_unit: names.map(prompts.closing_unit).first_where(unit => unit != "") else "",
     choices: offered + prompt.choices,
+    whole_name: bracketed.map(_ => read_prompt(line).text),
   }
 
   shown = prompt.default else question.choices.first_where(choice => choice.is_default)?.key
