@@ -493,3 +493,33 @@ test "a choice is followed in a prompt with no brackets" with scenarios {
     expect Exec.stdin_of(Exec.calls.size - 1) == "1\r"
   })
 }
+
+test "the rotor's inertia isn't typed as the generator's" with scenarios {
+  log = "== Rotor ==\nInertia (kg m2) [38000000]: 35000000\n== Results ==\nKp = 1.5"
+  release = "== Generator ==\nInertia (kg m2) [534]: _\n== Results ==\nKp = 1.5"
+  stdout = """
+    old.txt: different
+      unused   Rotor / Inertia (kg·m^2) = 35000000
+                 the release didn't ask for it
+      new      Generator / Inertia (kg·m^2) = 534 (the release's default)
+      held     1 of 1 figure
+
+    Differences by likely cause
+
+    1. "Generator / Inertia (kg·m^2)" has no recorded answer
+       - the release's default was taken (1 session)
+       in old.txt
+
+    2. "Rotor / Inertia (kg·m^2)" is no longer asked
+       - the old answer went unused (1 session)
+       in old.txt
+
+    1 session: 0 same, 1 different, 0 unchecked
+
+    """
+  with_tool(() => {
+    Exec.register("tune", script_of(release))
+    expect replayed(log) == CommandResult { exit_code: 1, stdout }
+    expect Exec.stdin_of(Exec.calls.size - 1) == "\r"
+  })
+}
