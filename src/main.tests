@@ -523,3 +523,18 @@ test "the rotor's inertia isn't typed as the generator's" with scenarios {
     expect Exec.stdin_of(Exec.calls.size - 1) == "\r"
   })
 }
+
+test "a rename follows a question that has moved to another part" with scenarios {
+  lines = "== Rotor ==\nPower (kW) [5000]: _\nKp = 1"
+  (options, typed) = each(
+    ("", "\r"),
+    ("--rename Rotor=Generator", "3300\r"),
+    ("--rename Power=Generator-power", "3300\r"),
+  )
+
+  with_tool(() => {
+    Exec.register("tune", script_of(lines.replace("Rotor", "Generator")))
+    _ = replayed(lines.replace("_", "3300"), options)
+    expect Exec.stdin_of(0) == typed
+  })
+}

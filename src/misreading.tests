@@ -287,3 +287,37 @@ test "a rewording still gets its answer unless both names close with \"in\" and 
 
   expect is_typed(recorded, now) and is_typed(now, recorded) and holds(recorded, now)
 }
+
+const parts = ["Rotor", "Generator", "Blades", "Wind", "Tower", "Hub", "Nacelle", "Gearbox"]
+
+// The ways to name a part above a question. The part replaces the @.
+const part_headings = [
+  "== @ ==",
+  "@ data:",
+  "== @ ==\n-- Limits --",
+  "*** Wind turbine tuner ***\n== @ ==",
+  "== Drivetrain ==\n-- @ --",
+]
+
+test "a name with no part of its own matches exactly if its headings name the same part" {
+  (heading, new_heading, before) = (each(part_headings), each(part_headings), each(parts))
+  for after in parts {
+    recorded = "{heading.replace("@", before)}\nRated power"
+    now = "{new_heading.replace("@", after)}\nRated power"
+    expect (recorded, now, is_typed(recorded, now)) == (recorded, now, before == after)
+    if before != after {
+      expect (recorded, now, holds(recorded, now)) == (recorded, now, false)
+    }
+  }
+}
+
+test "a question may move if it names its part, or if a heading names none" {
+  (recorded, now) = each(
+    ("== Rotor ==\nRotor inertia", "== Generator ==\nRotor inertia"),
+    ("== Rotor ==\nGenerator rated power", "== Generator ==\nRated power"),
+    ("== Rotor ==\nInertia", "== Setup ==\nInertia"),
+    ("== Rotor ==\nInertia", "== Wind turbine ==\nInertia"),
+  )
+
+  expect is_typed(recorded, now) and is_typed(now, recorded)
+}
