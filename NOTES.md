@@ -10,8 +10,6 @@ have to settle it. For now they're read as below.
   `Delay in cycles before braking`, and one to `Height m above ground` at `Height above ground`.
 - A default (rule 3) like `[1-3]` or `Mode, default fast:`. Enter is pressed, and a change is missed.
   One like `[5,000]` or `[fast/slow]` is typed just as it's shown.
-- A question that's under `Rotor` in one release and under `Generator` in the next. It's taken to have
-  moved, and gets its answer. That's right for "Rated power", and wrong for "Inertia".
 - A menu that isn't recognized, as in `Controller [1] PI [2] PID:`. It gets the old key.
 - An answer that looks like a prompt: of `Title: kp = 3`, only the 3 is typed. And a word on the line
   after `Mode [fast]:` is taken for output, unless the recording's other answers are on that line too.
@@ -103,6 +101,10 @@ take 3 s to pair, and the time grows with the square. `--timeout` doesn't cover 
 - Choices in a prompt count with or without brackets. Without, they stay in the question's name if
   they tell it from another recorded one, or if something else was typed.
 - Opposites such as fore-aft and side-side never match, even if one is only in a heading.
+- Two questions or figures that name no part themselves never match under headings that name different
+  parts. The parts are rotor, generator, blade, wind, tower, hub, nacelle, gearbox and drivetrain. "Wind
+  turbine" names none. If one really moved, `--rename Rotor=Generator` follows a whole section, and
+  `--rename "Rated power=Generator rated power"` just that one.
 - Before a number, `<` and `>` mean "below" and "above", so one never matches the other.
 - If the release asks a question again in the same round, the session stops.
 - "Press Enter to continue" gets Enter, and isn't listed.

@@ -22,8 +22,8 @@ pub type Topic { pub readonly label: Label, wording: Wording }
 pub fn Topic.new(label: Label) -> Topic {
   claim result.label == label
 
-  section = words.keywords(label.section)
-  Topic { label, wording: Wording { words: words.keywords(label.text), section } }
+  (section, section_parts) = (words.keywords(label.section), words.parts_of(label.section))
+  Topic { label, wording: Wording { words: words.keywords(label.text), section, section_parts } }
 }
 
 // Two topics that both have some are nothing alike, unless these are the same.

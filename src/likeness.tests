@@ -20,7 +20,6 @@ test "rewordings are recognized" {
       "/Cut-in wind speed ~ /Cut in speed",
       "/Use gain scheduling ~ /Enable gain scheduling",
       "Pitch/Damping ratio ~ Loops/Desired pitch damping factor",
-      "Rotor/Rated power ~ Generator/Rated power",
     )
   )
 }
@@ -38,6 +37,7 @@ test "questions about different things are never taken for each other" {
       "/Filter A corner frequency ~ /Filter B corner frequency",
       "/Speed filter frequency ~ /Power filter frequency",
       "Pitch/Damping ratio ~ Torque/Damping ratio",
+      "Rotor/Rated power ~ Generator/Rated power",
       "Notch 1/Depth ~ Notch 2/Depth",
       "/Hub height ~ /Air density",
       "/Pitch gain for wind < 12 ~ /Pitch gain for wind > 12",

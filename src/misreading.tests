@@ -296,7 +296,7 @@ const part_headings = [
   "@ data:",
   "== @ ==\n-- Limits --",
   "*** Wind turbine tuner ***\n== @ ==",
-  "== Drivetrain ==\n-- @ --",
+  "== Nacelle ==\n-- @ --",
 ]
 
 test "a name with no part of its own matches exactly if its headings name the same part" {

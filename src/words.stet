@@ -62,8 +62,11 @@ const alternatives = [
   "rms peak",
 ]
 
-// These aren't looked for in the section, since "Rated power" may move from "Rotor" to "Generator".
+// These are alternatives too, but a wording's own are never set against another's section.
 const parts: Set<Text> = word_set("rotor generator wind blade")
+
+// What a heading may be about.
+const all_parts: Set<Text> = parts.union(word_set("tower hub nacelle gearbox drivetrain"))
 
 // A wording that has one of these never means the same as one that lacks it.
 const qualifiers: Set<Text> = word_set("not minimum maximum")
@@ -159,7 +162,17 @@ fn add_word(edit words: List<Text>, written: Str) {
 }
 
 // A wording's keywords, and those of its section.
-pub data Wording { words: List<Text>, section: List<Text> }
+pub data Wording { words: List<Text>, section: List<Text>, section_parts: List<Text> = [] }
+
+// Returns the parts that each heading of a section names, if it names any, from the nearest up.
+pub fn parts_of(section: Str) -> List<Text> {
+  section.split_text(" / ").reversed().filter_map(title => {
+    named = keywords(title)
+    is_whole_turbine = named.has("turbine") or named.has("farm")
+    found = named.filter(word => all_parts.has(word) and not (word == "wind" and is_whole_turbine))
+    if found.is_empty() { none } else { some(found.sorted().join(" ")) }
+  })
+}
 
 // Whether the two are surely about different things.
 pub fn contradict(a: Wording, b: Wording) -> Bool {
@@ -170,6 +183,15 @@ pub fn contradict(a: Wording, b: Wording) -> Bool {
   alternative_lists.any(list => clash(a.words_among(list), b.words_among(list)))
     or clash(a.words.filter(word => parts.has(word)), b.words.filter(word => parts.has(word)))
     or clash(a.identifiers(), b.identifiers())
+    or are_under_other_parts(a, b)
+}
+
+// "Drivetrain / Generator" is the same part as "Generator".
+fn are_under_other_parts(a: Wording, b: Wording) -> Bool {
+  depth = min(a.section_parts.size, b.section_parts.size)
+  a.section_parts[..depth] != b.section_parts[..depth]
+    and not a.words.any(word => all_parts.has(word))
+    and not b.words.any(word => all_parts.has(word))
 }
 
 fn clash(a: [Text], b: [Text]) -> Bool { not a.is_empty() and not b.is_empty() and a != b }
