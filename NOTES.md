@@ -16,7 +16,7 @@ have to settle it. For now they're read as below.
 - A result (rule 5) like `120,240,360`, which is read as one number.
 
 **These leave a session different or unchecked when it needn't be.**
-- A default like `[A]` or `<0.7>` that changes, or a word for a default where a number was typed. The
+- A default like `<0.7>` that changes, or a word for a default where a number was typed. The
   old answer isn't used.
 - A prompt like `Blades:3` or `Press Enter to calculate`, or one like `Save as: out` straight after the
   results. The replay stops there, unless `--answer` covers it.
@@ -113,8 +113,8 @@ take 3 s to pair, and the time grows with the square. `--timeout` doesn't cover 
 
 **Running**
 - The release runs in the current folder, with TERM=dumb, on a terminal 200 columns wide.
-- It's killed and run again if a later question turns out to be a rival for an answer that has been
-  typed. So it may run more than once for a session.
+- It's killed and run again if it turns out that a later question is a rival for an answer that has been
+  typed, or that a recorded `[A]` was a default. So it may run more than once for a session.
 - /proc tells whether it's waiting for input. Where /proc doesn't say, a question is a line that ends
   like a prompt, followed by half a second of silence.
 - The figures of a release that doesn't exit with 0 aren't compared.

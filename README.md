@@ -98,6 +98,10 @@ A default that's only in the sentence, as in `Mode, default fast:`, is read as w
 pressed, and a change shows as a rewording or a new question. One that looks like a unit or a range, as
 `[A]` and `[1-3]` do, is read as that.
 
+But a lone capital in square brackets is a default if the two releases show different ones and no other
+default, and the old answer was Enter or a lone letter. So `Turbulence class [A]:` to `[B]` is a changed
+default, and `Rated current [A]: 1200` is in amperes.
+
 ## What's proved
 These start from the questions, answers and figures as they were read off the screen. **A misreading
 would pass them all,** and reading is only tested. They say nothing of a run that crashes.

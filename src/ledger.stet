@@ -40,7 +40,7 @@ pub data Exchange { question: Question, topic: Topic, decision: Decision, typed:
 pub type Ledger {
   pub readonly answers: List<Answer>,
   topics: List<Topic>,
-  supplied: List<(Text, Text)>,
+  pub readonly supplied: List<(Text, Text)>,
   live: List<Topic> = [],
   pub readonly exchanges: List<Exchange> = [],
 }

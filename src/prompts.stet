@@ -55,6 +55,19 @@ pub fn Prompt.read(line: Str, goes_on: Bool = false) -> Prompt {
   prompt
 }
 
+// Reads "Class [A]:" with A for its default. It's none unless the line has a lone capital in square
+// brackets, and no other default.
+pub fn Prompt.read_lettered(line: Str) -> Prompt? {
+  at = try List
+    .filled_by(line.size, start => start)
+    .last_where(start => { line.bytes[start..] is ['[', 'A'..='Z', ']', ..] })
+
+  var prompt = Prompt.read(line[..at] + line[at + 3..])
+  if prompt.default is not none { return none }
+  prompt.set_default(line[at + 1..at + 2])
+  prompt
+}
+
 // Returns the word after "in" if the name ends with those two, or else "". It may be a unit that
 // isn't known here, as in "Power in kWe [5]:". A known one is given in its standard spelling.
 pub fn closing_unit(line: Str) -> Text {

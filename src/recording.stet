@@ -6,12 +6,18 @@ import ./labels { Label }
 import ./menus
 import ./prompts
 import ./prose { Prose }
-import ./transcript { Question, Transcript }
+import ./transcript { Asked, Lettered, Question, Transcript }
 
 // `typed` is empty if Enter alone was pressed, and at a menu is the text of the choice.
 // `was_rejected` means that the old release complained and asked again. `repeats` is how many
-// earlier answers have its label.
-pub data Answer { question: Question, typed: Text, was_rejected: Bool = false, repeats: Int = 0 }
+// earlier answers have its label. `lettered` is none unless Enter alone or a lone letter was typed.
+pub data Answer {
+  question: Question,
+  typed: Text,
+  was_rejected: Bool = false,
+  repeats: Int = 0,
+  lettered: Lettered? = none,
+}
 
 // What the old release went on with: what was typed, or else the default that it showed.
 pub fn Answer.value(self) -> Text {
@@ -66,6 +72,9 @@ pub data Recording { answers: List<Answer>, figures: List<Figure>, prose: Prose,
 pub fn Recording.rename(edit self, renames: [(Text, Text)]) {
   for edit answer in @answers {
     answer.question.label = answer.question.label.renamed(renames)
+    if edit answer.lettered is some(lettered) {
+      lettered.question.label = lettered.question.label.renamed(renames)
+    }
   }
 
   for edit figure in @figures { figure.label = figure.label.renamed(renames) }
@@ -127,7 +136,8 @@ fn Recording.read_with(lines: [Text], hints: Hints) -> Recording {
       continue
     }
 
-    question = seen.ask_after(lines[at..at + exchange.menu_size], exchange.prompt)
+    Asked { question, lettered } =
+      seen.ask_after(lines[at..at + exchange.menu_size], exchange.prompt)
     seen.answer(question, exchange.typed)
     if has_complained
         and edit answers.last() is some(last)
@@ -139,7 +149,14 @@ fn Recording.read_with(lines: [Text], hints: Hints) -> Recording {
 
     repeats = counts.get(question.label) else 0
     counts.increment(question.label)
-    answers.push(Answer { question, typed: question.spell_out(exchange.typed), repeats })
+    is_letter = exchange.typed.size <= 1 and exchange.typed.bytes.all(byte => byte.is_letter())
+    answers.push(Answer {
+      question,
+      typed: question.spell_out(exchange.typed),
+      repeats,
+      lettered: if is_letter { lettered } else { none },
+    })
+
     has_complained = false
     is_after_answer = true
     prose_at_answer = seen.prose.lines.size

@@ -1,6 +1,6 @@
 // Plays one recording against the release.
 import ./figures { Figure }
-import ./hints { Hints }
+import ./capitals { Capitals, is_reading_of }
 import ./ledger { Ledger }
 import ./prompts
 import ./prose { Prose }
@@ -28,19 +28,27 @@ pub fn replay(
   supplied: [(Text, Text)] = [],
 ) -> Run {
   // The listing is made from the ledger, so that has to have every recorded answer.
-  claim if succeeds { result.ledger.answers == recording.answers }
+  claim if succeeds { is_reading_of(result.ledger.answers, recording.answers) }
   claim if succeeds { result.ending is not none or result.ledger.has_given_up() }
 
   deadline = Clock.monotonic() + limits.time
-  var ledger = Ledger.new(recording.answers, supplied)
+  var ledger = Ledger.new(recording.answers, supplied), capitals = Capitals.new()
   loop {
     remaining = Limits { ..limits, time: deadline - Clock.monotonic() }
-    if attempt(edit ledger, recording.hints, command, remaining) is some(run) { return run }
+    if attempt(recording, edit ledger, edit capitals, command, remaining) is some(run) {
+      return run
+    }
   }
 }
 
-// Returns none if the ledger asks to start over.
-fn attempt(edit ledger: Ledger, hints: Hints, command: Command, limits: Limits) -> Run? {
+// Returns none if the run has to start over.
+fn attempt(
+  recording: Recording,
+  edit ledger: Ledger,
+  edit capitals: Capitals,
+  command: Command,
+  limits: Limits,
+) -> Run? {
   // Nothing is typed but the ledger's reply to the latest question, or Enter at a pause.
   claim before Release.enter(_, text) {
     if last prompts.is_pause returned true {
@@ -53,12 +61,12 @@ fn attempt(edit ledger: Ledger, hints: Hints, command: Command, limits: Limits) 
   // An answer that's on the record as typed has gone to the terminal.
   claim after Ledger.reply(_, _) returned :enter(keys) { Release.enter(text: keys) called }
 
-  claim ledger.answers == old ledger.answers
+  claim ledger.answers == old ledger.answers or is_reading_of(ledger.answers, recording.answers)
   claim if succeeds and result is some(run) {
     run.ledger.answers == ledger.answers and (run.ending is not none or run.ledger.has_given_up())
   }
 
-  var release = Release.start(command, limits), seen = Transcript.new(hints)
+  var release = Release.start(command, limits), seen = Transcript.new(recording.hints)
   loop {
     turn = release.next_turn()
     ending: Ending? = match turn.event {
@@ -77,7 +85,8 @@ fn attempt(edit ledger: Ledger, hints: Hints, command: Command, limits: Limits) 
         continue
       }
       :question(prompt) => {
-        question = seen.ask_after(turn.lines, prompt)
+        asked = seen.ask_after(turn.lines, prompt)
+        question = try capitals.read(asked, recording.answers, edit ledger)
         match ledger.reply(question) {
           :enter(text) => {
             release.enter(text)

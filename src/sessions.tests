@@ -1,6 +1,6 @@
 // Builds the outcome of a replay from two transcripts, with no child process.
 import ./compare { Rules }
-import ./hints { Hints }
+import ./capitals { Capitals }
 import ./ledger { Ledger }
 import ./numbers { Tolerance }
 import ./outcome { Outcome }
@@ -12,23 +12,24 @@ import ./transcript { Transcript }
 pub fn outcome_of(name: Str, log: Str, release: Str, ignored: List<Text> = []) -> Outcome {
   recording = Recording.read(log.lines().map(line => copy line))
   rules = Rules { tolerance: Tolerance.read("1%") else panic("a tolerance"), ignored }
-  var ledger = Ledger.new(recording.answers)
+  var ledger = Ledger.new(recording.answers), capitals = Capitals.new()
   loop {
-    if play(edit ledger, recording.hints, release) is some(run) {
+    if play(recording, edit ledger, edit capitals, release) is some(run) {
       return Outcome(name, recording, run, rules)
     }
   }
 }
 
-fn play(edit ledger: Ledger, hints: Hints, release: Str) -> Run? {
-  var seen = Transcript.new(hints), printed = List<Text>()
+fn play(recording: Recording, edit ledger: Ledger, edit capitals: Capitals, release: Str) -> Run? {
+  var seen = Transcript.new(recording.hints), printed = List<Text>()
   for line in release.lines() {
     prompt = line.strip_suffix("_") else {
       printed.push(line)
       continue
     }
 
-    question = seen.ask_after(replace(edit printed, []), prompt)
+    asked = seen.ask_after(replace(edit printed, []), prompt)
+    question = try capitals.read(asked, recording.answers, edit ledger)
     match ledger.reply(question) {
       :enter(text) => seen.answer(question, text)
       :give_up => return Run { ledger, figures: [], prose: seen.prose, ending: none, last_line: "" }

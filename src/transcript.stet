@@ -29,6 +29,13 @@ pub fn Question.spell_out(self, key: Str) -> Text {
   @choices.first_where(choice => choice.key.equals_no_case_ascii(key))?.text else key
 }
 
+// A question as it's read if the lone capital in its square brackets is its default.
+pub data Lettered { letter: Text, question: Question }
+
+pub data Asked { question: Question, lettered: Lettered? }
+
+pub fn Asked.as_lettered(self) -> Question { @lettered?.question else @question }
+
 pub type Transcript {
   hints: Hints,
   outline: Outline,
@@ -196,7 +203,7 @@ fn Transcript.add_figures(edit self, found: [Figure]) {
 }
 
 // Takes a prompt with the lines that came before it, which may end with its menu.
-pub fn Transcript.ask_after(edit self, lines: [Text], prompt: Str) -> Question {
+pub fn Transcript.ask_after(edit self, lines: [Text], prompt: Str) -> Asked {
   is_bare = menus.asks_for_choice(read_prompt(prompt))
   for at, line in lines {
     if whole_menu(lines[at..], is_bare) is some(menu) {
@@ -245,7 +252,7 @@ pub fn Transcript.answer(edit self, question: Question, typed: Str) {
 pub fn Transcript.note_complaint(edit self, start: Size) { @prose.dismiss_from(start) }
 
 // Takes a line at which the calculator waited for an answer.
-pub fn Transcript.ask(edit self, line: Str, menu: Menu = Menu {}) -> Question {
+pub fn Transcript.ask(edit self, line: Str, menu: Menu = Menu {}) -> Asked {
   if replace(edit @has_new_results, false) {
     for label in replace(edit @since_results, Set()) { @rounds.increment(label) }
   }
@@ -253,15 +260,31 @@ pub fn Transcript.ask(edit self, line: Str, menu: Menu = Menu {}) -> Question {
   @end_table()
   @possible_title = ""
   bracketed = menus.with_brackets(line)
-  var prompt = read_prompt(bracketed else line), named = bracketed else line
-  if bracketed is not none and @hints.whole_names.has(prompt.text) {
-    prompt = Prompt { ..read_prompt(line), choices: prompt.choices }
-    named = line
-  }
-
+  short = read_prompt(bracketed else line)
+  named = if @hints.whole_names.has(short.text) { copy line } else { bracketed else line }
+  prompt = Prompt { ..read_prompt(named), choices: short.choices }
   is_sure = line.contains("?") or (prompt.is_surely_question and prompt.doubtful_units == "")
   @note_question(line, could_be_result: not is_sure and menu.choices.is_empty())
   if not @outline.is_after_results { @final_figures.note_question() }
+  var question = @question(prompt, menu)
+  names: List<Text> = if menus.is_bare(prompt.text) or not menu.choices_for(prompt).is_empty() {
+    [named, menu.title]
+  } else {
+    [named]
+  }
+
+  question.closing_unit = names.map(prompts.closing_unit).first_where(unit => unit != "") else ""
+  question.whole_name = bracketed.map(_ => read_prompt(line).text)
+  var asked = Asked { question, lettered: none }
+  if Prompt.read_lettered(without_number(named)) is some(other) and other.default is some(letter) {
+    lettered = Question { ..@question(other, menu), closing_unit: asked.question.closing_unit }
+    asked.lettered = Lettered { letter, question: lettered }
+  }
+
+  asked
+}
+
+fn Transcript.question(edit self, prompt: Prompt, menu: Menu) -> Question {
   offered = menu.choices_for(prompt)
   title = read_prompt(menu.title)
   is_titled = menu.title != "" and menus.is_bare(prompt.text)
@@ -276,19 +299,11 @@ pub fn Transcript.ask(edit self, line: Str, menu: Menu = Menu {}) -> Question {
 
   label = @label(wording.text, units)
   _ = @since_results.add(label)
-  names: List<Text> = if is_titled or not offered.is_empty() {
-    [named, menu.title]
-  } else {
-    [named]
-  }
-
   var question = Question {
     label,
     round: @rounds.get(label) else 0,
     doubtful_units: prompt.doubtful_units,
-    closing_unit: names.map(prompts.closing_unit).first_where(unit => unit != "") else "",
     choices: offered + prompt.choices,
-    whole_name: bracketed.map(_ => read_prompt(line).text),
   }
 
   shown = prompt.default else question.choices.first_where(choice => choice.is_default)?.key
@@ -311,14 +326,16 @@ fn Transcript.note_question(edit self, line: Str, could_be_result: Bool) {
   @outline.note_question(could_be_result)
 }
 
+fn read_prompt(line: Str) -> Prompt { Prompt.read(without_number(line)) }
+
 // Leaves out the question's number, which changes when questions are reordered.
-fn read_prompt(line: Str) -> Prompt {
+fn without_number(line: Str) -> Str {
   text = sections.without_step(line.trim().trim_prefix("? "))
   (first, rest) = text.cut(' ')
   is_numbered = first.size > 1
     and first.trim_prefix("Q").trim_chars(ascii_set(".):")).to_u64() is not none
     and not first[first.size - 1].is_digit()
-  Prompt.read(if is_numbered { rest else text } else { text })
+  if is_numbered { rest else text } else { text }
 }
 
 // Units in a heading, as in "Geometry (m)", apply to whatever is under it that has none of its own.

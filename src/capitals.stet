@@ -1,0 +1,112 @@
+// "[A]" could be amperes or a default, and one prompt doesn't say which. It's a default if the
+// release shows another capital there, so this reads both sides again as the questions come.
+import ./ledger { Ledger }
+import ./likeness { Likeness, Topic, likeness }
+import ./matching { leads }
+import ./recording { Answer }
+import ./transcript { Asked, Question }
+
+// The positions of a recorded answer and a live question.
+data Pair { answer: Size, asked: Size, score: Likeness }
+
+// `live` has the questions of this run and any that was abandoned. In each of the `pairs`, both
+// capitals are defaults.
+pub type Capitals { live: List<Asked> = [], pairs: List<Pair> = [] }
+
+pub fn Capitals.new() -> Capitals { Capitals {} }
+
+// Whether they're the recorded answers, each as it was or with its capital for a default.
+pub spec fn is_reading_of(answers: [Answer], recorded: [Answer]) -> Bool {
+  answers.size == recorded.size and every at, answer in recorded {
+    answers[at] == answer
+      or (answer.lettered is some(lettered)
+        and answers[at] == Answer { ..answer, question: lettered.question })
+  }
+}
+
+// Returns none if the question changes how an answer or an earlier question is read. The ledger is
+// then a new one, and the run has to start over.
+pub fn Capitals.read(
+  edit self,
+  asked: Asked,
+  recorded: [Answer],
+  edit ledger: Ledger,
+) -> Question? {
+  claim ledger.answers == old ledger.answers or is_reading_of(ledger.answers, recorded)
+
+  // It only starts over the first time that it sees a question, so it can't do so for ever.
+  claim @live.has(asked) and (old @live).all(known => @live.has(known))
+  claim if result is none { not (old @live).has(asked) }
+
+  if @live.find(asked) is some(at) { return @question(at) }
+  earlier = List.filled_by(@live.size, at => @question(at))
+  @live.push(asked)
+  @pairs = lettered_pairs(recorded, @live)
+  answers = @answers(recorded)
+  if answers == ledger.answers and earlier == List.filled_by(earlier.size, at => @question(at)) {
+    return @question(earlier.size)
+  }
+
+  ledger = Ledger.new(answers, ledger.supplied)
+  none
+}
+
+fn Capitals.question(self, at: Size) -> Question {
+  if @pairs.any(pair => pair.asked == at) { @live[at].as_lettered() } else { @live[at].question }
+}
+
+// An answer that the old release refused is read as its correction is.
+fn Capitals.answers(self, recorded: [Answer]) -> List<Answer> {
+  claim is_reading_of(result, recorded)
+
+  recorded.map(answer => {
+    is_paired = @pairs.any(pair => recorded[pair.answer].question == answer.question)
+    if is_paired and answer.lettered is some(lettered) {
+      Answer { ..answer, question: lettered.question }
+    } else {
+      answer
+    }
+  })
+}
+
+// Returns the matches whose capital has changed, and their rivals. Those are read the same way, or
+// else the amperes would break the tie.
+fn lettered_pairs(recorded: [Answer], live: [Asked]) -> List<Pair> {
+  if recorded.all(answer => answer.lettered is none) { return [] }
+  close = close_pairs(recorded, live).filter(pair => {
+    (answer, asked) = (recorded[pair.answer], live[pair.asked])
+    is_unchanged = live.any(other => other.question == answer.question)
+      or recorded.any(other => other.question == asked.question)
+    answer.lettered is not none and asked.lettered is not none and not is_unchanged
+  })
+
+  changed = close.filter(pair => {
+    pair.score.is_plausible
+      and recorded[pair.answer].lettered?.letter != live[pair.asked].lettered?.letter
+  })
+
+  close.filter(pair => changed.any(other => pair.is_rival_of(other)))
+}
+
+// Returns the pairs with a capital that no rival clearly leads, taking each capital for a default.
+fn close_pairs(recorded: [Answer], live: [Asked]) -> List<Pair> {
+  questions = live.map(asked => asked.as_lettered())
+  topics = questions.map(question => Topic(question.label))
+  var pairs = List<Pair>()
+  for at, answer in recorded {
+    before = answer.lettered?.question else answer.question
+    topic = Topic(before.label)
+    for asked, question in questions {
+      if answer.was_rejected or question.round != before.round { continue }
+      if answer.lettered is none and live[asked].lettered is none { continue }
+      score = likeness(topics[asked], topic)
+      if score.points > 0 { pairs.push(Pair { answer: at, asked, score }) }
+    }
+  }
+
+  pairs.filter(pair => {
+    not pairs.any(other => pair.is_rival_of(other) and leads(other.score.points, pair.score.points))
+  })
+}
+
+fn Pair.is_rival_of(self, other: Pair) -> Bool { @answer == other.answer or @asked == other.asked }
