@@ -600,3 +600,11 @@ test "a typed class is entered when the default becomes A" with scenarios {
     expect Exec.stdin_of(Exec.calls.size - 1) == "C\r"
   })
 }
+
+test "\"Press Enter to calculate\" doesn't stop an unchanged release" with scenarios {
+  lines = "Gain [1]: _\nPress Enter to calculate_\n== Results ==\nKp = 1.5"
+  with_tool(() => {
+    Exec.register("tune", script_of(lines))
+    expect replayed(lines.replace("_", "")).exit_code == 0 and Exec.stdin_of(0) == "1\r\r"
+  })
+}
