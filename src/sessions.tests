@@ -4,6 +4,7 @@ import ./capitals { Capitals }
 import ./ledger { Ledger }
 import ./numbers { Tolerance }
 import ./outcome { Outcome }
+import ./prompts
 import ./recording { Recording }
 import ./replay { Run }
 import ./transcript { Transcript }
@@ -25,6 +26,12 @@ fn play(recording: Recording, edit ledger: Ledger, edit capitals: Capitals, rele
   for line in release.lines() {
     prompt = line.strip_suffix("_") else {
       printed.push(line)
+      continue
+    }
+
+    if prompts.is_pause(prompt) {
+      for earlier in replace(edit printed, []) { seen.print(earlier) }
+      seen.pause(prompt)
       continue
     }
 
