@@ -18,8 +18,8 @@ have to settle it. For now they're read as below.
 **These leave a session different or unchecked when it needn't be.**
 - A default like `<0.7>` that changes, or a word for a default where a number was typed. The
   old answer isn't used.
-- A prompt like `Blades:3` or `Press Enter to calculate`, or one like `Save as: out` straight after the
-  results. The replay stops there, unless `--answer` covers it.
+- A prompt like `Blades:3`, or one like `Save as: out` straight after the results. The replay stops
+  there, unless `--answer` covers it.
 - A result like `Stable? yes` or `Margin (45): ok`, which is read as a question. So is `Thrust: 5` under
   a second heading, in all but the last round. And a line of some 300 KB isn't read alike on both sides.
 - A complaint in unusual words, as `Sorry, that's no good`. The slip and its correction are then a tie.
@@ -107,7 +107,9 @@ take 3 s to pair, and the time grows with the square. `--timeout` doesn't cover 
   `--rename "Rated power=Generator rated power"` just that one.
 - Before a number, `<` and `>` mean "below" and "above", so one never matches the other.
 - If the release asks a question again in the same round, the session stops.
-- "Press Enter to continue" gets Enter, and isn't listed.
+- A prompt that only says to press Enter to do something gets Enter, and isn't listed. It's a question
+  if it offers a value or another key, as "to use PID" and ", q to quit" do, or if the old session typed
+  an answer there.
 - An answer of more than 4,095 bytes stops the session, since Linux would cut it short.
 - The words given to an option may include the units of the question or figure, but not only those.
 

@@ -346,16 +346,4 @@ fn prompt_ends(line: Str) -> List<Size> {
   ends
 }
 
-// Whether the line only asks for a key, as "Press Enter to continue" does.
-pub fn is_pause(line: Str) -> Bool {
-  words = line.lower_ascii().split_in(not_letters).filter(word => word != "").join(" ")
-  rest = words.trim_prefix("please ").trim_prefix("press ").trim_prefix("hit ")
-  (key, purpose) = rest.cut_text(" to ")
-  key is "enter" | "return" | "any key"
-    and rest.size < words.size
-    and (purpose is none
-      or purpose
-        is some("continue" | "proceed" | "start" | "begin" | "exit" | "quit" | "finish" | "close"))
-}
-
 pub const not_letters = ascii_set_where(c => not c.is_letter())

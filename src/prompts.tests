@@ -131,10 +131,4 @@ test "any line can be read" (picks: List<u8>, text: Text) {
   }
 }
 
-expect is_pause(each("Press Enter to continue...", "-- Hit <Return> --", "Press any key to exit: "))
-
-expect not is_pause(
-  each("Press Enter to accept 5: ", "Press Enter to quit, or a gain: ", "Enter: ")
-)
-
 expect Prompt.read("Notch [optional]:").is_surely_question

@@ -4,7 +4,7 @@ import ./figures { Figure }
 import ./hints { Hints }
 import ./labels { Label }
 import ./menus
-import ./prompts
+import ./pauses
 import ./prose { Prose }
 import ./transcript { Asked, Lettered, Question, Transcript }
 
@@ -83,8 +83,13 @@ pub fn Recording.rename(edit self, renames: [(Text, Text)]) {
 
 pub fn Recording.read(lines: [Text]) -> Recording {
   first = Recording.read_with(lines, Hints {})
-  hints = Hints { whole_names: whole_names(first.answers) }
-  if hints == first.hints { first } else { Recording.read_with(lines, hints) }
+  hints = Hints {
+    ..first.hints,
+    whole_names: whole_names(first.answers),
+    asks_nothing: first.answers.is_empty() and lines.any(line => pauses.is_pause(line)),
+  }
+
+  if hints == (Hints {}) { first } else { Recording.read_with(lines, hints) }
 }
 
 // Choices stay in a name if they tell it from another question. So they do if something else was
@@ -109,14 +114,15 @@ fn Answer.is_off_menu(self) -> Bool {
     and menus.keys_in(value, choices).is_empty()
 }
 
-fn Recording.read_with(lines: [Text], hints: Hints) -> Recording {
+// Adds any pause that was answered to the hints.
+fn Recording.read_with(lines: [Text], take hints: Hints) -> Recording {
   var seen = Transcript.new(hints), answers = List<Answer>(), at = 0, has_complained = false
   var habits = Habits.new(lines), counts = Map<Label, Int>(), is_after_answer = false
   var prose_at_answer: Size = 0
   while at < lines.size {
     is_from_shell = exchanges.is_from_shell(lines[at])
-    if is_from_shell { seen.note_shell(lines[at]) }
-    if is_from_shell or prompts.is_pause(lines[at]) {
+    if is_from_shell or pauses.is_usual(lines[at]) {
+      if is_from_shell { seen.note_shell(lines[at]) } else { seen.pause(lines[at]) }
       at += 1
       continue
     }
@@ -129,15 +135,28 @@ fn Recording.read_with(lines: [Text], hints: Hints) -> Recording {
     }
 
     exchange = habits.read(lines[at..], seen) else {
-      seen.print(lines[at])
+      if seen.is_pause(lines[at]) { seen.pause(lines[at]) } else { seen.print(lines[at]) }
       if not lines[at].is_blank() { is_after_answer = false }
       if transcript.is_complaint(lines[at]) { has_complained = true }
       at += 1
       continue
     }
 
-    Asked { question, lettered } =
-      seen.ask_after(lines[at..at + exchange.menu_size], exchange.prompt)
+    menu_lines = lines[at..at + exchange.menu_size]
+    prompt_line = lines[at + exchange.menu_size]
+    at += exchange.line_count
+    is_answered_below = exchange.typed != "" and exchange.line_count > exchange.menu_size + 1
+    if seen.is_pause(prompt_line) and not is_answered_below {
+      for line in menu_lines { seen.print(line) }
+      seen.pause(prompt_line)
+      continue
+    }
+
+    if seen.is_pause(exchange.prompt) {
+      hints.answered_pauses.push_unique(pauses.words_of(exchange.prompt))
+    }
+
+    Asked { question, lettered } = seen.ask_after(menu_lines, exchange.prompt)
     seen.answer(question, exchange.typed)
     if has_complained
         and edit answers.last() is some(last)
@@ -160,7 +179,6 @@ fn Recording.read_with(lines: [Text], hints: Hints) -> Recording {
     has_complained = false
     is_after_answer = true
     prose_at_answer = seen.prose.lines.size
-    at += exchange.line_count
   }
 
   Recording { answers, figures: seen.figures(), prose: seen.prose, hints }

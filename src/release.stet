@@ -5,7 +5,7 @@ import net
 import tasks
 import ./activity { Activity }
 import ./menus { Choice }
-import ./prompts
+import ./pauses
 import ./screen { Screen }
 
 // Wide enough that a release has no reason to break a question over two lines.
@@ -199,7 +199,7 @@ fn next_key_time(seen: Activity) -> Duration {
 // How long the release has to be silent before its last line is taken for a question.
 fn settle_time(seen: Activity, line: Str) -> Duration {
   looks_like_prompt =
-    line.trim().bytes.last() is some(':' | '?' | '>' | '=' | ']' | ')') or prompts.is_pause(line)
+    line.trim().bytes.last() is some(':' | '?' | '>' | '=' | ']' | ')') or pauses.is_pause(line)
   match seen {
     :busy => forever
     :reading if looks_like_prompt => 0s

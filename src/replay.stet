@@ -2,7 +2,6 @@
 import ./figures { Figure }
 import ./capitals { Capitals, is_reading_of }
 import ./ledger { Ledger }
-import ./prompts
 import ./prose { Prose }
 import ./recording { Recording }
 import ./release { Ending, Limits, Release }
@@ -51,7 +50,7 @@ fn attempt(
 ) -> Run? {
   // Nothing is typed but the ledger's reply to the latest question, or Enter at a pause.
   claim before Release.enter(_, text) {
-    if last prompts.is_pause returned true {
+    if last Transcript.is_pause returned true {
       text == ""
     } else {
       last Ledger.reply returned reply and reply == :enter(text)
@@ -78,7 +77,7 @@ fn attempt(
 
         ending
       }
-      :question(prompt) if prompts.is_pause(prompt) => {
+      :question(prompt) if seen.is_pause(prompt) => {
         release.enter("")
         for line in turn.lines { seen.print(line) }
         seen.pause(prompt)

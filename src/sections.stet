@@ -72,6 +72,8 @@ pub fn Outline.note_question(edit self, could_be_result: Bool = false) {
   if @open.find_where(heading => heading.starts_results) is some(at) { @open.truncate(at) }
 }
 
+pub fn Outline.allow_results(edit self) { @has_asked = true }
+
 // Among the results, the headings above theirs don't apply.
 pub fn Outline.headings(self) -> [Heading] {
   @open[(@open.find_where(heading => heading.starts_results) else 0)..]

@@ -4,7 +4,6 @@ import ./capitals { Capitals }
 import ./ledger { Ledger }
 import ./numbers { Tolerance }
 import ./outcome { Outcome }
-import ./prompts
 import ./recording { Recording }
 import ./replay { Run }
 import ./transcript { Transcript }
@@ -29,7 +28,7 @@ fn play(recording: Recording, edit ledger: Ledger, edit capitals: Capitals, rele
       continue
     }
 
-    if prompts.is_pause(prompt) {
+    if seen.is_pause(prompt) {
       for earlier in replace(edit printed, []) { seen.print(earlier) }
       seen.pause(prompt)
       continue

@@ -6,6 +6,7 @@ import ./hints { Hints }
 import ./labels { Label }
 import ./menus { Choice, Menu }
 import ./numbers
+import ./pauses
 import ./prompts { Prompt }
 import ./prose { Place, Prose }
 import ./sections { Heading, Outline }
@@ -91,8 +92,13 @@ pub fn Transcript.note_shell(edit self, line: Str) {
   if not line.contains(" = ") and not line.contains(": ") { @prose.note_shell() }
 }
 
+pub fn Transcript.is_pause(self, prompt: Str) -> Bool {
+  pauses.is_pause(prompt) and not @hints.answered_pauses.has(pauses.words_of(prompt))
+}
+
 // Takes a line at which the calculator only waited for Enter.
 pub fn Transcript.pause(edit self, line: Str) {
+  if @hints.asks_nothing { @outline.allow_results() }
   @prose.note_prompt(line, @outline.is_after_results)
 }
 
@@ -144,7 +150,7 @@ fn Transcript.add_prose(edit self, line: Str, is_figure: Bool = false) {
   if not @outline.is_after_results { return }
   if not is_figure and exchanges.may_be_from_shell(line) { @prose.note_shell() }
   @last_position = @prose.add(line, @outline.section(), @place(@outline.headings()))
-  if is_figure or prompts.is_pause(line) { @prose.dismiss(@last_position) }
+  if is_figure or pauses.is_pause(line) { @prose.dismiss(@last_position) }
 }
 
 fn Transcript.place(self, headings: [Heading]) -> Place {
@@ -288,7 +294,8 @@ fn Transcript.question(edit self, prompt: Prompt, menu: Menu) -> Question {
   offered = menu.choices_for(prompt)
   title = read_prompt(menu.title)
   is_titled = menu.title != "" and menus.is_bare(prompt.text)
-  (wording, other) = if is_titled { (title, prompt) } else { (prompt, title) }
+  wording: read Prompt = if is_titled { title } else { prompt }
+  other: read Prompt = if is_titled { prompt } else { title }
 
   // The words come from either the menu's title or the prompt, but both can name units.
   var units = copy wording.units
