@@ -608,3 +608,42 @@ test "\"Press Enter to calculate\" doesn't stop an unchanged release" with scena
     expect replayed(lines.replace("_", "")).exit_code == 0 and Exec.stdin_of(0) == "1\r\r"
   })
 }
+
+test "a reordered menu after the results isn't a changed calculation" with scenarios {
+  log = """
+    Gain [1]: 2
+    Press Enter to calculate
+    == Results ==
+    Kp = 1.5
+    Next:
+      1) Tune region 2
+      2) Tune region 3
+      3) Quit
+    What would you like to do? 3
+    """
+  release = """
+    Gain [1]: _
+    Press Enter to calculate_
+    == Results ==
+    Kp = 1.5
+    Next:
+      1) Quit
+      2) Tune region 2
+      3) Tune region 3
+    What would you like to do? _
+    """
+  stdout = """
+    old.txt: same
+      used     Gain = 2
+      used     What would you like to do = Quit
+      held     4 of 4 figures
+
+    1 session: 1 same, 0 different, 0 unchecked
+
+    """
+  with_tool(() => {
+    Exec.register("tune", script_of(release))
+    expect replayed(log) == CommandResult { exit_code: 0, stdout }
+    expect Exec.stdin_of(Exec.calls.size - 1) == "2\r\r1\r"
+  })
+}
