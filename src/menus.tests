@@ -202,3 +202,39 @@ test "questions that only their choices tell apart each get their own choice" {
 test "a value that isn't a choice keeps the units that follow the choices" {
   expect typed("Delay 0=off 1=auto in ms: 40", "Delay 0=off 1=auto in s: _") == ["!"]
 }
+
+const results = "Go? _\n== Results ==\nKp = 1\n"
+
+fn listing(lines: Str, key: Str, release: Str) -> List<Text> {
+  report.session_lines(outcome_of("s", lines.replace("_", "y") + key, "{release}_"))
+}
+
+test "a menu after the results gives the same listing in any order" (seed: u64, pick: u8) {
+  start = results + each("", "Next:\n", "1. Mode at 3 Hz\n2. Mode at 5 Hz\n\n")
+  layout = each("K) T\n", "  [K] T\n\n", "K. T\n    T takes a while\n", "K) T    ")
+  prompt = each("What would you like to do? ", "What next [2]? ", "Choice: ")
+  before: List<Text> = ["Tune region 2", "Tune region 3", "Rate it at 5 MW", "Quit"]
+  var after = copy before, rng = random.new(seed)
+  rng.shuffle(edit after)
+  lines = "{start}{listed(before, layout).join("")}\n{prompt}"
+  default = (after.find(before[1]) else panic("it's only shuffled")) + 1
+  release = "{start}{listed(after, layout).join("")}\n{prompt.replace("2", "{default}")}"
+  key = "{pick % 4 + 1}"
+  expect listing(lines, key, lines)[0] == "s: same"
+  expect (release, listing(lines, key, release)) == (release, listing(lines, key, lines))
+}
+
+test "a number that moves in a list is reported, even if the list is a menu" {
+  list = each("1) Margin of @ deg\n2) Quit", "1) Keep\n   Margin of @ deg\n2) Try mode 2")
+  lines = "{results}{list}\nWhat now? "
+  key = each("2", "n")
+  expect listing(lines.replace("@", "45"), key, lines.replace("@", "45.1"))[0] == "s: same"
+  expect listing(lines.replace("@", "45"), key, lines.replace("@", "15"))[0] == "s: different"
+}
+
+test "numbered results that change places are reported" {
+  (ending, key) = each(("Again? ", "n"), ("1) Tune region 2\n2) Quit\nWhat now? ", "2"))
+  lines = "{results}1. Mode at @ Hz\n2. Mode at # Hz\n{ending}"
+  release = lines.replace("@", "5").replace("#", "3")
+  expect listing(lines.replace("@", "3").replace("#", "5"), key, release)[0] == "s: different"
+}
