@@ -53,6 +53,7 @@ take 3 s to pair, and the time grows with the square. `--timeout` doesn't cover 
 - A question that could be a result, as `Thrust: 5` could, doesn't end the search for figures.
 - A numbered list of results is compared even if a question comes next. It's only taken for a menu
   alone if its items have no numbers, or the question is like `Choice:` or has a default on the list.
+  If the old answer was one of its choices, reordering it and changing nothing else makes no difference.
 - Elsewhere `Name = 5` is a figure, unless it shows a default or a question mark. `Name: 5` is an
   answer, but is compared as a figure if the release prints it and doesn't ask it.
 - After a results heading, `Gain[1]: 5`, `Poles: [5]` and `> 5` are figures, unless an earlier question

@@ -1,5 +1,6 @@
 // What a whole recording shows about its calculator, and no one line does. Both the recording and
 // the release are read with this.
+import ./menus
 
 pub data Hints {
   // The names, such as "Type", that keep ", 1=PI, 2=PID" among their words.
@@ -8,4 +9,14 @@ pub data Hints {
   answered_pauses: List<Text> = [],
   // Results come after a question, or after a pause if there's none.
   asks_nothing: Bool = false,
+  // The lines of each list that was answered as a menu, without its title.
+  menus: List<List<Text>> = [],
+}
+
+// A menu's numbers may be results, and are compared by their position. So if the release has only
+// reordered its choices, this returns the lines as they were.
+pub fn Hints.in_old_order(self, lines: [Text]) -> List<Text> {
+  if @menus.any(menu => menu == lines) { return lines }
+  entries = menus.entries(lines).sorted()
+  @menus.last_where(menu => menus.entries(menu).sorted() == entries) else copy lines
 }

@@ -169,7 +169,7 @@ pub fn Menu.at(lines: [Text], is_lenient: Bool = false) -> (Menu, Size)? {
     if found.first() is some(choice) {
       if choices.is_empty() and choice.key is not "0" | "1" | "a" | "A" { return none }
       starts_anew = choice.key is "1" | "a" | "A" and choices.any(earlier => earlier.key != "0")
-      if is_lenient and starts_anew { break }
+      if starts_anew and (is_lenient or choice.key == choices[0].key) { return none }
       choices.append(found)
       indent = indent_of(line)
     } else if not line.is_blank() {
@@ -185,6 +185,23 @@ pub fn Menu.at(lines: [Text], is_lenient: Bool = false) -> (Menu, Size)? {
   } else {
     (Menu { title: if has_title { first } else { "" }, choices }, at)
   }
+}
+
+// Returns all that's printed of each choice, apart from its key.
+pub fn entries(lines: [Text]) -> List<Text> {
+  var found = List<Text>()
+  for line in lines {
+    choices = choices_on(line, is_lenient: false)
+    columns = line.split_text("  ").filter(column => not column.is_blank())
+    for at, choice in choices {
+      printed = if choices.size == 1 { line[..] } else { columns[at] }
+      found.push((printed.cut_text(choice.key).1 else panic("its key is there")).trim())
+    }
+
+    if choices.is_empty() and edit found.last() is some(last) { last.add(line.trim()) }
+  }
+
+  found
 }
 
 fn indent_of(line: Str) -> Int { line.size - line.trim_start().size }

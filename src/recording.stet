@@ -89,7 +89,8 @@ pub fn Recording.read(lines: [Text]) -> Recording {
     asks_nothing: first.answers.is_empty() and lines.any(line => pauses.is_pause(line)),
   }
 
-  if hints == (Hints {}) { first } else { Recording.read_with(lines, hints) }
+  // Its menus are already in their own order.
+  if hints == (Hints { menus: hints.menus }) { first } else { Recording.read_with(lines, hints) }
 }
 
 // Choices stay in a name if they tell it from another question. So they do if something else was
@@ -181,5 +182,6 @@ fn Recording.read_with(lines: [Text], take hints: Hints) -> Recording {
     prose_at_answer = seen.prose.lines.size
   }
 
+  hints.menus = seen.answered_menus
   Recording { answers, figures: seen.figures(), prose: seen.prose, hints }
 }

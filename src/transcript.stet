@@ -37,6 +37,9 @@ pub data Asked { question: Question, lettered: Lettered? }
 
 pub fn Asked.as_lettered(self) -> Question { @lettered?.question else @question }
 
+// The list before the last question, its lines without the title, and where it starts in the prose.
+data PossibleMenu { menu: Menu, items: List<Text>, start: Size }
+
 pub type Transcript {
   hints: Hints,
   outline: Outline,
@@ -44,8 +47,8 @@ pub type Transcript {
   pub readonly prose: Prose,
   // Where the last line is in the prose, if it's there.
   last_position: Size? = none,
-  // The list before the last question, and where it starts in the prose.
-  possible_menu: (Menu, Size)? = none,
+  possible_menu: PossibleMenu? = none,
+  pub readonly answered_menus: List<List<Text>> = [],
   // The last line, if it could still turn out to be an underlined heading.
   possible_title: Text = "",
   // The columns of the table that the next line could be a row of.
@@ -213,14 +216,7 @@ pub fn Transcript.ask_after(edit self, lines: [Text], prompt: Str) -> Asked {
   is_bare = menus.asks_for_choice(read_prompt(prompt))
   for at, line in lines {
     if whole_menu(lines[at..], is_bare) is some(menu) {
-      if not menus.is_bare(read_prompt(prompt).text) {
-        @possible_menu = (menu, @prose.lines.size)
-        is_output = @may_be_output(menu, read_prompt(prompt))
-        for item in lines[at..] {
-          if is_output { @print(item) } else { @add_prose(item) }
-        }
-      }
-
+      @print_list(lines[at..], menu, read_prompt(prompt))
       return @ask(prompt, menu)
     }
 
@@ -238,6 +234,19 @@ fn whole_menu(lines: [Text], is_lenient: Bool) -> Menu? {
   if size == lines.size { menu } else { none }
 }
 
+// Unless the prompt is like "Choice:", the list before it may not be a menu at all.
+fn Transcript.print_list(edit self, lines: [Text], menu: Menu, prompt: Prompt) {
+  if menus.is_bare(prompt.text) { return }
+  title_size = if menu.title == "" { 0 } else { 1 }
+  items = lines[title_size..]
+  @possible_menu = PossibleMenu { menu, items, start: @prose.lines.size }
+  if @may_be_output(menu, prompt) {
+    for line in lines[..title_size] + @hints.in_old_order(items) { @print(line) }
+  } else {
+    for line in lines { @add_prose(line) }
+  }
+}
+
 // Whether a numbered list may just happen to come before the prompt, and so may have figures in it.
 fn Transcript.may_be_output(self, menu: Menu, prompt: Prompt) -> Bool {
   has_numbers = menu.choices.any(choice => numbers.find_number(choice.text, 0) is not none)
@@ -249,9 +258,11 @@ fn Transcript.may_be_output(self, menu: Menu, prompt: Prompt) -> Bool {
 // Takes what was typed at the last question, which shows whether a list before it was its menu.
 pub fn Transcript.answer(edit self, question: Question, typed: Str) {
   if typed != "" { @prose.end_line(typed) }
-  (menu, start) = @possible_menu.take() else return
+  list = @possible_menu.take() else return
   value = if typed == "" { question.default else "" } else { typed }
-  if menu.takes(value) { @prose.dismiss_from(start) }
+  if not list.menu.takes(value) { return }
+  @prose.dismiss_from(list.start)
+  if not question.choices.is_empty() { @answered_menus.push_unique(list.items) }
 }
 
 // Says that the prose from this position on was only a complaint about an answer.
