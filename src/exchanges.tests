@@ -190,5 +190,6 @@ test "so is one at which the old session typed something" {
 
 test "the results can follow a pause, if nothing else is asked" {
   lines = "Press Enter to calculate: _\n== Results ==\nThe margin is 45 deg"
+    + each("", "\nMargin > limit")
   expect outcome_of("s", lines.replace("_", ""), lines).verdict() == :same
 }

@@ -7,8 +7,6 @@ pub data Hints {
   whole_names: List<Text> = [],
   // The words of the prompts like "Press Enter to skip:" at which something was typed.
   answered_pauses: List<Text> = [],
-  // Results come after a question, or after a pause if there's none.
-  asks_nothing: Bool = false,
   // The lines of each list that was answered as a menu, without its title.
   menus: List<List<Text>> = [],
 }

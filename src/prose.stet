@@ -15,7 +15,8 @@ pub Line is Shown {
   fn text(self) -> Text { "{Label { ..@label, text: "\"{@label.text}\"" }}" }
 }
 
-// The other lines are kept too, since STABLE has come back even if it's now above a figure.
+// The other lines are kept too, since STABLE has come back even if it's now above a figure,
+// or after a question.
 // `prompts` has the lines after the results at which the calculator waited.
 pub type Prose {
   pub readonly lines: List<Line> = [],

@@ -83,11 +83,7 @@ pub fn Recording.rename(edit self, renames: [(Text, Text)]) {
 
 pub fn Recording.read(lines: [Text]) -> Recording {
   first = Recording.read_with(lines, Hints {})
-  hints = Hints {
-    ..first.hints,
-    whole_names: whole_names(first.answers),
-    asks_nothing: first.answers.is_empty() and lines.any(line => pauses.is_pause(line)),
-  }
+  hints = Hints { ..first.hints, whole_names: whole_names(first.answers) }
 
   // Its menus are already in their own order.
   if hints == (Hints { menus: hints.menus }) { first } else { Recording.read_with(lines, hints) }
@@ -144,12 +140,12 @@ fn Recording.read_with(lines: [Text], take hints: Hints) -> Recording {
     }
 
     menu_lines = lines[at..at + exchange.menu_size]
-    prompt_line = lines[at + exchange.menu_size]
+    prompt_lines = lines[at + exchange.menu_size..at + exchange.line_count]
     at += exchange.line_count
-    is_answered_below = exchange.typed != "" and exchange.line_count > exchange.menu_size + 1
-    if seen.is_pause(prompt_line) and not is_answered_below {
+    is_answered_below = exchange.typed != "" and prompt_lines.size > 1
+    if seen.is_pause(prompt_lines[0]) and not is_answered_below {
       for line in menu_lines { seen.print(line) }
-      seen.pause(prompt_line)
+      seen.pause(prompt_lines.join(" "))
       continue
     }
 

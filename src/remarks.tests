@@ -112,6 +112,7 @@ test "a remark may move, but not change places with another" {
   expect verdict_of(log, log.replace("Results", "Summary").replace("Pitch", "Pitch loop")) == :same
   expect verdict_of(log, loops.replace("@", "").replace("#", "Stable")) == :same
   expect verdict_of("{start}STABLE", "{start}STABLE\nKi = 1") == :same
+  expect verdict_of("{start}STABLE", "{start}Plot? [y/N] _\nSTABLE") == :same
 
   lines = each(loops, "{start}@\nAgain? _\n{start}#")
   expect verdict_of(
@@ -157,6 +158,7 @@ test "what the shell printed isn't a remark" {
 test "what was typed isn't a remark, and nor is a complaint about it" {
   (recorded, asked) = each(
     ("Save the gains (y/N) n", "Save the gains (y/N) _"),
+    ("Save the gains (y/N) n\nDone", "Save the gains (y/N) _\nDone"),
     ("Save as [out]:\nnorth", "Save as [out]:_"),
     ("== Files ==\nCopies: x\nPlease enter a number\nCopies: 2", "== Files ==\nCopies: _"),
   )
@@ -183,4 +185,11 @@ test "remarks alone leave a session unchecked" {
   lines = "Go? _\n== Results ==\nStable"
   expect verdict_of(lines, lines) == :unchecked
   expect listed(lines, "Go? _") == ["missing  Results / \"Stable\""]
+}
+
+test "remarks count in a session with no question, but not before the first one" {
+  lines = "{each("", "== Results ==\nThrust: 7\n")}Summary:\nKp = 1\nStable"
+  expect verdict_of(lines, lines) == :same
+  expect verdict_of(lines, lines.replace("Stable", "Unstable")) == :different
+  expect verdict_of("== Recommended use ==\nTake care\n{start}", start) == :same
 }

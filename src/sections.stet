@@ -32,6 +32,8 @@ pub fn Heading.is_unmarked(self) -> Bool { @style == "" }
 pub type Outline {
   open: List<Heading> = [],
   has_asked: Bool = false,
+  has_request: Bool = false,
+  pub readonly has_had_results: Bool = false,
   pub readonly is_after_results: Bool = false,
   pub readonly printouts: Int = 0,
 }
@@ -53,13 +55,20 @@ pub fn Outline.enter(edit self, heading: Heading) {
   @open.push(Heading {
     ..heading,
     is_banner,
-    starts_results: heading.starts_results and @has_asked,
+    starts_results: heading.starts_results and (@has_asked or @has_request),
   })
 
   if @is_in_results() and not @is_after_results {
     @is_after_results = true
     @printouts += 1
   }
+
+  if heading.starts_results { @has_had_results = true }
+}
+
+// Whether a results heading has come before any question. It has remarks if none ever does.
+pub fn Outline.has_early_results(self) -> Bool {
+  @has_had_results and not @has_asked and not @is_after_results
 }
 
 pub fn Outline.is_in_results(self) -> Bool { @open.any(heading => heading.starts_results) }
@@ -72,7 +81,8 @@ pub fn Outline.note_question(edit self, could_be_result: Bool = false) {
   if @open.find_where(heading => heading.starts_results) is some(at) { @open.truncate(at) }
 }
 
-pub fn Outline.allow_results(edit self) { @has_asked = true }
+// They may come after "Press Enter to calculate:" too.
+pub fn Outline.note_request(edit self) { @has_request = true }
 
 // Among the results, the headings above theirs don't apply.
 pub fn Outline.headings(self) -> [Heading] {

@@ -101,8 +101,11 @@ pub fn Transcript.is_pause(self, prompt: Str) -> Bool {
 
 // Takes a line at which the calculator only waited for Enter.
 pub fn Transcript.pause(edit self, line: Str) {
-  if @hints.asks_nothing { @outline.allow_results() }
-  @prose.note_prompt(line, @outline.is_after_results)
+  if not pauses.is_usual(line) and prompts.split_answer(line) is not none {
+    @outline.note_request()
+  }
+
+  @prose.note_prompt(line, @outline.has_had_results)
 }
 
 fn Transcript.read_line(edit self, line: Str) {
@@ -150,10 +153,12 @@ fn Transcript.read_line(edit self, line: Str) {
 }
 
 fn Transcript.add_prose(edit self, line: Str, is_figure: Bool = false) {
-  if not @outline.is_after_results { return }
+  if not @outline.has_had_results { return }
+  is_in_results = @outline.is_after_results
+    or (@outline.has_early_results() and numbers.find_number(line, 0) is none)
   if not is_figure and exchanges.may_be_from_shell(line) { @prose.note_shell() }
   @last_position = @prose.add(line, @outline.section(), @place(@outline.headings()))
-  if is_figure or pauses.is_pause(line) { @prose.dismiss(@last_position) }
+  if is_figure or not is_in_results or pauses.is_pause(line) { @prose.dismiss(@last_position) }
 }
 
 fn Transcript.place(self, headings: [Heading]) -> Place {
@@ -332,8 +337,9 @@ fn Transcript.question(edit self, prompt: Prompt, menu: Menu) -> Question {
 // A question after the results may be under "-- Export --", but not under a STABLE that's itself
 // under their heading.
 fn Transcript.note_question(edit self, line: Str, could_be_result: Bool) {
-  @prose.note_prompt(line, @outline.is_after_results)
+  @prose.note_prompt(line, @outline.has_had_results)
   @prose.end_line(line)
+  if @outline.has_early_results() { @prose.dismiss_from(0) }
   var is_among_results = false
   for heading in @outline.headings() {
     is_title = not (is_among_results and heading.may_be_remark())
