@@ -110,7 +110,8 @@ take 3 s to pair, and the time grows with the square. `--timeout` doesn't cover 
 - If the release asks a question again in the same round, the session stops.
 - A prompt that only says to press Enter to do something gets Enter, and isn't listed. It's a question
   if it offers a value or another key, as "to use PID" and ", q to quit" do, or if the old session typed
-  an answer there.
+  an answer there. One that looks like a question, as `Press [Enter] to plot:` does, ends the results
+  if a line like `Copies: 2` is next.
 - An answer of more than 4,095 bytes stops the session, since Linux would cut it short.
 - The words given to an option may include the units of the question or figure, but not only those.
 

@@ -2,6 +2,7 @@
 // what was typed, so this goes by their shape.
 import ./menus { Menu }
 import ./numbers { Number }
+import ./pauses
 import ./prompts { Prompt }
 import ./sections { Heading }
 import ./transcript { Transcript }
@@ -62,6 +63,17 @@ pub fn Habits.is_asked_again(self, lines: [Text]) -> Bool {
     and not lines[0].trim().starts_with(@last_opening)
     and transcript.is_refusal(lines[0].cut('(').0)
     and not (split(lines[0]) is some((prompt, _)) and Prompt.read(prompt).is_surely_question)
+}
+
+// Whether the next line that could be a question is like "Blades: 3", which could be a result too.
+pub fn has_doubtful_question(lines: [Text]) -> Bool {
+  for line in lines {
+    (prompt, _) = split(line) else continue
+    if prompt.ends_with("=") or Heading.read(line) is not none or pauses.is_pause(line) { continue }
+    return not Prompt.read(prompt).is_surely_question
+  }
+
+  false
 }
 
 fn traits_of(exchange: Exchange, lines: [Text]) -> Traits {

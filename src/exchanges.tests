@@ -193,3 +193,10 @@ test "the results can follow a pause, if nothing else is asked" {
     + each("", "\nMargin > limit")
   expect outcome_of("s", lines.replace("_", ""), lines).verdict() == :same
 }
+
+test "a pause that looks like a question still ends the results, and hides no remark" {
+  lines = "Go? _\n== Results ==\nKp = 1\nPress [Enter] to plot: _\nStable\nCopies: _"
+  log = lines.replace("plot: _", "plot: ").replace("_", "2")
+  expect typed_at(log, lines) == ["2", "2"] and outcome_of("s", log, lines).verdict() == :same
+  expect outcome_of("s", log, lines.replace("Stable", "Unstable")).verdict() == :different
+}

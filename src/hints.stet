@@ -7,6 +7,8 @@ pub data Hints {
   whole_names: List<Text> = [],
   // The words of the prompts like "Press Enter to skip:" at which something was typed.
   answered_pauses: List<Text> = [],
+  // The words of the pauses that end the results, since a question like "Blades: 3" may follow.
+  closing_pauses: List<Text> = [],
   // The lines of each list that was answered as a menu, without its title.
   menus: List<List<Text>> = [],
 }

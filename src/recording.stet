@@ -82,11 +82,16 @@ pub fn Recording.rename(edit self, renames: [(Text, Text)]) {
 }
 
 pub fn Recording.read(lines: [Text]) -> Recording {
-  first = Recording.read_with(lines, Hints {})
-  hints = Hints { ..first.hints, whole_names: whole_names(first.answers) }
+  var hints = Hints {}
+  loop {
+    var recording = Recording.read_with(lines, hints)
+    for name in whole_names(recording.answers) { recording.hints.whole_names.push_unique(name) }
 
-  // Its menus are already in their own order.
-  if hints == (Hints { menus: hints.menus }) { first } else { Recording.read_with(lines, hints) }
+    // Hints are only ever added, so this ends. The menus are already in their own order.
+    found = Hints { ..recording.hints, menus: [] }
+    if found == hints { return recording }
+    hints = found
+  }
 }
 
 // Choices stay in a name if they tell it from another question. So they do if something else was
@@ -111,7 +116,7 @@ fn Answer.is_off_menu(self) -> Bool {
     and menus.keys_in(value, choices).is_empty()
 }
 
-// Adds any pause that was answered to the hints.
+// Adds what it finds of pauses and menus to the hints.
 fn Recording.read_with(lines: [Text], take hints: Hints) -> Recording {
   var seen = Transcript.new(hints), answers = List<Answer>(), at = 0, has_complained = false
   var habits = Habits.new(lines), counts = Map<Label, Int>(), is_after_answer = false
@@ -119,7 +124,7 @@ fn Recording.read_with(lines: [Text], take hints: Hints) -> Recording {
   while at < lines.size {
     is_from_shell = exchanges.is_from_shell(lines[at])
     if is_from_shell or pauses.is_usual(lines[at]) {
-      if is_from_shell { seen.note_shell(lines[at]) } else { seen.pause(lines[at]) }
+      if is_from_shell { seen.note_shell(lines[at]) }
       at += 1
       continue
     }
@@ -132,7 +137,7 @@ fn Recording.read_with(lines: [Text], take hints: Hints) -> Recording {
     }
 
     exchange = habits.read(lines[at..], seen) else {
-      if seen.is_pause(lines[at]) { seen.pause(lines[at]) } else { seen.print(lines[at]) }
+      seen.print(lines[at])
       if not lines[at].is_blank() { is_after_answer = false }
       if transcript.is_complaint(lines[at]) { has_complained = true }
       at += 1
@@ -145,6 +150,10 @@ fn Recording.read_with(lines: [Text], take hints: Hints) -> Recording {
     is_answered_below = exchange.typed != "" and prompt_lines.size > 1
     if seen.is_pause(prompt_lines[0]) and not is_answered_below {
       for line in menu_lines { seen.print(line) }
+      if seen.is_in_results() and exchanges.has_doubtful_question(lines[at..]) {
+        hints.closing_pauses.push_unique(pauses.words_of(prompt_lines[0]))
+      }
+
       seen.pause(prompt_lines.join(" "))
       continue
     }

@@ -85,6 +85,7 @@ pub fn Transcript.figures(self) -> List<Figure> {
 
 // Takes a line that the calculator printed without waiting for an answer.
 pub fn Transcript.print(edit self, line: Str) {
+  if @is_pause(line) { return }  // A recording doesn't show whether it waited.
   @read_line(line)
   @prose.end_line(line)
 }
@@ -103,6 +104,10 @@ pub fn Transcript.is_pause(self, prompt: Str) -> Bool {
 pub fn Transcript.pause(edit self, line: Str) {
   if not pauses.is_usual(line) and prompts.split_answer(line) is not none {
     @outline.note_request()
+  }
+
+  if @hints.closing_pauses.has(pauses.words_of(line)) {
+    @outline.note_question(could_be_result: true)
   }
 
   @prose.note_prompt(line, @outline.has_had_results)
@@ -158,7 +163,7 @@ fn Transcript.add_prose(edit self, line: Str, is_figure: Bool = false) {
     or (@outline.has_early_results() and numbers.find_number(line, 0) is none)
   if not is_figure and exchanges.may_be_from_shell(line) { @prose.note_shell() }
   @last_position = @prose.add(line, @outline.section(), @place(@outline.headings()))
-  if is_figure or not is_in_results or pauses.is_pause(line) { @prose.dismiss(@last_position) }
+  if is_figure or not is_in_results { @prose.dismiss(@last_position) }
 }
 
 fn Transcript.place(self, headings: [Heading]) -> Place {
