@@ -72,12 +72,16 @@ fn Capitals.answers(self, recorded: [Answer]) -> List<Answer> {
 // Returns the matches whose capital has changed, and their rivals. Those are read the same way, or
 // else the amperes would break the tie.
 fn lettered_pairs(recorded: [Answer], live: [Asked]) -> List<Pair> {
-  if recorded.all(answer => answer.lettered is none) { return [] }
+  may_change = live.map(asked => {
+    asked.lettered is not none and recorded.all(answer => answer.question != asked.question)
+  })
+
+  if not may_change.has(true) { return [] }
   close = close_pairs(recorded, live).filter(pair => {
-    (answer, asked) = (recorded[pair.answer], live[pair.asked])
-    is_unchanged = live.any(other => other.question == answer.question)
-      or recorded.any(other => other.question == asked.question)
-    answer.lettered is not none and asked.lettered is not none and not is_unchanged
+    answer = recorded[pair.answer]
+    may_change[pair.asked]
+      and answer.lettered is not none
+      and live.all(asked => asked.question != answer.question)
   })
 
   changed = close.filter(pair => {

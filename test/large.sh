@@ -45,3 +45,12 @@ holds_after 's/^Wind  Gain/Wind  The gain/' 50,000
 holds_after 's/^\([0-9]*\)  /\1.0  /' 50,000
 holds_after 's/^Wind  Gain/Wind  Gain (dB)/' 0
 holds_after '/^[0-9]/d; s/^Wind  Gain/Gain = 1/' 0
+
+# Every one of many remarks has changed.
+seq 50000 | tr 0-9 a-j | sed 's/.*/Loop & is stable/' > remarks
+printf 'Go? y\n== Results ==\nKp = 1\n' | cat - remarks > remarks.log
+cat > release.sh <<'END'
+printf 'Go? '; read -r go; printf '== Results ==\nKp = 1\n'; sed s/stable/unstable/ remarks
+END
+timeout 60 "$PROGRAM" replay -r sh --arg release.sh remarks.log > out || test $? = 1
+test "$(grep -c '^  missing ' out)" = 50000
