@@ -225,11 +225,13 @@ pub fn may_be_from_shell(line: Str) -> Bool {
   if command.trim() is "exit" | "logout" { return true }
   if prompt == "" {
     return line[whole_prompt.size] == '$'
-      or command.cut(' ').0 is "" | "ls" | "cd" | "pwd" | "cat"
+      or (whole_prompt != "" and command.is_blank())
+      or command.cut(' ').0 is "ls" | "cd" | "pwd" | "cat"
       or command.starts_with("./")
   }
 
-  is_like_host = prompt[0] is 'a'..='z' | '[' and not prompt.ends_with(" ")
+  is_like_host = (prompt.starts_with("[") and prompt.ends_with("]"))
+    or (prompt[0] is 'a'..='z' and not prompt.contains(" ") and not prompt.ends_with("-"))
   is_like_host or prompt.words().last() is some(path) and path[0] is '~' | '/'
 }
 

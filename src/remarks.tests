@@ -193,3 +193,9 @@ test "remarks count in a session with no question, but not before the first one"
   expect verdict_of(lines, lines.replace("Stable", "Unstable")) == :different
   expect verdict_of("== Recommended use ==\nTake care\n{start}", start) == :same
 }
+
+test "a remark isn't taken for the shell's prompt" {
+  lines = start + each("pitch loop -> @", "loop-> @", "#\n#   @   #", "loop <@>", "% @", "> @")
+  expect (lines, verdict_of(lines.replace("@", "fine"), lines.replace("@", "poor")))
+    == (lines, :different)
+}

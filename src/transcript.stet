@@ -90,8 +90,7 @@ pub fn Transcript.print(edit self, line: Str) {
   @prose.end_line(line)
 }
 
-// Takes a line of a recording that's the shell's prompt, unless it's a result like "$ per MWh =
-// 45".
+// Takes a line that looks like the shell's prompt. "$ per MWh = 45" mustn't hide what follows it.
 pub fn Transcript.note_shell(edit self, line: Str) {
   if not line.contains(" = ") and not line.contains(": ") { @prose.note_shell() }
 }
@@ -302,13 +301,13 @@ pub fn Transcript.ask(edit self, line: Str, menu: Menu = Menu {}) -> Asked {
 
   question.closing_unit = names.map(prompts.closing_unit).first_where(unit => unit != "") else ""
   question.whole_name = bracketed.map(_ => read_prompt(line).text)
-  var asked = Asked { question, lettered: none }
+  var lettered: Lettered? = none
   if Prompt.read_lettered(without_number(named)) is some(other) and other.default is some(letter) {
-    lettered = Question { ..@question(other, menu), closing_unit: asked.question.closing_unit }
-    asked.lettered = Lettered { letter, question: lettered }
+    reading = Question { ..@question(other, menu), closing_unit: question.closing_unit }
+    lettered = Lettered { letter, question: reading }
   }
 
-  asked
+  Asked { question, lettered }
 }
 
 fn Transcript.question(edit self, prompt: Prompt, menu: Menu) -> Question {
