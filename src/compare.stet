@@ -188,6 +188,8 @@ fn pair_up(before: [Label], after: [Label]) -> List<Partner> {
 
 // Returns the new figures that no old one was compared with.
 pub fn without_partner(after: [Figure], comparisons: [Comparison]) -> List<Figure> {
+  claim every figure in result { after.has(figure) }
+
   taken = Set.of(comparisons.filter_map(comparison => comparison.after()?.label))
   after.filter(figure => not taken.has(figure.label))
 }

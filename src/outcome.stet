@@ -117,6 +117,7 @@ pub fn Outcome.new(name: Str, recording: Recording, take run: Run, rules: Rules)
   after = run.figures.filter(figure => not rules.ignores(figure.label))
   before = recording.figures.filter(figure => not rules.ignores(figure.label))
   var comparisons = compare.compare(before, after, rules)
+  prove every figure in after { run.figures.has(figure) }
   prove if compare.is_each_once(recording.figures) { compare.is_each_once(before) }
   prove if compare.is_each_once(run.figures) { compare.is_each_once(after) }
   spec (first_fates, first_comparisons) = (fates, comparisons)

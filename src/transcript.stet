@@ -85,7 +85,7 @@ pub fn Transcript.figures(self) -> List<Figure> {
 
 // Takes a line that the calculator printed without waiting for an answer.
 pub fn Transcript.print(edit self, line: Str) {
-  if @is_pause(line) { return }  // A recording doesn't show whether it waited.
+  if pauses.is_pause(line) { return }  // A recording doesn't show whether it waited.
   @read_line(line)
   @prose.end_line(line)
 }
