@@ -1,8 +1,12 @@
 # Notes
 
 ## Open questions
-Do the real calculators write any of these? Each has another common meaning, so real samples would
-have to settle it. For now they're read as below.
+Does a calculator print a bare word such as `CONVERGED` above a figure? It's then a heading and not a
+remark, even if that figure is ignored, so `DIVERGED` in its place is taken for a renamed heading. The
+same goes above a question, if the calculator's headings are in capitals too. Only known opposites,
+such as stable and unstable, are noticed there, and not above an ignored figure.
+
+## Stated limits
 
 **These give no warning, and a session can be called the same.**
 - Units (rule 1) that are only in a line of help, in a table's titles that are one space apart, or are
@@ -14,6 +18,7 @@ have to settle it. For now they're read as below.
 - An answer that looks like a prompt: of `Title: kp = 3`, only the 3 is typed. And a word on the line
   after `Mode [fast]:` is taken for output, unless the recording's other answers are on that line too.
 - A result (rule 5) like `120,240,360`, which is read as one number.
+- A remark (rule 10) in which only a symbol changes, as from ✓ to ✗.
 
 **These leave a session different or unchecked when it needn't be.**
 - A default like `<0.7>` that changes, or a word for a default where a number was typed. The
@@ -23,9 +28,11 @@ have to settle it. For now they're read as below.
 - A result like `Stable? yes` or `Margin (45): ok`, which is read as a question. So is `Thrust: 5` under
   a second heading, in all but the last round. And a line of some 300 KB isn't read alike on both sides.
 - A complaint in unusual words, as `Sorry, that's no good`. The slip and its correction are then a tie.
+- An unusual shell's prompt after the results, or a menu there whose keys don't start at 0, 1 or a.
+  Their lines are taken for remarks, which `--ignore` can leave out.
 
-Are there tables with thousands of rows whose names have no numbers? If all of those are renamed, 2,000
-take 3 s to pair, and the time grows with the square. `--timeout` doesn't cover that.
+**Renamed rows whose names have no numbers are slow to pair.** 2,000 take 3 s, and the time grows with
+the square. `--timeout` doesn't cover that.
 
 ## Rules that must always hold
 1. An old answer is never typed at a question that names other units, wherever in the question they
@@ -42,7 +49,8 @@ take 3 s to pair, and the time grows with the square. `--timeout` doesn't cover 
 8. A figure never holds against one in other units.
 9. A question that hasn't changed, or only spells its unit another way, still gets its old answer.
 10. A session is never called the same if a remark in its old results is gone, unless it's ignored.
-11. No change to this program makes a session stop being the same against an unchanged release.
+11. No change to this program makes a session stop being the same against an unchanged release, unless
+    a remark changes from run to run, as a date does. Then rule 10 comes first.
 
 ## Other rules
 **Reading**

@@ -45,7 +45,11 @@ was typed, so check how one of yours is read before you trust a replay:
 
     tmp/main show demo/sessions/2023-north-bank.txt
 
-NOTES.md starts with the layouts that are known to be misread.
+NOTES.md lists the layouts that are known to be misread.
+
+**Read the list of rewordings in the summary,** even if every session is the same. One changed word in a
+long question can pass as a rewording, so the answer to `Tower notch filter depth` is typed at
+`Tower notch filter width`.
 
 ## Remarks
 In the results, a line of words is a remark unless it's a figure, a question, a part of a menu, a heading
@@ -103,12 +107,13 @@ default, and the old answer was Enter or a lone letter. So `Turbulence class [A]
 default, and `Rated current [A]: 1200` is in amperes.
 
 ## What's proved
-These start from the questions, answers and figures as they were read off the screen. **A misreading
-would pass them all,** and reading is only tested. They say nothing of a run that crashes.
+These start from the questions, answers, figures and remarks as they were read off the screen. **A
+misreading would pass them all,** and reading is only tested. They say nothing of a run that crashes.
 
 **Answers**
 - An old answer only goes to a question in which the same units were found, and to no more than one.
-  That leaves out units in brackets that could be a default or choices, such as `[4, 8 m/s]`.
+  That leaves out units in brackets that could be a default or choices, such as `[4, 8 m/s]`. If both
+  were found to end with "in" and a word, that's the same too.
 - It only goes there if the wording was judged close enough, and its likeness score clearly leads both
   ways: over the other recorded questions of that round, and over every other live one of the run. A
   recorded question is no rival if its answer was refused, or is a yes or no where the default is a
@@ -117,7 +122,8 @@ would pass them all,** and reading is only tested. They say nothing of a run tha
   the same keywords, section and units score the same against any third.
 - An unchanged question gets its old answer, whatever else is asked, if it comes once in its round on
   both sides. Its default may have moved to another number. The replay may start over
-  first, but only once for each question.
+  first, but only at a question that's new to it. It forgets them if a lone capital is read another way,
+  which can happen once for each question.
 - A rewording gets the old answer too if it's close enough, clearly leads and has the same units,
   unless that answer has been used or is no longer on the menu.
 - Away from menus, what's typed is the old answer, or the old default where that was accepted. At a
@@ -134,15 +140,18 @@ would pass them all,** and reading is only tested. They say nothing of a run tha
   unasked, no default changed, and every old figure that isn't ignored came back in its units and
   within tolerance. That arithmetic is exact. An answer is only excused if the old release refused it,
   `--ignore` matched it or it's compared as a figure.
-- A session is called the same if the release exited with 0, took every old answer, kept its defaults
-  and printed each old figure within tolerance under its old name. There has to be a figure, and no
-  two may share a name.
+- Nor is it the same unless each old remark is ignored or has its words on some line of the replay. A
+  line is excused if it was judged to be a part of a live question, and all are if they're only wrapped
+  to another width.
+- A session is called the same if the release exited with 0, took every old answer, kept its defaults,
+  printed the very same lines of words, and each old figure within tolerance under its old name. There
+  has to be a figure, and no two may share a name.
 - It's unchecked exactly if it didn't exit with 0 or had nothing to compare. Once the sessions have
   run, the exit code is 0 exactly if all are the same, and 3 exactly if one is unchecked.
 
 **Differences**
-- Each withheld answer, new or dropped question, changed default, figure that didn't hold and run that
-  broke off is among the differences. So is every session that isn't the same.
+- Each withheld answer, new or dropped question, changed default, figure that didn't hold, lost remark
+  and run that broke off is among the differences. So is every session that isn't the same.
 - Each difference goes into exactly one group, and that group's title is in the summary.
 
 ## What's only tested
@@ -151,6 +160,10 @@ would pass them all,** and reading is only tested. They say nothing of a run tha
   over 150 spellings of units, a unit beside any two other remarks, each way to show a default,
   look-alike menu choices, shuffled menus, 84 forms of prompt, corrected answers in several rounds, and
   printouts that mix some 40 layouts of a result.
+- Which lines are remarks or pauses, when a lone capital is a default, and that a reordered menu after
+  the results changes nothing.
+- That a remark has to come back as often as it was made, and not in another's place, but may be spelled
+  another way, move or have new ones beside it.
 - Which keywords a wording has, and so which rewordings count as one question or choice. The vocabulary
   is in src/words.stet. Generated tests put ties on either side, in any order.
 - Withholding several keys at once, as `1,3`, at a menu that has been renumbered.
