@@ -233,10 +233,10 @@ test "opposites never match, whether they're in the name or in a heading above i
   }
 }
 
-// Each entry has the spellings of one unit. The program knows only the last three.
+// Each entry has the spellings of one unit. The program knows only the last four.
 const unusual = [
   "kWe", "MWe", "mWe", "kW_e", "kW_th", "msec", "usec", "samples|Samples", "cycles", "samples/s",
-  "cycles/s", "counts/tick", "counts/frame", "kW|kilowatts", "s|sec", "ms",
+  "cycles/s", "counts/tick", "counts/frame", "kW|kilowatts", "s|sec", "ms", "kNm|kN-m",
 ]
 
 // The ways to end a name with "in" and a unit, which replaces the @.

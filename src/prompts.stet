@@ -93,7 +93,11 @@ pub fn closing_unit(line: Str) -> Text {
     return if word_after_in(Prompt.read(line).text) is none { known } else { "" }
   }
 
-  if Prompt.read(notes).units.known().is_empty() { word } else { "" }
+  if not Prompt.read(notes).units.known().is_empty() { return "" }
+
+  // A capital only matters in a symbol, or where it could stand for mega.
+  is_symbol = word.size <= 3 or word[0] == 'M' or not word.bytes.all(byte => byte.is_letter())
+  if is_symbol { word } else { word.lower_ascii() }
 }
 
 const closing_marks = ascii_set(" \t:>=.,?-")
@@ -102,12 +106,8 @@ fn word_after_in(name: Str) -> Text? {
   words = name.trim_chars(closing_marks).words().list()
   [.., link, word] = words else return none
   is_cut_in = words is [.., first, _, _] and first.equals_no_case_ascii("cut")
-  if not link.equals_no_case_ascii("in") or is_cut_in or Number.read(word) is not none {
-    return none
-  }
-
-  // A capital only matters in a symbol, or where it could stand for mega.
-  if word.size <= 3 or word[0] == 'M' { word } else { word.lower_ascii() }
+  is_word = not is_cut_in and Number.read(word) is none
+  if link.equals_no_case_ascii("in") and is_word { word } else { none }
 }
 
 // Whether there's something in square brackets that isn't a hint.
