@@ -6,6 +6,10 @@ remark, even if that figure is ignored, so `DIVERGED` in its place is taken for 
 same goes above a question, if the calculator's headings are in capitals too. Only known opposites,
 such as stable and unstable, are noticed there, and not above an ignored figure.
 
+Have any recordings lost the spaces at the ends of their lines? `Turbulence class [A]:` with nothing at
+all after its colon can't be told from the heading `Currents [A]:`, and is read as one. Then `[B]` is a
+new question, and takes its default.
+
 ## Stated limits
 
 **These give no warning, and a session can be called the same.**

@@ -51,6 +51,7 @@ test "an unchanged question in amperes isn't given a letter, whatever is asked b
 test "a capital is followed through a rewording, a menu, a correction or a second round" {
   expect typed("Turbulence class [A]: ", "Class of turbulence [B]: _") == ["A"]
   expect typed("Class [A]: X\nInvalid\nClass [A]: C", "Class [B]: _") == ["C"]
+  expect typed("Class [A]:C", "Class [B]:_") == ["C"]
   menu = "Class:\nA) High\nB) Low\nChoice"
   expect typed("{menu} [A]: ", "{menu} [B]: _") == ["A"]
   rounds = "Class [@]: _\n== Results ==\nAgain? _\nClass [B]: "

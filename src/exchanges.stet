@@ -156,9 +156,11 @@ fn split(line: Str) -> (Str, Str)? {
     end = line.bytes.skip(at, ascii_set(":?>"))
     is_attached = line.get(end) is some(byte) and not byte.is_space()
     has_end = end > at or line[end..].lower_ascii() is "y" | "n" | "yes" | "no"
-    if is_attached and has_end and Prompt.read(line[..end]).is_surely_question {
-      return (line[..end], line[end..].trim())
-    }
+    if not is_attached or not has_end { continue }
+    (prompt, typed) = (line[..end], line[end..].trim())
+    is_lettered =
+      typed.size == 1 and typed[0].is_letter() and Prompt.read_lettered(prompt) is not none
+    if is_lettered or Prompt.read(prompt).is_surely_question { return (prompt, typed) }
   }
 
   prompts.split_answer(line)
