@@ -32,7 +32,9 @@ new question, and takes its default.
 - A result like `Stable? yes` or `Margin (45): ok`, which is read as a question. So is `Thrust: 5` under
   a second heading, in all but the last round. And a line of some 300 KB isn't read alike on both sides.
 - A complaint in unusual words, as `Sorry, that's no good`. The slip and its correction are then a tie.
-- An unusual shell's prompt after the results, or a menu there whose keys don't start at 0, 1 or a.
+- A pause beside a prompt like `Save (y/N) n`, or with stray text typed at it (rule 11). The recording and
+  the release can then disagree on where the results end, and the replay stops.
+ prompt after the results, or a menu there whose keys don't start at 0, 1 or a.
   Their lines are taken for remarks, which `--ignore` can leave out.
 
 **Renamed rows whose names have no numbers are slow to pair.** 2,000 take 3 s, and the time grows with
