@@ -1,14 +1,12 @@
 # Notes
 
 ## Open questions
-Does a calculator print a bare word such as `CONVERGED` above a figure? It's then a heading and not a
-remark, even if that figure is ignored, so `DIVERGED` in its place is taken for a renamed heading. The
-same goes above a question, if the calculator's headings are in capitals too. Only known opposites,
-such as stable and unstable, are noticed there, and not above an ignored figure.
+Should `separate "Gain" from "Gain"` withhold the answer? The ticket would say so, but rules 9 and 11
+say that an unchanged question gets it, and they come first. Such a line does nothing, and is listed as
+not needed.
 
-Have any recordings lost the spaces at the ends of their lines? `Turbulence class [A]:` with nothing at
-all after its colon can't be told from the heading `Currents [A]:`, and is read as one. Then `[B]` is a
-new question, and takes its default.
+Should a converted figure keep the precision that it was printed with? 5000 kW is compared as if 5 MW had
+been recorded, so a move to 5.3 MW is put down to rounding. The session is still different.
 
 ## Stated limits
 
@@ -23,6 +21,11 @@ new question, and takes its default.
   after `Mode [fast]:` is taken for output, unless the recording's other answers are on that line too.
 - A result (rule 5) like `120,240,360`, which is read as one number.
 - A remark (rule 10) in which only a symbol changes, as from ✓ to ✗.
+- A bare word (rule 10) such as `SETTLED` above a figure, or above a question if the calculator's headings
+  are in capitals too. It's a heading, so another word in its place is a renamed one. Only known opposites,
+  such as stable and unstable or converged and diverged, are noticed, and not above an ignored figure.
+- `Turbulence class [A]:` (rule 3) in a recording that has lost the space after its colon. It's read as a
+  heading, like `Currents [A]:`, so `[B]` is a new question and takes its default.
 
 **These leave a session different or unchecked when it needn't be.**
 - A default like `<0.7>` that changes, or a word for a default where a number was typed. The
@@ -34,29 +37,34 @@ new question, and takes its default.
 - A complaint in unusual words, as `Sorry, that's no good`. The slip and its correction are then a tie.
 - A pause beside a prompt like `Save (y/N) n`, or with stray text typed at it (rule 11). The recording and
   the release can then disagree on where the results end, and the replay stops.
- prompt after the results, or a menu there whose keys don't start at 0, 1 or a.
+- An unusual shell prompt after the results, or a menu there whose keys don't start at 0, 1 or a.
   Their lines are taken for remarks, which `--ignore` can leave out.
+- `Class [A]:` that's separated from its best match under the name `Class (A)`. It's still in amperes for
+  the next best, unless a second line separates it as `Class`.
 
 **Renamed rows whose names have no numbers are slow to pair.** 2,000 take 3 s, and the time grows with
 the square. `--timeout` doesn't cover that.
 
 ## Rules that must always hold
 1. An old answer is never typed at a question that names other units, wherever in the question they
-   stand and however alike the other words are.
+   stand and however alike the other words are. Only its product may be (rule 12).
 2. An old answer is never typed on a guess: not when two recorded questions match a live one about
    equally well, and no result rests on one that two live questions match about equally well.
-3. Where the old session accepted a default, the old value is typed, and a changed default is
-   reported.
-4. Every recorded answer is listed once, as used or unused, and none is used twice.
+3. Where the old session accepted a default, the old value or its product is typed, and a changed
+   default is reported.
+4. Every recorded answer is listed once, as used or unused, and none is used or converted twice.
 5. A session is only called the same if it ran to its end and every old figure came back within
    tolerance.
 6. Every difference is in exactly one group of the summary.
 7. No release is left running, and one that hangs can't hold up the other sessions.
-8. A figure never holds against one in other units.
+8. A figure never holds against one in other units. Only its product may (rule 12).
 9. A question that hasn't changed, or only spells its unit another way, still gets its old answer.
 10. A session is never called the same if a remark in its old results is gone, unless it's ignored.
 11. No change to this program makes a session stop being the same against an unchanged release, unless
     a remark changes from run to run, as a date does. Then rule 10 comes first.
+12. A value only reaches other units by a `convert` line for those units, multiplied exactly.
+13. A session is only accepted if it ran to its end, and a line covers every change that would make it
+    different.
 
 ## Other rules
 **Reading**
@@ -97,8 +105,8 @@ the square. `--timeout` doesn't cover that.
   isn't a remark either.
 
 **Answering**
-- Units are never converted. Spellings of one unit are the same, and an unknown word in brackets counts
-  as a unit. Units that appear or disappear count as different.
+- Spellings of one unit are the same, and an unknown word in brackets counts as a unit. Units that appear
+  or disappear count as different.
 - A name still ends with "in" and a word if brackets follow, unless they have a known unit. The word's
   case doesn't matter if it has four letters or more and doesn't start with M. "Cut in" doesn't count.
 - What scales a unit, such as "thousands", "tenths" or "x 1000", has to be the same too.
@@ -129,6 +137,26 @@ the square. `--timeout` doesn't cover that.
 - An answer of more than 4,095 bytes stops the session, since Linux would cut it short.
 - The words given to an option may include the units of the question or figure, but not only those.
 
+**Decisions**
+- The file is UTF-8. Spaces around a line and between its parts don't count. A name may have quotes in
+  it, with no escape. A comment can't follow a decision. A factor or a percentage is a plain number.
+- `convert` also takes a unit that isn't known, if the listing has it in a name's closing brackets or
+  after a closing "in". `"-"` stands for no unit. A line from a unit to itself covers nothing.
+- The unit that's listed after a name is taken for its value's, even if it comes from a heading. One that
+  follows a number or is in a table's first column is another unit, so `Power at 12 m/s (kW)` isn't
+  converted. Nor is `Delay in samples` under a heading that has units.
+- A choice from a menu isn't converted, even if its text is a number. A product isn't typed if it's a key
+  or a choice on the new menu.
+- An old default that isn't a plain number is reported as it was shown. At a converted question it always
+  counts as changed if it has a digit, as `5,000` does.
+- If a question is asked again after its product was typed, the session stops.
+- `--tolerance-for` goes by a converted figure's new name, and an amount is in the new unit.
+- `separate` doesn't apply to figures. Its questions have met if one is in a recording and the release
+  asked the other in that session, however unlike they are.
+- A default that came or went is accepted as `"(nothing)"` or `""`. A figure that was zero, or isn't one
+  number, has no percentage, so its move can't be accepted.
+- A line counts as having covered a change even in a session that's different or unchecked.
+
 **Running**
 - The release runs in the current folder, with TERM=dumb, on a terminal 200 columns wide.
 - It's killed and run again if it turns out that a later question is a rival for an answer that has been
@@ -140,4 +168,5 @@ the square. `--timeout` doesn't cover that.
 **Causes**
 - A moved figure is put down to the first of these that fits: rounding, an old answer that didn't reach
   the release, a new question or an answer that exactly the moved sessions share, or the calculation.
-- A changed default is never given as the cause of a move.
+- A changed default or a converted answer is never given as the cause of a move.
+- An accepted move still counts as a move when the cause is sought for other sessions.
