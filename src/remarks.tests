@@ -64,13 +64,21 @@ test "a remark that changes or goes is noticed, however and wherever it's printe
 
   // Under a second heading it's in the question's section too, where opposites stop the replay.
   is_like_heading = layout is "*** @ ***" | "--> @" | "@\n----------"
-    or (before == "STABLE" and layout is "@" | "Notes:\n@")
+    or (before is "STABLE" | "CONVERGED" and layout is "@" | "Notes:\n@")
   stops = opening.contains("Loads")
     and is_like_heading
-    and after.contains("UNSTABLE")
+    and (after.contains("UNSTABLE") or after == "DIVERGED")
     and closing.starts_with("Again? _")
   expect (log, verdict_of(log, lines.replace("@", after)))
     == (log, if stops { :unchecked } else { :different })
+}
+
+test "a heading above a figure isn't renamed to its opposite" {
+  (before, after) =
+    each(("STABLE", "UNSTABLE"), ("CONVERGED", "DIVERGED"), ("DIVERGED", "CONVERGED"))
+  log = "{start}{before}\nKi = 1"
+  expect verdict_of(log, log) == :same
+  expect verdict_of(log, log.replace(before, after)) == :different
 }
 
 // Each entry has the ways to write one remark.

@@ -58,6 +58,7 @@ const alternatives = [
   "low high",
   "positive negative",
   "stable unstable",
+  "converged diverged",
   "pass passed fail failed",
   "rms peak",
 ]
