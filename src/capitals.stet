@@ -1,5 +1,6 @@
 // "[A]" could be amperes or a default, and one prompt doesn't say which. It's a default if the
 // release shows another capital there, so this reads both sides again as the questions come.
+import ./decisions { Decisions }
 import ./ledger { Ledger }
 import ./likeness { Likeness, Topic, likeness }
 import ./matching { leads }
@@ -7,7 +8,7 @@ import ./recording { Answer }
 import ./transcript { Asked, Question }
 
 // The positions of a recorded answer and a live question.
-data Pair { answer: Size, asked: Size, score: Likeness }
+data Pair { answer: Size, asked: Size, score: Likeness, is_separate: Bool }
 
 // `live` has the questions of this run and any that was abandoned. In each of the `pairs`, both
 // capitals are defaults.
@@ -41,13 +42,13 @@ pub fn Capitals.read(
   if @live.find(asked) is some(at) { return @question(at) }
   earlier = List.filled_by(@live.size, at => @question(at))
   @live.push(asked)
-  @pairs = lettered_pairs(recorded, @live)
+  @pairs = lettered_pairs(recorded, @live, ledger.decisions)
   answers = @answers(recorded)
   if answers == ledger.answers and earlier == List.filled_by(earlier.size, at => @question(at)) {
     return @question(earlier.size)
   }
 
-  ledger = Ledger.new(answers, ledger.supplied)
+  ledger = Ledger.new(answers, ledger.supplied, ledger.decisions)
   none
 }
 
@@ -71,13 +72,13 @@ fn Capitals.answers(self, recorded: [Answer]) -> List<Answer> {
 
 // Returns the matches whose capital has changed, and their rivals. Those are read the same way, or
 // else the amperes would break the tie.
-fn lettered_pairs(recorded: [Answer], live: [Asked]) -> List<Pair> {
+fn lettered_pairs(recorded: [Answer], live: [Asked], decisions: Decisions) -> List<Pair> {
   may_change = live.map(asked => {
     asked.lettered is not none and recorded.all(answer => answer.question != asked.question)
   })
 
   if not may_change.has(true) { return [] }
-  close = close_pairs(recorded, live).filter(pair => {
+  close = close_pairs(recorded, live, decisions).filter(pair => {
     answer = recorded[pair.answer]
     may_change[pair.asked]
       and answer.lettered is not none
@@ -93,23 +94,30 @@ fn lettered_pairs(recorded: [Answer], live: [Asked]) -> List<Pair> {
 }
 
 // Returns the pairs with a capital that no rival clearly leads, taking each capital for a default.
-fn close_pairs(recorded: [Answer], live: [Asked]) -> List<Pair> {
+// A separate pair is no rival. But it's still scored, so that it keeps the names that separate it.
+fn close_pairs(recorded: [Answer], live: [Asked], decisions: Decisions) -> List<Pair> {
   questions = live.map(asked => asked.as_lettered())
   topics = questions.map(question => Topic(question.label))
   var pairs = List<Pair>()
   for at, answer in recorded {
     before = answer.lettered?.question else answer.question
     topic = Topic(before.label)
+    decided = Topic(before.label, decisions.separate_from(before.label))
     for asked, question in questions {
       if answer.was_rejected or question.round != before.round { continue }
       if answer.lettered is none and live[asked].lettered is none { continue }
       score = likeness(topics[asked], topic)
-      if score.points > 0 { pairs.push(Pair { answer: at, asked, score }) }
+      is_separate = decided.is_separate_from(question.label)
+      if score.points > 0 { pairs.push(Pair { answer: at, asked, score, is_separate }) }
     }
   }
 
   pairs.filter(pair => {
-    not pairs.any(other => pair.is_rival_of(other) and leads(other.score.points, pair.score.points))
+    not pairs.any(other => {
+      pair.is_rival_of(other)
+        and not other.is_separate
+        and leads(other.score.points, pair.score.points)
+    })
   })
 }
 

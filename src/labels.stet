@@ -11,6 +11,9 @@ pub Label is Shown {
   }
 }
 
+// Whether this is exactly how the listing prints it.
+pub fn Label.is_named(self, name: Str) -> Bool { "{self}" == name }
+
 // Tells a figure from this many earlier ones that have its label.
 pub fn Label.numbered(self, earlier: Int) -> Label {
   Label { ..self, text: if earlier == 0 { @text } else { "{@text} #{earlier + 1}" } }

@@ -1,5 +1,6 @@
 // Decides what to type at each live question, and keeps account of the recorded answers. This is
 // the only place where an old answer is handed out.
+import ./decisions { Decisions, Separation }
 import ./likeness { Likeness, Topic, likeness, margin, same_label }
 import ./matching
 import ./mentions
@@ -41,6 +42,7 @@ pub type Ledger {
   pub readonly answers: List<Answer>,
   topics: List<Topic>,
   pub readonly supplied: List<(Text, Text)>,
+  pub readonly decisions: Decisions,
   live: List<Topic> = [],
   pub readonly exchanges: List<Exchange> = [],
 }
@@ -137,14 +139,29 @@ spec fn Ledger.is_unchanged(self, at: Int, question: Question) -> Bool {
     }
 }
 
-pub fn Ledger.new(answers: [Answer], supplied: [(Text, Text)] = []) -> Ledger {
+pub fn Ledger.new(
+  answers: [Answer],
+  supplied: [(Text, Text)] = [],
+  take decisions: Decisions = Decisions {},
+) -> Ledger {
   claim result.answers == answers and result.exchanges.is_empty()
 
   Ledger {
     answers: copy answers,
     supplied: copy supplied,
-    topics: answers.map(answer => Topic(answer.question.label)),
+    decisions,
+    topics: answers.map(answer => {
+      Topic(answer.question.label, decisions.separate_from(answer.question.label))
+    }),
   }
+}
+
+// Whether the line's two questions have both come up, in this run or one that was abandoned.
+pub fn Ledger.has_met(self, line: Separation) -> Bool {
+  @topics.any(recorded => {
+    recorded.label.is_named(line.recorded)
+      and @live.any(known => known.label.is_named(line.live) and known.label != recorded.label)
+  })
 }
 
 pub spec fn Ledger.has_given_up(self) -> Bool {

@@ -16,14 +16,25 @@ const same_units = 10
 // One changed word in four is a rewording, but one in three is more likely another question.
 const min_percent_of_words = 71
 
-// A label with its keywords, so that they're worked out only once.
-pub type Topic { pub readonly label: Label, wording: Wording }
+// A label with its keywords, so that they're worked out only once. For a recorded question,
+// `separate_from` has the names of the live ones that the team has decided it doesn't match.
+pub type Topic {
+  pub readonly label: Label,
+  wording: Wording,
+  pub readonly separate_from: List<Text>,
+}
 
-pub fn Topic.new(label: Label) -> Topic {
-  claim result.label == label
+pub fn Topic.new(label: Label, separate_from: [Text] = []) -> Topic {
+  claim result.label == label and result.separate_from == separate_from
 
   (section, section_parts) = (words.keywords(label.section), words.parts_of(label.section))
-  Topic { label, wording: Wording { words: words.keywords(label.text), section, section_parts } }
+  wording = Wording { words: words.keywords(label.text), section, section_parts }
+  Topic { label, wording, separate_from }
+}
+
+// An unchanged question always gets its old answer, so none is separate from itself.
+pub fn Topic.is_separate_from(self, live: Label) -> Bool {
+  @separate_from.any(name => live.is_named(name)) and @label != live
 }
 
 // Two topics that both have some are nothing alike, unless these are the same.
@@ -37,9 +48,11 @@ pub type Points = Int where 0 <= it <= same_label
 // still be a rival.
 pub data Likeness { points: Points, is_plausible: Bool }
 
+// `a` is the live one, and `b` the recorded one.
 pub fn likeness(a: Topic, b: Topic) -> Likeness {
   claim if a.label == b.label { result.points == same_label and result.is_plausible }
   claim if a.label != b.label { result.points + margin <= same_label }
+  claim if b.is_separate_from(a.label) { result.points == 0 and not result.is_plausible }
 
   // Labels never match on their section and units alone, nor if their words rule each other out.
   claim if result.is_plausible and a.label != b.label {
@@ -48,6 +61,7 @@ pub fn likeness(a: Topic, b: Topic) -> Likeness {
   }
 
   if a.label == b.label { return Likeness { points: same_label, is_plausible: true } }
+  if b.is_separate_from(a.label) { return Likeness { points: 0, is_plausible: false } }
   (x, y) = (a.wording, b.wording)
   word_percent = overlap(x.words, y.words, x.section, y.section)
   if word_percent == 0 or words.contradict(x, y) {
@@ -73,16 +87,20 @@ pub fn likeness(a: Topic, b: Topic) -> Likeness {
   }
 }
 
-// Two labels that only differ in fillers or synonyms are a tie for any third.
+// Two labels that only differ in fillers or synonyms are a tie for any third, unless the team has
+// settled it.
 pub proof fn paraphrases_tie(a: Topic, b: Topic, third: Topic) {
   require a.wording == b.wording, a.label.units == b.label.units
   require third.label != a.label, third.label != b.label
+  require a.is_separate_from(third.label) == b.is_separate_from(third.label)
+  require third.is_separate_from(a.label) == third.is_separate_from(b.label)
   claim likeness(third, a) == likeness(third, b) and likeness(a, third) == likeness(b, third)
 }
 
 // A label that has kept its keywords, section and units is never in a tie with one that hasn't.
 pub proof fn paraphrase_leads(a: Topic, same: Topic, other: Topic) {
   require same.wording == a.wording, same.label.units == a.label.units, other.label != a.label
+  require not same.is_separate_from(a.label)
   require not is_same_set(a.wording.words, other.wording.words)
     or not is_same_set(a.wording.section, other.wording.section)
     or other.label.units != a.label.units

@@ -5,11 +5,13 @@ import exec
 import io
 import printf
 import settings { SizeBase }
+import system
 import tasks
 import unix { Stderr, Terminal }
 import ./compare { Rules }
+import ./decisions { Decisions }
 import ./numbers { Tolerance }
-import ./outcome { Outcome, exit_code }
+import ./outcome { Outcome, exit_code, not_needed }
 import ./recording { Recording }
 import ./release { Limits }
 import ./replay { replay }
@@ -40,6 +42,7 @@ data Options {
   // type this at a question with these words, if it gets no old answer
   answers: List<(Text, Text)>,
   renames: List<(Text, Text)>,  // replace this wording in the recordings' questions and figures
+  decisions: cli.File?,         // the team's decisions about this release, one on each line
   jobs: Jobs = 1,               // how many sessions to run at once
   timeout: Duration = 60s,      // how long a session may take
   max_output: ByteCount?,       // how much a session may print (default: 16M)
@@ -57,6 +60,7 @@ Options is cli.Cli {
   ignore as "--ignore WORDS",
   answers as "--answer WORDS=VALUE",
   renames as "--rename OLD=NEW",
+  decisions as "--decisions FILE",
   jobs as "-j --jobs N",
   max_output as "--max-output SIZE"
 }
@@ -98,6 +102,14 @@ fn read_sessions(file: cli.File) -> List<Session> {
 
 fn is_hidden(path: Str) -> Bool { path.starts_with(".") or path.contains("/.") }
 
+fn read_decisions(file: cli.File) -> Decisions {
+  text = io.read_text(file.path())
+  Decisions.read(text) catch mistake {
+    message = system.unquoted_line(mistake.problem.message)
+    fail error.other("{file.text()}: line {mistake.line}: {message}")
+  }
+}
+
 // File names and the release's output could otherwise take over the user's terminal.
 fn print(lines: [Text]) {
   for line in lines { Console.print(printf.replace_control_chars(line)) }
@@ -108,6 +120,7 @@ fn show_progress(text: Str) {
 }
 
 fn replay_all(files: [cli.File], options: Options) -> u8 {
+  decisions = if options.decisions is some(file) { read_decisions(file) } else { Decisions {} }
   var sessions = List<Session>()
   for file in files { sessions.append(read_sessions(file)) }
   for edit session in sessions { session.recording.rename(options.renames) }
@@ -118,7 +131,7 @@ fn replay_all(files: [cli.File], options: Options) -> u8 {
 
   runs = tasks.map(List.filled_by(sessions.size, at => at), max_tasks: options.jobs, at => {
     show_progress("replaying {at + 1} of {sessions.size}")
-    replay(sessions[at].recording, command, limits, options.answers)
+    replay(sessions[at].recording, command, limits, options.answers, decisions)
   })
 
   // Comparing waits till now, so that a large table can't use up another session's time.
@@ -129,7 +142,9 @@ fn replay_all(files: [cli.File], options: Options) -> u8 {
   }
 
   for outcome in outcomes { print(report.session_lines(outcome) + [""]) }
-  print(summary.lines(outcomes) + [report.totals(outcomes)])
+  print(summary.lines(outcomes))
+  print(not_needed(decisions, outcomes).map(source => "Not needed: {source}"))
+  print([report.totals(outcomes)])
   exit_code(outcomes)
 }
 

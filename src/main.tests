@@ -647,3 +647,26 @@ test "a reordered menu after the results isn't a changed calculation" with scena
     expect Exec.stdin_of(Exec.calls.size - 1) == "2\r\r1\r"
   })
 }
+
+fn replayed_with(decided: Str, logs: [(Str, Str)], options: Str = "") -> CommandResult {
+  scenarios.write_file("decisions.txt", decided)
+  for (name, log) in logs { scenarios.write_file(name, log) }
+  names = logs.map(log => log.0).join(" ")
+  run_command("replay -r tune --decisions decisions.txt {options} {names}")
+}
+
+test "nothing is run if the decisions can't be read" with scenarios {
+  with_tool(() => {
+    Exec.register("tune", calculator())
+    expect run_command("replay -r tune --decisions x old.log")
+      == CommandResult { exit_code: 2, stderr: "reprise: \"x\": no such file or folder\n" }
+    expect run_command("replay -r tune --decisions all old.log").exit_code == 2
+    stderr = """
+      reprise: "decisions.txt": line 2: expected separate "RECORDED QUESTION" from "LIVE QUESTION"
+
+      """
+    expect replayed_with("\nseparate a from b", [("a.txt", session)])
+      == CommandResult { exit_code: 2, stderr }
+    expect Exec.calls.is_empty()
+  })
+}

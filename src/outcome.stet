@@ -1,5 +1,6 @@
 // Works out what one replay showed: the fate of each answer and figure, and the verdict.
 import ./compare { Comparison, Rules }
+import ./decisions { Decisions, Source }
 import ./figures { Figure }
 import ./ledger { Exchange, Ledger, yes_or_no }
 import ./numbers { Number }
@@ -298,6 +299,18 @@ pub fn Outcome.verdict(self) -> Verdict {
     and @fates.all(fate => fate is :used(_) | :rejected | :printed | :ignored)
     and @run.ledger.exchanges.all(exchange => changed_default(@run.ledger, exchange) is none)
   if is_same { :same } else { :different }
+}
+
+// Returns the lines of the decisions that no session had a use for.
+pub fn not_needed(decisions: Decisions, outcomes: [Outcome]) -> List<Source> {
+  var needed = Set<Int>()
+  for outcome in outcomes {
+    for line in decisions.separations {
+      if outcome.run.ledger.has_met(line) { _ = needed.add(line.source.number) }
+    }
+  }
+
+  decisions.sources.filter(source => not needed.has(source.number))
 }
 
 pub fn exit_code(outcomes: [Outcome]) -> u8 {

@@ -1,6 +1,7 @@
 // Plays one recording against the release.
 import ./figures { Figure }
 import ./capitals { Capitals, is_reading_of }
+import ./decisions { Decisions }
 import ./ledger { Ledger }
 import ./prose { Prose }
 import ./recording { Recording }
@@ -25,13 +26,14 @@ pub fn replay(
   command: Command,
   limits: Limits,
   supplied: [(Text, Text)] = [],
+  decisions: Decisions = Decisions {},
 ) -> Run {
   // The listing is made from the ledger, so that has to have every recorded answer.
   claim if succeeds { is_reading_of(result.ledger.answers, recording.answers) }
   claim if succeeds { result.ending is not none or result.ledger.has_given_up() }
 
   deadline = Clock.monotonic() + limits.time
-  var ledger = Ledger.new(recording.answers, supplied), capitals = Capitals.new()
+  var ledger = Ledger.new(recording.answers, supplied, decisions), capitals = Capitals.new()
   loop {
     remaining = Limits { ..limits, time: deadline - Clock.monotonic() }
     if attempt(recording, edit ledger, edit capitals, command, remaining) is some(run) {

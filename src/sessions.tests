@@ -1,6 +1,7 @@
 // Builds the outcome of a replay from two transcripts, with no child process.
 import ./compare { Rules }
 import ./capitals { Capitals }
+import ./decisions { Decisions }
 import ./ledger { Ledger }
 import ./numbers { Tolerance }
 import ./outcome { Outcome }
@@ -8,16 +9,29 @@ import ./recording { Recording }
 import ./replay { Run }
 import ./transcript { Transcript }
 
-// The release waits at each of its lines that ends with an underscore.
-pub fn outcome_of(name: Str, log: Str, release: Str, ignored: List<Text> = []) -> Outcome {
+// The release waits at each of its lines that ends with an underscore. `decided` is the text of a
+// file of decisions.
+pub fn outcome_of(
+  name: Str,
+  log: Str,
+  release: Str,
+  ignored: List<Text> = [],
+  decided: Str = "",
+) -> Outcome {
+  decisions = Decisions.read(decided) catch _ { panic("a mistake in the decisions") }
   recording = Recording.read(log.lines().map(line => copy line))
   rules = Rules { tolerance: Tolerance.read("1%") else panic("a tolerance"), ignored }
-  var ledger = Ledger.new(recording.answers), capitals = Capitals.new()
+  var ledger = Ledger.new(recording.answers, decisions: decisions), capitals = Capitals.new()
   loop {
     if play(recording, edit ledger, edit capitals, release) is some(run) {
       return Outcome(name, recording, run, rules)
     }
   }
+}
+
+// Returns what was typed at each question, with "!" where the replay gave up.
+pub fn typed_in(outcome: Outcome) -> List<Text> {
+  outcome.run.ledger.exchanges.map(exchange => exchange.typed else "!")
 }
 
 fn play(recording: Recording, edit ledger: Ledger, edit capitals: Capitals, release: Str) -> Run? {

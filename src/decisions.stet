@@ -1,0 +1,94 @@
+// The team's decisions about a release, as they're read from the file that --decisions names.
+import ./labels { Label }
+
+// A line of the file. The first has the number 1.
+pub data Source { number: Int, text: Text }
+
+pub Source is Shown {
+  fn text(self) -> Text { "line {@number}: {@text}" }
+}
+
+pub data Separation { source: Source, recorded: Text, live: Text }
+
+// Each list is in the file's order.
+pub data Decisions { sources: List<Source> = [], separations: List<Separation> = [] }
+
+// Returns the names of the live questions that this recorded one doesn't match.
+pub fn Decisions.separate_from(self, recorded: Label) -> List<Text> {
+  @separations.filter(line => recorded.is_named(line.recorded)).map(line => line.live)
+}
+
+pub table Problem | message: Str {
+  unknown         | "a decision starts with separate"
+  separate        | `expected separate "RECORDED QUESTION" from "LIVE QUESTION"`
+}
+
+pub data Mistake { line: Int, problem: Problem }
+
+pub fn Decisions.read(file: Str) -> Decisions {
+  var decisions = Decisions {}
+  for at, line in file.lines() {
+    source = Source { number: at + 1, text: line.trim() }
+    if source.text == "" or source.text.starts_with("#") { continue }
+    decisions.add(source) catch problem { fail Mistake { line: source.number, problem } }
+  }
+
+  decisions
+}
+
+fn Decisions.add(edit self, source: Source) {
+  fields = fields_of(source.text)
+  match fields {
+    ["separate", ..] =>
+      @separations.push(read_separation(source, fields) else fail Problem.separate)
+    else => fail Problem.unknown
+  }
+
+  @sources.push(source)
+}
+
+fn read_separation(source: Source, fields: [Str]) -> Separation? {
+  [_, recorded, "from", live] = fields else return none
+  Separation { source, recorded: try name_in(recorded), live: try name_in(live) }
+}
+
+const spaces = ascii_set(" \t")
+
+// Splits a line into its words and its quoted texts, which keep their quotes.
+fn fields_of(line: Str) -> List<Str> {
+  var fields = List<Str>(), rest = line
+  while rest != "" {
+    end = (if rest[0] == '"' { end_of_quoted(rest) } else { rest.find_in(spaces) }) else rest.size
+    fields.push(rest[..end])
+    rest = rest[end..].trim_start()
+  }
+
+  fields
+}
+
+// A name may have quotes of its own, so it only ends where the decision plainly goes on.
+fn end_of_quoted(text: Str) -> Size? {
+  for end in 2..text.size {
+    if text[end - 1] != '"' or not spaces.has(text[end]) { continue }
+    rest = text[end..]
+    is_before_quoted =
+      rest.words().first() is some("from" | "to") and rest.words().get(1)?.starts_with("\"") == true
+    if is_before_quoted or not rest.has('"') { return end }
+  }
+
+  none
+}
+
+// It's none for two quoted texts in a row, as in `"a" or "b"`.
+fn unquoted(field: Str) -> Str? {
+  inside = try (try field.strip_prefix("\"")).strip_suffix("\"")
+  is_two = inside.split('"').list() is [_, between, _, ..]
+    and between.starts_with(" ")
+    and between.ends_with(" ")
+  if is_two { none } else { inside }
+}
+
+fn name_in(field: Str) -> Str? {
+  name = try unquoted(field)
+  if name.is_blank() { none } else { name }
+}

@@ -1,0 +1,41 @@
+test "blank lines and comments are skipped, but counted" {
+  decisions =
+    Decisions.read("\u{feff}# Release 2\r\n\r\n  # Why\n separate  \"a\"\tfrom \"b\" \r\n")
+  source = Source { number: 4, text: "separate  \"a\"\tfrom \"b\"" }
+  expect decisions.sources == [source]
+  expect decisions.separations == [Separation { source, recorded: "a", live: "b" }]
+}
+
+test "a name may have quotes and a decision's own words in it" {
+  name = each(`Path from hub to tip`, `Bore of the 2" to 3" pipe`, `Use "a" or "b"`, `Gain #2 (°C)`)
+  line = Decisions.read("separate \"{name}\" from \"{name}\"").separations[0]
+  expect line.recorded == name and line.live == name
+}
+
+test "a malformed line is refused by its number" {
+  (line, problem) = each(
+    (`split "a" from "b"`, Problem.unknown),
+    (`separate`, :separate),
+    (`separate a from b`, :separate),
+    (`separate "a" from "b`, :separate),
+    (`separate "a from "b"`, :separate),
+    (`separate "a" from "`, :separate),
+    (`separate "a" to "b"`, :separate),
+    (`separate "" from "b"`, :separate),
+    (`separate "a" from "b" # why`, :separate),
+    (`separate "a" from "b" "c"`, :separate),
+    (`separate "a" and "b" from "c"`, :separate),
+    (`separate "a" from "b" from "c"`, :separate),
+  )
+
+  expect mistake_in("# Release 2\n{line}\nnonsense") == Mistake { line: 2, problem }
+}
+
+fn mistake_in(file: Str) -> Mistake? {
+  _ = Decisions.read(file) catch mistake { return mistake }
+  none
+}
+
+test "any text can be tried as a decision" (text: Text) {
+  _ = mistake_in(each("", "separate \"") + text)
+}
