@@ -3,7 +3,9 @@ import ./blame { Blame }
 import ./compare { Comparison }
 import ./labels { Label }
 import ./ledger { Exchange, Ledger }
-import ./outcome { Outcome, changed_default, has_other_default }
+import ./outcome {
+  Outcome, accepted_default, changed_default, has_accepted_default, has_other_default,
+}
 import ./prose { Line }
 import ./report { or_nothing }
 
@@ -25,10 +27,18 @@ pub type Cause =
   | other_remarks
   | extra_figures
   | rewording
+  | accepted
 
 // `session` is a position among the outcomes. `effect` says what differed, in words that are the
-// same for other sessions. `percent` is how far a figure moved.
-pub data Difference { session: Size, cause: Cause, effect: Text, percent: F64? = none }
+// same for other sessions. `percent` is how far a figure moved, and `line` is the number of the
+// decision that covers it.
+pub data Difference {
+  session: Size,
+  cause: Cause,
+  effect: Text,
+  percent: F64? = none,
+  line: Int? = none,
+}
 
 spec fn lists(found: [Difference], session: Int, cause: Cause) -> Bool {
   any difference in found { difference.session == session and difference.cause == cause }
@@ -53,6 +63,10 @@ spec fn refusal_of(exchange: Exchange) -> Cause? {
   }
 }
 
+spec fn has_unaccepted_default(ledger: Ledger, exchange: Exchange) -> Bool {
+  has_other_default(ledger, exchange) and not has_accepted_default(ledger, exchange)
+}
+
 // Whether all that went differently in one session is among the differences.
 pub spec fn covers(found: [Difference], session: Int, outcome: Outcome) -> Bool {
   (ledger, ending) = (outcome.run.ledger, outcome.run.ending)
@@ -60,7 +74,7 @@ pub spec fn covers(found: [Difference], session: Int, outcome: Outcome) -> Bool 
     if refusal_of(exchange) is some(cause) { lists(found, session, cause) }
   })
     and (every exchange in ledger.exchanges {
-      if has_other_default(ledger, exchange) {
+      if has_unaccepted_default(ledger, exchange) {
         lists(found, session, :changed_default(exchange.question.label))
       }
     })
@@ -72,6 +86,13 @@ pub spec fn covers(found: [Difference], session: Int, outcome: Outcome) -> Bool 
     })
     and (every remark in outcome.remark_changes.lost {
       lists_effect(found, session, loss_of(remark))
+    })
+    and (every source in outcome.covering_lines() {
+      any difference in found {
+        difference.session == session
+          and difference.cause == :accepted
+          and difference.line == source.number
+      }
     })
     and (ending is none or ending == :exited(0) or any difference in found {
       difference.session == session and difference.cause is :broke_off(_)
@@ -119,6 +140,9 @@ fn session_differences(session: Size, outcome: Outcome, blame: Blame) -> List<Di
   changes.map(((cause, effect)) => Difference { session, cause, effect })
     + outcome.comparisons.filter_map(comparison => figure_difference(session, comparison, blame))
     + remark_effects(outcome).map(effect => Difference { session, cause: :other_remarks, effect })
+    + outcome.covering_lines().map(source => {
+      Difference { session, cause: :accepted, effect: "{source}", line: source.number }
+    })
 }
 
 fn remark_effects(outcome: Outcome) -> List<Text> {
@@ -136,7 +160,7 @@ fn question_changes(outcome: Outcome) -> List<(Cause, Text)> {
   }
 
   claim every exchange in outcome.run.ledger.exchanges {
-    if has_other_default(outcome.run.ledger, exchange) {
+    if has_unaccepted_default(outcome.run.ledger, exchange) {
       any change in result { change.0 == :changed_default(exchange.question.label) }
     }
   }
@@ -160,7 +184,7 @@ fn question_changes(outcome: Outcome) -> List<(Cause, Text)> {
 
 fn exchange_changes(ledger: Ledger, exchange: Exchange) -> List<(Cause, Text)> {
   claim if refusal_of(exchange) is some(cause) { result.first()?.0 == cause }
-  claim if has_other_default(ledger, exchange) {
+  claim if has_unaccepted_default(ledger, exchange) {
     result.first()?.0 == :changed_default(exchange.question.label)
   }
 
@@ -189,7 +213,8 @@ fn exchange_changes(ledger: Ledger, exchange: Exchange) -> List<(Cause, Text)> {
     :reused(at) => {
       answer = ledger.answers[at]
       var changes = List<(Cause, Text)>()
-      if changed_default(ledger, exchange) is some((before, after)) {
+      if changed_default(ledger, exchange) is some((before, after))
+          and accepted_default(ledger, exchange) is none {
         kept = if answer.typed != "" {
           "a typed answer overrode it"
         } else if before is none {

@@ -1,5 +1,6 @@
 // The team's decisions about a release, as they're read from the file that --decisions names.
 import ./labels { Label }
+import ./report { or_nothing }
 
 // A line of the file. The first has the number 1.
 pub data Source { number: Int, text: Text }
@@ -10,8 +11,15 @@ pub Source is Shown {
 
 pub data Separation { source: Source, recorded: Text, live: Text }
 
+// `from` and `to` are as the listing prints them.
+pub data AcceptedDefault { source: Source, name: Text, from: Text, to: Text }
+
 // Each list is in the file's order.
-pub data Decisions { sources: List<Source> = [], separations: List<Separation> = [] }
+pub data Decisions {
+  sources: List<Source> = [],
+  separations: List<Separation> = [],
+  defaults: List<AcceptedDefault> = [],
+}
 
 // Returns the names of the live questions that this recorded one doesn't match.
 pub fn Decisions.separate_from(self, recorded: Label) -> List<Text> {
@@ -19,8 +27,9 @@ pub fn Decisions.separate_from(self, recorded: Label) -> List<Text> {
 }
 
 pub table Problem | message: Str {
-  unknown         | "a decision starts with separate"
+  unknown         | "a decision starts with separate or accept default"
   separate        | `expected separate "RECORDED QUESTION" from "LIVE QUESTION"`
+  default         | `expected accept default "QUESTION" from "OLD" to "NEW"`
 }
 
 pub data Mistake { line: Int, problem: Problem }
@@ -41,6 +50,8 @@ fn Decisions.add(edit self, source: Source) {
   match fields {
     ["separate", ..] =>
       @separations.push(read_separation(source, fields) else fail Problem.separate)
+    ["accept", "default", ..] =>
+      @defaults.push(read_default(source, fields) else fail Problem.default)
     else => fail Problem.unknown
   }
 
@@ -50,6 +61,16 @@ fn Decisions.add(edit self, source: Source) {
 fn read_separation(source: Source, fields: [Str]) -> Separation? {
   [_, recorded, "from", live] = fields else return none
   Separation { source, recorded: try name_in(recorded), live: try name_in(live) }
+}
+
+fn read_default(source: Source, fields: [Str]) -> AcceptedDefault? {
+  [_, _, name, "from", from, "to", to] = fields else return none
+  AcceptedDefault {
+    source,
+    name: try name_in(name),
+    from: or_nothing(try unquoted(from)),
+    to: or_nothing(try unquoted(to)),
+  }
 }
 
 const spaces = ascii_set(" \t")

@@ -26,6 +26,10 @@ test "a malformed line is refused by its number" {
     (`separate "a" from "b" "c"`, :separate),
     (`separate "a" and "b" from "c"`, :separate),
     (`separate "a" from "b" from "c"`, :separate),
+    (`accept "a" from "1" to "2"`, :unknown),
+    (`accept default "a" from 1 to 2`, :default),
+    (`accept default "a" from "1"`, :default),
+    (`accept default "a" from "1" to "2" to "3"`, :default),
   )
 
   expect mistake_in("# Release 2\n{line}\nnonsense") == Mistake { line: 2, problem }

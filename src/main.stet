@@ -144,7 +144,7 @@ fn replay_all(files: [cli.File], options: Options) -> u8 {
   for outcome in outcomes { print(report.session_lines(outcome) + [""]) }
   print(summary.lines(outcomes))
   print(not_needed(decisions, outcomes).map(source => "Not needed: {source}"))
-  print([report.totals(outcomes)])
+  print([report.totals(outcomes, has_decisions: options.decisions is not none)])
   exit_code(outcomes)
 }
 

@@ -7,6 +7,7 @@ import ./numbers { Number }
 import ./recording { Answer, Recording }
 import ./remarks { Changes }
 import ./replay { Run }
+import ./report { or_nothing }
 
 // What became of a recorded answer. A number is the position of an exchange in the ledger.
 pub type Fate =
@@ -261,8 +262,38 @@ pub fn is_same_value(a: Str, b: Str) -> Bool {
     or (yes_or_no(a) is some(choice) and yes_or_no(b) == choice)
 }
 
+// Returns the first line that accepts the change of this exchange's default.
+pub fn accepted_default(ledger: Ledger, exchange: Exchange) -> Source? {
+  claim (result is not none) == has_accepted_default(ledger, exchange)
+
+  (before, after) = try changed_default(ledger, exchange)
+  recorded = ledger.answers[try exchange.decision.answer()].question
+  ledger.decisions.defaults.first_where(line => {
+    (recorded.label.is_named(line.name) or exchange.question.label.is_named(line.name))
+      and is_same_value(line.from, or_nothing(before))
+      and is_same_value(line.to, or_nothing(after))
+  })?.source
+}
+
+// Whether the default has changed, and a line has the question's name and both values.
+pub spec fn has_accepted_default(ledger: Ledger, exchange: Exchange) -> Bool {
+  at = exchange.decision.answer() else return false
+  answer = ledger.answers.get(at) else return false
+  has_other_default(ledger, exchange) and any line in ledger.decisions.defaults {
+    (answer.question.label.is_named(line.name) or exchange.question.label.is_named(line.name))
+      and is_one_value(line.from, or_nothing(answer.question.default))
+      and is_one_value(line.to, or_nothing(exchange.question.default))
+  }
+}
+
+// Returns the line that covers each change, for those that have one.
+pub fn Outcome.covering_lines(self) -> List<Source> {
+  @run.ledger.exchanges.filter_map(exchange => accepted_default(@run.ledger, exchange))
+}
+
 pub table Verdict | exit_code: u8 {
   same            | 0
+  accepted        | 0
   different       | 1
   unchecked       | 3
 }
@@ -284,7 +315,12 @@ pub fn Outcome.verdict(self) -> Verdict {
 
   claim if result == :same { @remark_changes.lost.is_empty() }
 
-  // Nor is it held back without one of those reasons.
+  // "Accepted" is only said of a complete run, in which a line covers each of those changes.
+  claim if result == :accepted { @run.ending == :exited(0) and @comparisons.size > 0 }
+  claim if result != :unchecked { (result != :different) == @is_all_covered() }
+  claim if result == :accepted { not @is_unchanged() }
+
+  // Neither is held back without one of those reasons.
   claim (result == :unchecked) == (@run.ending != :exited(0) or @comparisons.size == 0)
   claim if result == :different {
     (any comparison in @comparisons { comparison.shift is not :held(_) })
@@ -294,17 +330,36 @@ pub fn Outcome.verdict(self) -> Verdict {
   }
 
   if not @run.is_complete() or @comparisons.is_empty() { return :unchecked }
-  is_same = @comparisons.all(comparison => comparison.shift is :held(_))
+  is_covered = @comparisons.all(comparison => comparison.shift is :held(_))
     and @remark_changes.lost.is_empty()
     and @fates.all(fate => fate is :used(_) | :rejected | :printed | :ignored)
-    and @run.ledger.exchanges.all(exchange => changed_default(@run.ledger, exchange) is none)
-  if is_same { :same } else { :different }
+    and @run.ledger.exchanges.all(exchange => {
+      changed_default(@run.ledger, exchange) is none
+        or accepted_default(@run.ledger, exchange) is not none
+    })
+
+  if not is_covered { return :different }
+  if @covering_lines().is_empty() { :same } else { :accepted }
+}
+
+spec fn Outcome.is_unchanged(self) -> Bool {
+  every exchange in @run.ledger.exchanges { not has_other_default(@run.ledger, exchange) }
+}
+
+spec fn Outcome.is_all_covered(self) -> Bool {
+  (every comparison in @comparisons { comparison.shift is :held(_) })
+    and @remark_changes.lost.is_empty()
+    and (every fate in @fates { fate is not :withheld(_) | :not_asked | :not_reached })
+    and every exchange in @run.ledger.exchanges {
+      not has_other_default(@run.ledger, exchange) or has_accepted_default(@run.ledger, exchange)
+    }
 }
 
 // Returns the lines of the decisions that no session had a use for.
 pub fn not_needed(decisions: Decisions, outcomes: [Outcome]) -> List<Source> {
   var needed = Set<Int>()
   for outcome in outcomes {
+    for source in outcome.covering_lines() { _ = needed.add(source.number) }
     for line in decisions.separations {
       if outcome.run.ledger.has_met(line) { _ = needed.add(line.source.number) }
     }
@@ -315,7 +370,7 @@ pub fn not_needed(decisions: Decisions, outcomes: [Outcome]) -> List<Source> {
 
 pub fn exit_code(outcomes: [Outcome]) -> u8 {
   require outcomes.size > 0
-  claim (result == 0) == every outcome in outcomes { outcome.verdict() == :same }
+  claim (result == 0) == every outcome in outcomes { outcome.verdict() is :same | :accepted }
   claim (result == 3) == any outcome in outcomes { outcome.verdict() == :unchecked }
   claim result is 0 | 1 | 3
 

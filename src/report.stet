@@ -1,9 +1,10 @@
 // The words and layout of what's printed about one session.
 import ./compare { Comparison }
+import ./decisions { Source }
 import ./figures { Figure }
 import ./ledger { Exchange, Ledger }
 import ./numbers { Number }
-import ./outcome { Fate, Outcome, Verdict, changed_default }
+import ./outcome { Fate, Outcome, Verdict, accepted_default, changed_default }
 import ./recording { Answer, Recording }
 import ./replay { Run }
 
@@ -38,8 +39,9 @@ pub fn session_lines(outcome: Outcome) -> List<Text> {
   lines
 }
 
-pub fn totals(outcomes: [Outcome]) -> Text {
-  counts = Verdict.all.map(
+pub fn totals(outcomes: [Outcome], has_decisions: Bool) -> Text {
+  verdicts = Verdict.all.filter(verdict => has_decisions or verdict != :accepted)
+  counts = verdicts.map(
     verdict => "{outcomes.count(outcome => outcome.verdict() == verdict).with_commas()} {verdict}"
   )
   "{outcomes.size.with_noun("session", "sessions")}: {counts.join(", ")}"
@@ -82,11 +84,17 @@ fn use_notes(ledger: Ledger, answer: Answer, exchange: Exchange) -> List<Text> {
   var notes = List<Text>()
   label = exchange.question.label
   if label != answer.question.label { notes.push("now asked as \"{label}\"") }
-  if changed_default(ledger, exchange) is some((before, after)) {
-    notes.push("the default changed from {or_nothing(before)} to {or_nothing(after)}")
-  }
+  notes + default_notes(ledger, exchange)
+}
 
-  notes
+fn default_notes(ledger: Ledger, exchange: Exchange) -> List<Text> {
+  (before, after) = changed_default(ledger, exchange) else return []
+  ["the default changed from {or_nothing(before)} to {or_nothing(after)}"]
+    + acceptance_notes(accepted_default(ledger, exchange))
+}
+
+fn acceptance_notes(line: Source?) -> List<Text> {
+  if line is some(source) { ["accepted by line {source.number}"] } else { [] }
 }
 
 fn why_withheld(ledger: Ledger, exchange: Exchange) -> Text {

@@ -29,22 +29,25 @@ fn group(differences: [Difference]) -> List<Group> {
   groups
 }
 
-// The causes that touch the most sessions come first, apart from those that do no harm.
+// The causes that touch the most sessions come first, apart from those that do no harm. What's
+// accepted comes last.
 pub fn lines(outcomes: [Outcome]) -> List<Text> {
   // The group of every difference is printed.
   claim every difference in causes.differences(outcomes) {
     any at in 0..result.size { result.has(numbered_title(at, difference.cause)) }
   }
 
-  groups = group(causes.differences(outcomes))
-    .sorted_by(found => (is_harmless(found.cause, outcomes), -sessions_of(found.members).size))
+  groups = group(causes.differences(outcomes)).sorted_by(found => {
+    (found.cause is :accepted, is_harmless(found.cause, outcomes), -sessions_of(found.members).size)
+  })
+
   if groups.is_empty() { return [] }
 
   var written: List<Text> = ["Differences by likely cause", ""]
   for at, found in groups {
     sessions = sessions_of(found.members)
     written.push(numbered_title(at, found.cause))
-    for effect, members in found.members.group_by(difference => difference.effect) {
+    for effect, members in by_effect(found) {
       count = sessions_of(members).size.with_noun("session", "sessions")
       written.push("   - {effect}{spread(members)} ({count})")
     }
@@ -60,6 +63,17 @@ pub fn lines(outcomes: [Outcome]) -> List<Text> {
   }
 
   written
+}
+
+// The decisions are quoted in the file's order.
+fn by_effect(found: Group) -> Map<Text, List<Difference>> {
+  if found.cause is not :accepted {
+    return found.members.group_by(difference => difference.effect)
+  }
+
+  found.members
+    .sorted_by(difference => difference.line else panic("a line covers it"))
+    .group_by(difference => difference.effect)
 }
 
 fn is_harmless(cause: Cause, outcomes: [Outcome]) -> Bool {
@@ -95,6 +109,7 @@ fn title(cause: Cause) -> Text {
     :other_remarks => "The results say something else"
     :extra_figures => "New figures are printed"
     :rewording => "Questions were reworded, and got their old answers"
+    :accepted => "Accepted in the decisions"
   }
 }
 
