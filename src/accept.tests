@@ -1,5 +1,5 @@
 // These tests begin with the text of two sessions, and of the lines that accept their changes.
-import ./outcome { Outcome, not_needed }
+import ./outcome { Outcome, Verdict, not_needed }
 import ./report
 import ./sessions { outcome_of, typed_in }
 import ./summary
@@ -50,4 +50,66 @@ test "the first line that fits counts, and its group comes after the harmless on
   expect summary.lines([outcome]).filter(line => line.contains(". "))
     == ["1. Questions were reworded, and got their old answers", "2. Accepted in the decisions"]
   expect not_needed(outcome.run.ledger.decisions, [outcome]).map(line => line.number) == [1, 3]
+}
+
+fn with_gains(before: Str, after: Str, decided: Str) -> Outcome {
+  outcome_of("s", "Go? y\nProportional gain = {before}", "Go? _\nKp = {after}", decided: decided)
+}
+
+test "a move is accepted as whole-number arithmetic says" (before: i8, after: i8, width: u8) {
+  (moved, base) = ((Int(after) - before) * 100, Int(before).abs())
+  percent = moved / max(base, 1)
+  low = percent + each(-1, 0, 1) - each(0, Int(width))
+  high = low + width
+  line = "accept move \"{each("Kp", "Proportional gain")}\" from {low}% to {high}.0%"
+  expect with_gains("{before}e-1", "{after}0e-2", line).verdict()
+    == if moved.abs() <= base {
+      :same
+    } else if base > 0 and low * base <= moved <= high * base {
+      :accepted
+    } else {
+      :different
+    }
+}
+
+test "only a move that has a percentage is accepted" {
+  (before, after) = each(("0", "1"), ("1 2", "2 4"), ("1", "NaN"), ("1", "2 s"), ("1", ""))
+  expect with_gains(before, after, `accept move "Kp" from -1e9% to +1e9%`).verdict() == :different
+}
+
+test "an accepted move gets the last note, and doesn't count as held" {
+  decided = """
+    accept move "Ki" from 50% to 50%
+    accept move "Kp" from 50% to 50%
+    accept move "Proportional gain" from 0% to 100%
+    """
+  expect report.session_lines(with_gains("2", "3", decided))[2..].map(line => line.trim()) == [
+    "moved    Proportional gain = 2, now 3 (+50.0%)",
+    `now printed as "Kp"`,
+    "accepted by line 2",
+    "held     0 of 1 figure",
+  ]
+}
+
+test "a session isn't accepted if any other change is left, or it doesn't reach its end" {
+  log = "Damping [0.7]: \nPower (kW) [5]: 3\n== Results ==\nKp = 2\nKi = 1 s\nAll is well"
+  release = "Damping [0.8]: _\nPower (kW) [5]: _\n== Results ==\nKp = 3\nKi = 1 s\nAll is well"
+  decided = default_line("0.7", "0.8", "Damping") + `accept move "Results / Kp" from 50% to 50%`
+  (before, after, verdict) = each(
+    ("Ki = 1 s", "Ki = 1.001 s\nMass = 4", Verdict.accepted),
+    ("Power", "Tilt [5]: _\nPower", :accepted),
+    ("[5]", "[6]", :different),
+    ("kW", "MW", :different),
+    ("Power (kW) [5]: _", "", :different),
+    ("Ki = 1 s", "Ki = 1.5 s", :different),
+    ("Ki = 1 s", "Ki = 1 ms", :different),
+    ("Ki = 1 s", "", :different),
+    ("well", "lost", :different),
+    ("Power", "Tilt: _\nPower", :unchecked),
+  )
+
+  outcome = outcome_of("s", log, release.replace(before, after), decided: decided)
+  written = summary.lines([outcome]).join("\n")
+  expect outcome.verdict() == verdict and written.count("line 1: ") == 1
+  expect not written.contains("changed in \"Damping") and not written.contains("Kp moved")
 }

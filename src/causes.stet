@@ -82,7 +82,9 @@ pub spec fn covers(found: [Difference], session: Int, outcome: Outcome) -> Bool 
       if outcome.fates[at] is :not_asked { lists(found, session, :dropped(answer.question.label)) }
     })
     and (every comparison in outcome.comparisons {
-      comparison.shift is :held(_) or lists_effect(found, session, effect_of(comparison))
+      comparison.shift is :held(_)
+        or comparison.acceptance is not none
+        or lists_effect(found, session, effect_of(comparison))
     })
     and (every remark in outcome.remark_changes.lost {
       lists_effect(found, session, loss_of(remark))
@@ -257,11 +259,12 @@ fn other_changes(outcome: Outcome) -> List<(Cause, Text)> {
 }
 
 fn figure_difference(session: Size, comparison: Comparison, blame: Blame) -> Difference? {
-  claim (result is none) == (comparison.shift is :held(_))
+  claim (result is none) == (comparison.shift is :held(_) or comparison.acceptance is not none)
   claim if result is some(found) {
     found.session == session and found.effect == effect_of(comparison)
   }
 
+  if comparison.acceptance is not none { return none }
   (before, effect) = (comparison.before, effect_of(comparison))
   match comparison.shift {
     :held(_) => none

@@ -1,9 +1,10 @@
 // Compares the final figures of an old session with those of its replay.
+import ./decisions { Decisions, Source }
 import ./figures { Figure }
 import ./labels { Label }
 import ./likeness { Topic }
 import ./matching
-import ./numbers { Template, Tolerance }
+import ./numbers { Number, Template, Tolerance }
 import ./units { closings_differ }
 
 // `special` has tolerances for the figures with certain names, of which the last that fits counts.
@@ -11,6 +12,7 @@ pub data Rules {
   tolerance: Tolerance,
   special: List<(Text, Tolerance)> = [],
   ignored: List<Text> = [],
+  decisions: Decisions = Decisions {},
 }
 
 pub fn Rules.ignores(self, label: Label) -> Bool {
@@ -32,7 +34,8 @@ pub fn Rules.tolerance_for(self, before: Label, after: Label) -> Tolerance {
 // What became of an old figure. Each case holds the new one.
 pub type Shift = held(Figure) | moved(Figure) | other_units(Figure) | ambiguous | missing
 
-pub data Comparison { before: Figure, shift: Shift }
+// `acceptance` is the line of the decisions that covers a move.
+pub data Comparison { before: Figure, shift: Shift, acceptance: Source? = none }
 
 pub fn Comparison.after(self) -> Figure? {
   if @shift is :held(figure) | :moved(figure) | :other_units(figure) { figure } else { none }
@@ -62,21 +65,34 @@ pub fn compare(before: [Figure], after: [Figure], rules: Rules) -> List<Comparis
   partners = pair_up(before.map(figure => figure.label), after.map(figure => figure.label))
   var comparisons = List<Comparison>()
   for at, figure in before {
-    shift: Shift = match partners[at] {
-      :at(new) if has_other_units(figure, after[new]) => :other_units(after[new])
-      :at(new) => if holds(figure, after[new], rules) {
-        :held(after[new])
-      } else {
-        :moved(after[new])
-      }
-      :ambiguous => :ambiguous
-      :missing => :missing
-    }
-
-    comparisons.push(Comparison { before: figure, shift })
+    comparisons.push(match partners[at] {
+      :at(new) => compare_pair(figure, after[new], rules)
+      :ambiguous => Comparison { before: figure, shift: :ambiguous }
+      :missing => Comparison { before: figure, shift: :missing }
+    })
   }
 
   comparisons
+}
+
+fn compare_pair(before: Figure, after: Figure, rules: Rules) -> Comparison {
+  if has_other_units(before, after) { return Comparison { before, shift: :other_units(after) } }
+  if holds(before, after, rules) { return Comparison { before, shift: :held(after) } }
+  Comparison {
+    before,
+    shift: :moved(after),
+    acceptance: accepted_move(before, after, rules.decisions),
+  }
+}
+
+// Returns the first line that accepts the move.
+fn accepted_move(before: Figure, after: Figure, decisions: Decisions) -> Source? {
+  if decisions.moves.is_empty() { return none }
+  (from, to) = (try Number.read(before.value), try Number.read(after.value))
+  (old_name, new_name) = ("{before.label}", "{after.label}")
+  decisions.moves.first_where(line => {
+    (line.name == old_name or line.name == new_name) and line.range.has_move(from, to)
+  })?.source
 }
 
 pub spec fn is_each_once(figures: [Figure]) -> Bool {

@@ -1,5 +1,6 @@
 // The team's decisions about a release, as they're read from the file that --decisions names.
 import ./labels { Label }
+import ./numbers { Number, Percentages }
 import ./report { or_nothing }
 
 // A line of the file. The first has the number 1.
@@ -14,11 +15,14 @@ pub data Separation { source: Source, recorded: Text, live: Text }
 // `from` and `to` are as the listing prints them.
 pub data AcceptedDefault { source: Source, name: Text, from: Text, to: Text }
 
+pub data AcceptedMove { source: Source, name: Text, range: Percentages }
+
 // Each list is in the file's order.
 pub data Decisions {
   sources: List<Source> = [],
   separations: List<Separation> = [],
   defaults: List<AcceptedDefault> = [],
+  moves: List<AcceptedMove> = [],
 }
 
 // Returns the names of the live questions that this recorded one doesn't match.
@@ -27,9 +31,11 @@ pub fn Decisions.separate_from(self, recorded: Label) -> List<Text> {
 }
 
 pub table Problem | message: Str {
-  unknown         | "a decision starts with separate or accept default"
+  unknown         | "a decision starts with separate, accept default or accept move"
   separate        | `expected separate "RECORDED QUESTION" from "LIVE QUESTION"`
   default         | `expected accept default "QUESTION" from "OLD" to "NEW"`
+  move            | `expected accept move "FIGURE" from LOW% to HIGH%`
+  backwards       | "the range is backwards"
 }
 
 pub data Mistake { line: Int, problem: Problem }
@@ -52,6 +58,11 @@ fn Decisions.add(edit self, source: Source) {
       @separations.push(read_separation(source, fields) else fail Problem.separate)
     ["accept", "default", ..] =>
       @defaults.push(read_default(source, fields) else fail Problem.default)
+    ["accept", "move", ..] => {
+      line = read_move(source, fields) else fail Problem.move
+      if line.range.low.is_above(line.range.high) { fail Problem.backwards }
+      @moves.push(line)
+    }
     else => fail Problem.unknown
   }
 
@@ -72,6 +83,14 @@ fn read_default(source: Source, fields: [Str]) -> AcceptedDefault? {
     to: or_nothing(try unquoted(to)),
   }
 }
+
+fn read_move(source: Source, fields: [Str]) -> AcceptedMove? {
+  [_, _, name, "from", low, "to", high] = fields else return none
+  range = Percentages { low: try percentage_in(low), high: try percentage_in(high) }
+  AcceptedMove { source, name: try name_in(name), range }
+}
+
+fn percentage_in(field: Str) -> Number? { Number.read_plain(try field.strip_suffix("%")) }
 
 const spaces = ascii_set(" \t")
 

@@ -30,6 +30,12 @@ test "a malformed line is refused by its number" {
     (`accept default "a" from 1 to 2`, :default),
     (`accept default "a" from "1"`, :default),
     (`accept default "a" from "1" to "2" to "3"`, :default),
+    (`accept move "a" from 1 to 2`, :move),
+    (`accept move "a" from "1%" to "2%"`, :move),
+    (`accept move "a" from 1% to 2,000%`, :move),
+    (`accept move "a" from 1% to 2% or so`, :move),
+    (`accept move "a" from -12% to -13%`, :backwards),
+    (`accept move "a" from 0.10000000000000000001% to 0.1%`, :backwards),
   )
 
   expect mistake_in("# Release 2\n{line}\nnonsense") == Mistake { line: 2, problem }

@@ -127,7 +127,7 @@ fn replay_all(files: [cli.File], options: Options) -> u8 {
   command = exec.any_program(options.release.setting(), options.args.map(arg => arg.text()))
   limits = Limits { time: options.timeout, output_bytes: options.max_output?.bytes else (16 << 20) }
   tolerance = options.tolerance else Tolerance.read("0.1%") else panic("it's a percentage")
-  rules = Rules { tolerance, special: options.tolerance_for, ignored: options.ignore }
+  rules = Rules { tolerance, special: options.tolerance_for, ignored: options.ignore, decisions }
 
   runs = tasks.map(List.filled_by(sessions.size, at => at), max_tasks: options.jobs, at => {
     show_progress("replaying {at + 1} of {sessions.size}")

@@ -17,6 +17,11 @@ pub fn Number.read(text: Str) -> Number? {
   if end == text.size { number } else { none }
 }
 
+// Refuses 3,300 as well, whose comma could be a decimal point.
+pub fn Number.read_plain(text: Str) -> Number? {
+  if text.has(',') { none } else { Number.read(text) }
+}
+
 pub spec fn is_equal(a: Number, b: Number) -> Bool {
   a.numerator.value() * b.denominator.value() == b.numerator.value() * a.denominator.value()
 }
@@ -26,6 +31,8 @@ pub fn Number.equals(self, other: Number) -> Bool {
 
   gap(self, other).is_zero()
 }
+
+pub fn Number.is_above(self, other: Number) -> Bool { gap(self, other).sign() > 0 }
 
 // Whether the two differ by no more than half of the last place of the one that has fewer places.
 pub fn Number.is_rounding_of(self, other: Number) -> Bool {
@@ -37,6 +44,28 @@ pub fn Number.is_rounding_of(self, other: Number) -> Bool {
 // Returns none if `before` is zero.
 pub fn percent_change(before: Number, after: Number) -> F64? {
   gap(after, before).mul_int(100).divide_to_float(before.numerator.abs().mul(after.denominator))
+}
+
+// A range of percentages, with both of its ends.
+pub data Percentages { low: Number, high: Number }
+
+// Says low <= 100 * (after - before) / |before| <= high, with the fractions multiplied out.
+pub spec fn is_move_in(range: Percentages, before: Number, after: Number) -> Bool {
+  (a, b) = (before.numerator.value(), before.denominator.value())
+  (c, d) = (after.numerator.value(), after.denominator.value())
+  (moved, base) = (100 * (c * b - a * d), size_of(a) * d)
+  a != 0
+    and range.low.numerator.value() * base <= moved * range.low.denominator.value()
+    and moved * range.high.denominator.value() <= range.high.numerator.value() * base
+}
+
+pub fn Percentages.has_move(self, before: Number, after: Number) -> Bool {
+  claim result == is_move_in(self, before, after)
+
+  (moved, base) = (gap(after, before).mul_int(100), before.numerator.abs().mul(after.denominator))
+  not before.numerator.is_zero()
+    and @low.numerator.mul(base).compare(moved.mul(@low.denominator)) <= 0
+    and moved.mul(@high.denominator).compare(@high.numerator.mul(base)) <= 0
 }
 
 // Returns a - b, times both denominators.

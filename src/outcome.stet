@@ -289,6 +289,7 @@ pub spec fn has_accepted_default(ledger: Ledger, exchange: Exchange) -> Bool {
 // Returns the line that covers each change, for those that have one.
 pub fn Outcome.covering_lines(self) -> List<Source> {
   @run.ledger.exchanges.filter_map(exchange => accepted_default(@run.ledger, exchange))
+    + @comparisons.filter_map(comparison => comparison.acceptance)
 }
 
 pub table Verdict | exit_code: u8 {
@@ -330,7 +331,9 @@ pub fn Outcome.verdict(self) -> Verdict {
   }
 
   if not @run.is_complete() or @comparisons.is_empty() { return :unchecked }
-  is_covered = @comparisons.all(comparison => comparison.shift is :held(_))
+  is_covered = @comparisons.all(
+    comparison => comparison.shift is :held(_) or comparison.acceptance is not none
+  )
     and @remark_changes.lost.is_empty()
     and @fates.all(fate => fate is :used(_) | :rejected | :printed | :ignored)
     and @run.ledger.exchanges.all(exchange => {
@@ -343,11 +346,14 @@ pub fn Outcome.verdict(self) -> Verdict {
 }
 
 spec fn Outcome.is_unchanged(self) -> Bool {
-  every exchange in @run.ledger.exchanges { not has_other_default(@run.ledger, exchange) }
+  (every comparison in @comparisons { comparison.shift is :held(_) })
+    and every exchange in @run.ledger.exchanges { not has_other_default(@run.ledger, exchange) }
 }
 
 spec fn Outcome.is_all_covered(self) -> Bool {
-  (every comparison in @comparisons { comparison.shift is :held(_) })
+  (every comparison in @comparisons {
+    comparison.shift is :held(_) or comparison.acceptance is not none
+  })
     and @remark_changes.lost.is_empty()
     and (every fate in @fates { fate is not :withheld(_) | :not_asked | :not_reached })
     and every exchange in @run.ledger.exchanges {

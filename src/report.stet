@@ -179,7 +179,11 @@ fn shift_item(comparison: Comparison) -> Item? {
         ["now printed as \"{after.label}\""]
       }
 
-      Item { mark: "moved", text: "{text}, now {after.value}{size}", notes }
+      Item {
+        mark: "moved",
+        text: "{text}, now {after.value}{size}",
+        notes: notes + acceptance_notes(comparison.acceptance),
+      }
     }
     :other_units(after) => Item { mark: "units", text: "{text}, now {after.label} = {after.value}" }
     :ambiguous => Item {

@@ -20,7 +20,7 @@ pub fn outcome_of(
 ) -> Outcome {
   decisions = Decisions.read(decided) catch _ { panic("a mistake in the decisions") }
   recording = Recording.read(log.lines().map(line => copy line))
-  rules = Rules { tolerance: Tolerance.read("1%") else panic("a tolerance"), ignored }
+  rules = Rules { tolerance: Tolerance.read("1%") else panic("a tolerance"), ignored, decisions }
   var ledger = Ledger.new(recording.answers, decisions: decisions), capitals = Capitals.new()
   loop {
     if play(recording, edit ledger, edit capitals, release) is some(run) {
