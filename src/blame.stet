@@ -64,7 +64,7 @@ pub fn Blame.new(outcomes: [Outcome]) -> Blame {
       before = comparison.before
       presence.get_or_insert(before.label, Split {}).add(session, comparison.shift is :missing)
       if comparison.shift is :held(after) | :moved(after) {
-        has_moved = comparison.shift is :moved(_) and not is_rounding(before, after)
+        has_moved = comparison.shift is :moved(_) and not is_rounding(comparison.expected(), after)
         values.get_or_insert(after.label, Split {}).add(session, has_moved)
       }
     }

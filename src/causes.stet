@@ -265,7 +265,7 @@ fn figure_difference(session: Size, comparison: Comparison, blame: Blame) -> Dif
   }
 
   if comparison.acceptance is not none { return none }
-  (before, effect) = (comparison.before, effect_of(comparison))
+  (before, effect) = (comparison.expected(), effect_of(comparison))
   match comparison.shift {
     :held(_) => none
     :moved(after) => Difference {

@@ -34,11 +34,28 @@ pub fn Rules.tolerance_for(self, before: Label, after: Label) -> Tolerance {
 // What became of an old figure. Each case holds the new one.
 pub type Shift = held(Figure) | moved(Figure) | other_units(Figure) | ambiguous | missing
 
-// `acceptance` is the line of the decisions that covers a move.
-pub data Comparison { before: Figure, shift: Shift, acceptance: Source? = none }
+// An old figure's value in the new one's units, and the line that converted it.
+pub data Product { value: Text, source: Source }
+
+// `before` is as it was recorded. `acceptance` is the line of the decisions that covers a move.
+pub data Comparison {
+  before: Figure,
+  shift: Shift,
+  product: Product? = none,
+  acceptance: Source? = none,
+}
 
 pub fn Comparison.after(self) -> Figure? {
   if @shift is :held(figure) | :moved(figure) | :other_units(figure) { figure } else { none }
+}
+
+// Returns the old figure as it's compared and listed, which is under its new name once converted.
+pub fn Comparison.expected(self) -> Figure {
+  if @product is some(product) and @after() is some(after) {
+    Figure { ..after, value: product.value }
+  } else {
+    @before
+  }
 }
 
 pub fn compare(before: [Figure], after: [Figure], rules: Rules) -> List<Comparison> {
@@ -47,7 +64,7 @@ pub fn compare(before: [Figure], after: [Figure], rules: Rules) -> List<Comparis
   claim every at in 0..before.size { result[at].before == before[at] }
   claim every comparison in result {
     if comparison.shift is :held(figure) {
-      after.has(figure) and holds(comparison.before, figure, rules)
+      after.has(figure) and holds(comparison.expected(), figure, rules)
     }
   }
 
@@ -76,20 +93,32 @@ pub fn compare(before: [Figure], after: [Figure], rules: Rules) -> List<Comparis
 }
 
 fn compare_pair(before: Figure, after: Figure, rules: Rules) -> Comparison {
-  if has_other_units(before, after) { return Comparison { before, shift: :other_units(after) } }
-  if holds(before, after, rules) { return Comparison { before, shift: :held(after) } }
-  Comparison {
-    before,
-    shift: :moved(after),
-    acceptance: accepted_move(before, after, rules.decisions),
+  var comparison = Comparison { before, shift: :held(after) }
+  if has_other_units(before, after) {
+    product = converted(before, after, rules.decisions)
+      else return Comparison { before, shift: :other_units(after) }
+    comparison.product = product
   }
+
+  expected = comparison.expected()
+  if not holds(expected, after, rules) {
+    comparison.shift = :moved(after)
+    comparison.acceptance = accepted_move(before.label, expected.value, after, rules.decisions)
+  }
+
+  comparison
+}
+
+fn converted(before: Figure, after: Figure, decisions: Decisions) -> Product? {
+  conversion = try decisions.conversions.first_where(line => line.covers_figure(before, after))
+  Product { value: try conversion.product_of(before.value), source: conversion.source }
 }
 
 // Returns the first line that accepts the move.
-fn accepted_move(before: Figure, after: Figure, decisions: Decisions) -> Source? {
+fn accepted_move(old_label: Label, old_value: Str, after: Figure, decisions: Decisions) -> Source? {
   if decisions.moves.is_empty() { return none }
-  (from, to) = (try Number.read(before.value), try Number.read(after.value))
-  (old_name, new_name) = ("{before.label}", "{after.label}")
+  (from, to) = (try Number.read(old_value), try Number.read(after.value))
+  (old_name, new_name) = ("{old_label}", "{after.label}")
   decisions.moves.first_where(line => {
     (line.name == old_name or line.name == new_name) and line.range.has_move(from, to)
   })?.source

@@ -1,7 +1,9 @@
 // The team's decisions about a release, as they're read from the file that --decisions names.
+import ./conversions { Conversion }
 import ./labels { Label }
 import ./numbers { Number, Percentages }
 import ./report { or_nothing }
+import ./units
 
 // A line of the file. The first has the number 1.
 pub data Source { number: Int, text: Text }
@@ -20,6 +22,7 @@ pub data AcceptedMove { source: Source, name: Text, range: Percentages }
 // Each list is in the file's order.
 pub data Decisions {
   sources: List<Source> = [],
+  conversions: List<Conversion> = [],
   separations: List<Separation> = [],
   defaults: List<AcceptedDefault> = [],
   moves: List<AcceptedMove> = [],
@@ -31,7 +34,10 @@ pub fn Decisions.separate_from(self, recorded: Label) -> List<Text> {
 }
 
 pub table Problem | message: Str {
-  unknown         | "a decision starts with separate, accept default or accept move"
+  unknown         | "a decision starts with convert, separate, accept default or accept move"
+  convert         | `expected convert "UNIT" to "UNIT" by NUMBER`
+  factor          | "the factor has to be positive, and can't be 1"
+  repeated        | "these units are already converted"
   separate        | `expected separate "RECORDED QUESTION" from "LIVE QUESTION"`
   default         | `expected accept default "QUESTION" from "OLD" to "NEW"`
   move            | `expected accept move "FIGURE" from LOW% to HIGH%`
@@ -54,6 +60,19 @@ pub fn Decisions.read(file: Str) -> Decisions {
 fn Decisions.add(edit self, source: Source) {
   fields = fields_of(source.text)
   match fields {
+    ["convert", ..] => {
+      line = read_conversion(source, fields) else fail Problem.convert
+      factor = line.factor
+      if factor.numerator.sign() <= 0 or factor.numerator == factor.denominator {
+        fail Problem.factor
+      }
+
+      if @conversions.any(other => other.from == line.from and other.to == line.to) {
+        fail Problem.repeated
+      }
+
+      @conversions.push(line)
+    }
     ["separate", ..] =>
       @separations.push(read_separation(source, fields) else fail Problem.separate)
     ["accept", "default", ..] =>
@@ -67,6 +86,22 @@ fn Decisions.add(edit self, source: Source) {
   }
 
   @sources.push(source)
+}
+
+fn read_conversion(source: Source, fields: [Str]) -> Conversion? {
+  [_, from, "to", to, "by", factor] = fields else return none
+  Conversion {
+    source,
+    from: try unit_in(from),
+    to: try unit_in(to),
+    factor: try Number.read_plain(factor),
+  }
+}
+
+// The space lets a unit start with "per".
+fn unit_in(field: Str) -> Text? {
+  written = (try name_in(field)).trim()
+  units.standard(" {written}") else copy written
 }
 
 fn read_separation(source: Source, fields: [Str]) -> Separation? {

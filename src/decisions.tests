@@ -15,6 +15,15 @@ test "a name may have quotes and a decision's own words in it" {
 test "a malformed line is refused by its number" {
   (line, problem) = each(
     (`split "a" from "b"`, Problem.unknown),
+    (`convert kW to MW by 0.001`, :convert),
+    (`convert "kW" to "" by 0.001`, :convert),
+    (`convert "kW" to "MW"`, :convert),
+    (`convert "kW" to "MW" by 1/1000`, :convert),
+    (`convert "MW" to "kW" by 1,000`, :convert),
+    (`convert "kW" to "MW" by 0`, :factor),
+    (`convert "kW" to "MW" by -0.001`, :factor),
+    (`convert "kW" to "MW" by 1`, :factor),
+    (`convert "kW" to "MW" by 0.100e1`, :factor),
     (`separate`, :separate),
     (`separate a from b`, :separate),
     (`separate "a" from "b`, :separate),
@@ -39,6 +48,17 @@ test "a malformed line is refused by its number" {
   )
 
   expect mistake_in("# Release 2\n{line}\nnonsense") == Mistake { line: 2, problem }
+}
+
+test "two units have one conversion in each direction" {
+  lines = """
+    convert "kW" to "MW" by 0.001
+    convert "MW" to "kW" by 1000
+    convert "kW" to "W" by 1e3
+    convert "W" to "MW" by 1e-6
+    convert "kilowatts" to "megawatts" by 0.001
+    """
+  expect mistake_in(lines) == Mistake { line: 5, problem: :repeated }
 }
 
 fn mistake_in(file: Str) -> Mistake? {

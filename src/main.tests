@@ -762,3 +762,55 @@ test "a default and a move are accepted only as far as their lines go" with scen
       and Exec.stdin_of(2) == "0.8\r"
   })
 }
+
+test "a figure is converted, and then compared" with scenarios {
+  decided = """
+    convert "kNm" to "MNm" by 0.001
+    """
+  logs = [
+    ("a.txt", "Gain [2]: 3\n== Results ==\nRated torque = 2405.5 kNm"),
+    ("b.txt", "Gain [2]: 4\n== Results ==\nRated torque = 1924.4 kNm"),
+  ]
+  release = "Gain [2]: _\n== Results ==\nRated torque = 2.4055 MNm"
+  stdout = """
+    a.txt: accepted
+      used     Gain = 3
+      held     1 of 1 figure
+
+    b.txt: different
+      used     Gain = 4
+      moved    Results / Rated torque (MN·m) = 1.9244, now 2.4055 (+25.0%)
+      held     0 of 1 figure
+
+    Differences by likely cause
+
+    1. The calculation changed
+       - Results / Rated torque (MN·m) moved by +25.0% (1 session)
+       in b.txt
+
+    2. Accepted in the decisions
+       - line 1: convert "kNm" to "MNm" by 0.001 (2 sessions)
+       in every session
+
+    2 sessions: 0 same, 1 accepted, 1 different, 0 unchecked
+
+    """
+  with_tool(() => {
+    Exec.register("tune", script_of(release))
+    expect replayed_with(decided, logs) == CommandResult { exit_code: 1, stdout }
+    expect Exec.stdin_of(0) == "3\r" and Exec.stdin_of(1) == "4\r"
+  })
+}
+
+test "a second conversion of the same units is refused" with scenarios {
+  decided = """
+    convert "kW" to "MW" by 0.001
+    convert "kilowatts" to "MW" by 0.01
+    """
+  log = "Rated power (kW) [5000]: 3300\n== Results ==\nPower demand = 3.3 MW"
+  stderr = "reprise: \"decisions.txt\": line 2: these units are already converted\n"
+  with_tool(() => {
+    expect replayed_with(decided, [("old.txt", log)]) == CommandResult { exit_code: 2, stderr }
+    expect Exec.calls.is_empty()
+  })
+}

@@ -92,6 +92,9 @@ fn scale(token: Token) -> Text? {
   if is_scale { word } else { none }
 }
 
+// Whether the text has something like "x 1000", even with no unit beside it.
+pub fn has_factor(text: Str) -> Bool { not factors(tokens.split(text)).is_empty() }
+
 // Returns what a unit is multiplied or divided by, as in "kg x 1000" or "rpm/10".
 fn factors(all: [Token]) -> List<Text> {
   var found = List<Text>()

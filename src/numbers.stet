@@ -32,6 +32,25 @@ pub fn Number.equals(self, other: Number) -> Bool {
   gap(self, other).is_zero()
 }
 
+pub fn Number.times(self, factor: Number) -> Number {
+  claim result.numerator.value() == @numerator.value() * factor.numerator.value()
+  claim result.denominator.value() == @denominator.value() * factor.denominator.value()
+
+  Number {
+    numerator: @numerator.mul(factor.numerator),
+    denominator: @denominator.mul(factor.denominator),
+  }
+}
+
+// Returns the shortest decimal that has exactly this value, with no exponent.
+pub fn Number.decimal(self) -> Text {
+  places = @denominator.decimal().size - 1
+  padded = @numerator.abs().decimal().pad_start(places + 1, '0')
+  point = padded.size - places
+  sign = if @numerator.negative { "-" } else { "" }
+  "{sign}{padded[..point]}.{padded[point..]}0".without_trailing_zeros()
+}
+
 pub fn Number.is_above(self, other: Number) -> Bool { gap(self, other).sign() > 0 }
 
 // Whether the two differ by no more than half of the last place of the one that has fewer places.

@@ -45,3 +45,28 @@ expect not number("0.52").is_rounding_of(number("0.5251"))
 expect not number("0.52").is_rounding_of(number("0.53"))
 expect percent_change(number("-2"), number("-2.50")) == -25.0
 expect percent_change(number("0"), number("1")) is none
+
+test "a product is written as its shortest decimal" {
+  (value, factor, product) = each(
+    ("3300", "0.001", "3.3"),
+    ("5000.00", "1e-3", "5"),
+    ("-1.5", "1000", "-1500"),
+    ("+.5", "0.1", "0.05"),
+    ("-0.0", "3", "0"),
+    ("0.1", "3", "0.3"),
+    ("2e-9", "0.001", "0.000000000002"),
+    ("2e30", "10", "20000000000000000000000000000000"),
+    ("12345678901234567890.1", "0.3048", "3762962929096296292.90248"),
+  )
+
+  expect number(value).times(number(factor)).decimal() == product
+}
+
+test "a decimal reads back as its number, and has no digit to spare" (whole: Int, exponent: i8) {
+  exact = number("{whole}e{exponent}")
+  text = exact.decimal()
+  (before, after) = text.trim_prefix("-").cut('.')
+  expect number(text).equals(exact) and not text.has('e') and text != "-0"
+  expect before == "0" or before[0] != '0'
+  expect after is not some("") and after?.ends_with("0") != true
+}

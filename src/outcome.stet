@@ -73,7 +73,7 @@ pub fn Outcome.new(name: Str, recording: Recording, take run: Run, rules: Rules)
 
   claim every comparison in result.comparisons {
     if comparison.shift is :held(figure) {
-      run.figures.has(figure) and compare.holds(comparison.before, figure, rules)
+      run.figures.has(figure) and compare.holds(comparison.expected(), figure, rules)
     }
   }
 
@@ -289,6 +289,7 @@ pub spec fn has_accepted_default(ledger: Ledger, exchange: Exchange) -> Bool {
 // Returns the line that covers each change, for those that have one.
 pub fn Outcome.covering_lines(self) -> List<Source> {
   @run.ledger.exchanges.filter_map(exchange => accepted_default(@run.ledger, exchange))
+    + @comparisons.filter_map(comparison => comparison.product?.source)
     + @comparisons.filter_map(comparison => comparison.acceptance)
 }
 
@@ -303,7 +304,7 @@ pub fn Outcome.verdict(self) -> Verdict {
   // "Same" is never said of a run that broke off, compared nothing, or didn't get the old inputs.
   claim if result == :same { @run.ending == :exited(0) and @comparisons.size > 0 }
   claim if result == :same {
-    every comparison in @comparisons { comparison.shift is :held(_) }
+    every comparison in @comparisons { comparison.shift is :held(_) and comparison.product is none }
   }
 
   claim if result == :same {
@@ -346,7 +347,7 @@ pub fn Outcome.verdict(self) -> Verdict {
 }
 
 spec fn Outcome.is_unchanged(self) -> Bool {
-  (every comparison in @comparisons { comparison.shift is :held(_) })
+  (every comparison in @comparisons { comparison.shift is :held(_) and comparison.product is none })
     and every exchange in @run.ledger.exchanges { not has_other_default(@run.ledger, exchange) }
 }
 

@@ -167,7 +167,7 @@ pub fn last_words(run: Run) -> Text {
 }
 
 fn shift_item(comparison: Comparison) -> Item? {
-  before = comparison.before
+  before = comparison.expected()
   text = "{before.label} = {before.value}"
   match comparison.shift {
     :held(_) => none

@@ -1,0 +1,58 @@
+// Decides whether a `convert` line covers a value, and multiplies it. Nothing else takes a value to
+// other units.
+import ./decisions { Source }
+import ./figures { Figure }
+import ./labels { Label }
+import ./mentions
+import ./numbers { Number }
+import ./prompts
+import ./units { closings_differ }
+
+// A known unit is in its standard spelling, and "" stands for none.
+pub data Conversion { source: Source, from: Text, to: Text, factor: Number }
+
+// Returns none unless the value is one plain number.
+pub fn Conversion.product_of(self, value: Str) -> Text? {
+  (try Number.read_plain(value)).times(@factor).decimal()
+}
+
+pub fn Conversion.covers_figure(self, before: Figure, after: Figure) -> Bool {
+  @covers(before.label, before.closing_unit, after.label, after.closing_unit)
+}
+
+fn Conversion.covers(
+  self,
+  before: Label,
+  old_closing: Str,
+  after: Label,
+  new_closing: Str,
+) -> Bool {
+  @from != @to
+    and is_only_in(@from, before, old_closing)
+    and is_only_in(@to, after, new_closing)
+    and not closings_differ(other_than(@from, old_closing), other_than(@to, new_closing))
+}
+
+// Whether the value is in this unit, and its name has no other unit or scale.
+fn is_only_in(unit: Str, label: Label, closing: Str) -> Bool {
+  (listed, has_other_closing) = (label.units.listed, other_than(unit, closing) != "")
+  is_in_unit = if listed == "" and closing != "" {
+    not has_other_closing and label.units.in_text.all(named => named == unit)  // As "in kVAr" is.
+  } else {
+    // "Thrust (kN) in operation" is in kN, but "Delay in samples" isn't in its heading's units.
+    listed == unit
+      and label.units.in_text.is_empty()
+      and not (has_other_closing and mentions.read(label.section).units.listed != "")
+  }
+
+  is_in_unit and not listed.contains(", ") and not mentions.has_factor(label.text)
+}
+
+// Returns a name's closing word, or "" if that's just this unit.
+fn other_than(unit: Str, closing: Str) -> Text {
+  if closing == "" or closing == unit or closing == prompts.closing_unit("Value in {unit}") {
+    ""
+  } else {
+    closing
+  }
+}
