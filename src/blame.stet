@@ -1,6 +1,6 @@
 // Works out the likely cause of a figure's change, by setting the sessions in which it changed
 // against those in which it didn't. A changed default is never a suspect, as the old value is
-// typed.
+// typed. Nor is a converted answer.
 import ./causes { Cause }
 import ./figures { Figure }
 import ./labels { Label }
@@ -25,7 +25,7 @@ fn Inputs.of(outcome: Outcome) -> Inputs {
       :used(use) => _ = inputs.facts.add(:calculation_where(exchanges[use].question.label, value))
       :withheld(use) => inputs.lost.push((why_withheld(exchanges[use]), value))
       :not_asked => inputs.lost.push((:dropped(answer.question.label), value))
-      :rejected | :not_reached | :printed | :ignored => {}
+      :converted(_) | :rejected | :not_reached | :printed | :ignored => {}
     }
   }
 
@@ -38,7 +38,8 @@ fn why_withheld(exchange: Exchange) -> Cause {
     :other_units(_) => :other_units(label)
     :not_offered(_) => :other_choices(label)
     :tied(_, _) | :contested(_, _) => :ambiguous(label)
-    :reused(_) | :asked_again(_) | :new => panic("only a refusal withholds an answer")
+    :reused(_) | :converted(_, _) | :asked_again(_) | :new =>
+      panic("only a refusal withholds an answer")
   }
 }
 

@@ -54,7 +54,7 @@ spec fn lists_effect(found: [Difference], session: Int, effect: Str) -> Bool {
 spec fn refusal_of(exchange: Exchange) -> Cause? {
   label = exchange.question.label
   match exchange.decision {
-    :reused(_) => none
+    :reused(_) | :converted(_, _) => none
     :other_units(_) => :other_units(label)
     :not_offered(_) => :other_choices(label)
     :tied(_, _) | :contested(_, _) => :ambiguous(label)
@@ -212,7 +212,7 @@ fn exchange_changes(ledger: Ledger, exchange: Exchange) -> List<(Cause, Text)> {
         "the answer to \"{ledger.answers[at].question.label}\" was withheld, and {instead}",
       ),
     ]
-    :reused(at) => {
+    :reused(at) | :converted(at, _) => {
       answer = ledger.answers[at]
       var changes = List<(Cause, Text)>()
       if changed_default(ledger, exchange) is some((before, after))
@@ -230,7 +230,7 @@ fn exchange_changes(ledger: Ledger, exchange: Exchange) -> List<(Cause, Text)> {
         )
       }
 
-      if label != answer.question.label {
+      if exchange.decision is :reused(_) and label != answer.question.label {
         changes.push((:rewording, "\"{answer.question.label}\" is now \"{label}\""))
       }
 

@@ -6,6 +6,8 @@ import ./labels { Label }
 import ./mentions
 import ./numbers { Number }
 import ./prompts
+import ./recording { Answer }
+import ./transcript { Question }
 import ./units { closings_differ }
 
 // A known unit is in its standard spelling, and "" stands for none.
@@ -18,6 +20,30 @@ pub fn Conversion.product_of(self, value: Str) -> Text? {
 
 pub fn Conversion.covers_figure(self, before: Figure, after: Figure) -> Bool {
   @covers(before.label, before.closing_unit, after.label, after.closing_unit)
+}
+
+// Returns what to type at the question, or none if the line doesn't cover this answer.
+pub fn Conversion.keys_for(self, answer: Answer, asked: Question) -> Text? {
+  (recorded, value) = (answer.question, answer.value())
+  if not @covers(recorded.label, recorded.closing_unit, asked.label, asked.closing_unit)
+      or may_be_units(recorded.doubtful_units, asked.doubtful_units)
+      or is_on_menu(value, recorded) {
+    return none
+  }
+
+  product = try @product_of(value)
+  if is_on_menu(product, asked) { none } else { product }
+}
+
+// Text in brackets, as in [auto], is taken for a unit if it has one or has changed.
+fn may_be_units(before: Str, after: Str) -> Bool {
+  (before != "" and after != "" and before != after)
+    or not mentions.in_doubtful(before).is_empty()
+    or not mentions.in_doubtful(after).is_empty()
+}
+
+fn is_on_menu(value: Str, question: Question) -> Bool {
+  question.choices.any(choice => choice.key == value or choice.means(value))
 }
 
 fn Conversion.covers(

@@ -1,7 +1,8 @@
 // These tests begin with the text of two sessions, and of the lines that convert between them.
+import ./causes
 import ./outcome { Outcome }
 import ./report
-import ./sessions { outcome_of }
+import ./sessions { outcome_of, typed_in }
 
 fn line_for(from: Str, to: Str, factor: Str = "0.001") -> Text {
   "convert \"{from}\" to \"{to}\" by {factor}\n"
@@ -18,11 +19,24 @@ fn with_figures(before: Str, after: Str, decided: Str) -> Outcome {
   )
 }
 
-// Expects 3300 under the first name to become 3.3 under the second, or else to be left alone.
+fn with_questions(log: Str, release: Str, decided: Str = to_megawatts) -> Outcome {
+  outcome_of(
+    "s",
+    "{log}\n== Results ==\nKp = 1",
+    "{release}\n== Results ==\nKp = 1",
+    decided: decided,
+  )
+}
+
+// Expects 3300 under the first name to become 3.3 under the second, or else to be left alone. It's
+// tried as a figure and as an answer.
 fn check(before: Str, after: Str, decided: Str, converts: Bool) {
   figures = with_figures("{before} = 3300", "{after} = 3.3", decided)
   expect (before, after, figures.verdict())
     == (before, after, if converts { :accepted } else { :different })
+  answers = with_questions("{before} [5000]: 3300", "{after} [5]: _", decided)
+  expect (before, after, typed_in(answers)[0]) == (before, after, if converts { "3.3" } else { "" })
+  expect answers.verdict() == figures.verdict()
 }
 
 // It's long, so that the other words alone would make a match.
@@ -130,4 +144,82 @@ test "a converted figure is listed under its new name, and its move is accepted 
 test "a result that was read as an answer is converted too" {
   outcome = outcome_of("s", "Go? y\nPower: 3300 kW", "Go? _\nPower: 3.3 MW", decided: to_megawatts)
   expect outcome.fates == [:used(0), :printed] and outcome.verdict() == :accepted
+}
+
+test "a unit that hasn't changed is never converted" {
+  decided = to_megawatts + line_for("kW", "kilowatts")
+  outcome =
+    with_questions("Power (kW): 3300\nLoss = 5 kW", "Power in kilowatts: _\nLoss = 5 kW", decided)
+  expect typed_in(outcome) == ["3300"] and outcome.verdict() == :same
+}
+
+test "a menu's key is neither converted nor typed as a product" {
+  (log, release, typed) = each(
+    ("Power (kW) (1=low, 2=high): 2", "Power (MW): _", "!"),
+    ("Power (kW):\n1) 3300\n2) 5000\nChoice: 2", "Power (MW): _", "!"),
+    ("Power (kW): 2000", "Power (MW):\n1) 3.3\n2) 5\nChoice: _", "!"),
+    ("Power (kW): 3300", "Power (MW):\n1) 3.3\n2) 5\nChoice: _", "!"),
+    ("Power (kW) (0=auto, 1=full): 1000", "Power (MW) (0=auto, 1=full): _", "!"),
+    ("Power (kW) (0=auto, 1=full): 3300", "Power (MW) (0=auto, 1=full): _", "3.3"),
+  )
+
+  expect typed_in(with_questions(log, release)) == [typed]
+}
+
+test "a unit counts against a conversion even where it could be a default" {
+  (before, after) = each(("[4, 8 m/s]", "[5]"), ("[5]", "[peak hp]"), ("[furlongs]", "[chains]"))
+  expect typed_in(with_questions("Power (kW) {before}: 3300", "Power (MW) {after}: _")) == [""]
+}
+
+test "the old default is converted, and a change is accepted in the new unit" {
+  (before, after, change) = each(
+    ("[5e3]", "[5.0]", ""),
+    ("[auto]", "[auto]", ""),
+    ("[5000]", "[5000]", `from "5" to "5000"`),
+    ("[5000]", "", `from "5" to "(nothing)"`),
+    ("", "[5]", `from "(nothing)" to "5"`),
+    ("[5,000]", "[5,000]", `from "5,000" to "5,000"`),
+  )
+
+  (log, release) = ("Power (kW) {before}: 3300", "Power (MW) {after}: _")
+  outcome = with_questions(log, release)
+  expect typed_in(outcome) == ["3.3"]
+  expect outcome.verdict() == if change == "" { :accepted } else { :different }
+  if change == "" { return }
+
+  decided = "{to_megawatts}accept default \"Power ({each("kW", "MW")})\" {change}"
+  expect report.session_lines(with_questions(log, release, decided)).map(line => line.trim()) == [
+    "s: accepted",
+    "unused   Power (kW) = 3300",
+    `the units differ in "Power (MW)"`,
+    "the default changed {change.replace("\"", "")}",
+    "accepted by line 2",
+    "withheld Power (MW) = 3.3 (converted by line 1)",
+    "held     1 of 1 figure",
+  ]
+}
+
+test "an answer is converted once, in its round, and not if it was refused" {
+  log = "Power (kW): 33\nInvalid\nPower (kW): 3300\n== Results ==\nAgain? y\nPower (kW): 5000"
+  outcome = with_questions(log, "Power (MW): _\n== Results ==\nAgain? _\nPower (MW): _")
+  expect typed_in(outcome) == ["3.3", "y", "5"]
+  expect outcome.fates == [:rejected, :converted(0), :used(1), :converted(2)]
+
+  repeated = with_questions("Power (kW): 3300", "Power (MW): _\nTilt [5]: _\nPower (MW) [5]: _")
+  expect typed_in(repeated) == ["3.3", "", "!"] and repeated.verdict() == :unchecked
+}
+
+test "a later question may still tie with a converted one, or take its answer" {
+  (second, typed) = each(("Net power (MW)", ""), ("Power (kW)", "3300"))
+  outcome = with_questions("Power (kW): 3300", "Gross power (MW) [5]: _\n{second} [5]: _")
+  expect typed_in(outcome) == ["", typed] and outcome.covering_lines().is_empty()
+}
+
+test "a converted answer isn't blamed, even if just the moved sessions share it" {
+  outcomes = [("3300", 2), ("3300", 2), ("5000", 1)].map(((power, gain)) => {
+    with_questions("Power (kW): {power}\nKi = 1", "Power (MW): _\nKi = {gain}")
+  })
+
+  expect causes.differences(outcomes).map(difference => difference.cause)
+    == [:calculation, :accepted, :calculation, :accepted, :accepted]
 }

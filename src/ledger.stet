@@ -1,5 +1,6 @@
 // Decides what to type at each live question, and keeps account of the recorded answers. This is
 // the only place where an old answer is handed out.
+import ./conversions { Conversion }
 import ./decisions { Decisions, Separation }
 import ./likeness { Likeness, Topic, likeness, margin, same_label }
 import ./matching
@@ -12,6 +13,7 @@ import ./units { closings_differ }
 // What was made of a live question. Each number is the position of a recorded answer.
 pub type Decision =
   | reused(Size)
+  | converted(Size, Conversion)  // Its product is typed, and the answer itself stays unused.
   | other_units(Size)
   | not_offered(Size)  // The menu no longer has the old choice.
   | tied(Size, Size)
@@ -23,6 +25,7 @@ pub type Decision =
 pub fn Decision.answer(self) -> Size? {
   match self {
     :reused(at)
+      | :converted(at, _)
       | :other_units(at)
       | :not_offered(at)
       | :tied(at, _)
@@ -30,6 +33,11 @@ pub fn Decision.answer(self) -> Size? {
       | :asked_again(at) => at
     :new => none
   }
+}
+
+// The recorded answer that reached the release, as it was or as a product.
+pub fn Decision.given(self) -> Size? {
+  if self is :reused(at) | :converted(at, _) { at } else { none }
 }
 
 // `typed` is none if there was nothing to type, and "" if the release's default was taken.
@@ -74,15 +82,26 @@ pub type Ledger {
           or exchange.question.closing_unit == "")
     }
   }
+  // It only reaches other units as its product, by a line of the decisions that covers it.
+  claim every exchange in @exchanges {
+    if exchange.decision is :converted(at, line) {
+      at < @answers.size
+        and @decisions.conversions.has(line)
+        and not @answers[at].was_rejected
+        and @answers[at].question.round <= exchange.question.round
+        and exchange.typed is not none
+        and exchange.typed == line.keys_for(@answers[at], exchange.question)
+    }
+  }
   // An answer only goes to a question whose words are close enough, even if it has no rival.
   claim every exchange in @exchanges {
-    if exchange.decision is :reused(at) {
+    if exchange.decision.given() is some(at) {
       at < @topics.size and likeness(exchange.topic, @topics[at]).is_plausible
     }
   }
   // No other recorded question that could be meant fits about as well as the one that's reused.
   claim every exchange in @exchanges {
-    if exchange.decision is :reused(at) {
+    if exchange.decision.given() is some(at) {
       at < @topics.size and every other in 0..@answers.size {
         if other != at and could_be_meant(@answers[other], exchange.question) {
           likeness(exchange.topic, @topics[other]).points + margin
@@ -93,7 +112,7 @@ pub type Ledger {
   }
   // No other live question, earlier or later, fits a reused answer about as well.
   claim every exchange in @exchanges {
-    if exchange.decision is :reused(at) {
+    if exchange.decision.given() is some(at) {
       at < @topics.size and every other in @live {
         other.label == exchange.topic.label
           or likeness(other, @topics[at]).points + margin
@@ -101,11 +120,11 @@ pub type Ledger {
       }
     }
   }
-  // No answer is used twice.
+  // No answer is used or converted twice.
   claim every later in 0..@exchanges.size {
     every earlier in 0..later {
-      not (@exchanges[later].decision is :reused(at)
-        and @exchanges[earlier].decision == :reused(at))
+      not (@exchanges[later].decision.given() is some(at)
+        and @exchanges[earlier].decision.given() == at)
     }
   }
 
@@ -176,12 +195,13 @@ pub type Reply =
   | start_over
 
 pub fn Ledger.reply(edit self, question: Question) -> Reply {
-  // Whatever is typed is on the record, and is the old answer, the user's value or just Enter.
+  // Whatever is typed is on the record, and is the old answer, its product, the user's value or
+  // just Enter.
   claim if result is :enter(text) {
     @exchanges.last() is some(last)
       and last.question == question
       and last.typed == some(text)
-      and (last.decision is :reused(_)
+      and (last.decision is :reused(_) | :converted(_, _)
         or text == ""
         or @supplied.any(((_, value)) => value == text))
   }
@@ -195,7 +215,8 @@ pub fn Ledger.reply(edit self, question: Question) -> Reply {
   }
 
   // Nobody can tell which of two answers to the very same question is meant, whatever the scores.
-  claim if result != :start_over and @exchanges.last()?.decision is some(:reused(_)) {
+  claim if result != :start_over
+      and @exchanges.last()?.decision is some(:reused(_) | :converted(_, _)) {
     every later in 0..@answers.size {
       every earlier in 0..later {
         not (@answers[earlier].question == question
@@ -238,6 +259,7 @@ pub fn Ledger.reply(edit self, question: Question) -> Reply {
   is_repeat = @exchanges.last()?.question.label == question.label
   typed: Text? = match decision {
     :reused(at) => @answers[at].keys_for(question)
+    :converted(at, line) => line.keys_for(@answers[at], question)
     :asked_again(_) => none
     else => if is_repeat { none } else { @fallback(question, topic) }
   }
@@ -255,7 +277,7 @@ fn Ledger.fallback(self, question: Question, topic: Topic) -> Text? {
 }
 
 fn Ledger.is_contested_by(self, topic: Topic, exchange: Exchange) -> Bool {
-  claim if not result and exchange.decision is :reused(at) {
+  claim if not result and exchange.decision.given() is some(at) {
     likeness(topic, @topics[at]).points + margin <= likeness(exchange.topic, @topics[at]).points
   }
 
@@ -267,7 +289,7 @@ fn Ledger.decide(self, question: Question, topic: Topic) -> Decision {
   proved require topic.label == question.label and any known in @live { known.label == topic.label }
 
   // No other recorded question that could be meant fits about as well as the one that's reused.
-  claim if result is :reused(at) {
+  claim if result.given() is some(at) {
     at < @answers.size and @is_candidate(at, question) and every other in 0..@answers.size {
       other == at
         or not @is_candidate(other, question)
@@ -275,25 +297,31 @@ fn Ledger.decide(self, question: Question, topic: Topic) -> Decision {
     }
   }
 
-  claim if result is :reused(at) {
+  claim if result.given() is some(at) {
     every other in @live {
       other.label == topic.label
         or likeness(other, @topics[at]).points + margin <= likeness(topic, @topics[at]).points
     }
   }
 
-  claim if result is :reused(at) { likeness(topic, @topics[at]).is_plausible }
+  claim if result.given() is some(at) { likeness(topic, @topics[at]).is_plausible }
   claim if result is :reused(at) { @answers[at].question.label.units == question.label.units }
   claim if result is :reused(at) {
     not closings_differ(@answers[at].question.closing_unit, question.closing_unit)
   }
 
-  claim if result is :reused(at) { @exchanges.all(exchange => exchange.decision != :reused(at)) }
-  claim if result is :reused(at) {
+  claim if result.given() is some(at) {
+    @exchanges.all(exchange => exchange.decision.given() != at)
+  }
+
+  claim if result.given() is some(at) {
     not @answers[at].was_rejected and @answers[at].question.round <= question.round
   }
 
   claim if result is :reused(at) { @answers[at].keys_for(question) is not none }
+  claim if result is :converted(at, line) {
+    @decisions.conversions.has(line) and line.keys_for(@answers[at], question) is not none
+  }
 
   // An answer that clearly leads both ways is only withheld for its units, its menu or an earlier
   // use.
@@ -314,7 +342,7 @@ fn Ledger.decide(self, question: Question, topic: Topic) -> Decision {
         and answer.question.doubtful_units == question.doubtful_units
         and not closings_differ(answer.question.closing_unit, question.closing_unit)
         and answer.keys_for(question) is not none
-        and @exchanges.all(exchange => exchange.decision != :reused(at)) {
+        and @exchanges.all(exchange => exchange.decision.given() != at) {
       result == :reused(at)
     }
   }
@@ -355,18 +383,32 @@ fn Ledger.decide(self, question: Question, topic: Topic) -> Decision {
   }
 
   prove every at in 0..@answers.size {
-    if @is_unchanged(at, question) { @exchanges.all(exchange => exchange.decision != :reused(at)) }
+    if @is_unchanged(at, question) { @exchanges.all(exchange => exchange.decision.given() != at) }
   }
 
   match matching.find(topic, scores, @topics, @live) {
     :unmatched => :new
     :tied(at, rival) => :tied(at, rival)
     :contested(at, rival) => :contested(at, "{@live[rival].label}")
-    :clear(at) if has_other_units(@answers[at], question) => :other_units(at)
+    :clear(at) if @conversion_of(at) is not none => :asked_again(at)
+    :clear(at) if has_other_units(@answers[at], question) => @convert(at, question)
     :clear(at) if @answers[at].keys_for(question) is none => :not_offered(at)
     :clear(at) if @exchanges.any(exchange => exchange.decision == :reused(at)) => :asked_again(at)
     :clear(at) => :reused(at)
   }
+}
+
+// An answer that has already been used or withheld in this run isn't converted as well.
+fn Ledger.convert(self, at: Size, question: Question) -> Decision {
+  if @exchanges.any(exchange => exchange.decision.answer() == at) { return :other_units(at) }
+  covering =
+    @decisions.conversions.first_where(line => line.keys_for(@answers[at], question) is not none)
+  if covering is some(line) { :converted(at, line) } else { :other_units(at) }
+}
+
+// Returns the position of the exchange at which this answer's product was typed.
+pub fn Ledger.conversion_of(self, at: Size) -> Size? {
+  @exchanges.find_where(exchange => exchange.decision is :converted(given, _) and given == at)
 }
 
 // "Use a notch filter?" and "Notch filter depth" have much the same words, but a yes or no is never

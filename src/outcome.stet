@@ -2,7 +2,7 @@
 import ./compare { Comparison, Rules }
 import ./decisions { Decisions, Source }
 import ./figures { Figure }
-import ./ledger { Exchange, Ledger, yes_or_no }
+import ./ledger { Decision, Exchange, Ledger, yes_or_no }
 import ./numbers { Number }
 import ./recording { Answer, Recording }
 import ./remarks { Changes }
@@ -12,6 +12,7 @@ import ./report { or_nothing }
 // What became of a recorded answer. A number is the position of an exchange in the ledger.
 pub type Fate =
   | used(Size)
+  | converted(Size)
   | withheld(Size)
   | rejected     // The old release refused it.
   | not_reached  // The replay stopped early.
@@ -35,6 +36,7 @@ spec fn is_true_of(fate: Fate, run: Run, at: Int) -> Bool {
   (answers, exchanges) = (run.ledger.answers, run.ledger.exchanges)
   match fate {
     :used(use) => exchanges.get(use)?.decision is some(:reused(used)) and used == at
+    :converted(use) => exchanges.get(use)?.decision is some(:converted(given, _)) and given == at
     :withheld(use) => exchanges.get(use)?.decision
       is some(:other_units(_) | :not_offered(_) | :tied(_, _) | :contested(_, _))
     :rejected => answers.get(at)?.was_rejected == true
@@ -178,10 +180,11 @@ fn fate_of(run: Run, at: Size, rules: Rules) -> Fate {
   }
 
   if answers[at].was_rejected { return :rejected }
+  if run.ledger.conversion_of(at) is some(use) { return :converted(use) }
   label = answers[at].question.label
   refusal = exchanges.find_where(exchange => match exchange.decision {
     :tied(a, b) => answers[a].question.label == label or answers[b].question.label == label
-    :reused(_) | :asked_again(_) | :new => false
+    :reused(_) | :converted(_, _) | :asked_again(_) | :new => false
     :other_units(meant) | :not_offered(meant) | :contested(meant, _) => meant == at
   })
 
@@ -220,30 +223,57 @@ fn as_figure(answer: Answer) -> Figure {
 }
 
 // Returns the old default and the new one, if this exchange's question has had its default changed.
-// A number in other units isn't comparable, so that's left to the change of units.
+// A number in other units isn't comparable, so that's left to the change of units, unless it's
+// converted.
 pub fn changed_default(ledger: Ledger, exchange: Exchange) -> (Text?, Text?)? {
   claim (result is not none) == has_other_default(ledger, exchange)
   claim if result is some((before, after)) {
-    exchange.decision is :reused(at)
-      and before == ledger.answers[at].question.default
+    exchange.decision.given() is some(at)
+      and before == in_live_units(ledger.answers[at].question.default, exchange.decision)
       and after == exchange.question.default
   }
 
-  :reused(at) = exchange.decision else return none
-  (before, after) = (ledger.answers[at].question.default, exchange.question.default)
+  shown = ledger.answers[try exchange.decision.given()].question.default
+  (before, after) = (in_live_units(shown, exchange.decision), exchange.question.default)
+  if stays_in_old_units(shown, exchange.decision) { return (before, after) }
   if before is some(a) and after is some(b) and is_same_value(a, b) { return none }
   if before is none and after is none { none } else { (before, after) }
 }
 
-// Whether the question got an old answer, and its default has come, gone or taken another value.
-pub spec fn has_other_default(ledger: Ledger, exchange: Exchange) -> Bool {
-  :reused(at) = exchange.decision else return false
-  answer = ledger.answers.get(at) else return false
-  match (answer.question.default, exchange.question.default) {
-    (some(before), some(after)) => not is_one_value(before, after)
-    (none, none) => false
-    else => true
+// An old default is converted along with its answer.
+fn in_live_units(default: Text?, decision: Decision) -> Text? {
+  claim if decision is not :converted(_, _) { result == default }
+
+  shown = try default
+  if decision is :converted(_, line) and line.product_of(shown) is some(product) {
+    product
+  } else {
+    shown
   }
+}
+
+// "auto" is the same in any units, but "5,000" isn't, and can't be converted.
+fn stays_in_old_units(default: Text?, decision: Decision) -> Bool {
+  decision is :converted(_, _)
+    and default is some(shown)
+    and Number.read_plain(shown) is none
+    and shown.bytes.any(byte => byte.is_digit())
+}
+
+// Whether the question got an old answer or its product, and its default has come, gone or taken
+// another value.
+pub spec fn has_other_default(ledger: Ledger, exchange: Exchange) -> Bool {
+  at = exchange.decision.given() else return false
+  answer = ledger.answers.get(at) else return false
+  stays_in_old_units(answer.question.default, exchange.decision)
+    or match (
+      in_live_units(answer.question.default, exchange.decision),
+      exchange.question.default,
+    ) {
+      (some(before), some(after)) => not is_one_value(before, after)
+      (none, none) => false
+      else => true
+    }
 }
 
 spec fn is_one_value(a: Str, b: Str) -> Bool {
@@ -281,16 +311,24 @@ pub spec fn has_accepted_default(ledger: Ledger, exchange: Exchange) -> Bool {
   answer = ledger.answers.get(at) else return false
   has_other_default(ledger, exchange) and any line in ledger.decisions.defaults {
     (answer.question.label.is_named(line.name) or exchange.question.label.is_named(line.name))
-      and is_one_value(line.from, or_nothing(answer.question.default))
+      and is_one_value(
+        line.from,
+        or_nothing(in_live_units(answer.question.default, exchange.decision)),
+      )
       and is_one_value(line.to, or_nothing(exchange.question.default))
   }
 }
 
 // Returns the line that covers each change, for those that have one.
 pub fn Outcome.covering_lines(self) -> List<Source> {
-  @run.ledger.exchanges.filter_map(exchange => accepted_default(@run.ledger, exchange))
+  @run.ledger.exchanges.filter_map(converting_line)
+    + @run.ledger.exchanges.filter_map(exchange => accepted_default(@run.ledger, exchange))
     + @comparisons.filter_map(comparison => comparison.product?.source)
     + @comparisons.filter_map(comparison => comparison.acceptance)
+}
+
+fn converting_line(exchange: Exchange) -> Source? {
+  if exchange.decision is :converted(_, line) { line.source } else { none }
 }
 
 pub table Verdict | exit_code: u8 {
@@ -308,7 +346,9 @@ pub fn Outcome.verdict(self) -> Verdict {
   }
 
   claim if result == :same {
-    every fate in @fates { fate is not :withheld(_) | :not_asked | :not_reached }
+    every fate in @fates {
+      fate is not :converted(_) | :withheld(_) | :not_asked | :not_reached
+    }
   }
 
   claim if result == :same {
@@ -336,7 +376,7 @@ pub fn Outcome.verdict(self) -> Verdict {
     comparison => comparison.shift is :held(_) or comparison.acceptance is not none
   )
     and @remark_changes.lost.is_empty()
-    and @fates.all(fate => fate is :used(_) | :rejected | :printed | :ignored)
+    and @fates.all(fate => fate is :used(_) | :converted(_) | :rejected | :printed | :ignored)
     and @run.ledger.exchanges.all(exchange => {
       changed_default(@run.ledger, exchange) is none
         or accepted_default(@run.ledger, exchange) is not none
@@ -348,7 +388,9 @@ pub fn Outcome.verdict(self) -> Verdict {
 
 spec fn Outcome.is_unchanged(self) -> Bool {
   (every comparison in @comparisons { comparison.shift is :held(_) and comparison.product is none })
-    and every exchange in @run.ledger.exchanges { not has_other_default(@run.ledger, exchange) }
+    and every exchange in @run.ledger.exchanges {
+      not has_other_default(@run.ledger, exchange) and exchange.decision is not :converted(_, _)
+    }
 }
 
 spec fn Outcome.is_all_covered(self) -> Bool {

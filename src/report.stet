@@ -71,6 +71,8 @@ fn answer_items(outcome: Outcome) -> List<Item> {
 fn fate_notes(ledger: Ledger, answer: Answer, fate: Fate) -> List<Text> {
   match fate {
     :used(at) => use_notes(ledger, answer, ledger.exchanges[at])
+    :converted(at) =>
+      [why_withheld(ledger, ledger.exchanges[at])] + default_notes(ledger, ledger.exchanges[at])
     :withheld(at) => [why_withheld(ledger, ledger.exchanges[at])]
     :rejected => ["the old release refused it"]
     :not_reached => ["the replay didn't get that far"]
@@ -100,7 +102,7 @@ fn acceptance_notes(line: Source?) -> List<Text> {
 fn why_withheld(ledger: Ledger, exchange: Exchange) -> Text {
   label = exchange.question.label
   match exchange.decision {
-    :other_units(_) => "the units differ in \"{label}\""
+    :other_units(_) | :converted(_, _) => "the units differ in \"{label}\""
     :not_offered(_) => "it isn't on the menu of \"{label}\""
     :tied(a, b) => "\"{label}\" matches \"{ledger.answers[a].question.label}\" and \"{ledger.answers[b].question.label}\" about equally well"
     :contested(_, rival) => "\"{label}\" and \"{rival}\" match it about equally well"
@@ -114,11 +116,16 @@ fn unanswered_item(exchange: Exchange) -> Item? {
     :reused(_) => return none
     :new => "new"
     :asked_again(_) => "again"
-    :other_units(_) | :not_offered(_) | :tied(_, _) | :contested(_, _) => "withheld"
+    :converted(_, _) | :other_units(_) | :not_offered(_) | :tied(_, _) | :contested(_, _) =>
+      "withheld"
   }
 
   label = exchange.question.label
   typed = exchange.typed else return Item { mark, text: "{label}" }
+  if exchange.decision is :converted(_, line) {
+    return Item { mark, text: "{label} = {typed} (converted by line {line.source.number})" }
+  }
+
   if typed != "" {
     return Item { mark, text: "{label} = {typed} (from --answer)" }
   }
