@@ -29,3 +29,16 @@ cat > expected <<'END'
 4. Questions were reworded, and got their old answers
 END
 sed -n '/^1\. /,/^4\. /p' out | diff expected -
+
+"$PROGRAM" replay --jobs 4 -r "$demo/tune-2" --decisions "$demo/decisions.txt" sessions > out
+grep -qF 'withheld Turbine / Rated power (MW) = 3.3 (converted by line 4)' out
+cat > expected <<'END'
+2. Accepted in the decisions
+   - line 4: convert "kW" to "MW" by 0.001 (4 sessions)
+   - line 7: accept default "Pitch controller / Damping factor" from "0.7" to "0.8" (4 sessions)
+   - line 10: accept move "Results / Speed filter corner (Hz)" from -13% to -12% (2 sessions)
+   in every session
+
+4 sessions: 0 same, 4 accepted, 0 different, 0 unchecked
+END
+sed -n '/^2\. /,$p' out | diff expected -
