@@ -46,6 +46,15 @@ holds_after 's/^\([0-9]*\)  /\1.0  /' 50,000
 holds_after 's/^Wind  Gain/Wind  Gain (dB)/' 0
 holds_after '/^[0-9]/d; s/^Wind  Gain/Gain = 1/' 0
 
+# Every figure is converted, and a thousand of them then have their moves accepted.
+sed 's/^Wind  Gain/Wind  Gain (%)/' table.log > changed.log
+echo 'convert "%" to "-" by 0.01' > decisions
+seq 1000 | sed 's|.*|accept move "Results / Gain at Wind &" from 9900% to 9900%|' >> decisions
+timeout 60 "$PROGRAM" replay -r sh --arg release.sh --arg 50000 --decisions decisions changed.log \
+  > out || test $? = 1
+test "$(grep -c '^  moved .*(+9900.0%)$' out)" = 50000
+test "$(grep -c ' accepted by line ' out)" = 1000
+
 # Every one of many remarks has changed.
 seq 50000 | tr 0-9 a-j | sed 's/.*/Loop & is stable/' > remarks
 printf 'Go? y\n== Results ==\nKp = 1\n' | cat - remarks > remarks.log
