@@ -58,6 +58,28 @@ pub fn Comparison.expected(self) -> Figure {
   }
 }
 
+// Whether lines of the decisions bear out its product and its acceptance, where it has those.
+pub spec fn is_backed_by(comparison: Comparison, decisions: Decisions) -> Bool {
+  before = comparison.before
+  (if comparison.product is some(product) {
+    comparison.shift is :held(after) | :moved(after) and any line in decisions.conversions {
+      line.source == product.source
+        and line.covers_figure(before, after)
+        and line.product_of(before.value) == product.value
+    }
+  })
+    and if comparison.acceptance is some(source) {
+      comparison.shift is :moved(after)
+        and Number.read(comparison.expected().value) is some(from)
+        and Number.read(after.value) is some(to)
+        and any line in decisions.moves {
+          line.source == source
+            and (before.label.is_named(line.name) or after.label.is_named(line.name))
+            and numbers.is_move_in(line.range, from, to)
+        }
+    }
+}
+
 pub fn compare(before: [Figure], after: [Figure], rules: Rules) -> List<Comparison> {
   // No old figure is skipped, and one only holds if the release printed it within tolerance.
   claim result.size == before.size
@@ -68,12 +90,14 @@ pub fn compare(before: [Figure], after: [Figure], rules: Rules) -> List<Comparis
     }
   }
 
+  claim every comparison in result { is_backed_by(comparison, rules.decisions) }
+
   // A figure that's printed under its old label, and is within tolerance, always holds.
   claim if is_each_once(before) and is_each_once(after) {
     every at, figure in before {
       every new in after {
         if new.label == figure.label and holds(figure, new, rules) {
-          result[at].shift == :held(new)
+          result[at].shift == :held(new) and result[at].product is none
         }
       }
     }
@@ -82,6 +106,14 @@ pub fn compare(before: [Figure], after: [Figure], rules: Rules) -> List<Comparis
   partners = pair_up(before.map(figure => figure.label), after.map(figure => figure.label))
   var comparisons = List<Comparison>()
   for at, figure in before {
+    invariant comparisons.size == at and every done in 0..at {
+      if partners[done] is :at(new)
+          and new < after.size
+          and holds(before[done], after[new], rules) {
+        comparisons[done].shift == :held(after[new]) and comparisons[done].product is none
+      }
+    }
+
     comparisons.push(match partners[at] {
       :at(new) => compare_pair(figure, after[new], rules)
       :ambiguous => Comparison { before: figure, shift: :ambiguous }
@@ -93,6 +125,13 @@ pub fn compare(before: [Figure], after: [Figure], rules: Rules) -> List<Comparis
 }
 
 fn compare_pair(before: Figure, after: Figure, rules: Rules) -> Comparison {
+  claim result.before == before and is_backed_by(result, rules.decisions)
+  claim if result.shift is :held(figure) {
+    figure == after and holds(result.expected(), after, rules)
+  }
+
+  claim if holds(before, after, rules) { result == Comparison { before, shift: :held(after) } }
+
   var comparison = Comparison { before, shift: :held(after) }
   if has_other_units(before, after) {
     product = converted(before, after, rules.decisions)
@@ -118,7 +157,7 @@ fn converted(before: Figure, after: Figure, decisions: Decisions) -> Product? {
 fn accepted_move(old_label: Label, old_value: Str, after: Figure, decisions: Decisions) -> Source? {
   if decisions.moves.is_empty() { return none }
   (from, to) = (try Number.read(old_value), try Number.read(after.value))
-  (old_name, new_name) = ("{old_label}", "{after.label}")
+  (old_name, new_name) = (old_label.name(), after.label.name())
   decisions.moves.first_where(line => {
     (line.name == old_name or line.name == new_name) and line.range.has_move(from, to)
   })?.source

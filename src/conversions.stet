@@ -15,15 +15,42 @@ pub data Conversion { source: Source, from: Text, to: Text, factor: Number }
 
 // Returns none unless the value is one plain number.
 pub fn Conversion.product_of(self, value: Str) -> Text? {
+  claim (result is none) == (value.has(',') or Number.read(value) is none)
+  claim if result is some(text) and Number.read(value) is some(number) {
+    text == number.times(@factor).decimal()
+  }
+
   (try Number.read_plain(value)).times(@factor).decimal()
 }
 
+// Whether this is the only unit that was found in a name, or else is the word after its closing
+// "in".
+pub spec fn is_found_in(unit: Str, label: Label, closing: Str) -> Bool {
+  (every other in label.units.in_text { other == unit })
+    and (label.units.listed == unit
+      or (label.units.listed == "" and closing != "" and other_than(unit, closing) == ""))
+}
+
 pub fn Conversion.covers_figure(self, before: Figure, after: Figure) -> Bool {
+  claim if result {
+    is_found_in(@from, before.label, before.closing_unit)
+      and is_found_in(@to, after.label, after.closing_unit)
+  }
+
   @covers(before.label, before.closing_unit, after.label, after.closing_unit)
 }
 
 // Returns what to type at the question, or none if the line doesn't cover this answer.
 pub fn Conversion.keys_for(self, answer: Answer, asked: Question) -> Text? {
+  claim if result is some(keys) {
+    is_found_in(@from, answer.question.label, answer.question.closing_unit)
+      and is_found_in(@to, asked.label, asked.closing_unit)
+      and @product_of(answer.value()) == keys
+  }
+
+  // A product never picks a choice by accident.
+  claim every choice in asked.choices { result != some(choice.key) }
+
   (recorded, value) = (answer.question, answer.value())
   if not @covers(recorded.label, recorded.closing_unit, asked.label, asked.closing_unit)
       or may_be_units(recorded.doubtful_units, asked.doubtful_units)

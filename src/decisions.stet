@@ -30,6 +30,10 @@ pub data Decisions {
 
 // Returns the names of the live questions that this recorded one doesn't match.
 pub fn Decisions.separate_from(self, recorded: Label) -> List<Text> {
+  claim every line in @separations {
+    if recorded.is_named(line.recorded) { result.has(line.live) }
+  }
+
   @separations.filter(line => recorded.is_named(line.recorded)).map(line => line.live)
 }
 

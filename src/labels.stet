@@ -11,8 +11,10 @@ pub Label is Shown {
   }
 }
 
-// Whether this is exactly how the listing prints it.
-pub fn Label.is_named(self, name: Str) -> Bool { "{self}" == name }
+// The decisions name a label exactly as the listing prints it.
+pub fn Label.name(self) -> Text { "{self}" }
+
+pub fn Label.is_named(self, name: Str) -> Bool { @name() == name }
 
 // Tells a figure from this many earlier ones that have its label.
 pub fn Label.numbered(self, earlier: Int) -> Label {

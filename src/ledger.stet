@@ -58,6 +58,11 @@ pub type Ledger {
   // among the rivals.
   claim @topics.size == @answers.size
   claim every at in 0..@topics.size { @topics[at].label == @answers[at].question.label }
+  claim every topic in @topics {
+    every line in @decisions.separations {
+      if topic.label.is_named(line.recorded) { topic.separate_from.has(line.live) }
+    }
+  }
   claim every exchange in @exchanges {
     exchange.topic.label == exchange.question.label
       and any known in @live { known.label == exchange.question.label }
@@ -127,6 +132,22 @@ pub type Ledger {
         and @exchanges[earlier].decision.given() == at)
     }
   }
+
+// Neither an answer nor its product goes to another question that a line separates from its own.
+pub proof fn separation_holds(ledger: Ledger, exchange: Exchange, at: Size, line: Separation) {
+  require ledger.exchanges.has(exchange), exchange.decision.given() == at
+  require ledger.decisions.separations.has(line), exchange.question.label.is_named(line.live)
+  claim ledger.answers[at].question.label == exchange.question.label
+    or not ledger.answers[at].question.label.is_named(line.recorded)
+
+  prove at < ledger.topics.size and likeness(exchange.topic, ledger.topics[at]).is_plausible
+  prove exchange.topic.label == exchange.question.label
+  prove not ledger.topics[at].is_separate_from(exchange.question.label)
+  prove ledger.topics[at].label == ledger.answers[at].question.label
+  prove if ledger.topics[at].label.is_named(line.recorded) {
+    ledger.topics[at].separate_from.has(line.live)
+  }
+}
 
 // Whether the old release took the answer, in the question's round, and it isn't a case of a yes or
 // no against a number.

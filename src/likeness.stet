@@ -34,7 +34,7 @@ pub fn Topic.new(label: Label, separate_from: [Text] = []) -> Topic {
 
 // An unchanged question always gets its old answer, so none is separate from itself.
 pub fn Topic.is_separate_from(self, live: Label) -> Bool {
-  @separate_from.any(name => live.is_named(name)) and @label != live
+  not @separate_from.is_empty() and @label != live and @separate_from.has(live.name())
 }
 
 // Two topics that both have some are nothing alike, unless these are the same.

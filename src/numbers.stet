@@ -68,23 +68,31 @@ pub fn percent_change(before: Number, after: Number) -> F64? {
 // A range of percentages, with both of its ends.
 pub data Percentages { low: Number, high: Number }
 
-// Says low <= 100 * (after - before) / |before| <= high, with the fractions multiplied out.
-pub spec fn is_move_in(range: Percentages, before: Number, after: Number) -> Bool {
+// This is 100 * (after - before) / |before| - percent, with the fractions multiplied out.
+spec fn exact_excess(before: Number, after: Number, percent: Number) -> Int {
   (a, b) = (before.numerator.value(), before.denominator.value())
   (c, d) = (after.numerator.value(), after.denominator.value())
-  (moved, base) = (100 * (c * b - a * d), size_of(a) * d)
-  a != 0
-    and range.low.numerator.value() * base <= moved * range.low.denominator.value()
-    and moved * range.high.denominator.value() <= range.high.numerator.value() * base
+  (c * b - a * d) * percent.denominator.value() * 100 - percent.numerator.value() * size_of(a) * d
+}
+
+pub spec fn is_move_in(range: Percentages, before: Number, after: Number) -> Bool {
+  before.numerator.value() != 0
+    and exact_excess(before, after, range.high) <= 0 <= exact_excess(before, after, range.low)
 }
 
 pub fn Percentages.has_move(self, before: Number, after: Number) -> Bool {
   claim result == is_move_in(self, before, after)
 
-  (moved, base) = (gap(after, before).mul_int(100), before.numerator.abs().mul(after.denominator))
   not before.numerator.is_zero()
-    and @low.numerator.mul(base).compare(moved.mul(@low.denominator)) <= 0
-    and moved.mul(@high.denominator).compare(@high.numerator.mul(base)) <= 0
+    and excess(before, after, @low).sign() >= 0
+    and excess(before, after, @high).sign() <= 0
+}
+
+fn excess(before: Number, after: Number, percent: Number) -> Integer {
+  claim result.value() == exact_excess(before, after, percent)
+
+  moved = gap(after, before).mul(percent.denominator).mul_int(100)
+  moved.sub(percent.numerator.mul(before.numerator.abs()).mul(after.denominator))
 }
 
 // Returns a - b, times both denominators.

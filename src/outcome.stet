@@ -30,6 +30,9 @@ pub type Outcome {
 }
   claim @fates.size == @run.ledger.answers.size
   claim every at, fate in @fates { is_true_of(fate, @run, at) }
+  claim every comparison in @comparisons {
+    comparison.acceptance is none or comparison.shift is :moved(_)
+  }
 
 // Whether the run bears out this fate for answer `at`.
 spec fn is_true_of(fate: Fate, run: Run, at: Int) -> Bool {
@@ -79,8 +82,10 @@ pub fn Outcome.new(name: Str, recording: Recording, take run: Run, rules: Rules)
     }
   }
 
-  // A session is never the same if an old remark has gone, unless the user left it out.
-  claim if result.verdict() == :same {
+  claim every comparison in result.comparisons { compare.is_backed_by(comparison, rules.decisions) }
+
+  // A session is never the same or accepted if an old remark has gone, unless the user left it out.
+  claim if result.verdict() is :same | :accepted {
     every line in recording.prose.lines {
       if line.is_remark and not rules.ignores(line.label) {
         remarks.has_come_back(line, recording.prose, run.prose)
@@ -124,6 +129,15 @@ pub fn Outcome.new(name: Str, recording: Recording, take run: Run, rules: Rules)
   prove every figure in after { run.figures.has(figure) }
   prove if compare.is_each_once(recording.figures) { compare.is_each_once(before) }
   prove if compare.is_each_once(run.figures) { compare.is_each_once(after) }
+  prove if (every at, answer in run.ledger.answers {
+    answer.was_rejected or was_typed(run.ledger, at)
+  }) {
+    (every fate in fates { fate is :used(_) | :rejected })
+      and every exchange in run.ledger.exchanges { exchange.decision is not :converted(_, _) }
+  } by {
+    none_is_left_to_convert(run.ledger)
+  }
+
   spec (first_fates, first_comparisons) = (fates, comparisons)
   prove if compare.is_each_once(recording.figures)
       and compare.is_each_once(run.figures)
@@ -132,7 +146,9 @@ pub fn Outcome.new(name: Str, recording: Recording, take run: Run, rules: Rules)
           new.label == figure.label and compare.holds(figure, new, rules)
         }
       }) {
-    every comparison in comparisons { comparison.shift is :held(_) }
+    every comparison in comparisons {
+      comparison.shift is :held(_) and comparison.product is none and comparison.acceptance is none
+    }
   }
 
   // In a transcript, "Gain: 0.5" could be an answer or a result. If the release prints it, it was a
@@ -166,6 +182,11 @@ pub fn Outcome.new(name: Str, recording: Recording, take run: Run, rules: Rules)
 
 spec fn was_typed(ledger: Ledger, at: Int) -> Bool {
   any exchange in ledger.exchanges { exchange.decision is :reused(used) and used == at }
+}
+
+proof fn none_is_left_to_convert(ledger: Ledger) {
+  require every at, answer in ledger.answers { answer.was_rejected or was_typed(ledger, at) }
+  claim every exchange in ledger.exchanges { exchange.decision is not :converted(_, _) }
 }
 
 fn fate_of(run: Run, at: Size, rules: Rules) -> Fate {
@@ -321,6 +342,14 @@ pub spec fn has_accepted_default(ledger: Ledger, exchange: Exchange) -> Bool {
 
 // Returns the line that covers each change, for those that have one.
 pub fn Outcome.covering_lines(self) -> List<Source> {
+  claim result.is_empty()
+    == ((every exchange in @run.ledger.exchanges {
+      exchange.decision is not :converted(_, _) and not has_accepted_default(@run.ledger, exchange)
+    })
+      and every comparison in @comparisons {
+        comparison.product is none and comparison.acceptance is none
+      })
+
   @run.ledger.exchanges.filter_map(converting_line)
     + @run.ledger.exchanges.filter_map(exchange => accepted_default(@run.ledger, exchange))
     + @comparisons.filter_map(comparison => comparison.product?.source)
