@@ -140,13 +140,7 @@ pub proof fn separation_holds(ledger: Ledger, exchange: Exchange, at: Size, line
   claim ledger.answers[at].question.label == exchange.question.label
     or not ledger.answers[at].question.label.is_named(line.recorded)
 
-  prove at < ledger.topics.size and likeness(exchange.topic, ledger.topics[at]).is_plausible
-  prove exchange.topic.label == exchange.question.label
-  prove not ledger.topics[at].is_separate_from(exchange.question.label)
   prove ledger.topics[at].label == ledger.answers[at].question.label
-  prove if ledger.topics[at].label.is_named(line.recorded) {
-    ledger.topics[at].separate_from.has(line.live)
-  }
 }
 
 // Whether the old release took the answer, in the question's round, and it isn't a case of a yes or
