@@ -90,7 +90,10 @@ fn Conversion.covers(
 fn is_only_in(unit: Str, label: Label, closing: Str) -> Bool {
   (listed, has_other_closing) = (label.units.listed, other_than(unit, closing) != "")
   is_in_unit = if listed == "" and closing != "" {
-    not has_other_closing and label.units.in_text.all(named => named == unit)  // As "in kVAr" is.
+    // The name itself has to end with "in kVAr", since a cell also has its first column's closing.
+    not has_other_closing
+      and prompts.closing_unit(label.text) == closing
+      and label.units.in_text.all(named => named == unit)
   } else {
     // "Thrust (kN) in operation" is in kN, but "Delay in samples" isn't in its heading's units.
     listed == unit

@@ -141,6 +141,14 @@ test "a converted figure is listed under its new name, and its move is accepted 
   ]
 }
 
+test "a table's cells aren't converted for the units of its first column" {
+  (from, to) = each(("kW", "MW"), ("kWe", "MWe"), ("kVAr", "MVAr"))
+  lines = "Power {each("in @", "(@)")} | {name}\n5 | #"
+  (before, after) =
+    (lines.replace("@", from).replace("#", "3300"), lines.replace("@", to).replace("#", "3.3"))
+  expect with_figures(before, after, line_for(from, to)).verdict() == :different
+}
+
 test "a result that was read as an answer is converted too" {
   outcome = outcome_of("s", "Go? y\nPower: 3300 kW", "Go? _\nPower: 3.3 MW", decided: to_megawatts)
   expect outcome.fates == [:used(0), :printed] and outcome.verdict() == :accepted
