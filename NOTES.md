@@ -43,7 +43,8 @@ been recorded, so a move to 5.3 MW is put down to rounding. The session is still
   the next best, unless a second line separates it as `Class`.
 
 **Renamed rows whose names have no numbers are slow to pair.** 2,000 take 3 s, and the time grows with
-the square. `--timeout` doesn't cover that.
+the square. `--timeout` doesn't cover that. Each moved figure is also set against each `accept move` line,
+so 50,000 of both take 13 s.
 
 ## Rules that must always hold
 1. An old answer is never typed at a question that names other units, wherever in the question they
@@ -142,9 +143,9 @@ the square. `--timeout` doesn't cover that.
   it, with no escape. A comment can't follow a decision. A factor or a percentage is a plain number.
 - `convert` also takes a unit that isn't known, if the listing has it in a name's closing brackets or
   after a closing "in". `"-"` stands for no unit. A line from a unit to itself covers nothing.
-- The unit that's listed after a name is taken for its value's, even if it comes from a heading. One that
-  follows a number or is in a table's first column is another unit, so `Power at 12 m/s (kW)` isn't
-  converted. Nor is `Delay in samples` under a heading that has units.
+- The unit that's listed after a name is taken for its value's, even if it comes from a heading or is
+  mentioned in passing. One that follows a number or is in a table's first column is another unit, so
+  `Power at 12 m/s (kW)` isn't converted. Nor is `Delay in samples` under a heading that has units.
 - A choice from a menu isn't converted, even if its text is a number. A product isn't typed if it's a key
   or a choice on the new menu.
 - An old default that isn't a plain number is reported as it was shown. At a converted question it always

@@ -26,7 +26,7 @@ Each session gets a listing, with every recorded answer marked used or unused. A
        - Results / Speed filter corner (Hz) moved by -12.5% (2 sessions)
        in demo/sessions/2022-hill-farm.txt, demo/sessions/2024-repower.txt
 
-The exit code is 0 if every session is the same, 1 if some are different, and 3 if some are
+The exit code is 0 if every session is the same or accepted, 1 if some are different, and 3 if some are
 unchecked, because they stopped early or had no figures. It's 2 if the replay couldn't be done at all.
 
 | Option | What it does |
@@ -37,6 +37,7 @@ unchecked, because they stopped early or had no figures. It's 2 if the replay co
 | `--ignore "elapsed time"` | Leaves out the figures and remarks that have these words. |
 | `--answer "water depth=30"` | Types this at a question that has these words, if it gets no old answer. |
 | `--rename Zeta=Damping` | Replaces wording in the recordings, where a rewording is too great to follow. |
+| `--decisions FILE` | Applies the team's decisions about this release (see below). |
 | `--jobs 8` | Runs several sessions at once. The default is 1, in case the release writes files. |
 | `--timeout 5m`, `--max-output 64M` | Limit each session. The defaults are 60s and 16M. |
 
@@ -49,7 +50,43 @@ NOTES.md lists the layouts that are known to be misread.
 
 **Read the list of rewordings in the summary,** even if every session is the same. One changed word in a
 long question can pass as a rewording, so the answer to `Tower notch filter depth` is typed at
-`Tower notch filter width`.
+`Tower notch filter width`. A `separate` line in the decisions stops that.
+
+## Decisions
+When a release changes something on purpose, put that in a file, so that only the other changes stand out.
+All four of the demo's sessions are accepted under its file:
+
+    tmp/main replay --release demo/tune-2 --decisions demo/decisions.txt demo/sessions
+
+Each line has one decision. Blank lines and those that start with `#` are skipped, but counted.
+
+    convert "kW" to "MW" by 0.001
+    separate "Tower notch filter depth" from "Tower notch filter width"
+    accept default "Damping ratio" from "0.7" to "0.8"
+    accept move "Results / Filter corner (Hz)" from -13% to -12%
+
+Write a name exactly as the listing prints it, with its section and units. In `accept`, the old or the
+new name will do, and the first line that fits counts.
+
+- **`convert`** covers a question or a figure that went from the first unit to the second, in any spelling,
+  and names no other unit or scale. It's never reversed or chained. The old value has to be one plain number
+  (`-1.5` or `2e3`, not `3,300`), and not from a menu. It's multiplied exactly. At a question, the product is
+  typed in preference to any `--answer`, the answer stays `unused`, and the old default is converted too. A
+  figure is compared as if it had been recorded under its new name. A heading's unit counts for all that has
+  none of its own, so `Blades` under `Geometry (m)` is converted as well.
+- **`separate`** says that a recorded question and a live one don't match at all, which can settle a tie.
+  It can't separate a question from itself.
+- **`accept default`** covers exactly that change, in the new unit if it's converted. The old default is
+  still typed.
+- **`accept move`** covers a move whose percentage, before rounding, is in that range, ends included. The
+  figure still doesn't count as held.
+
+A session that would be the same but for covered changes is `accepted`. Those changes leave their usual
+groups for a last one, "Accepted in the decisions". Above the totals, `Not needed` quotes each `convert`
+or `accept` that covered nothing, and each `separate` whose questions never met in a session.
+
+Nothing runs, and the exit code is 2, if the file can't be read or has a malformed line, a factor that's 1
+or isn't positive, a backwards range, or a second `convert` from and to the same units.
 
 ## Remarks
 In the results, a line of words is a remark unless it's a figure, a question, a part of a menu, a heading
@@ -117,9 +154,11 @@ misreading would pass them all,** and reading is only tested. They say nothing o
 - It only goes there if the wording was judged close enough, and its likeness score clearly leads both
   ways: over the other recorded questions of that round, and over every other live one of the run. A
   recorded question is no rival if its answer was refused, or is a yes or no where the default is a
-  number, or the other way around.
+  number, or the other way around. All of that goes for its product too.
+- Neither goes to another question that a `separate` line names with its own.
 - If the very same question was answered twice in a round, it gets neither answer. Two wordings with
-  the same keywords, section and units score the same against any third.
+  the same keywords, section and units score the same against any third, unless just one is separated
+  from it.
 - An unchanged question gets its old answer, whatever else is asked, if it comes once in its round on
   both sides. Its default may have moved to another number. The replay may start over
   first, but only at a question that's new to it. It forgets them if a lone capital is read another way,
@@ -129,29 +168,42 @@ misreading would pass them all,** and reading is only tested. They say nothing o
 - Away from menus, what's typed is the old answer, or the old default where that was accepted. At a
   menu, a choice that's still listed once in the same words gets its key, and a listed key is only
   chosen if its text was judged to be the old choice.
-- Nothing is handed to the terminal as an answer but those, a value from `--answer`, or Enter.
+- Nothing is handed to the terminal as an answer but those, a product, a value from `--answer`, or Enter.
 - Each answer that was read from the recording has one entry in the listing, marked used exactly if it
   was handed to the terminal.
-- At a question that got its old answer, a default counts as changed exactly if it has come, gone or
-  taken another value. 0.7 and 0.70 are one value, as are Y and yes.
+- At a question that got its old answer or its product, a default counts as changed exactly if it has
+  come, gone or taken another value, or has a digit and can't be converted along with its answer. 0.7 and
+  0.70 are one value, as are Y and yes.
+
+**Conversions**
+- An answer or a figure is only converted by a line whose two units were found in its old name and its
+  new one, with no other unit or scale found beside them. The old value is one number with no comma, and
+  the multiplication is exact. Writing the product's digits is only tested, as are units that could be a
+  default, other words after "in", and a factor that stands apart from its unit.
+- No answer is converted twice, or both used and converted, and a product is never a key of the live menu.
 
 **Verdicts**
 - A session is only called the same if the release exited with 0, no answer was withheld or left
   unasked, no default changed, and every old figure that isn't ignored came back in its units and
   within tolerance. That arithmetic is exact. An answer is only excused if the old release refused it,
   `--ignore` matched it or it's compared as a figure.
-- Nor is it the same unless each old remark is ignored or has its words on some line of the replay. A
+- Nor is it the same or accepted unless each old remark is ignored or has its words on some line of the replay. A
   line is excused if it was judged to be a part of a live question, and all are if they're only wrapped
   to another width.
 - A session is called the same if the release exited with 0, took every old answer, kept its defaults,
   printed the very same lines of words, and each old figure within tolerance under its old name. There
   has to be a figure, and no two may share a name.
+- A session that exited with 0 and has a figure is accepted exactly if it has a conversion, a changed
+  default or a moved figure, each is covered, and nothing else keeps it from being the same. A default is
+  covered exactly if a line has its name and both values. A move is only covered if a line has its name
+  and a range that holds its exact percentage.
 - It's unchecked exactly if it didn't exit with 0 or had nothing to compare. Once the sessions have
-  run, the exit code is 0 exactly if all are the same, and 3 exactly if one is unchecked.
+  run, the exit code is 0 exactly if all are the same or accepted, and 3 exactly if one is unchecked.
 
 **Differences**
 - Each withheld answer, new or dropped question, changed default, figure that didn't hold, lost remark
-  and run that broke off is among the differences. So is every session that isn't the same.
+  and run that broke off is among the differences. So is every session that isn't the same. A
+  covered change is there under its line of the decisions.
 - Each difference goes into exactly one group, and that group's title is in the summary.
 
 ## What's only tested
@@ -168,6 +220,8 @@ misreading would pass them all,** and reading is only tested. They say nothing o
   is in src/words.stet. Generated tests put ties on either side, in any order.
 - Withholding several keys at once, as `1,3`, at a menu that has been renumbered.
 - Pairing a figure whose name has changed, and which names an option's words pick out.
+- Reading the decisions, that a `convert` or an `accept move` applies wherever it should, that the first
+  line that fits counts, and which lines aren't needed.
 - Choosing a figure's likely cause, and the text of the listing and of the lines under a group's title.
 - Reading the files and options, and everything to do with the terminal: telling a question from a slow
   calculation, sending the keys, the limits, and leaving no process running. The scripts in test/ try
