@@ -27,6 +27,7 @@ pub fn Conversion.product_of(self, value: Str) -> Text? {
 // "in".
 pub spec fn is_found_in(unit: Str, label: Label, closing: Str) -> Bool {
   (every other in label.units.in_text { other == unit })
+    and not label.units.listed.contains(", ")
     and (label.units.listed == unit
       or (label.units.listed == "" and closing != "" and other_than(unit, closing) == ""))
 }
