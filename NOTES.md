@@ -1,12 +1,9 @@
 # Notes
 
 ## Open questions
-Should `separate "Gain" from "Gain"` withhold the answer? The ticket would say so, but rules 9 and 11
-say that an unchanged question gets it, and they come first. Such a line does nothing, and is listed as
-not needed.
-
-Should a converted figure keep the precision that it was printed with? 5000 kW is compared as if 5 MW had
-been recorded, so a move to 5.3 MW is put down to rounding. The session is still different.
+Should a `pair` hold if one of its questions is unchanged, as when two names are swapped? Rule 9 comes
+first, so the unchanged question keeps its own answer. In the same way, rule 1 withholds a paired answer
+whose units differ, and rule 2 one that two `pair` lines compete for in a session.
 
 ## Stated limits
 
@@ -66,6 +63,7 @@ so 50,000 of both take 13 s.
 12. A value only reaches other units by a `convert` line for those units, multiplied exactly.
 13. A session is only accepted if it ran to its end, and a line covers every change that would make it
     different.
+14. A `pair` line changes no answer and no verdict in a session that lacks either of its questions.
 
 ## Other rules
 **Reading**
@@ -152,8 +150,15 @@ so 50,000 of both take 13 s.
   counts as changed if it has a digit, as `5,000` does.
 - If a question is asked again after its product was typed, the session stops.
 - `--tolerance-for` goes by a converted figure's new name, and an amount is in the new unit.
-- `separate` doesn't apply to figures. Its questions have met if one is in a recording and the release
-  asked the other in that session, however unlike they are.
+- Neither `separate` nor `pair` applies to figures. A line's questions have met if one is in a recording
+  and the release asked the other in that session, however unlike they are, and whatever was typed.
+- A line that separates or pairs a question with itself does nothing, and is listed as not needed.
+- A question may be in several `pair` lines, and a line may be repeated.
+- A `pair` overrides opposites and headings. But as with any rewording, a yes or no doesn't go where the
+  default is a number, nor the other way around.
+- A `pair` only settles a tie for its own two questions. Each is still a rival when others are matched.
+- Where a `pair` makes a lone capital a changed default, `Class [A]:` may be named `Class (A)` or `Class`,
+  as it's listed without the line or with it.
 - A default that came or went is accepted as `"(nothing)"` or `""`. A figure that was zero, or isn't one
   number, has no percentage, so its move can't be accepted.
 - A line counts as having covered a change even in a session that's different or unchecked.
@@ -169,5 +174,7 @@ so 50,000 of both take 13 s.
 **Causes**
 - A moved figure is put down to the first of these that fits: rounding, an old answer that didn't reach
   the release, a new question or an answer that exactly the moved sessions share, or the calculation.
+- A converted figure keeps the precision that it was printed with: its last digit's worth, times the
+  factor. So 5270 kW to 5.3 MW is rounding, as is 5.3 MW to 5270 kW, but 5000 kW to 5.3 MW isn't.
 - A changed default or a converted answer is never given as the cause of a move.
 - An accepted move still counts as a move when the cause is sought for other sessions.
