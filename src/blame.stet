@@ -2,6 +2,7 @@
 // against those in which it didn't. A changed default is never a suspect, as the old value is
 // typed. Nor is a converted answer.
 import ./causes { Cause }
+import ./compare { Comparison }
 import ./figures { Figure }
 import ./labels { Label }
 import ./ledger { Exchange, yes_or_no }
@@ -65,7 +66,7 @@ pub fn Blame.new(outcomes: [Outcome]) -> Blame {
       before = comparison.before
       presence.get_or_insert(before.label, Split {}).add(session, comparison.shift is :missing)
       if comparison.shift is :held(after) | :moved(after) {
-        has_moved = comparison.shift is :moved(_) and not is_rounding(comparison.expected(), after)
+        has_moved = comparison.shift is :moved(_) and not is_rounding(comparison, after)
         values.get_or_insert(after.label, Split {}).add(session, has_moved)
       }
     }
@@ -80,8 +81,8 @@ pub fn Blame.new(outcomes: [Outcome]) -> Blame {
   }
 }
 
-pub fn Blame.for_moved(self, session: Size, before: Figure, after: Figure) -> Cause {
-  if is_rounding(before, after) {
+pub fn Blame.for_moved(self, session: Size, comparison: Comparison, after: Figure) -> Cause {
+  if is_rounding(comparison, after) {
     :rounding
   } else {
     @moved.get(after.label)?.get(session) else :calculation
@@ -92,10 +93,10 @@ pub fn Blame.for_missing(self, session: Size, before: Figure) -> Cause {
   @missing.get(before.label)?.get(session) else :printout
 }
 
-fn is_rounding(before: Figure, after: Figure) -> Bool {
-  Number.read(before.value) is some(a)
+fn is_rounding(comparison: Comparison, after: Figure) -> Bool {
+  Number.read(comparison.expected().value) is some(a)
     and Number.read(after.value) is some(b)
-    and a.is_rounding_of(b)
+    and a.is_rounding_of(b, comparison.product?.precision)
 }
 
 fn suspects(split: Split, inputs: [Inputs]) -> Map<Size, Cause> {

@@ -270,7 +270,7 @@ fn figure_difference(session: Size, comparison: Comparison, blame: Blame) -> Dif
     :held(_) => none
     :moved(after) => Difference {
       session,
-      cause: blame.for_moved(session, before, after),
+      cause: blame.for_moved(session, comparison, after),
       effect,
       percent: report.change(before, after),
     }

@@ -34,8 +34,9 @@ pub fn Rules.tolerance_for(self, before: Label, after: Label) -> Tolerance {
 // What became of an old figure. Each case holds the new one.
 pub type Shift = held(Figure) | moved(Figure) | other_units(Figure) | ambiguous | missing
 
-// An old figure's value in the new one's units, and the line that converted it.
-pub data Product { value: Text, source: Source }
+// An old figure's value in the new one's units, and the line that converted it. `precision` is what
+// its last printed digit is worth in those units.
+pub data Product { value: Text, precision: Number, source: Source }
 
 // `before` is as it was recorded. `acceptance` is the line of the decisions that covers a move.
 pub data Comparison {
@@ -150,7 +151,11 @@ fn compare_pair(before: Figure, after: Figure, rules: Rules) -> Comparison {
 
 fn converted(before: Figure, after: Figure, decisions: Decisions) -> Product? {
   conversion = try decisions.conversions.first_where(line => line.covers_figure(before, after))
-  Product { value: try conversion.product_of(before.value), source: conversion.source }
+  Product {
+    value: try conversion.product_of(before.value),
+    precision: numbers.precision_of(before.value).times(conversion.factor),
+    source: conversion.source,
+  }
 }
 
 // Returns the first line that accepts the move.

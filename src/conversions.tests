@@ -1,4 +1,5 @@
 // These tests begin with the text of two sessions, and of the lines that convert between them.
+import ./blame { Blame }
 import ./causes
 import ./outcome { Outcome }
 import ./report
@@ -230,4 +231,39 @@ test "a converted answer isn't blamed, even if just the moved sessions share it"
 
   expect causes.differences(outcomes).map(difference => difference.cause)
     == [:calculation, :accepted, :calculation, :accepted, :accepted]
+}
+
+test "a converted figure keeps the precision that it was printed with" {
+  (before, factor, after, is_rounding) = each(
+    ("5000", "0.001", "5.3", false),
+    ("5270", "0.001", "5.3", true),
+    ("-5250", "0.001", "-5.3", true),
+    ("5249", "0.001", "5.3", false),
+    ("5000", "0.001", "5.0005", true),
+    ("5000", "0.00100", "5.0005", true),
+    ("5000", "1e-3", "5.0006", false),
+    ("5000.0", "0.001", "5.0005", false),
+    ("0", "0.001", "0.3", false),
+    ("5.3", "1000", "5250", true),
+    ("5.3", "1000", "5249", false),
+    ("5.30", "1000", "5270", false),
+    ("5.3e3", "0.001", "5.27", true),
+    ("5.300D+03", "0.001", "5.27", false),
+    ("53E-1", "1000", "5270", true),
+    ("12", "0.3048", "3.81", true),
+    ("12", "0.3048", "3.82", false),
+  )
+
+  outcome = with_figures("Power = {before} kW", "Power = {after} MW", line_for("kW", "MW", factor))
+  comparison = outcome.comparisons[0]
+  cause = Blame([outcome]).for_moved(0, comparison, comparison.after() else panic("it's printed"))
+  expect cause == if is_rounding { :rounding } else { :calculation }
+}
+
+test "a converted figure's precision also decides whether a lost answer is blamed" {
+  (before, is_rounding) = each(("4000", false), ("4250", true))
+  log = "Tilt [1]: 2\nGo? y\nPower = {before} kW"
+  found = causes.differences([with_questions(log, "Go? _\nPower = 4.3 MW")])
+  expect found[0].cause is :dropped(_)
+  expect found[1].cause == if is_rounding { :rounding } else { found[0].cause }
 }

@@ -995,3 +995,67 @@ test "a tie is only converted once it's settled" with scenarios {
     expect Exec.stdin_of(0) == "3.3\r" and Exec.stdin_of(1) == "\r"
   })
 }
+
+test "5000 kW to 5.3 MW isn't put down to rounding" with scenarios {
+  decided = """
+    convert "kW" to "MW" by 0.001
+    """
+  logs = [("old.txt", "Gearbox ratio [97]: 90\n== Results ==\nPeak power: 5000 kW")]
+  release = "Gearbox ratio [97]: _\n== Results ==\nPeak power: 5.3 MW"
+  stdout = """
+    old.txt: different
+      used     Gearbox ratio = 90
+      moved    Results / Peak power (MW) = 5, now 5.3 (+6.0%)
+      held     0 of 1 figure
+
+    Differences by likely cause
+
+    1. The calculation changed
+       - Results / Peak power (MW) moved by +6.0% (1 session)
+       in old.txt
+
+    2. Accepted in the decisions
+       - line 1: convert "kW" to "MW" by 0.001 (1 session)
+       in old.txt
+
+    1 session: 0 same, 0 accepted, 1 different, 0 unchecked
+
+    """
+  with_tool(() => {
+    Exec.register("tune", script_of(release))
+    expect replayed_with(decided, logs) == CommandResult { exit_code: 1, stdout }
+    expect Exec.stdin_of(Exec.calls.size - 1) == "90\r"
+  })
+}
+
+test "5270 kW to 5.3 MW is put down to rounding" with scenarios {
+  decided = """
+    convert "kW" to "MW" by 0.001
+    """
+  logs = [("old.txt", "Gearbox ratio [97]: 90\n== Results ==\nPeak power: 5270 kW")]
+  release = "Gearbox ratio [97]: _\n== Results ==\nPeak power: 5.3 MW"
+  stdout = """
+    old.txt: different
+      used     Gearbox ratio = 90
+      moved    Results / Peak power (MW) = 5.27, now 5.3 (+0.57%)
+      held     0 of 1 figure
+
+    Differences by likely cause
+
+    1. Figures are printed to a different number of places
+       - Results / Peak power (MW) moved by +0.57% (1 session)
+       in old.txt
+
+    2. Accepted in the decisions
+       - line 1: convert "kW" to "MW" by 0.001 (1 session)
+       in old.txt
+
+    1 session: 0 same, 0 accepted, 1 different, 0 unchecked
+
+    """
+  with_tool(() => {
+    Exec.register("tune", script_of(release))
+    expect replayed_with(decided, logs) == CommandResult { exit_code: 1, stdout }
+    expect Exec.stdin_of(Exec.calls.size - 1) == "90\r"
+  })
+}

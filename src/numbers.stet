@@ -3,6 +3,7 @@
 import big { Integer }
 
 const digits = ascii_set("0123456789")
+const exponent_marks = ascii_set("eED")  // Fortran writes D in place of E.
 
 // No floating-point format needs more, and a longer one would take a long time to expand.
 const max_exponent_digits = 4
@@ -54,10 +55,30 @@ pub fn Number.decimal(self) -> Text {
 pub fn Number.is_above(self, other: Number) -> Bool { gap(self, other).sign() > 0 }
 
 // Whether the two differ by no more than half of the last place of the one that has fewer places.
-pub fn Number.is_rounding_of(self, other: Number) -> Bool {
-  order = @denominator.compare(other.denominator)
-  finer = if order > 0 { @denominator } else { other.denominator }
-  order != 0 and gap(self, other).abs().mul_int(2).compare(finer) <= 0
+// `precision` stands for this one's last place, where its own digits don't show that.
+pub fn Number.is_rounding_of(self, other: Number, precision: Number? = none) -> Bool {
+  (own, others) = (precision else @last_place(), other.last_place())
+  coarser = if own.is_above(others) { own } else { others }
+  twice_the_gap = Number {
+    numerator: gap(self, other).abs().mul_int(2),
+    denominator: @denominator.mul(other.denominator),
+  }
+
+  not own.equals(others) and not twice_the_gap.is_above(coarser)
+}
+
+fn Number.last_place(self) -> Number { Number { ..self, numerator: Integer.from_int(1) } }
+
+// Returns what the last digit of a number is worth: 0.01 for 5.27, 1 for 5000 and 100 for 5.3e3.
+pub fn precision_of(number: Str) -> Number {
+  end = number.find_in(exponent_marks) else number.size
+  places = (number[..end].cut('.').1 else "").size
+  (exponent, _) = exponent_at(number.bytes, end) else (0, end)
+  ten = Integer.from_int(10)
+  Number {
+    numerator: ten.pow(max(exponent - places, 0)),
+    denominator: ten.pow(max(places - exponent, 0)),
+  }
 }
 
 // Returns none if `before` is zero.
@@ -128,9 +149,8 @@ pub fn number_at(text: Str, start: Size) -> (Number, Size)? {
   (number, end)
 }
 
-// Fortran writes D in place of E.
 fn exponent_at(bytes: [u8], start: Size) -> (Int, Size)? {
-  if bytes.get(start) is not some('e' | 'E' | 'D') { return none }
+  if not exponent_marks.has(try bytes.get(start)) { return none }
   first = if bytes.get(start + 1) is some('+' | '-') { start + 2 } else { start + 1 }
   end = bytes.skip(first, digits)
   if end - first > max_exponent_digits { return none }
