@@ -13,6 +13,7 @@ pub Source is Shown {
 }
 
 pub data Separation { source: Source, recorded: Text, live: Text }
+pub data Pairing { source: Source, recorded: Text, live: Text }
 
 // `from` and `to` are as the listing prints them.
 pub data AcceptedDefault { source: Source, name: Text, from: Text, to: Text }
@@ -24,6 +25,7 @@ pub data Decisions {
   sources: List<Source> = [],
   conversions: List<Conversion> = [],
   separations: List<Separation> = [],
+  pairings: List<Pairing> = [],
   defaults: List<AcceptedDefault> = [],
   moves: List<AcceptedMove> = [],
 }
@@ -37,12 +39,19 @@ pub fn Decisions.separate_from(self, recorded: Label) -> List<Text> {
   @separations.filter(line => recorded.is_named(line.recorded)).map(line => line.live)
 }
 
+// Returns the names of the live questions that this recorded one is now asked as.
+pub fn Decisions.paired_with(self, recorded: Label) -> List<Text> {
+  @pairings.filter(line => recorded.is_named(line.recorded)).map(line => line.live)
+}
+
 pub table Problem | message: Str {
-  unknown         | "a decision starts with convert, separate, accept default or accept move"
+  unknown         | "a decision starts with convert, separate, pair, accept default or accept move"
   convert         | `expected convert "UNIT" to "UNIT" by NUMBER`
   factor          | "the factor has to be positive, and can't be 1"
   repeated        | "these units are already converted"
   separate        | `expected separate "RECORDED QUESTION" from "LIVE QUESTION"`
+  pair            | `expected pair "RECORDED QUESTION" with "LIVE QUESTION"`
+  contradiction   | "two questions can't be both paired and separate"
   default         | `expected accept default "QUESTION" from "OLD" to "NEW"`
   move            | `expected accept move "FIGURE" from LOW% to HIGH%`
   backwards       | "the range is backwards"
@@ -77,8 +86,22 @@ fn Decisions.add(edit self, source: Source) {
 
       @conversions.push(line)
     }
-    ["separate", ..] =>
-      @separations.push(read_separation(source, fields) else fail Problem.separate)
+    ["separate", ..] => {
+      line = read_separation(source, fields) else fail Problem.separate
+      if @pairings.any(other => other.recorded == line.recorded and other.live == line.live) {
+        fail Problem.contradiction
+      }
+
+      @separations.push(line)
+    }
+    ["pair", ..] => {
+      line = read_pairing(source, fields) else fail Problem.pair
+      if @separations.any(other => other.recorded == line.recorded and other.live == line.live) {
+        fail Problem.contradiction
+      }
+
+      @pairings.push(line)
+    }
     ["accept", "default", ..] =>
       @defaults.push(read_default(source, fields) else fail Problem.default)
     ["accept", "move", ..] => {
@@ -113,6 +136,11 @@ fn read_separation(source: Source, fields: [Str]) -> Separation? {
   Separation { source, recorded: try name_in(recorded), live: try name_in(live) }
 }
 
+fn read_pairing(source: Source, fields: [Str]) -> Pairing? {
+  [_, recorded, "with", live] = fields else return none
+  Pairing { source, recorded: try name_in(recorded), live: try name_in(live) }
+}
+
 fn read_default(source: Source, fields: [Str]) -> AcceptedDefault? {
   [_, _, name, "from", from, "to", to] = fields else return none
   AcceptedDefault {
@@ -135,9 +163,11 @@ const spaces = ascii_set(" \t")
 
 // Splits a line into its words and its quoted texts, which keep their quotes.
 fn fields_of(line: Str) -> List<Str> {
+  links: List<Str> = if line.words().first() == "pair" { ["with"] } else { ["from", "to"] }
   var fields = List<Str>(), rest = line
   while rest != "" {
-    end = (if rest[0] == '"' { end_of_quoted(rest) } else { rest.find_in(spaces) }) else rest.size
+    end = (if rest[0] == '"' { end_of_quoted(rest, links) } else { rest.find_in(spaces) })
+      else rest.size
     fields.push(rest[..end])
     rest = rest[end..].trim_start()
   }
@@ -145,13 +175,15 @@ fn fields_of(line: Str) -> List<Str> {
   fields
 }
 
-// A name may have quotes of its own, so it only ends where the decision plainly goes on.
-fn end_of_quoted(text: Str) -> Size? {
+// A name may have quotes of its own, so it only ends where the decision plainly goes on. `links`
+// are the words that can stand between two of this decision's quoted texts.
+fn end_of_quoted(text: Str, links: [Str]) -> Size? {
   for end in 2..text.size {
     if text[end - 1] != '"' or not spaces.has(text[end]) { continue }
     rest = text[end..]
-    is_before_quoted =
-      rest.words().first() is some("from" | "to") and rest.words().get(1)?.starts_with("\"") == true
+    is_before_quoted = rest.words().first() is some(word)
+      and links.has(word)
+      and rest.words().get(1)?.starts_with("\"") == true
     if is_before_quoted or not rest.has('"') { return end }
   }
 

@@ -12,6 +12,25 @@ test "a name may have quotes and a decision's own words in it" {
   expect line.recorded == name and line.live == name
 }
 
+test "a name only ends at a word of its own kind of decision" {
+  separation = Decisions.read(`separate "Mix "a" with "b" first" from "Mix"`).separations[0]
+  expect separation.recorded == `Mix "a" with "b" first`
+  name = each(`Go from "a" to "b" first`, `Gain with the 2" pipe`, `Use "a"`)
+  pairing = Decisions.read("pair  \"{name}\"\twith \"{name}\"").pairings[0]
+  expect pairing.recorded == name and pairing.live == name
+}
+
+test "the later of a pair and a separation is refused, if their names are in the same order" {
+  (recorded, live) = (each("a", "b", "c"), each("a", "b", "c"))
+  lines: List<Text> = [`pair "a" with "b"`, "", "separate \"{recorded}\" from \"{live}\""]
+  mistake = mistake_in(each(lines, lines.reversed()).join("\n"))
+  if (recorded, live) == ("a", "b") {
+    expect mistake == Mistake { line: 3, problem: :contradiction }
+  } else {
+    expect mistake is none
+  }
+}
+
 test "a malformed line is refused by its number" {
   (line, problem) = each(
     (`split "a" from "b"`, Problem.unknown),
@@ -35,6 +54,18 @@ test "a malformed line is refused by its number" {
     (`separate "a" from "b" "c"`, :separate),
     (`separate "a" and "b" from "c"`, :separate),
     (`separate "a" from "b" from "c"`, :separate),
+    (`separate "a" with "b"`, :separate),
+    (`pair`, :pair),
+    (`pair "a"`, :pair),
+    (`pair a with b`, :pair),
+    (`pair "a" with "b`, :pair),
+    (`pair "a with "b"`, :pair),
+    (`pair "a" from "b"`, :pair),
+    (`pair "" with "b"`, :pair),
+    (`pair "a" with " "`, :pair),
+    (`pair "a" with "b" # why`, :pair),
+    (`pair "a" and "b" with "c"`, :pair),
+    (`pair "a" with "b" with "c"`, :pair),
     (`accept "a" from "1" to "2"`, :unknown),
     (`accept default "a" from 1 to 2`, :default),
     (`accept default "a" from "1"`, :default),
@@ -67,5 +98,5 @@ fn mistake_in(file: Str) -> Mistake? {
 }
 
 test "any text can be tried as a decision" (text: Text) {
-  _ = mistake_in(each("", "separate \"") + text)
+  _ = mistake_in(each("", "separate \"", "pair \"") + text)
 }

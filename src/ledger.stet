@@ -98,7 +98,8 @@ pub type Ledger {
         and exchange.typed == line.keys_for(@answers[at], exchange.question)
     }
   }
-  // An answer only goes to a question whose words are close enough, even if it has no rival.
+  // An answer only goes to a question that's paired with its own or whose words are close enough,
+  // even if it has no rival.
   claim every exchange in @exchanges {
     if exchange.decision.given() is some(at) {
       at < @topics.size and likeness(exchange.topic, @topics[at]).is_plausible
@@ -185,16 +186,17 @@ pub fn Ledger.new(
     supplied: copy supplied,
     decisions,
     topics: answers.map(answer => {
-      Topic(answer.question.label, decisions.separate_from(answer.question.label))
+      label = answer.question.label
+      Topic(label, decisions.separate_from(label), decisions.paired_with(label))
     }),
   }
 }
 
-// Whether the line's two questions have both come up, in this run or one that was abandoned.
-pub fn Ledger.has_met(self, line: Separation) -> Bool {
+// Whether two questions with these names have both come up, in this run or one that was abandoned.
+pub fn Ledger.has_met(self, recorded_name: Str, live_name: Str) -> Bool {
   @topics.any(recorded => {
-    recorded.label.is_named(line.recorded)
-      and @live.any(known => known.label.is_named(line.live) and known.label != recorded.label)
+    recorded.label.is_named(recorded_name)
+      and @live.any(known => known.label.is_named(live_name) and known.label != recorded.label)
   })
 }
 

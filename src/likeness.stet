@@ -4,7 +4,8 @@ import ./mentions
 import ./words { Wording }
 
 // A match has to lead every rival by this many points. The scores below are chosen so that the same
-// keywords, section and units lead anything else by that, and the very same label leads those too.
+// keywords, section and units lead any other rewording by that. A pair in the decisions leads those
+// too, and the very same label leads even a pair.
 pub const margin = 10
 
 const same_words = 75
@@ -17,19 +18,22 @@ const same_units = 10
 const min_percent_of_words = 71
 
 // A label with its keywords, so that they're worked out only once. For a recorded question,
-// `separate_from` has the names of the live ones that the team has decided it doesn't match.
+// `separate_from` has the names of the live ones that the team has decided it doesn't match, and
+// `paired_with` has those that it's now asked as.
 pub type Topic {
   pub readonly label: Label,
   wording: Wording,
   pub readonly separate_from: List<Text>,
+  pub readonly paired_with: List<Text>,
 }
 
-pub fn Topic.new(label: Label, separate_from: [Text] = []) -> Topic {
+pub fn Topic.new(label: Label, separate_from: [Text] = [], paired_with: [Text] = []) -> Topic {
   claim result.label == label and result.separate_from == separate_from
+  claim result.paired_with == paired_with
 
   (section, section_parts) = (words.keywords(label.section), words.parts_of(label.section))
   wording = Wording { words: words.keywords(label.text), section, section_parts }
-  Topic { label, wording, separate_from }
+  Topic { label, wording, separate_from, paired_with }
 }
 
 // An unchanged question always gets its old answer, so none is separate from itself.
@@ -37,10 +41,15 @@ pub fn Topic.is_separate_from(self, live: Label) -> Bool {
   not @separate_from.is_empty() and @label != live and @separate_from.has(live.name())
 }
 
+pub fn Topic.is_paired_with(self, live: Label) -> Bool {
+  not @paired_with.is_empty() and @paired_with.has(live.name())
+}
+
 // Two topics that both have some are nothing alike, unless these are the same.
 pub fn Topic.identifiers(self) -> List<Text> { @wording.identifiers() }
 
-pub const same_label = same_words + same_section + same_units + margin
+const paired = same_words + same_section + same_units + margin
+pub const same_label = paired + margin
 
 pub type Points = Int where 0 <= it <= same_label
 
@@ -54,14 +63,16 @@ pub fn likeness(a: Topic, b: Topic) -> Likeness {
   claim if a.label != b.label { result.points + margin <= same_label }
   claim if b.is_separate_from(a.label) { result.points == 0 and not result.is_plausible }
 
-  // Labels never match on their section and units alone, nor if their words rule each other out.
-  claim if result.is_plausible and a.label != b.label {
+  // Unless they're paired, labels never match on their section and units alone, nor if their words
+  // rule each other out.
+  claim if result.is_plausible and a.label != b.label and not b.is_paired_with(a.label) {
     not words.contradict(a.wording, b.wording)
       and (a.wording.words.is_empty() or a.wording.words.any(word => b.wording.words.has(word)))
   }
 
   if a.label == b.label { return Likeness { points: same_label, is_plausible: true } }
   if b.is_separate_from(a.label) { return Likeness { points: 0, is_plausible: false } }
+  if b.is_paired_with(a.label) { return Likeness { points: paired, is_plausible: true } }
   (x, y) = (a.wording, b.wording)
   word_percent = overlap(x.words, y.words, x.section, y.section)
   if word_percent == 0 or words.contradict(x, y) {
@@ -94,13 +105,16 @@ pub proof fn paraphrases_tie(a: Topic, b: Topic, third: Topic) {
   require third.label != a.label, third.label != b.label
   require a.is_separate_from(third.label) == b.is_separate_from(third.label)
   require third.is_separate_from(a.label) == third.is_separate_from(b.label)
+  require a.is_paired_with(third.label) == b.is_paired_with(third.label)
+  require third.is_paired_with(a.label) == third.is_paired_with(b.label)
   claim likeness(third, a) == likeness(third, b) and likeness(a, third) == likeness(b, third)
 }
 
-// A label that has kept its keywords, section and units is never in a tie with one that hasn't.
+// A label that has kept its keywords, section and units leads one that hasn't, unless the team has
+// decided otherwise.
 pub proof fn paraphrase_leads(a: Topic, same: Topic, other: Topic) {
   require same.wording == a.wording, same.label.units == a.label.units, other.label != a.label
-  require not same.is_separate_from(a.label)
+  require not same.is_separate_from(a.label), not other.is_paired_with(a.label)
   require not is_same_set(a.wording.words, other.wording.words)
     or not is_same_set(a.wording.section, other.wording.section)
     or other.label.units != a.label.units

@@ -438,8 +438,13 @@ pub fn not_needed(decisions: Decisions, outcomes: [Outcome]) -> List<Source> {
   var needed = Set<Int>()
   for outcome in outcomes {
     for source in outcome.covering_lines() { _ = needed.add(source.number) }
+    ledger = outcome.run.ledger
     for line in decisions.separations {
-      if outcome.run.ledger.has_met(line) { _ = needed.add(line.source.number) }
+      if ledger.has_met(line.recorded, line.live) { _ = needed.add(line.source.number) }
+    }
+
+    for line in decisions.pairings {
+      if ledger.has_met(line.recorded, line.live) { _ = needed.add(line.source.number) }
     }
   }
 

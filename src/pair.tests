@@ -1,0 +1,158 @@
+// These tests begin with the text of two sessions, and of the lines that pair their questions.
+import ./outcome { Outcome, not_needed }
+import ./report
+import ./sessions { outcome_of, typed_in }
+
+fn pair(recorded: Str, live: Str) -> Text { "pair \"{recorded}\" with \"{live}\"\n" }
+
+fn replayed(log: Str, release: Str, decided: Str) -> Outcome {
+  outcome_of(
+    "s",
+    "{log}\n== Results ==\nKp = 1",
+    "{release}\n== Results ==\nKp = 1",
+    decided: decided,
+  )
+}
+
+fn unneeded_lines(outcome: Outcome) -> List<Int> {
+  not_needed(outcome.run.ledger.decisions, [outcome]).map(source => source.number)
+}
+
+test "a pair holds however unlike its names are, and leaves the session the same" {
+  (before, after) = each(
+    ("Zeta", "Damping ratio"),
+    ("Minimum pitch", "Maximum pitch"),
+    ("Notch 1 depth", "Notch 2 depth"),
+  )
+
+  decided = pair("Rotor / {before}", "Generator / {after}").repeat(each(1, 2))
+  outcome = replayed("== Rotor ==\n{before} [1]: 2", "== Generator ==\n{after} [1]: _", decided)
+  expect typed_in(outcome) == ["2"] and outcome.verdict() == :same
+  expect unneeded_lines(outcome).is_empty()
+}
+
+test "only the very names count" {
+  (recorded, live) = each(
+    ("Omega (Hz)", "Pitch / Bandwidth (Hz)"),
+    ("Pitch / Omega (Hz)", "Pitch / Bandwidth"),
+    ("Pitch / omega (Hz)", "Pitch / Bandwidth (Hz)"),
+  )
+
+  (log, release) = ("== Pitch ==\nOmega (Hz) [1]: 2", "== Pitch ==\nBandwidth in hertz [1]: _")
+  outcome = replayed(log, release, pair(recorded, live))
+  expect typed_in(outcome) == [""] and unneeded_lines(outcome) == [1]
+}
+
+test "a pair settles a tie between two recorded questions" {
+  log = "Speed filter order: 2\nPower filter order: 4"
+  (name, typed) = each(("Speed filter order", "2"), ("Power filter order", "4"))
+  outcome = replayed(log, "Filter order: _", pair(name, "Filter order"))
+  expect typed_in(outcome) == [typed] and outcome.fates.has(:not_asked)
+}
+
+test "an unchanged question keeps its own answer, on either side of a pair" {
+  swapped = pair("Zeta", "Omega") + pair("Omega", "Zeta")
+  (log, release) = ("Zeta [1]: 2\nOmega [1]: 3", "Omega [1]: _\nZeta [1]: _")
+  expect typed_in(replayed(log, release, swapped)) == ["3", "2"]
+  expect typed_in(replayed(log, "Omega [1]: _", swapped)) == ["3"]
+  expect typed_in(replayed("Zeta [1]: 2", release, swapped)) == ["", "2"]
+}
+
+test "pairing a question with itself does nothing" {
+  outcome = replayed("Gain [1]: 2", "Gain [1]: _", pair("Gain", "Gain"))
+  expect typed_in(outcome) == ["2"] and unneeded_lines(outcome) == [1]
+}
+
+test "two pairs for one question are only a tie in a session that has both" {
+  decided = pair("Zeta", "Damping") + pair("Xi", "Damping") + pair("Zeta", "Decay")
+  expect typed_in(replayed("{each("Zeta", "Xi")} [1]: 2", "Damping [1]: _", decided)) == ["2"]
+  expect typed_in(replayed("Zeta [1]: 2\nXi [1]: 3", "Damping [1]: _", decided)) == [""]
+  expect typed_in(replayed("Zeta [1]: 2", "Damping [1]: _\nDecay [1]: _", decided)) == ["", ""]
+}
+
+test "a paired answer only reaches other units as its product" {
+  (log, release) = ("Power (kW) [5000]: 3300", "Capacity (MW) [5]: _")
+  decided = pair("Power (kW)", "Capacity (MW)")
+  withheld = replayed(log, release, decided)
+  expect typed_in(withheld) == [""] and withheld.fates == [:withheld(0)]
+  expect unneeded_lines(withheld).is_empty()
+  converted = replayed(log, release, decided + `convert "kW" to "MW" by 0.001`)
+  expect typed_in(converted) == ["3.3"] and converted.verdict() == :accepted
+}
+
+test "a paired answer isn't typed where a rewording's wouldn't be" {
+  (log, release) = each(
+    ("Zeta? y", "Damping [3]: _"),
+    ("Zeta [1]: 2\nZeta [1]: 3", "Damping [1]: _"),
+    ("1) Low\n2) High\nZeta [1]: 2", "1) Low\n2) Medium\nDamping [1]: _"),
+  )
+
+  outcome = replayed(log, release, pair("Zeta", "Damping"))
+  expect typed_in(outcome) == [""] and unneeded_lines(outcome).is_empty()
+}
+
+test "a paired question gets each round's answer, and not one that was refused" {
+  log = "Zeta: 70\nInvalid\nZeta: 0.7\n== Results ==\nAgain? y\nZeta: 0.9"
+  release = "Damping: _\n== Results ==\nAgain? _\nDamping: _"
+  expect typed_in(replayed(log, release, pair("Zeta", "Damping"))) == ["0.7", "y", "0.9"]
+}
+
+test "a pair doesn't apply to a figure, even one that was read as an answer" {
+  sign = each(" =", ":")
+  outcome = replayed("Go? y\nZeta{sign} 2", "Go? _\nDamping{sign} 2", pair("Zeta", "Damping"))
+  expect outcome.verdict() == :different and unneeded_lines(outcome) == [1]
+}
+
+const names = [
+  "Filter order",
+  "The filter order",
+  "Order of the filter",
+  "Speed filter order",
+  "Power filter order",
+  "Damping",
+  "Pitch damping",
+  "Zeta",
+]
+
+// Returns up to four of the names, without repeats.
+fn picked(picks: [u8]) -> List<Text> {
+  Set.of(picks.first_items(4).map(pick => copy names[pick % 8])).keys()
+}
+
+// Each recorded answer is its question's position.
+fn replayed_names(recorded: [Text], live: [Text], decided: Str) -> Outcome {
+  log = List.filled_by(recorded.size, at => "{recorded[at]} [9]: {at}").join("\n")
+  replayed(log, live.map(name => "{name} [9]: _").join("\n"), decided)
+}
+
+test "a pair comes ahead of any other rewording, in any order" (
+  old_picks: List<u8>,
+  new_picks: List<u8>,
+) {
+  (recorded, live) = (picked(old_picks), picked(new_picks))
+  for answer, before in recorded {
+    for asked, after in live {
+      if live.has(before) or recorded.has(after) { continue }
+      typed = typed_in(replayed_names(recorded, live, pair(before, after)))
+      expect typed[asked] == "{answer}" and typed.count(keys => keys == "{answer}") == 1
+    }
+  }
+}
+
+test "pairs change nothing in a session that lacks either of their questions" (
+  old_picks: List<u8>,
+  new_picks: List<u8>,
+) {
+  (recorded, live) = (picked(old_picks), picked(new_picks))
+  lines = names.flat_map(before => {
+    names
+      .filter(after => not (recorded.has(before) and live.has(after)))
+      .map(after => pair(before, after))
+  })
+
+  (with_pairs, without) =
+    (replayed_names(recorded, live, lines.join("")), replayed_names(recorded, live, ""))
+  expect typed_in(with_pairs) == typed_in(without)
+  expect report.session_lines(with_pairs) == report.session_lines(without)
+  expect unneeded_lines(with_pairs).size == lines.size
+}
