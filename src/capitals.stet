@@ -1,20 +1,20 @@
 // "[A]" could be amperes or a default, and one prompt doesn't say which. It's a default if the
 // release shows another capital there, so this reads both sides again as the questions come.
-import ./decisions { Decisions }
+import ./decisions { Decisions, Pairing, Source }
 import ./ledger { Ledger }
-import ./likeness { Likeness, Topic, likeness }
+import ./likeness { Likeness, Topic, likeness, paired }
 import ./matching { leads }
 import ./recording { Answer }
 import ./transcript { Asked, Question }
 
-// The positions of a recorded answer and a live question.
-data Pair { answer: Size, asked: Size, score: Likeness, is_separate: Bool }
+// The positions of a recorded answer and a live question. `pairing` is a line that pairs them.
+data Pair { answer: Size, asked: Size, score: Likeness, is_separate: Bool, pairing: Source? }
 
 // `live` has the questions of this run and any that was abandoned. In each of the `pairs`, both
 // capitals are defaults.
-pub type Capitals { live: List<Asked> = [], pairs: List<Pair> = [] }
+pub type Capitals { decisions: Decisions, live: List<Asked> = [], pairs: List<Pair> = [] }
 
-pub fn Capitals.new() -> Capitals { Capitals {} }
+pub fn Capitals.new(take decisions: Decisions) -> Capitals { Capitals { decisions } }
 
 // Whether they're the recorded answers, each as it was or with its capital for a default.
 pub spec fn is_reading_of(answers: [Answer], recorded: [Answer]) -> Bool {
@@ -25,8 +25,8 @@ pub spec fn is_reading_of(answers: [Answer], recorded: [Answer]) -> Bool {
   }
 }
 
-// Returns none if the question changes how an answer or an earlier question is read. The ledger is
-// then a new one, and the run has to start over.
+// Returns none if the question changes how an answer, an earlier question or a `pair` line is read.
+// The ledger is then a new one, and the run has to start over.
 pub fn Capitals.read(
   edit self,
   asked: Asked,
@@ -42,13 +42,16 @@ pub fn Capitals.read(
   if @live.find(asked) is some(at) { return @question(at) }
   earlier = List.filled_by(@live.size, at => @question(at))
   @live.push(asked)
-  @pairs = lettered_pairs(recorded, @live, ledger.decisions)
+  @pairs = lettered_pairs(recorded, @live, @decisions)
   answers = @answers(recorded)
-  if answers == ledger.answers and earlier == List.filled_by(earlier.size, at => @question(at)) {
+  pairings = @pairings(answers)
+  if answers == ledger.answers
+      and pairings == ledger.decisions.pairings
+      and earlier == List.filled_by(earlier.size, at => @question(at)) {
     return @question(earlier.size)
   }
 
-  ledger = Ledger.new(answers, ledger.supplied, ledger.decisions)
+  ledger = Ledger.new(answers, ledger.supplied, Decisions { ..@decisions, pairings })
   none
 }
 
@@ -70,19 +73,27 @@ fn Capitals.answers(self, recorded: [Answer]) -> List<Answer> {
   })
 }
 
+// "Class (A)" becomes "Class" once its capital is a default, so its line is repeated in those
+// names.
+fn Capitals.pairings(self, answers: [Answer]) -> List<Pairing> {
+  var lines = copy @decisions.pairings
+  for pair in @pairs {
+    source = pair.pairing else continue
+    (before, after) = (answers[pair.answer].question, @question(pair.asked))
+    lines.push_unique(Pairing { source, recorded: before.label.name(), live: after.label.name() })
+  }
+
+  lines
+}
+
 // Returns the matches whose capital has changed, and their rivals. Those are read the same way, or
 // else the amperes would break the tie.
 fn lettered_pairs(recorded: [Answer], live: [Asked], decisions: Decisions) -> List<Pair> {
-  may_change = live.map(asked => {
-    asked.lettered is not none and recorded.all(answer => answer.question != asked.question)
-  })
-
+  may_change = live.map(asked => asked.lettered is not none and not was_recorded(asked, recorded))
   if not may_change.has(true) { return [] }
   close = close_pairs(recorded, live, decisions).filter(pair => {
     answer = recorded[pair.answer]
-    may_change[pair.asked]
-      and answer.lettered is not none
-      and live.all(asked => asked.question != answer.question)
+    may_change[pair.asked] and answer.lettered is not none and not is_still_asked(answer, live)
   })
 
   changed = close.filter(pair => {
@@ -91,6 +102,14 @@ fn lettered_pairs(recorded: [Answer], live: [Asked], decisions: Decisions) -> Li
   })
 
   close.filter(pair => changed.any(other => pair.is_rival_of(other)))
+}
+
+fn was_recorded(asked: Asked, recorded: [Answer]) -> Bool {
+  recorded.any(answer => answer.question == asked.question)
+}
+
+fn is_still_asked(answer: Answer, live: [Asked]) -> Bool {
+  live.any(asked => asked.question == answer.question)
 }
 
 // Returns the pairs with a capital that no rival clearly leads, taking each capital for a default.
@@ -106,9 +125,17 @@ fn close_pairs(recorded: [Answer], live: [Asked], decisions: Decisions) -> List<
     for asked, question in questions {
       if answer.was_rejected or question.round != before.round { continue }
       if answer.lettered is none and live[asked].lettered is none { continue }
-      score = likeness(topics[asked], topic)
+      pairing = pairing_of(answer, live[asked], recorded, live, decisions.pairings)
+      score = if pairing is none {
+        likeness(topics[asked], topic)
+      } else {
+        Likeness { points: paired, is_plausible: true }
+      }
+
       is_separate = decided.is_separate_from(question.label)
-      if score.points > 0 { pairs.push(Pair { answer: at, asked, score, is_separate }) }
+      if score.points > 0 {
+        pairs.push(Pair { answer: at, asked, score, is_separate, pairing })
+      }
     }
   }
 
@@ -119,6 +146,29 @@ fn close_pairs(recorded: [Answer], live: [Asked], decisions: Decisions) -> List<
         and leads(other.score.points, pair.score.points)
     })
   })
+}
+
+// Returns a line that pairs the two. If that makes their capitals a changed default, it can change
+// their names in the listing, so the line may have either name of each.
+fn pairing_of(
+  answer: Answer,
+  asked: Asked,
+  recorded: [Answer],
+  live: [Asked],
+  lines: [Pairing],
+) -> Source? {
+  if lines.is_empty() { return none }
+  (old_name, new_name) = (answer.question.label.name(), asked.question.label.name())
+  if lines.first_where(line => line.recorded == old_name and line.live == new_name) is some(exact) {
+    return exact.source
+  }
+
+  (before, after) = (try answer.lettered, try asked.lettered)
+  if before.letter == after.letter { return none }
+  old_names = [old_name, before.question.label.name()]
+  new_names = [new_name, after.question.label.name()]
+  found = try lines.first_where(line => old_names.has(line.recorded) and new_names.has(line.live))
+  if was_recorded(asked, recorded) or is_still_asked(answer, live) { none } else { found.source }
 }
 
 fn Pair.is_rival_of(self, other: Pair) -> Bool { @answer == other.answer or @asked == other.asked }

@@ -48,7 +48,7 @@ pub fn Topic.is_paired_with(self, live: Label) -> Bool {
 // Two topics that both have some are nothing alike, unless these are the same.
 pub fn Topic.identifiers(self) -> List<Text> { @wording.identifiers() }
 
-const paired = same_words + same_section + same_units + margin
+pub const paired = same_words + same_section + same_units + margin
 pub const same_label = paired + margin
 
 pub type Points = Int where 0 <= it <= same_label

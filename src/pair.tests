@@ -103,6 +103,54 @@ test "a pair doesn't apply to a figure, even one that was read as an answer" {
   expect outcome.verdict() == :different and unneeded_lines(outcome) == [1]
 }
 
+test "a paired capital is a changed default, under the names from either listing" {
+  (answer, typed) = each(("", "A"), ("C", "C"))
+  (release, rival) = ("Category [V]: _", each("Tilt [5]: _", "The site class [B]: _"))
+  outcome = replayed(
+    "Site class [A]: {answer}",
+    each("{release}\n{rival}", "{rival}\n{release}"),
+    pair(each("Site class (A)", "Site class"), each("Category (V)", "Category")),
+  )
+
+  expect typed_in(outcome).sorted() == ["", typed] and unneeded_lines(outcome).is_empty()
+  expect report.session_lines(outcome)[2..4].map(line => line.trim())
+    == [`now asked as "Category"`, "the default changed from A to V"]
+}
+
+test "any two paired capitals give the old default" {
+  letters = "ABCDEFGHIJKLMNOPQRSTUVWXYZ"
+  before = each(letters.char_list())
+  for after in letters.replace("{before}", "").chars {
+    (log, release) = ("Class [{before}]: ", "Category [{after}]: _")
+    unpaired = replayed(log, release, "").run.ledger
+    as_listed =
+      pair(unpaired.answers[0].question.label.name(), unpaired.exchanges[0].question.label.name())
+    for decided in [as_listed, pair("Class", "Category")] {
+      expect typed_in(replayed(log, release, decided)) == ["{before}"]
+    }
+  }
+}
+
+test "a capital that stays a unit is only paired under the name that has it" {
+  (log, release) = ("Limit [A]: {each("", "1200")}", "Current [A]: _")
+  expect replayed(log, release, pair("Limit (A)", "Current (A)")).verdict() == :same
+  expect typed_in(replayed(log, release, pair("Limit", "Current"))) == ["!"]
+  decided = pair("Limit (A)", "Supply (V)") + pair("Limit", "Supply")
+  expect typed_in(replayed("Limit [A]: 1200", "Supply [V]: _", decided)) == ["!"]
+}
+
+test "a pair that names no question of the session leaves its capitals alone" {
+  (log, release) = ("Site class [A]: \nSupply [V]: 690", "Supply [V]: _\nThe site class [B]: _")
+  outcome = replayed(log, release, pair("Site class", each("Supply", "Category")))
+  expect typed_in(outcome) == ["690", "A"] and unneeded_lines(outcome) == [1]
+}
+
+test "a pair doesn't pass to a namesake when its capital turns out to be a unit" {
+  release = "Grade [B]: _\nClass [A]: _"
+  outcome = replayed("Class [A]: \nClass [x]: y", release, pair("Class (A)", "Grade"))
+  expect typed_in(outcome) == ["", ""]
+}
+
 const names = [
   "Filter order",
   "The filter order",

@@ -33,7 +33,8 @@ pub fn replay(
   claim if succeeds { result.ending is not none or result.ledger.has_given_up() }
 
   deadline = Clock.monotonic() + limits.time
-  var ledger = Ledger.new(recording.answers, supplied, decisions), capitals = Capitals.new()
+  var ledger = Ledger.new(recording.answers, supplied, decisions)
+  var capitals = Capitals.new(decisions)
   loop {
     remaining = Limits { ..limits, time: deadline - Clock.monotonic() }
     if attempt(recording, edit ledger, edit capitals, command, remaining) is some(run) {

@@ -21,7 +21,8 @@ pub fn outcome_of(
   decisions = Decisions.read(decided) catch _ { panic("a mistake in the decisions") }
   recording = Recording.read(log.lines().map(line => copy line))
   rules = Rules { tolerance: Tolerance.read("1%") else panic("a tolerance"), ignored, decisions }
-  var ledger = Ledger.new(recording.answers, decisions: decisions), capitals = Capitals.new()
+  var ledger = Ledger.new(recording.answers, decisions: decisions)
+  var capitals = Capitals.new(decisions)
   loop {
     if play(recording, edit ledger, edit capitals, release) is some(run) {
       return Outcome(name, recording, run, rules)
