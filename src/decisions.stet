@@ -41,6 +41,14 @@ pub fn Decisions.separate_from(self, recorded: Label) -> List<Text> {
 
 // Returns the names of the live questions that this recorded one is now asked as.
 pub fn Decisions.paired_with(self, recorded: Label) -> List<Text> {
+  claim every line in @pairings {
+    if recorded.is_named(line.recorded) { result.has(line.live) }
+  }
+
+  claim every name in result {
+    any line in @pairings { recorded.is_named(line.recorded) and line.live == name }
+  }
+
   @pairings.filter(line => recorded.is_named(line.recorded)).map(line => line.live)
 }
 

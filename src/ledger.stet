@@ -2,7 +2,8 @@
 // the only place where an old answer is handed out.
 import ./conversions { Conversion }
 import ./decisions { Decisions, Separation }
-import ./likeness { Likeness, Topic, likeness, margin, same_label }
+import ./labels { Label }
+import ./likeness { Likeness, Topic, likeness, margin, paired, same_label }
 import ./matching
 import ./mentions
 import ./numbers { Number }
@@ -61,6 +62,17 @@ pub type Ledger {
   claim every topic in @topics {
     every line in @decisions.separations {
       if topic.label.is_named(line.recorded) { topic.separate_from.has(line.live) }
+    }
+  }
+  // A question is paired just as the lines say.
+  claim every topic in @topics {
+    every line in @decisions.pairings {
+      if topic.label.is_named(line.recorded) { topic.paired_with.has(line.live) }
+    }
+  }
+  claim every topic in @topics {
+    every name in topic.paired_with {
+      any line in @decisions.pairings { topic.label.is_named(line.recorded) and line.live == name }
     }
   }
   claim every exchange in @exchanges {
@@ -142,6 +154,15 @@ pub proof fn separation_holds(ledger: Ledger, exchange: Exchange, at: Size, line
     or not ledger.answers[at].question.label.is_named(line.recorded)
 
   prove ledger.topics[at].label == ledger.answers[at].question.label
+}
+
+// Two questions count as paired exactly if a line has both of their names.
+pub proof fn only_a_line_pairs(ledger: Ledger, recorded: Topic, live: Label) {
+  require ledger.topics.has(recorded)
+  claim if recorded.label.name() returns before and live.name() returns after {
+    recorded.is_paired_with(live)
+      == any line in ledger.decisions.pairings { line.recorded == before and line.live == after }
+  }
 }
 
 // Whether the old release took the answer, in the question's round, and it isn't a case of a yes or
@@ -370,6 +391,31 @@ fn Ledger.decide(self, question: Question, topic: Topic) -> Decision {
     }
   }
 
+  // A paired question gets its answer, whatever its words, and whatever other rewordings there are.
+  // Only the very same label or another pair can be a rival.
+  claim every at, answer in @answers {
+    recorded = @topics[at]
+    if recorded.is_paired_with(question.label)
+        and not recorded.is_separate_from(question.label)
+        and (every other, rival in @topics {
+          other == at
+            or not @is_candidate(other, question)
+            or (rival.label != question.label and not rival.is_paired_with(question.label))
+        })
+        and (every rival in @live {
+          rival.label == question.label
+            or (rival.label != recorded.label and not recorded.is_paired_with(rival.label))
+        })
+        and could_be_meant(answer, question)
+        and answer.question.label.units == question.label.units
+        and answer.question.doubtful_units == question.doubtful_units
+        and not closings_differ(answer.question.closing_unit, question.closing_unit)
+        and answer.keys_for(question) is not none
+        and @exchanges.all(exchange => exchange.decision.given() != at) {
+      result == :reused(at)
+    }
+  }
+
   var scores = List<Likeness>()
   for at, recorded in @topics {
     invariant scores.size == at and every done in 0..at {
@@ -401,6 +447,22 @@ fn Ledger.decide(self, question: Question, topic: Topic) -> Decision {
 
   prove every at in 0..@answers.size {
     if @is_unchanged(at, question) { @exchanges.all(exchange => exchange.decision.given() != at) }
+  }
+
+  // Among the recorded questions, a pair leads all but the very same label and another pair.
+  prove every at, recorded in @topics {
+    if @is_candidate(at, question)
+        and recorded.is_paired_with(question.label)
+        and not recorded.is_separate_from(question.label) {
+      scores[at].is_plausible and scores[at].points >= paired
+    }
+  }
+
+  prove every at, recorded in @topics {
+    if not @is_candidate(at, question)
+        or (recorded.label != question.label and not recorded.is_paired_with(question.label)) {
+      scores[at].points + margin <= paired
+    }
   }
 
   match matching.find(topic, scores, @topics, @live) {

@@ -63,6 +63,12 @@ pub fn likeness(a: Topic, b: Topic) -> Likeness {
   claim if a.label != b.label { result.points + margin <= same_label }
   claim if b.is_separate_from(a.label) { result.points == 0 and not result.is_plausible }
 
+  // A pair comes ahead of any other rewording.
+  claim if a.label != b.label and not b.is_paired_with(a.label) { result.points + margin <= paired }
+  claim if a.label != b.label and b.is_paired_with(a.label) and not b.is_separate_from(a.label) {
+    result.points == paired and result.is_plausible
+  }
+
   // Unless they're paired, labels never match on their section and units alone, nor if their words
   // rule each other out.
   claim if result.is_plausible and a.label != b.label and not b.is_paired_with(a.label) {
@@ -120,6 +126,12 @@ pub proof fn paraphrase_leads(a: Topic, same: Topic, other: Topic) {
     or other.label.units != a.label.units
   claim likeness(a, same).is_plausible
   claim likeness(a, other).points + margin <= likeness(a, same).points
+}
+
+// A question's pairs don't change its score against any question that they don't name.
+pub proof fn pairs_leave_others_alone(live: Topic, recorded: Topic) {
+  require not recorded.paired_with.has(live.label.name())
+  claim likeness(live, recorded) == likeness(live, Topic { ..recorded, paired_with: [] })
 }
 
 fn is_same_set(a: [Text], b: [Text]) -> Bool {

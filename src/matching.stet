@@ -1,6 +1,6 @@
 // Decides which recorded label a live one is, looking both ways: it has to be that label's clear
 // best match too.
-import ./likeness { Likeness, Points, Topic, likeness, margin, same_label }
+import ./likeness { Likeness, Points, Topic, likeness, margin, paired, same_label }
 
 pub type Match =
   | clear(recorded: Size)
@@ -48,6 +48,21 @@ pub fn find(topic: Topic, scores: [Likeness], recorded: [Topic], live: [Topic]) 
         and scores[at] == Likeness { points: same_label, is_plausible: true }
         and (every other in 0..scores.size {
           other == at or scores[other].points + margin <= same_label
+        }) {
+      result == :clear(at)
+    }
+  }
+
+  // Nor can another rewording take it away from a label that it's paired with.
+  claim every at in 0..scores.size {
+    if scores[at].is_plausible
+        and scores[at].points >= paired
+        and (every other in 0..scores.size {
+          other == at or scores[other].points + margin <= paired
+        })
+        and (every other in live {
+          other.label == topic.label
+            or (other.label != recorded[at].label and not recorded[at].is_paired_with(other.label))
         }) {
       result == :clear(at)
     }
