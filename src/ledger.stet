@@ -152,8 +152,6 @@ pub proof fn separation_holds(ledger: Ledger, exchange: Exchange, at: Size, line
   require ledger.decisions.separations.has(line), exchange.question.label.is_named(line.live)
   claim ledger.answers[at].question.label == exchange.question.label
     or not ledger.answers[at].question.label.is_named(line.recorded)
-
-  prove ledger.topics[at].label == ledger.answers[at].question.label
 }
 
 // Two questions count as paired exactly if a line has both of their names.
