@@ -7,8 +7,8 @@ import ./matching { leads }
 import ./recording { Answer }
 import ./transcript { Asked, Question }
 
-// The positions of a recorded answer and a live question. `pairing` is a line that pairs them.
-data Pair { answer: Size, asked: Size, score: Likeness, is_separate: Bool, pairing: Source? }
+// The positions of a recorded answer and a live question. `lines` has those that pair them.
+data Pair { answer: Size, asked: Size, score: Likeness, is_separate: Bool, lines: List<Source> }
 
 // `live` has the questions of this run and any that was abandoned. In each of the `pairs`, both
 // capitals are defaults.
@@ -78,9 +78,10 @@ fn Capitals.answers(self, recorded: [Answer]) -> List<Answer> {
 fn Capitals.pairings(self, answers: [Answer]) -> List<Pairing> {
   var lines = copy @decisions.pairings
   for pair in @pairs {
-    source = pair.pairing else continue
     (before, after) = (answers[pair.answer].question, @question(pair.asked))
-    lines.push_unique(Pairing { source, recorded: before.label.name(), live: after.label.name() })
+    for source in pair.lines {
+      lines.push_unique(Pairing { source, recorded: before.label.name(), live: after.label.name() })
+    }
   }
 
   lines
@@ -125,8 +126,8 @@ fn close_pairs(recorded: [Answer], live: [Asked], decisions: Decisions) -> List<
     for asked, question in questions {
       if answer.was_rejected or question.round != before.round { continue }
       if answer.lettered is none and live[asked].lettered is none { continue }
-      pairing = pairing_of(answer, live[asked], recorded, live, decisions.pairings)
-      score = if pairing is none {
+      lines = pairing_lines(answer, live[asked], recorded, live, decisions.pairings)
+      score = if lines.is_empty() {
         likeness(topics[asked], topic)
       } else {
         Likeness { points: paired, is_plausible: true }
@@ -134,7 +135,7 @@ fn close_pairs(recorded: [Answer], live: [Asked], decisions: Decisions) -> List<
 
       is_separate = decided.is_separate_from(question.label)
       if score.points > 0 {
-        pairs.push(Pair { answer: at, asked, score, is_separate, pairing })
+        pairs.push(Pair { answer: at, asked, score, is_separate, lines })
       }
     }
   }
@@ -148,27 +149,36 @@ fn close_pairs(recorded: [Answer], live: [Asked], decisions: Decisions) -> List<
   })
 }
 
-// Returns a line that pairs the two. If that makes their capitals a changed default, it can change
-// their names in the listing, so the line may have either name of each.
-fn pairing_of(
+// Returns the lines that pair the two. If that makes their capitals a changed default, it can
+// change their names in the listing, so a line may have either name of each.
+fn pairing_lines(
   answer: Answer,
   asked: Asked,
   recorded: [Answer],
   live: [Asked],
-  lines: [Pairing],
-) -> Source? {
-  if lines.is_empty() { return none }
-  (old_name, new_name) = (answer.question.label.name(), asked.question.label.name())
-  if lines.first_where(line => line.recorded == old_name and line.live == new_name) is some(exact) {
-    return exact.source
-  }
+  pairings: [Pairing],
+) -> List<Source> {
+  if pairings.is_empty() { return [] }
+  old_names = [
+    answer.question.label.name(),
+    (answer.lettered?.question else answer.question).label.name(),
+  ]
+  new_names = [asked.question.label.name(), asked.as_lettered().label.name()]
+  pairings
+    .filter(line => old_names.has(line.recorded) and new_names.has(line.live))
+    .filter(line => {
+      (line.recorded == old_names[0] and line.live == new_names[0])
+        or has_other_capital(answer, asked, recorded, live)
+    })
+    .map(line => line.source)
+}
 
-  (before, after) = (try answer.lettered, try asked.lettered)
-  if before.letter == after.letter { return none }
-  old_names = [old_name, before.question.label.name()]
-  new_names = [new_name, after.question.label.name()]
-  found = try lines.first_where(line => old_names.has(line.recorded) and new_names.has(line.live))
-  if was_recorded(asked, recorded) or is_still_asked(answer, live) { none } else { found.source }
+fn has_other_capital(answer: Answer, asked: Asked, recorded: [Answer], live: [Asked]) -> Bool {
+  answer.lettered is some(before)
+    and asked.lettered is some(after)
+    and before.letter != after.letter
+    and not was_recorded(asked, recorded)
+    and not is_still_asked(answer, live)
 }
 
 fn Pair.is_rival_of(self, other: Pair) -> Bool { @answer == other.answer or @asked == other.asked }

@@ -1238,3 +1238,20 @@ test "nothing is run if two questions are both separate and paired" with scenari
     expect Exec.calls.is_empty()
   })
 }
+
+test "a pair is needed even if it takes a capital out of its own names" with scenarios {
+  decided = """
+    pair "Class (A)" with "Category (V)"
+    pair "Class" with "Category (V)"
+    pair "Class (V)" with "Category"
+    """
+  logs = [("old.txt", "Class [A]: \n== Results ==\nGain = 5")]
+  with_tool(() => {
+    Exec.register("tune", script_of("Category [V]: _\n== Results ==\nGain = 5"))
+    expect replayed_with(decided, logs).stdout
+        .lines()
+        .filter(line => line.starts_with("Not needed"))
+      == [`Not needed: line 3: pair "Class (V)" with "Category"`]
+    expect Exec.stdin_of(Exec.calls.size - 1) == "A\r"
+  })
+}

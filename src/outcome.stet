@@ -443,7 +443,8 @@ pub fn not_needed(decisions: Decisions, outcomes: [Outcome]) -> List<Source> {
       if ledger.has_met(line.recorded, line.live) { _ = needed.add(line.source.number) }
     }
 
-    for line in decisions.pairings {
+    // The ledger also has each pair under the names that its capitals gave it in this session.
+    for line in ledger.decisions.pairings {
       if ledger.has_met(line.recorded, line.live) { _ = needed.add(line.source.number) }
     }
   }
