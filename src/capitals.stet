@@ -51,7 +51,12 @@ pub fn Capitals.read(
     return @question(earlier.size)
   }
 
-  ledger = Ledger.new(answers, ledger.supplied, Decisions { ..@decisions, pairings })
+  // The next run may stop before it gets this far, but these pairs have still met.
+  met = ledger.pairs_met()
+    + recorded
+      .filter(answer => answer.question.label != asked.question.label)
+      .flat_map(answer => pairing_lines(answer, asked, recorded, @live, @decisions.pairings))
+  ledger = Ledger.new(answers, ledger.supplied, Decisions { ..@decisions, pairings }, met)
   none
 }
 

@@ -1,7 +1,7 @@
 // Decides what to type at each live question, and keeps account of the recorded answers. This is
 // the only place where an old answer is handed out.
 import ./conversions { Conversion }
-import ./decisions { Decisions, Separation }
+import ./decisions { Decisions, Separation, Source }
 import ./labels { Label }
 import ./likeness { Likeness, Topic, likeness, margin, paired, same_label }
 import ./matching
@@ -47,11 +47,14 @@ pub data Exchange { question: Question, topic: Topic, decision: Decision, typed:
 // `topics` has the label of each answer. `live` has the questions that the release is known to ask,
 // from this run and any that was abandoned. `exchanges` is this run's. `supplied` has the user's
 // own values, each after some words of its question, for where there's no old answer to type.
+// `pairs_met_before` has the `pair` lines whose questions met under a ledger that this one
+// replaced.
 pub type Ledger {
   pub readonly answers: List<Answer>,
   topics: List<Topic>,
   pub readonly supplied: List<(Text, Text)>,
   pub readonly decisions: Decisions,
+  pairs_met_before: List<Source>,
   live: List<Topic> = [],
   pub readonly exchanges: List<Exchange> = [],
 }
@@ -197,6 +200,7 @@ pub fn Ledger.new(
   answers: [Answer],
   supplied: [(Text, Text)] = [],
   take decisions: Decisions = Decisions {},
+  take pairs_met_before: List<Source> = [],
 ) -> Ledger {
   claim result.answers == answers and result.exchanges.is_empty()
 
@@ -204,6 +208,7 @@ pub fn Ledger.new(
     answers: copy answers,
     supplied: copy supplied,
     decisions,
+    pairs_met_before,
     topics: answers.map(answer => {
       label = answer.question.label
       Topic(label, decisions.separate_from(label), decisions.paired_with(label))
@@ -217,6 +222,12 @@ pub fn Ledger.has_met(self, recorded_name: Str, live_name: Str) -> Bool {
     recorded.label.is_named(recorded_name)
       and @live.any(known => known.label.is_named(live_name) and known.label != recorded.label)
   })
+}
+
+// Returns the `pair` lines whose questions have met in this session.
+pub fn Ledger.pairs_met(self) -> List<Source> {
+  met = @decisions.pairings.filter(line => @has_met(line.recorded, line.live))
+  @pairs_met_before + met.map(line => line.source)
 }
 
 pub spec fn Ledger.has_given_up(self) -> Bool {

@@ -443,10 +443,7 @@ pub fn not_needed(decisions: Decisions, outcomes: [Outcome]) -> List<Source> {
       if ledger.has_met(line.recorded, line.live) { _ = needed.add(line.source.number) }
     }
 
-    // The ledger also has each pair under the names that its capitals gave it in this session.
-    for line in ledger.decisions.pairings {
-      if ledger.has_met(line.recorded, line.live) { _ = needed.add(line.source.number) }
-    }
+    for source in ledger.pairs_met() { _ = needed.add(source.number) }
   }
 
   decisions.sources.filter(source => not needed.has(source.number))

@@ -151,6 +151,15 @@ test "a pair doesn't pass to a namesake when its capital turns out to be a unit"
   expect typed_in(outcome) == ["", ""]
 }
 
+test "a pair is needed even if the run in which its questions met is abandoned" {
+  decided = pair("Speed filter order", "Category") + pair("Zeta", "Damping")
+  release = "Filter order [V]: _\nDamping [1]: _\nCategory [1]: _"
+  outcome = replayed("Speed filter order [B]: C\nZeta [1]: 2", release, decided)
+
+  // The first question has lost its match, so it's in volts and has no default.
+  expect typed_in(outcome) == ["!"] and unneeded_lines(outcome).is_empty()
+}
+
 const names = [
   "Filter order",
   "The filter order",
