@@ -52,10 +52,9 @@ pub fn Capitals.read(
   }
 
   // The next run may stop before it gets this far, but these pairs have still met.
-  met = ledger.pairs_met()
-    + recorded
-      .filter(answer => answer.question.label != asked.question.label)
-      .flat_map(answer => pairing_lines(answer, asked, recorded, @live, @decisions.pairings))
+  met = ledger.pairs_met() + recorded.flat_map(
+    answer => pairing_lines(answer, asked, recorded, @live, @decisions.pairings)
+  )
   ledger = Ledger.new(answers, ledger.supplied, Decisions { ..@decisions, pairings }, met)
   none
 }
@@ -95,11 +94,16 @@ fn Capitals.pairings(self, answers: [Answer]) -> List<Pairing> {
 // Returns the matches whose capital has changed, and their rivals. Those are read the same way, or
 // else the amperes would break the tie.
 fn lettered_pairs(recorded: [Answer], live: [Asked], decisions: Decisions) -> List<Pair> {
-  may_change = live.map(asked => asked.lettered is not none and not was_recorded(asked, recorded))
+  may_change = live.map(asked => {
+    asked.lettered is not none and recorded.all(answer => answer.question != asked.question)
+  })
+
   if not may_change.has(true) { return [] }
   close = close_pairs(recorded, live, decisions).filter(pair => {
     answer = recorded[pair.answer]
-    may_change[pair.asked] and answer.lettered is not none and not is_still_asked(answer, live)
+    may_change[pair.asked]
+      and answer.lettered is not none
+      and live.all(asked => asked.question != answer.question)
   })
 
   changed = close.filter(pair => {
@@ -108,14 +112,6 @@ fn lettered_pairs(recorded: [Answer], live: [Asked], decisions: Decisions) -> Li
   })
 
   close.filter(pair => changed.any(other => pair.is_rival_of(other)))
-}
-
-fn was_recorded(asked: Asked, recorded: [Answer]) -> Bool {
-  recorded.any(answer => answer.question == asked.question)
-}
-
-fn is_still_asked(answer: Answer, live: [Asked]) -> Bool {
-  live.any(asked => asked.question == answer.question)
 }
 
 // Returns the pairs with a capital that no rival clearly leads, taking each capital for a default.
@@ -164,26 +160,28 @@ fn pairing_lines(
   pairings: [Pairing],
 ) -> List<Source> {
   if pairings.is_empty() { return [] }
-  old_names = [
-    answer.question.label.name(),
-    (answer.lettered?.question else answer.question).label.name(),
-  ]
-  new_names = [asked.question.label.name(), asked.as_lettered().label.name()]
-  pairings
-    .filter(line => old_names.has(line.recorded) and new_names.has(line.live))
-    .filter(line => {
-      (line.recorded == old_names[0] and line.live == new_names[0])
-        or has_other_capital(answer, asked, recorded, live)
-    })
-    .map(line => line.source)
+  var old_names: List<Text> = [answer.question.label.name()]
+  var new_names: List<Text> = [asked.question.label.name()]
+  if answer.lettered is some(before)
+      and asked.lettered is some(after)
+      and before.letter != after.letter {
+    old_names.push(before.question.label.name())
+    new_names.push(after.question.label.name())
+  }
+
+  lines = pairings.filter(line => old_names.has(line.recorded) and new_names.has(line.live))
+  if lines.is_empty() { return [] }
+
+  // A question that has kept its label comes ahead of any pair.
+  is_overruled = recorded.any(other => has_same_label(other, asked))
+    or live.any(other => has_same_label(answer, other))
+  if is_overruled { [] } else { lines.map(line => line.source) }
 }
 
-fn has_other_capital(answer: Answer, asked: Asked, recorded: [Answer], live: [Asked]) -> Bool {
-  answer.lettered is some(before)
-    and asked.lettered is some(after)
-    and before.letter != after.letter
-    and not was_recorded(asked, recorded)
-    and not is_still_asked(answer, live)
+// Whether they have one label, with their capitals read either as units or as defaults.
+fn has_same_label(answer: Answer, asked: Asked) -> Bool {
+  answer.question.label == asked.question.label
+    or (answer.lettered?.question else answer.question).label == asked.as_lettered().label
 }
 
 fn Pair.is_rival_of(self, other: Pair) -> Bool { @answer == other.answer or @asked == other.asked }

@@ -160,6 +160,37 @@ test "a pair is needed even if the run in which its questions met is abandoned" 
   expect typed_in(outcome) == ["!"] and unneeded_lines(outcome).is_empty()
 }
 
+test "a question whose capital alone has changed comes ahead of a pair, even with itself" {
+  release = each("Class [B]: _\nGrade [D]: _", "Grade [D]: _\nClass [B]: _")
+  decided = pair("Class", "Class") + pair(each("Class", "Class (A)"), "Grade")
+  outcome = replayed("Class [A]: ", release, decided)
+  expect report.session_lines(outcome) == report.session_lines(replayed("Class [A]: ", release, ""))
+}
+
+test "a line that's quoted as not needed has had no effect on the capitals" {
+  (log, release, decided) = each(
+    (
+      "Filter order [V]: \nLimit [B]: C",
+      "Limit [A]: _\nSpeed filter order [A]: _",
+      pair("Filter order", "Limit"),
+    ),
+    (
+      "Filter order [B]: C\nLimit [B]: C",
+      "Limit [V]: _\nSpeed filter order [A]: _",
+      pair("Filter order", "Limit (V)"),
+    ),
+    (
+      "Power (MW) [V]: \nPower (MW) [y/N]: ",
+      "Power (MW) [1]: _\nPower (MW) [A]: _",
+      pair("Power (MW)", "Power (MW)"),
+    ),
+  )
+
+  outcome = replayed(log, release, decided)
+  has_effect = typed_in(outcome) != typed_in(replayed(log, release, ""))
+  expect unneeded_lines(outcome).is_empty() == has_effect
+}
+
 const names = [
   "Filter order",
   "The filter order",
