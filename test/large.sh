@@ -28,6 +28,14 @@ for seed in $(seq 300); do record $seed 10 > logs/$seed.log; done
 tail -1 out | grep -qx '300 sessions: 300 same, 0 different, 0 unchecked'
 test "$(grep -c '^  used ' out)" = 6000
 
+# Every question is paired, among many lines that aren't needed.
+mkdir greek
+for seed in $(seq 20); do sed 's/^Mode \(.*\) frequency/Omega \1/' logs/$seed.log > greek/$seed.log; done
+seq 10000 | sed 's/.*/pair "Omega & (Hz)" with "Frequency of mode & (Hz)"/' > decisions
+timeout 60 "$PROGRAM" replay --jobs 4 -r sh --arg release.sh --arg 10 --decisions decisions greek > out
+tail -1 out | grep -qx '20 sessions: 20 same, 0 accepted, 0 different, 0 unchecked'
+test "$(grep -c '^Not needed: ' out)" = 9980
+
 record 1 50000 > table.log
 "$PROGRAM" replay -r sh --arg release.sh --arg 50000 table.log > out
 grep -q '50,000 of 50,000 figures' out
