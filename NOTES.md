@@ -38,6 +38,8 @@ whose units differ, and rule 2 one that two `pair` lines compete for in a sessio
   Their lines are taken for remarks, which `--ignore` can leave out.
 - `Class [A]:` that's separated from its best match under the name `Class (A)`. It's still in amperes for
   the next best, unless a second line separates it as `Class`.
+- `Class [A]:` whose old answer goes to another question by a `pair`. It's then in amperes and has no
+  default, so the replay stops there, unless `--answer` covers it.
 
 **Renamed rows whose names have no numbers are slow to pair.** 2,000 take 3 s, and the time grows with
 the square. `--timeout` doesn't cover that. Each moved figure is also set against each `accept move` line,

@@ -62,6 +62,7 @@ Each line has one decision. Blank lines and those that start with `#` are skippe
 
     convert "kW" to "MW" by 0.001
     separate "Tower notch filter depth" from "Tower notch filter width"
+    pair "Pitch loop / Zeta" with "Pitch loop / Damping ratio"
     accept default "Damping ratio" from "0.7" to "0.8"
     accept move "Results / Filter corner (Hz)" from -13% to -12%
 
@@ -72,21 +73,28 @@ new name will do, and the first line that fits counts.
   and names no other unit or scale. It's never reversed or chained. The old value has to be one plain number
   (`-1.5` or `2e3`, not `3,300`), and not from a menu. It's multiplied exactly. At a question, the product is
   typed in preference to any `--answer`, the answer stays `unused`, and the old default is converted too. A
-  figure is compared as if it had been recorded under its new name. A heading's unit counts for all that has
-  none of its own, so `Blades` under `Geometry (m)` is converted as well.
+  figure is compared as if it had been recorded under its new name, but keeps the precision that it was
+  printed with when its cause is sought. A heading's unit counts for all that has none of its own, so
+  `Blades` under `Geometry (m)` is converted as well.
 - **`separate`** says that a recorded question and a live one don't match at all, which can settle a tie.
   It can't separate a question from itself.
-- **`accept default`** covers exactly that change, in the new unit if it's converted. The old default is
+- **`pair`** says that a recorded question, which is named first, is now asked as a live one, however unlike
+  their names are. It doesn't apply to figures. The two are answered, listed and grouped as any rewording
+  is, so a pair alone leaves a session the same, and other units still need a `convert`. It comes ahead of
+  any other rewording of either question, which can settle a tie. But an unchanged question keeps its own
+  answer, and two pairs that compete in one session are a tie.
+ covers exactly that change, in the new unit if it's converted. The old default is
   still typed.
 - **`accept move`** covers a move whose percentage, before rounding, is in that range, ends included. The
   figure still doesn't count as held.
 
 A session that would be the same but for covered changes is `accepted`. Those changes leave their usual
 groups for a last one, "Accepted in the decisions". Above the totals, `Not needed` quotes each `convert`
-or `accept` that covered nothing, and each `separate` whose questions never met in a session.
+or `accept` that covered nothing, and each `separate` or `pair` whose questions never met in a session.
 
 Nothing runs, and the exit code is 2, if the file can't be read or has a malformed line, a factor that's 1
-or isn't positive, a backwards range, or a second `convert` from and to the same units.
+or isn't positive, a backwards range, a second `convert` from and to the same units, or a `pair` and a
+`separate` with the same two names in the same order.
 
 ## Remarks
 In the results, a line of words is a remark unless it's a figure, a question, a part of a menu, a heading
@@ -151,20 +159,25 @@ misreading would pass them all,** and reading is only tested. They say nothing o
 - An old answer only goes to a question in which the same units were found, and to no more than one.
   That leaves out units in brackets that could be a default or choices, such as `[4, 8 m/s]`. If both
   were found to end with "in" and a word, that's the same too.
-- It only goes there if the wording was judged close enough, and its likeness score clearly leads both
-  ways: over the other recorded questions of that round, and over every other live one of the run. A
-  recorded question is no rival if its answer was refused, or is a yes or no where the default is a
-  number, or the other way around. All of that goes for its product too.
+- It only goes there if the two are paired or the wording was judged close enough, and its likeness score
+  clearly leads both ways: over the other recorded questions of that round, and over every other live one
+  of the run. A recorded question is no rival if its answer was refused, or is a yes or no where the
+  default is a number, or the other way around. All of that goes for its product too.
 - Neither goes to another question that a `separate` line names with its own.
 - If the very same question was answered twice in a round, it gets neither answer. Two wordings with
   the same keywords, section and units score the same against any third, unless just one is separated
-  from it.
+  from it or paired with it.
 - An unchanged question gets its old answer, whatever else is asked, if it comes once in its round on
   both sides. Its default may have moved to another number. The replay may start over
   first, but only at a question that's new to it. It forgets them if a lone capital is read another way,
   which can happen once for each question.
 - A rewording gets the old answer too if it's close enough, clearly leads and has the same units,
   unless that answer has been used or is no longer on the menu.
+- So does a paired question with the same units, whatever its words and whatever other rewordings there
+  are, if neither of the two has another pair or an unchanged question for a rival. That leaves out a
+  refused answer, and a yes or no against a number.
+- Two questions are paired exactly if a line has both of their names, and a pair changes the score of no
+  other two. Following a name that loses its `(A)` to a default is only tested.
 - Away from menus, what's typed is the old answer, or the old default where that was accepted. At a
   menu, a choice that's still listed once in the same words gets its key, and a listed key is only
   chosen if its text was judged to be the old choice.
@@ -219,7 +232,8 @@ misreading would pass them all,** and reading is only tested. They say nothing o
 - Which keywords a wording has, and so which rewordings count as one question or choice. The vocabulary
   is in src/words.stet. Generated tests put ties on either side, in any order.
 - Withholding several keys at once, as `1,3`, at a menu that has been renumbered.
-- Pairing a figure whose name has changed, and which names an option's words pick out.
+- That a `pair` changes no answer or verdict in a whole session that lacks either of its questions.
+- Matching a figure whose name has changed, and which names an option's words pick out.
 - Reading the decisions, that a `convert` or an `accept move` applies wherever it should, that the first
   line that fits counts, and which lines aren't needed.
 - Choosing a figure's likely cause, and the text of the listing and of the lines under a group's title.
