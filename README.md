@@ -83,7 +83,7 @@ new name will do, and the first line that fits counts.
   is, so a pair alone leaves a session the same, and other units still need a `convert`. It comes ahead of
   any other rewording of either question, which can settle a tie. But an unchanged question keeps its own
   answer, and two pairs that compete in one session are a tie.
- covers exactly that change, in the new unit if it's converted. The old default is
+- **`accept default`** covers exactly that change, in the new unit if it's converted. The old default is
   still typed.
 - **`accept move`** covers a move whose percentage, before rounding, is in that range, ends included. The
   figure still doesn't count as held.
