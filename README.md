@@ -152,30 +152,35 @@ default, and the old answer was Enter or a lone letter. So `Turbulence class [A]
 default, and `Rated current [A]: 1200` is in amperes.
 
 ## What's proved
-These start from the questions, answers, figures and remarks as they were read off the screen. **A
-misreading would pass them all,** and reading is only tested. They say nothing of a run that crashes.
+These rules share four gaps:
+- They start from the questions, answers, figures and remarks as they were read off the screen. **A
+  misreading would pass them all,** and reading is only tested. REVIEWS.md has misreadings that let a
+  changed result be called the same.
+- They cover a session's last run. If a later question turns out to be a rival, the release is run again.
+  **The abandoned run may have had an answer at the wrong question,** and the listing doesn't show that.
+- They take the options and decisions as given. That yours reach the replay is only tested.
+- They say nothing of a run in which this program crashes.
 
 **Answers**
 - An old answer only goes to a question in which the same units were found, and to no more than one.
-  That leaves out units in brackets that could be a default or choices, such as `[4, 8 m/s]`. If both
-  were found to end with "in" and a word, that's the same too.
-- It only goes there if the two are paired or the wording was judged close enough, and its likeness score
-  clearly leads both ways: over the other recorded questions of that round, and over every other live one
-  of the run. A recorded question is no rival if its answer was refused, or is a yes or no where the
-  default is a number, or the other way around. All of that goes for its product too.
-- Neither goes to another question that a `separate` line names with its own.
+  If both questions were found to end with "in" and a word, it's the same word. Units in brackets that
+  could be a default or choices, such as `[4, 8 m/s]`, are only tested.
+- An answer or its product only goes to a question that's paired with its own, or whose wording was judged
+  close enough. The match has to score clearly above its rivals, which are the other recorded questions of
+  that round and the other live ones. A recorded question is no rival if its answer was refused, or is a
+  yes or no where the default is a number, or the other way around.
+- Neither an answer nor its product goes to a question that a `separate` line sets apart from its own.
 - If the very same question was answered twice in a round, it gets neither answer. Two wordings with
   the same keywords, section and units score the same against any third, unless just one is separated
   from it or paired with it.
 - An unchanged question gets its old answer, whatever else is asked, if it comes once in its round on
-  both sides. Its default may have moved to another number. The replay may start over
-  first, but only at a question that's new to it. It forgets them if a lone capital is read another way,
-  which can happen once for each question.
-- A rewording gets the old answer too if it's close enough, clearly leads and has the same units,
-  unless that answer has been used or is no longer on the menu.
-- So does a paired question with the same units, whatever its words and whatever other rewordings there
-  are, if neither of the two has another pair or an unchanged question for a rival. That leaves out a
-  refused answer, and a yes or no against a number.
+  both sides. That holds even if its default has moved to another number.
+- The replay only starts over at a question that's new to it. It forgets the questions that it has seen
+  if a lone capital is read another way, which can happen once for each question.
+- The old answer is chosen for a rewording that has the same units, is close enough and clearly leads.
+  It's also chosen for a paired question that has the same units, whatever its words, unless another pair
+  or an unchanged question is a rival. Neither holds for an answer that was refused, has been used, is no
+  longer on the menu, or is a yes or no against a number. That the replay acts on this choice is only tested.
 - Two questions are paired exactly if a line has both of their names, and a pair changes the score of no
   other two. Following a name that loses its `(A)` to a default is only tested.
 - Away from menus, what's typed is the old answer, or the old default where that was accepted. At a
@@ -183,7 +188,8 @@ misreading would pass them all,** and reading is only tested. They say nothing o
   chosen if its text was judged to be the old choice.
 - Nothing is handed to the terminal as an answer but those, a product, a value from `--answer`, or Enter.
 - Each answer that was read from the recording has one entry in the listing, marked used exactly if it
-  was handed to the terminal.
+  was handed to the terminal. One of over 4,095 bytes is marked used too, though it's never sent and the
+  session stops.
 - At a question that got its old answer or its product, a default counts as changed exactly if it has
   come, gone or taken another value, or has a digit and can't be converted along with its answer. 0.7 and
   0.70 are one value, as are Y and yes.
@@ -200,17 +206,19 @@ misreading would pass them all,** and reading is only tested. They say nothing o
   unasked, no default changed, and every old figure that isn't ignored came back in its units and
   within tolerance. That arithmetic is exact. An answer is only excused if the old release refused it,
   `--ignore` matched it or it's compared as a figure.
-- Nor is it the same or accepted unless each old remark is ignored or has its words on some line of the replay. A
-  line is excused if it was judged to be a part of a live question, and all are if they're only wrapped
-  to another width.
-- A session is called the same if the release exited with 0, took every old answer, kept its defaults,
-  printed the very same lines of words, and each old figure within tolerance under its old name. There
+- "Came back" means that the release printed some figure with those units and such a value. That it's the
+  right figure is only tested, and **a figure that holds under another name isn't listed.**
+- A session is only the same or accepted if each old remark is ignored or has its words on some line of
+  the replay. A remark is excused if it was judged to be a part of a live question, and all are if they
+  were judged to be only wrapped to another width.
+- A session is called the same if the release exited with 0, took every old answer, kept its defaults
+  and printed each old figure within tolerance under its old name, and no remark was judged lost. There
   has to be a figure, and no two may share a name.
 - A session that exited with 0 and has a figure is accepted exactly if it has a conversion, a changed
   default or a moved figure, each is covered, and nothing else keeps it from being the same. A default is
   covered exactly if a line has its name and both values. A move is only covered if a line has its name
   and a range that holds its exact percentage.
-- It's unchecked exactly if it didn't exit with 0 or had nothing to compare. Once the sessions have
+- A session is unchecked exactly if it didn't exit with 0 or had nothing to compare. Once the sessions have
   run, the exit code is 0 exactly if all are the same or accepted, and 3 exactly if one is unchecked.
 
 **Differences**
