@@ -26,7 +26,7 @@ stands before the last two of those. The release is the same but for the change 
    The release prints `Gain: 9.9` for the pitch loop. That should be a move: the torque loop's gain isn't
    the pitch loop's "worked out again". The program says `same` and `held 1 of 1 figure`, and exits 0.
 
-2. **A result can turn into its opposite before its number, and still hold.** Each of these should be
+2. **A result can turn into its opposite, and still hold.** Each of these should be
    different, as `Thrust < limit` to `Thrust > limit` is. Each is `same`, with `held 2 of 2 figures`, and
    neither the listing nor the summary shows any change.
 
