@@ -92,3 +92,104 @@ README.md or NOTES.md allows for each of these. I tried them, and they could hur
   is unchecked and the pair never applies.
 - Under `Geometry (m)`, `convert "m" to "mm" by 1000` types 3000 for `Blades`.
 - A folder with a link to a recording outside it is refused with "access is denied", and nothing runs.
+
+## 2027-01-08, a second review, at 3bc9d0e
+I ran some 150 more replays, in places that the first review didn't name: real `script` recordings of
+calculators in Python, Bash, Perl, Node and Java, releases that wait for a helper, numbers in headings and
+names, marks for a default, scales of units, the words of options, and causes.
+
+I found no bug with line editing, cleared screens, `tee`, /dev/tty, Bash's `select`, reordered or tabbed tables,
+odd file names, extreme option values, 300 jobs at once, or a decisions file with a BOM and CRLF.
+
+### Bugs, worst first
+The numbers go on from the first review's, and the cases are set out in the same way.
+
+10. **An option's words pick out names that lack some of them, which can destroy a file.** The release adds
+    `Input file [in.csv]: ` and `Output file [out.csv]: `. README.md says that `--answer "input file=wind.csv"`
+    is for a question that has those words. The program types it at both, so the release overwrote wind.csv.
+    In the same way, `--ignore "input power"` hides `Output power: 4 kW` to `2 kW`, and
+    `--tolerance-for "target speed=10%"` lets `Peak speed: 13 rpm` to `14 rpm` hold. All three are `same`.
+
+11. **An answer crosses to another scale or power of its unit.** Rule 1 and NOTES.md's line on scales say to
+    withhold each of these. The program types the old number, lists a rewording, and says `same`.
+
+    | Recorded | Release |
+    |-|-|
+    | `Rotor inertia (kg m^2): 35000000` | `Rotor inertia (1e6 kg m^2): ` |
+    | `Rotor mass (×10³ kg): 110` | `Rotor mass (×10⁶ kg): ` |
+    | `Pitch limit (deg s⁻¹): 8` | `Pitch limit (deg s⁻²): ` |
+
+    So it does from `(10^-3 m)` to `(10^3 m)`. As a figure of 110, the second row holds with nothing listed.
+
+12. **A changed default on a menu is missed unless it's marked just so.** Enter was pressed at `Choice: `, under
+    `Controller:`, `1) PI (Default)` and `2) PID`. The release moves the mark to PID. SPEC.md says to choose PI
+    and report the change, as happens with `(default)`. The program presses Enter, which now means PID, lists
+    `Controller = (nothing)`, and says `same`. So it does with `[DEFAULT]`, `(default, fastest)`, `<- default`
+    and `*`, and from `Use filter? [Y|n] ` to `[y|N]`.
+
+13. **A marked result isn't compared if it has the word "result" or "recommended".** Above `Kp: 2`,
+    `*** Result: ACCEPTED ***` becomes `REJECTED`. That should be different, as it is with `Verdict:`. The
+    program says `same`, and lists nothing. So it does for `--> Recommended controller: PI` to `PID` there,
+    and for a last line `*** Recommended gain: -0.5 ***` that becomes `0.5`.
+
+14. **Some numbers in a result's name or first column can change freely.** In a table headed `Pole  Damping`,
+    the row `-0.35+0.20j  0.8` becomes `0.35+0.20j  0.8`, an unstable pole. That should be different, as it is
+    for a real pole. The program says `same`, and lists nothing. So it does for
+    `Exclusion zone (7.5-9.0 rpm): clear` to `(5.0-12.0 rpm)`, and `Dominant pole (-0.35, 0.20): damped` to
+    `(0.95, 7.20)`.
+
+15. **An answer goes to another section if the first heading has a decimal number.** The recording has
+    `Torque slope [1]: 15` under `== Region 1.5 ==`, and the release asks it under `== Region 2.5 ==`. It should
+    be a new question, as with regions 1 and 2. The program types 15, lists no section or rewording, and says
+    `same`. So it does from `== Wind 8.0 m/s ==` to `11.4 m/s`. If both regions were recorded and the release
+    only swaps their order, 2.5 gets 1.5's answer, and its own is listed as not asked for.
+
+16. **A release that waits for a helper is taken to be asking a question.** An unchanged Python release prints
+    `Running the solver (default settings)`, calls `subprocess.run(["sleep", "1"], capture_output=True)`, and
+    then asks `Damping [0.7]: `, where 0.5 was recorded. It should be the same, as it is with `time.sleep(1)`.
+    The program presses Enter during the wait, so Damping gets 0.7. It then reports that the gain moved and
+    that Damping "is no longer asked". With `(this takes a moment)` in that line, it kills the release, and
+    the session is unchecked. So it is for a Node release that has readline open, prints `Solving...` and
+    awaits a timer or a child.
+
+17. **A default that ends like a unit is typed without its end.** Enter was pressed at `IEC class [1A]: `, and
+    the release is unchanged. README.md says that a default is typed as it's shown, as `1B` is. The program
+    types `1`. My release then worked out another turbulence, and the summary said "The calculation changed".
+    `[5MW]` and `[10 min]` are cut to `5` and `10` too.
+
+18. **Questions that differ in a bracketed number or a range are taken for one.** The recording has
+    `Notch frequency (1) [0.5]: 0.3` and `Notch frequency (2) [0.5]: 0.9`. By rule 9, an unchanged release gets
+    both answers. The program calls them a tie and stops. So it does for `Kp[1] [0.5]` and `Kp[2] [0.5]`, and for
+    `Gain (4-12 m/s)` and `Gain (12-25 m/s)`. If only notch 1 was recorded and only notch 2 is asked, it types
+    0.3, lists no rewording, and says `same`.
+
+19. **An answer that was typed ahead is lost.** If 0.5 is typed while the calculator is busy, `script` records
+    it on a line of its own, above a bare `Damping [0.7]: `. SPEC.md says that every recorded answer is listed.
+    The program never mentions 0.5, types 0.7 as "the old default", and says of an unchanged release that "The
+    calculation changed". Pasting two answers at once loses the second too.
+
+20. **A status in square brackets makes an unchanged release different.** The result `Thrust check [OK]` should
+    hold. The program lists it as an answer that wasn't asked for, and exits 1. It lists
+    `Thrust ........ [ OK ]` as a change of units.
+
+21. **Rounding is misjudged for a figure with an exponent.** `Kp: 1.0e-3` to `9.6e-4` is a real move of 4% in
+    the same format, but is grouped under "Figures are printed to a different number of places".
+    `Torque: 2.4e6 Nm` to `2.4055e6 Nm` only has more places, but is grouped under "The calculation changed".
+
+### Gaps for the owner to decide
+**The session is called the same:**
+- A `y` goes from `Use tower notch filter?` to `Don't use…` or `Bypass…`, and from `Enable notch filter?` to
+  `Turn off…`. The answer to `Input file` goes to `Output file`. Each is listed as a rewording.
+- A heading with no mark, as `Pitch loop` or `1. Pitch loop`, isn't a section. The answer to its `Gain` goes
+  to the torque loop's, and the two loops' `Kp` figures can be exchanged, with nothing listed.
+- `STABLE` above a figure can become `NOT STABLE`. A `Warning:` before the results can change too.
+- An answer crosses from a range of `(0-1)` to `(0-100)`, and from the choice `Filter then limiter` to
+  `Limiter then filter`, with nothing listed.
+- If `Tracking error is 3 %` comes between two turns of `Trial gain (blank to finish): `, the first answer is
+  left out as one that "the old release refused".
+
+**An unchanged release isn't the same:**
+- If readline fills in the default, as in `Diameter (m): 126`, the old value is typed after it: 126126.
+- `Tip: 1.4`, a chord, is read as a hint and isn't listed. A prompt that's redrawn with its answer is a tie.
+- A session of 21 questions in 200 rounds runs out of its 60 s. In 100 rounds it takes 16 s, and in 50, 5 s.
+- A result line of 80 KB doesn't hold, where NOTES.md puts that limit at some 300 KB.
