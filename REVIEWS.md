@@ -188,8 +188,9 @@ The numbers go on from the first review's, and the cases are set out in the same
 - If `Tracking error is 3 %` comes between two turns of `Trial gain (blank to finish): `, the first answer is
   left out as one that "the old release refused".
 
-**An unchanged release isn't the same:**
+**The session is different or unchecked when it needn't be:**
 - If readline fills in the default, as in `Diameter (m): 126`, the old value is typed after it: 126126.
 - `Tip: 1.4`, a chord, is read as a hint and isn't listed. A prompt that's redrawn with its answer is a tie.
 - A session of 21 questions in 200 rounds runs out of its 60 s. In 100 rounds it takes 16 s, and in 50, 5 s.
 - A result line of 80 KB doesn't hold, where NOTES.md puts that limit at some 300 KB.
+- Table rows that share their first cell are compared by position, so reordering them is reported as moves.
