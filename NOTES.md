@@ -1,9 +1,7 @@
 # Notes
 
 ## Open questions
-Should a `pair` hold if one of its questions is unchanged, as when two names are swapped? Rule 9 comes
-first, so the unchanged question keeps its own answer. In the same way, rule 1 withholds a paired answer
-whose units differ, and rule 2 one that two `pair` lines compete for in a session.
+None.
 
 ## Stated limits
 
@@ -156,6 +154,8 @@ so 50,000 of both take 13 s.
   and the release asked the other in that session, however unlike they are, and whatever was typed.
 - A line that separates or pairs a question with itself does nothing, and is listed as not needed.
 - A question may be in several `pair` lines, and a line may be repeated.
+- The rules that must always hold outrank a `pair`. So it can't swap two unchanged names (rule 9), cross
+  units (rule 1) or win against another `pair` (rule 2).
 - A `pair` overrides opposites and headings. But as with any rewording, a yes or no doesn't go where the
   default is a number, nor the other way around.
 - A `pair` only settles a tie for its own two questions. Each is still a rival when others are matched.
