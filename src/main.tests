@@ -1255,3 +1255,41 @@ test "a pair is needed even if it takes a capital out of its own names" with sce
     expect Exec.stdin_of(Exec.calls.size - 1) == "A\r"
   })
 }
+
+test "an option for the input isn't applied to the output" with scenarios {
+  log = "Blades [3]: 3\n== Results ==\nInput power: 5 kW\nOutput power: 4 kW"
+  release = """
+    Blades [3]: _
+    Input file [in.csv]: _
+    Output file [out.csv]: _
+    == Results ==
+    Input power: 6 kW
+    Output power: 4 kW
+    """
+  stdout = """
+    old.txt: same
+      used     Blades = 3
+      new      Input file = wind.csv (from --answer)
+      new      Output file = out.csv (the release's default)
+      held     1 of 1 figure
+
+    Differences by likely cause
+
+    1. "Input file" has no recorded answer
+       - wind.csv was entered from --answer (1 session)
+       in old.txt
+
+    2. "Output file" has no recorded answer
+       - the release's default was taken (1 session)
+       in old.txt
+
+    1 session: 1 same, 0 different, 0 unchecked
+
+    """
+  options = "--answer 'input file=wind.csv' --ignore 'input power'"
+  with_tool(() => {
+    Exec.register("tune", script_of(release))
+    expect replayed(log, options) == CommandResult { exit_code: 0, stdout }
+    expect Exec.stdin_of(Exec.calls.size - 1) == "3\rwind.csv\r\r"
+  })
+}
