@@ -41,6 +41,10 @@ unchecked, because they stopped early or had no figures. It's 2 if the replay co
 | `--jobs 8` | Runs several sessions at once. The default is 1, in case the release writes files. |
 | `--timeout 5m`, `--max-output 64M` | Limit each session. The defaults are 60s and 16M. |
 
+`--tolerance-for`, `--ignore` and `--answer` only pick out what has every one of their words in its name or
+section, even a word like "input" or "the". Case, plurals and abbreviations such as "max" and "freq" don't
+matter. A synonym is another word, so "rated" doesn't pick out `Nominal power`.
+
 A recording is a terminal transcript, as `script` writes it or as plain text. It doesn't mark what
 was typed, so check how one of yours is read before you trust a replay:
 

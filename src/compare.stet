@@ -18,16 +18,13 @@ pub data Rules {
 pub fn Rules.ignores(self, label: Label) -> Bool {
   claim if @ignored.is_empty() { not result }
 
-  @ignored.any(name => Topic(label).is_covered_by(name))
+  @ignored.any(name => label.is_covered_by(name))
 }
 
 pub fn Rules.tolerance_for(self, before: Label, after: Label) -> Tolerance {
   claim result == @tolerance or any rule in @special { rule.1 == result }
 
-  rule = @special.last_where(((name, _)) => {
-    Topic(before).is_covered_by(name) or Topic(after).is_covered_by(name)
-  })
-
+  rule = @special.last_where(((name, _)) => before.is_covered_by(name) or after.is_covered_by(name))
   if rule is some((_, tolerance)) { tolerance } else { @tolerance }
 }
 

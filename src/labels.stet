@@ -1,5 +1,6 @@
 import ./mentions
 import ./units { Units }
+import ./words { all_words }
 
 // What a question or a figure is known by.
 pub data Label { section: Text = "", text: Text, units: Units = Units {} }
@@ -15,6 +16,23 @@ pub Label is Shown {
 pub fn Label.name(self) -> Text { "{self}" }
 
 pub fn Label.is_named(self, name: Str) -> Bool { @name() == name }
+
+// Whether an option's words pick out this label: each is in its text or its section, or else is one
+// of its units. Units alone don't pick anything out.
+pub fn Label.is_covered_by(self, option: Str) -> Bool {
+  // The A of "Filter A" is read as amperes, but an option may have it in either case.
+  with_capital = "{option} ".replace(" a ", " A ")
+  @has_words_of(option) or [option, with_capital[..]].any(written => {
+    mentions.without(written, @units) is some(rest) and @has_words_of(rest)
+  })
+}
+
+fn Label.has_words_of(self, option: Str) -> Bool {
+  own = all_words(@text) + all_words(@section)
+  signs = ["%", "°", "℃"].filter(sign => option.contains(sign))
+  all_words(option).all(word => own.has(word))
+    and signs.all(sign => @text.contains(sign) or @section.contains(sign))
+}
 
 // Tells a figure from this many earlier ones that have its label.
 pub fn Label.numbered(self, earlier: Int) -> Label {

@@ -308,16 +308,16 @@ pub fn Ledger.reply(edit self, question: Question) -> Reply {
     :reused(at) => @answers[at].keys_for(question)
     :converted(at, line) => line.keys_for(@answers[at], question)
     :asked_again(_) => none
-    else => if is_repeat { none } else { @fallback(question, topic) }
+    else => if is_repeat { none } else { @fallback(question) }
   }
 
   @exchanges.push(Exchange { question, topic, decision, typed })
   if typed is some(text) { :enter(text) } else { :give_up }
 }
 
-fn Ledger.fallback(self, question: Question, topic: Topic) -> Text? {
+fn Ledger.fallback(self, question: Question) -> Text? {
   for _, (name, value) in reverse @supplied {
-    if topic.is_covered_by(name) { return value }
+    if question.label.is_covered_by(name) { return value }
   }
 
   if question.default is none { none } else { "" }

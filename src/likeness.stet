@@ -1,6 +1,5 @@
 // Scores how alike two labels are, by their words, section and units.
 import ./labels { Label }
-import ./mentions
 import ./words { Wording }
 
 // A match has to lead every rival by this many points. The scores below are chosen so that the same
@@ -152,15 +151,4 @@ fn overlap(a: [Text], b: [Text], a_section: [Text] = [], b_section: [Text] = [])
   of_all = 200 * common / (2 * common + only_a + only_b)
   of_shorter = 100 * common / (common + min(only_a, only_b))
   (of_all + of_shorter) / 2
-}
-
-// Whether a name that the user gave picks out this label: each of its keywords is in the label's
-// words or section, or else is one of its units. Units alone don't pick anything out.
-pub fn Topic.is_covered_by(self, name: Str) -> Bool {
-  @has_keywords_of(name)
-    or (mentions.without(name, @label.units) is some(rest) and @has_keywords_of(rest))
-}
-
-fn Topic.has_keywords_of(self, name: Str) -> Bool {
-  words.keywords(name).all(word => @wording.words.has(word) or @wording.section.has(word))
 }

@@ -9,17 +9,15 @@ const fillers: Set<Text> = word_set(
     + " enable desired target value number setting parameter option to and"
 )
 
-// The first word of each entry stands for the others.
-const synonyms = [
-  "rated nominal nom",
-  "maximum max highest upper",
-  "minimum min lowest lower",
+// Each entry has the ways to write one word, of which the first stands for the others.
+const abbreviations = [
+  "nominal nom",
+  "maximum max",
+  "minimum min",
   "frequency freq",
   "generator gen",
   "diameter diam dia",
-  "speed velocity",
-  "ratio factor",
-  "controller control loop",
+  "controller control",
   "coefficient coeff coef",
   "proportional kp",
   "integral ki",
@@ -28,6 +26,16 @@ const synonyms = [
   "1 first 1st",
   "2 second 2nd",
   "3 third 3rd",
+]
+
+// In a rewording, the first word of each entry stands for the others.
+const synonyms = [
+  "rated nominal",
+  "maximum highest upper",
+  "minimum lowest lower",
+  "speed velocity",
+  "ratio factor",
+  "controller loop",
   "not no disable without skip exclude",
   "result summary figure",
 ]
@@ -72,25 +80,33 @@ const all_parts: Set<Text> = parts.union(word_set("tower hub nacelle gearbox dri
 // A wording that has one of these never means the same as one that lacks it.
 const qualifiers: Set<Text> = word_set("not minimum maximum")
 
-const standard_words: Map<Text, Text> = synonym_table()
+const standard_spellings: Map<Text, Text> = first_words(abbreviations)
+const standard_words: Map<Text, Text> = first_words(synonyms)
 const alternative_lists: List<Set<Text>> = alternatives.map(list => word_set(list))
 
 fn word_set(words: Str) -> Set<Text> { Set.of(words.words().map(word => copy word)) }
 
-fn synonym_table() -> Map<Text, Text> {
+fn first_words(entries: [Str]) -> Map<Text, Text> {
   var table = Map<Text, Text>()
-  for entry in synonyms {
+  for entry in entries {
     for word in entry.words() { table[word] = entry.cut(' ').0 }
   }
 
   table
 }
 
+// Returns every word, in one spelling for its cases, its plural and its abbreviations.
+pub fn all_words(text: Str) -> List<Text> {
+  split(text).map(word => unabbreviated(word.lower_ascii()))
+}
+
+fn unabbreviated(word: Str) -> Text { standard_spellings.get(word) else word }
+
 // Returns the meaningful words in order, each once. A wording that has none keeps its fillers.
 pub fn keywords(text: Str) -> List<Text> {
   all = split(text)
   var words = List<Text>()
-  for word in all {
+  for word in all.map(written => unabbreviated(written)) {
     if not fillers.has(word) { words.push_unique(standard_words.get(word) else word) }
   }
 
