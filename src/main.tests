@@ -1293,3 +1293,63 @@ test "an option for the input isn't applied to the output" with scenarios {
     expect Exec.stdin_of(Exec.calls.size - 1) == "3\rwind.csv\r\r"
   })
 }
+
+test "each loop's gain is compared with its own" with scenarios {
+  first = """
+    == Pitch loop ==
+    Damping [0.7]: 0.6
+    -- Results --
+    Gain: 0.5
+    == Torque loop ==
+    Damping [0.7]: 0.9
+    -- Results --
+    Gain: 2.0
+    """
+  second = """
+    == Torque loop ==
+    Damping [0.7]: 0.9
+    -- Results --
+    Gain: 2.0
+    == Pitch loop ==
+    Damping [0.7]: 0.6
+    -- Results --
+    Gain: 9.9
+    """
+  release = """
+    == Pitch loop ==
+    Damping [0.7]: _
+    -- Results --
+    Gain: 9.9
+    == Torque loop ==
+    Damping [0.7]: _
+    -- Results --
+    Gain: 2.0
+    """
+  stdout = """
+    a.txt: different
+      used     Pitch loop / Damping = 0.6
+      used     Torque loop / Damping = 0.9
+      moved    Pitch loop / Results / Gain = 0.5, now 9.9 (+1880.0%)
+      held     1 of 2 figures
+
+    b.txt: same
+      used     Torque loop / Damping = 0.9
+      used     Pitch loop / Damping = 0.6
+      held     2 of 2 figures
+
+    Differences by likely cause
+
+    1. The calculation changed
+       - Pitch loop / Results / Gain moved by +1880.0% (1 session)
+       in a.txt
+
+    2 sessions: 1 same, 1 different, 0 unchecked
+
+    """
+  with_tool(() => {
+    Exec.register("tune", script_of(release))
+    scenarios.write_file("a.txt", first)
+    scenarios.write_file("b.txt", second)
+    expect run_command("replay -r tune a.txt b.txt") == CommandResult { exit_code: 1, stdout }
+  })
+}
