@@ -64,6 +64,9 @@ so 50,000 of both take 13 s.
 13. A session is only accepted if it ran to its end, and a line covers every change that would make it
     different.
 14. A `pair` line changes no answer and no verdict in a session that lacks either of its questions.
+15. An option never applies to a question, figure or remark that lacks one of its words.
+16. No figure goes uncompared because another section has one of the same name.
+17. No change to this program stops a result of the calculator's from being compared.
 
 ## Other rules
 **Reading**
@@ -89,7 +92,12 @@ so 50,000 of both take 13 s.
 - A name that's nothing but a unit is listed as "Value", as in `Value (rpm)`.
 - A version in a line after the results, as in `*** End of Tuner 1.4 ***`, is a figure like any other.
   `--ignore` leaves it out.
-- Only the last value of a figure counts, if it's worked out again after a question.
+- Only the last value of a figure counts, if its own section works it out again after a question.
+- Results belong to the section that their heading is in. If either the recording or the release has one
+  name in two sections' results, both put the section first, as in `Pitch loop / Results / Gain`. Options
+  and decisions go by that name. A figure with no namesake is compared wherever it's printed.
+- `== Results ==` after `== Pitch ==` may be the whole session's. It's only that section's if other results
+  follow a counterpart, whose title is an opposite such as `Yaw`, or has a word in common.
 - An answer that the old release complained of and asked for again in that round isn't reused.
 
 **Remarks**

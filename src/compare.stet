@@ -5,6 +5,7 @@ import ./labels { Label }
 import ./likeness { Topic }
 import ./matching
 import ./numbers { Number, Template, Tolerance }
+import ./origins
 import ./units { closings_differ }
 
 // `special` has tolerances for the figures with certain names, of which the last that fits counts.
@@ -101,7 +102,7 @@ pub fn compare(before: [Figure], after: [Figure], rules: Rules) -> List<Comparis
     }
   }
 
-  partners = pair_up(before.map(figure => figure.label), after.map(figure => figure.label))
+  partners = pair_up(before, after)
   var comparisons = List<Comparison>()
   for at, figure in before {
     invariant comparisons.size == at and every done in 0..at {
@@ -220,14 +221,16 @@ type Partner = at(Size) | ambiguous | missing
 
 // Figures are matched as questions are. Unchanged labels are paired first, to keep large tables
 // quick.
-fn pair_up(before: [Label], after: [Label]) -> List<Partner> {
-  claim result.size == before.size
-  claim every at, label in before {
-    if after.has(label) and not before[..at].has(label) {
-      result[at] is :at(new) and new < after.size and after[new] == label
+fn pair_up(recorded: [Figure], live: [Figure]) -> List<Partner> {
+  claim result.size == recorded.size
+  claim every at, figure in recorded {
+    if live.any(new => new.label == figure.label)
+        and recorded[..at].all(earlier => earlier.label != figure.label) {
+      result[at] is :at(new) and new < live.size and live[new].label == figure.label
     }
   }
 
+  (before, after) = (recorded.map(figure => figure.label), live.map(figure => figure.label))
   var unpaired = Map<Label, Size>()
   for at, label in after {
     invariant every done in after[..at] { unpaired.has(done) }
@@ -256,12 +259,10 @@ fn pair_up(before: [Label], after: [Label]) -> List<Partner> {
     }
   }
 
-  recorded = left_over.map(at => Topic(before[at]))
-  live = unpaired.keys().map(label => Topic(label))
-  for new, found in matching.find_all(recorded, live) {
+  spare = unpaired.values()
+  for new, found in match_rewordings(left_over.map(at => recorded[at]), spare.map(at => live[at])) {
     match found {
-      :clear(at) =>
-        partners[left_over[at]] = :at(unpaired.get(live[new].label) else panic("it's a key"))
+      :clear(at) => partners[left_over[at]] = :at(spare[new])
       :tied(at, _) | :contested(at, _) => {
         if partners[left_over[at]] is :missing { partners[left_over[at]] = :ambiguous }
       }
@@ -270,6 +271,23 @@ fn pair_up(before: [Label], after: [Label]) -> List<Partner> {
   }
 
   partners
+}
+
+// Where a section's figure has a namesake, that section's figures are only matched with each other.
+fn match_rewordings(before: [Figure], after: [Figure]) -> List<matching.Match> {
+  titles = origins.titles_with_namesakes(before, after)
+  old_kinds = before.map(figure => kind_of(figure, titles))
+  new_kinds = after.map(figure => kind_of(figure, titles))
+  matching.find_all(
+    before.map(figure => Topic(figure.label)),
+    after.map(figure => Topic(figure.label)),
+    (at, new) => old_kinds[at] == new_kinds[new],
+  )
+}
+
+fn kind_of(figure: Figure, titles: Set<Text>) -> Text? {
+  title = origins.title_of(figure)
+  if titles.has(title) { title } else { none }
 }
 
 // Returns the new figures that no old one was compared with.

@@ -81,10 +81,12 @@ fn labels_from(picks: [u8]) -> List<Label> {
   })).keys()
 }
 
+fn figure_named(label: Label) -> Figure { Figure { label, value: "1" } }
+
 test "figures are paired as if each were set against every other" (
   old_picks: List<u8>,
   new_picks: List<u8>,
 ) {
   (before, after) = (labels_from(old_picks), labels_from(new_picks))
-  expect pair_up(before, after) == slow_pair_up(before, after)
+  expect pair_up(before.map(figure_named), after.map(figure_named)) == slow_pair_up(before, after)
 }

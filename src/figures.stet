@@ -6,8 +6,15 @@ import ./numbers { Number }
 import ./prompts { Prompt }
 import ./units { Units }
 
-// `value` is as it was printed, without its units.
-pub data Figure { label: Label, value: Text, closing_unit: Text = "" }
+// `value` is as it was printed, without its units. `origin` is the section whose results it's
+// among, which its label only has if `has_namesake` (see origins.told_apart).
+pub data Figure {
+  label: Label,
+  value: Text,
+  closing_unit: Text = "",
+  origin: Text = "",
+  has_namesake: Bool = false,
+}
 
 // In a sentence, such as "Converged in 12 passes", the name isn't the end of a phrase.
 pub fn Figure.new(name: Str, printed: Str, is_sentence: Bool = false) -> Figure {
@@ -23,6 +30,11 @@ pub fn Figure.labeled(take label: Label, doubtful_units: Str, printed: Str) -> F
   label.units.add(Units.own(doubtful_units))
   label.units.add(Units.own(value_units))
   Figure { label, value }
+}
+
+pub fn Figure.rename(edit self, renames: [(Text, Text)]) {
+  @label = @label.renamed(renames)
+  for (before, after) in renames { @origin = @origin.replace(before, after) }
 }
 
 // Whether it starts with a whole number and has no units.
@@ -145,24 +157,33 @@ pub fn row_figures(titles: [Text], line: Str) -> List<Figure>? {
   })
 }
 
+// A figure is only replaced by one with its label and its origin, which is none outside the
+// results.
+data Slot { origin: Size?, label: Label }
+
 // The last value of each figure. Those that were printed under one label with no question between
 // them are different figures, which are numbered.
-pub type FinalFigures { values: Map<Label, List<Figure>>, since_question: Set<Label> }
+pub type FinalFigures { values: Map<Slot, List<Figure>>, since_question: Set<Slot> }
 
 pub fn FinalFigures.new() -> FinalFigures { FinalFigures { values: Map(), since_question: Set() } }
 
 pub fn FinalFigures.note_question(edit self) { @since_question = Set() }
 
-pub fn FinalFigures.add(edit self, figure: Figure) {
-  edit values = @values.get_or_insert(figure.label, [])
-  if @since_question.add(figure.label) { values.clear() }
+pub fn FinalFigures.add(edit self, figure: Figure, origin: Size?) {
+  slot = Slot { origin, label: figure.label }
+  edit values = @values.get_or_insert(slot, [])
+  if @since_question.add(slot) { values.clear() }
   values.push(figure)
 }
 
-pub fn FinalFigures.list(self) -> List<Figure> {
+// `origins` has the section of each origin.
+pub fn FinalFigures.list(self, origins: [Text]) -> List<Figure> {
   var figures = List<Figure>()
-  for label, values in @values {
-    for at, figure in values { figures.push(Figure { ..figure, label: label.numbered(at) }) }
+  for slot, values in @values {
+    origin = if slot.origin is some(at) { origins[at][..] } else { "" }
+    for at, figure in values {
+      figures.push(Figure { ..figure, label: slot.label.numbered(at), origin })
+    }
   }
 
   figures

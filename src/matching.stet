@@ -86,8 +86,13 @@ pub fn find(topic: Topic, scores: [Likeness], recorded: [Topic], live: [Topic]) 
 }
 
 // Returns what `find` would for each live label. The rows of a table differ in their numbers, so
-// most pairs needn't be scored.
-pub fn find_all(recorded: [Topic], live: [Topic]) -> List<Match> {
+// most pairs needn't be scored. `may_match` takes a recorded position and a live one, and a pair
+// that it refuses is nothing alike.
+pub fn find_all(
+  recorded: [Topic],
+  live: [Topic],
+  may_match: fn(Size, Size) -> Bool,
+) -> List<Match> {
   everything: List<Size> = List.filled_by(recorded.size, at => at)
   by_identifiers = everything.group_by(at => recorded[at].identifiers())
   unnumbered = by_identifiers.get(List<Text>()) else List<Size>()
@@ -104,6 +109,7 @@ pub fn find_all(recorded: [Topic], live: [Topic]) -> List<Match> {
     }
 
     candidates = possible
+      .filter(at => may_match(at, new))
       .map(at => Candidate { recorded: at, live: new, score: likeness(topic, recorded[at]) })
       .filter(candidate => candidate.score.points > 0)
     for candidate in candidates {

@@ -4,6 +4,7 @@ import ./decisions { Decisions, Source }
 import ./figures { Figure }
 import ./ledger { Decision, Exchange, Ledger, yes_or_no }
 import ./numbers { Number }
+import ./origins { told_apart }
 import ./recording { Answer, Recording }
 import ./remarks { Changes }
 import ./replay { Run }
@@ -70,7 +71,7 @@ pub fn Outcome.new(name: Str, recording: Recording, take run: Run, rules: Rules)
 
   // After a complete run, each old figure is compared unless the user left it out.
   claim if result.run.is_complete() {
-    every figure in recording.figures {
+    every figure in old_figures(recording, run) {
       rules.ignores(figure.label)
         or any comparison in result.comparisons { comparison.before == figure }
     }
@@ -78,7 +79,8 @@ pub fn Outcome.new(name: Str, recording: Recording, take run: Run, rules: Rules)
 
   claim every comparison in result.comparisons {
     if comparison.shift is :held(figure) {
-      run.figures.has(figure) and compare.holds(comparison.expected(), figure, rules)
+      live_figures(recording, run).has(figure)
+        and compare.holds(comparison.expected(), figure, rules)
     }
   }
 
@@ -100,11 +102,11 @@ pub fn Outcome.new(name: Str, recording: Recording, take run: Run, rules: Rules)
         answer.was_rejected or was_typed(run.ledger, at)
       })
       and (every exchange in run.ledger.exchanges { not has_other_default(run.ledger, exchange) })
-      and compare.is_each_once(recording.figures)
-      and compare.is_each_once(run.figures)
-      and (any figure in recording.figures { not rules.ignores(figure.label) })
-      and (every figure in recording.figures {
-        rules.ignores(figure.label) or any new in run.figures {
+      and compare.is_each_once(old_figures(recording, run))
+      and compare.is_each_once(live_figures(recording, run))
+      and (any figure in old_figures(recording, run) { not rules.ignores(figure.label) })
+      and (every figure in old_figures(recording, run) {
+        rules.ignores(figure.label) or any new in live_figures(recording, run) {
           new.label == figure.label and compare.holds(figure, new, rules)
         }
       }) {
@@ -123,12 +125,13 @@ pub fn Outcome.new(name: Str, recording: Recording, take run: Run, rules: Rules)
     }
   }
 
-  after = run.figures.filter(figure => not rules.ignores(figure.label))
-  before = recording.figures.filter(figure => not rules.ignores(figure.label))
+  (recorded, live) = (old_figures(recording, run), live_figures(recording, run))
+  after = live.filter(figure => not rules.ignores(figure.label))
+  before = recorded.filter(figure => not rules.ignores(figure.label))
   var comparisons = compare.compare(before, after, rules)
-  prove every figure in after { run.figures.has(figure) }
-  prove if compare.is_each_once(recording.figures) { compare.is_each_once(before) }
-  prove if compare.is_each_once(run.figures) { compare.is_each_once(after) }
+  prove every figure in after { live.has(figure) }
+  prove if compare.is_each_once(recorded) { compare.is_each_once(before) }
+  prove if compare.is_each_once(live) { compare.is_each_once(after) }
   prove if (every at, answer in run.ledger.answers {
     answer.was_rejected or was_typed(run.ledger, at)
   }) {
@@ -139,10 +142,10 @@ pub fn Outcome.new(name: Str, recording: Recording, take run: Run, rules: Rules)
   }
 
   spec (first_fates, first_comparisons) = (fates, comparisons)
-  prove if compare.is_each_once(recording.figures)
-      and compare.is_each_once(run.figures)
-      and (every figure in recording.figures {
-        rules.ignores(figure.label) or any new in run.figures {
+  prove if compare.is_each_once(recorded)
+      and compare.is_each_once(live)
+      and (every figure in recorded {
+        rules.ignores(figure.label) or any new in live {
           new.label == figure.label and compare.holds(figure, new, rules)
         }
       }) {
@@ -178,6 +181,15 @@ pub fn Outcome.new(name: Str, recording: Recording, take run: Run, rules: Rules)
     new_figures: compare.without_partner(after, comparisons),
     remark_changes,
   }
+}
+
+// These return each side's figures under the names that they're listed by.
+fn old_figures(recording: Recording, run: Run) -> List<Figure> {
+  told_apart(recording.figures, others: run.figures)
+}
+
+fn live_figures(recording: Recording, run: Run) -> List<Figure> {
+  told_apart(run.figures, others: recording.figures)
 }
 
 spec fn was_typed(ledger: Ledger, at: Int) -> Bool {

@@ -77,7 +77,7 @@ pub fn Recording.rename(edit self, renames: [(Text, Text)]) {
     }
   }
 
-  for edit figure in @figures { figure.label = figure.label.renamed(renames) }
+  for edit figure in @figures { figure.rename(renames) }
   @prose.rename_sections(renames)
 }
 

@@ -4,13 +4,14 @@ import ./decisions { Source }
 import ./figures { Figure }
 import ./ledger { Exchange, Ledger }
 import ./numbers { Number }
+import ./origins { told_apart }
 import ./outcome { Fate, Outcome, Verdict, accepted_default, changed_default }
 import ./recording { Answer, Recording }
 import ./replay { Run }
 
 pub fn recording_lines(recording: Recording) -> List<Text> {
   recording.answers.map(answer => "answer  {describe(answer)}")
-    + recording.figures.map(figure => "figure  {figure.label} = {figure.value}")
+    + told_apart(recording.figures).map(figure => "figure  {figure.label} = {figure.value}")
 }
 
 fn describe(answer: Answer) -> Text {

@@ -3,17 +3,20 @@ import unicode
 import ./figures
 import ./mentions
 import ./numbers { Template }
+import ./origins { Origin, Origins }
 import ./prompts
 import ./units { Units }
 
 // Headings of one style are at one level, so a new one replaces the last and all that's below it.
-// `position` is its line's among the prose of the results.
+// `position` is its line's among the prose of the results. `follows` is the title of the section
+// that a results heading has ended.
 pub data Heading {
   style: Text,
   title: Text,
   starts_results: Bool = false,
   is_banner: Bool = false,
   position: Size? = none,
+  follows: Text = "",
 }
 
 // Whether it may well be a remark that's made to stand out, or that has a rule after it.
@@ -36,9 +39,10 @@ pub type Outline {
   pub readonly has_had_results: Bool = false,
   pub readonly is_after_results: Bool = false,
   pub readonly printouts: Int = 0,
+  pub readonly origins: Origins,
 }
 
-pub fn Outline.new() -> Outline { Outline {} }
+pub fn Outline.new() -> Outline { Outline { origins: Origins.new() } }
 
 pub fn Outline.enter(edit self, heading: Heading) {
   // A heading with no mark may turn out to be underlined, and is then entered again.
@@ -46,7 +50,11 @@ pub fn Outline.enter(edit self, heading: Heading) {
     _ = @open.pop()
   }
 
-  if @open.find_where(other => other.style == heading.style) is some(at) { @open.truncate(at) }
+  var previous = copy (@origins.titles_since_results.last() else "")
+  if @open.find_where(other => other.style == heading.style) is some(at) {
+    if not @open[at].starts_results { previous = @open[at].title }
+    @open.truncate(at)
+  }
 
   // A banner with a version number would make every section differ between releases, so it's only
   // kept for its units.
@@ -56,8 +64,10 @@ pub fn Outline.enter(edit self, heading: Heading) {
     ..heading,
     is_banner,
     starts_results: heading.starts_results and (@has_asked or @has_request),
+    follows: if @open.any(other => other.title == previous) { "" } else { previous },
   })
 
+  if not heading.starts_results { @origins.note_heading(heading.title) }
   if @is_in_results() and not @is_after_results {
     @is_after_results = true
     @printouts += 1
@@ -87,6 +97,12 @@ pub fn Outline.note_request(edit self) { @has_request = true }
 // Among the results, the headings above theirs don't apply.
 pub fn Outline.headings(self) -> [Heading] {
   @open[(@open.find_where(heading => heading.starts_results) else 0)..]
+}
+
+// Returns the origin of a figure that's printed now, if it's under a results heading.
+pub fn Outline.note_figure(edit self) -> Size? {
+  at = try @open.find_where(heading => heading.starts_results)
+  @origins.note_results(Origin { above: path(@open[..at]), beside: @open[at].follows })
 }
 
 // Such as "Pitch / Filter".

@@ -80,7 +80,7 @@ pub fn Transcript.is_after_results(self) -> Bool { @outline.is_after_results }
 pub fn Transcript.figures(self) -> List<Figure> {
   var ended = copy self
   ended.end_table()
-  ended.final_figures.list()
+  ended.final_figures.list(ended.outline.origins.sections())
 }
 
 // Takes a line that the calculator printed without waiting for an answer.
@@ -214,9 +214,10 @@ fn Transcript.enter(edit self, heading: Heading) {
 fn Transcript.add_figures(edit self, found: [Figure]) {
   if found.is_empty() { return }
   for heading in @outline.headings() { @prose.dismiss(heading.position) }
+  origin = @outline.note_figure()
   for figure in found {
     label = @label(figure.label.text, figure.label.units)
-    @final_figures.add(Figure { ..figure, label })
+    @final_figures.add(Figure { ..figure, label }, origin)
   }
 }
 
