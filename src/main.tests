@@ -1353,3 +1353,30 @@ test "each loop's gain is compared with its own" with scenarios {
     expect run_command("replay -r tune a.txt b.txt") == CommandResult { exit_code: 1, stdout }
   })
 }
+
+test "a prompt with no words is in the units of the line above" with scenarios {
+  log = "Hub height (m)\n>> 90\nRated power (kW)\n>> 3300\n== Results ==\nKp = 1.5"
+  release = "Hub height (m)\n>> _\nRated power (MW)\n>> _\n== Results ==\nKp = 1.5"
+  stdout = """
+    old.txt: unchecked
+      used     Hub height (m) = 90
+      unused   Rated power (kW) = 3300
+                 the units differ in "Rated power (MW)"
+      withheld Rated power (MW)
+      stopped  a question had no answer
+
+    Differences by likely cause
+
+    1. The units changed in "Rated power (MW)"
+       - the answer to "Rated power (kW)" was withheld, and the replay stopped (1 session)
+       in old.txt
+
+    1 session: 0 same, 0 different, 1 unchecked
+
+    """
+  with_tool(() => {
+    Exec.register("tune", script_of(release))
+    expect replayed(log) == CommandResult { exit_code: 3, stdout }
+    expect Exec.stdin_of(Exec.calls.size - 1) == "90\r"
+  })
+}
