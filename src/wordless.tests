@@ -1,0 +1,113 @@
+// These tests ask each question on one line, and wait for its answer on another.
+import ./report
+import ./sessions { outcome_of, typed_in }
+
+const forms = [
+  ">> ", ">>> ", "? ", ": ", "=> ", "--> ", "  » ", "❯ ", "[5000]: ", "[5000] ", "[5000] > ",
+  "(5000)? ", "(default 5000): ", "(0-9000) [5000]: ", "\n> ", "\n\n>> ",
+]
+
+const results = "== Results ==\nKp = 1\n"
+
+test "a question above any such prompt is read as if it were on the prompt's line" {
+  name = each(
+    "Rated power (@)",
+    "Rated power [@]:",
+    "Rated power in @: ",
+    "What is the rated power? (@)",
+    "2. Rated power (@)",
+    "Step 2: Rated power (units: @)",
+    "Please enter the power at 12 m/s (@)",
+    "Rated power, must be positive (@)",
+  )
+
+  (start, form) = (each("", "== Turbine ==\n", "Go? [Y/n] _\n{results}"), each(forms))
+  (power, height) = ("{name}\n{form}_\n", "Hub height (m)\n{form}_\n")
+  log = start.replace("_", "y")
+    + power.replace("@", "kW").replace("_", "3300")
+    + height.replace("_", "90")
+    + results
+  count = start.count("_")
+  same = outcome_of("s", log, start + power.replace("@", "kW") + height + results)
+  expect (log, same.verdict()) == (log, :same)
+  reordered = outcome_of("s", log, start + height + power.replace("@", "kilowatts") + results)
+  expect (log, typed_in(reordered)[count..].join(" ")) == (log, "90 3300")
+  changed = outcome_of("s", log, start + power.replace("@", "MW") + height + results)
+  expect (log, changed.run.ledger.exchanges[count].decision) == (log, :other_units(count))
+}
+
+test "a result above such a prompt is still compared" {
+  (line, before, after) = each(
+    ("Gain = 0.5", "0.5", "0.9"),
+    ("Gain: 0.5", "0.5", "0.9"),
+    ("{results}Gain: 0.5 s", "0.5", "0.9"),
+    ("{results}Gain[1] = 0.5", "0.5", "0.9"),
+    ("{results}Status: well damped", "well", "poorly"),
+    ("{results}Thrust (kN)   800", "800", "900"),
+    ("{results}The margin is 45 deg", "45", "15"),
+    ("{results}*** Margin 45 deg ***", "45", "15"),
+    ("{results}Wind  Gain\n12  0.5", "0.5", "0.9"),
+    ("{results}The pitch loop is now stable", "now", "marginally"),
+  )
+
+  lines = "Blades [3]: _\n{line}\n{each("? ", "[y/N]: ", "\n(y/n)? ")}_"
+  log = lines.replace("3]: _", "3]: 2").replace("_", "n")
+  expect (log, outcome_of("s", log, lines).verdict()) == (log, :same)
+  expect (log, outcome_of("s", log, lines.replace(before, after)).verdict()) == (log, :different)
+}
+
+test "a result that starts like such a prompt isn't taken for an answer" {
+  line = each("Gain\n=> 0.5", "Gain\n= 0.5", "Gain\n[1] 0.5", "Checks\n>> Gain is 0.5", ">> 0.5")
+  lines = "Blades\n>> _\n{results}{line}"
+  log = lines.replace("_", "2")
+  expect (log, outcome_of("s", log, lines).verdict()) == (log, :same)
+  expect (log, outcome_of("s", log, lines.replace("0.5", "0.9")).verdict()) == (log, :different)
+}
+
+test "a menu above such a prompt is still followed" {
+  menu = each(
+    "Controller:\n1) @\n2) #",
+    "Controller:\n1) @\n   simple\n2) #\n   simple",
+    "1) @\n2) #\nWhich controller?",
+    "Controller:\n1) @: usual\n2) #: usual\nYour choice",
+  ) + each("\n>> ", "\n? ", "\n\n[1]: ")
+  log = menu.replace("@", "PI").replace("#", "PID") + "2"
+  outcome = outcome_of("s", log, menu.replace("@", "PID").replace("#", "PI") + "_")
+  expect (log, typed_in(outcome)) == (log, ["1"])
+}
+
+test "after a complaint, such a prompt asks the same question again" {
+  complaint = each(
+    "Invalid number, try again",
+    "Invalid value: 99",
+    "Please enter a number from 1 to 4",
+    "Blades must be under 5",
+    "Out of range: 99\nBlades",
+  )
+
+  form = each(">> ", "? ", "[3]: ")
+  log = "Blades\n{form}99\n{complaint}\n{form}2\n{results}"
+  outcome = outcome_of("s", log, "Blades\n{form}_\n{results}")
+  expect (log, typed_in(outcome), outcome.verdict()) == (log, ["2"], :same)
+  expect typed_in(outcome_of("s", log, "Blades\n{form}_\n{complaint}\n{form}_")) == ["2", "!"]
+}
+
+test "each round gets its answers, and its questions aren't results" {
+  form = each(">> ", "? ", ": ", "» ")
+  round = "Notch 1 depth\n{form}_\nNotch 2 depth\n{form}_\n{results}"
+  outcome = outcome_of("s", round.replace("_", "3") + round.replace("_", "4"), round + round)
+  expect (form, typed_in(outcome), outcome.verdict()) == (form, ["3", "3", "4", "4"], :same)
+  expect report.session_lines(outcome).last() == "  held     1 of 1 figure"
+}
+
+test "a word or a yes is an answer there too" {
+  (question, answer) = each(
+    ("Solver\n>> ", "fast"),
+    ("Solver [slow]\n--> ", "fast"),
+    ("Use the filter?\n[y/N] ", "y"),
+    ("Blades [3]: _\n{results}Save as?\n>> ", "out"),
+  )
+
+  outcome = outcome_of("s", "{question.replace("_", "2")}{answer}\nKi = 1", "{question}_\nKi = 1")
+  expect (question, typed_in(outcome).last(), outcome.verdict()) == (question, answer, :same)
+}
