@@ -29,6 +29,9 @@ None.
   there, unless `--answer` covers it.
 - A result like `Stable? yes` or `Margin (45): ok`, which is read as a question. So is `Thrust: 5` under
   a second heading, in all but the last round. And a line of some 300 KB isn't read alike on both sides.
+- A prompt like `$ ` or `= ` under its question, or `>> ` straight after a figure in the results. The replay
+  stops there. And `Save the gains` between the results and `>> ` is both a question and a remark, so it
+  can't be reworded.
 - A complaint in unusual words, as `Sorry, that's no good`. The slip and its correction are then a tie.
 - A pause beside a prompt like `Save (y/N) n`, or with stray text typed at it (rule 11). The recording and
   the release can then disagree on where the results end, and the replay stops.
@@ -85,6 +88,10 @@ so 50,000 of both take 13 s.
 - A number, a yes or a no on the line after a prompt is its answer, as is a list if its default is one.
   So is other text, if the prompt shows a default and most of the recording's answers are on the next
   line.
+- A prompt with no words, such as `>> `, `? ` or `[5000]: `, takes its question from the nearest line above
+  that isn't blank, unless that's a figure, a pause, a part of a menu or a remark like `The loop is stable`.
+  After a complaint, or straight after its answer, it repeats its question. `> ` takes whatever line is
+  straight above it.
 - A line that ends at its colon, with no space, default or question mark, is a heading unless a number,
   a yes or a no follows it. So `Geometry (m):` gives its units to what's under it.
 - A lone number in round brackets is a default, unless a word follows it or another default is shown.

@@ -6,9 +6,11 @@ import ./pauses
 import ./prompts { Prompt }
 import ./sections { Heading }
 import ./transcript { Transcript }
+import ./wordless
+import ./figures
 
-// `menu_size` is how many of its lines are a menu's.
-pub data Exchange { prompt: Text, typed: Text, line_count: Size, menu_size: Size = 0 }
+// `lead_size` is how many of its lines come before the prompt, as its menu or its question.
+pub data Exchange { prompt: Text, typed: Text, line_count: Size, lead_size: Size = 0 }
 
 // Ways of asking that a result can have too.
 data Traits {
@@ -18,8 +20,14 @@ data Traits {
 }
 
 // How the calculator asks. `answers_below` says that its prompts end with a line break, and `used`
-// has the traits of its questions so far. `last_opening` is how the last one began.
-pub type Habits { answers_below: Bool, used: Traits = Traits {}, last_opening: Text = "" }
+// has the traits of its questions so far. `last_opening` is how the last one began. `marks` has
+// its prompts with no words, without their brackets.
+pub type Habits {
+  answers_below: Bool,
+  used: Traits = Traits {},
+  last_opening: Text = "",
+  marks: List<Text> = [],
+}
 
 pub fn Habits.new(lines: [Text]) -> Habits {
   var below = 0, beside = 0
@@ -36,11 +44,12 @@ pub fn Habits.new(lines: [Text]) -> Habits {
 
 // Returns the menu, prompt and answer that the lines start with, if they do.
 pub fn Habits.read(edit self, lines: [Text], seen: Transcript) -> Exchange? {
-  exchange = try (@menu_exchange_at(lines, is_lenient: false)
-    else @menu_exchange_at(lines, is_lenient: true)
+  exchange = try (@menu_exchange_at(lines, seen, is_lenient: false)
+    else @menu_exchange_at(lines, seen, is_lenient: true)
+    else @wordless_exchange_at(lines, seen)
     else @exchange_at(lines, seen.is_in_results()))
   shown = traits_of(exchange, lines)
-  if exchange.menu_size == 0 and not exchange.prompt.contains("?") {
+  if exchange.lead_size == 0 and not exchange.prompt.contains("?") {
     has_waited = lines[0].ends_with("] ") or is_bare_answer(exchange.typed)
     is_unusual = (shown.attaches_default and not @used.attaches_default)
       or (shown.ends_with_default and not @used.ends_with_default and not has_waited)
@@ -51,13 +60,18 @@ pub fn Habits.read(edit self, lines: [Text], seen: Transcript) -> Exchange? {
   @used.attaches_default = @used.attaches_default or shown.attaches_default
   @used.ends_with_default = @used.ends_with_default or shown.ends_with_default
   @used.has_arrow_line = @used.has_arrow_line or shown.has_arrow_line
-  @last_opening = (if exchange.menu_size > 0 { lines[0] } else { exchange.prompt }).trim()
+  @last_opening = (if exchange.lead_size > 0 { lines[0] } else { exchange.prompt }).trim()
+  if wordless.is_prompt(exchange.prompt) {
+    @marks.push_unique(wordless.outside_brackets(exchange.prompt))
+  }
+
   exchange
 }
 
 // Whether the lines start with a refusal, such as "Invalid value: 7,5", and then the last question.
-pub fn Habits.is_asked_again(self, lines: [Text]) -> Bool {
+pub fn Habits.is_asked_again(self, lines: [Text], seen: Transcript) -> Bool {
   next = lines[1..].first_where(line => not line.is_blank()) else return false
+  if seen.complains_of_open_question(lines[0]) and wordless.split(next) is not none { return true }
   @last_opening != ""
     and next.trim().starts_with(@last_opening)
     and not lines[0].trim().starts_with(@last_opening)
@@ -87,27 +101,73 @@ fn traits_of(exchange: Exchange, lines: [Text]) -> Traits {
   }
 }
 
-fn Habits.menu_exchange_at(self, lines: [Text], is_lenient: Bool) -> Exchange? {
+fn Habits.menu_exchange_at(self, lines: [Text], seen: Transcript, is_lenient: Bool) -> Exchange? {
   (menu, size) = try Menu.at(lines, is_lenient)
   line = (try lines.get(size)).trim()
   exchange = if is_bare_answer(line) {
     Exchange { prompt: "", typed: line, line_count: 1 }
   } else {
-    try @exchange_at(lines[size..], is_in_results: false)
+    try (@wordless_exchange_at(lines[size..], seen)
+      else @exchange_at(lines[size..], is_in_results: false))
   }
 
-  prompt = Prompt.read(exchange.prompt)
+  has_question = exchange.lead_size > 0
+  whole = if has_question { wordless.joined(line, exchange.prompt) } else { copy exchange.prompt }
+  prompt = Prompt.read(whole)
   if is_lenient and not menus.asks_for_choice(prompt) { return none }
 
   // A numbered list among the results may be followed by a figure.
   is_asked = exchange.typed == ""
     or not menus.keys_in(exchange.typed, menu.choices).is_empty()
     or prompt.is_surely_question
+    or (wordless.is_prompt(exchange.prompt) and (has_question or not seen.is_after_results()))
   if is_asked {
-    Exchange { ..exchange, menu_size: size, line_count: size + exchange.line_count }
+    Exchange {
+      ..exchange,
+      lead_size: size + exchange.lead_size,
+      line_count: size + exchange.line_count,
+    }
   } else {
     none
   }
+}
+
+// Returns the exchange, if the lines start with a question and then a prompt with no words.
+fn Habits.wordless_exchange_at(self, lines: [Text], seen: Transcript) -> Exchange? {
+  if lines[0].is_blank() { return none }
+  at = 1 + (try lines[1..].find_where(line => not line.is_blank()))
+  (prompt, typed) = try wordless.split(lines[at])
+  if (at == 1 and is_arrow_line(lines[at])) or seen.role_above_prompt(lines[0]) is :output {
+    return none
+  }
+
+  // In "Blades [3]: ", the space shows that the calculator waited on that line itself.
+  is_habit = @marks.has(wordless.outside_brackets(prompt))
+  if lines[0].ends_with(" ") and Prompt.read(lines[0]).default is not none and not is_habit {
+    return none
+  }
+
+  // A line like ">> 5" or "[1] 5" may be output, so it takes some sign that it was typed at.
+  is_like_output = seen.is_after_results() or prompt is "[0]" | "[1]" or prompt.ends_with("=")
+  is_word = typed.words().count() == 1
+  is_like_result =
+    seen.is_after_results() and (figures.is_status(typed) or typed != typed.lower_ascii())
+  is_called_for = (lines[0].contains("?") or offers_yes_or_no(lines[0]))
+    and @exchange_at(lines[at..], is_in_results: false) is not none
+  was_typed = ((typed == "" or is_bare_answer(typed)) and (is_habit or not is_like_output))
+    or (is_habit and is_word and not is_like_result)
+    or is_called_for
+  alone = @exchange_at(lines[at..], seen.is_in_results())
+  is_like_row = seen.is_after_results() and prompt.trim_start().starts_with(">")
+  if not was_typed and (alone is none or (is_like_row and not @used.has_arrow_line)) { return none }
+  exchange = alone else Exchange { prompt, typed, line_count: 1 }
+  Exchange { ..exchange, lead_size: at, line_count: at + exchange.line_count }
+}
+
+// Whether the line is like "> 25". Its question is the line straight above, whatever that says.
+fn is_arrow_line(line: Str) -> Bool {
+  text = line.trim()
+  (text == ">" or text.starts_with("> ")) and prompts.split_answer(text[1..]) is none
 }
 
 // Returns the question and answer that the lines start with, if they do.
@@ -115,7 +175,7 @@ fn Habits.exchange_at(self, lines: [Text], is_in_results: Bool) -> Exchange? {
   line = lines[0]
   next = (lines.get(1) else "").trim()
   if line.is_blank() or (transcript.is_message(line) and not asks_yes_or_no(line)) { return none }
-  if (next == ">" or next.starts_with("> ")) and prompts.split_answer(next[1..]) is none {
+  if is_arrow_line(next) {
     return Exchange { prompt: line, typed: next[1..].trim(), line_count: 2 }
   }
 
@@ -149,7 +209,7 @@ fn Habits.exchange_at(self, lines: [Text], is_in_results: Bool) -> Exchange? {
 
 // Splits a line into a prompt and what was typed. After a default, there needn't be a space between
 // them, as in "Damping [0.7]:0.65".
-fn split(line: Str) -> (Str, Str)? {
+pub fn split(line: Str) -> (Str, Str)? {
   var at = 0
   while prompts.next_group(line[at..]) is some((_, size)) {
     at += size
@@ -169,8 +229,11 @@ fn split(line: Str) -> (Str, Str)? {
 // Whether it's like "Warning: close to 3P. Continue? [y/N] y".
 fn asks_yes_or_no(line: Str) -> Bool {
   (prompt, typed) = split(line) else return false
+  offers_yes_or_no(prompt) or (prompt.contains("?") and is_bare_answer(typed))
+}
+
+pub fn offers_yes_or_no(prompt: Str) -> Bool {
   ["y/n", "yes/no"].any(note => prompt.lower_ascii().contains(note))
-    or (prompt.contains("?") and is_bare_answer(typed))
 }
 
 // Whether it's like "Gain [dimensionless]: 3".
@@ -182,7 +245,7 @@ fn has_unit_for_default(prompt: Str, typed: Str) -> Bool {
 }
 
 // Whether a line is surely the answer to a prompt that ended with a line break.
-fn is_bare_answer(line: Str) -> Bool {
+pub fn is_bare_answer(line: Str) -> Bool {
   Number.read(line) is not none or line.lower_ascii() is "y" | "n" | "yes" | "no"
 }
 

@@ -2,6 +2,7 @@
 import ./mentions
 import ./prompts { Prompt }
 import ./sections
+import ./wordless
 import ./words { Wording }
 
 pub data Choice { key: Text, text: Text, is_default: Bool = false }
@@ -173,7 +174,8 @@ pub fn Menu.at(lines: [Text], is_lenient: Bool = false) -> (Menu, Size)? {
       choices.append(found)
       indent = indent_of(line)
     } else if not line.is_blank() {
-      is_help = (is_lenient or indent_of(line) > indent) and not is_asking(lines[at..])
+      may_be_help = indent_of(line) > indent or (is_lenient and not is_above_prompt(lines[at..]))
+      is_help = may_be_help and not is_asking(lines[at..])
       if choices.is_empty() or not is_help { break }
     }
 
@@ -211,8 +213,13 @@ fn is_asking(lines: [Text]) -> Bool {
   next = (lines.get(1) else "").trim()
   (prompts.split_answer(lines[0]) is not none and not sections.is_rule(lines[0]))
     or lines[0].trim().to_u64() is not none
-    or next.starts_with(">")
+    or next.cut(' ').0 == ">"
     or next.to_u64() is not none
+}
+
+fn is_above_prompt(lines: [Text]) -> Bool {
+  lines[1..].first_where(line => not line.is_blank()) is some(next)
+    and wordless.split(next) is not none
 }
 
 // A numbered list isn't the menu of a question that has units, or a default that isn't on it.

@@ -130,7 +130,7 @@ fn Recording.read_with(lines: [Text], take hints: Hints) -> Recording {
     }
 
     // That's neither an answer nor a figure, whatever it looks like.
-    if is_after_answer and not lines[at].is_blank() and habits.is_asked_again(lines[at..]) {
+    if is_after_answer and not lines[at].is_blank() and habits.is_asked_again(lines[at..], seen) {
       has_complained = true
       at += 1
       continue
@@ -144,12 +144,12 @@ fn Recording.read_with(lines: [Text], take hints: Hints) -> Recording {
       continue
     }
 
-    menu_lines = lines[at..at + exchange.menu_size]
-    prompt_lines = lines[at + exchange.menu_size..at + exchange.line_count]
+    lead_lines = lines[at..at + exchange.lead_size]
+    prompt_lines = lines[at + exchange.lead_size..at + exchange.line_count]
     at += exchange.line_count
     is_answered_below = exchange.typed != "" and prompt_lines.size > 1
     if seen.is_pause(prompt_lines[0]) and not is_answered_below {
-      for line in menu_lines { seen.print(line) }
+      for line in lead_lines { seen.print(line) }
       if seen.is_in_results() and exchanges.has_doubtful_question(lines[at..]) {
         hints.closing_pauses.push_unique(pauses.words_of(prompt_lines[0]))
       }
@@ -162,7 +162,7 @@ fn Recording.read_with(lines: [Text], take hints: Hints) -> Recording {
       hints.answered_pauses.push_unique(pauses.words_of(exchange.prompt))
     }
 
-    Asked { question, lettered } = seen.ask_after(menu_lines, exchange.prompt)
+    Asked { question, lettered } = seen.ask_after(lead_lines, exchange.prompt)
     seen.answer(question, exchange.typed)
     if has_complained
         and edit answers.last() is some(last)

@@ -11,6 +11,7 @@ import ./prompts { Prompt }
 import ./prose { Place, Prose }
 import ./sections { Heading, Outline }
 import ./units { Units }
+import ./wordless { Role }
 
 // At a menu, `default` is the text of a choice. `round` is how often the question has come up
 // before and been followed by results. `whole_name` is its words with any choices that were among
@@ -60,6 +61,10 @@ pub type Transcript {
   since_results: Set<Label>,
   // Whether a results heading has come since the last question.
   has_new_results: Bool = false,
+  // The lines that were the question of a prompt with no words, and the last of them while nothing
+  // but a complaint has followed it.
+  questions_above: Set<Text>,
+  open_question: Text? = none,
 }
 
 pub fn Transcript.new(hints: Hints = Hints {}) -> Transcript {
@@ -70,6 +75,7 @@ pub fn Transcript.new(hints: Hints = Hints {}) -> Transcript {
     prose: Prose.new(),
     rounds: Map(),
     since_results: Set(),
+    questions_above: Set(),
   }
 }
 
@@ -85,6 +91,7 @@ pub fn Transcript.figures(self) -> List<Figure> {
 
 // Takes a line that the calculator printed without waiting for an answer.
 pub fn Transcript.print(edit self, line: Str) {
+  if not line.is_blank() and not @complains_of_open_question(line) { @open_question = none }
   if pauses.is_pause(line) { return }  // A recording doesn't show whether it waited.
   @read_line(line)
   @prose.end_line(line)
@@ -221,19 +228,60 @@ fn Transcript.add_figures(edit self, found: [Figure]) {
   }
 }
 
-// Takes a prompt with the lines that came before it, which may end with its menu.
+// Takes a prompt with the lines that came before it, which may end with its menu or its question.
 pub fn Transcript.ask_after(edit self, lines: [Text], prompt: Str) -> Asked {
-  is_bare = menus.asks_for_choice(read_prompt(prompt))
-  for at, line in lines {
-    if whole_menu(lines[at..], is_bare) is some(menu) {
-      @print_list(lines[at..], menu, read_prompt(prompt))
-      return @ask(prompt, menu)
-    }
-
-    @print(line)
+  if not wordless.is_prompt(prompt) or closing_menu(lines, prompt) is not none {
+    return @ask_after_menu(lines, prompt)
   }
 
-  @ask(prompt)
+  above = lines.find_last_where(line => not line.is_blank()) else return @ask_again(lines, prompt)
+  whole = wordless.joined(lines[above], prompt)
+  start = closing_menu(lines[..above], whole)?.0 else above
+  for line in lines[..start] { @print(line) }
+  role = @role_above_prompt(lines[above])
+  if role is :output { return @ask_again(lines[start..], prompt) }
+  if role is :either and start == above { @print(lines[above]) }
+  asked = @ask_after_menu(lines[start..above], whole)
+  @prose.note_prompt(prompt, @outline.has_had_results)
+  @open_question = lines[above]
+  if role is :question { _ = @questions_above.add(lines[above]) }
+  asked
+}
+
+pub fn Transcript.role_above_prompt(self, line: Str) -> Role {
+  if @questions_above.has(line) { return :question }
+  if @complains_of_open_question(line) { return :output }
+  wordless.role_of(line, @outline.is_after_results)
+}
+
+pub fn Transcript.complains_of_open_question(self, line: Str) -> Bool {
+  @open_question is some(question) and wordless.is_complaint(line, question)
+}
+
+// A prompt with no words and no question above it repeats the open question, if there is one.
+fn Transcript.ask_again(edit self, lines: [Text], prompt: Str) -> Asked {
+  for line in lines { @print(line) }
+  question = @open_question else return @ask(prompt)
+  asked = @ask(wordless.joined(question, prompt))
+  @open_question = question
+  asked
+}
+
+fn Transcript.ask_after_menu(edit self, lines: [Text], prompt: Str) -> Asked {
+  (start, menu) = closing_menu(lines, prompt) else (lines.size, Menu {})
+  for line in lines[..start] { @print(line) }
+  if start < lines.size { @print_list(lines[start..], menu, read_prompt(prompt)) }
+  @ask(prompt, menu)
+}
+
+// Returns the menu that the lines end with, if they do, and where it starts.
+fn closing_menu(lines: [Text], prompt: Str) -> (Size, Menu)? {
+  is_bare = menus.asks_for_choice(read_prompt(prompt))
+  for at in 0..lines.size {
+    if whole_menu(lines[at..], is_bare) is some(menu) { return (at, menu) }
+  }
+
+  none
 }
 
 // Returns the menu, if that's all that the lines are.
@@ -286,6 +334,7 @@ pub fn Transcript.ask(edit self, line: Str, menu: Menu = Menu {}) -> Asked {
 
   @end_table()
   @possible_title = ""
+  @open_question = none
   bracketed = menus.with_brackets(line)
   short = read_prompt(bracketed else line)
   named = if @hints.whole_names.has(short.text) { copy line } else { bracketed else line }
@@ -358,7 +407,7 @@ fn Transcript.note_question(edit self, line: Str, could_be_result: Bool) {
 fn read_prompt(line: Str) -> Prompt { Prompt.read(without_number(line)) }
 
 // Leaves out the question's number, which changes when questions are reordered.
-fn without_number(line: Str) -> Str {
+pub fn without_number(line: Str) -> Str {
   text = sections.without_step(line.trim().trim_prefix("? "))
   (first, rest) = text.cut(' ')
   is_numbered = first.size > 1

@@ -21,9 +21,10 @@ test "a question above any such prompt is read as if it were on the prompt's lin
     "Rated power, must be positive (@)",
   )
 
-  (start, form) = (each("", "== Turbine ==\n", "Go? [Y/n] _\n{results}"), each(forms))
+  form = each(forms)
+  start = each("", "== Turbine ==\n", "Blades\n{form}_\n{results}")
   (power, height) = ("{name}\n{form}_\n", "Hub height (m)\n{form}_\n")
-  log = start.replace("_", "y")
+  log = start.replace("_", "3")
     + power.replace("@", "kW").replace("_", "3300")
     + height.replace("_", "90")
     + results
@@ -103,11 +104,18 @@ test "each round gets its answers, and its questions aren't results" {
 test "a word or a yes is an answer there too" {
   (question, answer) = each(
     ("Solver\n>> ", "fast"),
-    ("Solver [slow]\n--> ", "fast"),
+    ("Blades\n--> _\nSolver\n--> ", "fast"),
     ("Use the filter?\n[y/N] ", "y"),
     ("Blades [3]: _\n{results}Save as?\n>> ", "out"),
   )
 
   outcome = outcome_of("s", "{question.replace("_", "2")}{answer}\nKi = 1", "{question}_\nKi = 1")
   expect (question, typed_in(outcome).last(), outcome.verdict()) == (question, answer, :same)
+}
+
+test "a line of output isn't the answer to a question whose default was accepted" {
+  (asked, default) = each(("Blades [3]:", "3"), ("Show the gains? [Y/n]", "y"))
+  rest = "\n{each("--> Solving now", "--> Done", "» Solving", "= 5")}\n{results}"
+  log = asked + each("", " ") + rest
+  expect (log, typed_in(outcome_of("s", log, "{asked} _{rest}"))) == (log, [default])
 }

@@ -1,0 +1,136 @@
+// Reads a prompt that has no words of its own, such as ">> " or "[5000]: ". Its question is on the
+// line above, unless that's a result.
+import unicode
+import ./exchanges
+import ./figures
+import ./numbers { Number }
+import ./pauses
+import ./prompts { Prompt }
+import ./sections { Heading }
+import ./transcript
+import ./units
+import ./words { all_words, is_separator }
+
+pub fn is_prompt(prompt: Str) -> Bool {
+  not prompt.is_blank()
+    and outside_brackets(prompt).char_list().all(is_separator)
+    and Prompt.read(prompt).text.char_list().all(is_separator)
+}
+
+pub fn outside_brackets(line: Str) -> Text {
+  var outside = "", rest = line
+  while prompts.next_group(rest) is some((start, end)) {
+    outside.add(rest[..start].trim_suffix(" "))
+    rest = rest[end..]
+  }
+
+  copy (outside + rest).trim()
+}
+
+// Splits a line of a recording into such a prompt and what follows it, if it starts with one.
+pub fn split(line: Str) -> (Str, Str)? {
+  if exchanges.split(line) is some((prompt, typed)) {
+    return if is_prompt(prompt) { (prompt, typed) } else { none }
+  }
+
+  text = line.trim_start()
+  end = if prompts.next_group(text) is some((0, size)) { size } else { try text.find(' ') }
+  (prompt, rest) = (text[..end], text[end..])
+  can_end = ["»", "›", "❯"].any(mark => prompt.ends_with(mark))
+    or (shows_default(prompt) and (rest.is_blank() or exchanges.is_bare_answer(rest.trim())))
+  if can_end and rest.starts_with(" ") and is_prompt(prompt) { (prompt, rest.trim()) } else { none }
+}
+
+// Whether the text ends with brackets, and offers a number or a yes or no.
+fn shows_default(text: Str) -> Bool {
+  if not ends_with_bracket(text) { return false }
+  Number.read(Prompt.read(text).default else "") is not none or exchanges.offers_yes_or_no(text)
+}
+
+fn ends_with_bracket(text: Str) -> Bool { text.bytes.last() is some(')' | ']') }
+
+// Returns the question and its prompt as they'd be written on one line.
+pub fn joined(question: Str, prompt: Str) -> Text {
+  var line = copy question.trim_end(), rest = prompt
+  while prompts.next_group(rest) is some((start, end)) {
+    line.add(" {rest[start..end]}")
+    rest = rest[end..]
+  }
+
+  line + if prompt.contains("?") { "? " } else { ": " }
+}
+
+// What a line above such a prompt is. One that may be `either` is both asked and compared.
+pub type Role = question | either | output
+
+pub fn role_of(line: Str, is_after_results: Bool) -> Role {
+  text = transcript.without_number(line)
+  if not text.char_list().any(unicode.is_letter)
+      or split(line) is not none
+      or is_answered(text)
+      or pauses.is_pause(line)
+      or Heading.read(line)?.starts_results == true {
+    return :output
+  }
+
+  if text.ends_with("?") or text.ends_with(":") { return :question }
+  (bare, is_asking) = (outside_brackets(text), looks_like_question(text, is_after_results))
+  if bare.ends_with(" =") { return :output }
+
+  // "Power at 12 m/s (kW)" may be a question, but "Power = 12 (kW)" isn't.
+  var found = figures.named_figures(bare)
+  if is_after_results and figures.cells_figure(bare) is some(figure) { found.push(figure) }
+  if found.any(figure => figure.value.bytes.first()?.is_letter() != true) { return :output }
+  if is_after_results { found.append(figures.in_results(bare)) }
+  if not found.is_empty() {
+    return if is_asking { :either } else { :output }
+  }
+
+  if is_asking or not is_after_results { return :question }
+  if is_statement(text) { :output } else { :either }
+}
+
+fn looks_like_question(text: Str, is_after_results: Bool) -> Bool {
+  prompt = Prompt.read(text)
+  has_units = prompt.shows_units and not prompt.units.known().is_empty()
+  are_units_last = ends_with_bracket(text) or prompts.next_group(text) is none
+  text.contains("?")
+    or text.cut(' ').0 is "Enter" | "Select" | "Choose"
+    or (has_units and (are_units_last or not is_after_results))
+    or (shows_default(text) and not outside_brackets(text).ends_with(":"))
+}
+
+// Whether it's like "The loop is stable", "CONVERGED" or "Done.".
+fn is_statement(text: Str) -> Bool {
+  text.ends_with(".")
+    or text == text.upper_ascii()
+    or all_words(text).any(word => word is "is" | "are" | "was" | "were" or figures.is_status(word))
+}
+
+fn is_answered(line: Str) -> Bool {
+  (prompt, typed) = exchanges.split(line) else return false
+  typed != ""
+    and not units.is_known(typed)
+    and (typed.words().count() == 1 or Prompt.read(prompt).default is not none)
+}
+
+const demands = [
+  "a number", "a numeric", "a whole number", "a positive", "a valid", "a value between",
+  "an integer", "y or n", "yes or no",
+]
+
+// Whether the line only complains of the answer to this question, and doesn't ask another.
+pub fn is_complaint(line: Str, question: Str) -> Bool {
+  lower = line.cut('(').0.lower_ascii()
+  if lower.cut_text("must ") is (subject, some(_)) {
+    known = all_words("{question} the it that you value number answer input")
+    return transcript.is_refusal(subject) or all_words(subject).all(word => known.has(word))
+  }
+
+  transcript.is_refusal(lower)
+    or (transcript.is_complaint(lower) and demands.any(demand => lower.contains(demand)))
+}
+
+test "any line can be tried as such a prompt, or as the line above one" (line: Text) {
+  _ = (split(line), role_of(line, each(true, false)))
+}
