@@ -123,7 +123,7 @@ so 50,000 of both take 13 s.
   or disappear count as different.
 - A name still ends with "in" and a word if brackets follow, unless they have a known unit. The word's
   case doesn't matter if it has four letters or more and doesn't start with M. "Cut in" doesn't count.
-- What scales a unit, such as "thousands", "tenths" or "x 1000", has to be the same too.
+- What scales a unit, such as "thousands", "x 1000" or "for each", has to be the same too.
 - A heading's units apply to what's under it, unless that states its own. A unit that's only mentioned
   in passing, as in `Yield per year`, counts beside the heading's. In a heading, it doesn't count.
 - After a withheld answer, the replay takes a value from `--answer` or else the release's default, and

@@ -74,7 +74,8 @@ Write a name exactly as the listing prints it, with its section and units. In `a
 new name will do, and the first line that fits counts.
 
 - **`convert`** covers a question or a figure that went from the first unit to the second, in any spelling,
-  and names no other unit or scale. It's never reversed or chained. The old value has to be one plain number
+  and names no other unit or scale. A unit after "each" or "every" isn't covered, as in `Gain for each kW`.
+  It's never reversed or chained. The old value has to be one plain number
   (`-1.5` or `2e3`, not `3,300`), and not from a menu. It's multiplied exactly. At a question, the product is
   typed in preference to any `--answer`, the answer stays `unused`, and the old default is converted too. A
   figure is compared as if it had been recorded under its new name, but keeps the precision that it was
@@ -130,7 +131,13 @@ Two names that each end with "in" and one word, as `in kWe` and `in MWe` do, hav
 words differ, unless they're known spellings of one unit. That goes for `in operation` and `in service`
 too, and `--rename` doesn't bridge it.
 
+A factor or a power is a part of the units, as in `(1e3 Nm)`, `(×10³ kg)`, `(rpm/10)` or `(deg s⁻²)`, though
+it's listed among the words. `[1e3 Nm]` could also be a default, so an answer that was typed doesn't go
+between that and `[Nm]` or `[1e6 Nm]`.
+
 These rules have limits:
+- A factor has to be written the same way, so `(1e3 Nm)` doesn't answer `(10^3 Nm)`. After a word like
+  "at" or "max", a number is an amount and not a factor.
 - Some things are always taken as words: "cut in", "Min" with a capital, `(min 2)`, a name of one word
   such as `K` or `T_s`, "in" before a word, and "second" before a word unless it follows a number.
 - It can see a unit that isn't there. `Order of filter A` is read as amperes, and `Polynomial degree`
@@ -178,7 +185,7 @@ These rules share four gaps:
   the same keywords, section and units score the same against any third, unless just one is separated
   from it or paired with it.
 - An unchanged question gets its old answer, whatever else is asked, if it comes once in its round on
-  both sides. That holds even if its default has moved to another number.
+  both sides. That holds even if its default has moved to another number, unless that could be a factor.
 - The replay only starts over at a question that's new to it. It forgets the questions that it has seen
   if a lone capital is read another way, which can happen once for each question.
 - The old answer is chosen for a rewording that has the same units, is close enough and clearly leads.

@@ -55,6 +55,7 @@ pub fn Conversion.keys_for(self, answer: Answer, asked: Question) -> Text? {
   (recorded, value) = (answer.question, answer.value())
   if not @covers(recorded.label, recorded.closing_unit, asked.label, asked.closing_unit)
       or may_be_units(recorded.doubtful_units, asked.doubtful_units)
+      or answer.may_be_rescaled(asked)
       or is_on_menu(value, recorded) {
     return none
   }
@@ -102,7 +103,7 @@ fn is_only_in(unit: Str, label: Label, closing: Str) -> Bool {
       and not (has_other_closing and mentions.read(label.section).units.listed != "")
   }
 
-  is_in_unit and not listed.contains(", ") and not mentions.has_factor(label.text)
+  is_in_unit and not listed.contains(", ") and not mentions.qualifies_unit(label.text)
 }
 
 // Returns a name's closing word, or "" if that's just this unit.

@@ -20,7 +20,8 @@ pub data Figure {
 pub fn Figure.new(name: Str, printed: Str, is_sentence: Bool = false) -> Figure {
   prompt = Prompt.read(name, goes_on: is_sentence or prompts.split_units(printed.trim()).1 != "")
   text = if prompt.text == "" { "Value" } else { prompt.text }
-  figure = Figure.labeled(Label { text, units: prompt.units }, prompt.doubtful_units, printed)
+  units = prompt.units_without_default()
+  figure = Figure.labeled(Label { text, units }, prompt.doubtful_units, printed)
   Figure { ..figure, closing_unit: prompts.closing_unit(name) }
 }
 
@@ -144,7 +145,7 @@ pub fn row_figures(titles: [Text], line: Str) -> List<Figure>? {
   first = Figure(titles[0], row[0])
   key = mentions.read(first.value, goes_on: prompts.is_name(first.value))
   row_name = "{first.label.text} {key.text} {first.label.units.listed}"
-  var row_units = key.units
+  var row_units = key.units_as_name()
   row_units.add(Units { in_text: first.label.units.all() })
   row_closing = prompts.closing_unit(row[0])
   List.filled_by(row.size - 1, at => {

@@ -183,6 +183,7 @@ spec fn Ledger.is_unchanged(self, at: Int, question: Question) -> Bool {
   answer = @answers.get(at) else return false
   answer.question.label == question.label
     and answer.question.doubtful_units == question.doubtful_units
+    and not answer.may_be_rescaled(question)
     and not closings_differ(answer.question.closing_unit, question.closing_unit)
     and could_be_meant(answer, question)
     and (every other, rival in @answers {
@@ -387,6 +388,7 @@ fn Ledger.decide(self, question: Question, topic: Topic) -> Decision {
         })
         and answer.question.label.units == question.label.units
         and answer.question.doubtful_units == question.doubtful_units
+        and not answer.may_be_rescaled(question)
         and not closings_differ(answer.question.closing_unit, question.closing_unit)
         and answer.keys_for(question) is not none
         and @exchanges.all(exchange => exchange.decision.given() != at) {
@@ -418,6 +420,7 @@ fn Ledger.decide(self, question: Question, topic: Topic) -> Decision {
         and could_be_meant(answer, question)
         and answer.question.label.units == question.label.units
         and answer.question.doubtful_units == question.doubtful_units
+        and not answer.may_be_rescaled(question)
         and not closings_differ(answer.question.closing_unit, question.closing_unit)
         and answer.keys_for(question) is not none
         and @exchanges.all(exchange => exchange.decision.given() != at) {
@@ -541,6 +544,7 @@ fn has_other_units(answer: Answer, question: Question) -> Bool {
   claim if closings_differ(answer.question.closing_unit, question.closing_unit) { result }
   claim if answer.question.label.units == question.label.units
       and answer.question.doubtful_units == question.doubtful_units
+      and not answer.may_be_rescaled(question)
       and not closings_differ(answer.question.closing_unit, question.closing_unit) {
     not result
   }
@@ -548,6 +552,7 @@ fn has_other_units(answer: Answer, question: Question) -> Bool {
   (before, after) = (answer.question.doubtful_units, question.doubtful_units)
   answer.question.label.units != question.label.units
     or closings_differ(answer.question.closing_unit, question.closing_unit)
+    or answer.may_be_rescaled(question)
     or (before != "" and after != "" and before != after and is_number(answer.value()))
     or (mentions.in_doubtful(before) != mentions.in_doubtful(after)
       and numbers.number_at(answer.value(), 0) is not none)

@@ -1,10 +1,22 @@
 // Takes the known units out of running text, wherever they stand in it.
+import ./scales
 import ./tokens { Token }
 import ./units { Units }
 
 // `text` has the remaining words. `is_like_prompt` is set by units that are written as a prompt's
-// are and a heading's seldom are: "Rated power in kW", "Height, m" or "Rated rpm".
-pub data Reading { text: Text = "", units: Units = Units {}, is_like_prompt: Bool = false }
+// are and a heading's seldom are: "Rated power in kW", "Height, m" or "Rated rpm". `scales` has the
+// factors and powers that have no unit beside them, and so are only among the units if the text is
+// a name.
+pub data Reading {
+  text: Text = "",
+  units: Units = Units {},
+  is_like_prompt: Bool = false,
+  scales: List<Text> = [],
+}
+
+pub fn Reading.units_as_name(self) -> Units {
+  Units { ..@units, in_text: @units.in_text + @scales }
+}
 
 // `goes_on` says that a word or a unit comes straight after the text.
 pub fn read(text: Str, goes_on: Bool = false) -> Reading {
@@ -30,11 +42,16 @@ pub fn read(text: Str, goes_on: Bool = false) -> Reading {
       if mention.is_like_prompt() { reading.is_like_prompt = true }
     }
 
+    if scales.before_unit(all[..at]) is some(word) { reading.units.in_text.push(word) }
+    if scales.power(all[mention.end..]) is some(power) { reading.units.in_text.push(power) }
     at = mention.end
   }
 
-  reading.units.in_text.append(kept.filter_map(token => scale(token) else near_symbol(token)))
-  if not reading.units.all().is_empty() { reading.units.in_text.append(factors(all)) }
+  reading.units.in_text.append(kept.filter_map(token => scales.word(token) else near_symbol(token)))
+  has_units = not reading.units.all().is_empty()
+  factors = scales.factors(all, has_units)
+  if has_units { reading.units.in_text.append(factors) } else { reading.scales = factors }
+  if scales.power(all) is some(power) and all[0].text != "*" { reading.scales.push(power) }
   reading.text = tokens.join(kept)
   reading
 }
@@ -80,38 +97,11 @@ pub fn starts_with_unit(text: Str) -> Bool {
   false
 }
 
-// Returns the word if it changes what a unit means, as in "tenths of a second" or "x1000 rpm".
-fn scale(token: Token) -> Text? {
-  word = copy token.text.lower_ascii().trim_suffix("s")
-  is_scale = word.trim_suffix("th") is "hundred" | "thousand" | "million"
-    or word is "kilo" | "mega" | "giga" | "centi" | "milli" | "micro"
-    or word is "tenth" | "sq" | "cubed"
-    or word.starts_with("x10")
-    or word.starts_with("x1e")
-    or word.starts_with("x0.")
-  if is_scale { word } else { none }
+// Whether a name's remaining words have something like "x 1000", or end with "for each".
+pub fn qualifies_unit(text: Str) -> Bool {
+  all = tokens.split(text)
+  not scales.factors(all, has_units: true).is_empty() or scales.before_unit(all) == "each"
 }
-
-// Whether the text has something like "x 1000", even with no unit beside it.
-pub fn has_factor(text: Str) -> Bool { not factors(tokens.split(text)).is_empty() }
-
-// Returns what a unit is multiplied or divided by, as in "kg x 1000" or "rpm/10".
-fn factors(all: [Token]) -> List<Text> {
-  var found = List<Text>()
-  for at, token in all {
-    if token.text is "x" | "×" | "*" | "/"
-        and all[at + 1..] is [number, ..]
-        and number.kind is :number {
-      if is_power_of_ten(number.text) {
-        found.push("{if token.text == "/" { "/" } else { "x" }}{number.text}")
-      }
-    }
-  }
-
-  found
-}
-
-fn is_power_of_ten(digits: Str) -> Bool { digits.trim_chars(ascii_set("0.")) == "1" }
 
 // "Mw" could be MW or mW, so it isn't respelled, but it has to stay as it is.
 fn near_symbol(token: Token) -> Text? {

@@ -2,16 +2,19 @@
 import ./mentions
 import ./menus { Choice }
 import ./numbers { Number, Template }
+import ./scales
 import ./units { Units }
 
 // `doubtful_units` is bracketed text that could be a choice or a unit that isn't known here, as in
 // [auto] or (counts/tick). `is_surely_question` is set by marks that output seldom has.
 // `shows_units` is set by units in brackets, or where else a prompt usually has them.
+// `doubtful_factor` is set by a default that could be a factor, as in [1e3 Nm].
 pub data Prompt {
   text: Text = "",
   units: Units = Units {},
   default: Text? = none,
   doubtful_units: Text = "",
+  doubtful_factor: Text = "",
   is_surely_question: Bool = false,
   shows_units: Bool = false,
   choices: List<Choice> = [],
@@ -35,12 +38,16 @@ pub fn Prompt.read(line: Str, goes_on: Bool = false) -> Prompt {
         and choices is none
         and prompt.is_default(inside, is_last: not has_value_in_brackets(rest)) {
       prompt.set_default(inside)
+      if has_units {
+        prompt.doubtful_factor = scales.doubtful_factor(split_units(inside).0)
+      }
     } else if Number.read(inside) is not none and not is_square and starts_with_word(rest) {
       words.add("{inside} ")  // As in "Notch (2) depth".
     } else {
       if is_square and is_hint(inside) { prompt.is_surely_question = true }
       earlier_choices = prompt.choices.size
       for note in notes_in(inside) { words.add(prompt.add_note(note)) }
+      if has_units and factor_among(inside) is some(factor) { prompt.doubtful_factor = factor }
 
       // One choice isn't a menu, and may be a range, as in "(0 - 25 m/s each)".
       if prompt.choices[earlier_choices..] is [only] {
@@ -50,9 +57,22 @@ pub fn Prompt.read(line: Str, goes_on: Bool = false) -> Prompt {
   }
 
   words.add(prompt.without_units(rest, goes_on or (words == "" and is_name(rest))))
+
+  // It's surely a factor if something else is the default.
+  if prompt.doubtful_factor != ""
+      and prompt.doubtful_factor != scales.doubtful_factor(prompt.default else "") {
+    prompt.units.in_text.push_unique(replace(edit prompt.doubtful_factor, ""))
+  }
+
   spaced = words.replace("?", " ").trim_chars(punctuation).replace(",", " , ")
   prompt.text = spaced.words().list().join(" ").replace(" ,", ",")
   prompt
+}
+
+// A figure or a heading has no default, so there [1e3 Nm] is surely a factor.
+pub fn Prompt.units_without_default(self) -> Units {
+  if @doubtful_factor == "" { return @units }
+  Units { ..@units, in_text: @units.in_text + [@doubtful_factor] }
 }
 
 // Reads "Class [A]:" with A for its default. It's none unless the line has a lone capital in square
@@ -138,13 +158,19 @@ fn notes_in(inside: Str) -> List<Text> {
   notes
 }
 
+// Returns the factor in notes like "Nm, 1e3", unless they're a list of such numbers.
+fn factor_among(notes: Str) -> Text? {
+  found = notes.split_text(", ").map(note => scales.doubtful_factor(split_units(note).0))
+  if found.size == 2 and found.count(factor => factor != "") == 1 { found.join("") } else { none }
+}
+
 // Whether the text is a number, with or without units.
 fn is_amount(text: Str) -> Bool { Number.read(split_units(text).0) is not none }
 
 // Adds the units that are in running text, and returns its other words.
 fn Prompt.without_units(edit self, text: Str, goes_on: Bool = false) -> Text {
   reading = mentions.read(text, goes_on)
-  @units.add(reading.units)
+  @units.add(reading.units_as_name())
   if reading.is_like_prompt { @shows_units = true }
   "{reading.text} "
 }

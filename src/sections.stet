@@ -5,14 +5,18 @@ import ./mentions
 import ./numbers { Template }
 import ./origins { Origin, Origins }
 import ./prompts
+import ./scales
+import ./tokens
 import ./units { Units }
 
 // Headings of one style are at one level, so a new one replaces the last and all that's below it.
 // `position` is its line's among the prose of the results. `follows` is the title of the section
-// that a results heading has ended.
+// that a results heading has ended. `scale` has any factor that it states with no units of its own.
 pub data Heading {
   style: Text,
   title: Text,
+  units: Units? = none,
+  scale: List<Text> = [],
   starts_results: Bool = false,
   is_banner: Bool = false,
   position: Size? = none,
@@ -59,7 +63,7 @@ pub fn Outline.enter(edit self, heading: Heading) {
   // A banner with a version number would make every section differ between releases, so it's only
   // kept for its units.
   is_banner = not @has_asked and has_version(heading.title)
-  if is_banner and heading.units() is none { return }
+  if is_banner and heading.units is none { return }
   @open.push(Heading {
     ..heading,
     is_banner,
@@ -112,23 +116,16 @@ pub fn path(headings: [Heading]) -> Text {
   headings.filter(heading => not heading.is_banner).map(heading => heading.title).join(" / ")
 }
 
-// Returns the known units of the nearest heading that states any, as "Geometry (m)" does.
+// Returns the known units of the nearest heading that states any, as "Geometry (m)" does. A factor
+// in a heading below that one counts too.
 pub fn Outline.units(self) -> Units {
+  var scaled = List<Text>()
   for _, heading in reverse @headings() {
-    if heading.units() is some(stated) { return stated }
+    if heading.units is some(stated) { return Units { ..stated, in_text: stated.in_text + scaled } }
+    scaled.extend(heading.scale)
   }
 
-  Units {}
-}
-
-fn Heading.units(self) -> Units? {
-  stated = prompts.Prompt.read(@title).units
-  known = stated.known()
-  if stated.are_own and not known.is_empty() {
-    Units { ..stated, listed: known.join(", ") }
-  } else {
-    none
-  }
+  Units { in_text: scaled }
 }
 
 fn has_version(title: Str) -> Bool {
@@ -192,7 +189,24 @@ pub fn Heading.titled(style: Str, text: Str) -> Heading? {
     word is "result" | "results" | "summary" | "figures" | "recommended"
   })
 
-  Heading { style, title, starts_results }
+  prompt = prompts.Prompt.read(title)
+  stated = prompt.units_without_default()
+  var heading = Heading { style, title, starts_results }
+  if stated.are_own and not stated.known().is_empty() {
+    heading.units = Units { ..stated, listed: stated.known().join(", ") }
+  } else {
+    heading.scale = scale_in(title, prompt)
+  }
+
+  heading
+}
+
+// Returns the scale in a title like "Loads (x1000)", "Loads (10^3 N)" or "Rates (s⁻¹)".
+fn scale_in(title: Str, prompt: prompts.Prompt) -> List<Text> {
+  found = scales.factors(tokens.split(title), has_units: false)
+  bracketed = mentions.read("{prompt.units.listed}, {prompt.doubtful_units}").units
+  if bracketed.listed != "" and not bracketed.in_text.is_empty() { return bracketed.all() }
+  if found.is_empty() { [] } else { Set.of(prompt.units.in_text + found).keys() }
 }
 
 // Whether a title's first word only numbers it, as in "2.1 Pitch" but not in "45 deg of margin".

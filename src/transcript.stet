@@ -9,6 +9,7 @@ import ./numbers
 import ./pauses
 import ./prompts { Prompt }
 import ./prose { Place, Prose }
+import ./scales
 import ./sections { Heading, Outline }
 import ./units { Units }
 import ./wordless { Role }
@@ -20,6 +21,7 @@ pub data Question {
   label: Label,
   default: Text? = none,
   doubtful_units: Text = "",
+  doubtful_factor: Text = "",
   closing_unit: Text = "",
   choices: List<Choice> = [],
   round: Int = 0,
@@ -380,6 +382,7 @@ fn Transcript.question(edit self, prompt: Prompt, menu: Menu) -> Question {
     label,
     round: @rounds.get(label) else 0,
     doubtful_units: prompt.doubtful_units,
+    doubtful_factor: prompt.doubtful_factor,
     choices: offered + prompt.choices,
   }
 
@@ -422,7 +425,11 @@ fn Transcript.label(self, text: Str, named: Units) -> Label {
   if not named.are_own { units.add(@outline.units()) }
 
   // "Speed (rpm, usually 12 rpm)" names no more units than "Speed (rpm)".
-  if units.in_text.all(unit => unit == units.listed) { units.in_text.clear() }
+  is_repeated = not units.in_text.is_empty() and units.in_text.all(unit => unit == units.listed)
+  if is_repeated and (named.listed != "" or not scales.may_count_in_tens(text)) {
+    units.in_text.clear()
+  }
+
   is_only_units = text == "" and named.listed != ""
   Label { section: @outline.section(), text: if is_only_units { "Value" } else { text }, units }
 }
