@@ -1435,3 +1435,53 @@ test "a scaled unit and a rate get neither the old answer nor its product" with 
     expect Exec.stdin_of(Exec.calls.size - 1) == "43\r3.3\r3000\r"
   })
 }
+
+test "a result that turns into its opposite is different" with scenarios {
+  log = """
+    Blades [3]: 3
+    == Results ==
+    Kp = 1.5
+    Peak rotor thrust is within the limit of 800 kN
+    Dominant pole at −0.35 rad/s
+    Thrust <= limit
+    """
+  release = """
+    Blades [3]: _
+    == Results ==
+    Kp = 1.5
+    Peak rotor thrust exceeds the limit of 800 kN
+    Dominant pole at -0.35 rad/s
+    Thrust >= limit
+    """
+  stdout = """
+    old.txt: different
+      used     Blades = 3
+      missing  Results / Peak rotor thrust is within the limit of (kN) = 800
+      extra    Results / Peak rotor thrust exceeds the limit of (kN) = 800
+      missing  Results / "Thrust <= limit"
+      extra    Results / "Thrust >= limit"
+      held     2 of 3 figures
+
+    Differences by likely cause
+
+    1. The results are printed differently
+       - Results / Peak rotor thrust is within the limit of (kN) is missing (1 session)
+       in old.txt
+
+    2. The results say something else
+       - Results / "Thrust <= limit" is missing (1 session)
+       - Results / "Thrust >= limit" is new (1 session)
+       in old.txt
+
+    3. New figures are printed
+       - Results / Peak rotor thrust exceeds the limit of (kN) (1 session)
+       in old.txt
+
+    1 session: 0 same, 1 different, 0 unchecked
+
+    """
+  with_tool(() => {
+    Exec.register("tune", script_of(release))
+    expect replayed(log) == CommandResult { exit_code: 1, stdout }
+  })
+}
