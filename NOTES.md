@@ -96,6 +96,7 @@ so 50,000 of both take 13 s.
   a yes or a no follows it. So `Geometry (m):` gives its units to what's under it.
 - A lone number in round brackets is a default, unless a word follows it or another default is shown.
   A list such as `(1, 2, 4)` isn't one.
+- `−` (U+2212) is a minus sign.
 - A name that's nothing but a unit is listed as "Value", as in `Value (rpm)`.
 - A version in a line after the results, as in `*** End of Tuner 1.4 ***`, is a figure like any other.
   `--ignore` leaves it out.
@@ -111,7 +112,8 @@ so 50,000 of both take 13 s.
 - The remarks of every round count, and one that was made twice has to come back twice.
 - A remark may move, be wrapped to another width or come back as a heading. But two that change places
   between headings or rounds are both lost. `--rename` doesn't apply to a remark's words.
-- `<` and `>` between words count as words. An item's number doesn't.
+- A comparison sign counts as a word. `<=` and `≤` are one sign, and `<` is another. If a recording has no
+  figure, a remark with `<=`, `>=` or `!=` counts as one too (rule 11). An item's number doesn't.
 - Between the results and a question, a line in capitals, between stars, after an arrow, above a rule or
   with a word like "stable" or "failed" is a remark, and not that question's heading. A list there is
   remarks too, unless the prompt is like `Choice:` or was answered from the list.

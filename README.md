@@ -105,10 +105,22 @@ or isn't positive, a backwards range, a second `convert` from and to the same un
 In the results, a line of words is a remark unless it's a figure, a question, a part of a menu, a heading
 over one of those, or the shell's. `The loop is stable` is one, and so is a bare `STABLE`.
 
-Each old remark has to come back with the same words, whatever their case, spacing or punctuation, or
-the session is different. A lost one is listed as `missing`. A new one is listed as `extra`, and changes
+Each old remark has to come back with the same words, whatever their case, spacing or punctuation, and
+the same comparison signs, or the session is different.
+A lost one is listed as `missing`. A new one is listed as `extra`, and changes
 no verdict. Remarks aren't figures, so a recording with nothing else is unchecked, and `show` doesn't
 list them.
+
+## Figures in sentences
+A rewording can't be told from a reversal. So **if no colon, lone equals sign or column gap sets a figure's
+number apart, it only matches a figure with the same words and comparison signs.** Otherwise it's missing.
+`Thrust is within the limit of 800 kN` doesn't match `Thrust exceeds the limit of 800 kN`, nor
+`Overshoot < 5 %` match `Overshoot > 5 %`. Case and punctuation don't count, and units are compared as usual.
+A row of dots is a column gap, but spaces after a sign aren't. `--rename` follows a harmless rewording of
+the words before the number.
+
+The rule's limit is that a name whose number is set apart may still be reworded. So
+`Peak rotor thrust within the limit: 800 kN` holds against `Peak rotor thrust exceeds the limit: 800 kN`.
 
 ## How units are read
 A unit that the program knows (see src/units.stet) counts wherever it stands in a question or a

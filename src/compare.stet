@@ -6,6 +6,7 @@ import ./likeness { Topic }
 import ./matching
 import ./numbers { Number, Template, Tolerance }
 import ./origins
+import ./sentences
 import ./units { closings_differ }
 
 // `special` has tolerances for the figures with certain names, of which the last that fits counts.
@@ -178,6 +179,7 @@ pub fn holds(before: Figure, after: Figure, rules: Rules) -> Bool {
       and (before.closing_unit == after.closing_unit
         or before.closing_unit == ""
         or after.closing_unit == "")
+      and sentences.may_match(before, after)
       and is_near(
         Template.of(before.value),
         Template.of(after.value),
@@ -185,6 +187,7 @@ pub fn holds(before: Figure, after: Figure, rules: Rules) -> Bool {
       ))
 
   not has_other_units(before, after)
+    and sentences.may_match(before, after)
     and agree(
       Template.of(before.value),
       Template.of(after.value),
@@ -221,46 +224,45 @@ type Partner = at(Size) | ambiguous | missing
 
 // Figures are matched as questions are. Unchanged labels are paired first, to keep large tables
 // quick.
-fn pair_up(recorded: [Figure], live: [Figure]) -> List<Partner> {
-  claim result.size == recorded.size
-  claim every at, figure in recorded {
-    if live.any(new => new.label == figure.label)
-        and recorded[..at].all(earlier => earlier.label != figure.label) {
-      result[at] is :at(new) and new < live.size and live[new].label == figure.label
+fn pair_up(before: [Figure], after: [Figure]) -> List<Partner> {
+  claim result.size == before.size
+  claim every at, figure in before {
+    if is_unchanged(before, at, after) {
+      result[at] is :at(new) and new < after.size and after[new].label == figure.label
     }
   }
 
-  (before, after) = (recorded.map(figure => figure.label), live.map(figure => figure.label))
   var unpaired = Map<Label, Size>()
-  for at, label in after {
-    invariant every done in after[..at] { unpaired.has(done) }
+  for at, figure in after {
+    invariant every done in after[..at] { unpaired.has(done.label) }
 
-    unpaired[label] = at
+    unpaired[figure.label] = at
   }
 
   var partners = List.filled(before.size, Partner.missing), left_over = List<Size>()
-  for at, label in before {
-    invariant every known, new in unpaired { new < after.size and after[new] == known }
-    invariant every known in after { unpaired.has(known) or before[..at].has(known) }
-    invariant every left in left_over {
-      left < at and (not after.has(before[left]) or before[..left].has(before[left]))
+  for at, figure in before {
+    invariant every known, new in unpaired { new < after.size and after[new].label == known }
+    invariant every known in after {
+      unpaired.has(known.label) or any done in 0..at { before[done].label == known.label }
     }
 
+    invariant every left in left_over { left < at and not is_unchanged(before, left, after) }
     invariant every done in 0..at {
-      if after.has(before[done]) and not before[..done].has(before[done]) {
-        partners[done] is :at(new) and new < after.size and after[new] == before[done]
+      if is_unchanged(before, done, after) {
+        partners[done] is :at(new) and new < after.size and after[new].label == before[done].label
       }
     }
 
-    if unpaired.swap_remove(label) is some(new) {
+    if unpaired.get(figure.label) is some(new) and sentences.may_match(figure, after[new]) {
       partners[at] = :at(new)
+      _ = unpaired.swap_remove(figure.label)
     } else {
       left_over.push(at)
     }
   }
 
   spare = unpaired.values()
-  for new, found in match_rewordings(left_over.map(at => recorded[at]), spare.map(at => live[at])) {
+  for new, found in match_rewordings(left_over.map(at => before[at]), spare.map(at => after[at])) {
     match found {
       :clear(at) => partners[left_over[at]] = :at(spare[new])
       :tied(at, _) | :contested(at, _) => {
@@ -273,21 +275,43 @@ fn pair_up(recorded: [Figure], live: [Figure]) -> List<Partner> {
   partners
 }
 
-// Where a section's figure has a namesake, that section's figures are only matched with each other.
+// Whether figure `at` is the first with its label, and is printed under that in the same words.
+spec fn is_unchanged(before: [Figure], at: Int, after: [Figure]) -> Bool {
+  figure = before.get(at) else return false
+  (every earlier in 0..at { before[earlier].label != figure.label })
+    and (any new in after { new.label == figure.label })
+    and every new in after {
+      new.label != figure.label or sentences.may_match(figure, new)
+    }
+}
+
 fn match_rewordings(before: [Figure], after: [Figure]) -> List<matching.Match> {
   titles = origins.titles_with_namesakes(before, after)
-  old_kinds = before.map(figure => kind_of(figure, titles))
-  new_kinds = after.map(figure => kind_of(figure, titles))
+  has_sentence = [before, after].any(side => side.any(figure => figure.sentence is not none))
+  old_essences = before.map(figure => Essence.of(figure, titles, has_sentence))
+  new_essences = after.map(figure => Essence.of(figure, titles, has_sentence))
   matching.find_all(
     before.map(figure => Topic(figure.label)),
     after.map(figure => Topic(figure.label)),
-    (at, new) => old_kinds[at] == new_kinds[new],
+    (at, new) => old_essences[at].is_kept_in(new_essences[new]),
   )
 }
 
-fn kind_of(figure: Figure, titles: Set<Text>) -> Text? {
+// What no rewording may change. `title` is that of the figure's origin, if a figure there has a
+// namesake. `said` is only worked out if some figure is in a sentence.
+data Essence { title: Text?, is_in_sentence: Bool, said: List<Text> }
+
+fn Essence.of(figure: Figure, titles: Set<Text>, has_sentence: Bool) -> Essence {
   title = origins.title_of(figure)
-  if titles.has(title) { title } else { none }
+  Essence {
+    title: if titles.has(title) { title } else { none },
+    is_in_sentence: figure.sentence is not none,
+    said: if has_sentence { sentences.said_by(figure) } else { [] },
+  }
+}
+
+fn Essence.is_kept_in(self, other: Essence) -> Bool {
+  @title == other.title and (not (@is_in_sentence or other.is_in_sentence) or @said == other.said)
 }
 
 // Returns the new figures that no old one was compared with.

@@ -244,9 +244,10 @@ fn has_unit_for_default(prompt: Str, typed: Str) -> Bool {
     and numbers.number_at(typed, 0) is not none
 }
 
-// Whether a line is surely the answer to a prompt that ended with a line break.
+// Whether a line is surely the answer to a prompt that ended with a line break. Nobody types "−".
 pub fn is_bare_answer(line: Str) -> Bool {
-  Number.read(line) is not none or line.lower_ascii() is "y" | "n" | "yes" | "no"
+  (Number.read(line) is not none and line.is_ascii())
+    or line.lower_ascii() is "y" | "n" | "yes" | "no"
 }
 
 // Also allows a list such as "4, 8, 12", if the prompt's default is one.

@@ -4,16 +4,20 @@ import ./labels { Label }
 import ./mentions
 import ./numbers { Number }
 import ./prompts { Prompt }
+import ./sentences
 import ./units { Units }
+import ./words { is_separator }
 
 // `value` is as it was printed, without its units. `origin` is the section whose results it's
-// among, which its label only has if `has_namesake` (see origins.told_apart).
+// among, which its label only has if `has_namesake` (see origins.told_apart). `sentence` has the
+// words and the sign before a number that isn't set apart from them.
 pub data Figure {
   label: Label,
   value: Text,
   closing_unit: Text = "",
   origin: Text = "",
   has_namesake: Bool = false,
+  sentence: Text? = none,
 }
 
 // In a sentence, such as "Converged in 12 passes", the name isn't the end of a phrase.
@@ -34,6 +38,7 @@ pub fn Figure.labeled(take label: Label, doubtful_units: Str, printed: Str) -> F
 }
 
 pub fn Figure.rename(edit self, renames: [(Text, Text)]) {
+  @sentence = @sentence.map(text => Label { ..@label, text }.renamed(renames).text)
   @label = @label.renamed(renames)
   for (before, after) in renames { @origin = @origin.replace(before, after) }
 }
@@ -85,12 +90,45 @@ pub fn in_results(line: Str) -> List<Figure> {
 // name.
 fn loose_figure(line: Str) -> Figure? {
   (first_number, _, _) = numbers.find_number(line, 0) else return word_figure(line)
-  cells_figure(line) else Figure(line[..first_number], line[first_number..], is_sentence: true)
+  if cells_figure(line) is some(figure) { return figure }
+  name = line[..first_number]
+  figure = Figure(name, line[first_number..], is_sentence: true)
+  if is_set_apart(name, line) { figure } else { figure.in_sentence(name) }
+}
+
+// Whether a colon, a lone equals sign or a column gap comes between the name and its number.
+fn is_set_apart(name: Str, line: Str) -> Bool {
+  if sentences.closing_sign(name) is not none { return false }
+  if name.char_list().all(is_separator) { return cells(line).size > 1 }
+  gap = unicode.split_where(name, c => not is_separator(c)).last() else panic("a split has a part")
+  is_lone_equals = gap.count("=") == 1 and not gap.contains("=>")
+  is_lone_equals or [":", "  ", "\t", "|", "│", "...."].any(mark => gap.contains(mark))
+}
+
+// The label has lost any ">" or "=" that the name ended with.
+fn Figure.in_sentence(self, name: Str) -> Figure {
+  words = unicode.trim_where(@label.text, sentences.is_in_sign)
+  Figure { ..self, sentence: "{words.trim()} {sentences.closing_sign(name) else ""}" }
+}
+
+// Whether the line is like "Thrust <= limit", whose equals sign names no value.
+pub fn is_inequality(line: Str) -> Bool {
+  line.cut('=') is (name, some(_))
+    and name.bytes.last() is some('<' | '>' | '!')
+    and not name.contains(":")
+    and not line.contains("....")
+    and numbers.find_number(line, 0) is none
+    and named_figures(line).is_empty()
+    and cells(line).size == 1
 }
 
 // Reads "Stable=yes", "Stable:yes", "Stable ..... yes" or "Stable   yes".
 fn word_figure(line: Str) -> Figure? {
-  if cells(line).any(is_status) and cells_figure(line) is some(figure) { return figure }
+  has_sign = sentences.closing_sign(cells(line).first() else "") is not none
+  if (has_sign or cells(line).any(is_status)) and cells_figure(line) is some(figure) {
+    return figure
+  }
+
   spaced = line.replace("=", " = ").replace(":", ": ")
   if line.cut_text("....") is (name, some(rest)) {
     named_figure("{name} = {rest.trim_chars(ascii_set(". "))}")
@@ -102,11 +140,9 @@ fn word_figure(line: Str) -> Figure? {
 // Takes a line's first cell for a name, and the others for its value.
 pub fn cells_figure(line: Str) -> Figure? {
   [name, _, ..] = cells(line) else return none
-  if name.char_list().any(unicode.is_letter) {
-    Figure(name, cells(line)[1..].join(" "))
-  } else {
-    none
-  }
+  if not name.char_list().any(unicode.is_letter) { return none }
+  figure = Figure(name, cells(line)[1..].join(" "))
+  if sentences.closing_sign(name) is none { figure } else { figure.in_sentence(name) }
 }
 
 // Whether the cell is a result. With one capital, as "Stable", it may be the title of a column.

@@ -9,6 +9,8 @@ pub data Hints {
   answered_pauses: List<Text> = [],
   // The words of the pauses that end the results, since a question like "Blades: 3" may follow.
   closing_pauses: List<Text> = [],
+  // Whether there's no figure but a remark like "Thrust <= limit", which then counts as one too.
+  has_only_inequalities: Bool = false,
   // The lines of each list that was answered as a menu, without its title.
   menus: List<List<Text>> = [],
 }

@@ -124,8 +124,7 @@ fn gap(a: Number, b: Number) -> Integer {
 // Returns the number that starts at byte `start`, and where it ends.
 pub fn number_at(text: Str, start: Size) -> (Number, Size)? {
   bytes = text.bytes
-  is_negative = bytes.get(start) == '-'
-  first = if is_negative or bytes.get(start) == '+' { start + 1 } else { start }
+  (is_negative, first) = sign_at(bytes, start)
   if first >= bytes.size { return none }
   var at = bytes.skip(first, digits), places = 0
   if 1 <= at - first <= 3 and bytes[first] != '0' {
@@ -151,10 +150,21 @@ pub fn number_at(text: Str, start: Size) -> (Number, Size)? {
 
 fn exponent_at(bytes: [u8], start: Size) -> (Int, Size)? {
   if not exponent_marks.has(try bytes.get(start)) { return none }
-  first = if bytes.get(start + 1) is some('+' | '-') { start + 2 } else { start + 1 }
+  (is_negative, first) = sign_at(bytes, start + 1)
   end = bytes.skip(first, digits)
   if end - first > max_exponent_digits { return none }
-  (try bytes[start + 1..end].to_int(), end)
+  size = try bytes[first..end].to_int()
+  (if is_negative { -size } else { size }, end)
+}
+
+// Returns whether there's a minus sign at `start`, and where any sign there ends.
+fn sign_at(bytes: [u8], start: Size) -> (Bool, Size) {
+  match bytes.get(start) {
+    some('-') => (true, start + 1)
+    some('+') => (false, start + 1)
+    some(_) if bytes[start..].starts_with("−") => (true, start + "−".size)
+    else => (false, start)
+  }
 }
 
 // A text with its numbers taken out: "0.5 to 2 m/s2" has the shape "# to # m/s2".

@@ -276,7 +276,7 @@ fn Prompt.add_note(edit self, note: Str) -> Text {
   } else if (units.standard(note.trim_prefix("in ")) else range_units(note)) is some(known) {
     @add_units(known)
   } else if Number.read(note) is not none {
-    if @default is none { @set_default(note) }
+    if @default is none { @set_default(note.replace("−", "-")) }
   } else if note.contains(", ") {
     for amount in note.split_text(", ") { @add_units(split_units(amount).1) }  // A list of choices.
   } else if Choice.read(note) is some(choice) {

@@ -3,7 +3,7 @@
 import unicode
 import ./labels { Label }
 import ./menus { Choice }
-import ./words { is_separator }
+import ./sentences
 
 // `printout` counts the times that the results have started.
 pub data Place { printout: Int, headings: Text }
@@ -89,8 +89,5 @@ fn without_numbering(line: Str) -> Text {
 
 // Leaves out case, spacing and punctuation, but not the sign in "Thrust < limit".
 fn words_of(text: Str) -> Text {
-  lower = unicode.lower(unicode.trim_where(text, is_separator))
-  spelled = lower.replace(" < ", " below ").replace(" > ", " above ")
-  plain = spelled.replace("'", "").replace("’", "")
-  unicode.split_where(plain, is_separator).filter(word => word != "").join(" ")
+  sentences.terms_of(text).join(" ").replace(" < ", " below ").replace(" > ", " above ")
 }

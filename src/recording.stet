@@ -96,6 +96,10 @@ pub fn Recording.read(lines: [Text]) -> Recording {
   loop {
     var recording = Recording.read_with(lines, hints)
     for name in whole_names(recording.answers) { recording.hints.whole_names.push_unique(name) }
+    if recording.figures.is_empty()
+        and recording.prose.lines.any(line => figures.is_inequality(line.label.text)) {
+      recording.hints.has_only_inequalities = true
+    }
 
     // Hints are only ever added, so this ends. The menus are already in their own order.
     found = Hints { ..recording.hints, menus: [] }

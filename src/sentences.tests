@@ -88,7 +88,7 @@ test "a sentence's units, numbers and decoration aren't among its words" {
     ("The margin is 45 deg", "--> The margin in degrees is 45.1", "held"),
     ("The margin is 45 deg", "The margin <deg> is 45", "held"),
     ("The margin is 45 deg", "The margin is 0.8 rad", "units"),
-    ("Power in kWe 5", "Power in MWe 5", "units"),
+    ("Mean grid power in kWe 5", "Mean grid power in MWe 5", "units"),
     ("The margin is 45 deg at 2 Hz", "The margin is 45 deg at 3 Hz", "moved"),
     ("The hub is 90 m above ground", "The hub is 90 ft above ground", "moved"),
   )

@@ -144,7 +144,10 @@ fn Transcript.read_line(edit self, line: Str) {
   }
 
   if is_message(line) and not @outline.is_after_results { return }
-  found = if @outline.is_after_results {
+  found: List<Figure> = if @outline.is_after_results and figures.is_inequality(line) {
+    if @hints.has_only_inequalities { @add_figures(figures.in_results(line)) }
+    []
+  } else if @outline.is_after_results {
     figures.in_results(line)
   } else {
     figures.named_figures(line)
@@ -190,7 +193,9 @@ fn Transcript.end_table(edit self) {
 // A result may be marked as a heading is, as in "*** Margin 45 deg ***" or "--> Stable = yes".
 fn Transcript.print_heading(edit self, heading: Heading, line: Str) {
   text = heading.title.trim_prefix("> ")
-  may_be_result = @outline.is_after_results and not heading.starts_results
+  may_be_result = @outline.is_after_results
+    and not heading.starts_results
+    and (@hints.has_only_inequalities or not figures.is_inequality(text))
   found: List<Figure> = if may_be_result { figures.in_results(text) } else { [] }
 
   // "-- Wind = 12 m/s --", "*** Notch 2 ***" and "## Pitch: gains" are also titles of what follows.

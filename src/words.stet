@@ -122,7 +122,8 @@ pub fn keywords(text: Str) -> List<Text> {
 // Splits at punctuation, but keeps a number such as -12.5 whole.
 fn split(text: Str) -> List<Text> {
   var words = List<Text>()
-  all = unicode.words(text).list()
+  plain = text.replace("−", "-")
+  all = unicode.words(plain).list()
   for at, spaced in all {
     var bare = spaced.trim_chars(ascii_set("#,;:()"))
     if comparison(bare, next: all.get(at + 1) else "") is some(word) {
