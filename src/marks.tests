@@ -1,0 +1,102 @@
+// These tests begin with the text of a menu, and know which of its choices is the default.
+import random
+import ./report
+import ./sessions { outcome_of, typed_in }
+
+// Returns what's typed, and what the listing says of the answer.
+fn replayed(log: Str, release: Str) -> List<Text> {
+  outcome = outcome_of("s", "{log}\nKp = 1", "{release}_\nKp = 1")
+  lines = report.session_lines(outcome)
+  typed_in(outcome) + lines[1..lines.size - 1].map(line => line.words().list().join(" "))
+}
+
+// The ways to mark a choice, whose text replaces the @.
+const marks = [
+  "@ (default)",
+  "@ (Default)",
+  "@ [DEFAULT]",
+  "@ <default>",
+  "(Default) @",
+  "@ (the default)",
+  "@ (default, fastest)",
+  "@ [fastest; default]",
+  "@ (recommended, default)",
+  "@ <- default",
+  "@   <-- DEFAULT",
+  "@ ← default",
+  "@ -> default",
+  "@ *",
+  "@*",
+  "* @",
+  "@ (*)",
+]
+
+// The start of a menu, a choice, what's between two and its end.
+const layouts = [
+  ("Controller:\n", "#) @", "\n", "\nChoice: "),
+  ("Controller:\n", "  [#] @", "\n", "\n(* = default)\n>> "),
+  ("Controller (", "#=@", ", ", "): "),
+  ("Controller, ", "#=@", ", ", ": "),
+]
+
+fn menu_of(choices: [Text], default: Str, mark: Str, layout: Size) -> Text {
+  (start, line, between, end) = layouts[layout]
+  lines = List.filled_by(choices.size, at => {
+    marked = if choices[at] == default { line.replace("@", mark) } else { copy line }
+    marked.replace("#", "{at + 1}").replace("@", choices[at])
+  })
+
+  start + lines.join(between) + end
+}
+
+test "the old default is chosen and a change is reported, however it's marked" (seed: u64) {
+  (mark, layout) = (each(marks), each(0..layouts.size))
+  before: List<Text> = ["PI", "PID", "LQR"]
+  var after = copy before, rng = random.new(seed)
+  rng.shuffle(edit after)
+  (was, now) = (before[rng.below(3)], before[rng.below(3)])
+  key = (after.find(was) else panic("it's only shuffled")) + 1
+  var expected: List<Text> = ["{key}", "used Controller = {was} (the old default)"]
+  if was != now { expected.push("the default changed from {was} to {now}") }
+  (log, release) = (menu_of(before, was, mark, layout), menu_of(after, now, mark, layout))
+  expect (log, release, replayed(log, release)) == (log, release, expected)
+}
+
+// Takes each menu's choices with a slash between them.
+fn typed_at(recorded: Str, offered: Str, prompt: Str = "Choice: ") -> Text {
+  [log, release] = [recorded, offered].map(menu => "Type:\n{menu.replace("/", "\n")}\n{prompt}")
+    else panic("two menus")
+  replayed(log, release)[0]
+}
+
+test "a star only counts on one choice, and if nothing else is the default" {
+  expect typed_at("* 1) PI/  2) PID", "  1) PI/* 2) PID") == "1"
+  expect typed_at("1) PI */2) PID (Default)", "1) PI/2) PID") == "2"
+  expect typed_at("1) PI */2) PID", "1) PI/2) PID", "Choice [2]: ") == "2"
+  unmarked = each(
+    "1) PI */2) PID *",
+    "* 1) PI/* 2) PID",
+    "1) Kp * error/2) PID",
+    "1) **PI**/2) PID",
+    "1) A*/2) Grid",
+    "1) LQR/2) LQR*",
+    "1) Default gains/2) Custom (not default)",
+  )
+
+  expect (unmarked, typed_at(unmarked, unmarked)) == (unmarked, "")
+}
+
+test "a note beside the mark may stay with its choice, and still tells choices apart" {
+  expect typed_at("1) PI (default, fast)/2) PID (slow)", "1) PID (default, slow)/2) PI (fast)")
+    == "2"
+  expect typed_at("1) PI (default, fast)/2) PI (slow)", "1) PI (default, slow)/2) PI (fast)") == "2"
+  expect typed_at("1) Notch (default, 3P)/2) None", "1) Notch (default, 6P)/2) None") == ""
+}
+
+test "a bar between yes and no is read as a slash is" {
+  prompt = each("Use filter? [@] ", "Use filter (@): ", "Warning: close to 3P. Go on [@]: ")
+  notes = ["Y/n", "y/N", "y/n", "Yes/no", "yes/NO"]
+  (log, release) = (prompt.replace("@", each(notes)), prompt.replace("@", each(notes)))
+  expect replayed(log.replace("/", "|"), release.replace("/", each("|", "/")))
+    == replayed(log, release)
+}
