@@ -137,6 +137,8 @@ so 50,000 of both take 13 s.
 - A menu choice is followed by its text, and is withheld if that's no longer offered. The very same
   text comes first, and then one with the same keywords and units. Several keys, as in `1,3`, are
   withheld unless each still stands for the same text.
+- `PI (default, fastest)` is listed as `PI`, and is followed whether "fastest" stays or moves with the mark.
+  It's `PI (fastest)` if the menu has another PI, or if the recorded PI had another note.
 - Choices in a prompt count with or without brackets. Without, they stay in the question's name if
   they tell it from another recorded one, or if something else was typed.
 - Opposites such as fore-aft and side-side never match, even if one is only in a heading.

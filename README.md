@@ -166,6 +166,13 @@ A default counts if it's marked on a menu, or is in round or square brackets, as
 `(default: 4, 8, 12)` or `[Enter for 5]`. It's typed as it's shown, even if that's `5,000` or
 `same as rated`. A hint such as `[optional]` or `[Enter to skip]` isn't one.
 
+`[Y|n]` is read as `[Y/n]` is. On a menu, these marks count:
+- "Default" in any case, in brackets, alone or among other notes: `(default)`, `[DEFAULT]`, `<Default>`,
+  `(the default)` or `(default, fastest)`. `(default gains)` and `(not default)` aren't marks.
+- The same after an arrow: `<- default`, `<-- default`, `← default` or `-> default`.
+- Failing any other default, a lone `*` on exactly one choice: `* 1) PI`, `1) *PI`, `1) PI *` or `1) PI (*)`.
+  It isn't a mark in a name like `A*`, or in `LQR*` beside `LQR`.
+
 A default that's only in the sentence, as in `Mode, default fast:`, is read as words. Then Enter alone is
 pressed, and a change shows as a rewording or a new question. One that looks like a unit or a range, as
 `[A]` and `[1-3]` do, is read as that.

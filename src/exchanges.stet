@@ -233,7 +233,7 @@ fn asks_yes_or_no(line: Str) -> Bool {
 }
 
 pub fn offers_yes_or_no(prompt: Str) -> Bool {
-  ["y/n", "yes/no"].any(note => prompt.lower_ascii().contains(note))
+  ["y/n", "yes/no"].any(note => prompts.with_slash(prompt).lower_ascii().contains(note))
 }
 
 // Whether it's like "Gain [dimensionless]: 3".

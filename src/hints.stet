@@ -1,6 +1,6 @@
 // What a whole recording shows about its calculator, and no one line does. Both the recording and
 // the release are read with this.
-import ./menus
+import ./menus { Choice }
 
 pub data Hints {
   // The names, such as "Type", that keep ", 1=PI, 2=PID" among their words.
@@ -13,6 +13,8 @@ pub data Hints {
   has_only_inequalities: Bool = false,
   // The lines of each list that was answered as a menu, without its title.
   menus: List<List<Text>> = [],
+  // The choices of all its questions.
+  choices: List<Choice> = [],
 }
 
 // A menu's numbers may be results, and are compared by their position. So if the release has only

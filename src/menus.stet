@@ -1,11 +1,21 @@
 // Reads numbered menus. A release may renumber one, so a choice is known by its text, not its key.
+import ./marks
 import ./mentions
 import ./prompts { Prompt }
 import ./sections
 import ./wordless
 import ./words { Wording }
 
-pub data Choice { key: Text, text: Text, is_default: Bool = false }
+// `with_notes` is the text with any notes that were in its default's mark (see marks.settled).
+pub data Choice {
+  key: Text,
+  text: Text,
+  is_default: Bool = false,
+  has_star: Bool = false,
+  with_notes: Text? = none,
+}
+
+pub fn Choice.whole_text(self) -> Str { @with_notes else @text }
 
 // Reads "2) PID", "2. PID", "[2] PID", "(b) PID", "2: PID", "2 - PID" or "2=PID".
 pub fn Choice.read(line: Str) -> Choice? {
@@ -14,6 +24,10 @@ pub fn Choice.read(line: Str) -> Choice? {
 }
 
 fn marked_choice(line: Str) -> Choice? {
+  if line.trim().strip_prefix("*") is some(unstarred) and not unstarred.has('*') {
+    return Choice { ..try marked_choice(unstarred), has_star: true }
+  }
+
   marked = line.trim().trim_prefix("(").trim_prefix("[")
   end = try marked.find_in(ascii_set(")].:-="))
   (key, rest) = (marked[..end].trim(), marked[end + 1..])
@@ -39,13 +53,18 @@ fn unmarked_choice(line: Str) -> Choice? {
 }
 
 fn keyed(key: Str, written: Str) -> Choice? {
-  marked = written.replace("[default]", "(default)")
-  text = marked.replace("(default)", "").replace("(recommended)", "").trim()
-  if text == "" {
-    none
-  } else {
-    Choice { key, text, is_default: marked.contains("(default)") }
+  plain = copy written.replace("(recommended)", "").trim()
+  if plain == "" { return none }
+  var choice = Choice { key, text: plain }
+  if marks.without_default(plain) is some((text, whole)) {
+    with_notes = whole.replace(" (recommended)", "")
+    choice.is_default = true
+    if text != "" { choice.text = text }
+    if text != "" and with_notes != text { choice.with_notes = with_notes }
   }
+
+  choice.has_star = marks.without_star(choice.text) is not none
+  choice
 }
 
 // Returns the choices on a line, of which there may be several, as in "1) PI   2) PID".
@@ -109,9 +128,14 @@ pub fn with_brackets(prompt: Str) -> Text? {
 // Leaves out a default or a range after the choices, but not the last one's own note.
 fn end_of_choices(text: Str) -> Size {
   end = text.bytes.find_last_where(byte => byte is not ' ' | ':' | '?' | '>' | '.') else return 0
+  if text[end + 1..].starts_with(">") and text[..end + 2].lower_ascii().ends_with("<default>") {
+    return end + 2
+  }
+
   start = text.bytes.find_last_where(byte => byte is '(' | '[') else return end + 1
   note = text[start..end + 1]
-  is_own = note is "(default)" | "(recommended)"
+  is_own = note is "(recommended)" | "(*)"
+    or marks.without_default(note) is not none
     or (text[..start].has('(') and Prompt.read(note).default is none)
   if is_own or text[end] is not ')' | ']' { end + 1 } else { end_of_choices(text[..start]) }
 }
@@ -175,7 +199,7 @@ pub fn Menu.at(lines: [Text], is_lenient: Bool = false) -> (Menu, Size)? {
       indent = indent_of(line)
     } else if not line.is_blank() {
       may_be_help = indent_of(line) > indent or (is_lenient and not is_above_prompt(lines[at..]))
-      is_help = may_be_help and not is_asking(lines[at..])
+      is_help = (may_be_help and not is_asking(lines[at..])) or marks.is_legend(line)
       if choices.is_empty() or not is_help { break }
     }
 
@@ -234,7 +258,7 @@ pub fn Menu.choices_for(self, prompt: Prompt) -> List<Choice> {
 // Whether this is an answer to the menu, and not to a question that only follows a list.
 pub fn Menu.takes(self, answer: Str) -> Bool {
   not keys_in(answer, @choices).is_empty()
-    or @choices.any(choice => choice.means(answer))
+    or @choices.any(choice => choice.means(answer) or choice.whole_text() == answer)
     or answer.lower_ascii() is "q" | "quit" | "exit"
 }
 

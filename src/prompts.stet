@@ -1,4 +1,5 @@
 // Takes a prompt such as "Rated power (kW) [5000]: " apart into its words, units and default.
+import ./marks
 import ./mentions
 import ./menus { Choice }
 import ./numbers { Number, Template }
@@ -140,14 +141,16 @@ fn starts_with_word(text: Str) -> Bool {
   mentions.read(text.cut('(').0.cut('[').0).text.bytes.any(byte => byte.is_letter())
 }
 
-// Splits what's in a pair of brackets at its commas, but keeps a list of numbers whole.
+// Splits what's in a pair of brackets at its commas, but keeps a list of numbers whole, and a
+// choice like "1=PI (default, fastest)".
 fn notes_in(inside: Str) -> List<Text> {
   var notes = List<Text>()
   for part in inside.split_text("; ") {
     var is_in_list = false
     for piece in part.split_text(", ") {
-      if is_in_list and is_amount(piece) and edit notes.last() is some(list) {
-        list.add(", {piece}")
+      if edit notes.last() is some(last)
+          and ((is_in_list and is_amount(piece)) or is_cut_mark(last, piece)) {
+        last.add(", {piece}")
       } else {
         notes.push(piece)
         is_in_list = is_amount(named_default(piece) else piece)
@@ -156,6 +159,12 @@ fn notes_in(inside: Str) -> List<Text> {
   }
 
   notes
+}
+
+fn is_cut_mark(start: Str, end: Str) -> Bool {
+  marks.without_default("{start}, {end}") is not none
+    and marks.without_default(start) is none
+    and marks.without_default(end) is none
 }
 
 // Returns the factor in notes like "Nm, 1e3", unless they're a list of such numbers.
@@ -271,13 +280,14 @@ fn Prompt.add_note(edit self, note: Str) -> Text {
     @set_default(value)
   } else if is_yes_or_no(note) {
     @is_surely_question = true
-    if note.starts_with("Y") and note.contains("/n") { @default = note.cut('/').0.lower_ascii() }
-    if note.starts_with("y") and note.contains("/N") { @default = note.cut('/').1?.lower_ascii() }
+    both = with_slash(note)
+    if both.starts_with("Y") and both.contains("/n") { @default = both.cut('/').0.lower_ascii() }
+    if both.starts_with("y") and both.contains("/N") { @default = both.cut('/').1?.lower_ascii() }
   } else if (units.standard(note.trim_prefix("in ")) else range_units(note)) is some(known) {
     @add_units(known)
   } else if Number.read(note) is not none {
     if @default is none { @set_default(note.replace("−", "-")) }
-  } else if note.contains(", ") {
+  } else if note.contains(", ") and marks.without_default(note) is none {
     for amount in note.split_text(", ") { @add_units(split_units(amount).1) }  // A list of choices.
   } else if Choice.read(note) is some(choice) {
     @choices.push(choice)
@@ -292,7 +302,9 @@ fn Prompt.add_note(edit self, note: Str) -> Text {
   ""
 }
 
-fn is_yes_or_no(note: Str) -> Bool { note.lower_ascii() is "y/n" | "yes/no" }
+fn is_yes_or_no(note: Str) -> Bool { with_slash(note).lower_ascii() is "y/n" | "yes/no" }
+
+pub fn with_slash(text: Str) -> Text { text.replace(" | ", "/").replace("|", "/") }
 
 // Reads "default 5", "default: 5" or "default is 5".
 fn named_default(note: Str) -> Str? {

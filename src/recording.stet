@@ -101,8 +101,8 @@ pub fn Recording.read(lines: [Text]) -> Recording {
       recording.hints.has_only_inequalities = true
     }
 
-    // Hints are only ever added, so this ends. The menus are already in their own order.
-    found = Hints { ..recording.hints, menus: [] }
+    // Hints are only ever added, so this ends. The menus and choices are only for the release.
+    found = Hints { ..recording.hints, menus: [], choices: [] }
     if found == hints { return recording }
     hints = found
   }
@@ -202,5 +202,6 @@ fn Recording.read_with(lines: [Text], take hints: Hints) -> Recording {
   }
 
   hints.menus = seen.answered_menus
+  hints.choices = Set.of(answers.flat_map(answer => answer.question.choices)).keys()
   Recording { answers, figures: seen.figures(), prose: seen.prose, hints }
 }

@@ -24,7 +24,7 @@ pub fn split(text: Str) -> List<Token> {
 // Keeps "2.5", "kgm2", "e.g", "y/N" and "rotor's" whole.
 fn read_rest(edit scanner: scan.Scanner, first: Char) -> Kind {
   if first is '%' | '℃' { return :word }
-  if first is 'y' | 'Y' { _ = scanner.eat("/N") }
+  if first is 'y' | 'Y' { _ = scanner.eat("/N") or scanner.eat("|N") }
   is_number = first.is_digit()
   if not is_number and first != '°' and not unicode.is_letter(first) { return :mark }
   loop {

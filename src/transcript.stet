@@ -4,6 +4,7 @@ import ./exchanges
 import ./figures { Figure, FinalFigures }
 import ./hints { Hints }
 import ./labels { Label }
+import ./marks
 import ./menus { Choice, Menu }
 import ./numbers
 import ./pauses
@@ -388,7 +389,7 @@ fn Transcript.question(edit self, prompt: Prompt, menu: Menu) -> Question {
     round: @rounds.get(label) else 0,
     doubtful_units: prompt.doubtful_units,
     doubtful_factor: prompt.doubtful_factor,
-    choices: offered + prompt.choices,
+    choices: marks.settled(offered + prompt.choices, @hints.choices),
   }
 
   shown = prompt.default else question.choices.first_where(choice => choice.is_default)?.key
