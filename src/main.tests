@@ -1526,3 +1526,32 @@ test "a default that's marked (Default) or [Y|n] is entered, and its change repo
     expect Exec.stdin_of(Exec.calls.size - 1) == "1\ry\r"
   })
 }
+
+test "rev/min and msec get the answers to rpm and ms" with scenarios {
+  log = """
+    Rated speed (rpm) [12.1]: 11.5
+    Brake delay (ms) [100]: 200
+    == Results ==
+    Kp = 1.5
+    """
+  release = """
+    Rated speed (rev/min) [12.1]: _
+    Brake delay (msec) [100]: _
+    == Results ==
+    Kp = 1.5
+    """
+  stdout = """
+    old.txt: same
+      used     Rated speed (rpm) = 11.5
+      used     Brake delay (ms) = 200
+      held     1 of 1 figure
+
+    1 session: 1 same, 0 different, 0 unchecked
+
+    """
+  with_tool(() => {
+    Exec.register("tune", script_of(release))
+    expect replayed(log) == CommandResult { exit_code: 0, stdout }
+    expect Exec.stdin_of(Exec.calls.size - 1) == "11.5\r200\r"
+  })
+}
