@@ -8,9 +8,11 @@ const known = """
   W|watts; kW|KW|kilowatts; MW|Megawatts; mW|milliwatts; GW|gigawatts; kWh; MWh; kVA; MVA; kvar;
   Mvar; V|volts; kV|kilovolts; kA|kiloamps; mA|milliamperes; Ω|ohms; mH|millihenry;
   µF|μF|microfarads; kJ|kilojoules; hp|horsepower; pu|p.u.; m|meters|metres; mm|millimetres;
-  cm|centimetres; km|kilometers; ft|feet; inches; s|sec|secs|seconds; ms|milliseconds;
+  cm|centimetres; km|kilometers; ft|feet; inches; s|sec|secs|seconds; ms|msec|msecs|milliseconds;
   us|µs|microseconds; min|minutes; h|hr|hours; day|days|Days; yr|years; Hz|hz|HZ|hertz;
-  kHz|kilohertz; rpm|RPM; 1/s|s^-1; deg|Deg|DEG|degs|°|degrees; rad|Rad|rads|radians;
+  kHz|kilohertz; rpm|RPM|rev/min|revs/min|revolutions per minute; rev/s; rpm/s|rev/min/s;
+  Nm/rpm|Nm/(rev/min); deg/ms|deg/msec;
+  1/s|s^-1; deg|Deg|DEG|degs|°|degrees; rad|Rad|rads|radians;
   deg/s|degrees per second; rad/s|Rad/s|rad/sec; m/s|m s^-1; km/h|kilometres per hour; mph;
   kn|knots; m/s2|m/s²; kg|kilograms; t|tonnes; lb|pounds; N|newtons; kN|kilonewtons;
   MN|meganewtons; Nm|N m|N·m; kNm|kN-m; MNm|MN m; kg m2|kg·m²; kg/m3|kg/m^3; m2|square metres;
@@ -235,8 +237,8 @@ test "opposites never match, whether they're in the name or in a heading above i
 
 // Each entry has the spellings of one unit. The program knows only the last four.
 const unusual = [
-  "kWe", "MWe", "mWe", "kW_e", "kW_th", "msec", "usec", "samples|Samples", "cycles", "samples/s",
-  "cycles/s", "counts/tick", "counts/frame", "kW|kilowatts", "s|sec", "ms", "kNm|kN-m",
+  "kWe", "MWe", "mWe", "kW_e", "kW_th", "usec", "samples|Samples", "cycles", "samples/s",
+  "cycles/s", "counts/tick", "counts/frame", "kW|kilowatts", "s|sec", "ms|msec", "kNm|kN-m",
 ]
 
 // The ways to end a name with "in" and a unit, which replaces the @.
