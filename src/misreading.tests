@@ -11,8 +11,8 @@ const known = """
   cm|centimetres; km|kilometers; ft|feet; inches; s|sec|secs|seconds; ms|msec|msecs|milliseconds;
   us|µs|microseconds; min|minutes; h|hr|hours; day|days|Days; yr|years; Hz|hz|HZ|hertz;
   kHz|kilohertz; rpm|RPM|rev/min|revs/min|revolutions per minute; rev/s; rpm/s|rev/min/s;
-  Nm/rpm|Nm/(rev/min); deg/ms|deg/msec;
-  1/s|s^-1; deg|Deg|DEG|degs|°|degrees; rad|Rad|rads|radians;
+  Nm/rpm|Nm/(rev/min); deg/ms|deg/msec; 1/s|s^-1;
+  deg|Deg|DEG|degs|°|degrees; rad|Rad|rads|radians;
   deg/s|degrees per second; rad/s|Rad/s|rad/sec; m/s|m s^-1; km/h|kilometres per hour; mph;
   kn|knots; m/s2|m/s²; kg|kilograms; t|tonnes; lb|pounds; N|newtons; kN|kilonewtons;
   MN|meganewtons; Nm|N m|N·m; kNm|kN-m; MNm|MN m; kg m2|kg·m²; kg/m3|kg/m^3; m2|square metres;

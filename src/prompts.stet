@@ -94,7 +94,7 @@ pub fn Prompt.read_lettered(line: Str) -> Prompt? {
 pub fn closing_unit(line: Str) -> Text {
   if not line.lower_ascii().contains("in ") { return "" }
   var name = "", rest = line, notes = line
-  while next_group(rest) is some((start, end)) {
+  while next_remarks(rest) is some((start, end)) {
     name.add("{rest[..start]} ")
     if rest[start..].starts_with("(in ") {
       name.add(rest[start + 1..end - 1].cut(',').0)

@@ -41,6 +41,8 @@ fn symbol_table() -> Map<Text, Text> {
 
   for entry in unprefixed { table[entry.cut(' ').0] = entry.cut(' ').0 }
   table["us"] = "µs"
+  table["revs"] = "rev"
+  for written in ["msec", "msecs", "mSec"] { table[written] = "ms" }
   table
 }
 
@@ -124,10 +126,19 @@ pub fn standard(text: Str) -> Text? {
   var scanner = scan.new(plain)
   var factors = try read_product(edit scanner, depth: 0)
   if not scanner.is_at_end() or factors.is_empty() { return none }
+  join_rpm(edit factors)
   factors.sort_by(factor => factor.symbol[..])
   above = spell(factors.filter(factor => factor.power > 0))
   below = spell(factors.filter(factor => factor.power < 0))
   if below.is_empty() { above } else { "{if above.is_empty() { "1" } else { above }}/{below}" }
+}
+
+// Writes rev/min as rpm, even inside a larger unit.
+fn join_rpm(edit factors: List<Factor>) {
+  turns = factors.find_where(factor => factor.symbol == "rev") else return
+  minutes = factors.find(Factor { symbol: "min", power: -factors[turns].power }) else return
+  factors[turns].symbol = "rpm"
+  _ = factors.remove(minutes)
 }
 
 fn spell(factors: [Factor]) -> Text {
