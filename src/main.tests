@@ -1555,3 +1555,20 @@ test "rev/min and msec get the answers to rpm and ms" with scenarios {
     expect Exec.stdin_of(Exec.calls.size - 1) == "11.5\r200\r"
   })
 }
+
+test "what ls printed isn't a figure" with scenarios {
+  log = "$ ./tune\nBlades [3]: 3\n== Results ==\nKp = 1.5\n$ ls\na.txt  notes\n$ exit"
+  release = "Blades [3]: _\n== Results ==\nKp = 1.5"
+  stdout = """
+    old.txt: same
+      used     Blades = 3
+      held     1 of 1 figure
+
+    1 session: 1 same, 0 different, 0 unchecked
+
+    """
+  with_tool(() => {
+    Exec.register("tune", script_of(release))
+    expect replayed(log) == CommandResult { exit_code: 0, stdout }
+  })
+}
