@@ -7,6 +7,7 @@ import ./menus
 import ./pauses
 import ./prose { Prose }
 import ./transcript { Asked, Lettered, Question, Transcript }
+import ./shell
 
 // `typed` is empty if Enter alone was pressed, and at a menu is the text of the choice.
 // `was_rejected` means that the old release complained and asked again. `repeats` is how many
@@ -136,7 +137,7 @@ fn Recording.read_with(lines: [Text], take hints: Hints) -> Recording {
   var habits = Habits.new(lines), counts = Map<Label, Int>(), is_after_answer = false
   var prose_at_answer: Size = 0
   while at < lines.size {
-    is_from_shell = exchanges.is_from_shell(lines[at])
+    is_from_shell = shell.is_from_shell(lines[at])
     if is_from_shell or pauses.is_usual(lines[at]) {
       if is_from_shell { seen.note_shell(lines[at]) }
       at += 1

@@ -38,7 +38,10 @@ test "the commands around a run change nothing in its listing" (before: List<u8>
   var lines = drawn(before) + ["python3 tune.py\n{run}"] + drawn(after)
 
   // Only a results heading shows which of two programs is the calculator.
-  if run.contains("Results") { lines.push("python3 plot.py\nWrote 3 files\nLast: gains.png") }
+  if run.contains("Results") {
+    lines.push("python3 plot.py\nWrote 3 files\nLast: gains.png")
+  }
+
   log = lines.map(line => prompt + line).join("\n")
   for release in [run, run.replace("45", "15")] {
     expect (log, listing(log, release)) == (log, listing(run, release))

@@ -1,6 +1,5 @@
 // Follows a calculator's output a line at a time. Recordings and live runs both go through this, so
 // the same text always gets the same label.
-import ./exchanges
 import ./figures { Figure, FinalFigures }
 import ./hints { Hints }
 import ./labels { Label }
@@ -14,6 +13,7 @@ import ./scales
 import ./sections { Heading, Outline }
 import ./units { Units }
 import ./wordless { Role }
+import ./shell
 
 // At a menu, `default` is the text of a choice. `round` is how often the question has come up
 // before and been followed by results. `whole_name` is its words with any choices that were among
@@ -173,7 +173,7 @@ fn Transcript.add_prose(edit self, line: Str, is_figure: Bool = false) {
   if not @outline.has_had_results { return }
   is_in_results = @outline.is_after_results
     or (@outline.has_early_results() and numbers.find_number(line, 0) is none)
-  if not is_figure and exchanges.may_be_from_shell(line) { @prose.note_shell() }
+  if not is_figure and shell.may_be_from_shell(line) { @prose.note_shell() }
   @last_position = @prose.add(line, @outline.section(), @place(@outline.headings()))
   if is_figure or not is_in_results { @prose.dismiss(@last_position) }
 }
