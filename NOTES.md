@@ -35,6 +35,8 @@ None.
 - A complaint in unusual words, as `Sorry, that's no good`. The slip and its correction are then a tie.
 - A pause beside a prompt like `Save (y/N) n`, or with stray text typed at it (rule 11). The recording and
   the release can then disagree on where the results end, and the replay stops.
+- The output of a command that isn't known, as in `$ qstat`, since `$ thousands` could be a result. It's
+  read as the calculator's.
 - An unusual shell prompt after the results, or a menu there whose keys don't start at 0, 1 or a.
   Their lines are taken for remarks, which `--ignore` can leave out.
 - `Class [A]:` that's separated from its best match under the name `Class (A)`. It's still in amperes for
@@ -100,6 +102,9 @@ so 50,000 of both take 13 s.
 - A name that's nothing but a unit is listed as "Value", as in `Value (rpm)`.
 - A version in a line after the results, as in `*** End of Tuner 1.4 ***`, is a figure like any other.
   `--ignore` leaves it out.
+- What a common command such as `ls`, `cat` or `date` prints is left out, unless it has a line that's surely
+  a question. So is another program's output with no such line or results heading, once the recording has
+  shown which program prints the results.
 - Only the last value of a figure counts, if its own section works it out again after a question.
 - Results belong to the section that their heading is in. If either the recording or the release has one
   name in two sections' results, both put the section first, as in `Pitch loop / Results / Gain`. Options

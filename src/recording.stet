@@ -92,7 +92,8 @@ pub fn Recording.rename(edit self, renames: [(Text, Text)]) {
   @prose.rename_sections(renames)
 }
 
-pub fn Recording.read(lines: [Text]) -> Recording {
+pub fn Recording.read(all_lines: [Text]) -> Recording {
+  lines = shell.without_other_commands(all_lines)
   var hints = Hints {}
   loop {
     var recording = Recording.read_with(lines, hints)

@@ -8,7 +8,7 @@ fn listing(log: Str, release: Str) -> List<Text> {
 
 const shell_prompts = [
   "$ ", "ann@rig-2:~/run$ ", "[ann@rig tune]# ", "bash-5.1$ ", "(venv) $ ", "ann@mac tune % ",
-  "rig% ",
+  "rig% ", "~/run ❯ ",
 ]
 
 const commands = [
