@@ -1,5 +1,7 @@
 // These tests have several sections whose results have the same names.
 import random
+import ./origins { told_apart }
+import ./recording { Recording }
 import ./report
 import ./sessions { outcome_of }
 
@@ -86,4 +88,19 @@ test "a summary before the sections doesn't hide them" {
 test "a name that has gained its section doesn't take another figure's" {
   log = "== Pitch ==\n-- Results --\nGain = 9\n" + session(layouts[0], [("Pitch", 1), ("Yaw", 2)])
   expect listed(log, log) == ["held 3 of 3 figures"]
+}
+
+test "no two figures get one name, however the headings are mixed" (picks: List<u8>) {
+  pieces = ["== Pitch ==", "== Yaw ==", "-- Filter --", "-- Results --", "== Results ==", "Go? y"]
+  lines = picks.flat_map(pick => {
+    [copy pieces[pick % 6], if pick < 128 { copy "Kp = 1" } else { copy "" }]
+  })
+
+  labels = told_apart(Recording.read(lines).figures).map(figure => figure.label)
+  expect (lines, Set.of(labels).size) == (lines, labels.size)
+}
+
+test "results from before the first question are replaced too" {
+  log = "== Results ==\nKp = 1\nGo? _\n== Results ==\nKp = 2"
+  expect listed(log, log.replace("1", "7")) == ["held 1 of 1 figure"]
 }

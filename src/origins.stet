@@ -57,14 +57,19 @@ fn as_section(title: Str) -> Wording {
   Wording { words: [], section: words.keywords(title), section_parts: words.parts_of(title) }
 }
 
-// Returns each origin as a section, such as "Pitch loop".
+// Returns each origin as a section, such as "Pitch loop". One that repeats another is numbered.
 pub fn Origins.sections(self) -> List<Text> {
-  var counts = Map<Text, Int>()
+  var counts = Map<Text, Int>(), repeats = Map<Text, Int>(), sections = List<Text>()
   for origin in @all { counts.increment(origin.above) }
-  @all.map(origin => {
-    is_enough = origin.above != "" and counts.get(origin.above) == 1
-    if is_enough { origin.above } else { joined(origin.above, origin.beside) }
-  })
+  for origin in @all {
+    whole = joined(origin.above, origin.beside)
+    is_enough = (origin.above != "" and counts.get(origin.above) == 1) or counts.has(whole)
+    text = if is_enough { origin.above } else { whole }
+    sections.push(Label { text }.numbered(repeats.get(text) else 0).text.trim())
+    repeats.increment(text)
+  }
+
+  sections
 }
 
 fn joined(outer: Str, inner: Str) -> Text { [outer, inner].filter(part => part != "").join(" / ") }

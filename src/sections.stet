@@ -19,6 +19,7 @@ pub data Heading {
   scale: List<Text> = [],
   starts_results: Bool = false,
   is_banner: Bool = false,
+  is_early: Bool = false,  // It would start the results, but nothing has been asked yet.
   position: Size? = none,
   follows: Text = "",
 }
@@ -56,7 +57,7 @@ pub fn Outline.enter(edit self, heading: Heading) {
 
   var previous = copy (@origins.titles_since_results.last() else "")
   if @open.find_where(other => other.style == heading.style) is some(at) {
-    if not @open[at].starts_results { previous = @open[at].title }
+    if not @open[at].starts_results and not @open[at].is_early { previous = @open[at].title }
     @open.truncate(at)
   }
 
@@ -64,10 +65,12 @@ pub fn Outline.enter(edit self, heading: Heading) {
   // kept for its units.
   is_banner = not @has_asked and has_version(heading.title)
   if is_banner and heading.units is none { return }
+  is_early = heading.starts_results and not (@has_asked or @has_request)
   @open.push(Heading {
     ..heading,
     is_banner,
-    starts_results: heading.starts_results and (@has_asked or @has_request),
+    is_early,
+    starts_results: heading.starts_results and not is_early,
     follows: if @open.any(other => other.title == previous) { "" } else { previous },
   })
 
@@ -105,7 +108,9 @@ pub fn Outline.headings(self) -> [Heading] {
 
 // Returns the origin of a figure that's printed now, if it's under a results heading.
 pub fn Outline.note_figure(edit self) -> Size? {
-  at = try @open.find_where(heading => heading.starts_results)
+  top = try @open.find_where(heading => not heading.is_banner)
+  at = @open.find_where(heading => heading.starts_results) else top
+  if not @open[at].starts_results and not @open[at].is_early { return none }
   @origins.note_results(Origin { above: path(@open[..at]), beside: @open[at].follows })
 }
 
