@@ -143,9 +143,9 @@ fn Habits.wordless_exchange_at(self, lines: [Text], seen: Transcript) -> Exchang
 
   // In "Blades [3]: ", the space shows that the calculator waited on that line itself.
   is_habit = @marks.has(wordless.outside_brackets(prompt))
-  if lines[0].ends_with(" ") and Prompt.read(lines[0]).default is not none and not is_habit {
-    return none
-  }
+  above = Prompt.read(lines[0])
+  takes_enter = above.default is not none or menus.asks_for_choice(above)
+  if lines[0].ends_with(" ") and takes_enter and not is_habit { return none }
 
   // A line like ">> 5" or "[1] 5" may be output, so it takes some sign that it was typed at.
   is_like_output = seen.is_after_results() or prompt is "[0]" | "[1]" or prompt.ends_with("=")

@@ -7,6 +7,7 @@ import ./numbers { Number }
 import ./pauses
 import ./prompts { Prompt }
 import ./sections { Heading }
+import ./shell
 import ./transcript
 import ./units
 import ./words { all_words, is_separator }
@@ -51,7 +52,7 @@ fn ends_with_bracket(text: Str) -> Bool { text.bytes.last() is some(')' | ']') }
 
 // Returns the question and its prompt as they'd be written on one line.
 pub fn joined(question: Str, prompt: Str) -> Text {
-  var line = copy question.trim_end(), rest = prompt
+  var line = title_between_marks(question) else copy question.trim_end(), rest = prompt
   while prompts.next_group(rest) is some((start, end)) {
     line.add(" {rest[start..end]}")
     rest = rest[end..]
@@ -60,7 +61,12 @@ pub fn joined(question: Str, prompt: Str) -> Text {
   line + if prompt.contains("?") { "? " } else { ": " }
 }
 
-// What a line above such a prompt is. One that may be `either` is both asked and compared.
+// Reads a heading like "-- Filter --", which is still the section of the questions after it.
+fn title_between_marks(line: Str) -> Text? {
+  if sections.ends_with_decoration(line) { Heading.read(line)?.title } else { none }
+}
+
+// What a line above such a prompt is. One that may be `either` is read both ways.
 pub type Role = question | either | output
 
 pub fn role_of(line: Str, is_after_results: Bool) -> Role {
@@ -69,6 +75,7 @@ pub fn role_of(line: Str, is_after_results: Bool) -> Role {
       or split(line) is not none
       or is_answered(text)
       or pauses.is_pause(line)
+      or shell.is_from_shell(line)
       or Heading.read(line)?.starts_results == true {
     return :output
   }
@@ -86,6 +93,7 @@ pub fn role_of(line: Str, is_after_results: Bool) -> Role {
     return if is_asking { :either } else { :output }
   }
 
+  if title_between_marks(line) is not none { return :either }
   if is_asking or not is_after_results { return :question }
   if is_statement(text) { :output } else { :either }
 }

@@ -119,3 +119,13 @@ test "a line of output isn't the answer to a question whose default was accepted
   log = asked + each("", " ") + rest
   expect (log, typed_in(outcome_of("s", log, "{asked} _{rest}"))) == (log, [default])
 }
+
+test "a heading, a menu's prompt or a line like the shell's keeps its meaning above such a prompt" {
+  lines = each(
+    "Mass [1]: _\n-- Filter --\n? _\nMass [1]: _",
+    "Type:\n1) PI (default)\n2) PID\nChoice: ~\n? _",
+    "$ per MWh\n? _",
+  ) + "\n{results}"
+  log = lines.replace("_", "2").replace("~", "")
+  expect (log, outcome_of("s", log, lines.replace("~", "_")).verdict()) == (log, :same)
+}
