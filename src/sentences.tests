@@ -122,3 +122,8 @@ test "a session whose only result is like \"Thrust <= limit\" can still be the s
   expect outcome_of("s", log, lines).verdict() == :same
   expect outcome_of("s", log, lines.replace("<", ">")).verdict() == :different
 }
+
+test "such a remark is still compared after a result that looks like the shell's prompt" {
+  recorded = "$ per MWh  45\nThrust <= limit"
+  expect verdict_of(recorded, recorded.replace("<", ">")) == :different
+}
