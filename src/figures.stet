@@ -63,7 +63,16 @@ pub fn named_figures(line: Str) -> List<Figure> {
 fn named_figure(text: Str) -> Figure? {
   (name, rest) = if text.contains(" = ") { text.cut_text(" = ") } else { cut_at_colon(text) }
   value = try rest
-  if value.is_blank() or name.contains("=") { none } else { Figure(name, value) }
+  if value.is_blank() or name.contains("=") { return none }
+  figure = Figure(name, value)
+
+  // In "Thrust is under 800 kN (case: 3)", the colon is only a note's.
+  is_aside = figure.has_amount_in_name() and name.count("(") > name.count(")")
+  if is_aside { figure.in_sentence(name) } else { figure }
+}
+
+fn Figure.has_amount_in_name(self) -> Bool {
+  not @label.units.in_text.is_empty() and numbers.find_number(@label.text, 0) is not none
 }
 
 // A colon in brackets, as in "Lag (units: s): 0.5", is a part of the name if another follows.
@@ -142,7 +151,14 @@ pub fn cells_figure(line: Str) -> Figure? {
   [name, _, ..] = cells(line) else return none
   if not name.char_list().any(unicode.is_letter) { return none }
   figure = Figure(name, cells(line)[1..].join(" "))
-  if sentences.closing_sign(name) is none { figure } else { figure.in_sentence(name) }
+
+  // In "Thrust is under 800 kN  OK", the gap sets no number apart.
+  is_aside = figure.has_amount_in_name() and not starts_with_number(figure.value)
+  if is_aside or sentences.closing_sign(name) is not none {
+    figure.in_sentence(name)
+  } else {
+    figure
+  }
 }
 
 // Whether the cell is a result. With one capital, as "Stable", it may be the title of a column.

@@ -50,6 +50,7 @@ test "a number in a sentence is matched exactly if its words and signs are the s
   layout = each(
     "The mean rotor thrust load @ 800 kN",
     "The mean rotor thrust load @ the design value of 800 kN",
+    "The mean rotor thrust load @ 800 kN  OK",
     "*** Mean rotor thrust load @ 800 kN ***",
     "A mean rotor thrust of 800 kN @ the design value",
   )
@@ -90,6 +91,7 @@ test "a sentence's units, numbers and decoration aren't among its words" {
     ("The margin is 45 deg", "The margin is 0.8 rad", "units"),
     ("Mean grid power in kWe 5", "Mean grid power in MWe 5", "units"),
     ("The margin is 45 deg at 2 Hz", "The margin is 45 deg at 3 Hz", "moved"),
+    ("Mean thrust nears 8 kN (case: 3)", "Mean thrust tops 8 kN (case: 3)", "missing"),
     ("The hub is 90 m above ground", "The hub is 90 ft above ground", "moved"),
   )
 
