@@ -54,7 +54,7 @@ fn says_default(note: Str) -> Bool {
 
 // Returns the text without its star, if it has just one, at its start or its end. A* is a name.
 pub fn without_star(text: Str) -> Str? {
-  if text.count("*") != 1 or text.words().last()?.bytes is some([_, '*']) { return none }
+  if text.count("*") != 1 or text.words().last()?.bytes is some(['A'..='Z', '*']) { return none }
   star = try ["(*)", "[*]", "*"].first_where(mark => text.starts_with(mark) or text.ends_with(mark))
   rest = text.trim_prefix(star).trim_suffix(star).trim()
   if rest == "" { none } else { rest }

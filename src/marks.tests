@@ -73,6 +73,7 @@ test "a star only counts on one choice, and if nothing else is the default" {
   expect typed_at("* 1) PI/  2) PID", "  1) PI/* 2) PID") == "1"
   expect typed_at("1) PI */2) PID (Default)", "1) PI/2) PID") == "2"
   expect typed_at("1) PI */2) PID", "1) PI/2) PID", "Choice [2]: ") == "2"
+  expect typed_at("1) 2/2) 3*", "1) 2*/2) 3") == "2"
   unmarked = each(
     "1) PI */2) PID *",
     "* 1) PI/* 2) PID",
