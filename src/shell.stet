@@ -69,13 +69,14 @@ fn shell_prompt(line: Str, marks: [Str]) -> (Text, Text)? {
 const utilities = [
   "ls", "ll", "cd", "pwd", "cat", "cp", "mv", "rm", "mkdir", "chmod", "grep", "wc", "df", "du",
   "ps", "git", "tar", "scp", "sed", "awk", "echo", "uname", "uptime", "whoami", "hostname",
-  "md5sum", "sha256sum", "vi", "vim",
+  "md5sum", "sha256sum", "vi", "vim", "env", "printenv", "cmp", "gzip", "zip", "unzip", "rsync",
+  "nproc",
 ]
 
 // Nor these, but a result could start with one, as "$ free cash flow" does.
 const english_utilities = [
   "date", "dir", "diff", "head", "tail", "less", "more", "sort", "find", "file", "stat", "tree",
-  "free", "top", "who", "which", "id", "history", "clear", "exit",
+  "free", "top", "who", "which", "id", "history", "clear", "exit", "make", "touch",
 ]
 
 // These run the program that's named next.
@@ -152,11 +153,12 @@ fn Step.is_unmistakable(self) -> Bool {
 fn Step.is_command(self, sure_prompts: [Text]) -> Bool {
   if @is_unmistakable() or (@prompt.size > 1 and sure_prompts.has(@prompt)) { return true }
   arguments = @command.words().list()
-  if not english_utilities.has(arguments.first() else "") { return false }
+  is_known = english_utilities.has(arguments.first() else "")
+  if not is_known and not sure_prompts.has(@prompt) { return false }
   has_option = arguments.any(word => word.bytes is ['-', 'a'..='z' | '-', ..])
   has_file = arguments.any(word => word.cut_last('.').1?.bytes.first()?.is_letter() == true)
   is_short = arguments.size <= 2 and numbers.find_number(@command, 0) is none
-  has_option or has_file or (@prompt.ends_with("$") and is_short)
+  has_option or has_file or (is_known and @prompt.ends_with("$") and is_short)
 }
 
 fn Step.has_results(self) -> Bool {

@@ -20,6 +20,7 @@ const commands = [
   "df -h\nFilesystem  Size  Used\n/dev/sda1  252G  53G",
   "wc -l a.txt\n12 a.txt",
   "exit",
+  "make\nmake: Nothing to be done",
   "cd ..",
 ]
 
@@ -39,7 +40,7 @@ test "the commands around a run change nothing in its listing" (before: List<u8>
 
   // Only a results heading shows which of two programs is the calculator.
   if run.contains("Results") {
-    lines.push("python3 plot.py\nWrote 3 files\nLast: gains.png")
+    lines.append(["python3 plot.py\nWrote 3 files\nLast: gains.png", "qstat -u ann\n2 jobs"])
   }
 
   log = lines.map(line => prompt + line).join("\n")
