@@ -141,11 +141,17 @@ fn Habits.wordless_exchange_at(self, lines: [Text], seen: Transcript) -> Exchang
     return none
   }
 
-  // In "Blades [3]: ", the space shows that the calculator waited on that line itself.
+  // In "Blades [3]: ", the space shows that the calculator waited on that line itself, unless it
+  // uses this prompt elsewhere.
   is_habit = @marks.has(wordless.outside_brackets(prompt))
   above = Prompt.read(lines[0])
   takes_enter = above.default is not none or menus.asks_for_choice(above)
-  if lines[0].ends_with(" ") and takes_enter and not is_habit { return none }
+  if lines[0].ends_with(" ")
+      and takes_enter
+      and not is_habit
+      and not lines[at + 1..].any(line => line.starts_with(prompt)) {
+    return none
+  }
 
   // A line like ">> 5" or "[1] 5" may be output, so it takes some sign that it was typed at.
   is_like_output = seen.is_after_results() or prompt is "[0]" | "[1]" or prompt.ends_with("=")

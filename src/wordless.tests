@@ -129,3 +129,8 @@ test "a heading, a menu's prompt or a line like the shell's keeps its meaning ab
   log = lines.replace("_", "2").replace("~", "")
   expect (log, outcome_of("s", log, lines.replace("~", "_")).verdict()) == (log, :same)
 }
+
+test "a question may end as a prompt does" {
+  lines = "Power (kW) [5000]: \n>> _\nHeight (m) [90]: \n>> _\n{results}"
+  expect typed_in(outcome_of("s", lines.replace("_", "7"), lines)) == ["7", "7"]
+}
