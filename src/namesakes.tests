@@ -86,8 +86,9 @@ test "a summary before the sections doesn't hide them" {
 }
 
 test "a name that has gained its section doesn't take another figure's" {
-  log = "== Pitch ==\n-- Results --\nGain = 9\n" + session(layouts[0], [("Pitch", 1), ("Yaw", 2)])
-  expect listed(log, log) == ["held 3 of 3 figures"]
+  log = "== Pitch ==\n-- Results --\nGain = 9\nGain = 8\n"
+    + session(layouts[0], [("Pitch", 1), ("Yaw", 2)])
+  expect listed(log, log) == ["held 4 of 4 figures"]
 }
 
 test "no two figures get one name, however the headings are mixed" (picks: List<u8>) {

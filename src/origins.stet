@@ -87,13 +87,14 @@ pub fn told_apart(figures: [Figure], others: [Figure] = []) -> List<Figure> {
 
   shared = shared_labels(figures).union(shared_labels(others))
   if shared.is_empty() { return figures }
-  var named = List<Figure>(), counts = Map.of(figures, figure => (figure.label, 1))
+  var named = List<Figure>(), taken = Set.of(figures.map(figure => figure.label))
   for figure in figures {
     var apart = Figure { ..figure, has_namesake: shared.has(figure.label) }
     if apart.has_namesake and figure.origin != "" {
       label = Label { ..figure.label, section: joined(figure.origin, figure.label.section) }
-      apart.label = label.numbered(counts.get(label) else 0)
-      counts.increment(label)
+      var earlier = 0
+      while not taken.add(label.numbered(earlier)) { earlier += 1 }
+      apart.label = label.numbered(earlier)
     }
 
     named.push(apart)
