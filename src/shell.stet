@@ -69,18 +69,20 @@ fn shell_prompt(line: Str, marks: [Str]) -> (Text, Text)? {
 const utilities = [
   "ls", "ll", "cd", "pwd", "cat", "cp", "mv", "rm", "mkdir", "chmod", "grep", "wc", "df", "du",
   "ps", "git", "tar", "scp", "sed", "awk", "echo", "uname", "uptime", "whoami", "hostname",
-  "md5sum", "sha256sum", "vi", "vim", "env", "printenv", "cmp", "gzip", "zip", "unzip", "rsync",
+  "md5sum", "sha256sum", "vi", "vim", "printenv", "cmp", "gzip", "zip", "unzip", "rsync",
   "nproc",
 ]
 
 // Nor these, but a result could start with one, as "$ free cash flow" does.
 const english_utilities = [
   "date", "dir", "diff", "head", "tail", "less", "more", "sort", "find", "file", "stat", "tree",
-  "free", "top", "who", "which", "id", "history", "clear", "exit", "make", "touch",
+  "free", "top", "who", "which", "id", "history", "clear", "exit", "touch",
 ]
 
 // These run the program that's named next.
-const launchers = ["python", "python2", "python3", "perl", "node", "java", "sh", "bash", "sudo"]
+const launchers = [
+  "python", "python2", "python3", "perl", "node", "java", "sh", "bash", "sudo", "env", "make",
+]
 
 // A command and the lines up to the next one. `command` is "" for those before the first.
 data Step { prompt: Text = "", command: Text = "", lines: List<Text> = [] }
@@ -113,7 +115,8 @@ fn steps_of(lines: [Text]) -> List<Step> {
   for line in lines {
     if shell_prompt(line, ["$ ", "# ", "% ", "> ", "❯ "]) is some((_, command))
         and not command.is_blank()
-        and may_be_from_shell(line) {
+        and may_be_from_shell(line)
+        and not is_like_question(line) {
       steps.push(Step {
         prompt: line[..line.size + 1 - command.size].trim(),
         command: command.trim(),
@@ -124,6 +127,11 @@ fn steps_of(lines: [Text]) -> List<Step> {
   }
 
   steps
+}
+
+// "solver> ls" may well be the calculator's.
+fn is_like_question(line: Str) -> Bool {
+  line.cut_text("> ") is (name, some(_)) and name.bytes.all(byte => byte.is_letter() or byte == '_')
 }
 
 fn is_utility(name: Str) -> Bool { utilities.has(name) or english_utilities.has(name) }

@@ -20,7 +20,6 @@ const commands = [
   "df -h\nFilesystem  Size  Used\n/dev/sda1  252G  53G",
   "wc -l a.txt\n12 a.txt",
   "exit",
-  "make\nmake: Nothing to be done",
   "cd ..",
 ]
 
@@ -40,7 +39,11 @@ test "the commands around a run change nothing in its listing" (before: List<u8>
 
   // Only a results heading shows which of two programs is the calculator.
   if run.contains("Results") {
-    lines.append(["python3 plot.py\nWrote 3 files\nLast: gains.png", "qstat -u ann\n2 jobs"])
+    lines.append([
+      "python3 plot.py\nWrote 3 files\nLast: gains.png",
+      "qstat -u ann\n2 jobs",
+      "make\nmake: Nothing to be done",
+    ])
   }
 
   log = lines.map(line => prompt + line).join("\n")
@@ -74,6 +77,7 @@ test "what the calculator prints when it's run again is still compared" {
   first = "Blades [3]: _\n== Results ==\nKp = 1\n"
   (start, command, second) = each(
     ("$ ./tune\n", "./tune --loads", "Thrust = 45"),
+    ("$ ./tune\n", "make", "== Results ==\nThrust = 45"),
     ("", "./tune --loads", "Thrust = 45"),
     ("$ ./tune\n", "cat loads.in | ./tune", "Thrust = 45"),
     ("$ ./tune\n", "ls\na.txt  notes\n$ ./tune", "Thrust = 45"),
@@ -83,4 +87,8 @@ test "what the calculator prints when it's run again is still compared" {
 
   (log, release) = ("{start}{first}$ {command}\n{second}", first + second.replace("45", "15"))
   expect (log, listing(log, release)) == (log, listing(first + second, release))
+}
+
+test "an answer isn't taken for a command" {
+  expect listing("solver> ls\nKp = 1\nGo? _", "solver> _\nKp = 1\nGo? _")[0] == "s: same"
 }
