@@ -143,31 +143,33 @@ fn Habits.wordless_exchange_at(self, lines: [Text], seen: Transcript) -> Exchang
 
   // In "Blades [3]: ", the space shows that the calculator waited on that line itself, unless it
   // uses this prompt elsewhere.
-  is_habit = @marks.has(wordless.outside_brackets(prompt))
   above = Prompt.read(lines[0])
   takes_enter = above.default is not none or menus.asks_for_choice(above)
   if lines[0].ends_with(" ")
       and takes_enter
-      and not is_habit
+      and not @has_used(prompt)
       and not lines[at + 1..].any(line => line.starts_with(prompt)) {
     return none
   }
 
-  // A line like ">> 5" or "[1] 5" may be output, so it takes some sign that it was typed at.
-  is_like_output = seen.is_after_results() or prompt is "[0]" | "[1]" or prompt.ends_with("=")
-  is_word = typed.words().count() == 1
-  is_like_result =
-    seen.is_after_results() and (figures.is_status(typed) or typed != typed.lower_ascii())
-  is_called_for = (lines[0].contains("?") or offers_yes_or_no(lines[0]))
-    and @exchange_at(lines[at..], is_in_results: false) is not none
-  was_typed = ((typed == "" or is_bare_answer(typed)) and (is_habit or not is_like_output))
-    or (is_habit and is_word and not is_like_result)
-    or is_called_for
+  was_typed = @was_typed(prompt, typed, seen.is_after_results())
+    or ((lines[0].contains("?") or offers_yes_or_no(lines[0]))
+      and @exchange_at(lines[at..], is_in_results: false) is not none)
   alone = @exchange_at(lines[at..], seen.is_in_results())
   is_like_row = seen.is_after_results() and prompt.trim_start().starts_with(">")
   if not was_typed and (alone is none or (is_like_row and not @used.has_arrow_line)) { return none }
   exchange = alone else Exchange { prompt, typed, line_count: 1 }
   Exchange { ..exchange, lead_size: at, line_count: at + exchange.line_count }
+}
+
+fn Habits.has_used(self, prompt: Str) -> Bool { @marks.has(wordless.outside_brackets(prompt)) }
+
+// A line like ">> 5" or "[1] 5" may be output, so it takes some sign that it was typed at.
+fn Habits.was_typed(self, prompt: Str, typed: Str, is_after_results: Bool) -> Bool {
+  is_like_output = is_after_results or prompt is "[0]" | "[1]" or prompt.ends_with("=")
+  if typed == "" or is_bare_answer(typed) { return @has_used(prompt) or not is_like_output }
+  is_like_result = is_after_results and (figures.is_status(typed) or typed != typed.lower_ascii())
+  @has_used(prompt) and typed.words().count() == 1 and not is_like_result
 }
 
 // Whether the line is like "> 25". Its question is the line straight above, whatever that says.

@@ -210,8 +210,7 @@ pub fn row_figures(titles: [Text], line: Str) -> List<Figure>? {
   })
 }
 
-// A figure is only replaced by one with its label and its origin, which is none outside the
-// results.
+// A figure is only replaced by one with its label and its origin, if it has an origin.
 data Slot { origin: Size?, label: Label }
 
 // The last value of each figure. Those that were printed under one label with no question between

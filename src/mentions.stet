@@ -5,8 +5,7 @@ import ./units { Units }
 
 // `text` has the remaining words. `is_like_prompt` is set by units that are written as a prompt's
 // are and a heading's seldom are: "Rated power in kW", "Height, m" or "Rated rpm". `scales` has the
-// factors and powers that have no unit beside them, and so are only among the units if the text is
-// a name.
+// factors and powers that have no unit beside them, which are only units in a name.
 pub data Reading {
   text: Text = "",
   units: Units = Units {},

@@ -8,8 +8,7 @@ import ./words { Wording }
 pub data Origin { above: Text, beside: Text }
 
 // Each origin is known by its position in `all`. `latest` has the last one in each section, with
-// the title that it last followed. `owners` has the one whose results first came after each
-// heading.
+// the title that it last followed. `owners` has the first one to come after each heading.
 pub type Origins {
   all: List<Origin> = [],
   latest: Map<Text, (Size, Text)>,
@@ -22,8 +21,7 @@ pub fn Origins.new() -> Origins { Origins { latest: Map(), owners: Map() } }
 pub fn Origins.note_heading(edit self, title: Str) { @titles_since_results.push(title) }
 
 // Returns the origin of the results that are being printed in this place. Results that only follow
-// a section may well be the whole session's, so they're only its own if its counterpart had some
-// too.
+// a section may well be the whole session's, unless its counterpart had some too.
 pub fn Origins.note_results(edit self, place: Origin) -> Size {
   var owner: Size = @all.size, title = copy place.beside
   if @latest.get(place.above) is some((last, last_title)) {

@@ -39,8 +39,7 @@ pub fn power(rest: [Token]) -> Text? {
 
 const superscripts = "⁰¹²³⁴⁵⁶⁷⁸⁹⁻⁺"
 
-// Returns the number or the power that the tokens start with, in ASCII, and how many of them it
-// takes.
+// Returns the number or the power that the tokens start with, in ASCII, and its size in tokens.
 fn expression(rest: [Token]) -> (Text, Size) {
   var written = "", whole: (Text, Size) = ("", 0)
   for at, token in rest {
