@@ -117,10 +117,11 @@ fn Habits.menu_exchange_at(self, lines: [Text], seen: Transcript, is_lenient: Bo
   if is_lenient and not menus.asks_for_choice(prompt) { return none }
 
   // A numbered list among the results may be followed by a figure.
+  is_results = seen.is_after_results() or Heading.read(menu.title)?.starts_results == true
   is_asked = exchange.typed == ""
     or not menus.keys_in(exchange.typed, menu.choices).is_empty()
     or prompt.is_surely_question
-    or (wordless.is_prompt(exchange.prompt) and (has_question or not seen.is_after_results()))
+    or (wordless.is_prompt(exchange.prompt) and (has_question or not is_results))
   if is_asked {
     Exchange {
       ..exchange,

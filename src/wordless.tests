@@ -134,3 +134,8 @@ test "a question may end as a prompt does" {
   lines = "Power (kW) [5000]: \n>> _\nHeight (m) [90]: \n>> _\n{results}"
   expect typed_in(outcome_of("s", lines.replace("_", "7"), lines)) == ["7", "7"]
 }
+
+test "numbered results aren't the menu of a result that starts like such a prompt" {
+  lines = "Go? _\nSummary:\n1. Mode at 3 Hz\n2. Mode at 5 Hz\n{each("=> 45", ">> Lag 45 s")}"
+  expect outcome_of("s", lines.replace("_", "y"), lines).verdict() == :same
+}
