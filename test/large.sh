@@ -71,3 +71,16 @@ printf 'Go? '; read -r go; printf '== Results ==\nKp = 1\n'; sed s/stable/unstab
 END
 timeout 60 "$PROGRAM" replay -r sh --arg release.sh remarks.log > out || test $? = 1
 test "$(grep -c '^  missing ' out)" = 50000
+
+# Many sections have results of one name, and the release prints them in the opposite order.
+# After the summary, each section's numbered heading is a figure too.
+cat > results.sh <<'END'
+echo '== Summary =='
+for at in $(seq $1); do
+  printf '== Case %s ==\n-- Results --\nGain: %s\nThe margin is %s deg\n' $at $at $at
+done
+END
+(echo 'Go? y'; sh results.sh 20000) > cases.log
+echo "printf 'Go? '; read -r go; sh results.sh '20000 -1 1' | sed 's/Gain/The gain/'" > release.sh
+timeout 60 "$PROGRAM" replay -r sh --arg release.sh cases.log > out
+grep -q '60,000 of 60,000 figures' out
