@@ -1,7 +1,11 @@
 # Notes
 
 ## Open questions
-None.
+Should an option still reach a synonym, as "rated power" did `Nominal power`? Rule 15 comes first, so it
+doesn't. Only case, plurals and abbreviations are free.
+
+Whose is a `== Results ==` that's at the same level as the section before it? It's taken for that section's
+if the titles are counterparts (see Reading). Otherwise it's the whole session's, and a later one replaces it.
 
 ## Stated limits
 
@@ -14,6 +18,8 @@ None.
 - A menu that isn't recognized, as in `Controller [1] PI [2] PID:`. It gets the old key.
 - An answer that looks like a prompt: of `Title: kp = 3`, only the 3 is typed. And a word on the line
   after `Mode [fast]:` is taken for output, unless the recording's other answers are on that line too.
+- Two sections' results (rule 16) whose headings aren't inside those sections, as `== Results ==` after both
+  `== Filter ==` and `== Observer ==`. They're read as one printout that's worked out again.
 - A result (rule 5) like `120,240,360`, which is read as one number.
 - A remark (rule 10) in which only a symbol changes, as from ✓ to ✗.
 - A bare word (rule 10) such as `SETTLED` above a figure, or above a question if the calculator's headings
@@ -32,6 +38,11 @@ None.
 - A prompt like `$ ` or `= ` under its question, or `>> ` straight after a figure in the results. The replay
   stops there. And `Save the gains` between the results and `>> ` is both a question and a remark, so it
   can't be reworded.
+- Enter at one question, straight before another that's only a prompt like `>> `. If the recording has that
+  prompt elsewhere, the two are read as one.
+- Numbered sections with their own results, as `== Notch 2 ==`, if another one comes first. After any
+  results, such a heading is a figure too.
+- A spelling of a unit that isn't known, as `usec` or `r/min`.
 - A complaint in unusual words, as `Sorry, that's no good`. The slip and its correction are then a tie.
 - A pause beside a prompt like `Save (y/N) n`, or with stray text typed at it (rule 11). The recording and
   the release can then disagree on where the results end, and the replay stops.

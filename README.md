@@ -75,12 +75,12 @@ new name will do, and the first line that fits counts.
 
 - **`convert`** covers a question or a figure that went from the first unit to the second, in any spelling,
   and names no other unit or scale. A unit after "each" or "every" isn't covered, as in `Gain for each kW`.
-  It's never reversed or chained. The old value has to be one plain number
-  (`-1.5` or `2e3`, not `3,300`), and not from a menu. It's multiplied exactly. At a question, the product is
-  typed in preference to any `--answer`, the answer stays `unused`, and the old default is converted too. A
-  figure is compared as if it had been recorded under its new name, but keeps the precision that it was
-  printed with when its cause is sought. A heading's unit counts for all that has none of its own, so
-  `Blades` under `Geometry (m)` is converted as well.
+  It's never reversed or chained. The old value has to be one plain number (`-1.5` or `2e3`, not `3,300`),
+  and not from a menu. It's multiplied exactly. At a question, the product is typed in preference to any
+  `--answer`, the answer stays `unused`, and the old default is converted too. A figure is compared as if it
+  had been recorded under its new name, but keeps the precision that it was printed with when its cause is
+  sought. A heading's unit counts for all that has none of its own, so `Blades` under `Geometry (m)` is
+  converted as well.
 - **`separate`** says that a recorded question and a live one don't match at all, which can settle a tie.
   It can't separate a question from itself.
 - **`pair`** says that a recorded question, which is named first, is now asked as a live one, however unlike
@@ -106,10 +106,9 @@ In the results, a line of words is a remark unless it's a figure, a question, a 
 over one of those, or the shell's. `The loop is stable` is one, and so is a bare `STABLE`.
 
 Each old remark has to come back with the same words, whatever their case, spacing or punctuation, and
-the same comparison signs, or the session is different.
-A lost one is listed as `missing`. A new one is listed as `extra`, and changes
-no verdict. Remarks aren't figures, so a recording with nothing else is unchecked, and `show` doesn't
-list them.
+the same comparison signs, or the session is different. A lost one is listed as `missing`. A new one is
+listed as `extra`, and changes no verdict. Remarks aren't figures, so a recording with nothing else is
+unchecked, and `show` doesn't list them.
 
 ## Figures in sentences
 A rewording can't be told from a reversal. So **if no colon, lone equals sign or column gap sets a figure's
@@ -194,7 +193,7 @@ These rules share four gaps:
 **Answers**
 - An old answer only goes to a question in which the same units were found, and to no more than one.
   If both questions were found to end with "in" and a word, it's the same word. Units in brackets that
-  could be a default or choices, such as `[4, 8 m/s]`, are only tested.
+  could be a default or choices, such as `[4, 8 m/s]` or `[1e3 Nm]`, are only tested.
 - An answer or its product only goes to a question that's paired with its own, or whose wording was judged
   close enough. The match has to score clearly above its rivals, which are the other recorded questions of
   that round and the other live ones. A recorded question is no rival if its answer was refused, or is a
@@ -236,14 +235,15 @@ These rules share four gaps:
   unasked, no default changed, and every old figure that isn't ignored came back in its units and
   within tolerance. That arithmetic is exact. An answer is only excused if the old release refused it,
   `--ignore` matched it or it's compared as a figure.
-- "Came back" means that the release printed some figure with those units and such a value. That it's the
-  right figure is only tested, and **a figure that holds under another name isn't listed.**
+- "Came back" means that the release printed some figure with those units and such a value. If either was
+  read as a sentence, they were judged to have the same words and signs. That it's the right figure, from the
+  right section, is only tested, and **a figure that holds under another name isn't listed.**
 - A session is only the same or accepted if each old remark is ignored or has its words on some line of
   the replay. A remark is excused if it was judged to be a part of a live question, and all are if they
   were judged to be only wrapped to another width.
 - A session is called the same if the release exited with 0, took every old answer, kept its defaults
-  and printed each old figure within tolerance under its old name, and no remark was judged lost. There
-  has to be a figure, and no two may share a name.
+  and printed each old figure within tolerance under its old name, and no remark was judged lost. A
+  sentence has to keep its words too. There has to be a figure, and no two may be listed under one name.
 - A session that exited with 0 and has a figure is accepted exactly if it has a conversion, a changed
   default or a moved figure, each is covered, and nothing else keeps it from being the same. A default is
   covered exactly if a line has its name and both values. A move is only covered if a line has its name
@@ -263,6 +263,9 @@ These rules share four gaps:
   over 150 spellings of units, a unit beside any two other remarks, each way to show a default,
   look-alike menu choices, shuffled menus, 84 forms of prompt, corrected answers in several rounds, and
   printouts that mix some 40 layouts of a result.
+- Reading factors and powers, a menu's marks, a sentence's words and signs, and the question above a prompt
+  with no words, and telling the shell's output from the calculator's.
+- That each section keeps its own figures, and that they're compared with that section's in any order.
 - Which lines are remarks or pauses, when a lone capital is a default, and that a reordered menu after
   the results changes nothing.
 - That a remark has to come back as often as it was made, and not in another's place, but may be spelled

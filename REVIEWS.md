@@ -1,4 +1,5 @@
 # Reviews
+Bugs 1, 2, 3, 8, 10, 11 and 12 have since been mended.
 
 ## 2027-01-08, at 85cfbdc
 I ran some 130 pairs of a recording and a release through the built program, and logged what each release
