@@ -7,58 +7,6 @@ doesn't. Only case, plurals and abbreviations are free.
 Whose is a `== Results ==` that's at the same level as the section before it? It's taken for that section's
 if the titles are counterparts (see Reading). Otherwise it's the whole session's, and a later one replaces it.
 
-## Stated limits
-
-**These give no warning, and a session can be called the same.**
-- Units (rule 1) that are only in a line of help, in a table's titles that are one space apart, or are
-  unknown and in the middle of a name. An answer to `Delay in samples before braking` is typed at
-  `Delay in cycles before braking`, and one to `Height m above ground` at `Height above ground`.
-- A default (rule 3) like `[1-3]` or `Mode, default fast:`. Enter is pressed, and a change is missed.
-  One like `[5,000]` or `[fast/slow]` is typed just as it's shown.
-- A menu that isn't recognized, as in `Controller [1] PI [2] PID:`. It gets the old key.
-- An answer that looks like a prompt: of `Title: kp = 3`, only the 3 is typed. And a word on the line
-  after `Mode [fast]:` is taken for output, unless the recording's other answers are on that line too.
-- Two sections' results (rule 16) whose headings aren't inside those sections, as `== Results ==` after both
-  `== Filter ==` and `== Observer ==`. They're read as one printout that's worked out again.
-- A result (rule 5) like `120,240,360`, which is read as one number.
-- A remark (rule 10) in which only a symbol changes, as from ✓ to ✗.
-- A bare word (rule 10) such as `SETTLED` above a figure, or above a question if the calculator's headings
-  are in capitals too. It's a heading, so another word in its place is a renamed one. Only known opposites,
-  such as stable and unstable or converged and diverged, are noticed, and not above an ignored figure.
-- `Turbulence class [A]:` (rule 3) in a recording that has lost the space after its colon. It's read as a
-  heading, like `Currents [A]:`, so `[B]` is a new question and takes its default.
-
-**These leave a session different or unchecked when it needn't be.**
-- A default like `<0.7>` that changes, or a word for a default where a number was typed. The
-  old answer isn't used.
-- A prompt like `Blades:3`, or one like `Save as: out` straight after the results. The replay stops
-  there, unless `--answer` covers it.
-- A result like `Stable? yes` or `Margin (45): ok`, which is read as a question. So is `Thrust: 5` under
-  a second heading, in all but the last round. And a line of some 300 KB isn't read alike on both sides.
-- A prompt like `$ ` or `= ` under its question, or `>> ` straight after a figure in the results. The replay
-  stops there. And `Save the gains` between the results and `>> ` is both a question and a remark, so it
-  can't be reworded.
-- Enter at one question, straight before another that's only a prompt like `>> `. If the recording has that
-  prompt elsewhere, the two are read as one.
-- Numbered sections with their own results, as `== Notch 2 ==`, if another one comes first. After any
-  results, such a heading is a figure too.
-- A spelling of a unit that isn't known, as `usec` or `r/min`.
-- A complaint in unusual words, as `Sorry, that's no good`. The slip and its correction are then a tie.
-- A pause beside a prompt like `Save (y/N) n`, or with stray text typed at it (rule 11). The recording and
-  the release can then disagree on where the results end, and the replay stops.
-- The output of a command that isn't known, as in `$ qstat`, since `$ thousands` could be a result. It's
-  read as the calculator's.
-- An unusual shell prompt after the results, or a menu there whose keys don't start at 0, 1 or a.
-  Their lines are taken for remarks, which `--ignore` can leave out.
-- `Class [A]:` that's separated from its best match under the name `Class (A)`. It's still in amperes for
-  the next best, unless a second line separates it as `Class`.
-- `Class [A]:` whose old answer goes to another question by a `pair`. It's then in amperes and has no
-  default, so the replay stops there, unless `--answer` covers it.
-
-**Renamed rows whose names have no numbers are slow to pair.** 2,000 take 3 s, and the time grows with
-the square. `--timeout` doesn't cover that. Each moved figure is also set against each `accept move` line,
-so 50,000 of both take 13 s.
-
 ## Rules that must always hold
 1. An old answer is never typed at a question that names other units, wherever in the question they
    stand and however alike the other words are. Only its product may be (rule 12).

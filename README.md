@@ -50,7 +50,7 @@ was typed, so check how one of yours is read before you trust a replay:
 
     tmp/main show demo/sessions/2023-north-bank.txt
 
-NOTES.md lists the layouts that are known to be misread.
+LIMITS.md lists the layouts that are known to be misread.
 
 **Read the list of rewordings in the summary,** even if every session is the same. One changed word in a
 long question can pass as a rewording, so the answer to `Tower notch filter depth` is typed at
@@ -118,9 +118,6 @@ number apart, it only matches a figure with the same words and comparison signs.
 A row of dots is a column gap, but spaces after a sign aren't. `--rename` follows a harmless rewording of
 the words before the number.
 
-The rule's limit is that a name whose number is set apart may still be reworded. So
-`Peak rotor thrust within the limit: 800 kN` holds against `Peak rotor thrust exceeds the limit: 800 kN`.
-
 ## How units are read
 A unit that the program knows (see src/units.stet) counts wherever it stands in a question or a
 figure's name. It's listed in its standard spelling after the remaining words, so
@@ -144,21 +141,7 @@ too, and `--rename` doesn't bridge it.
 
 A factor or a power is a part of the units, as in `(1e3 Nm)`, `(×10³ kg)`, `(rpm/10)` or `(deg s⁻²)`, though
 it's listed among the words. `[1e3 Nm]` could also be a default, so an answer that was typed doesn't go
-between that and `[Nm]` or `[1e6 Nm]`.
-
-These rules have limits:
-- A factor has to be written the same way, so `(1e3 Nm)` doesn't answer `(10^3 Nm)`. After a word like
-  "at" or "max", a number is an amount and not a factor.
-- Some things are always taken as words: "cut in", "Min" with a capital, `(min 2)`, a name of one word
-  such as `K` or `T_s`, "in" before a word, and "second" before a word unless it follows a number.
-- It can see a unit that isn't there. `Order of filter A` is read as amperes, and `Polynomial degree`
-  as degrees. Such a question gets its answer while it's unchanged, but a rewording may be withheld.
-- It can miss one. `Height m above ground` is read as having none, so it doesn't answer
-  `Height (m) above ground`, and does answer `Height above ground`.
-- **Units that are named only in a line of help text aren't seen,** so a change there withholds nothing.
-- Otherwise a unit that isn't known only counts if it's alone in round or square brackets, and not
-  in a heading. `Height [furlongs]:` could be a default, so its answer still goes to `Height:`.
-- A symbol in the wrong case or in the plural, such as `kVAr` or `lbs`, has to be written the same way.
+between that and `[Nm]` or `[1e6 Nm]`. After a word like "at" or "max", a number is an amount and not a factor.
 
 ## How defaults are read
 A default counts if it's marked on a menu, or is in round or square brackets, as in `[0.7]`, `[Y/n]`,
@@ -183,7 +166,7 @@ default, and `Rated current [A]: 1200` is in amperes.
 ## What's proved
 These rules share four gaps:
 - They start from the questions, answers, figures and remarks as they were read off the screen. **A
-  misreading would pass them all,** and reading is only tested. REVIEWS.md has misreadings that let a
+  misreading would pass them all,** and reading is only tested. LIMITS.md has misreadings that let a
   changed result be called the same.
 - They cover a session's last run. If a later question turns out to be a rival, the release is run again.
   **The abandoned run may have had an answer at the wrong question,** and the listing doesn't show that.

@@ -110,7 +110,7 @@ test "each round gets the answer that the old release went on with" (first: u8, 
 
   expect (log, typed_at(log, release)) == (log, expected)
 
-  // "Thrust: 2" may be an answer, and only the last round's is found to be a figure. See NOTES.md.
+  // "Thrust: 2" may be an answer, and only the last round's is found to be a figure. See LIMITS.md.
   has_unused = report.ends_with(": 2") and expected.size > 1
   expect (log, outcome_of("s", log, release).verdict())
     == (log, if has_unused { :different } else { :same })
