@@ -1,36 +1,31 @@
 # Notes
 
 ## Open questions
-Should an option still reach a synonym, as "rated power" did `Nominal power`? Rule 15 comes first, so it
-doesn't. Only case, plurals and abbreviations are free.
-
-Whose is a `== Results ==` that's at the same level as the section before it? It's taken for that section's
-if the titles are counterparts (see Reading). Otherwise it's the whole session's, and a later one replaces it.
+There are none.
 
 ## Rules that must always hold
-1. An old answer is never typed at a question that names other units, wherever in the question they
-   stand and however alike the other words are. Only its product may be (rule 12).
+LIMITS.md lists the layouts that are known to be misread, and so can get past these.
+
+1. A value never crosses to other units: an old answer isn't typed there, and a figure doesn't hold there,
+   wherever in the name the units stand and however alike the other words are. Only its product may, by a
+   `convert` line for those units, multiplied exactly.
 2. An old answer is never typed on a guess: not when two recorded questions match a live one about
    equally well, and no result rests on one that two live questions match about equally well.
 3. Where the old session accepted a default, the old value or its product is typed, and a changed
    default is reported.
 4. Every recorded answer is listed once, as used or unused, and none is used or converted twice.
-5. A session is only called the same if it ran to its end and every old figure came back within
-   tolerance.
-6. Every difference is in exactly one group of the summary.
-7. No release is left running, and one that hangs can't hold up the other sessions.
-8. A figure never holds against one in other units. Only its product may (rule 12).
-9. A question that hasn't changed, or only spells its unit another way, still gets its old answer.
-10. A session is never called the same if a remark in its old results is gone, unless it's ignored.
-11. No change to this program makes a session stop being the same against an unchanged release, unless
-    a remark changes from run to run, as a date does. Then rule 10 comes first.
-12. A value only reaches other units by a `convert` line for those units, multiplied exactly.
-13. A session is only accepted if it ran to its end, and a line covers every change that would make it
-    different.
-14. A `pair` line changes no answer and no verdict in a session that lacks either of its questions.
-15. An option never applies to a question, figure or remark that lacks one of its words.
-16. No figure goes uncompared because another section has one of the same name.
-17. No change to this program stops a result of the calculator's from being compared.
+5. A session is only called the same if it ran to its end, every old figure came back within tolerance,
+   and no remark in its old results is gone, apart from what's ignored. It's only accepted if it ran to its
+   end, and a line covers every change that would make it different.
+6. No figure goes uncompared because another section has one of the same name. But `== Results ==` after
+   unrelated headings of its own level is the whole session's, so there the later figure replaces the earlier.
+7. A question that hasn't changed, or only spells its unit another way, still gets its old answer.
+8. Outside the stated limits, a session that has a figure is the same against an unchanged release. If a
+   result changes from run to run, as a date does, rule 5 comes first.
+9. An option never applies to a question, figure or remark that lacks one of its words, even if it has a synonym.
+10. A `pair` line changes no answer and no verdict in a session that lacks either of its questions.
+11. Every difference is in exactly one group of the summary.
+12. No release is left running, and one that hangs can't hold up the other sessions.
 
 ## Other rules
 **Reading**
@@ -77,7 +72,8 @@ if the titles are counterparts (see Reading). Otherwise it's the whole session's
 - A remark may move, be wrapped to another width or come back as a heading. But two that change places
   between headings or rounds are both lost. `--rename` doesn't apply to a remark's words.
 - A comparison sign counts as a word. `<=` and `≤` are one sign, and `<` is another. If a recording has no
-  figure, a remark with `<=`, `>=` or `!=` counts as one too (rule 11). An item's number doesn't.
+  figure, a remark with `<=`, `>=` or `!=` counts as one too (rule 8).
+- A list item's number isn't among its remark's words.
 - Between the results and a question, a line in capitals, between stars, after an arrow, above a rule or
   with a word like "stable" or "failed" is a remark, and not that question's heading. A list there is
   remarks too, unless the prompt is like `Choice:` or was answered from the list.
@@ -85,8 +81,7 @@ if the titles are counterparts (see Reading). Otherwise it's the whole session's
   isn't a remark either.
 
 **Answering**
-- Spellings of one unit are the same, and an unknown word in brackets counts as a unit. Units that appear
-  or disappear count as different.
+- An unknown word in brackets counts as a unit. Units that appear or disappear count as different.
 - A name still ends with "in" and a word if brackets follow, unless they have a known unit. The word's
   case doesn't matter if it has four letters or more and doesn't start with M. "Cut in" doesn't count.
 - What scales a unit, such as "thousands", "x 1000" or "for each", has to be the same too.
@@ -111,7 +106,7 @@ if the titles are counterparts (see Reading). Otherwise it's the whole session's
   turbine" names none. If one really moved, `--rename Rotor=Generator` follows a whole section, and
   `--rename "Rated power=Generator rated power"` just that one.
 - Before a number, `<` and `>` mean "below" and "above", so one never matches the other.
-- If the release asks a question again in the same round, the session stops.
+- If the release asks a question again in the same round, the session stops, even if it got a product.
 - A prompt that only says to press Enter to do something gets Enter, and isn't listed. It's a question
   if it offers a value or another key, as "to use PID" and ", q to quit" do, or if the old session typed
   an answer there. One that looks like a question, as `Press [Enter] to plot:` does, ends the results
@@ -124,20 +119,18 @@ if the titles are counterparts (see Reading). Otherwise it's the whole session's
   it, with no escape. A comment can't follow a decision. A factor or a percentage is a plain number.
 - `convert` also takes a unit that isn't known, if the listing has it in a name's closing brackets or
   after a closing "in". `"-"` stands for no unit. A line from a unit to itself covers nothing.
-- The unit that's listed after a name is taken for its value's, even if it comes from a heading or is
-  mentioned in passing. One that follows a number or is in a table's first column is another unit, so
-  `Power at 12 m/s (kW)` isn't converted. Nor is `Delay in samples` under a heading that has units.
-- A choice from a menu isn't converted, even if its text is a number. A product isn't typed if it's a key
-  or a choice on the new menu.
+- The unit that's listed after a name is taken for its value's, even if it's mentioned in passing. One that
+  follows a number or is in a table's first column is another unit, so `Power at 12 m/s (kW)` isn't
+  converted. Nor is `Delay in samples` under a heading that has units.
+- A product isn't typed if it's a key or a choice on the new menu.
 - An old default that isn't a plain number is reported as it was shown. At a converted question it always
   counts as changed if it has a digit, as `5,000` does.
-- If a question is asked again after its product was typed, the session stops.
 - `--tolerance-for` goes by a converted figure's new name, and an amount is in the new unit.
-- Neither `separate` nor `pair` applies to figures. A line's questions have met if one is in a recording
-  and the release asked the other in that session, however unlike they are, and whatever was typed.
+- The questions of a `separate` or a `pair` have met if one is in a recording and the release asked the
+  other in that session, however unlike they are, and whatever was typed.
 - A line that separates or pairs a question with itself does nothing, and is listed as not needed.
 - A question may be in several `pair` lines, and a line may be repeated.
-- The rules that must always hold outrank a `pair`. So it can't swap two unchanged names (rule 9), cross
+- The rules that must always hold outrank a `pair`. So it can't swap two unchanged names (rule 7), cross
   units (rule 1) or win against another `pair` (rule 2).
 - A `pair` overrides opposites and headings. But as with any rewording, a yes or no doesn't go where the
   default is a number, nor the other way around.
@@ -159,7 +152,7 @@ if the titles are counterparts (see Reading). Otherwise it's the whole session's
 **Causes**
 - A moved figure is put down to the first of these that fits: rounding, an old answer that didn't reach
   the release, a new question or an answer that exactly the moved sessions share, or the calculation.
-- A converted figure keeps the precision that it was printed with: its last digit's worth, times the
-  factor. So 5270 kW to 5.3 MW is rounding, as is 5.3 MW to 5270 kW, but 5000 kW to 5.3 MW isn't.
+- A converted figure's precision is its last digit's worth, times the factor. So 5270 kW to 5.3 MW is
+  rounding, as is 5.3 MW to 5270 kW, but 5000 kW to 5.3 MW isn't.
 - A changed default or a converted answer is never given as the cause of a move.
 - An accepted move still counts as a move when the cause is sought for other sessions.
