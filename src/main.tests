@@ -1572,3 +1572,206 @@ test "what ls printed isn't a figure" with scenarios {
     expect replayed(log) == CommandResult { exit_code: 0, stdout }
   })
 }
+
+const corrected_session = "== Rotor ==\nDiameter (metres) [120]: 12b\nInvalid number, try again\n"
+  + "Diameter (metres) [120]: 126\nBlades [3]: \n== Results ==\nWind (m/s)  Pitch (deg)\n"
+  + "12  4.0\n16  12.0"
+
+test "show lists a refused answer and a table's cells" with scenarios {
+  stdout = """
+    answer  Rotor / Diameter (m) = 12b
+    answer  Rotor / Diameter (m) = 126
+    answer  Rotor / Blades = 3 (the old default)
+    figure  Results / Pitch at Wind 12 m/s (deg) = 4.0
+    figure  Results / Pitch at Wind 16 m/s (deg) = 12.0
+
+    """
+  with_tool(() => {
+    scenarios.write_file("old.txt", corrected_session)
+    expect run_command("show old.txt") == CommandResult { exit_code: 0, stdout }
+  })
+}
+
+test "a refused answer is unused, and a table's rows are compared in any order" with scenarios {
+  release = """
+    == Rotor ==
+    Blades [3]: _
+    Diameter (m) [120]: _
+    == Results ==
+    Wind (m/s)  Pitch (deg)
+    16  12.0
+    12  5.0
+    """
+  stdout = """
+    old.txt: different
+      unused   Rotor / Diameter (m) = 12b
+                 the old release refused it
+      used     Rotor / Diameter (m) = 126
+      used     Rotor / Blades = 3 (the old default)
+      moved    Results / Pitch at Wind 12 m/s (deg) = 4.0, now 5.0 (+25.0%)
+      held     1 of 2 figures
+
+    Differences by likely cause
+
+    1. The calculation changed
+       - Results / Pitch at Wind 12 m/s (deg) moved by +25.0% (1 session)
+       in old.txt
+
+    1 session: 0 same, 1 different, 0 unchecked
+
+    """
+  with_tool(() => {
+    Exec.register("tune", script_of(release))
+    expect replayed(corrected_session) == CommandResult { exit_code: 1, stdout }
+    expect Exec.stdin_of(0) == "3\r126\r"
+  })
+}
+
+test "a figure's own tolerance takes the place of the general one" with scenarios {
+  log = "Blades [3]: 3\n== Results ==\nGain: 1.00\nPhase margin: 50.0 deg"
+  release = "Blades [3]: _\n== Results ==\nGain: 1.02\nPhase margin: 50.6 deg"
+  stdout = """
+    old.txt: different
+      used     Blades = 3
+      moved    Results / Phase margin (deg) = 50.0, now 50.6 (+1.2%)
+      held     1 of 2 figures
+
+    Differences by likely cause
+
+    1. The calculation changed
+       - Results / Phase margin (deg) moved by +1.2% (1 session)
+       in old.txt
+
+    1 session: 0 same, 1 different, 0 unchecked
+
+    """
+  with_tool(() => {
+    Exec.register("tune", script_of(release))
+    expect replayed(log, "--tolerance 2% --tolerance-for 'phase margin=0.5'")
+      == CommandResult { exit_code: 1, stdout }
+  })
+}
+
+test "a renamed question is listed under its new name" with scenarios {
+  log = "Zeta [0.7]: 0.6\n== Results ==\nKappa: 0.6"
+  release = "Damping [0.7]: _\n== Results ==\nGain: 0.6"
+  stdout = """
+    old.txt: same
+      used     Damping = 0.6
+      held     1 of 1 figure
+
+    1 session: 1 same, 0 different, 0 unchecked
+
+    """
+  with_tool(() => {
+    Exec.register("tune", script_of(release))
+    expect replayed(log, "--rename Zeta=Damping --rename Kappa=Gain")
+      == CommandResult { exit_code: 0, stdout }
+    expect Exec.stdin_of(0) == "0.6\r"
+  })
+}
+
+test "a folder stands for the files in and below it that aren't hidden" with scenarios {
+  lines = "Damping [0.7]: _\n== Results ==\nGain: @"
+  stdout = """
+    logs/2021/a.txt: same
+      used     Damping = 0.5
+      held     1 of 1 figure
+
+    logs/b.txt: same
+      used     Damping = 0.6
+      held     1 of 1 figure
+
+    2 sessions: 2 same, 0 different, 0 unchecked
+
+    """
+  with_tool(() => {
+    scenarios.write_file("logs/2021/a.txt", lines.replace("_", "0.5").replace("@", "0.5"))
+    scenarios.write_file("logs/b.txt", lines.replace("_", "0.6").replace("@", "0.6"))
+    scenarios.write_file("logs/.draft.txt", "Damping [0.7]: 9")
+    Exec.register("tune", script_of(lines.replace("@", "0.6")))
+    Exec.register_once("tune", script_of(lines.replace("@", "0.5")))
+    expect run_command("replay -r tune --jobs 2 logs") == CommandResult { exit_code: 0, stdout }
+  })
+}
+
+test "each of two rounds gets its own answers" with scenarios {
+  log = "Damping [0.7]: 0.5\n== Results ==\nGain: 0.5\nRun again? [y/N] y\nDamping [0.7]: 0.9\n"
+    + "== Results ==\nGain: 0.9\nRun again? [y/N] "
+  release = """
+    Damping [0.7]: _
+    == Results ==
+    Gain: 0.5
+    Run again? [y/N] _
+    Damping [0.7]: _
+    == Results ==
+    Gain: 0.9
+    Run again? [y/N] _
+    """
+  stdout = """
+    old.txt: same
+      used     Damping = 0.5
+      used     Run again = y
+      used     Damping = 0.9
+      used     Run again = n (the old default)
+      held     1 of 1 figure
+
+    1 session: 1 same, 0 different, 0 unchecked
+
+    """
+  with_tool(() => {
+    Exec.register("tune", script_of(release))
+    expect replayed(log) == CommandResult { exit_code: 0, stdout }
+    expect Exec.stdin_of(0) == "0.5\ry\r0.9\rn\r"
+  })
+}
+
+test "a release that fails is unchecked, and its last line is quoted" with scenarios {
+  log = "Blades [3]: 2\nDamping [0.7]: 0.6\n== Results ==\nGain: 0.6"
+  release = "Blades [3]: _\nSolver crashed"
+  stdout = """
+    old.txt: unchecked
+      used     Blades = 2
+      unused   Damping = 0.6
+                 the replay didn't get that far
+      stopped  the release exited with code 4
+                 its last line was "Solver crashed"
+
+    Differences by likely cause
+
+    1. The replay broke off: the release exited with code 4
+       - its last line was "Solver crashed" (1 session)
+       in old.txt
+
+    1 session: 0 same, 0 different, 1 unchecked
+
+    """
+  with_tool(() => {
+    Exec.register("tune", Script { ..script_of(release), code: 4 })
+    expect replayed(log) == CommandResult { exit_code: 3, stdout }
+  })
+}
+
+test "a release that hangs is unchecked" with scenarios {
+  log = "Damping [0.7]: 0.6\n== Results ==\nGain: 0.6"
+  stdout = """
+    old.txt: unchecked
+      unused   Damping = 0.6
+                 the replay didn't get that far
+      stopped  the release ran out of time
+                 it gave no message
+
+    Differences by likely cause
+
+    1. The replay broke off: the release ran out of time
+       - it gave no message (1 session)
+       in old.txt
+
+    1 session: 0 same, 0 different, 1 unchecked
+
+    """
+  with_tool(() => {
+    Exec.register("tune", Script { steps: [:sleep(30s)] })
+    expect replayed(log, "--timeout 1s") == CommandResult { exit_code: 3, stdout }
+  })
+}
