@@ -158,7 +158,7 @@ fn run(action: Action) -> u8 {
   }
 }
 
-fn main() -> u8 {
+pub fn main() -> u8 {
   action = cli.read<Action>("reprise") catch e { return cli.report(e) }
   run(action) catch e { io.report(2, "reprise: {e}") }
 }

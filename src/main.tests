@@ -1,6 +1,7 @@
 // These tests run the real main on a simulated machine.
-import exec { Script, ScriptStep }
-import server/scenarios { CommandResult, run_command }
+import exec { Script }
+import server/scenarios { CommandResult, run_command, write_file }
+import ./machine { ask, run_replay, run_with_decisions, script_of, with_tool }
 
 const session = """
   == Rotor ==
@@ -10,25 +11,19 @@ const session = """
   Gain: 0.52 s
   """
 
-fn with_tool(scene: fn()) {
-  scenarios.run(
-    main,
-    autostart: false,
-    files: [
-      ("old.log", session),
-      ("all/2019/a.log", session),
-      ("all/b.log", session.replace("126", "154").replace("0.52", "0.53")),
-      ("all/c.log", "Blades: 3"),
-      ("all/.git/config", "bare = false"),
-      ("none/.keep", ""),
-      ("greek.log", session.replace("Damping ratio", "Zeta").replace("Gain", "Kappa")),
-      ("feet.log", session.replace("Rotor diameter (m)", "Span (ft)")),
-    ],
-    scene,
-  )
+fn with_sessions(scene: fn()) {
+  with_tool(() => {
+    write_file("old.log", session)
+    write_file("all/2019/a.log", session)
+    write_file("all/b.log", session.replace("126", "154").replace("0.52", "0.53"))
+    write_file("all/c.log", "Blades: 3")
+    write_file("all/.git/config", "bare = false")
+    write_file("none/.keep", "")
+    write_file("greek.log", session.replace("Damping ratio", "Zeta").replace("Gain", "Kappa"))
+    write_file("feet.log", session.replace("Rotor diameter (m)", "Span (ft)"))
+    scene()
+  })
 }
-
-fn ask(prompt: Str) -> List<ScriptStep> { [:stdout(prompt), :read_until("\r"), :stdout("\r\n")] }
 
 // It takes ten seconds, and always gives the same gain.
 fn calculator() -> Script {
@@ -43,7 +38,7 @@ fn verdicts(result: CommandResult) -> List<Text> {
 }
 
 test "show prints how a recording is read" with scenarios {
-  with_tool(() => {
+  with_sessions(() => {
     expect run_command("show old.log").stdout.lines() == [
       "answer  Rotor / Rotor diameter (m) = 126",
       "answer  Rotor / Damping ratio = 0.7 (the old default)",
@@ -55,7 +50,7 @@ test "show prints how a recording is read" with scenarios {
 }
 
 test "a session is replayed against the release" with scenarios {
-  with_tool(() => {
+  with_sessions(() => {
     Exec.register("tune", calculator())
     result = run_command("replay --release tune old.log")
     expect result.exit_code == 0 and Exec.stdin_of(0) == "0.7\r126\r"
@@ -64,7 +59,7 @@ test "a session is replayed against the release" with scenarios {
 }
 
 test "a folder's sessions run at the same time, and are listed in order" with scenarios {
-  with_tool(() => {
+  with_sessions(() => {
     Exec.register("tune", calculator())
     start = Clock.monotonic()
     result = run_command("replay -r tune --jobs 3 all/")
@@ -91,14 +86,14 @@ test "options set the tolerance and the limits" with scenarios {
     ("--jobs 0", 2),
   )
 
-  with_tool(() => {
+  with_sessions(() => {
     Exec.register("tune", calculator())
     expect run_command("replay -r tune all/b.log {options}".trim()).exit_code == exit_code
   })
 }
 
 test "a supplied value is only typed where there's no old answer" with scenarios {
-  with_tool(() => {
+  with_sessions(() => {
     Exec.register("tune", calculator())
     result = run_command(
       "replay -r tune --answer diameter=80 --answer rotor=90 --answer damping=1 old.log all/c.log"
@@ -110,7 +105,7 @@ test "a supplied value is only typed where there's no old answer" with scenarios
 }
 
 test "a rename bridges a rewording, but not a change of units" with scenarios {
-  with_tool(() => {
+  with_sessions(() => {
     Exec.register("tune", calculator())
     renames = "--rename Zeta=Damping --rename Kappa=Gain --rename Span=Diameter"
     expect run_command("replay -r tune greek.log").exit_code == 1
@@ -121,7 +116,7 @@ test "a rename bridges a rewording, but not a change of units" with scenarios {
 }
 
 test "nothing is run if a recording is missing" with scenarios {
-  with_tool(() => {
+  with_sessions(() => {
     Exec.register("tune", calculator())
     expect run_command("replay -r tune old.log x").exit_code == 2
     expect run_command("replay -r tune old.log none")
@@ -131,262 +126,255 @@ test "nothing is run if a recording is missing" with scenarios {
 }
 
 test "a release that can't be started is an error, and not a verdict" with scenarios {
-  with_tool(() => {
+  with_sessions(() => {
     Exec.only_scripts = true
     result = run_command("replay -r tune all")
     expect result.exit_code == 2 and result.stdout == ""
   })
 }
 
-// A release that asks these questions and then prints one figure.
-fn asking(prompts: [Text], figure: Str) -> Script {
-  questions = prompts.flat_map(prompt => ask(prompt))
-  Script { steps: questions + [:stdout("== Results ==\r\n{figure}\r\n")] }
-}
-
 test "a unit beside a word in brackets counts" with scenarios {
+  log = """
+    Rated power (kW electrical) [5000]: 3300
+    == Results ==
+    Power demand = 3.3 MW
+    """
+  release = """
+    Rated power (MW electrical) [5]: _
+    == Results ==
+    Power demand = 5 MW
+    """
+  stdout = """
+    old.txt: different
+      unused   Rated power electrical (kW) = 3300
+                 the units differ in "Rated power electrical (MW)"
+      withheld Rated power electrical (MW) = 5 (the release's default)
+      moved    Results / Power demand (MW) = 3.3, now 5 (+51.5%)
+      held     0 of 1 figure
+
+    Differences by likely cause
+
+    1. The units changed in "Rated power electrical (MW)"
+       - the answer to "Rated power electrical (kW)" was withheld, and the release's default was taken (1 session)
+       - Results / Power demand (MW) moved by +51.5% (1 session)
+       in old.txt
+
+    1 session: 0 same, 1 different, 0 unchecked
+
+    """
   with_tool(() => {
-    log = """
-      Rated power (kW electrical) [5000]: 3300
-      == Results ==
-      Power demand = 3.3 MW
-      """
-    prompts: List<Text> = ["Rated power (MW electrical) [5]: "]
-    stdout = """
-      old.txt: different
-        unused   Rated power electrical (kW) = 3300
-                   the units differ in "Rated power electrical (MW)"
-        withheld Rated power electrical (MW) = 5 (the release's default)
-        moved    Results / Power demand (MW) = 3.3, now 5 (+51.5%)
-        held     0 of 1 figure
-
-      Differences by likely cause
-
-      1. The units changed in "Rated power electrical (MW)"
-         - the answer to "Rated power electrical (kW)" was withheld, and the release's default was taken (1 session)
-         - Results / Power demand (MW) moved by +51.5% (1 session)
-         in old.txt
-
-      1 session: 0 same, 1 different, 0 unchecked
-
-      """
-    scenarios.write_file("old.txt", log)
-    Exec.register("tune", asking(prompts, "Power demand = 5 MW"))
-    result = run_command("replay -r tune old.txt")
+    Exec.register("tune", script_of(release))
+    result = run_replay(log)
     expect Exec.stdin_of(0) == "\r"
     expect result == CommandResult { exit_code: 1, stdout }
   })
 }
 
 test "a unit in the middle of a sentence counts" with scenarios {
+  log = """
+    Enter the delay in seconds before the pitch brake engages [1]: 0.2
+    == Results ==
+    Kp = 1.5
+    """
+  release = """
+    Enter the delay in milliseconds before the pitch brake engages [1]: _
+    == Results ==
+    Kp = 1.5
+    """
+  stdout = """
+    old.txt: different
+      unused   Enter the delay before the pitch brake engages (s) = 0.2
+                 the units differ in "Enter the delay before the pitch brake engages (ms)"
+      withheld Enter the delay before the pitch brake engages (ms) = 1 (the release's default)
+      held     1 of 1 figure
+
+    Differences by likely cause
+
+    1. The units changed in "Enter the delay before the pitch brake engages (ms)"
+       - the answer to "Enter the delay before the pitch brake engages (s)" was withheld, and the release's default was taken (1 session)
+       in old.txt
+
+    1 session: 0 same, 1 different, 0 unchecked
+
+    """
   with_tool(() => {
-    log = """
-      Enter the delay in seconds before the pitch brake engages [1]: 0.2
-      == Results ==
-      Kp = 1.5
-      """
-    prompts: List<Text> = ["Enter the delay in milliseconds before the pitch brake engages [1]: "]
-    stdout = """
-      old.txt: different
-        unused   Enter the delay before the pitch brake engages (s) = 0.2
-                   the units differ in "Enter the delay before the pitch brake engages (ms)"
-        withheld Enter the delay before the pitch brake engages (ms) = 1 (the release's default)
-        held     1 of 1 figure
-
-      Differences by likely cause
-
-      1. The units changed in "Enter the delay before the pitch brake engages (ms)"
-         - the answer to "Enter the delay before the pitch brake engages (s)" was withheld, and the release's default was taken (1 session)
-         in old.txt
-
-      1 session: 0 same, 1 different, 0 unchecked
-
-      """
-    scenarios.write_file("old.txt", log)
-    Exec.register("tune", asking(prompts, "Kp = 1.5"))
-    result = run_command("replay -r tune old.txt")
+    Exec.register("tune", script_of(release))
+    result = run_replay(log)
     expect Exec.stdin_of(0) == "\r"
     expect result == CommandResult { exit_code: 1, stdout }
   })
 }
 
 test "a unit after a dash or in angle brackets counts" with scenarios {
+  log = """
+    Minimum blade pitch angle - degrees [0]: 2
+    Maximum generator torque <Nm> [47000]:
+    == Results ==
+    Kp = 1.5
+    """
+  release = """
+    Minimum blade pitch angle - radians [0]: _
+    Maximum generator torque <kNm> [47]: _
+    == Results ==
+    Kp = 1.5
+    """
+  stdout = """
+    old.txt: different
+      unused   Minimum blade pitch angle (deg) = 2
+                 the units differ in "Minimum blade pitch angle (rad)"
+      unused   Maximum generator torque (N·m) = 47000 (the old default)
+                 the units differ in "Maximum generator torque (kN·m)"
+      withheld Minimum blade pitch angle (rad) = 0 (the release's default)
+      withheld Maximum generator torque (kN·m) = 47 (the release's default)
+      held     1 of 1 figure
+
+    Differences by likely cause
+
+    1. The units changed in "Minimum blade pitch angle (rad)"
+       - the answer to "Minimum blade pitch angle (deg)" was withheld, and the release's default was taken (1 session)
+       in old.txt
+
+    2. The units changed in "Maximum generator torque (kN·m)"
+       - the answer to "Maximum generator torque (N·m)" was withheld, and the release's default was taken (1 session)
+       in old.txt
+
+    1 session: 0 same, 1 different, 0 unchecked
+
+    """
   with_tool(() => {
-    log = """
-      Minimum blade pitch angle - degrees [0]: 2
-      Maximum generator torque <Nm> [47000]:
-      == Results ==
-      Kp = 1.5
-      """
-    prompts: List<Text> = [
-      "Minimum blade pitch angle - radians [0]: ",
-      "Maximum generator torque <kNm> [47]: ",
-    ]
-    stdout = """
-      old.txt: different
-        unused   Minimum blade pitch angle (deg) = 2
-                   the units differ in "Minimum blade pitch angle (rad)"
-        unused   Maximum generator torque (N·m) = 47000 (the old default)
-                   the units differ in "Maximum generator torque (kN·m)"
-        withheld Minimum blade pitch angle (rad) = 0 (the release's default)
-        withheld Maximum generator torque (kN·m) = 47 (the release's default)
-        held     1 of 1 figure
-
-      Differences by likely cause
-
-      1. The units changed in "Minimum blade pitch angle (rad)"
-         - the answer to "Minimum blade pitch angle (deg)" was withheld, and the release's default was taken (1 session)
-         in old.txt
-
-      2. The units changed in "Maximum generator torque (kN·m)"
-         - the answer to "Maximum generator torque (N·m)" was withheld, and the release's default was taken (1 session)
-         in old.txt
-
-      1 session: 0 same, 1 different, 0 unchecked
-
-      """
-    scenarios.write_file("old.txt", log)
-    Exec.register("tune", asking(prompts, "Kp = 1.5"))
-    result = run_command("replay -r tune old.txt")
+    Exec.register("tune", script_of(release))
+    result = run_replay(log)
     expect Exec.stdin_of(0) == "\r\r"
     expect result == CommandResult { exit_code: 1, stdout }
   })
 }
 
 test "a supplied value is typed where the units differ" with scenarios {
+  log = """
+    Rated power (kW electrical) [5000]: 3300
+    == Results ==
+    Power demand = 3.3 MW
+    """
+  release = """
+    Rated power (MW electrical) [5]: _
+    == Results ==
+    Power demand = 3.3 MW
+    """
+  stdout = """
+    old.txt: different
+      unused   Rated power electrical (kW) = 3300
+                 the units differ in "Rated power electrical (MW)"
+      withheld Rated power electrical (MW) = 3.3 (from --answer)
+      held     1 of 1 figure
+
+    Differences by likely cause
+
+    1. The units changed in "Rated power electrical (MW)"
+       - the answer to "Rated power electrical (kW)" was withheld, and 3.3 was entered from --answer (1 session)
+       in old.txt
+
+    1 session: 0 same, 1 different, 0 unchecked
+
+    """
   with_tool(() => {
-    log = """
-      Rated power (kW electrical) [5000]: 3300
-      == Results ==
-      Power demand = 3.3 MW
-      """
-    prompts: List<Text> = ["Rated power (MW electrical) [5]: "]
-    stdout = """
-      old.txt: different
-        unused   Rated power electrical (kW) = 3300
-                   the units differ in "Rated power electrical (MW)"
-        withheld Rated power electrical (MW) = 3.3 (from --answer)
-        held     1 of 1 figure
-
-      Differences by likely cause
-
-      1. The units changed in "Rated power electrical (MW)"
-         - the answer to "Rated power electrical (kW)" was withheld, and 3.3 was entered from --answer (1 session)
-         in old.txt
-
-      1 session: 0 same, 1 different, 0 unchecked
-
-      """
-    scenarios.write_file("old.txt", log)
-    Exec.register("tune", asking(prompts, "Power demand = 3.3 MW"))
-    result = run_command("replay -r tune --answer rated-power=3.3 old.txt")
+    Exec.register("tune", script_of(release))
+    result = run_replay(log, "--answer rated-power=3.3")
     expect Exec.stdin_of(0) == "3.3\r"
     expect result == CommandResult { exit_code: 1, stdout }
   })
 }
 
 test "a figure doesn't hold if a unit in its name changed" with scenarios {
+  log = """
+    Gain [1]: 2
+    == Results ==
+    Speed filter corner frequency (Hz nominal) = 0.25
+    """
+  release = """
+    Gain [1]: _
+    == Results ==
+    Speed filter corner frequency (rad/s nominal) = 0.25
+    """
+  stdout = """
+    old.txt: different
+      used     Gain = 2
+      units    Results / Speed filter corner frequency nominal (Hz) = 0.25, now Results / Speed filter corner frequency nominal (rad/s) = 0.25
+      held     0 of 1 figure
+
+    Differences by likely cause
+
+    1. The results are printed differently
+       - Results / Speed filter corner frequency nominal (Hz) is now Results / Speed filter corner frequency nominal (rad/s) (1 session)
+       in old.txt
+
+    1 session: 0 same, 1 different, 0 unchecked
+
+    """
   with_tool(() => {
-    log = """
-      Gain [1]: 2
-      == Results ==
-      Speed filter corner frequency (Hz nominal) = 0.25
-      """
-    prompts: List<Text> = ["Gain [1]: "]
-    stdout = """
-      old.txt: different
-        used     Gain = 2
-        units    Results / Speed filter corner frequency nominal (Hz) = 0.25, now Results / Speed filter corner frequency nominal (rad/s) = 0.25
-        held     0 of 1 figure
-
-      Differences by likely cause
-
-      1. The results are printed differently
-         - Results / Speed filter corner frequency nominal (Hz) is now Results / Speed filter corner frequency nominal (rad/s) (1 session)
-         in old.txt
-
-      1 session: 0 same, 1 different, 0 unchecked
-
-      """
-    scenarios.write_file("old.txt", log)
-    Exec.register("tune", asking(prompts, "Speed filter corner frequency (rad/s nominal) = 0.25"))
-    result = run_command("replay -r tune old.txt")
+    Exec.register("tune", script_of(release))
+    result = run_replay(log)
     expect Exec.stdin_of(0) == "2\r"
     expect result == CommandResult { exit_code: 1, stdout }
   })
 }
 
 test "respelled units, and words that only look like units, withhold nothing" with scenarios {
+  log = """
+    Rated power (kW electrical) [5000]: 3300
+    Min pitch angle (deg) [0]: 2
+    Second tower mode frequency (Hz) [2.9]: 3.1
+    Cut-in wind speed (m/s) [3]: 4
+    == Results ==
+    Power demand = 3300 kW
+    """
+  release = """
+    Rated power (kilowatts electrical) [5000]: _
+    Minimum pitch angle (deg) [0]: _
+    Frequency of the second tower mode (Hz) [2.9]: _
+    Wind speed at cut in (m/s) [3]: _
+    == Results ==
+    Power demand = 3300 kW
+    """
+  stdout = """
+    old.txt: same
+      used     Rated power electrical (kW) = 3300
+      used     Min pitch angle (deg) = 2
+                 now asked as "Minimum pitch angle (deg)"
+      used     Second tower mode frequency (Hz) = 3.1
+                 now asked as "Frequency of the second tower mode (Hz)"
+      used     Cut-in wind speed (m/s) = 4
+                 now asked as "Wind speed at cut in (m/s)"
+      held     1 of 1 figure
+
+    Differences by likely cause
+
+    1. Questions were reworded, and got their old answers
+       - "Min pitch angle (deg)" is now "Minimum pitch angle (deg)" (1 session)
+       - "Second tower mode frequency (Hz)" is now "Frequency of the second tower mode (Hz)" (1 session)
+       - "Cut-in wind speed (m/s)" is now "Wind speed at cut in (m/s)" (1 session)
+       in old.txt
+
+    1 session: 1 same, 0 different, 0 unchecked
+
+    """
   with_tool(() => {
-    log = """
-      Rated power (kW electrical) [5000]: 3300
-      Min pitch angle (deg) [0]: 2
-      Second tower mode frequency (Hz) [2.9]: 3.1
-      Cut-in wind speed (m/s) [3]: 4
-      == Results ==
-      Power demand = 3300 kW
-      """
-    prompts: List<Text> = [
-      "Rated power (kilowatts electrical) [5000]: ",
-      "Minimum pitch angle (deg) [0]: ",
-      "Frequency of the second tower mode (Hz) [2.9]: ",
-      "Wind speed at cut in (m/s) [3]: ",
-    ]
-    stdout = """
-      old.txt: same
-        used     Rated power electrical (kW) = 3300
-        used     Min pitch angle (deg) = 2
-                   now asked as "Minimum pitch angle (deg)"
-        used     Second tower mode frequency (Hz) = 3.1
-                   now asked as "Frequency of the second tower mode (Hz)"
-        used     Cut-in wind speed (m/s) = 4
-                   now asked as "Wind speed at cut in (m/s)"
-        held     1 of 1 figure
-
-      Differences by likely cause
-
-      1. Questions were reworded, and got their old answers
-         - "Min pitch angle (deg)" is now "Minimum pitch angle (deg)" (1 session)
-         - "Second tower mode frequency (Hz)" is now "Frequency of the second tower mode (Hz)" (1 session)
-         - "Cut-in wind speed (m/s)" is now "Wind speed at cut in (m/s)" (1 session)
-         in old.txt
-
-      1 session: 1 same, 0 different, 0 unchecked
-
-      """
-    scenarios.write_file("old.txt", log)
-    Exec.register("tune", asking(prompts, "Power demand = 3300 kW"))
-    result = run_command("replay -r tune old.txt")
+    Exec.register("tune", script_of(release))
+    result = run_replay(log)
     expect Exec.stdin_of(0) == "3300\r2\r3.1\r4\r"
     expect result == CommandResult { exit_code: 0, stdout }
   })
 }
 
 test "an option may name a question or a figure with the units among its words" with scenarios {
+  release = "Delay_ms: _\nRest hours: _\n== Results ==\nElapsed seconds = 9\nKp = 2 s"
   with_tool(() => {
     scenarios.write_file("old.txt", "Lag_ms: 5\n== Results ==\nElapsed seconds = 1\nKp = 2 s")
-    Exec.register("tune", asking(["Delay_ms: ", "Rest hours: "], "Elapsed seconds = 9\r\nKp = 2 s"))
+    Exec.register("tune", script_of(release))
     command = "replay -r tune old.txt --rename Lag_ms=Delay_ms --answer rest-hours=8 --ignore"
     expect run_command("{command} elapsed-seconds").exit_code == 0 and Exec.stdin_of(0) == "5\r8\r"
     expect run_command("{command} elapsed-hours").exit_code == 1
     expect run_command("{command} seconds").stdout.contains("1 of 2 figures")
   })
-}
-
-// The release waits at each of its lines that ends with an underscore.
-fn script_of(release: Str) -> Script {
-  steps = release.lines().flat_map(line => if line.strip_suffix("_") is some(prompt) {
-    ask(prompt)
-  } else {
-    [:stdout("{line}\r\n")]
-  })
-
-  Script { steps }
-}
-
-fn replayed(log: Str, options: Str = "") -> CommandResult {
-  scenarios.write_file("old.txt", log)
-  run_command("replay -r tune old.txt {options}".trim())
 }
 
 test "a loop that became unstable is different" with scenarios {
@@ -411,7 +399,7 @@ test "a loop that became unstable is different" with scenarios {
     """
   with_tool(() => {
     Exec.register("tune", script_of(release))
-    expect replayed(log) == CommandResult { exit_code: 1, stdout }
+    expect run_replay(log) == CommandResult { exit_code: 1, stdout }
     expect Exec.stdin_of(Exec.calls.size - 1) == "2\r"
   })
 }
@@ -445,7 +433,7 @@ test "a bare word in the results is compared, and an ignored remark isn't" with 
     """
   with_tool(() => {
     Exec.register("tune", script_of(release))
-    expect replayed(log, "--ignore printed") == CommandResult { exit_code: 1, stdout }
+    expect run_replay(log, "--ignore printed") == CommandResult { exit_code: 1, stdout }
     expect Exec.stdin_of(Exec.calls.size - 1) == "2\r"
   })
 }
@@ -471,7 +459,7 @@ test "an answer in kWe isn't typed in MWe" with scenarios {
     """
   with_tool(() => {
     Exec.register("tune", script_of(release))
-    expect replayed(log) == CommandResult { exit_code: 1, stdout }
+    expect run_replay(log) == CommandResult { exit_code: 1, stdout }
     expect Exec.stdin_of(Exec.calls.size - 1) == "\r"
   })
 }
@@ -489,7 +477,7 @@ test "a choice is followed in a prompt with no brackets" with scenarios {
     """
   with_tool(() => {
     Exec.register("tune", script_of(release))
-    expect replayed(log) == CommandResult { exit_code: 0, stdout }
+    expect run_replay(log) == CommandResult { exit_code: 0, stdout }
     expect Exec.stdin_of(Exec.calls.size - 1) == "1\r"
   })
 }
@@ -519,7 +507,7 @@ test "the rotor's inertia isn't typed as the generator's" with scenarios {
     """
   with_tool(() => {
     Exec.register("tune", script_of(release))
-    expect replayed(log) == CommandResult { exit_code: 1, stdout }
+    expect run_replay(log) == CommandResult { exit_code: 1, stdout }
     expect Exec.stdin_of(Exec.calls.size - 1) == "\r"
   })
 }
@@ -534,7 +522,7 @@ test "a rename follows a question that has moved to another part" with scenarios
 
   with_tool(() => {
     Exec.register("tune", script_of(lines.replace("Rotor", "Generator")))
-    _ = replayed(lines.replace("_", "3300"), options)
+    _ = run_replay(lines.replace("_", "3300"), options)
     expect Exec.stdin_of(0) == typed
   })
 }
@@ -571,7 +559,7 @@ test "an accepted class A is entered when the default becomes B" with scenarios 
     """
   with_tool(() => {
     Exec.register("tune", script_of(release))
-    expect replayed(log, "--answer rated-current=1.2") == CommandResult { exit_code: 1, stdout }
+    expect run_replay(log, "--answer rated-current=1.2") == CommandResult { exit_code: 1, stdout }
     expect Exec.stdin_of(Exec.calls.size - 1) == "A\r1.2\r"
   })
 }
@@ -596,7 +584,7 @@ test "a typed class is entered when the default becomes A" with scenarios {
     """
   with_tool(() => {
     Exec.register("tune", script_of(release))
-    expect replayed(log) == CommandResult { exit_code: 1, stdout }
+    expect run_replay(log) == CommandResult { exit_code: 1, stdout }
     expect Exec.stdin_of(Exec.calls.size - 1) == "C\r"
   })
 }
@@ -605,7 +593,7 @@ test "\"Press Enter to calculate\" doesn't stop an unchanged release" with scena
   lines = "Gain [1]: _\nPress Enter to calculate_\n== Results ==\nKp = 1.5"
   with_tool(() => {
     Exec.register("tune", script_of(lines))
-    expect replayed(lines.replace("_", "")).exit_code == 0 and Exec.stdin_of(0) == "1\r\r"
+    expect run_replay(lines.replace("_", "")).exit_code == 0 and Exec.stdin_of(0) == "1\r\r"
   })
 }
 
@@ -643,20 +631,13 @@ test "a reordered menu after the results isn't a changed calculation" with scena
     """
   with_tool(() => {
     Exec.register("tune", script_of(release))
-    expect replayed(log) == CommandResult { exit_code: 0, stdout }
+    expect run_replay(log) == CommandResult { exit_code: 0, stdout }
     expect Exec.stdin_of(Exec.calls.size - 1) == "2\r\r1\r"
   })
 }
 
-fn replayed_with(decided: Str, logs: [(Str, Str)], options: Str = "") -> CommandResult {
-  scenarios.write_file("decisions.txt", decided)
-  for (name, log) in logs { scenarios.write_file(name, log) }
-  names = logs.map(log => log.0).join(" ")
-  run_command("replay -r tune --decisions decisions.txt {options} {names}")
-}
-
 test "nothing is run if the decisions can't be read" with scenarios {
-  with_tool(() => {
+  with_sessions(() => {
     Exec.register("tune", calculator())
     expect run_command("replay -r tune --decisions x old.log")
       == CommandResult { exit_code: 2, stderr: "reprise: \"x\": no such file or folder\n" }
@@ -665,7 +646,7 @@ test "nothing is run if the decisions can't be read" with scenarios {
       reprise: "decisions.txt": line 2: expected separate "RECORDED QUESTION" from "LIVE QUESTION"
 
       """
-    expect replayed_with("\nseparate a from b", [("a.txt", session)])
+    expect run_with_decisions("\nseparate a from b", [("a.txt", session)])
       == CommandResult { exit_code: 2, stderr }
     expect Exec.calls.is_empty()
   })
@@ -701,7 +682,7 @@ test "a notch's depth isn't typed as its width once they're separate" with scena
     """
   with_tool(() => {
     Exec.register("tune", script_of(release))
-    expect replayed_with(decided, logs) == CommandResult { exit_code: 1, stdout }
+    expect run_with_decisions(decided, logs) == CommandResult { exit_code: 1, stdout }
     expect Exec.stdin_of(0) == "\r"
   })
 }
@@ -756,7 +737,7 @@ test "a default and a move are accepted only as far as their lines go" with scen
     """
   with_tool(() => {
     Exec.register("tune", script_of(release))
-    expect replayed_with(decided, logs) == CommandResult { exit_code: 1, stdout }
+    expect run_with_decisions(decided, logs) == CommandResult { exit_code: 1, stdout }
     expect Exec.stdin_of(0) == "0.7\r"
       and Exec.stdin_of(1) == "0.6\r"
       and Exec.stdin_of(2) == "0.8\r"
@@ -797,7 +778,7 @@ test "a figure is converted, and then compared" with scenarios {
     """
   with_tool(() => {
     Exec.register("tune", script_of(release))
-    expect replayed_with(decided, logs) == CommandResult { exit_code: 1, stdout }
+    expect run_with_decisions(decided, logs) == CommandResult { exit_code: 1, stdout }
     expect Exec.stdin_of(0) == "3\r" and Exec.stdin_of(1) == "4\r"
   })
 }
@@ -810,7 +791,7 @@ test "a second conversion of the same units is refused" with scenarios {
   log = "Rated power (kW) [5000]: 3300\n== Results ==\nPower demand = 3.3 MW"
   stderr = "reprise: \"decisions.txt\": line 2: these units are already converted\n"
   with_tool(() => {
-    expect replayed_with(decided, [("old.txt", log)]) == CommandResult { exit_code: 2, stderr }
+    expect run_with_decisions(decided, [("old.txt", log)]) == CommandResult { exit_code: 2, stderr }
     expect Exec.calls.is_empty()
   })
 }
@@ -851,7 +832,7 @@ test "a typed answer and an old default are both converted" with scenarios {
   with_tool(() => {
     Exec.register("tune", script_of(release.replace("3.3", "5")))
     Exec.register_once("tune", script_of(release))
-    expect replayed_with(decided, logs) == CommandResult { exit_code: 0, stdout }
+    expect run_with_decisions(decided, logs) == CommandResult { exit_code: 0, stdout }
     expect Exec.stdin_of(0) == "3.3\r" and Exec.stdin_of(1) == "5\r"
   })
 }
@@ -890,7 +871,7 @@ test "a product comes before --answer, and its default's change is reported" wit
     """
   with_tool(() => {
     Exec.register("tune", script_of(release))
-    expect replayed_with(decided, logs, "--answer 'rated power=9'")
+    expect run_with_decisions(decided, logs, "--answer 'rated power=9'")
       == CommandResult { exit_code: 1, stdout }
     expect Exec.stdin_of(0) == "5\r"
   })
@@ -933,7 +914,7 @@ test "neither 3,300 nor a value in watts is converted" with scenarios {
     """
   with_tool(() => {
     Exec.register("tune", script_of(release))
-    expect replayed_with(decided, logs, "--answer 'rated power=3.3'")
+    expect run_with_decisions(decided, logs, "--answer 'rated power=3.3'")
       == CommandResult { exit_code: 1, stdout }
     expect Exec.stdin_of(0) == "3.3\r" and Exec.stdin_of(1) == "3.3\r"
   })
@@ -991,7 +972,7 @@ test "a tie is only converted once it's settled" with scenarios {
     """
   with_tool(() => {
     Exec.register("tune", script_of(release))
-    expect replayed_with(decided, logs) == CommandResult { exit_code: 1, stdout }
+    expect run_with_decisions(decided, logs) == CommandResult { exit_code: 1, stdout }
     expect Exec.stdin_of(0) == "3.3\r" and Exec.stdin_of(1) == "\r"
   })
 }
@@ -1023,7 +1004,7 @@ test "5000 kW to 5.3 MW isn't put down to rounding" with scenarios {
     """
   with_tool(() => {
     Exec.register("tune", script_of(release))
-    expect replayed_with(decided, logs) == CommandResult { exit_code: 1, stdout }
+    expect run_with_decisions(decided, logs) == CommandResult { exit_code: 1, stdout }
     expect Exec.stdin_of(Exec.calls.size - 1) == "90\r"
   })
 }
@@ -1055,7 +1036,7 @@ test "5270 kW to 5.3 MW is put down to rounding" with scenarios {
     """
   with_tool(() => {
     Exec.register("tune", script_of(release))
-    expect replayed_with(decided, logs) == CommandResult { exit_code: 1, stdout }
+    expect run_with_decisions(decided, logs) == CommandResult { exit_code: 1, stdout }
     expect Exec.stdin_of(Exec.calls.size - 1) == "90\r"
   })
 }
@@ -1089,7 +1070,7 @@ test "a pair only follows the question in its own section" with scenarios {
     """
   with_tool(() => {
     Exec.register("tune", script_of(release))
-    expect replayed_with(decided, logs) == CommandResult { exit_code: 0, stdout }
+    expect run_with_decisions(decided, logs) == CommandResult { exit_code: 0, stdout }
     expect Exec.stdin_of(Exec.calls.size - 1) == "0.9\r0.65\r"
   })
 }
@@ -1124,7 +1105,7 @@ test "a paired question's changed default is reported, and can be accepted" with
     """
   with_tool(() => {
     Exec.register("tune", script_of(release))
-    expect replayed_with(decided, logs) == CommandResult { exit_code: 0, stdout }
+    expect run_with_decisions(decided, logs) == CommandResult { exit_code: 0, stdout }
     expect Exec.stdin_of(Exec.calls.size - 1) == "0.6\r"
   })
 }
@@ -1152,7 +1133,7 @@ test "a paired question's choice is followed through its menu" with scenarios {
     """
   with_tool(() => {
     Exec.register("tune", script_of(release))
-    expect replayed_with(decided, logs) == CommandResult { exit_code: 0, stdout }
+    expect run_with_decisions(decided, logs) == CommandResult { exit_code: 0, stdout }
     expect Exec.stdin_of(Exec.calls.size - 1) == "1\r"
   })
 }
@@ -1186,7 +1167,7 @@ test "a pair takes an answer back from an earlier rewording" with scenarios {
     """
   with_tool(() => {
     Exec.register("tune", script_of(release))
-    expect replayed_with(decided, logs) == CommandResult { exit_code: 0, stdout }
+    expect run_with_decisions(decided, logs) == CommandResult { exit_code: 0, stdout }
     expect Exec.stdin_of(Exec.calls.size - 1) == "\r3300\r"
   })
 }
@@ -1220,7 +1201,7 @@ test "a pair whose names are the wrong way around isn't needed" with scenarios {
     """
   with_tool(() => {
     Exec.register("tune", script_of(release))
-    expect replayed_with(decided, logs) == CommandResult { exit_code: 1, stdout }
+    expect run_with_decisions(decided, logs) == CommandResult { exit_code: 1, stdout }
     expect Exec.stdin_of(Exec.calls.size - 1) == "\r"
   })
 }
@@ -1234,7 +1215,7 @@ test "nothing is run if two questions are both separate and paired" with scenari
   log = "Zeta [0.7]: 0.65\n== Results ==\nGain: 5"
   stderr = "reprise: \"decisions.txt\": line 3: two questions can't be both paired and separate\n"
   with_tool(() => {
-    expect replayed_with(decided, [("old.txt", log)]) == CommandResult { exit_code: 2, stderr }
+    expect run_with_decisions(decided, [("old.txt", log)]) == CommandResult { exit_code: 2, stderr }
     expect Exec.calls.is_empty()
   })
 }
@@ -1248,7 +1229,7 @@ test "a pair is needed even if it takes a capital out of its own names" with sce
   logs = [("old.txt", "Class [A]: \n== Results ==\nGain = 5")]
   with_tool(() => {
     Exec.register("tune", script_of("Category [V]: _\n== Results ==\nGain = 5"))
-    expect replayed_with(decided, logs).stdout
+    expect run_with_decisions(decided, logs).stdout
         .lines()
         .filter(line => line.starts_with("Not needed"))
       == [`Not needed: line 3: pair "Class (V)" with "Category"`]
@@ -1289,7 +1270,7 @@ test "an option for the input isn't applied to the output" with scenarios {
   options = "--answer 'input file=wind.csv' --ignore 'input power'"
   with_tool(() => {
     Exec.register("tune", script_of(release))
-    expect replayed(log, options) == CommandResult { exit_code: 0, stdout }
+    expect run_replay(log, options) == CommandResult { exit_code: 0, stdout }
     expect Exec.stdin_of(Exec.calls.size - 1) == "3\rwind.csv\r\r"
   })
 }
@@ -1376,7 +1357,7 @@ test "a prompt with no words is in the units of the line above" with scenarios {
     """
   with_tool(() => {
     Exec.register("tune", script_of(release))
-    expect replayed(log) == CommandResult { exit_code: 3, stdout }
+    expect run_replay(log) == CommandResult { exit_code: 3, stdout }
     expect Exec.stdin_of(Exec.calls.size - 1) == "90\r"
   })
 }
@@ -1430,7 +1411,7 @@ test "a scaled unit and a rate get neither the old answer nor its product" with 
   options = "--answer 'rated torque=43' --answer 'rated power=3.3' --answer 'pitch gain=3000'"
   with_tool(() => {
     Exec.register("tune", script_of(release))
-    expect replayed_with(`convert "kW" to "MW" by 0.001`, [("old.txt", log)], options)
+    expect run_with_decisions(`convert "kW" to "MW" by 0.001`, [("old.txt", log)], options)
       == CommandResult { exit_code: 1, stdout }
     expect Exec.stdin_of(Exec.calls.size - 1) == "43\r3.3\r3000\r"
   })
@@ -1482,7 +1463,7 @@ test "a result that turns into its opposite is different" with scenarios {
     """
   with_tool(() => {
     Exec.register("tune", script_of(release))
-    expect replayed(log) == CommandResult { exit_code: 1, stdout }
+    expect run_replay(log) == CommandResult { exit_code: 1, stdout }
   })
 }
 
@@ -1522,7 +1503,7 @@ test "a default that's marked (Default) or [Y|n] is entered, and its change repo
     """
   with_tool(() => {
     Exec.register("tune", script_of(release))
-    expect replayed(log) == CommandResult { exit_code: 1, stdout }
+    expect run_replay(log) == CommandResult { exit_code: 1, stdout }
     expect Exec.stdin_of(Exec.calls.size - 1) == "1\ry\r"
   })
 }
@@ -1551,7 +1532,7 @@ test "rev/min and msec get the answers to rpm and ms" with scenarios {
     """
   with_tool(() => {
     Exec.register("tune", script_of(release))
-    expect replayed(log) == CommandResult { exit_code: 0, stdout }
+    expect run_replay(log) == CommandResult { exit_code: 0, stdout }
     expect Exec.stdin_of(Exec.calls.size - 1) == "11.5\r200\r"
   })
 }
@@ -1569,7 +1550,7 @@ test "what ls printed isn't a figure" with scenarios {
     """
   with_tool(() => {
     Exec.register("tune", script_of(release))
-    expect replayed(log) == CommandResult { exit_code: 0, stdout }
+    expect run_replay(log) == CommandResult { exit_code: 0, stdout }
   })
 }
 
@@ -1622,7 +1603,7 @@ test "a refused answer is unused, and a table's rows are compared in any order" 
     """
   with_tool(() => {
     Exec.register("tune", script_of(release))
-    expect replayed(corrected_session) == CommandResult { exit_code: 1, stdout }
+    expect run_replay(corrected_session) == CommandResult { exit_code: 1, stdout }
     expect Exec.stdin_of(0) == "3\r126\r"
   })
 }
@@ -1647,7 +1628,7 @@ test "a figure's own tolerance takes the place of the general one" with scenario
     """
   with_tool(() => {
     Exec.register("tune", script_of(release))
-    expect replayed(log, "--tolerance 2% --tolerance-for 'phase margin=0.5'")
+    expect run_replay(log, "--tolerance 2% --tolerance-for 'phase margin=0.5'")
       == CommandResult { exit_code: 1, stdout }
   })
 }
@@ -1665,7 +1646,7 @@ test "a renamed question is listed under its new name" with scenarios {
     """
   with_tool(() => {
     Exec.register("tune", script_of(release))
-    expect replayed(log, "--rename Zeta=Damping --rename Kappa=Gain")
+    expect run_replay(log, "--rename Zeta=Damping --rename Kappa=Gain")
       == CommandResult { exit_code: 0, stdout }
     expect Exec.stdin_of(0) == "0.6\r"
   })
@@ -1721,7 +1702,7 @@ test "each of two rounds gets its own answers" with scenarios {
     """
   with_tool(() => {
     Exec.register("tune", script_of(release))
-    expect replayed(log) == CommandResult { exit_code: 0, stdout }
+    expect run_replay(log) == CommandResult { exit_code: 0, stdout }
     expect Exec.stdin_of(0) == "0.5\ry\r0.9\rn\r"
   })
 }
@@ -1748,7 +1729,7 @@ test "a release that fails is unchecked, and its last line is quoted" with scena
     """
   with_tool(() => {
     Exec.register("tune", Script { ..script_of(release), code: 4 })
-    expect replayed(log) == CommandResult { exit_code: 3, stdout }
+    expect run_replay(log) == CommandResult { exit_code: 3, stdout }
   })
 }
 
@@ -1772,6 +1753,6 @@ test "a release that hangs is unchecked" with scenarios {
     """
   with_tool(() => {
     Exec.register("tune", Script { steps: [:sleep(30s)] })
-    expect replayed(log, "--timeout 1s") == CommandResult { exit_code: 3, stdout }
+    expect run_replay(log, "--timeout 1s") == CommandResult { exit_code: 3, stdout }
   })
 }

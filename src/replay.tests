@@ -1,6 +1,7 @@
 import exec { FakeExec, FakeStreams, Script, ScriptStep, Scripts }
 import system { Disks, FakeDisk }
 import unix { FakeProcess }
+import ./machine { ask }
 
 // This disk has no /proc, so questions are recognized by the silence after them.
 with Fs, Disk, Disks, FileInfo, FileControl = FakeDisk.new(),
@@ -13,9 +14,6 @@ fn run_against(log: Str, steps: List<ScriptStep>, code: Int = 0) -> Run {
   recording = Recording.read(log.lines().map(line => copy line))
   replay(recording, exec.any_program("tune"), Limits { time: 1m, output_bytes: 1000 })
 }
-
-// A real terminal echoes the line break, and the fake one doesn't.
-fn ask(prompt: Str) -> List<ScriptStep> { [:stdout(prompt), :read_until("\r"), :stdout("\r\n")] }
 
 test "old answers are typed, and the figures are collected" {
   run = run_against(
