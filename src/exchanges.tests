@@ -1,9 +1,8 @@
 import random
-import ./report as listings
-import ./sessions { outcome_of }
+import ./sessions { listing_of, outcome_of, typed_for, typed_in }
 
 // The dialogue has a ~ for each answer. Returns what its unchanged release is given.
-fn replayed(dialogue: Str, answers: [Text]) -> List<Text> {
+fn typed_when_unchanged(dialogue: Str, answers: [Text]) -> List<Text> {
   var log = "", release = ""
   for at, part in dialogue.split('~').list() {
     log.add(part + (answers.get(at) else ""))
@@ -12,7 +11,7 @@ fn replayed(dialogue: Str, answers: [Text]) -> List<Text> {
 
   outcome = outcome_of("s", log, release)
   expect (log, outcome.fates.all(fate => fate is :used(_))) == (log, true)
-  outcome.run.ledger.exchanges.map(exchange => exchange.typed else "!")
+  typed_in(outcome)
 }
 
 test "an answer is found after any prompt that's surely a question" {
@@ -25,11 +24,11 @@ test "an answer is found after any prompt that's surely a question" {
     ("Speeds (m/s) [4 8]:\n~", "4 8 12"),
   )
 
-  expect (dialogue, replayed(dialogue, [answer])) == (dialogue, [answer])
+  expect (dialogue, typed_when_unchanged(dialogue, [answer])) == (dialogue, [answer])
 }
 
 test "a word is an answer on the next line, if that's where the others are" {
-  expect replayed("Mode [fast]:\n~\nBlades [3]:\n~", ["slow", "2"]) == ["slow", "2"]
+  expect typed_when_unchanged("Mode [fast]:\n~\nBlades [3]:\n~", ["slow", "2"]) == ["slow", "2"]
 }
 
 // A question's name replaces the N, its default the D and its answer the ~.
@@ -61,21 +60,17 @@ test "an unchanged release gets just what the old session had, however it asks" 
     values.push(if is_default { default } else { other })
   }
 
-  expect (dialogue, replayed(dialogue, typed)) == (dialogue, values)
-}
-
-fn typed_at(log: Str, release: Str) -> List<Text> {
-  outcome_of("s", log, release).run.ledger.exchanges.map(exchange => exchange.typed else "!")
+  expect (dialogue, typed_when_unchanged(dialogue, typed)) == (dialogue, values)
 }
 
 test "an answer that was corrected is used, though the complaint looks like an answer" {
   log = "Power [5000]: 7,5\nInvalid value: 7,5\nPower [5000]: 7500"
-  expect typed_at(log, "Power [5000]: _") == ["7500"]
+  expect typed_for(log, "Power [5000]: _") == ["7500"]
 }
 
 test "each round gets its answers, though the results have a second heading" {
   round = "== Pitch ==\nDamping [1]: _\n== Results ==\nKp = 1\n== Loads ==\nThrust = 2\n"
-  expect typed_at(round.replace("_", "0.7") + round.replace("_", "0.9"), round + round)
+  expect typed_for(round.replace("_", "0.7") + round.replace("_", "0.9"), round + round)
     == ["0.7", "0.9"]
 }
 
@@ -108,7 +103,7 @@ test "each round gets the answer that the old release went on with" (first: u8, 
     expected.push("{round}")
   }
 
-  expect (log, typed_at(log, release)) == (log, expected)
+  expect (log, typed_for(log, release)) == (log, expected)
 
   // "Thrust: 2" may be an answer, and only the last round's is found to be a figure. See LIMITS.md.
   has_unused = report.ends_with(": 2") and expected.size > 1
@@ -118,20 +113,16 @@ test "each round gets the answer that the old release went on with" (first: u8, 
 
 test "a question isn't taken for a complaint" {
   between = each("Depth (must be over 0): 3", "Depth must be over [1]: 3", "Tracking error: 3")
-  expect typed_at("Notch: 1\n{between}\nNotch: 2", "Notch: _") == ["!"]
+  expect typed_for("Notch: 1\n{between}\nNotch: 2", "Notch: _") == ["!"]
 }
 
 test "a row of output isn't the answer to the question above it" {
-  expect typed_at("Show gains? [Y/n] \n12 0.5 0.2", "Show gains? [Y/n] _\n12 0.5 0.2") == ["y"]
+  expect typed_for("Show gains? [Y/n] \n12 0.5 0.2", "Show gains? [Y/n] _\n12 0.5 0.2") == ["y"]
 }
 
 test "a heading with a colon in it still ends the results" {
   lines = "Go? _\n## Results\nKp = 1\n## Pitch: gains\nDamping: _\n## Torque: gains\nDamping: _"
-  expect typed_at(lines.replace("_", "7"), lines) == ["7", "7", "7"]
-}
-
-fn listing(log: Str, release: Str) -> List<Text> {
-  listings.session_lines(outcome_of("s", log, release))
+  expect typed_for(lines.replace("_", "7"), lines) == ["7", "7", "7"]
 }
 
 const requests = ["Press Enter", "Please hit <Return>", "PRESS ANY KEY", "Press the [Enter] key"]
@@ -156,8 +147,8 @@ test "a prompt that only asks for Enter is treated as \"Press Enter to continue\
   )
 
   (own, usual) = (lines.replace("@", pause), lines.replace("@_\n", ""))
-  expect (own, listing(own.replace("_", ""), own.replace("= 1", "= 2")))
-    == (own, listing(usual.replace("_", ""), usual.replace("= 1", "= 2")))
+  expect (own, listing_of(own.replace("_", ""), own.replace("= 1", "= 2")))
+    == (own, listing_of(usual.replace("_", ""), usual.replace("= 1", "= 2")))
 }
 
 test "one that also offers a value or another key is a question" {
@@ -197,6 +188,6 @@ test "the results can follow a pause, if nothing else is asked" {
 test "a pause that looks like a question still ends the results, and hides no remark" {
   lines = "Go? _\n== Results ==\nKp = 1\nPress [Enter] to plot: _\nStable\nCopies: _"
   log = lines.replace("plot: _", "plot: ").replace("_", "2")
-  expect typed_at(log, lines) == ["2", "2"] and outcome_of("s", log, lines).verdict() == :same
+  expect typed_for(log, lines) == ["2", "2"] and outcome_of("s", log, lines).verdict() == :same
   expect outcome_of("s", log, lines.replace("Stable", "Unstable")).verdict() == :different
 }

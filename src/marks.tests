@@ -4,7 +4,7 @@ import ./report
 import ./sessions { outcome_of, typed_in }
 
 // Returns what's typed, and what the listing says of the answer.
-fn replayed(log: Str, release: Str) -> List<Text> {
+fn keys_and_entry(log: Str, release: Str) -> List<Text> {
   outcome = outcome_of("s", "{log}\nKp = 1", "{release}_\nKp = 1")
   lines = report.session_lines(outcome)
   typed_in(outcome) + lines[1..lines.size - 1].map(line => line.words().list().join(" "))
@@ -59,21 +59,21 @@ test "the old default is chosen and a change is reported, however it's marked" (
   var expected: List<Text> = ["{key}", "used Controller = {was} (the old default)"]
   if was != now { expected.push("the default changed from {was} to {now}") }
   (log, release) = (menu_of(before, was, mark, layout), menu_of(after, now, mark, layout))
-  expect (log, release, replayed(log, release)) == (log, release, expected)
+  expect (log, release, keys_and_entry(log, release)) == (log, release, expected)
 }
 
 // Takes each menu's choices with a slash between them.
-fn typed_at(recorded: Str, offered: Str, prompt: Str = "Choice: ") -> Text {
+fn key_chosen(recorded: Str, offered: Str, prompt: Str = "Choice: ") -> Text {
   [log, release] = [recorded, offered].map(menu => "Type:\n{menu.replace("/", "\n")}\n{prompt}")
     else panic("two menus")
-  replayed(log, release)[0]
+  keys_and_entry(log, release)[0]
 }
 
 test "a star only counts on one choice, and if nothing else is the default" {
-  expect typed_at("* 1) PI/  2) PID", "  1) PI/* 2) PID") == "1"
-  expect typed_at("1) PI */2) PID (Default)", "1) PI/2) PID") == "2"
-  expect typed_at("1) PI */2) PID", "1) PI/2) PID", "Choice [2]: ") == "2"
-  expect typed_at("1) 2/2) 3*", "1) 2*/2) 3") == "2"
+  expect key_chosen("* 1) PI/  2) PID", "  1) PI/* 2) PID") == "1"
+  expect key_chosen("1) PI */2) PID (Default)", "1) PI/2) PID") == "2"
+  expect key_chosen("1) PI */2) PID", "1) PI/2) PID", "Choice [2]: ") == "2"
+  expect key_chosen("1) 2/2) 3*", "1) 2*/2) 3") == "2"
   unmarked = each(
     "1) PI */2) PID *",
     "* 1) PI/* 2) PID",
@@ -84,20 +84,21 @@ test "a star only counts on one choice, and if nothing else is the default" {
     "1) Default gains/2) Custom (not default)",
   )
 
-  expect (unmarked, typed_at(unmarked, unmarked)) == (unmarked, "")
+  expect (unmarked, key_chosen(unmarked, unmarked)) == (unmarked, "")
 }
 
 test "a note beside the mark may stay with its choice, and still tells choices apart" {
-  expect typed_at("1) PI (default, fast)/2) PID (slow)", "1) PID (default, slow)/2) PI (fast)")
+  expect key_chosen("1) PI (default, fast)/2) PID (slow)", "1) PID (default, slow)/2) PI (fast)")
     == "2"
-  expect typed_at("1) PI (default, fast)/2) PI (slow)", "1) PI (default, slow)/2) PI (fast)") == "2"
-  expect typed_at("1) Notch (default, 3P)/2) None", "1) Notch (default, 6P)/2) None") == ""
+  expect key_chosen("1) PI (default, fast)/2) PI (slow)", "1) PI (default, slow)/2) PI (fast)")
+    == "2"
+  expect key_chosen("1) Notch (default, 3P)/2) None", "1) Notch (default, 6P)/2) None") == ""
 }
 
 test "a bar between yes and no is read as a slash is" {
   prompt = each("Use filter? [@] ", "Use filter (@): ", "Warning: close to 3P. Go on [@]: ")
   notes = ["Y/n", "y/N", "y/n", "Yes/no", "yes/NO"]
   (log, release) = (prompt.replace("@", each(notes)), prompt.replace("@", each(notes)))
-  expect replayed(log.replace("/", "|"), release.replace("/", each("|", "/")))
-    == replayed(log, release)
+  expect keys_and_entry(log.replace("/", "|"), release.replace("/", each("|", "/")))
+    == keys_and_entry(log, release)
 }

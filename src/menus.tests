@@ -1,10 +1,6 @@
 import random
 import ./report
-import ./sessions { outcome_of }
-
-fn typed(log: Str, release: Str) -> List<Text> {
-  outcome_of("s", log, release).run.ledger.exchanges.map(exchange => exchange.typed else "!")
-}
+import ./sessions { listing_of, outcome_of, typed_for }
 
 test "a choice follows its text when the menu is renumbered" {
   log = each(
@@ -23,20 +19,20 @@ test "a choice follows its text when the menu is renumbered" {
     "Controller type (1 = LQR, 2 = PI, 3 = PID): _",
   )
 
-  expect typed(log, release) == ["3"]
+  expect typed_for(log, release) == ["3"]
 }
 
 test "menus with the same prompt are told apart by their titles" {
   filter = "Filter:\n1) None\n2) Notch\nChoice: "
   site = "Site:\n1) Land\n2) Sea\nChoice: "
-  expect typed("{filter}1\n{site}2", "{site}_\n{filter}_") == ["2", "1"]
+  expect typed_for("{filter}1\n{site}2", "{site}_\n{filter}_") == ["2", "1"]
 }
 
 test "a choice that has gone is withheld" {
   log = "Filter:\n1) None\n2) Notch\nChoice: 2"
-  expect typed(log, "Filter:\n1) None\n2) Double notch\nChoice: _") == ["!"]
-  expect typed(log, "Filter:\n1) Notch\n2) Notch\nChoice: _") == ["!"]
-  expect typed("Blades: 2", "Blades:\n1) Two\n2) Three\nChoice: _") == ["!"]
+  expect typed_for(log, "Filter:\n1) None\n2) Double notch\nChoice: _") == ["!"]
+  expect typed_for(log, "Filter:\n1) Notch\n2) Notch\nChoice: _") == ["!"]
+  expect typed_for("Blades: 2", "Blades:\n1) Two\n2) Three\nChoice: _") == ["!"]
 }
 
 test "a menu's default is compared by its text" {
@@ -49,8 +45,8 @@ test "a menu's default is compared by its text" {
 
 test "a numbered list that isn't a menu doesn't get in the way" {
   list = "1. Check the site\n2. Check the loads\n"
-  expect typed("{list}Height (m) [90]: 120", "{list}Height (m) [90]: _") == ["120"]
-  expect typed("{list}Blades [3]: 2", "Blades [3]: _") == ["2"]
+  expect typed_for("{list}Height (m) [90]: 120", "{list}Height (m) [90]: _") == ["120"]
+  expect typed_for("{list}Blades [3]: 2", "Blades [3]: _") == ["2"]
 }
 
 // No two of these are one choice, though many have the same words.
@@ -69,23 +65,23 @@ test "a choice gets its own key if it's still offered, and never a look-alike's"
   offered = Set.of(picks.map(pick => Int(pick) % look_alikes.size)).keys()
   release = menu_of(offered.map(at => look_alikes[at]) + ["Custom", "Other"])
   expected = if offered.find(chosen) is some(at) { "{at + 1}" } else { "!" }
-  expect (release, typed("{menu_of(look_alikes)}{chosen + 1}", "{release}_"))
+  expect (release, typed_for("{menu_of(look_alikes)}{chosen + 1}", "{release}_"))
     == (release, [expected])
 }
 
 test "a choice is followed when only its unit is spelled another way" {
-  expect typed("{menu_of(["3 MW", "5 MW"])}2", "{menu_of(["5 megawatts", "3 megawatts"])}_")
+  expect typed_for("{menu_of(["3 MW", "5 MW"])}2", "{menu_of(["5 megawatts", "3 megawatts"])}_")
     == ["1"]
 }
 
 test "an unchanged choice comes before one with the same keywords" {
   menu = menu_of(["PI", "PI+"])
   key = each("1", "2")
-  expect typed("{menu}{key}", "{menu}_") == [key]
+  expect typed_for("{menu}{key}", "{menu}_") == [key]
 }
 
 test "an old answer isn't typed where it would be taken for a key" {
-  expect typed("Class: {each("b", "B")}", "Class:\nA) Onshore\nB) Offshore\nChoice: _") == ["!"]
+  expect typed_for("Class: {each("b", "B")}", "Class:\nA) Onshore\nB) Offshore\nChoice: _") == ["!"]
 }
 
 test "an old key isn't typed at a renumbered menu because of its layout" {
@@ -97,13 +93,13 @@ test "an old key isn't typed at a renumbered menu because of its layout" {
   )
 
   log = menu.replace("@", "PI").replace("#", "PID") + "2"
-  expect (menu, typed(log, menu.replace("@", "PID").replace("#", "PI") + "_")) == (menu, ["1"])
+  expect (menu, typed_for(log, menu.replace("@", "PID").replace("#", "PI") + "_")) == (menu, ["1"])
 }
 
 test "several keys aren't typed at a renumbered menu" {
   log = menu_of(["Tower", "Blade", "Shaft"]).replace("Choice", each("Choice [1]", "Choice")) + "1,3"
-  expect typed(log, "{menu_of(["Blade", "Tower", "Shaft"])}_") == ["!"]
-  expect typed(log, "{menu_of(["Tower", "Blade", "Shaft", "Hub"])}_") == ["1,3"]
+  expect typed_for(log, "{menu_of(["Blade", "Tower", "Shaft"])}_") == ["!"]
+  expect typed_for(log, "{menu_of(["Tower", "Blade", "Shaft", "Hub"])}_") == ["1,3"]
 }
 
 // The ways to list a choice, whose key replaces the K and whose text replaces the T.
@@ -158,13 +154,13 @@ test "the old choice is made in any order and layout of a menu" (seed: u64, pick
   chosen = Int(pick) % before.size
   key = (after.find(before[chosen]) else panic("it's only shuffled")) + 1
   log = "{controller_menu(before, layout, footer)}{chosen + 1}"
-  expect (log, typed(log, "{controller_menu(after, layout, footer)}_")) == (log, ["{key}"])
+  expect (log, typed_for(log, "{controller_menu(after, layout, footer)}_")) == (log, ["{key}"])
 }
 
 test "numbered questions aren't a part of the menu that follows them" {
   lines = "1. Site: @\n2. Mode{each("", " [slow]")}: @\n{each("a) PI\nb) PID", "1  PI\n2  PID")}\nChoice: "
   log = lines.replace("@", "fast") + if lines.contains("b)") { "b" } else { "2" }
-  expect typed(log, lines.replace("@", "_") + "_").first_items(2) == ["fast", "fast"]
+  expect typed_for(log, lines.replace("@", "_") + "_").first_items(2) == ["fast", "fast"]
 }
 
 test "a choice is followed when its brackets come or go" {
@@ -177,8 +173,8 @@ test "a choice is followed when its brackets come or go" {
     "  held     1 of 1 figure",
   ]
 
-  expect typed(log, "{release}_") == ["1"]
-  expect typed(log, "{release.replace("PID", "LQR")}_") == [""]
+  expect typed_for(log, "{release}_") == ["1"]
+  expect typed_for(log, "{release.replace("PID", "LQR")}_") == [""]
 }
 
 test "reading choices outside brackets costs an unchanged release nothing" {
@@ -190,24 +186,20 @@ test "reading choices outside brackets costs an unchanged release nothing" {
     "Go? _\nFlag, 1 for stable, 0 for unstable: 1",
   ) + "\nKp = 1"
   log = lines.replace("_", "2")
-  expect (log, typed(log, lines)) == (log, List.filled(lines.count("_"), copy "2"))
+  expect (log, typed_for(log, lines)) == (log, List.filled(lines.count("_"), copy "2"))
   expect (log, outcome_of("s", log, lines).verdict()) == (log, :same)
 }
 
 test "questions that only their choices tell apart each get their own choice" {
   log = "Type, 1=PI, 2=PID: 2\nType, 1=notch, 2=lag: 1"
-  expect typed(log, "Type, 1=lag, 2=notch: _\nType, 1=PID, 2=PI: _") == ["2", "1"]
+  expect typed_for(log, "Type, 1=lag, 2=notch: _\nType, 1=PID, 2=PI: _") == ["2", "1"]
 }
 
 test "a value that isn't a choice keeps the units that follow the choices" {
-  expect typed("Delay 0=off 1=auto in ms: 40", "Delay 0=off 1=auto in s: _") == ["!"]
+  expect typed_for("Delay 0=off 1=auto in ms: 40", "Delay 0=off 1=auto in s: _") == ["!"]
 }
 
 const results = "Go? _\n== Results ==\nKp = 1\n"
-
-fn listing(lines: Str, key: Str, release: Str) -> List<Text> {
-  report.session_lines(outcome_of("s", lines.replace("_", "y") + key, "{release}_"))
-}
 
 test "a menu after the results gives the same listing in any order" (seed: u64, pick: u8) {
   start = results + each("", "Next:\n", "1. Mode at 3 Hz\n2. Mode at 5 Hz\n\n")
@@ -220,21 +212,25 @@ test "a menu after the results gives the same listing in any order" (seed: u64, 
   default = (after.find(before[1]) else panic("it's only shuffled")) + 1
   release = "{start}{listed(after, layout).join("")}\n{prompt.replace("2", "{default}")}"
   key = "{pick % 4 + 1}"
-  expect listing(lines, key, lines)[0] == "s: same"
-  expect (release, listing(lines, key, release)) == (release, listing(lines, key, lines))
+  expect listing_of(lines + key, lines + "_")[0] == "s: same"
+  expect (release, listing_of(lines + key, release + "_"))
+    == (release, listing_of(lines + key, lines + "_"))
 }
 
 test "a number that moves in a list is reported, even if the list is a menu" {
   list = each("1) Margin of @ deg\n2) Quit", "1) Keep\n   Margin of @ deg\n2) Try mode 2")
   lines = "{results}{list}\nWhat now? "
   key = each("2", "n")
-  expect listing(lines.replace("@", "45"), key, lines.replace("@", "45.1"))[0] == "s: same"
-  expect listing(lines.replace("@", "45"), key, lines.replace("@", "15"))[0] == "s: different"
+  expect listing_of(lines.replace("@", "45") + key, lines.replace("@", "45.1") + "_")[0]
+    == "s: same"
+  expect listing_of(lines.replace("@", "45") + key, lines.replace("@", "15") + "_")[0]
+    == "s: different"
 }
 
 test "numbered results that change places are reported" {
   (ending, key) = each(("Again? ", "n"), ("1) Tune region 2\n2) Quit\nWhat now? ", "2"))
   lines = "{results}1. Mode at @ Hz\n2. Mode at # Hz\n{ending}"
   release = lines.replace("@", "5").replace("#", "3")
-  expect listing(lines.replace("@", "3").replace("#", "5"), key, release)[0] == "s: different"
+  expect listing_of(lines.replace("@", "3").replace("#", "5") + key, release + "_")[0]
+    == "s: different"
 }

@@ -1,8 +1,4 @@
-import ./sessions { outcome_of }
-
-fn verdict_of(recorded: Str, release: Str) -> Verdict {
-  outcome_of("s", recorded, release).verdict()
-}
+import ./sessions { outcome_of, verdict_of }
 
 const log = "Blades [3]: \nPower (kW): 5000\n== Results ==\nGain: 1.00"
 

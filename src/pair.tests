@@ -5,7 +5,7 @@ import ./sessions { outcome_of, typed_in }
 
 fn pair(recorded: Str, live: Str) -> Text { "pair \"{recorded}\" with \"{live}\"\n" }
 
-fn replayed(log: Str, release: Str, decided: Str) -> Outcome {
+fn paired(log: Str, release: Str, decided: Str) -> Outcome {
   outcome_of(
     "s",
     "{log}\n== Results ==\nKp = 1",
@@ -26,7 +26,7 @@ test "a pair holds however unlike its names are, and leaves the session the same
   )
 
   decided = pair("Rotor / {before}", "Generator / {after}").repeat(each(1, 2))
-  outcome = replayed("== Rotor ==\n{before} [1]: 2", "== Generator ==\n{after} [1]: _", decided)
+  outcome = paired("== Rotor ==\n{before} [1]: 2", "== Generator ==\n{after} [1]: _", decided)
   expect typed_in(outcome) == ["2"] and outcome.verdict() == :same
   expect unneeded_lines(outcome).is_empty()
 }
@@ -39,44 +39,44 @@ test "only the very names count" {
   )
 
   (log, release) = ("== Pitch ==\nOmega (Hz) [1]: 2", "== Pitch ==\nBandwidth in hertz [1]: _")
-  outcome = replayed(log, release, pair(recorded, live))
+  outcome = paired(log, release, pair(recorded, live))
   expect typed_in(outcome) == [""] and unneeded_lines(outcome) == [1]
 }
 
 test "a pair settles a tie between two recorded questions" {
   log = "Speed filter order: 2\nPower filter order: 4"
   (name, typed) = each(("Speed filter order", "2"), ("Power filter order", "4"))
-  outcome = replayed(log, "Filter order: _", pair(name, "Filter order"))
+  outcome = paired(log, "Filter order: _", pair(name, "Filter order"))
   expect typed_in(outcome) == [typed] and outcome.fates.has(:not_asked)
 }
 
 test "an unchanged question keeps its own answer, on either side of a pair" {
   swapped = pair("Zeta", "Omega") + pair("Omega", "Zeta")
   (log, release) = ("Zeta [1]: 2\nOmega [1]: 3", "Omega [1]: _\nZeta [1]: _")
-  expect typed_in(replayed(log, release, swapped)) == ["3", "2"]
-  expect typed_in(replayed(log, "Omega [1]: _", swapped)) == ["3"]
-  expect typed_in(replayed("Zeta [1]: 2", release, swapped)) == ["", "2"]
+  expect typed_in(paired(log, release, swapped)) == ["3", "2"]
+  expect typed_in(paired(log, "Omega [1]: _", swapped)) == ["3"]
+  expect typed_in(paired("Zeta [1]: 2", release, swapped)) == ["", "2"]
 }
 
 test "pairing a question with itself does nothing" {
-  outcome = replayed("Gain [1]: 2", "Gain [1]: _", pair("Gain", "Gain"))
+  outcome = paired("Gain [1]: 2", "Gain [1]: _", pair("Gain", "Gain"))
   expect typed_in(outcome) == ["2"] and unneeded_lines(outcome) == [1]
 }
 
 test "two pairs for one question are only a tie in a session that has both" {
   decided = pair("Zeta", "Damping") + pair("Xi", "Damping") + pair("Zeta", "Decay")
-  expect typed_in(replayed("{each("Zeta", "Xi")} [1]: 2", "Damping [1]: _", decided)) == ["2"]
-  expect typed_in(replayed("Zeta [1]: 2\nXi [1]: 3", "Damping [1]: _", decided)) == [""]
-  expect typed_in(replayed("Zeta [1]: 2", "Damping [1]: _\nDecay [1]: _", decided)) == ["", ""]
+  expect typed_in(paired("{each("Zeta", "Xi")} [1]: 2", "Damping [1]: _", decided)) == ["2"]
+  expect typed_in(paired("Zeta [1]: 2\nXi [1]: 3", "Damping [1]: _", decided)) == [""]
+  expect typed_in(paired("Zeta [1]: 2", "Damping [1]: _\nDecay [1]: _", decided)) == ["", ""]
 }
 
 test "a paired answer only reaches other units as its product" {
   (log, release) = ("Power (kW) [5000]: 3300", "Capacity (MW) [5]: _")
   decided = pair("Power (kW)", "Capacity (MW)")
-  withheld = replayed(log, release, decided)
+  withheld = paired(log, release, decided)
   expect typed_in(withheld) == [""] and withheld.fates == [:withheld(0)]
   expect unneeded_lines(withheld).is_empty()
-  converted = replayed(log, release, decided + `convert "kW" to "MW" by 0.001`)
+  converted = paired(log, release, decided + `convert "kW" to "MW" by 0.001`)
   expect typed_in(converted) == ["3.3"] and converted.verdict() == :accepted
 }
 
@@ -87,26 +87,26 @@ test "a paired answer isn't typed where a rewording's wouldn't be" {
     ("1) Low\n2) High\nZeta [1]: 2", "1) Low\n2) Medium\nDamping [1]: _"),
   )
 
-  outcome = replayed(log, release, pair("Zeta", "Damping"))
+  outcome = paired(log, release, pair("Zeta", "Damping"))
   expect typed_in(outcome) == [""] and unneeded_lines(outcome).is_empty()
 }
 
 test "a paired question gets each round's answer, and not one that was refused" {
   log = "Zeta: 70\nInvalid\nZeta: 0.7\n== Results ==\nAgain? y\nZeta: 0.9"
   release = "Damping: _\n== Results ==\nAgain? _\nDamping: _"
-  expect typed_in(replayed(log, release, pair("Zeta", "Damping"))) == ["0.7", "y", "0.9"]
+  expect typed_in(paired(log, release, pair("Zeta", "Damping"))) == ["0.7", "y", "0.9"]
 }
 
 test "a pair doesn't apply to a figure, even one that was read as an answer" {
   sign = each(" =", ":")
-  outcome = replayed("Go? y\nZeta{sign} 2", "Go? _\nDamping{sign} 2", pair("Zeta", "Damping"))
+  outcome = paired("Go? y\nZeta{sign} 2", "Go? _\nDamping{sign} 2", pair("Zeta", "Damping"))
   expect outcome.verdict() == :different and unneeded_lines(outcome) == [1]
 }
 
 test "a paired capital is a changed default, under the names from either listing" {
   (answer, typed) = each(("", "A"), ("C", "C"))
   (release, rival) = ("Category [V]: _", each("Tilt [5]: _", "The site class [B]: _"))
-  outcome = replayed(
+  outcome = paired(
     "Site class [A]: {answer}",
     each("{release}\n{rival}", "{rival}\n{release}"),
     pair(each("Site class (A)", "Site class"), each("Category (V)", "Category")),
@@ -122,39 +122,39 @@ test "any two paired capitals give the old default" {
   before = each(letters.char_list())
   for after in letters.replace("{before}", "").chars {
     (log, release) = ("Class [{before}]: ", "Category [{after}]: _")
-    unpaired = replayed(log, release, "").run.ledger
+    unpaired = paired(log, release, "").run.ledger
     as_listed =
       pair(unpaired.answers[0].question.label.name(), unpaired.exchanges[0].question.label.name())
     for decided in [as_listed, pair("Class", "Category")] {
-      expect typed_in(replayed(log, release, decided)) == ["{before}"]
+      expect typed_in(paired(log, release, decided)) == ["{before}"]
     }
   }
 }
 
 test "a capital that stays a unit is only paired under the name that has it" {
   (log, release) = ("Limit [A]: {each("", "1200")}", "Current [A]: _")
-  expect replayed(log, release, pair("Limit (A)", "Current (A)")).verdict() == :same
-  expect typed_in(replayed(log, release, pair("Limit", "Current"))) == ["!"]
+  expect paired(log, release, pair("Limit (A)", "Current (A)")).verdict() == :same
+  expect typed_in(paired(log, release, pair("Limit", "Current"))) == ["!"]
   decided = pair("Limit (A)", "Supply (V)") + pair("Limit", "Supply")
-  expect typed_in(replayed("Limit [A]: 1200", "Supply [V]: _", decided)) == ["!"]
+  expect typed_in(paired("Limit [A]: 1200", "Supply [V]: _", decided)) == ["!"]
 }
 
 test "a pair that names no question of the session leaves its capitals alone" {
   (log, release) = ("Site class [A]: \nSupply [V]: 690", "Supply [V]: _\nThe site class [B]: _")
-  outcome = replayed(log, release, pair("Site class", each("Supply", "Category")))
+  outcome = paired(log, release, pair("Site class", each("Supply", "Category")))
   expect typed_in(outcome) == ["690", "A"] and unneeded_lines(outcome) == [1]
 }
 
 test "a pair doesn't pass to a namesake when its capital turns out to be a unit" {
   release = "Grade [B]: _\nClass [A]: _"
-  outcome = replayed("Class [A]: \nClass [x]: y", release, pair("Class (A)", "Grade"))
+  outcome = paired("Class [A]: \nClass [x]: y", release, pair("Class (A)", "Grade"))
   expect typed_in(outcome) == ["", ""]
 }
 
 test "a pair is needed even if the run in which its questions met is abandoned" {
   decided = pair("Speed filter order", "Category") + pair("Zeta", "Damping")
   release = "Filter order [V]: _\nDamping [1]: _\nCategory [1]: _"
-  outcome = replayed("Speed filter order [B]: C\nZeta [1]: 2", release, decided)
+  outcome = paired("Speed filter order [B]: C\nZeta [1]: 2", release, decided)
 
   // The first question has lost its match, so it's in volts and has no default.
   expect typed_in(outcome) == ["!"] and unneeded_lines(outcome).is_empty()
@@ -163,8 +163,8 @@ test "a pair is needed even if the run in which its questions met is abandoned" 
 test "a question whose capital alone has changed comes ahead of a pair, even with itself" {
   release = each("Class [B]: _\nGrade [D]: _", "Grade [D]: _\nClass [B]: _")
   decided = pair("Class", "Class") + pair(each("Class", "Class (A)"), "Grade")
-  outcome = replayed("Class [A]: ", release, decided)
-  expect report.session_lines(outcome) == report.session_lines(replayed("Class [A]: ", release, ""))
+  outcome = paired("Class [A]: ", release, decided)
+  expect report.session_lines(outcome) == report.session_lines(paired("Class [A]: ", release, ""))
 }
 
 test "a line that's quoted as not needed has had no effect on the capitals" {
@@ -186,8 +186,8 @@ test "a line that's quoted as not needed has had no effect on the capitals" {
     ),
   )
 
-  outcome = replayed(log, release, decided)
-  has_effect = typed_in(outcome) != typed_in(replayed(log, release, ""))
+  outcome = paired(log, release, decided)
+  has_effect = typed_in(outcome) != typed_in(paired(log, release, ""))
   expect unneeded_lines(outcome).is_empty() == has_effect
 }
 
@@ -208,9 +208,9 @@ fn picked(picks: [u8]) -> List<Text> {
 }
 
 // Each recorded answer is its question's position.
-fn replayed_names(recorded: [Text], live: [Text], decided: Str) -> Outcome {
+fn paired_names(recorded: [Text], live: [Text], decided: Str) -> Outcome {
   log = List.filled_by(recorded.size, at => "{recorded[at]} [9]: {at}").join("\n")
-  replayed(log, live.map(name => "{name} [9]: _").join("\n"), decided)
+  paired(log, live.map(name => "{name} [9]: _").join("\n"), decided)
 }
 
 test "a pair comes ahead of any other rewording, in any order" (
@@ -221,7 +221,7 @@ test "a pair comes ahead of any other rewording, in any order" (
   for answer, before in recorded {
     for asked, after in live {
       if live.has(before) or recorded.has(after) { continue }
-      typed = typed_in(replayed_names(recorded, live, pair(before, after)))
+      typed = typed_in(paired_names(recorded, live, pair(before, after)))
       expect typed[asked] == "{answer}" and typed.count(keys => keys == "{answer}") == 1
     }
   }
@@ -239,7 +239,7 @@ test "pairs change nothing in a session that lacks either of their questions" (
   })
 
   (with_pairs, without) =
-    (replayed_names(recorded, live, lines.join("")), replayed_names(recorded, live, ""))
+    (paired_names(recorded, live, lines.join("")), paired_names(recorded, live, ""))
   expect typed_in(with_pairs) == typed_in(without)
   expect report.session_lines(with_pairs) == report.session_lines(without)
   expect unneeded_lines(with_pairs).size == lines.size

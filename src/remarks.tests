@@ -1,19 +1,12 @@
 // These tests begin with the text of the results, and know which of it is a remark.
 import random
-import ./outcome { Verdict }
-import ./report
-import ./sessions { outcome_of }
+import ./sessions { listing_of, outcome_of, verdict_of }
 import ./summary
 
 const start = "Go? _\n== Results ==\nKp = 2\n"
 
-// The release waits at each underscore, where the old session typed y.
-fn verdict_of(recorded: Str, release: Str) -> Verdict {
-  outcome_of("s", recorded.replace("_", "y"), release).verdict()
-}
-
 fn listed(recorded: Str, release: Str) -> List<Text> {
-  report.session_lines(outcome_of("s", recorded.replace("_", "y"), release))
+  listing_of(recorded, release)
     .filter(line => line.starts_with("  missing") or line.starts_with("  extra"))
     .map(line => copy line.trim())
 }

@@ -1,8 +1,4 @@
-import ./sessions { outcome_of }
-
-fn listing(log: Str, release: Str) -> Text {
-  session_lines(outcome_of("old.log", log, release)).join("\n")
-}
+import ./sessions { listing_of }
 
 test "a listing has every answer, and what differed" {
   log = """
@@ -27,8 +23,8 @@ test "a listing has every answer, and what differed" {
     Margin: 45.1 deg
     Noise: 98 dB
     """
-  expect listing(log, release) == """
-    old.log: different
+  expect listing_of(log, release).join("\n") == """
+    s: different
       used     Blades = 2
       used     Damping ratio = 0.7 (the old default)
                  now asked as "Damping factor"
@@ -50,8 +46,8 @@ test "a listing has every answer, and what differed" {
 
 test "a session that stops still lists every answer" {
   log = "Pitch gain: 1\nTorque gain: 2\nBlades: 0\nInvalid\nBlades: 3"
-  expect listing(log, "Gain: _") == """
-    old.log: unchecked
+  expect listing_of(log, "Gain: _").join("\n") == """
+    s: unchecked
       unused   Pitch gain = 1
                  "Gain" matches "Pitch gain" and "Torque gain" about equally well
       unused   Torque gain = 2

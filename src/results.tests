@@ -1,11 +1,5 @@
 // These tests begin with the text of the results, and know which of it is a figure.
-import ./outcome { Verdict }
-import ./sessions { outcome_of }
-
-// The release waits at each underscore, where the old session typed y.
-fn verdict_of(recorded: Str, release: Str) -> Verdict {
-  outcome_of("s", recorded.replace("_", "y"), release).verdict()
-}
+import ./sessions { verdict_of }
 
 test "a result that looks like a heading, a table's titles or a remark is compared" {
   (line, before, after) = each(

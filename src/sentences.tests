@@ -1,15 +1,10 @@
 // These tests know what a result says, and whether its number is set apart from its words.
 import ./compare
-import ./outcome { Verdict }
 import ./numbers { Tolerance }
 import ./recording { Recording }
-import ./sessions { outcome_of }
+import ./sessions { outcome_of, verdict_of }
 
 const start = "Go? _\n== Results ==\nKp = 2\n"
-
-fn verdict_of(recorded: Str, printed: Str) -> Verdict {
-  outcome_of("s", start.replace("_", "y") + recorded, start + printed).verdict()
-}
 
 fn shift_of(recorded: Str, printed: Str, renames: List<(Text, Text)> = []) -> Text {
   var before = recording_of(recorded)
@@ -70,7 +65,8 @@ test "a sign counts with any spacing, in a figure or a remark" {
   layout = each("Thrust@limit", "Overshoot@5 %").replace("@", each("@", " @", "@ ", " @ ", " @  "))
   ((before, relation), (after, other)) = (each(relations(signs)), each(relations(signs)))
   (recorded, now) = (layout.replace("@", before), layout.replace("@", after))
-  expect (recorded, now, verdict_of(recorded, now) == :same) == (recorded, now, relation == other)
+  expect (recorded, now, verdict_of(start + recorded, start + now) == :same)
+    == (recorded, now, relation == other)
 }
 
 test "a name may be reworded only if the number is set apart on both sides" {
@@ -114,8 +110,10 @@ test "either minus sign makes a number negative" {
     each("Pole at @ rad/s", "Pole: @ rad/s", "Pole  @", "Case  Pole\nA  @", "Gain at @ deg: 1")
   (negative, positive) = each(("−0.35", "0.35"), ("1e−3", "1e3"))
   recorded = layout.replace("@", negative)
-  expect (recorded, verdict_of(recorded, recorded.replace("−", "-"))) == (recorded, :same)
-  expect (recorded, verdict_of(recorded, layout.replace("@", positive))) == (recorded, :different)
+  expect (recorded, verdict_of(start + recorded, start + recorded.replace("−", "-")))
+    == (recorded, :same)
+  expect (recorded, verdict_of(start + recorded, start + layout.replace("@", positive)))
+    == (recorded, :different)
 }
 
 test "a session whose only result is like \"Thrust <= limit\" can still be the same" {
@@ -127,5 +125,5 @@ test "a session whose only result is like \"Thrust <= limit\" can still be the s
 
 test "such a remark is still compared after a result that looks like the shell's prompt" {
   recorded = "$ per MWh  45\nThrust <= limit"
-  expect verdict_of(recorded, recorded.replace("<", ">")) == :different
+  expect verdict_of(start + recorded, start + recorded.replace("<", ">")) == :different
 }

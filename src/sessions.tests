@@ -4,9 +4,10 @@ import ./capitals { Capitals }
 import ./decisions { Decisions }
 import ./ledger { Ledger }
 import ./numbers { Tolerance }
-import ./outcome { Outcome }
+import ./outcome { Outcome, Verdict }
 import ./recording { Recording }
 import ./replay { Run }
+import ./report
 import ./transcript { Transcript }
 
 // The release waits at each of its lines that ends with an underscore. `decided` is the text of a
@@ -33,6 +34,18 @@ pub fn outcome_of(
 // Returns what was typed at each question, with "!" where the replay gave up.
 pub fn typed_in(outcome: Outcome) -> List<Text> {
   outcome.run.ledger.exchanges.map(exchange => exchange.typed else "!")
+}
+
+pub fn typed_for(log: Str, release: Str) -> List<Text> { typed_in(outcome_of("s", log, release)) }
+
+// The old session typed y at each of the log's underscores, so one text can stand for both sides.
+pub fn verdict_of(log: Str, release: Str) -> Verdict {
+  outcome_of("s", log.replace("_", "y"), release).verdict()
+}
+
+// The same goes for this log, unless another answer is given.
+pub fn listing_of(log: Str, release: Str, answer: Str = "y") -> List<Text> {
+  report.session_lines(outcome_of("s", log.replace("_", answer), release))
 }
 
 fn play(recording: Recording, edit ledger: Ledger, edit capitals: Capitals, release: Str) -> Run? {

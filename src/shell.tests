@@ -1,10 +1,5 @@
 // These tests know which lines of a recording are the calculator's.
-import ./report
-import ./sessions { outcome_of }
-
-fn listing(log: Str, release: Str) -> List<Text> {
-  report.session_lines(outcome_of("s", log.replace("_", "2"), release))
-}
+import ./sessions { listing_of }
 
 const shell_prompts = [
   "$ ", "ann@rig-2:~/run$ ", "[ann@rig tune]# ", "bash-5.1$ ", "(venv) $ ", "ann@mac tune % ",
@@ -48,7 +43,7 @@ test "the commands around a run change nothing in its listing" (before: List<u8>
 
   log = lines.map(line => prompt + line).join("\n")
   for release in [run, run.replace("45", "15")] {
-    expect (log, listing(log, release)) == (log, listing(run, release))
+    expect (log, listing_of(log, release, "2")) == (log, listing_of(run, release, "2"))
   }
 }
 
@@ -70,7 +65,7 @@ test "a result that looks like a shell's prompt hides no figure after it" {
 
   run = "Blades [3]: _\n== Results ==\nKp = 1\n{line}\nThrust  45"
   log = "{each("", "$ ./tune\n")}{run}{each("", "\n$ exit")}"
-  expect (log, listing(log, run.replace("45", "15"))[0]) == (log, "s: different")
+  expect (log, listing_of(log, run.replace("45", "15"), "2")[0]) == (log, "s: different")
 }
 
 test "what the calculator prints when it's run again is still compared" {
@@ -86,9 +81,9 @@ test "what the calculator prints when it's run again is still compared" {
   )
 
   (log, release) = ("{start}{first}$ {command}\n{second}", first + second.replace("45", "15"))
-  expect (log, listing(log, release)) == (log, listing(first + second, release))
+  expect (log, listing_of(log, release, "2")) == (log, listing_of(first + second, release, "2"))
 }
 
 test "an answer isn't taken for a command" {
-  expect listing("solver> ls\nKp = 1\nGo? _", "solver> _\nKp = 1\nGo? _")[0] == "s: same"
+  expect listing_of("solver> ls\nKp = 1\nGo? _", "solver> _\nKp = 1\nGo? _", "2")[0] == "s: same"
 }
