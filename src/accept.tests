@@ -1,4 +1,6 @@
 // These tests begin with the text of two sessions, and of the lines that accept their changes.
+import server/scenarios { CommandResult }
+import ./machine { run_with_decisions, script_of, with_tool }
 import ./outcome { Outcome, Verdict, not_needed }
 import ./report
 import ./sessions { outcome_of, typed_in }
@@ -112,4 +114,61 @@ test "a session isn't accepted if any other change is left, or it doesn't reach 
   written = summary.lines([outcome]).join("\n")
   expect outcome.verdict() == verdict and written.count("line 1: ") == 1
   expect not written.contains("changed in \"Damping") and not written.contains("Kp moved")
+}
+
+test "a default and a move are accepted only as far as their lines go" with scenarios {
+  decided = """
+    accept move "Results / Filter corner (Hz)" from -12.5% to -12%
+    accept default "Damping ratio" from "0.70" to "0.8"
+    """
+  logs = [
+    ("a.txt", "Damping ratio [0.7]: \n== Results ==\nFilter corner = 0.40 Hz"),
+    ("b.txt", "Damping ratio [0.6]: \n== Results ==\nFilter corner = 0.4001 Hz"),
+    ("c.txt", "Damping ratio [0.8]: \n== Results ==\nFilter corner = 0.35 Hz"),
+  ]
+  release = "Damping ratio [0.8]: _\n== Results ==\nFilter corner = 0.35 Hz"
+  stdout = """
+    a.txt: accepted
+      used     Damping ratio = 0.7 (the old default)
+                 the default changed from 0.7 to 0.8
+                 accepted by line 2
+      moved    Results / Filter corner (Hz) = 0.40, now 0.35 (-12.5%)
+                 accepted by line 1
+      held     0 of 1 figure
+
+    b.txt: different
+      used     Damping ratio = 0.6 (the old default)
+                 the default changed from 0.6 to 0.8
+      moved    Results / Filter corner (Hz) = 0.4001, now 0.35 (-12.5%)
+      held     0 of 1 figure
+
+    c.txt: same
+      used     Damping ratio = 0.8 (the old default)
+      held     1 of 1 figure
+
+    Differences by likely cause
+
+    1. The default changed in "Damping ratio"
+       - from 0.6 to 0.8, and the old default was entered (1 session)
+       in b.txt
+
+    2. The calculation changed
+       - Results / Filter corner (Hz) moved by -12.5% (1 session)
+       in b.txt
+
+    3. Accepted in the decisions
+       - line 1: accept move "Results / Filter corner (Hz)" from -12.5% to -12% (1 session)
+       - line 2: accept default "Damping ratio" from "0.70" to "0.8" (1 session)
+       in a.txt
+
+    3 sessions: 1 same, 1 accepted, 1 different, 0 unchecked
+
+    """
+  with_tool(() => {
+    Exec.register("tune", script_of(release))
+    expect run_with_decisions(decided, logs) == CommandResult { exit_code: 1, stdout }
+    expect Exec.stdin_of(0) == "0.7\r"
+      and Exec.stdin_of(1) == "0.6\r"
+      and Exec.stdin_of(2) == "0.8\r"
+  })
 }

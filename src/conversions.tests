@@ -1,6 +1,8 @@
 // These tests begin with the text of two sessions, and of the lines that convert between them.
+import server/scenarios { CommandResult }
 import ./blame { Blame }
 import ./causes
+import ./machine { run_with_decisions, script_of, with_tool }
 import ./outcome { Outcome }
 import ./report
 import ./sessions { outcome_of, typed_in }
@@ -266,4 +268,288 @@ test "a converted figure's precision also decides whether a lost answer is blame
   found = causes.differences([with_questions(log, "Go? _\nPower = 4.3 MW")])
   expect found[0].cause is :dropped(_)
   expect found[1].cause == if is_rounding { :rounding } else { found[0].cause }
+}
+
+test "a figure is converted, and then compared" with scenarios {
+  decided = """
+    convert "kNm" to "MNm" by 0.001
+    """
+  logs = [
+    ("a.txt", "Gain [2]: 3\n== Results ==\nRated torque = 2405.5 kNm"),
+    ("b.txt", "Gain [2]: 4\n== Results ==\nRated torque = 1924.4 kNm"),
+  ]
+  release = "Gain [2]: _\n== Results ==\nRated torque = 2.4055 MNm"
+  stdout = """
+    a.txt: accepted
+      used     Gain = 3
+      held     1 of 1 figure
+
+    b.txt: different
+      used     Gain = 4
+      moved    Results / Rated torque (MN·m) = 1.9244, now 2.4055 (+25.0%)
+      held     0 of 1 figure
+
+    Differences by likely cause
+
+    1. The calculation changed
+       - Results / Rated torque (MN·m) moved by +25.0% (1 session)
+       in b.txt
+
+    2. Accepted in the decisions
+       - line 1: convert "kNm" to "MNm" by 0.001 (2 sessions)
+       in every session
+
+    2 sessions: 0 same, 1 accepted, 1 different, 0 unchecked
+
+    """
+  with_tool(() => {
+    Exec.register("tune", script_of(release))
+    expect run_with_decisions(decided, logs) == CommandResult { exit_code: 1, stdout }
+    expect Exec.stdin_of(0) == "3\r" and Exec.stdin_of(1) == "4\r"
+  })
+}
+
+test "a typed answer and an old default are both converted" with scenarios {
+  decided = """
+    # Release 2
+
+    convert "kW" to "MW" by 0.001
+    """
+  logs = [
+    ("a.txt", "Rated power (kW) [5000]: 3300\n== Results ==\nPower demand = 3.3 MW"),
+    ("b.txt", "Rated power (kilowatts) [5000]: \n== Results ==\nPower demand = 5 MW"),
+  ]
+  release = "Rated power (MW) [5]: _\n== Results ==\nPower demand = 3.3 MW"
+  stdout = """
+    a.txt: accepted
+      unused   Rated power (kW) = 3300
+                 the units differ in "Rated power (MW)"
+      withheld Rated power (MW) = 3.3 (converted by line 3)
+      held     1 of 1 figure
+
+    b.txt: accepted
+      unused   Rated power (kW) = 5000 (the old default)
+                 the units differ in "Rated power (MW)"
+      withheld Rated power (MW) = 5 (converted by line 3)
+      held     1 of 1 figure
+
+    Differences by likely cause
+
+    1. Accepted in the decisions
+       - line 3: convert "kW" to "MW" by 0.001 (2 sessions)
+       in every session
+
+    2 sessions: 0 same, 2 accepted, 0 different, 0 unchecked
+
+    """
+  with_tool(() => {
+    Exec.register("tune", script_of(release.replace("3.3", "5")))
+    Exec.register_once("tune", script_of(release))
+    expect run_with_decisions(decided, logs) == CommandResult { exit_code: 0, stdout }
+    expect Exec.stdin_of(0) == "3.3\r" and Exec.stdin_of(1) == "5\r"
+  })
+}
+
+test "a product comes before --answer, and its default's change is reported" with scenarios {
+  decided = """
+    convert "kW" to "MW" by 0.001
+    """
+  logs = [("old.txt", "Rated power (kW) [5000]: \n== Results ==\nPower demand = 5 MW\nKp = 2.4")]
+  release = "Rated power (MW) [6]: _\n== Results ==\nPower demand = 5 MW\nKp = 2.2"
+  stdout = """
+    old.txt: different
+      unused   Rated power (kW) = 5000 (the old default)
+                 the units differ in "Rated power (MW)"
+                 the default changed from 5 to 6
+      withheld Rated power (MW) = 5 (converted by line 1)
+      moved    Results / Kp = 2.4, now 2.2 (-8.3%)
+      held     1 of 2 figures
+
+    Differences by likely cause
+
+    1. The default changed in "Rated power (MW)"
+       - from 5 to 6, and the old default was entered (1 session)
+       in old.txt
+
+    2. The calculation changed
+       - Results / Kp moved by -8.3% (1 session)
+       in old.txt
+
+    3. Accepted in the decisions
+       - line 1: convert "kW" to "MW" by 0.001 (1 session)
+       in old.txt
+
+    1 session: 0 same, 0 accepted, 1 different, 0 unchecked
+
+    """
+  with_tool(() => {
+    Exec.register("tune", script_of(release))
+    expect run_with_decisions(decided, logs, "--answer 'rated power=9'")
+      == CommandResult { exit_code: 1, stdout }
+    expect Exec.stdin_of(0) == "5\r"
+  })
+}
+
+test "neither 3,300 nor a value in watts is converted" with scenarios {
+  decided = """
+    convert "W" to "kW" by 0.001
+    convert "kW" to "MW" by 0.001
+    """
+  logs = [
+    ("a.txt", "Rated power (kW) [5000]: 3,300\n== Results ==\nPower demand = 3.3 MW"),
+    ("b.txt", "Rated power (W) [5000000]: 3300000\n== Results ==\nPower demand = 3.3 MW"),
+  ]
+  release = "Rated power (MW) [5]: _\n== Results ==\nPower demand = 3.3 MW"
+  stdout = """
+    a.txt: different
+      unused   Rated power (kW) = 3,300
+                 the units differ in "Rated power (MW)"
+      withheld Rated power (MW) = 3.3 (from --answer)
+      held     1 of 1 figure
+
+    b.txt: different
+      unused   Rated power (W) = 3300000
+                 the units differ in "Rated power (MW)"
+      withheld Rated power (MW) = 3.3 (from --answer)
+      held     1 of 1 figure
+
+    Differences by likely cause
+
+    1. The units changed in "Rated power (MW)"
+       - the answer to "Rated power (kW)" was withheld, and 3.3 was entered from --answer (1 session)
+       - the answer to "Rated power (W)" was withheld, and 3.3 was entered from --answer (1 session)
+       in every session
+
+    Not needed: line 1: convert "W" to "kW" by 0.001
+    Not needed: line 2: convert "kW" to "MW" by 0.001
+    2 sessions: 0 same, 0 accepted, 2 different, 0 unchecked
+
+    """
+  with_tool(() => {
+    Exec.register("tune", script_of(release))
+    expect run_with_decisions(decided, logs, "--answer 'rated power=3.3'")
+      == CommandResult { exit_code: 1, stdout }
+    expect Exec.stdin_of(0) == "3.3\r" and Exec.stdin_of(1) == "3.3\r"
+  })
+}
+
+test "a tie is only converted once it's settled" with scenarios {
+  decided = """
+    convert "kW" to "MW" by 0.001
+    separate "Rated mechanical power (kW)" from "Rated power (MW)"
+    """
+  logs = [
+    (
+      "a.txt",
+      "Rated electrical power (kW) [5000]: 3.3e3\nRated mechanical power (kW) [5000]: 3500\n== Results ==\nKp = 2.4",
+    ),
+    (
+      "b.txt",
+      "Rated electrical power (kW) [5000]: 3.3e3\nRated aerodynamic power (kW) [5000]: 3500\n== Results ==\nKp = 2.4",
+    ),
+  ]
+  release = "Rated power (MW) [5]: _\n== Results ==\nKp = 2.4"
+  stdout = """
+    a.txt: different
+      unused   Rated electrical power (kW) = 3.3e3
+                 the units differ in "Rated power (MW)"
+      unused   Rated mechanical power (kW) = 3500
+                 the release didn't ask for it
+      withheld Rated power (MW) = 3.3 (converted by line 1)
+      held     1 of 1 figure
+
+    b.txt: different
+      unused   Rated electrical power (kW) = 3.3e3
+                 "Rated power (MW)" matches "Rated electrical power (kW)" and "Rated aerodynamic power (kW)" about equally well
+      unused   Rated aerodynamic power (kW) = 3500
+                 "Rated power (MW)" matches "Rated electrical power (kW)" and "Rated aerodynamic power (kW)" about equally well
+      withheld Rated power (MW) = 5 (the release's default)
+      held     1 of 1 figure
+
+    Differences by likely cause
+
+    1. "Rated mechanical power (kW)" is no longer asked
+       - the old answer went unused (1 session)
+       in a.txt
+
+    2. "Rated power (MW)" has no clear match
+       - the old answer was withheld, and the release's default was taken (1 session)
+       in b.txt
+
+    3. Accepted in the decisions
+       - line 1: convert "kW" to "MW" by 0.001 (1 session)
+       in a.txt
+
+    2 sessions: 0 same, 0 accepted, 2 different, 0 unchecked
+
+    """
+  with_tool(() => {
+    Exec.register("tune", script_of(release))
+    expect run_with_decisions(decided, logs) == CommandResult { exit_code: 1, stdout }
+    expect Exec.stdin_of(0) == "3.3\r" and Exec.stdin_of(1) == "\r"
+  })
+}
+
+test "5000 kW to 5.3 MW isn't put down to rounding" with scenarios {
+  decided = """
+    convert "kW" to "MW" by 0.001
+    """
+  logs = [("old.txt", "Gearbox ratio [97]: 90\n== Results ==\nPeak power: 5000 kW")]
+  release = "Gearbox ratio [97]: _\n== Results ==\nPeak power: 5.3 MW"
+  stdout = """
+    old.txt: different
+      used     Gearbox ratio = 90
+      moved    Results / Peak power (MW) = 5, now 5.3 (+6.0%)
+      held     0 of 1 figure
+
+    Differences by likely cause
+
+    1. The calculation changed
+       - Results / Peak power (MW) moved by +6.0% (1 session)
+       in old.txt
+
+    2. Accepted in the decisions
+       - line 1: convert "kW" to "MW" by 0.001 (1 session)
+       in old.txt
+
+    1 session: 0 same, 0 accepted, 1 different, 0 unchecked
+
+    """
+  with_tool(() => {
+    Exec.register("tune", script_of(release))
+    expect run_with_decisions(decided, logs) == CommandResult { exit_code: 1, stdout }
+    expect Exec.stdin_of(Exec.calls.size - 1) == "90\r"
+  })
+}
+
+test "5270 kW to 5.3 MW is put down to rounding" with scenarios {
+  decided = """
+    convert "kW" to "MW" by 0.001
+    """
+  logs = [("old.txt", "Gearbox ratio [97]: 90\n== Results ==\nPeak power: 5270 kW")]
+  release = "Gearbox ratio [97]: _\n== Results ==\nPeak power: 5.3 MW"
+  stdout = """
+    old.txt: different
+      used     Gearbox ratio = 90
+      moved    Results / Peak power (MW) = 5.27, now 5.3 (+0.57%)
+      held     0 of 1 figure
+
+    Differences by likely cause
+
+    1. Figures are printed to a different number of places
+       - Results / Peak power (MW) moved by +0.57% (1 session)
+       in old.txt
+
+    2. Accepted in the decisions
+       - line 1: convert "kW" to "MW" by 0.001 (1 session)
+       in old.txt
+
+    1 session: 0 same, 0 accepted, 1 different, 0 unchecked
+
+    """
+  with_tool(() => {
+    Exec.register("tune", script_of(release))
+    expect run_with_decisions(decided, logs) == CommandResult { exit_code: 1, stdout }
+    expect Exec.stdin_of(Exec.calls.size - 1) == "90\r"
+  })
 }

@@ -1,3 +1,6 @@
+import server/scenarios { CommandResult }
+import ./machine { run_with_decisions, with_tool }
+
 test "blank lines and comments are skipped, but counted" {
   decisions =
     Decisions.read("\u{feff}# Release 2\r\n\r\n  # Why\n separate  \"a\"\tfrom \"b\" \r\n")
@@ -99,4 +102,31 @@ fn mistake_in(file: Str) -> Mistake? {
 
 test "any text can be tried as a decision" (text: Text) {
   _ = mistake_in(each("", "separate \"", "pair \"") + text)
+}
+
+test "a second conversion of the same units is refused" with scenarios {
+  decided = """
+    convert "kW" to "MW" by 0.001
+    convert "kilowatts" to "MW" by 0.01
+    """
+  log = "Rated power (kW) [5000]: 3300\n== Results ==\nPower demand = 3.3 MW"
+  stderr = "reprise: \"decisions.txt\": line 2: these units are already converted\n"
+  with_tool(() => {
+    expect run_with_decisions(decided, [("old.txt", log)]) == CommandResult { exit_code: 2, stderr }
+    expect Exec.calls.is_empty()
+  })
+}
+
+test "nothing is run if two questions are both separate and paired" with scenarios {
+  decided = """
+    separate "Zeta" from "Damping ratio"
+
+    pair "Zeta" with "Damping ratio"
+    """
+  log = "Zeta [0.7]: 0.65\n== Results ==\nGain: 5"
+  stderr = "reprise: \"decisions.txt\": line 3: two questions can't be both paired and separate\n"
+  with_tool(() => {
+    expect run_with_decisions(decided, [("old.txt", log)]) == CommandResult { exit_code: 2, stderr }
+    expect Exec.calls.is_empty()
+  })
 }

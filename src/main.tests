@@ -652,591 +652,6 @@ test "nothing is run if the decisions can't be read" with scenarios {
   })
 }
 
-test "a notch's depth isn't typed as its width once they're separate" with scenarios {
-  decided = """
-    separate "Tower notch filter depth" from "Tower notch filter width"
-    separate "Hub height (m)" from "Tower height (m)"
-    """
-  logs = [("old.txt", "Tower notch filter depth [0.2]: 0.5\n== Results ==\nKp = 2.4")]
-  release = "Tower notch filter width [0.2]: _\n== Results ==\nKp = 2.4"
-  stdout = """
-    old.txt: different
-      unused   Tower notch filter depth = 0.5
-                 the release didn't ask for it
-      new      Tower notch filter width = 0.2 (the release's default)
-      held     1 of 1 figure
-
-    Differences by likely cause
-
-    1. "Tower notch filter width" has no recorded answer
-       - the release's default was taken (1 session)
-       in old.txt
-
-    2. "Tower notch filter depth" is no longer asked
-       - the old answer went unused (1 session)
-       in old.txt
-
-    Not needed: line 2: separate "Hub height (m)" from "Tower height (m)"
-    1 session: 0 same, 0 accepted, 1 different, 0 unchecked
-
-    """
-  with_tool(() => {
-    Exec.register("tune", script_of(release))
-    expect run_with_decisions(decided, logs) == CommandResult { exit_code: 1, stdout }
-    expect Exec.stdin_of(0) == "\r"
-  })
-}
-
-test "a default and a move are accepted only as far as their lines go" with scenarios {
-  decided = """
-    accept move "Results / Filter corner (Hz)" from -12.5% to -12%
-    accept default "Damping ratio" from "0.70" to "0.8"
-    """
-  logs = [
-    ("a.txt", "Damping ratio [0.7]: \n== Results ==\nFilter corner = 0.40 Hz"),
-    ("b.txt", "Damping ratio [0.6]: \n== Results ==\nFilter corner = 0.4001 Hz"),
-    ("c.txt", "Damping ratio [0.8]: \n== Results ==\nFilter corner = 0.35 Hz"),
-  ]
-  release = "Damping ratio [0.8]: _\n== Results ==\nFilter corner = 0.35 Hz"
-  stdout = """
-    a.txt: accepted
-      used     Damping ratio = 0.7 (the old default)
-                 the default changed from 0.7 to 0.8
-                 accepted by line 2
-      moved    Results / Filter corner (Hz) = 0.40, now 0.35 (-12.5%)
-                 accepted by line 1
-      held     0 of 1 figure
-
-    b.txt: different
-      used     Damping ratio = 0.6 (the old default)
-                 the default changed from 0.6 to 0.8
-      moved    Results / Filter corner (Hz) = 0.4001, now 0.35 (-12.5%)
-      held     0 of 1 figure
-
-    c.txt: same
-      used     Damping ratio = 0.8 (the old default)
-      held     1 of 1 figure
-
-    Differences by likely cause
-
-    1. The default changed in "Damping ratio"
-       - from 0.6 to 0.8, and the old default was entered (1 session)
-       in b.txt
-
-    2. The calculation changed
-       - Results / Filter corner (Hz) moved by -12.5% (1 session)
-       in b.txt
-
-    3. Accepted in the decisions
-       - line 1: accept move "Results / Filter corner (Hz)" from -12.5% to -12% (1 session)
-       - line 2: accept default "Damping ratio" from "0.70" to "0.8" (1 session)
-       in a.txt
-
-    3 sessions: 1 same, 1 accepted, 1 different, 0 unchecked
-
-    """
-  with_tool(() => {
-    Exec.register("tune", script_of(release))
-    expect run_with_decisions(decided, logs) == CommandResult { exit_code: 1, stdout }
-    expect Exec.stdin_of(0) == "0.7\r"
-      and Exec.stdin_of(1) == "0.6\r"
-      and Exec.stdin_of(2) == "0.8\r"
-  })
-}
-
-test "a figure is converted, and then compared" with scenarios {
-  decided = """
-    convert "kNm" to "MNm" by 0.001
-    """
-  logs = [
-    ("a.txt", "Gain [2]: 3\n== Results ==\nRated torque = 2405.5 kNm"),
-    ("b.txt", "Gain [2]: 4\n== Results ==\nRated torque = 1924.4 kNm"),
-  ]
-  release = "Gain [2]: _\n== Results ==\nRated torque = 2.4055 MNm"
-  stdout = """
-    a.txt: accepted
-      used     Gain = 3
-      held     1 of 1 figure
-
-    b.txt: different
-      used     Gain = 4
-      moved    Results / Rated torque (MN·m) = 1.9244, now 2.4055 (+25.0%)
-      held     0 of 1 figure
-
-    Differences by likely cause
-
-    1. The calculation changed
-       - Results / Rated torque (MN·m) moved by +25.0% (1 session)
-       in b.txt
-
-    2. Accepted in the decisions
-       - line 1: convert "kNm" to "MNm" by 0.001 (2 sessions)
-       in every session
-
-    2 sessions: 0 same, 1 accepted, 1 different, 0 unchecked
-
-    """
-  with_tool(() => {
-    Exec.register("tune", script_of(release))
-    expect run_with_decisions(decided, logs) == CommandResult { exit_code: 1, stdout }
-    expect Exec.stdin_of(0) == "3\r" and Exec.stdin_of(1) == "4\r"
-  })
-}
-
-test "a second conversion of the same units is refused" with scenarios {
-  decided = """
-    convert "kW" to "MW" by 0.001
-    convert "kilowatts" to "MW" by 0.01
-    """
-  log = "Rated power (kW) [5000]: 3300\n== Results ==\nPower demand = 3.3 MW"
-  stderr = "reprise: \"decisions.txt\": line 2: these units are already converted\n"
-  with_tool(() => {
-    expect run_with_decisions(decided, [("old.txt", log)]) == CommandResult { exit_code: 2, stderr }
-    expect Exec.calls.is_empty()
-  })
-}
-
-test "a typed answer and an old default are both converted" with scenarios {
-  decided = """
-    # Release 2
-
-    convert "kW" to "MW" by 0.001
-    """
-  logs = [
-    ("a.txt", "Rated power (kW) [5000]: 3300\n== Results ==\nPower demand = 3.3 MW"),
-    ("b.txt", "Rated power (kilowatts) [5000]: \n== Results ==\nPower demand = 5 MW"),
-  ]
-  release = "Rated power (MW) [5]: _\n== Results ==\nPower demand = 3.3 MW"
-  stdout = """
-    a.txt: accepted
-      unused   Rated power (kW) = 3300
-                 the units differ in "Rated power (MW)"
-      withheld Rated power (MW) = 3.3 (converted by line 3)
-      held     1 of 1 figure
-
-    b.txt: accepted
-      unused   Rated power (kW) = 5000 (the old default)
-                 the units differ in "Rated power (MW)"
-      withheld Rated power (MW) = 5 (converted by line 3)
-      held     1 of 1 figure
-
-    Differences by likely cause
-
-    1. Accepted in the decisions
-       - line 3: convert "kW" to "MW" by 0.001 (2 sessions)
-       in every session
-
-    2 sessions: 0 same, 2 accepted, 0 different, 0 unchecked
-
-    """
-  with_tool(() => {
-    Exec.register("tune", script_of(release.replace("3.3", "5")))
-    Exec.register_once("tune", script_of(release))
-    expect run_with_decisions(decided, logs) == CommandResult { exit_code: 0, stdout }
-    expect Exec.stdin_of(0) == "3.3\r" and Exec.stdin_of(1) == "5\r"
-  })
-}
-
-test "a product comes before --answer, and its default's change is reported" with scenarios {
-  decided = """
-    convert "kW" to "MW" by 0.001
-    """
-  logs = [("old.txt", "Rated power (kW) [5000]: \n== Results ==\nPower demand = 5 MW\nKp = 2.4")]
-  release = "Rated power (MW) [6]: _\n== Results ==\nPower demand = 5 MW\nKp = 2.2"
-  stdout = """
-    old.txt: different
-      unused   Rated power (kW) = 5000 (the old default)
-                 the units differ in "Rated power (MW)"
-                 the default changed from 5 to 6
-      withheld Rated power (MW) = 5 (converted by line 1)
-      moved    Results / Kp = 2.4, now 2.2 (-8.3%)
-      held     1 of 2 figures
-
-    Differences by likely cause
-
-    1. The default changed in "Rated power (MW)"
-       - from 5 to 6, and the old default was entered (1 session)
-       in old.txt
-
-    2. The calculation changed
-       - Results / Kp moved by -8.3% (1 session)
-       in old.txt
-
-    3. Accepted in the decisions
-       - line 1: convert "kW" to "MW" by 0.001 (1 session)
-       in old.txt
-
-    1 session: 0 same, 0 accepted, 1 different, 0 unchecked
-
-    """
-  with_tool(() => {
-    Exec.register("tune", script_of(release))
-    expect run_with_decisions(decided, logs, "--answer 'rated power=9'")
-      == CommandResult { exit_code: 1, stdout }
-    expect Exec.stdin_of(0) == "5\r"
-  })
-}
-
-test "neither 3,300 nor a value in watts is converted" with scenarios {
-  decided = """
-    convert "W" to "kW" by 0.001
-    convert "kW" to "MW" by 0.001
-    """
-  logs = [
-    ("a.txt", "Rated power (kW) [5000]: 3,300\n== Results ==\nPower demand = 3.3 MW"),
-    ("b.txt", "Rated power (W) [5000000]: 3300000\n== Results ==\nPower demand = 3.3 MW"),
-  ]
-  release = "Rated power (MW) [5]: _\n== Results ==\nPower demand = 3.3 MW"
-  stdout = """
-    a.txt: different
-      unused   Rated power (kW) = 3,300
-                 the units differ in "Rated power (MW)"
-      withheld Rated power (MW) = 3.3 (from --answer)
-      held     1 of 1 figure
-
-    b.txt: different
-      unused   Rated power (W) = 3300000
-                 the units differ in "Rated power (MW)"
-      withheld Rated power (MW) = 3.3 (from --answer)
-      held     1 of 1 figure
-
-    Differences by likely cause
-
-    1. The units changed in "Rated power (MW)"
-       - the answer to "Rated power (kW)" was withheld, and 3.3 was entered from --answer (1 session)
-       - the answer to "Rated power (W)" was withheld, and 3.3 was entered from --answer (1 session)
-       in every session
-
-    Not needed: line 1: convert "W" to "kW" by 0.001
-    Not needed: line 2: convert "kW" to "MW" by 0.001
-    2 sessions: 0 same, 0 accepted, 2 different, 0 unchecked
-
-    """
-  with_tool(() => {
-    Exec.register("tune", script_of(release))
-    expect run_with_decisions(decided, logs, "--answer 'rated power=3.3'")
-      == CommandResult { exit_code: 1, stdout }
-    expect Exec.stdin_of(0) == "3.3\r" and Exec.stdin_of(1) == "3.3\r"
-  })
-}
-
-test "a tie is only converted once it's settled" with scenarios {
-  decided = """
-    convert "kW" to "MW" by 0.001
-    separate "Rated mechanical power (kW)" from "Rated power (MW)"
-    """
-  logs = [
-    (
-      "a.txt",
-      "Rated electrical power (kW) [5000]: 3.3e3\nRated mechanical power (kW) [5000]: 3500\n== Results ==\nKp = 2.4",
-    ),
-    (
-      "b.txt",
-      "Rated electrical power (kW) [5000]: 3.3e3\nRated aerodynamic power (kW) [5000]: 3500\n== Results ==\nKp = 2.4",
-    ),
-  ]
-  release = "Rated power (MW) [5]: _\n== Results ==\nKp = 2.4"
-  stdout = """
-    a.txt: different
-      unused   Rated electrical power (kW) = 3.3e3
-                 the units differ in "Rated power (MW)"
-      unused   Rated mechanical power (kW) = 3500
-                 the release didn't ask for it
-      withheld Rated power (MW) = 3.3 (converted by line 1)
-      held     1 of 1 figure
-
-    b.txt: different
-      unused   Rated electrical power (kW) = 3.3e3
-                 "Rated power (MW)" matches "Rated electrical power (kW)" and "Rated aerodynamic power (kW)" about equally well
-      unused   Rated aerodynamic power (kW) = 3500
-                 "Rated power (MW)" matches "Rated electrical power (kW)" and "Rated aerodynamic power (kW)" about equally well
-      withheld Rated power (MW) = 5 (the release's default)
-      held     1 of 1 figure
-
-    Differences by likely cause
-
-    1. "Rated mechanical power (kW)" is no longer asked
-       - the old answer went unused (1 session)
-       in a.txt
-
-    2. "Rated power (MW)" has no clear match
-       - the old answer was withheld, and the release's default was taken (1 session)
-       in b.txt
-
-    3. Accepted in the decisions
-       - line 1: convert "kW" to "MW" by 0.001 (1 session)
-       in a.txt
-
-    2 sessions: 0 same, 0 accepted, 2 different, 0 unchecked
-
-    """
-  with_tool(() => {
-    Exec.register("tune", script_of(release))
-    expect run_with_decisions(decided, logs) == CommandResult { exit_code: 1, stdout }
-    expect Exec.stdin_of(0) == "3.3\r" and Exec.stdin_of(1) == "\r"
-  })
-}
-
-test "5000 kW to 5.3 MW isn't put down to rounding" with scenarios {
-  decided = """
-    convert "kW" to "MW" by 0.001
-    """
-  logs = [("old.txt", "Gearbox ratio [97]: 90\n== Results ==\nPeak power: 5000 kW")]
-  release = "Gearbox ratio [97]: _\n== Results ==\nPeak power: 5.3 MW"
-  stdout = """
-    old.txt: different
-      used     Gearbox ratio = 90
-      moved    Results / Peak power (MW) = 5, now 5.3 (+6.0%)
-      held     0 of 1 figure
-
-    Differences by likely cause
-
-    1. The calculation changed
-       - Results / Peak power (MW) moved by +6.0% (1 session)
-       in old.txt
-
-    2. Accepted in the decisions
-       - line 1: convert "kW" to "MW" by 0.001 (1 session)
-       in old.txt
-
-    1 session: 0 same, 0 accepted, 1 different, 0 unchecked
-
-    """
-  with_tool(() => {
-    Exec.register("tune", script_of(release))
-    expect run_with_decisions(decided, logs) == CommandResult { exit_code: 1, stdout }
-    expect Exec.stdin_of(Exec.calls.size - 1) == "90\r"
-  })
-}
-
-test "5270 kW to 5.3 MW is put down to rounding" with scenarios {
-  decided = """
-    convert "kW" to "MW" by 0.001
-    """
-  logs = [("old.txt", "Gearbox ratio [97]: 90\n== Results ==\nPeak power: 5270 kW")]
-  release = "Gearbox ratio [97]: _\n== Results ==\nPeak power: 5.3 MW"
-  stdout = """
-    old.txt: different
-      used     Gearbox ratio = 90
-      moved    Results / Peak power (MW) = 5.27, now 5.3 (+0.57%)
-      held     0 of 1 figure
-
-    Differences by likely cause
-
-    1. Figures are printed to a different number of places
-       - Results / Peak power (MW) moved by +0.57% (1 session)
-       in old.txt
-
-    2. Accepted in the decisions
-       - line 1: convert "kW" to "MW" by 0.001 (1 session)
-       in old.txt
-
-    1 session: 0 same, 0 accepted, 1 different, 0 unchecked
-
-    """
-  with_tool(() => {
-    Exec.register("tune", script_of(release))
-    expect run_with_decisions(decided, logs) == CommandResult { exit_code: 1, stdout }
-    expect Exec.stdin_of(Exec.calls.size - 1) == "90\r"
-  })
-}
-
-test "a pair only follows the question in its own section" with scenarios {
-  decided = """
-    pair "Pitch loop / Zeta" with "Pitch loop / Damping ratio"
-    """
-  logs = [
-    (
-      "old.txt",
-      "== Pitch loop ==\nZeta [0.7]: 0.65\n== Torque loop ==\nZeta [0.7]: 0.9\n== Results ==\nPitch gain: 0.65",
-    ),
-  ]
-  release = "== Torque loop ==\nZeta [0.7]: _\n== Pitch loop ==\nDamping ratio [0.7]: _\n== Results ==\nPitch gain: 0.65"
-  stdout = """
-    old.txt: same
-      used     Pitch loop / Zeta = 0.65
-                 now asked as "Pitch loop / Damping ratio"
-      used     Torque loop / Zeta = 0.9
-      held     1 of 1 figure
-
-    Differences by likely cause
-
-    1. Questions were reworded, and got their old answers
-       - "Pitch loop / Zeta" is now "Pitch loop / Damping ratio" (1 session)
-       in old.txt
-
-    1 session: 1 same, 0 accepted, 0 different, 0 unchecked
-
-    """
-  with_tool(() => {
-    Exec.register("tune", script_of(release))
-    expect run_with_decisions(decided, logs) == CommandResult { exit_code: 0, stdout }
-    expect Exec.stdin_of(Exec.calls.size - 1) == "0.9\r0.65\r"
-  })
-}
-
-test "a paired question's changed default is reported, and can be accepted" with scenarios {
-  decided = """
-    pair "Omega (rad/s)" with "Natural frequency (rad/s)"
-    accept default "Omega (rad/s)" from "0.6" to "0.5"
-    """
-  logs = [("old.txt", "Omega (rad/s) [0.6]: \n== Results ==\nGain: 0.6")]
-  release = "Natural frequency (rad/s) [0.5]: _\n== Results ==\nGain: 0.6"
-  stdout = """
-    old.txt: accepted
-      used     Omega (rad/s) = 0.6 (the old default)
-                 now asked as "Natural frequency (rad/s)"
-                 the default changed from 0.6 to 0.5
-                 accepted by line 2
-      held     1 of 1 figure
-
-    Differences by likely cause
-
-    1. Questions were reworded, and got their old answers
-       - "Omega (rad/s)" is now "Natural frequency (rad/s)" (1 session)
-       in old.txt
-
-    2. Accepted in the decisions
-       - line 2: accept default "Omega (rad/s)" from "0.6" to "0.5" (1 session)
-       in old.txt
-
-    1 session: 0 same, 1 accepted, 0 different, 0 unchecked
-
-    """
-  with_tool(() => {
-    Exec.register("tune", script_of(release))
-    expect run_with_decisions(decided, logs) == CommandResult { exit_code: 0, stdout }
-    expect Exec.stdin_of(Exec.calls.size - 1) == "0.6\r"
-  })
-}
-
-test "a paired question's choice is followed through its menu" with scenarios {
-  decided = """
-    pair "Location" with "Foundation"
-    """
-  logs = [("old.txt", "  1) Onshore\n  2) Offshore\nLocation [1]: 2\n== Results ==\nGain: 1")]
-  release = "  1) Offshore\n  2) Onshore\nFoundation [2]: _\n== Results ==\nGain: 1"
-  stdout = """
-    old.txt: same
-      used     Location = Offshore
-                 now asked as "Foundation"
-      held     1 of 1 figure
-
-    Differences by likely cause
-
-    1. Questions were reworded, and got their old answers
-       - "Location" is now "Foundation" (1 session)
-       in old.txt
-
-    1 session: 1 same, 0 accepted, 0 different, 0 unchecked
-
-    """
-  with_tool(() => {
-    Exec.register("tune", script_of(release))
-    expect run_with_decisions(decided, logs) == CommandResult { exit_code: 0, stdout }
-    expect Exec.stdin_of(Exec.calls.size - 1) == "1\r"
-  })
-}
-
-test "a pair takes an answer back from an earlier rewording" with scenarios {
-  decided = """
-    pair "Rated power (kW)" with "Enter the rated power (kW)"
-    """
-  logs = [("old.txt", "Rated power (kW) [5000]: 3300\n== Results ==\nGain: 3300")]
-  release =
-    "Nominal power (kW) [5000]: _\nEnter the rated power (kW) [5000]: _\n== Results ==\nGain: 3300"
-  stdout = """
-    old.txt: same
-      used     Rated power (kW) = 3300
-                 now asked as "Enter the rated power (kW)"
-      new      Nominal power (kW) = 5000 (the release's default)
-      held     1 of 1 figure
-
-    Differences by likely cause
-
-    1. "Nominal power (kW)" has no recorded answer
-       - the release's default was taken (1 session)
-       in old.txt
-
-    2. Questions were reworded, and got their old answers
-       - "Rated power (kW)" is now "Enter the rated power (kW)" (1 session)
-       in old.txt
-
-    1 session: 1 same, 0 accepted, 0 different, 0 unchecked
-
-    """
-  with_tool(() => {
-    Exec.register("tune", script_of(release))
-    expect run_with_decisions(decided, logs) == CommandResult { exit_code: 0, stdout }
-    expect Exec.stdin_of(Exec.calls.size - 1) == "\r3300\r"
-  })
-}
-
-test "a pair whose names are the wrong way around isn't needed" with scenarios {
-  decided = """
-    pair "Damping ratio" with "Zeta"
-    """
-  logs = [("old.txt", "Zeta [0.7]: 0.65\n== Results ==\nGain: 5")]
-  release = "Damping ratio [0.7]: _\n== Results ==\nGain: 5"
-  stdout = """
-    old.txt: different
-      unused   Zeta = 0.65
-                 the release didn't ask for it
-      new      Damping ratio = 0.7 (the release's default)
-      held     1 of 1 figure
-
-    Differences by likely cause
-
-    1. "Damping ratio" has no recorded answer
-       - the release's default was taken (1 session)
-       in old.txt
-
-    2. "Zeta" is no longer asked
-       - the old answer went unused (1 session)
-       in old.txt
-
-    Not needed: line 1: pair "Damping ratio" with "Zeta"
-    1 session: 0 same, 0 accepted, 1 different, 0 unchecked
-
-    """
-  with_tool(() => {
-    Exec.register("tune", script_of(release))
-    expect run_with_decisions(decided, logs) == CommandResult { exit_code: 1, stdout }
-    expect Exec.stdin_of(Exec.calls.size - 1) == "\r"
-  })
-}
-
-test "nothing is run if two questions are both separate and paired" with scenarios {
-  decided = """
-    separate "Zeta" from "Damping ratio"
-
-    pair "Zeta" with "Damping ratio"
-    """
-  log = "Zeta [0.7]: 0.65\n== Results ==\nGain: 5"
-  stderr = "reprise: \"decisions.txt\": line 3: two questions can't be both paired and separate\n"
-  with_tool(() => {
-    expect run_with_decisions(decided, [("old.txt", log)]) == CommandResult { exit_code: 2, stderr }
-    expect Exec.calls.is_empty()
-  })
-}
-
-test "a pair is needed even if it takes a capital out of its own names" with scenarios {
-  decided = """
-    pair "Class (A)" with "Category (V)"
-    pair "Class" with "Category (V)"
-    pair "Class (V)" with "Category"
-    """
-  logs = [("old.txt", "Class [A]: \n== Results ==\nGain = 5")]
-  with_tool(() => {
-    Exec.register("tune", script_of("Category [V]: _\n== Results ==\nGain = 5"))
-    expect run_with_decisions(decided, logs).stdout
-        .lines()
-        .filter(line => line.starts_with("Not needed"))
-      == [`Not needed: line 3: pair "Class (V)" with "Category"`]
-    expect Exec.stdin_of(Exec.calls.size - 1) == "A\r"
-  })
-}
-
 test "an option for the input isn't applied to the output" with scenarios {
   log = "Blades [3]: 3\n== Results ==\nInput power: 5 kW\nOutput power: 4 kW"
   release = """

@@ -1,4 +1,6 @@
 // These tests begin with the text of two sessions, and of the lines that pair their questions.
+import server/scenarios { CommandResult }
+import ./machine { run_with_decisions, script_of, with_tool }
 import ./outcome { Outcome, not_needed }
 import ./report
 import ./sessions { outcome_of, typed_in }
@@ -243,4 +245,186 @@ test "pairs change nothing in a session that lacks either of their questions" (
   expect typed_in(with_pairs) == typed_in(without)
   expect report.session_lines(with_pairs) == report.session_lines(without)
   expect unneeded_lines(with_pairs).size == lines.size
+}
+
+test "a pair only follows the question in its own section" with scenarios {
+  decided = """
+    pair "Pitch loop / Zeta" with "Pitch loop / Damping ratio"
+    """
+  logs = [
+    (
+      "old.txt",
+      "== Pitch loop ==\nZeta [0.7]: 0.65\n== Torque loop ==\nZeta [0.7]: 0.9\n== Results ==\nPitch gain: 0.65",
+    ),
+  ]
+  release = "== Torque loop ==\nZeta [0.7]: _\n== Pitch loop ==\nDamping ratio [0.7]: _\n== Results ==\nPitch gain: 0.65"
+  stdout = """
+    old.txt: same
+      used     Pitch loop / Zeta = 0.65
+                 now asked as "Pitch loop / Damping ratio"
+      used     Torque loop / Zeta = 0.9
+      held     1 of 1 figure
+
+    Differences by likely cause
+
+    1. Questions were reworded, and got their old answers
+       - "Pitch loop / Zeta" is now "Pitch loop / Damping ratio" (1 session)
+       in old.txt
+
+    1 session: 1 same, 0 accepted, 0 different, 0 unchecked
+
+    """
+  with_tool(() => {
+    Exec.register("tune", script_of(release))
+    expect run_with_decisions(decided, logs) == CommandResult { exit_code: 0, stdout }
+    expect Exec.stdin_of(Exec.calls.size - 1) == "0.9\r0.65\r"
+  })
+}
+
+test "a paired question's changed default is reported, and can be accepted" with scenarios {
+  decided = """
+    pair "Omega (rad/s)" with "Natural frequency (rad/s)"
+    accept default "Omega (rad/s)" from "0.6" to "0.5"
+    """
+  logs = [("old.txt", "Omega (rad/s) [0.6]: \n== Results ==\nGain: 0.6")]
+  release = "Natural frequency (rad/s) [0.5]: _\n== Results ==\nGain: 0.6"
+  stdout = """
+    old.txt: accepted
+      used     Omega (rad/s) = 0.6 (the old default)
+                 now asked as "Natural frequency (rad/s)"
+                 the default changed from 0.6 to 0.5
+                 accepted by line 2
+      held     1 of 1 figure
+
+    Differences by likely cause
+
+    1. Questions were reworded, and got their old answers
+       - "Omega (rad/s)" is now "Natural frequency (rad/s)" (1 session)
+       in old.txt
+
+    2. Accepted in the decisions
+       - line 2: accept default "Omega (rad/s)" from "0.6" to "0.5" (1 session)
+       in old.txt
+
+    1 session: 0 same, 1 accepted, 0 different, 0 unchecked
+
+    """
+  with_tool(() => {
+    Exec.register("tune", script_of(release))
+    expect run_with_decisions(decided, logs) == CommandResult { exit_code: 0, stdout }
+    expect Exec.stdin_of(Exec.calls.size - 1) == "0.6\r"
+  })
+}
+
+test "a paired question's choice is followed through its menu" with scenarios {
+  decided = """
+    pair "Location" with "Foundation"
+    """
+  logs = [("old.txt", "  1) Onshore\n  2) Offshore\nLocation [1]: 2\n== Results ==\nGain: 1")]
+  release = "  1) Offshore\n  2) Onshore\nFoundation [2]: _\n== Results ==\nGain: 1"
+  stdout = """
+    old.txt: same
+      used     Location = Offshore
+                 now asked as "Foundation"
+      held     1 of 1 figure
+
+    Differences by likely cause
+
+    1. Questions were reworded, and got their old answers
+       - "Location" is now "Foundation" (1 session)
+       in old.txt
+
+    1 session: 1 same, 0 accepted, 0 different, 0 unchecked
+
+    """
+  with_tool(() => {
+    Exec.register("tune", script_of(release))
+    expect run_with_decisions(decided, logs) == CommandResult { exit_code: 0, stdout }
+    expect Exec.stdin_of(Exec.calls.size - 1) == "1\r"
+  })
+}
+
+test "a pair takes an answer back from an earlier rewording" with scenarios {
+  decided = """
+    pair "Rated power (kW)" with "Enter the rated power (kW)"
+    """
+  logs = [("old.txt", "Rated power (kW) [5000]: 3300\n== Results ==\nGain: 3300")]
+  release =
+    "Nominal power (kW) [5000]: _\nEnter the rated power (kW) [5000]: _\n== Results ==\nGain: 3300"
+  stdout = """
+    old.txt: same
+      used     Rated power (kW) = 3300
+                 now asked as "Enter the rated power (kW)"
+      new      Nominal power (kW) = 5000 (the release's default)
+      held     1 of 1 figure
+
+    Differences by likely cause
+
+    1. "Nominal power (kW)" has no recorded answer
+       - the release's default was taken (1 session)
+       in old.txt
+
+    2. Questions were reworded, and got their old answers
+       - "Rated power (kW)" is now "Enter the rated power (kW)" (1 session)
+       in old.txt
+
+    1 session: 1 same, 0 accepted, 0 different, 0 unchecked
+
+    """
+  with_tool(() => {
+    Exec.register("tune", script_of(release))
+    expect run_with_decisions(decided, logs) == CommandResult { exit_code: 0, stdout }
+    expect Exec.stdin_of(Exec.calls.size - 1) == "\r3300\r"
+  })
+}
+
+test "a pair whose names are the wrong way around isn't needed" with scenarios {
+  decided = """
+    pair "Damping ratio" with "Zeta"
+    """
+  logs = [("old.txt", "Zeta [0.7]: 0.65\n== Results ==\nGain: 5")]
+  release = "Damping ratio [0.7]: _\n== Results ==\nGain: 5"
+  stdout = """
+    old.txt: different
+      unused   Zeta = 0.65
+                 the release didn't ask for it
+      new      Damping ratio = 0.7 (the release's default)
+      held     1 of 1 figure
+
+    Differences by likely cause
+
+    1. "Damping ratio" has no recorded answer
+       - the release's default was taken (1 session)
+       in old.txt
+
+    2. "Zeta" is no longer asked
+       - the old answer went unused (1 session)
+       in old.txt
+
+    Not needed: line 1: pair "Damping ratio" with "Zeta"
+    1 session: 0 same, 0 accepted, 1 different, 0 unchecked
+
+    """
+  with_tool(() => {
+    Exec.register("tune", script_of(release))
+    expect run_with_decisions(decided, logs) == CommandResult { exit_code: 1, stdout }
+    expect Exec.stdin_of(Exec.calls.size - 1) == "\r"
+  })
+}
+
+test "a pair is needed even if it takes a capital out of its own names" with scenarios {
+  decided = """
+    pair "Class (A)" with "Category (V)"
+    pair "Class" with "Category (V)"
+    pair "Class (V)" with "Category"
+    """
+  logs = [("old.txt", "Class [A]: \n== Results ==\nGain = 5")]
+  with_tool(() => {
+    Exec.register("tune", script_of("Category [V]: _\n== Results ==\nGain = 5"))
+    expect run_with_decisions(decided, logs).stdout
+        .lines()
+        .filter(line => line.starts_with("Not needed"))
+      == [`Not needed: line 3: pair "Class (V)" with "Category"`]
+    expect Exec.stdin_of(Exec.calls.size - 1) == "A\r"
+  })
 }

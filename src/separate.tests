@@ -1,4 +1,6 @@
 // These tests begin with the text of two sessions, and of the lines that separate their questions.
+import server/scenarios { CommandResult }
+import ./machine { run_with_decisions, script_of, with_tool }
 import ./outcome { Outcome, not_needed }
 import ./sessions { outcome_of, typed_in }
 
@@ -64,4 +66,39 @@ test "a separate question doesn't keep a capital from being read as a default" {
   release = "The site class [fast]: _\nExtreme site class [B]: _"
   expect typed_in(separated("Site class [A]: ", release, "Site class", "The site class"))
     == ["", "A"]
+}
+
+test "a notch's depth isn't typed as its width once they're separate" with scenarios {
+  decided = """
+    separate "Tower notch filter depth" from "Tower notch filter width"
+    separate "Hub height (m)" from "Tower height (m)"
+    """
+  logs = [("old.txt", "Tower notch filter depth [0.2]: 0.5\n== Results ==\nKp = 2.4")]
+  release = "Tower notch filter width [0.2]: _\n== Results ==\nKp = 2.4"
+  stdout = """
+    old.txt: different
+      unused   Tower notch filter depth = 0.5
+                 the release didn't ask for it
+      new      Tower notch filter width = 0.2 (the release's default)
+      held     1 of 1 figure
+
+    Differences by likely cause
+
+    1. "Tower notch filter width" has no recorded answer
+       - the release's default was taken (1 session)
+       in old.txt
+
+    2. "Tower notch filter depth" is no longer asked
+       - the old answer went unused (1 session)
+       in old.txt
+
+    Not needed: line 2: separate "Hub height (m)" from "Tower height (m)"
+    1 session: 0 same, 0 accepted, 1 different, 0 unchecked
+
+    """
+  with_tool(() => {
+    Exec.register("tune", script_of(release))
+    expect run_with_decisions(decided, logs) == CommandResult { exit_code: 1, stdout }
+    expect Exec.stdin_of(0) == "\r"
+  })
 }
