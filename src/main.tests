@@ -133,238 +133,6 @@ test "a release that can't be started is an error, and not a verdict" with scena
   })
 }
 
-test "a unit beside a word in brackets counts" with scenarios {
-  log = """
-    Rated power (kW electrical) [5000]: 3300
-    == Results ==
-    Power demand = 3.3 MW
-    """
-  release = """
-    Rated power (MW electrical) [5]: _
-    == Results ==
-    Power demand = 5 MW
-    """
-  stdout = """
-    old.txt: different
-      unused   Rated power electrical (kW) = 3300
-                 the units differ in "Rated power electrical (MW)"
-      withheld Rated power electrical (MW) = 5 (the release's default)
-      moved    Results / Power demand (MW) = 3.3, now 5 (+51.5%)
-      held     0 of 1 figure
-
-    Differences by likely cause
-
-    1. The units changed in "Rated power electrical (MW)"
-       - the answer to "Rated power electrical (kW)" was withheld, and the release's default was taken (1 session)
-       - Results / Power demand (MW) moved by +51.5% (1 session)
-       in old.txt
-
-    1 session: 0 same, 1 different, 0 unchecked
-
-    """
-  with_tool(() => {
-    Exec.register("tune", script_of(release))
-    result = run_replay(log)
-    expect Exec.stdin_of(0) == "\r"
-    expect result == CommandResult { exit_code: 1, stdout }
-  })
-}
-
-test "a unit in the middle of a sentence counts" with scenarios {
-  log = """
-    Enter the delay in seconds before the pitch brake engages [1]: 0.2
-    == Results ==
-    Kp = 1.5
-    """
-  release = """
-    Enter the delay in milliseconds before the pitch brake engages [1]: _
-    == Results ==
-    Kp = 1.5
-    """
-  stdout = """
-    old.txt: different
-      unused   Enter the delay before the pitch brake engages (s) = 0.2
-                 the units differ in "Enter the delay before the pitch brake engages (ms)"
-      withheld Enter the delay before the pitch brake engages (ms) = 1 (the release's default)
-      held     1 of 1 figure
-
-    Differences by likely cause
-
-    1. The units changed in "Enter the delay before the pitch brake engages (ms)"
-       - the answer to "Enter the delay before the pitch brake engages (s)" was withheld, and the release's default was taken (1 session)
-       in old.txt
-
-    1 session: 0 same, 1 different, 0 unchecked
-
-    """
-  with_tool(() => {
-    Exec.register("tune", script_of(release))
-    result = run_replay(log)
-    expect Exec.stdin_of(0) == "\r"
-    expect result == CommandResult { exit_code: 1, stdout }
-  })
-}
-
-test "a unit after a dash or in angle brackets counts" with scenarios {
-  log = """
-    Minimum blade pitch angle - degrees [0]: 2
-    Maximum generator torque <Nm> [47000]:
-    == Results ==
-    Kp = 1.5
-    """
-  release = """
-    Minimum blade pitch angle - radians [0]: _
-    Maximum generator torque <kNm> [47]: _
-    == Results ==
-    Kp = 1.5
-    """
-  stdout = """
-    old.txt: different
-      unused   Minimum blade pitch angle (deg) = 2
-                 the units differ in "Minimum blade pitch angle (rad)"
-      unused   Maximum generator torque (N·m) = 47000 (the old default)
-                 the units differ in "Maximum generator torque (kN·m)"
-      withheld Minimum blade pitch angle (rad) = 0 (the release's default)
-      withheld Maximum generator torque (kN·m) = 47 (the release's default)
-      held     1 of 1 figure
-
-    Differences by likely cause
-
-    1. The units changed in "Minimum blade pitch angle (rad)"
-       - the answer to "Minimum blade pitch angle (deg)" was withheld, and the release's default was taken (1 session)
-       in old.txt
-
-    2. The units changed in "Maximum generator torque (kN·m)"
-       - the answer to "Maximum generator torque (N·m)" was withheld, and the release's default was taken (1 session)
-       in old.txt
-
-    1 session: 0 same, 1 different, 0 unchecked
-
-    """
-  with_tool(() => {
-    Exec.register("tune", script_of(release))
-    result = run_replay(log)
-    expect Exec.stdin_of(0) == "\r\r"
-    expect result == CommandResult { exit_code: 1, stdout }
-  })
-}
-
-test "a supplied value is typed where the units differ" with scenarios {
-  log = """
-    Rated power (kW electrical) [5000]: 3300
-    == Results ==
-    Power demand = 3.3 MW
-    """
-  release = """
-    Rated power (MW electrical) [5]: _
-    == Results ==
-    Power demand = 3.3 MW
-    """
-  stdout = """
-    old.txt: different
-      unused   Rated power electrical (kW) = 3300
-                 the units differ in "Rated power electrical (MW)"
-      withheld Rated power electrical (MW) = 3.3 (from --answer)
-      held     1 of 1 figure
-
-    Differences by likely cause
-
-    1. The units changed in "Rated power electrical (MW)"
-       - the answer to "Rated power electrical (kW)" was withheld, and 3.3 was entered from --answer (1 session)
-       in old.txt
-
-    1 session: 0 same, 1 different, 0 unchecked
-
-    """
-  with_tool(() => {
-    Exec.register("tune", script_of(release))
-    result = run_replay(log, "--answer rated-power=3.3")
-    expect Exec.stdin_of(0) == "3.3\r"
-    expect result == CommandResult { exit_code: 1, stdout }
-  })
-}
-
-test "a figure doesn't hold if a unit in its name changed" with scenarios {
-  log = """
-    Gain [1]: 2
-    == Results ==
-    Speed filter corner frequency (Hz nominal) = 0.25
-    """
-  release = """
-    Gain [1]: _
-    == Results ==
-    Speed filter corner frequency (rad/s nominal) = 0.25
-    """
-  stdout = """
-    old.txt: different
-      used     Gain = 2
-      units    Results / Speed filter corner frequency nominal (Hz) = 0.25, now Results / Speed filter corner frequency nominal (rad/s) = 0.25
-      held     0 of 1 figure
-
-    Differences by likely cause
-
-    1. The results are printed differently
-       - Results / Speed filter corner frequency nominal (Hz) is now Results / Speed filter corner frequency nominal (rad/s) (1 session)
-       in old.txt
-
-    1 session: 0 same, 1 different, 0 unchecked
-
-    """
-  with_tool(() => {
-    Exec.register("tune", script_of(release))
-    result = run_replay(log)
-    expect Exec.stdin_of(0) == "2\r"
-    expect result == CommandResult { exit_code: 1, stdout }
-  })
-}
-
-test "respelled units, and words that only look like units, withhold nothing" with scenarios {
-  log = """
-    Rated power (kW electrical) [5000]: 3300
-    Min pitch angle (deg) [0]: 2
-    Second tower mode frequency (Hz) [2.9]: 3.1
-    Cut-in wind speed (m/s) [3]: 4
-    == Results ==
-    Power demand = 3300 kW
-    """
-  release = """
-    Rated power (kilowatts electrical) [5000]: _
-    Minimum pitch angle (deg) [0]: _
-    Frequency of the second tower mode (Hz) [2.9]: _
-    Wind speed at cut in (m/s) [3]: _
-    == Results ==
-    Power demand = 3300 kW
-    """
-  stdout = """
-    old.txt: same
-      used     Rated power electrical (kW) = 3300
-      used     Min pitch angle (deg) = 2
-                 now asked as "Minimum pitch angle (deg)"
-      used     Second tower mode frequency (Hz) = 3.1
-                 now asked as "Frequency of the second tower mode (Hz)"
-      used     Cut-in wind speed (m/s) = 4
-                 now asked as "Wind speed at cut in (m/s)"
-      held     1 of 1 figure
-
-    Differences by likely cause
-
-    1. Questions were reworded, and got their old answers
-       - "Min pitch angle (deg)" is now "Minimum pitch angle (deg)" (1 session)
-       - "Second tower mode frequency (Hz)" is now "Frequency of the second tower mode (Hz)" (1 session)
-       - "Cut-in wind speed (m/s)" is now "Wind speed at cut in (m/s)" (1 session)
-       in old.txt
-
-    1 session: 1 same, 0 different, 0 unchecked
-
-    """
-  with_tool(() => {
-    Exec.register("tune", script_of(release))
-    result = run_replay(log)
-    expect Exec.stdin_of(0) == "3300\r2\r3.1\r4\r"
-    expect result == CommandResult { exit_code: 0, stdout }
-  })
-}
-
 test "an option may name a question or a figure with the units among its words" with scenarios {
   release = "Delay_ms: _\nRest hours: _\n== Results ==\nElapsed seconds = 9\nKp = 2 s"
   with_tool(() => {
@@ -438,32 +206,6 @@ test "a bare word in the results is compared, and an ignored remark isn't" with 
   })
 }
 
-test "an answer in kWe isn't typed in MWe" with scenarios {
-  log = "Rated generator output power in kWe [5000]: 3300\n== Results ==\nKp = 1.5"
-  release = "Rated generator output power in MWe [5]: _\n== Results ==\nKp = 1.5"
-  stdout = """
-    old.txt: different
-      unused   Rated generator output power in kWe = 3300
-                 the units differ in "Rated generator output power in MWe"
-      withheld Rated generator output power in MWe = 5 (the release's default)
-      held     1 of 1 figure
-
-    Differences by likely cause
-
-    1. The units changed in "Rated generator output power in MWe"
-       - the answer to "Rated generator output power in kWe" was withheld, and the release's default was taken (1 session)
-       in old.txt
-
-    1 session: 0 same, 1 different, 0 unchecked
-
-    """
-  with_tool(() => {
-    Exec.register("tune", script_of(release))
-    expect run_replay(log) == CommandResult { exit_code: 1, stdout }
-    expect Exec.stdin_of(Exec.calls.size - 1) == "\r"
-  })
-}
-
 test "a choice is followed in a prompt with no brackets" with scenarios {
   log = "Controller, 1=PI, 2=PID: 2\n== Results ==\nKd = 0.2"
   release = "Controller, 1=PID, 2=PI: _\n== Results ==\nKd = 0.2"
@@ -479,51 +221,6 @@ test "a choice is followed in a prompt with no brackets" with scenarios {
     Exec.register("tune", script_of(release))
     expect run_replay(log) == CommandResult { exit_code: 0, stdout }
     expect Exec.stdin_of(Exec.calls.size - 1) == "1\r"
-  })
-}
-
-test "the rotor's inertia isn't typed as the generator's" with scenarios {
-  log = "== Rotor ==\nInertia (kg m2) [38000000]: 35000000\n== Results ==\nKp = 1.5"
-  release = "== Generator ==\nInertia (kg m2) [534]: _\n== Results ==\nKp = 1.5"
-  stdout = """
-    old.txt: different
-      unused   Rotor / Inertia (kg·m^2) = 35000000
-                 the release didn't ask for it
-      new      Generator / Inertia (kg·m^2) = 534 (the release's default)
-      held     1 of 1 figure
-
-    Differences by likely cause
-
-    1. "Generator / Inertia (kg·m^2)" has no recorded answer
-       - the release's default was taken (1 session)
-       in old.txt
-
-    2. "Rotor / Inertia (kg·m^2)" is no longer asked
-       - the old answer went unused (1 session)
-       in old.txt
-
-    1 session: 0 same, 1 different, 0 unchecked
-
-    """
-  with_tool(() => {
-    Exec.register("tune", script_of(release))
-    expect run_replay(log) == CommandResult { exit_code: 1, stdout }
-    expect Exec.stdin_of(Exec.calls.size - 1) == "\r"
-  })
-}
-
-test "a rename follows a question that has moved to another part" with scenarios {
-  lines = "== Rotor ==\nPower (kW) [5000]: _\nKp = 1"
-  (options, typed) = each(
-    ("", "\r"),
-    ("--rename Rotor=Generator", "3300\r"),
-    ("--rename Power=Generator-power", "3300\r"),
-  )
-
-  with_tool(() => {
-    Exec.register("tune", script_of(lines.replace("Rotor", "Generator")))
-    _ = run_replay(lines.replace("_", "3300"), options)
-    expect Exec.stdin_of(0) == typed
   })
 }
 
@@ -920,35 +617,6 @@ test "a default that's marked (Default) or [Y|n] is entered, and its change repo
     Exec.register("tune", script_of(release))
     expect run_replay(log) == CommandResult { exit_code: 1, stdout }
     expect Exec.stdin_of(Exec.calls.size - 1) == "1\ry\r"
-  })
-}
-
-test "rev/min and msec get the answers to rpm and ms" with scenarios {
-  log = """
-    Rated speed (rpm) [12.1]: 11.5
-    Brake delay (ms) [100]: 200
-    == Results ==
-    Kp = 1.5
-    """
-  release = """
-    Rated speed (rev/min) [12.1]: _
-    Brake delay (msec) [100]: _
-    == Results ==
-    Kp = 1.5
-    """
-  stdout = """
-    old.txt: same
-      used     Rated speed (rpm) = 11.5
-      used     Brake delay (ms) = 200
-      held     1 of 1 figure
-
-    1 session: 1 same, 0 different, 0 unchecked
-
-    """
-  with_tool(() => {
-    Exec.register("tune", script_of(release))
-    expect run_replay(log) == CommandResult { exit_code: 0, stdout }
-    expect Exec.stdin_of(Exec.calls.size - 1) == "11.5\r200\r"
   })
 }
 

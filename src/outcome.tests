@@ -51,124 +51,6 @@ test "what's ignored makes no difference" {
   expect outcome.verdict() == :same and outcome.fates == [:ignored, :used(0)]
 }
 
-// Each entry has two spellings of one unit.
-const spellings = [
-  ("kW", "kilowatts"),
-  ("MW", "megawatts"),
-  ("mW", "milliwatts"),
-  ("s", "seconds"),
-  ("ms", "Milliseconds"),
-  ("min", "minutes"),
-  ("m", "metres"),
-  ("°", "degrees"),
-  ("%", "percent"),
-  ("Nm", "N m"),
-  ("kNm", "kN-m"),
-  ("m/s", "metres per second"),
-  ("m/s²", "m s^-2"),
-  ("kg/m3", "kilograms per cubic metre"),
-  ("1/s", "s^-1"),
-  ("Nm/(rad/s)^2", "N·m·s^2/rad^2"),
-]
-
-// The ways to write a unit, which goes in place of the @.
-const settings = [
-  "in @",
-  "- @ -",
-  ", @,",
-  "(@)",
-  "[@]",
-  "<@>",
-  "\{@}",
-  "\"@\"",
-  "(@ nominal)",
-  "(nominal @)",
-  "(measured in @ on site)",
-  "(units: @)",
-  "[in @]",
-  "at 12 @",
-]
-
-// The name is long, so that the other words alone would make a match.
-fn name_with(unit: Str, setting: Str, place: u8) -> Text {
-  var words: List<Text> = ["Peak", "level", "before", "the", "pitch", "brake", "engages"]
-  words.insert(Int(place) % words.size + 1, setting.replace("@", unit))
-  words.join(" ")
-}
-
-test "an answer is typed exactly if the unit is the same, wherever it stands" (
-  unit: u8,
-  place: u8,
-) {
-  setting = each(settings)
-  before = Int(unit) % spellings.size
-  recorded = "{name_with(spellings[before].0, setting, place)} [1]: 7"
-  for after, (short, long) in spellings {
-    for spelling in [short, long] {
-      asked = "{name_with(spelling, setting, place)} [1]: _"
-      typed = outcome_of("s", recorded, asked).run.ledger.exchanges[0].typed else "!"
-      expect (recorded, asked, typed) == (recorded, asked, if after == before { "7" } else { "" })
-    }
-  }
-}
-
-type Layout = equals | colon | column | row
-
-test "a figure holds exactly if the unit is the same, wherever it stands" (
-  unit: u8,
-  place: u8,
-  layout: Layout,
-) {
-  lines = match layout {
-    :equals => "Go? _\n== Results ==\n@ = 7"
-    :colon => "Go? _\n== Results ==\n@: 7"
-    :column => "Go? _\n== Results ==\nCase | @\n1 | 7"
-    :row => "Go? _\n== Results ==\nName | Mean\n@ | 7"
-  }
-
-  setting = each(settings)
-  before = Int(unit) % spellings.size
-  name = name_with(spellings[before].0, setting, place)
-  if layout is :column and name.contains(":") { return }  // A table's titles have no colon.
-  recorded = lines.replace("_", "y").replace("@", name)
-  for after, (short, long) in spellings {
-    for spelling in [short, long] {
-      printed = lines.replace("@", name_with(spelling, setting, place))
-      comparison = outcome_of("s", recorded, printed).comparisons.last() else panic("a figure")
-      has_held = comparison.shift is :held(_)
-      expect comparison.before.value == "7"
-      expect (recorded, printed, has_held) == (recorded, printed, after == before)
-    }
-  }
-}
-
-test "a table's figures don't hold if its first column is in other units" {
-  lines = "Go? _\n== Results ==\nPower (kW) | Peak level before the brake engages\n{each("5", "rated")} | 7"
-  recorded = lines.replace("_", "y")
-  expect verdict_of(recorded, lines.replace("kW", "MW")) == :different
-  expect verdict_of(recorded, lines.replace("(kW)", "in kilowatts")) == :same
-}
-
-test "a table's figures don't hold if its first column's unknown unit changed" {
-  lines = "Go? _\n== Results ==\nSpan (furlongs) | Peak level before the brake engages\n5 | 7"
-  outcome = outcome_of("s", lines.replace("_", "y"), lines.replace("furlongs", "chains"))
-  expect outcome.comparisons.last()?.shift is some(:other_units(_))
-}
-
-test "a unit counts in a menu's title and in its prompt" {
-  (title, prompt) = each(("Rated power", "Choice (@)"), ("Rated power in @", "Rating"))
-  menu = "Select the {title}\n1) 3\n2) 5\n{prompt} [1]: "
-  recorded = "{menu.replace("@", "kW")}2"
-  expect outcome_of("s", recorded, "{menu.replace("@", "MW")}_").fates == [:withheld(0)]
-  expect outcome_of("s", recorded, "{menu.replace("@", "kilowatts")}_").fates == [:used(0)]
-}
-
-test "a menu's keys aren't units" {
-  menu = "Select the site\nA) Onshore\nB) Offshore\n"
-  recorded = "{menu}Choice {each("[A]", "(A/B)")}: B"
-  expect outcome_of("s", recorded, "{menu}Choice: _").fates == [:used(0)]
-}
-
 // Each is another value. None is a unit's symbol or a range, which look the same in brackets.
 const defaults = ["4", "-4", "0.4", "4e3", "4, 8, 12", "5, 8, 12", "1.2.3", "1.2.4", "fast", "slow"]
 

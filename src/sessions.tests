@@ -48,6 +48,18 @@ pub fn listing_of(log: Str, release: Str, answer: Str = "y") -> List<Text> {
   report.session_lines(outcome_of("s", log.replace("_", answer), release))
 }
 
+// Whether an answer under the first name is typed under the second.
+pub fn is_typed(recorded: Str, asked: Str) -> Bool {
+  outcome_of("s", "{recorded}: 7", "{asked}: _").run.ledger.exchanges[0].typed == "7"
+}
+
+// Whether a figure under the first name holds under the second.
+pub fn holds(recorded: Str, printed: Str) -> Bool {
+  outcome =
+    outcome_of("s", "Go? y\n== Results ==\n{recorded}: 7", "Go? _\n== Results ==\n{printed}: 7")
+  outcome.verdict() == :same
+}
+
 fn play(recording: Recording, edit ledger: Ledger, edit capitals: Capitals, release: Str) -> Run? {
   var seen = Transcript.new(recording.hints), printed = List<Text>()
   for line in release.lines() {
