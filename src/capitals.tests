@@ -1,3 +1,5 @@
+import server/scenarios { CommandResult }
+import ./machine { run_replay, script_of, with_tool }
 import ./report
 import ./sessions { outcome_of, typed_for, typed_in }
 
@@ -60,4 +62,66 @@ test "a capital doesn't break a tie" {
   pair = "Front site class [{front}]: _\nRear site class [{rear}]: _"
   expect typed_for("Site class [A]: C", pair) == ["", ""]
   expect typed_for(pair.replace("_", "C"), "Site class [A]: _") == [""]
+}
+
+test "an accepted class A is entered when the default becomes B" with scenarios {
+  log = "Turbulence class [A]: \nRated current [A]: 1200\n== Results ==\nReference intensity = 0.16"
+  release = """
+    Turbulence class [B]: _
+    Rated current [kA]: _
+    == Results ==
+    Reference intensity = 0.16
+    """
+  stdout = """
+    old.txt: different
+      used     Turbulence class = A (the old default)
+                 the default changed from A to B
+      unused   Rated current (A) = 1200
+                 the units differ in "Rated current (kA)"
+      withheld Rated current (kA) = 1.2 (from --answer)
+      held     1 of 1 figure
+
+    Differences by likely cause
+
+    1. The default changed in "Turbulence class"
+       - from A to B, and the old default was entered (1 session)
+       in old.txt
+
+    2. The units changed in "Rated current (kA)"
+       - the answer to "Rated current (A)" was withheld, and 1.2 was entered from --answer (1 session)
+       in old.txt
+
+    1 session: 0 same, 1 different, 0 unchecked
+
+    """
+  with_tool(() => {
+    Exec.register("tune", script_of(release))
+    expect run_replay(log, "--answer rated-current=1.2") == CommandResult { exit_code: 1, stdout }
+    expect Exec.stdin_of(Exec.calls.size - 1) == "A\r1.2\r"
+  })
+}
+
+test "a typed class is entered when the default becomes A" with scenarios {
+  log = "Turbulence class [B]: C\n== Results ==\nReference intensity = 0.12"
+  release = "Turbulence class [A]: _\n== Results ==\nReference intensity = 0.12"
+  stdout = """
+    old.txt: different
+      used     Turbulence class = C
+                 the default changed from B to A
+      held     1 of 1 figure
+
+    Differences by likely cause
+
+    1. The default changed in "Turbulence class"
+       - from B to A, and a typed answer overrode it (1 session)
+       in old.txt
+
+    1 session: 0 same, 1 different, 0 unchecked
+
+    """
+  with_tool(() => {
+    Exec.register("tune", script_of(release))
+    expect run_replay(log) == CommandResult { exit_code: 1, stdout }
+    expect Exec.stdin_of(Exec.calls.size - 1) == "C\r"
+  })
 }

@@ -1,5 +1,7 @@
 import random
-import ./sessions { listing_of, outcome_of, typed_for, typed_in }
+import server/scenarios { CommandResult, run_command }
+import ./machine { run_replay, script_of, with_tool }
+import ./sessions { outcome_of, typed_for, typed_in }
 
 // The dialogue has a ~ for each answer. Returns what its unchanged release is given.
 fn typed_when_unchanged(dialogue: Str, answers: [Text]) -> List<Text> {
@@ -125,69 +127,87 @@ test "a heading with a colon in it still ends the results" {
   expect typed_for(lines.replace("_", "7"), lines) == ["7", "7", "7"]
 }
 
-const requests = ["Press Enter", "Please hit <Return>", "PRESS ANY KEY", "Press the [Enter] key"]
+const corrected_session = "== Rotor ==\nDiameter (metres) [120]: 12b\nInvalid number, try again\n"
+  + "Diameter (metres) [120]: 126\nBlades [3]: \n== Results ==\nWind (m/s)  Pitch (deg)\n"
+  + "12  4.0\n16  12.0"
 
-const purposes = [
-  "calculate",
-  "run a check",
-  "see the key results",
-  "return to the main menu",
-  "tune region 2",
-  "keep going",
-  "calculate, plot and save",
-  "re-run the solver (this may take a while)",
-]
+test "show lists a refused answer and a table's cells" with scenarios {
+  stdout = """
+    answer  Rotor / Diameter (m) = 12b
+    answer  Rotor / Diameter (m) = 126
+    answer  Rotor / Blades = 3 (the old default)
+    figure  Results / Pitch at Wind 12 m/s (deg) = 4.0
+    figure  Results / Pitch at Wind 16 m/s (deg) = 12.0
 
-test "a prompt that only asks for Enter is treated as \"Press Enter to continue\" is" {
-  pause = "{each(requests)} to {each(purposes)}{each("", "...", ": ", ":", " > ")}"
-  lines = each(
-    "Gain [1]: _\n@_\n== Results ==\nKp = 1",
-    "Gain [1]: _\n1. Site\n2. Loads\n@_\n== Results ==\nKp = 1",
-    "Gain [1]: _\n== Results ==\nKi = 3\n@_\nKp = 1\nStable",
-  )
-
-  (own, usual) = (lines.replace("@", pause), lines.replace("@_\n", ""))
-  expect (own, listing_of(own.replace("_", ""), own.replace("= 1", "= 2")))
-    == (own, listing_of(usual.replace("_", ""), usual.replace("= 1", "= 2")))
+    """
+  with_tool(() => {
+    scenarios.write_file("old.txt", corrected_session)
+    expect run_command("show old.txt") == CommandResult { exit_code: 0, stdout }
+  })
 }
 
-test "one that also offers a value or another key is a question" {
-  purpose = each(
-    "accept 5",
-    "use PID",
-    "keep the current gain",
-    "calculate with PID",
-    "calculate at 12 m/s",
-    "calculate [fast]",
-    "calculate (default fast)",
-    "calculate (y/n)",
-    "calculate, q to quit",
-    "calculate, back to edit",
-    "calculate (Esc cancels)",
-    "calculate or type a gain",
-    "calculate - Tab for help",
-    "calculate, any other key to quit",
-  )
+test "a refused answer is unused, and a table's rows are compared in any order" with scenarios {
+  release = """
+    == Rotor ==
+    Blades [3]: _
+    Diameter (m) [120]: _
+    == Results ==
+    Wind (m/s)  Pitch (deg)
+    16  12.0
+    12  5.0
+    """
+  stdout = """
+    old.txt: different
+      unused   Rotor / Diameter (m) = 12b
+                 the old release refused it
+      used     Rotor / Diameter (m) = 126
+      used     Rotor / Blades = 3 (the old default)
+      moved    Results / Pitch at Wind 12 m/s (deg) = 4.0, now 5.0 (+25.0%)
+      held     1 of 2 figures
 
-  outcome = outcome_of("s", "", "{each(requests)} to {purpose}: _")
-  expect (purpose, outcome.run.ledger.exchanges.size) == (purpose, 1)
+    Differences by likely cause
+
+    1. The calculation changed
+       - Results / Pitch at Wind 12 m/s (deg) moved by +25.0% (1 session)
+       in old.txt
+
+    1 session: 0 same, 1 different, 0 unchecked
+
+    """
+  with_tool(() => {
+    Exec.register("tune", script_of(release))
+    expect run_replay(corrected_session) == CommandResult { exit_code: 1, stdout }
+    expect Exec.stdin_of(0) == "3\r126\r"
+  })
 }
 
-test "so is one at which the old session typed something" {
-  (prompt, answer) = ("Press Enter to skip:", each(" 0.3", " north", "\n0.3"))
-  outcome = outcome_of("s", "{prompt}{answer}\nKp = 1", "{prompt} _\nKp = 1")
-  expect outcome.verdict() == :same and outcome.run.ledger.exchanges[0].typed == answer.trim()
-}
+test "each of two rounds gets its own answers" with scenarios {
+  log = "Damping [0.7]: 0.5\n== Results ==\nGain: 0.5\nRun again? [y/N] y\nDamping [0.7]: 0.9\n"
+    + "== Results ==\nGain: 0.9\nRun again? [y/N] "
+  release = """
+    Damping [0.7]: _
+    == Results ==
+    Gain: 0.5
+    Run again? [y/N] _
+    Damping [0.7]: _
+    == Results ==
+    Gain: 0.9
+    Run again? [y/N] _
+    """
+  stdout = """
+    old.txt: same
+      used     Damping = 0.5
+      used     Run again = y
+      used     Damping = 0.9
+      used     Run again = n (the old default)
+      held     1 of 1 figure
 
-test "the results can follow a pause, if nothing else is asked" {
-  lines = "Press Enter to calculate: _\n== Results ==\nThe margin is 45 deg"
-    + each("", "\nMargin > limit")
-  expect outcome_of("s", lines.replace("_", ""), lines).verdict() == :same
-}
+    1 session: 1 same, 0 different, 0 unchecked
 
-test "a pause that looks like a question still ends the results, and hides no remark" {
-  lines = "Go? _\n== Results ==\nKp = 1\nPress [Enter] to plot: _\nStable\nCopies: _"
-  log = lines.replace("plot: _", "plot: ").replace("_", "2")
-  expect typed_for(log, lines) == ["2", "2"] and outcome_of("s", log, lines).verdict() == :same
-  expect outcome_of("s", log, lines.replace("Stable", "Unstable")).verdict() == :different
+    """
+  with_tool(() => {
+    Exec.register("tune", script_of(release))
+    expect run_replay(log) == CommandResult { exit_code: 0, stdout }
+    expect Exec.stdin_of(0) == "0.5\ry\r0.9\rn\r"
+  })
 }

@@ -1,5 +1,7 @@
 // These tests begin with the text of a menu, and know which of its choices is the default.
 import random
+import server/scenarios { CommandResult }
+import ./machine { run_replay, script_of, with_tool }
 import ./report
 import ./sessions { outcome_of, typed_in }
 
@@ -101,4 +103,45 @@ test "a bar between yes and no is read as a slash is" {
   (log, release) = (prompt.replace("@", each(notes)), prompt.replace("@", each(notes)))
   expect keys_and_entry(log.replace("/", "|"), release.replace("/", each("|", "/")))
     == keys_and_entry(log, release)
+}
+
+test "a default that's marked (Default) or [Y|n] is entered, and its change reported"
+    with scenarios {
+  log = "Controller:\n1) PI (Default)\n2) PID\nChoice: \nUse filter? [Y|n] \n"
+    + "== Results ==\nKp = 1.5"
+  release = """
+    Controller:
+    1) PI
+    2) PID (Default)
+    Choice: _
+    Use filter? [y|N] _
+    == Results ==
+    Kp = 1.5
+    """
+  stdout = """
+    old.txt: different
+      used     Controller = PI (the old default)
+                 the default changed from PI to PID
+      used     Use filter = y (the old default)
+                 the default changed from y to n
+      held     1 of 1 figure
+
+    Differences by likely cause
+
+    1. The default changed in "Controller"
+       - from PI to PID, and the old default was entered (1 session)
+       in old.txt
+
+    2. The default changed in "Use filter"
+       - from y to n, and the old default was entered (1 session)
+       in old.txt
+
+    1 session: 0 same, 1 different, 0 unchecked
+
+    """
+  with_tool(() => {
+    Exec.register("tune", script_of(release))
+    expect run_replay(log) == CommandResult { exit_code: 1, stdout }
+    expect Exec.stdin_of(Exec.calls.size - 1) == "1\ry\r"
+  })
 }

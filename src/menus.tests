@@ -1,4 +1,6 @@
 import random
+import server/scenarios { CommandResult }
+import ./machine { run_replay, script_of, with_tool }
 import ./report
 import ./sessions { listing_of, outcome_of, typed_for }
 
@@ -233,4 +235,61 @@ test "numbered results that change places are reported" {
   release = lines.replace("@", "5").replace("#", "3")
   expect listing_of(lines.replace("@", "3").replace("#", "5") + key, release + "_")[0]
     == "s: different"
+}
+
+test "a choice is followed in a prompt with no brackets" with scenarios {
+  log = "Controller, 1=PI, 2=PID: 2\n== Results ==\nKd = 0.2"
+  release = "Controller, 1=PID, 2=PI: _\n== Results ==\nKd = 0.2"
+  stdout = """
+    old.txt: same
+      used     Controller = PID
+      held     1 of 1 figure
+
+    1 session: 1 same, 0 different, 0 unchecked
+
+    """
+  with_tool(() => {
+    Exec.register("tune", script_of(release))
+    expect run_replay(log) == CommandResult { exit_code: 0, stdout }
+    expect Exec.stdin_of(Exec.calls.size - 1) == "1\r"
+  })
+}
+
+test "a reordered menu after the results isn't a changed calculation" with scenarios {
+  log = """
+    Gain [1]: 2
+    Press Enter to calculate
+    == Results ==
+    Kp = 1.5
+    Next:
+      1) Tune region 2
+      2) Tune region 3
+      3) Quit
+    What would you like to do? 3
+    """
+  release = """
+    Gain [1]: _
+    Press Enter to calculate_
+    == Results ==
+    Kp = 1.5
+    Next:
+      1) Quit
+      2) Tune region 2
+      3) Tune region 3
+    What would you like to do? _
+    """
+  stdout = """
+    old.txt: same
+      used     Gain = 2
+      used     What would you like to do = Quit
+      held     4 of 4 figures
+
+    1 session: 1 same, 0 different, 0 unchecked
+
+    """
+  with_tool(() => {
+    Exec.register("tune", script_of(release))
+    expect run_replay(log) == CommandResult { exit_code: 0, stdout }
+    expect Exec.stdin_of(Exec.calls.size - 1) == "2\r\r1\r"
+  })
 }

@@ -1,5 +1,7 @@
 // These tests have several sections whose results have the same names.
 import random
+import server/scenarios { CommandResult, run_command }
+import ./machine { script_of, with_tool }
 import ./origins { told_apart }
 import ./recording { Recording }
 import ./report
@@ -104,4 +106,64 @@ test "no two figures get one name, however the headings are mixed" (picks: List<
 test "results from before the first question are replaced too" {
   log = "== Results ==\nKp = 1\nGo? _\n== Results ==\nKp = 2"
   expect listed(log, log.replace("1", "7")) == ["held 1 of 1 figure"]
+}
+
+test "each loop's gain is compared with its own" with scenarios {
+  first = """
+    == Pitch loop ==
+    Damping [0.7]: 0.6
+    -- Results --
+    Gain: 0.5
+    == Torque loop ==
+    Damping [0.7]: 0.9
+    -- Results --
+    Gain: 2.0
+    """
+  second = """
+    == Torque loop ==
+    Damping [0.7]: 0.9
+    -- Results --
+    Gain: 2.0
+    == Pitch loop ==
+    Damping [0.7]: 0.6
+    -- Results --
+    Gain: 9.9
+    """
+  release = """
+    == Pitch loop ==
+    Damping [0.7]: _
+    -- Results --
+    Gain: 9.9
+    == Torque loop ==
+    Damping [0.7]: _
+    -- Results --
+    Gain: 2.0
+    """
+  stdout = """
+    a.txt: different
+      used     Pitch loop / Damping = 0.6
+      used     Torque loop / Damping = 0.9
+      moved    Pitch loop / Results / Gain = 0.5, now 9.9 (+1880.0%)
+      held     1 of 2 figures
+
+    b.txt: same
+      used     Torque loop / Damping = 0.9
+      used     Pitch loop / Damping = 0.6
+      held     2 of 2 figures
+
+    Differences by likely cause
+
+    1. The calculation changed
+       - Pitch loop / Results / Gain moved by +1880.0% (1 session)
+       in a.txt
+
+    2 sessions: 1 same, 1 different, 0 unchecked
+
+    """
+  with_tool(() => {
+    Exec.register("tune", script_of(release))
+    scenarios.write_file("a.txt", first)
+    scenarios.write_file("b.txt", second)
+    expect run_command("replay -r tune a.txt b.txt") == CommandResult { exit_code: 1, stdout }
+  })
 }

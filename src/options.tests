@@ -1,6 +1,8 @@
 // These tests know which words an option and a name have, without the program's vocabulary.
+import server/scenarios { CommandResult, run_command }
 import ./compare { Rules }
 import ./ledger { Ledger }
+import ./machine { run_replay, script_of, with_tool }
 import ./numbers { Tolerance }
 import ./transcript { Transcript }
 
@@ -60,4 +62,54 @@ test "a letter or a unit in an option has to be there too" {
 
 test "units alone pick out nothing" {
   check(each("%", "°", "deg"), each("Gain", "Overshoot (%)", "Angle (deg)"), false)
+}
+
+test "an option may name a question or a figure with the units among its words" with scenarios {
+  release = "Delay_ms: _\nRest hours: _\n== Results ==\nElapsed seconds = 9\nKp = 2 s"
+  with_tool(() => {
+    scenarios.write_file("old.txt", "Lag_ms: 5\n== Results ==\nElapsed seconds = 1\nKp = 2 s")
+    Exec.register("tune", script_of(release))
+    command = "replay -r tune old.txt --rename Lag_ms=Delay_ms --answer rest-hours=8 --ignore"
+    expect run_command("{command} elapsed-seconds").exit_code == 0 and Exec.stdin_of(0) == "5\r8\r"
+    expect run_command("{command} elapsed-hours").exit_code == 1
+    expect run_command("{command} seconds").stdout.contains("1 of 2 figures")
+  })
+}
+
+test "an option for the input isn't applied to the output" with scenarios {
+  log = "Blades [3]: 3\n== Results ==\nInput power: 5 kW\nOutput power: 4 kW"
+  release = """
+    Blades [3]: _
+    Input file [in.csv]: _
+    Output file [out.csv]: _
+    == Results ==
+    Input power: 6 kW
+    Output power: 4 kW
+    """
+  stdout = """
+    old.txt: same
+      used     Blades = 3
+      new      Input file = wind.csv (from --answer)
+      new      Output file = out.csv (the release's default)
+      held     1 of 1 figure
+
+    Differences by likely cause
+
+    1. "Input file" has no recorded answer
+       - wind.csv was entered from --answer (1 session)
+       in old.txt
+
+    2. "Output file" has no recorded answer
+       - the release's default was taken (1 session)
+       in old.txt
+
+    1 session: 1 same, 0 different, 0 unchecked
+
+    """
+  options = "--answer 'input file=wind.csv' --ignore 'input power'"
+  with_tool(() => {
+    Exec.register("tune", script_of(release))
+    expect run_replay(log, options) == CommandResult { exit_code: 0, stdout }
+    expect Exec.stdin_of(Exec.calls.size - 1) == "3\rwind.csv\r\r"
+  })
 }

@@ -1,5 +1,7 @@
 // These tests begin with the text of the results, and know which of it is a remark.
 import random
+import server/scenarios { CommandResult }
+import ./machine { run_replay, script_of, with_tool }
 import ./sessions { listing_of, outcome_of, verdict_of }
 import ./summary
 
@@ -199,4 +201,65 @@ test "a remark isn't taken for the shell's prompt" {
   lines = start + each("pitch loop -> @", "loop-> @", "#\n#   @   #", "loop <@>", "% @", "> @")
   expect (lines, verdict_of(lines.replace("@", "fine"), lines.replace("@", "poor")))
     == (lines, :different)
+}
+
+test "a loop that became unstable is different" with scenarios {
+  log = "Gain [1]: 2\n== Results ==\nKp = 1.5\nThe loop is stable"
+  release = "Gain [1]: _\n== Results ==\nKp = 1.5\nThe loop is UNSTABLE"
+  stdout = """
+    old.txt: different
+      used     Gain = 2
+      missing  Results / "The loop is stable"
+      extra    Results / "The loop is UNSTABLE"
+      held     1 of 1 figure
+
+    Differences by likely cause
+
+    1. The results say something else
+       - Results / "The loop is stable" is missing (1 session)
+       - Results / "The loop is UNSTABLE" is new (1 session)
+       in old.txt
+
+    1 session: 0 same, 1 different, 0 unchecked
+
+    """
+  with_tool(() => {
+    Exec.register("tune", script_of(release))
+    expect run_replay(log) == CommandResult { exit_code: 1, stdout }
+    expect Exec.stdin_of(Exec.calls.size - 1) == "2\r"
+  })
+}
+
+test "a bare word in the results is compared, and an ignored remark isn't" with scenarios {
+  log = "Gain [1]: 2\n== Results ==\nPrinted on Monday\nKp = 1.5\nAll limits are met.\nSTABLE"
+  release = """
+    Gain [1]: _
+    == Results ==
+    Printed on Friday
+    Kp = 1.5
+    all limits are met
+    UNSTABLE
+    """
+  stdout = """
+    old.txt: different
+      used     Gain = 2
+      missing  Results / "STABLE"
+      extra    Results / "UNSTABLE"
+      held     1 of 1 figure
+
+    Differences by likely cause
+
+    1. The results say something else
+       - Results / "STABLE" is missing (1 session)
+       - Results / "UNSTABLE" is new (1 session)
+       in old.txt
+
+    1 session: 0 same, 1 different, 0 unchecked
+
+    """
+  with_tool(() => {
+    Exec.register("tune", script_of(release))
+    expect run_replay(log, "--ignore printed") == CommandResult { exit_code: 1, stdout }
+    expect Exec.stdin_of(Exec.calls.size - 1) == "2\r"
+  })
 }

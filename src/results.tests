@@ -1,5 +1,5 @@
 // These tests begin with the text of the results, and know which of it is a figure.
-import ./sessions { verdict_of }
+import ./sessions { outcome_of, verdict_of }
 
 test "a result that looks like a heading, a table's titles or a remark is compared" {
   (line, before, after) = each(
@@ -170,4 +170,43 @@ test "results with one name and no heading are compared in order" {
 test "the shell's prompt isn't a result" {
   lines = "Go? _\n== Results ==\nKp = 2"
   expect verdict_of("{lines}\n{each("bash-5.1$ exit", "(venv) ann@rig-2:~$ exit")}", lines) == :same
+}
+
+// The ways to print a result, whose value goes in place of the @.
+const result_lines = [
+  "Margin = @",
+  "Margin=@",
+  "Margin (deg): @",
+  "Kp = 1, Margin = @ deg; Ki = 2",
+  "Margin      @ deg",
+  "Stable with a margin of @ deg",
+  "- margin of @ deg",
+  "Wind | Margin\n-----+-------\n12   | @",
+  "1. Margin: @ deg\n2. Settling: 3 s",
+  "1) Stable with a margin of @ deg\n2) No resonance",
+  "Checks:\n1. No resonance\n2. Stable with a margin of @ deg",
+]
+
+test "a result that moved is noticed however it's printed, and whatever is asked next" {
+  heading =
+    each("== Results ==\n", "Results\n-------\n", "Summary:\n", "== Results ==\n== Loads ==\n")
+  question = each("", "Save? [y/N] _", "Save? (y/n) _", "Again? _", "\nSave as [out]: _")
+  lines = "Go? _\nGain = 1\n{heading}{each(result_lines)}\n{question}"
+  recorded = lines.replace("_", "n").replace("@", "45")
+  expect (lines, verdict_of(recorded, lines.replace("@", "45.1"))) == (lines, :same)
+  expect (lines, verdict_of(recorded, lines.replace("@", "15"))) == (lines, :different)
+}
+
+test "a result that's a word is compared if it has a name" {
+  lines = "Go? _\n== Results ==\nGain = 1\nStable{each(": ", " = ", "=")}yes"
+  expect verdict_of(lines.replace("_", "y"), lines) == :same
+  expect verdict_of(lines.replace("_", "y"), lines.replace("yes", "no")) == :different
+}
+
+test "a menu after the results isn't one of them" {
+  lines =
+    "Go? _\n== Results ==\nGain = 1\nNext rating:\n1) @\n2) #\n{each("Choice", "Rating [1]")}: "
+  recorded = lines.replace("_", "y").replace("@", "3 MW").replace("#", "5 MW") + "2"
+  outcome = outcome_of("s", recorded, lines.replace("@", "5 MW").replace("#", "3 MW") + "_")
+  expect outcome.comparisons.size == 1 and outcome.run.ledger.exchanges[1].typed == "1"
 }

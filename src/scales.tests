@@ -1,4 +1,6 @@
 // These tests know what a unit is scaled by, without the program's reading of it.
+import server/scenarios { CommandResult }
+import ./machine { run_with_decisions, script_of, with_tool }
 import ./sessions { outcome_of, typed_in }
 
 // It's long, so that the other words alone would make a match.
@@ -109,4 +111,59 @@ test "brackets that could hold a default or a factor only withhold where it coul
   expect (recorded, asked, typed_in(outcome)[0]) == (recorded, asked, typed)
   expect crosses("Power [1e3 kW]", "Power [MW]", to_megawatts) == (false, false)
   expect crosses("Torque (Nm)", "Torque [1e3 Nm]") == (false, false)
+}
+
+test "a scaled unit and a rate get neither the old answer nor its product" with scenarios {
+  log = """
+    Rated torque (Nm): 43000
+    Rated power (1e3 kW): 3.3
+    Pitch gain for each kW: 3
+    == Results ==
+    Kp = 1.5
+    """
+  release = """
+    Rated torque (1e3 Nm): _
+    Rated power (MW): _
+    Pitch gain for each MW: _
+    == Results ==
+    Kp = 1.5
+    """
+  stdout = """
+    old.txt: different
+      unused   Rated torque (N·m) = 43000
+                 the units differ in "Rated torque, 1e3 (N·m)"
+      unused   Rated power, 1e3 (kW) = 3.3
+                 the units differ in "Rated power (MW)"
+      unused   Pitch gain for each (kW) = 3
+                 the units differ in "Pitch gain for each (MW)"
+      withheld Rated torque, 1e3 (N·m) = 43 (from --answer)
+      withheld Rated power (MW) = 3.3 (from --answer)
+      withheld Pitch gain for each (MW) = 3000 (from --answer)
+      held     1 of 1 figure
+
+    Differences by likely cause
+
+    1. The units changed in "Rated torque, 1e3 (N·m)"
+       - the answer to "Rated torque (N·m)" was withheld, and 43 was entered from --answer (1 session)
+       in old.txt
+
+    2. The units changed in "Rated power (MW)"
+       - the answer to "Rated power, 1e3 (kW)" was withheld, and 3.3 was entered from --answer (1 session)
+       in old.txt
+
+    3. The units changed in "Pitch gain for each (MW)"
+       - the answer to "Pitch gain for each (kW)" was withheld, and 3000 was entered from --answer (1 session)
+       in old.txt
+
+    Not needed: line 1: convert "kW" to "MW" by 0.001
+    1 session: 0 same, 0 accepted, 1 different, 0 unchecked
+
+    """
+  options = "--answer 'rated torque=43' --answer 'rated power=3.3' --answer 'pitch gain=3000'"
+  with_tool(() => {
+    Exec.register("tune", script_of(release))
+    expect run_with_decisions(`convert "kW" to "MW" by 0.001`, [("old.txt", log)], options)
+      == CommandResult { exit_code: 1, stdout }
+    expect Exec.stdin_of(Exec.calls.size - 1) == "43\r3.3\r3000\r"
+  })
 }

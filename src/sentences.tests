@@ -1,5 +1,7 @@
 // These tests know what a result says, and whether its number is set apart from its words.
+import server/scenarios { CommandResult }
 import ./compare
+import ./machine { run_replay, script_of, with_tool }
 import ./numbers { Tolerance }
 import ./recording { Recording }
 import ./sessions { outcome_of, verdict_of }
@@ -126,4 +128,54 @@ test "a session whose only result is like \"Thrust <= limit\" can still be the s
 test "such a remark is still compared after a result that looks like the shell's prompt" {
   recorded = "$ per MWh  45\nThrust <= limit"
   expect verdict_of(start + recorded, start + recorded.replace("<", ">")) == :different
+}
+
+test "a result that turns into its opposite is different" with scenarios {
+  log = """
+    Blades [3]: 3
+    == Results ==
+    Kp = 1.5
+    Peak rotor thrust is within the limit of 800 kN
+    Dominant pole at −0.35 rad/s
+    Thrust <= limit
+    """
+  release = """
+    Blades [3]: _
+    == Results ==
+    Kp = 1.5
+    Peak rotor thrust exceeds the limit of 800 kN
+    Dominant pole at -0.35 rad/s
+    Thrust >= limit
+    """
+  stdout = """
+    old.txt: different
+      used     Blades = 3
+      missing  Results / Peak rotor thrust is within the limit of (kN) = 800
+      extra    Results / Peak rotor thrust exceeds the limit of (kN) = 800
+      missing  Results / "Thrust <= limit"
+      extra    Results / "Thrust >= limit"
+      held     2 of 3 figures
+
+    Differences by likely cause
+
+    1. The results are printed differently
+       - Results / Peak rotor thrust is within the limit of (kN) is missing (1 session)
+       in old.txt
+
+    2. The results say something else
+       - Results / "Thrust <= limit" is missing (1 session)
+       - Results / "Thrust >= limit" is new (1 session)
+       in old.txt
+
+    3. New figures are printed
+       - Results / Peak rotor thrust exceeds the limit of (kN) (1 session)
+       in old.txt
+
+    1 session: 0 same, 1 different, 0 unchecked
+
+    """
+  with_tool(() => {
+    Exec.register("tune", script_of(release))
+    expect run_replay(log) == CommandResult { exit_code: 1, stdout }
+  })
 }

@@ -1,4 +1,6 @@
 // These tests know which lines of a recording are the calculator's.
+import server/scenarios { CommandResult }
+import ./machine { run_replay, script_of, with_tool }
 import ./sessions { listing_of }
 
 const shell_prompts = [
@@ -86,4 +88,21 @@ test "what the calculator prints when it's run again is still compared" {
 
 test "an answer isn't taken for a command" {
   expect listing_of("solver> ls\nKp = 1\nGo? _", "solver> _\nKp = 1\nGo? _", "2")[0] == "s: same"
+}
+
+test "what ls printed isn't a figure" with scenarios {
+  log = "$ ./tune\nBlades [3]: 3\n== Results ==\nKp = 1.5\n$ ls\na.txt  notes\n$ exit"
+  release = "Blades [3]: _\n== Results ==\nKp = 1.5"
+  stdout = """
+    old.txt: same
+      used     Blades = 3
+      held     1 of 1 figure
+
+    1 session: 1 same, 0 different, 0 unchecked
+
+    """
+  with_tool(() => {
+    Exec.register("tune", script_of(release))
+    expect run_replay(log) == CommandResult { exit_code: 0, stdout }
+  })
 }

@@ -1,4 +1,6 @@
 // These tests ask each question on one line, and wait for its answer on another.
+import server/scenarios { CommandResult }
+import ./machine { run_replay, script_of, with_tool }
 import ./report
 import ./sessions { outcome_of, typed_in }
 
@@ -138,4 +140,31 @@ test "a question may end as a prompt does" {
 test "numbered results aren't the menu of a result that starts like such a prompt" {
   lines = "Go? _\nSummary:\n1. Mode at 3 Hz\n2. Mode at 5 Hz\n{each("=> 45", ">> Lag 45 s")}"
   expect outcome_of("s", lines.replace("_", "y"), lines).verdict() == :same
+}
+
+test "a prompt with no words is in the units of the line above" with scenarios {
+  log = "Hub height (m)\n>> 90\nRated power (kW)\n>> 3300\n== Results ==\nKp = 1.5"
+  release = "Hub height (m)\n>> _\nRated power (MW)\n>> _\n== Results ==\nKp = 1.5"
+  stdout = """
+    old.txt: unchecked
+      used     Hub height (m) = 90
+      unused   Rated power (kW) = 3300
+                 the units differ in "Rated power (MW)"
+      withheld Rated power (MW)
+      stopped  a question had no answer
+
+    Differences by likely cause
+
+    1. The units changed in "Rated power (MW)"
+       - the answer to "Rated power (kW)" was withheld, and the replay stopped (1 session)
+       in old.txt
+
+    1 session: 0 same, 0 different, 1 unchecked
+
+    """
+  with_tool(() => {
+    Exec.register("tune", script_of(release))
+    expect run_replay(log) == CommandResult { exit_code: 3, stdout }
+    expect Exec.stdin_of(Exec.calls.size - 1) == "90\r"
+  })
 }
