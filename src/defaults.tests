@@ -1,8 +1,8 @@
 // These tests begin with the text of a prompt, and know which part of it is the default.
-// Each is another value. None is a unit's symbol or a range, which look the same in brackets.
 import ./outcome { changed_default }
 import ./sessions { outcome_of }
 
+// Each is another value. None is a unit's symbol or a range, which look the same in brackets.
 const defaults = ["4", "-4", "0.4", "4e3", "4, 8, 12", "5, 8, 12", "1.2.3", "1.2.4", "fast", "slow"]
 
 // The ways to show a default, which goes in place of the @.

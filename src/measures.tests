@@ -1,10 +1,10 @@
 // The claims on units begin once a screen has been read. These tests begin with the screen, and
 // know what's right without the program's list of units.
-// Each entry has the spellings of one unit, and no two entries are the same unit.
 import server/scenarios { CommandResult }
 import ./machine { run_replay, script_of, with_tool }
 import ./sessions { holds, is_typed, outcome_of, verdict_of }
 
+// Each entry has the spellings of one unit, and no two entries are the same unit.
 const known = """
   W|watts; kW|KW|kilowatts; MW|Megawatts; mW|milliwatts; GW|gigawatts; kWh; MWh; kVA; MVA; kvar;
   Mvar; V|volts; kV|kilovolts; kA|kiloamps; mA|milliamperes; Ω|ohms; mH|millihenry;
