@@ -7,12 +7,12 @@ import ./matching { leads }
 import ./recording { Answer }
 import ./transcript { Asked, Question }
 
-// The positions of a recorded answer and a live question. `lines` has those that pair them.
-data Pair { answer: Size, asked: Size, score: Likeness, is_separate: Bool, lines: List<Source> }
+// The positions of a recorded answer and a live question. `lines` has any `pair` lines for them.
+data Link { answer: Size, asked: Size, score: Likeness, is_separate: Bool, lines: List<Source> }
 
-// `live` has the questions of this run and any that was abandoned. In each of the `pairs`, both
+// `live` has the questions of this run and any that was abandoned. In each of the `links`, both
 // capitals are defaults.
-pub type Capitals { decisions: Decisions, live: List<Asked> = [], pairs: List<Pair> = [] }
+pub type Capitals { decisions: Decisions, live: List<Asked> = [], links: List<Link> = [] }
 
 pub fn Capitals.new(take decisions: Decisions) -> Capitals { Capitals { decisions } }
 
@@ -42,7 +42,7 @@ pub fn Capitals.read(
   if @live.find(asked) is some(at) { return @question(at) }
   earlier = List.filled_by(@live.size, at => @question(at))
   @live.push(asked)
-  @pairs = lettered_pairs(recorded, @live, @decisions)
+  @links = lettered_links(recorded, @live, @decisions)
   answers = @answers(recorded)
   pairings = @pairings(answers)
   if answers == ledger.answers
@@ -60,7 +60,7 @@ pub fn Capitals.read(
 }
 
 fn Capitals.question(self, at: Size) -> Question {
-  if @pairs.any(pair => pair.asked == at) { @live[at].as_lettered() } else { @live[at].question }
+  if @links.any(link => link.asked == at) { @live[at].as_lettered() } else { @live[at].question }
 }
 
 // An answer that the old release refused is read as its correction is.
@@ -68,8 +68,8 @@ fn Capitals.answers(self, recorded: [Answer]) -> List<Answer> {
   claim is_reading_of(result, recorded)
 
   recorded.map(answer => {
-    is_paired = @pairs.any(pair => recorded[pair.answer].question == answer.question)
-    if is_paired and answer.lettered is some(lettered) {
+    is_linked = @links.any(link => recorded[link.answer].question == answer.question)
+    if is_linked and answer.lettered is some(lettered) {
       Answer { ..answer, question: lettered.question }
     } else {
       answer
@@ -81,9 +81,9 @@ fn Capitals.answers(self, recorded: [Answer]) -> List<Answer> {
 // names.
 fn Capitals.pairings(self, answers: [Answer]) -> List<Pairing> {
   var lines = copy @decisions.pairings
-  for pair in @pairs {
-    (before, after) = (answers[pair.answer].question, @question(pair.asked))
-    for source in pair.lines {
+  for link in @links {
+    (before, after) = (answers[link.answer].question, @question(link.asked))
+    for source in link.lines {
       lines.push_unique(Pairing { source, recorded: before.label.name(), live: after.label.name() })
     }
   }
@@ -93,33 +93,33 @@ fn Capitals.pairings(self, answers: [Answer]) -> List<Pairing> {
 
 // Returns the matches whose capital has changed, and their rivals. Those are read the same way, or
 // else the amperes would break the tie.
-fn lettered_pairs(recorded: [Answer], live: [Asked], decisions: Decisions) -> List<Pair> {
+fn lettered_links(recorded: [Answer], live: [Asked], decisions: Decisions) -> List<Link> {
   may_change = live.map(asked => {
     asked.lettered is not none and recorded.all(answer => answer.question != asked.question)
   })
 
   if not may_change.has(true) { return [] }
-  close = close_pairs(recorded, live, decisions).filter(pair => {
-    answer = recorded[pair.answer]
-    may_change[pair.asked]
+  close = close_links(recorded, live, decisions).filter(link => {
+    answer = recorded[link.answer]
+    may_change[link.asked]
       and answer.lettered is not none
       and live.all(asked => asked.question != answer.question)
   })
 
-  changed = close.filter(pair => {
-    pair.score.is_plausible
-      and recorded[pair.answer].lettered?.letter != live[pair.asked].lettered?.letter
+  changed = close.filter(link => {
+    link.score.is_plausible
+      and recorded[link.answer].lettered?.letter != live[link.asked].lettered?.letter
   })
 
-  close.filter(pair => changed.any(other => pair.is_rival_of(other)))
+  close.filter(link => changed.any(other => link.is_rival_of(other)))
 }
 
-// Returns the pairs with a capital that no rival clearly leads, taking each capital for a default.
-// A separate pair is no rival. But it's still scored, so that it keeps the names that separate it.
-fn close_pairs(recorded: [Answer], live: [Asked], decisions: Decisions) -> List<Pair> {
+// Returns the links with a capital that no rival clearly leads, taking each capital for a default.
+// A separated link is no rival. But it's still scored, so that it keeps the names that separate it.
+fn close_links(recorded: [Answer], live: [Asked], decisions: Decisions) -> List<Link> {
   questions = live.map(asked => asked.as_lettered())
   topics = questions.map(question => Topic(question.label))
-  var pairs = List<Pair>()
+  var links = List<Link>()
   for at, answer in recorded {
     before = answer.lettered?.question else answer.question
     topic = Topic(before.label)
@@ -136,16 +136,16 @@ fn close_pairs(recorded: [Answer], live: [Asked], decisions: Decisions) -> List<
 
       is_separate = decided.is_separate_from(question.label)
       if score.points > 0 {
-        pairs.push(Pair { answer: at, asked, score, is_separate, lines })
+        links.push(Link { answer: at, asked, score, is_separate, lines })
       }
     }
   }
 
-  pairs.filter(pair => {
-    not pairs.any(other => {
-      pair.is_rival_of(other)
+  links.filter(link => {
+    not links.any(other => {
+      link.is_rival_of(other)
         and not other.is_separate
-        and leads(other.score.points, pair.score.points)
+        and leads(other.score.points, link.score.points)
     })
   })
 }
@@ -184,4 +184,4 @@ fn has_same_label(answer: Answer, asked: Asked) -> Bool {
     or (answer.lettered?.question else answer.question).label == asked.as_lettered().label
 }
 
-fn Pair.is_rival_of(self, other: Pair) -> Bool { @answer == other.answer or @asked == other.asked }
+fn Link.is_rival_of(self, other: Link) -> Bool { @answer == other.answer or @asked == other.asked }

@@ -7,7 +7,7 @@ import ./outcome {
   Outcome, accepted_default, changed_default, has_accepted_default, has_other_default,
 }
 import ./prose { Line }
-import ./report { or_nothing }
+import ./report
 
 // A question goes by its new label, since the recordings may come from several old releases.
 pub type Cause =
@@ -226,7 +226,10 @@ fn exchange_changes(ledger: Ledger, exchange: Exchange) -> List<(Cause, Text)> {
         }
 
         changes.push(
-          (:changed_default(label), "from {or_nothing(before)} to {or_nothing(after)}, and {kept}")
+          (
+            :changed_default(label),
+            "from {labels.listed_value(before)} to {labels.listed_value(after)}, and {kept}",
+          )
         )
       }
 

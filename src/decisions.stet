@@ -2,7 +2,7 @@
 import ./conversions { Conversion }
 import ./labels { Label }
 import ./numbers { Number, Percentages }
-import ./report { or_nothing }
+import ./report
 import ./units
 
 // A line of the file. The first has the number 1.
@@ -154,8 +154,8 @@ fn read_default(source: Source, fields: [Str]) -> AcceptedDefault? {
   AcceptedDefault {
     source,
     name: try name_in(name),
-    from: or_nothing(try unquoted(from)),
-    to: or_nothing(try unquoted(to)),
+    from: labels.listed_value(try unquoted(from)),
+    to: labels.listed_value(try unquoted(to)),
   }
 }
 

@@ -17,6 +17,11 @@ pub fn Label.name(self) -> Text { "{self}" }
 
 pub fn Label.is_named(self, name: Str) -> Bool { @name() == name }
 
+// They give a value as the listing prints it too.
+pub fn listed_value(value: Text?) -> Text {
+  if value is some(text) and text != "" { text } else { "(nothing)" }
+}
+
 // Whether an option's words pick out this label: each is in its text or its section, or else is one
 // of its units. Units alone don't pick anything out.
 pub fn Label.is_covered_by(self, option: Str) -> Bool {

@@ -8,7 +8,8 @@ import ./origins { told_apart }
 import ./recording { Answer, Recording }
 import ./remarks { Changes }
 import ./replay { Run }
-import ./report { or_nothing }
+import ./report
+import ./labels
 
 // What became of a recorded answer. A number is the position of an exchange in the ledger.
 pub type Fate =
@@ -334,8 +335,8 @@ pub fn accepted_default(ledger: Ledger, exchange: Exchange) -> Source? {
   recorded = ledger.answers[try exchange.decision.answer()].question
   ledger.decisions.defaults.first_where(line => {
     (recorded.label.is_named(line.name) or exchange.question.label.is_named(line.name))
-      and is_same_value(line.from, or_nothing(before))
-      and is_same_value(line.to, or_nothing(after))
+      and is_same_value(line.from, labels.listed_value(before))
+      and is_same_value(line.to, labels.listed_value(after))
   })?.source
 }
 
@@ -347,9 +348,9 @@ pub spec fn has_accepted_default(ledger: Ledger, exchange: Exchange) -> Bool {
     (answer.question.label.is_named(line.name) or exchange.question.label.is_named(line.name))
       and is_one_value(
         line.from,
-        or_nothing(in_live_units(answer.question.default, exchange.decision)),
+        labels.listed_value(in_live_units(answer.question.default, exchange.decision)),
       )
-      and is_one_value(line.to, or_nothing(exchange.question.default))
+      and is_one_value(line.to, labels.listed_value(exchange.question.default))
   }
 }
 

@@ -25,7 +25,7 @@ pub data Prompt {
 pub fn Prompt.read(line: Str, goes_on: Bool = false) -> Prompt {
   var prompt = Prompt { is_surely_question: line.contains("?") }
   var rest = line, words = ""
-  while next_remarks(rest) is some((start, end)) {
+  while next_notes(rest) is some((start, end)) {
     is_square = rest[start] == '['
     written = rest[start + 1..end - 1].trim()
     choices = menus.inline_choices(written)
@@ -94,7 +94,7 @@ pub fn Prompt.read_lettered(line: Str) -> Prompt? {
 pub fn closing_unit(line: Str) -> Text {
   if not line.lower_ascii().contains("in ") { return "" }
   var name = "", rest = line, notes = line
-  while next_remarks(rest) is some((start, end)) {
+  while next_notes(rest) is some((start, end)) {
     name.add("{rest[..start]} ")
     if rest[start..].starts_with("(in ") {
       name.add(rest[start + 1..end - 1].cut(',').0)
@@ -190,7 +190,7 @@ pub fn is_name(text: Str) -> Bool {
 }
 
 // Returns the first bracketed group that isn't a part of a longer unit, as in "Nm/(rad/s)^2".
-fn next_remarks(text: Str) -> (Size, Size)? {
+fn next_notes(text: Str) -> (Size, Size)? {
   var from = 0
   loop {
     (start, end) = try next_group(text[from..])
@@ -274,7 +274,7 @@ fn Prompt.add_units(edit self, more: Str) {
   if more != "" { @shows_units = true }
 }
 
-// Handles one remark in brackets, and returns any of it that belongs among the prompt's words.
+// Handles one note in brackets, and returns any of it that belongs among the prompt's words.
 fn Prompt.add_note(edit self, note: Str) -> Text {
   if named_default(note) is some(value) {
     @set_default(value)

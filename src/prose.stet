@@ -65,9 +65,9 @@ pub fn Prose.end_line(edit self, line: Str) { @last_line = line }
 // All that follows the shell's prompt is the shell's, until the calculator asks something again.
 pub fn Prose.note_shell(edit self) { @is_in_shell = true }
 
-pub fn Prose.note_prompt(edit self, prompt: Str, is_after_results: Bool) {
+pub fn Prose.note_prompt(edit self, prompt: Str, has_had_results: Bool) {
   @is_in_shell = false
-  if is_after_results and words_of(prompt) != "" { @prompts.push_unique(prompt.trim_suffix(" > ")) }
+  if has_had_results and words_of(prompt) != "" { @prompts.push_unique(prompt.trim_suffix(" > ")) }
 }
 
 // Whether a recorded line was one of these prompts, or was typed below one. A recording doesn't

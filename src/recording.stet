@@ -1,5 +1,5 @@
 // Finds the answers and the final figures in the transcript of an old session.
-import ./exchanges { Habits }
+import ./passages { Habits }
 import ./figures { Figure }
 import ./hints { Hints }
 import ./labels { Label }
@@ -152,7 +152,7 @@ fn Recording.read_with(lines: [Text], take hints: Hints) -> Recording {
       continue
     }
 
-    exchange = habits.read(lines[at..], seen) else {
+    passage = habits.read(lines[at..], seen) else {
       seen.print(lines[at])
       if not lines[at].is_blank() { is_after_answer = false }
       if transcript.is_complaint(lines[at]) { has_complained = true }
@@ -160,13 +160,13 @@ fn Recording.read_with(lines: [Text], take hints: Hints) -> Recording {
       continue
     }
 
-    lead_lines = lines[at..at + exchange.lead_size]
-    prompt_lines = lines[at + exchange.lead_size..at + exchange.line_count]
-    at += exchange.line_count
-    is_answered_below = exchange.typed != "" and prompt_lines.size > 1
+    lead_lines = lines[at..at + passage.lead_size]
+    prompt_lines = lines[at + passage.lead_size..at + passage.line_count]
+    at += passage.line_count
+    is_answered_below = passage.typed != "" and prompt_lines.size > 1
     if seen.is_pause(prompt_lines[0]) and not is_answered_below {
       for line in lead_lines { seen.print(line) }
-      if seen.is_in_results() and exchanges.has_doubtful_question(lines[at..]) {
+      if seen.is_in_results() and passages.has_doubtful_question(lines[at..]) {
         hints.closing_pauses.push_unique(pauses.words_of(prompt_lines[0]))
       }
 
@@ -174,12 +174,12 @@ fn Recording.read_with(lines: [Text], take hints: Hints) -> Recording {
       continue
     }
 
-    if seen.is_pause(exchange.prompt) {
-      hints.answered_pauses.push_unique(pauses.words_of(exchange.prompt))
+    if seen.is_pause(passage.prompt) {
+      hints.answered_pauses.push_unique(pauses.words_of(passage.prompt))
     }
 
-    Asked { question, lettered } = seen.ask_after(lead_lines, exchange.prompt)
-    seen.answer(question, exchange.typed)
+    Asked { question, lettered } = seen.ask_after(lead_lines, passage.prompt)
+    seen.answer(question, passage.typed)
     if has_complained
         and edit answers.last() is some(last)
         and last.question.label == question.label
@@ -190,10 +190,10 @@ fn Recording.read_with(lines: [Text], take hints: Hints) -> Recording {
 
     repeats = counts.get(question.label) else 0
     counts.increment(question.label)
-    is_letter = exchange.typed.size <= 1 and exchange.typed.bytes.all(byte => byte.is_letter())
+    is_letter = passage.typed.size <= 1 and passage.typed.bytes.all(byte => byte.is_letter())
     answers.push(Answer {
       question,
-      typed: question.spell_out(exchange.typed),
+      typed: question.spell_out(passage.typed),
       repeats,
       lettered: if is_letter { lettered } else { none },
     })

@@ -8,6 +8,7 @@ import ./origins { told_apart }
 import ./outcome { Fate, Outcome, Verdict, accepted_default, changed_default }
 import ./recording { Answer, Recording }
 import ./replay { Run }
+import ./labels
 
 pub fn recording_lines(recording: Recording) -> List<Text> {
   recording.answers.map(answer => "answer  {describe(answer)}")
@@ -17,11 +18,7 @@ pub fn recording_lines(recording: Recording) -> List<Text> {
 fn describe(answer: Answer) -> Text {
   is_default = answer.typed == "" and answer.question.default is not none
   note = if is_default { " (the old default)" } else { "" }
-  "{answer.question.label} = {or_nothing(answer.value())}{note}"
-}
-
-pub fn or_nothing(value: Text?) -> Text {
-  if value is some(text) and text != "" { text } else { "(nothing)" }
+  "{answer.question.label} = {labels.listed_value(answer.value())}{note}"
 }
 
 // One entry in a session's listing. Each note goes on a line of its own.
@@ -92,7 +89,7 @@ fn use_notes(ledger: Ledger, answer: Answer, exchange: Exchange) -> List<Text> {
 
 fn default_notes(ledger: Ledger, exchange: Exchange) -> List<Text> {
   (before, after) = changed_default(ledger, exchange) else return []
-  ["the default changed from {or_nothing(before)} to {or_nothing(after)}"]
+  ["the default changed from {labels.listed_value(before)} to {labels.listed_value(after)}"]
     + acceptance_notes(accepted_default(ledger, exchange))
 }
 
@@ -131,7 +128,10 @@ fn unanswered_item(exchange: Exchange) -> Item? {
     return Item { mark, text: "{label} = {typed} (from --answer)" }
   }
 
-  Item { mark, text: "{label} = {or_nothing(exchange.question.default)} (the release's default)" }
+  Item {
+    mark,
+    text: "{label} = {labels.listed_value(exchange.question.default)} (the release's default)",
+  }
 }
 
 fn figure_items(outcome: Outcome) -> List<Item> {

@@ -1,5 +1,5 @@
 // Tells the shell's lines in a recording from the calculator's.
-import ./exchanges
+import ./passages
 import ./numbers
 import ./prompts
 import ./sections { Heading }
@@ -24,7 +24,7 @@ pub fn is_from_shell(line: Str) -> Bool {
   not user.contains(" ")
     and not is_amount
     and not [": ", "="].any(mark => place.contains(mark))
-    and not (exchanges.split(command) is some((rest, _))
+    and not (passages.split(command) is some((rest, _))
       and prompts.Prompt.read(rest).is_surely_question)
 }
 
@@ -107,7 +107,7 @@ pub fn without_other_commands(lines: [Text]) -> List<Text> {
   }
 
   // If nothing is left, the line that started the calculator wasn't seen.
-  if kept.any(line => exchanges.split(line) is not none) { kept } else { lines }
+  if kept.any(line => passages.split(line) is not none) { kept } else { lines }
 }
 
 fn steps_of(lines: [Text]) -> List<Step> {
@@ -175,7 +175,7 @@ fn Step.has_results(self) -> Bool {
 
 fn Step.has_question(self) -> Bool {
   @lines[1..].any(line => {
-    exchanges.split(line) is some((prompt, _))
+    passages.split(line) is some((prompt, _))
       and prompt.trim() != "??"  // That's how git marks a new file.
       and prompts.Prompt.read(prompt).is_surely_question
   })

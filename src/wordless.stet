@@ -1,7 +1,7 @@
 // Reads a prompt that has no words of its own, such as ">> " or "[5000]: ". Its question is on the
 // line above, unless that's a result.
 import unicode
-import ./exchanges
+import ./passages
 import ./figures
 import ./numbers { Number }
 import ./pauses
@@ -30,7 +30,7 @@ pub fn outside_brackets(line: Str) -> Text {
 
 // Splits a line of a recording into such a prompt and what follows it, if it starts with one.
 pub fn split(line: Str) -> (Str, Str)? {
-  if exchanges.split(line) is some((prompt, typed)) {
+  if passages.split(line) is some((prompt, typed)) {
     return if is_prompt(prompt) { (prompt, typed) } else { none }
   }
 
@@ -38,14 +38,14 @@ pub fn split(line: Str) -> (Str, Str)? {
   end = if prompts.next_group(text) is some((0, size)) { size } else { try text.find(' ') }
   (prompt, rest) = (text[..end], text[end..])
   can_end = ["»", "›", "❯"].any(mark => prompt.ends_with(mark))
-    or (shows_default(prompt) and (rest.is_blank() or exchanges.is_bare_answer(rest.trim())))
+    or (shows_default(prompt) and (rest.is_blank() or passages.is_bare_answer(rest.trim())))
   if can_end and rest.starts_with(" ") and is_prompt(prompt) { (prompt, rest.trim()) } else { none }
 }
 
 // Whether the text ends with brackets, and offers a number or a yes or no.
 fn shows_default(text: Str) -> Bool {
   if not ends_with_bracket(text) { return false }
-  Number.read(Prompt.read(text).default else "") is not none or exchanges.offers_yes_or_no(text)
+  Number.read(Prompt.read(text).default else "") is not none or passages.offers_yes_or_no(text)
 }
 
 fn ends_with_bracket(text: Str) -> Bool { text.bytes.last() is some(')' | ']') }
@@ -116,7 +116,7 @@ fn is_statement(text: Str) -> Bool {
 }
 
 fn is_answered(line: Str) -> Bool {
-  (prompt, typed) = exchanges.split(line) else return false
+  (prompt, typed) = passages.split(line) else return false
   typed != ""
     and not units.is_known(typed)
     and (typed.words().count() == 1 or Prompt.read(prompt).default is not none)

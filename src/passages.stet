@@ -9,8 +9,9 @@ import ./transcript { Transcript }
 import ./wordless
 import ./figures
 
-// `lead_size` is how many of its lines come before the prompt, as its menu or its question.
-pub data Exchange { prompt: Text, typed: Text, line_count: Size, lead_size: Size = 0 }
+// The lines of one question and its answer. `lead_size` is how many of them come before the prompt,
+// as its menu or its question.
+pub data Passage { prompt: Text, typed: Text, line_count: Size, lead_size: Size = 0 }
 
 // Ways of asking that a result can have too.
 data Traits {
@@ -43,29 +44,29 @@ pub fn Habits.new(lines: [Text]) -> Habits {
 }
 
 // Returns the menu, prompt and answer that the lines start with, if they do.
-pub fn Habits.read(edit self, lines: [Text], seen: Transcript) -> Exchange? {
-  exchange = try (@menu_exchange_at(lines, seen, is_lenient: false)
-    else @menu_exchange_at(lines, seen, is_lenient: true)
-    else @wordless_exchange_at(lines, seen)
-    else @exchange_at(lines, seen.is_in_results()))
-  shown = traits_of(exchange, lines)
-  if exchange.lead_size == 0 and not exchange.prompt.contains("?") {
-    has_waited = lines[0].ends_with("] ") or is_bare_answer(exchange.typed)
+pub fn Habits.read(edit self, lines: [Text], seen: Transcript) -> Passage? {
+  passage = try (@menu_passage_at(lines, seen, is_lenient: false)
+    else @menu_passage_at(lines, seen, is_lenient: true)
+    else @wordless_passage_at(lines, seen)
+    else @passage_at(lines, seen.is_in_results()))
+  shown = traits_of(passage, lines)
+  if passage.lead_size == 0 and not passage.prompt.contains("?") {
+    has_waited = lines[0].ends_with("] ") or is_bare_answer(passage.typed)
     is_unusual = (shown.attaches_default and not @used.attaches_default)
       or (shown.ends_with_default and not @used.ends_with_default and not has_waited)
       or (shown.has_arrow_line and not @used.has_arrow_line)
-    if is_unusual and (seen.is_after_results() or exchange.prompt.ends_with("=")) { return none }
+    if is_unusual and (seen.is_after_results() or passage.prompt.ends_with("=")) { return none }
   }
 
   @used.attaches_default = @used.attaches_default or shown.attaches_default
   @used.ends_with_default = @used.ends_with_default or shown.ends_with_default
   @used.has_arrow_line = @used.has_arrow_line or shown.has_arrow_line
-  @last_opening = (if exchange.lead_size > 0 { lines[0] } else { exchange.prompt }).trim()
-  if wordless.is_prompt(exchange.prompt) {
-    @marks.push_unique(wordless.outside_brackets(exchange.prompt))
+  @last_opening = (if passage.lead_size > 0 { lines[0] } else { passage.prompt }).trim()
+  if wordless.is_prompt(passage.prompt) {
+    @marks.push_unique(wordless.outside_brackets(passage.prompt))
   }
 
-  exchange
+  passage
 }
 
 // Whether the lines start with a refusal, such as "Invalid value: 7,5", and then the last question.
@@ -90,51 +91,51 @@ pub fn has_doubtful_question(lines: [Text]) -> Bool {
   false
 }
 
-fn traits_of(exchange: Exchange, lines: [Text]) -> Traits {
-  prompt = exchange.prompt
+fn traits_of(passage: Passage, lines: [Text]) -> Traits {
+  prompt = passage.prompt
   (name, bracket) = prompt.cut('[')
   has_number = bracket is some(rest) and numbers.find_number(rest, 0) is not none
   Traits {
     attaches_default: has_number and name.bytes.last() is some(byte) and byte.is_letter(),
     ends_with_default: has_number and prompt.ends_with("]"),
-    has_arrow_line: lines[exchange.line_count - 1].trim_start().starts_with(">"),
+    has_arrow_line: lines[passage.line_count - 1].trim_start().starts_with(">"),
   }
 }
 
-fn Habits.menu_exchange_at(self, lines: [Text], seen: Transcript, is_lenient: Bool) -> Exchange? {
+fn Habits.menu_passage_at(self, lines: [Text], seen: Transcript, is_lenient: Bool) -> Passage? {
   (menu, size) = try Menu.at(lines, is_lenient)
   line = (try lines.get(size)).trim()
-  exchange = if is_bare_answer(line) {
-    Exchange { prompt: "", typed: line, line_count: 1 }
+  passage = if is_bare_answer(line) {
+    Passage { prompt: "", typed: line, line_count: 1 }
   } else {
-    try (@wordless_exchange_at(lines[size..], seen)
-      else @exchange_at(lines[size..], is_in_results: false))
+    try (@wordless_passage_at(lines[size..], seen)
+      else @passage_at(lines[size..], is_in_results: false))
   }
 
-  has_question = exchange.lead_size > 0
-  whole = if has_question { wordless.joined(line, exchange.prompt) } else { copy exchange.prompt }
+  has_question = passage.lead_size > 0
+  whole = if has_question { wordless.joined(line, passage.prompt) } else { copy passage.prompt }
   prompt = Prompt.read(whole)
   if is_lenient and not menus.asks_for_choice(prompt) { return none }
 
   // A numbered list among the results may be followed by a figure.
   is_results = seen.is_after_results() or Heading.read(menu.title)?.starts_results == true
-  is_asked = exchange.typed == ""
-    or not menus.keys_in(exchange.typed, menu.choices).is_empty()
+  is_asked = passage.typed == ""
+    or not menus.keys_in(passage.typed, menu.choices).is_empty()
     or prompt.is_surely_question
-    or (wordless.is_prompt(exchange.prompt) and (has_question or not is_results))
+    or (wordless.is_prompt(passage.prompt) and (has_question or not is_results))
   if is_asked {
-    Exchange {
-      ..exchange,
-      lead_size: size + exchange.lead_size,
-      line_count: size + exchange.line_count,
+    Passage {
+      ..passage,
+      lead_size: size + passage.lead_size,
+      line_count: size + passage.line_count,
     }
   } else {
     none
   }
 }
 
-// Returns the exchange, if the lines start with a question and then a prompt with no words.
-fn Habits.wordless_exchange_at(self, lines: [Text], seen: Transcript) -> Exchange? {
+// Returns the passage, if the lines start with a question and then a prompt with no words.
+fn Habits.wordless_passage_at(self, lines: [Text], seen: Transcript) -> Passage? {
   if lines[0].is_blank() { return none }
   at = 1 + (try lines[1..].find_where(line => not line.is_blank()))
   (prompt, typed) = try wordless.split(lines[at])
@@ -153,20 +154,23 @@ fn Habits.wordless_exchange_at(self, lines: [Text], seen: Transcript) -> Exchang
     return none
   }
 
-  was_typed = @was_typed(prompt, typed, seen.is_after_results())
+  looks_typed = @looks_typed(prompt, typed, seen.is_after_results())
     or ((lines[0].contains("?") or offers_yes_or_no(lines[0]))
-      and @exchange_at(lines[at..], is_in_results: false) is not none)
-  alone = @exchange_at(lines[at..], seen.is_in_results())
+      and @passage_at(lines[at..], is_in_results: false) is not none)
+  alone = @passage_at(lines[at..], seen.is_in_results())
   is_like_row = seen.is_after_results() and prompt.trim_start().starts_with(">")
-  if not was_typed and (alone is none or (is_like_row and not @used.has_arrow_line)) { return none }
-  exchange = alone else Exchange { prompt, typed, line_count: 1 }
-  Exchange { ..exchange, lead_size: at, line_count: at + exchange.line_count }
+  if not looks_typed and (alone is none or (is_like_row and not @used.has_arrow_line)) {
+    return none
+  }
+
+  passage = alone else Passage { prompt, typed, line_count: 1 }
+  Passage { ..passage, lead_size: at, line_count: at + passage.line_count }
 }
 
 fn Habits.has_used(self, prompt: Str) -> Bool { @marks.has(wordless.outside_brackets(prompt)) }
 
 // A line like ">> 5" or "[1] 5" may be output, so it takes some sign that it was typed at.
-fn Habits.was_typed(self, prompt: Str, typed: Str, is_after_results: Bool) -> Bool {
+fn Habits.looks_typed(self, prompt: Str, typed: Str, is_after_results: Bool) -> Bool {
   is_like_output = is_after_results or prompt is "[0]" | "[1]" or prompt.ends_with("=")
   if typed == "" or is_bare_answer(typed) { return @has_used(prompt) or not is_like_output }
   is_like_result = is_after_results and (figures.is_status(typed) or typed != typed.lower_ascii())
@@ -180,12 +184,12 @@ fn is_arrow_line(line: Str) -> Bool {
 }
 
 // Returns the question and answer that the lines start with, if they do.
-fn Habits.exchange_at(self, lines: [Text], is_in_results: Bool) -> Exchange? {
+fn Habits.passage_at(self, lines: [Text], is_in_results: Bool) -> Passage? {
   line = lines[0]
   next = (lines.get(1) else "").trim()
   if line.is_blank() or (transcript.is_message(line) and not asks_yes_or_no(line)) { return none }
   if is_arrow_line(next) {
-    return Exchange { prompt: line, typed: next[1..].trim(), line_count: 2 }
+    return Passage { prompt: line, typed: next[1..].trim(), line_count: 2 }
   }
 
   (prompt, typed) = split(line) else {
@@ -193,7 +197,7 @@ fn Habits.exchange_at(self, lines: [Text], is_in_results: Bool) -> Exchange? {
       and is_bare_answer(next)
       and line.words().count() > 1
       and Heading.read(line) is none
-    return if is_asked { Exchange { prompt: line, typed: next, line_count: 2 } } else { none }
+    return if is_asked { Passage { prompt: line, typed: next, line_count: 2 } } else { none }
   }
 
   is_sure = Prompt.read(prompt).is_surely_question
@@ -205,7 +209,7 @@ fn Habits.exchange_at(self, lines: [Text], is_in_results: Bool) -> Exchange? {
       and next != ""
       and split(next) is none
       and Heading.read(next) is none)
-  if typed == "" and is_answer_next { return Exchange { prompt, typed: next, line_count: 2 } }
+  if typed == "" and is_answer_next { return Passage { prompt, typed: next, line_count: 2 } }
 
   // "--> Damping [0.7]: 3" is marked as a heading is, but only at its start.
   has_default = Prompt.read(prompt).default is not none
@@ -213,7 +217,7 @@ fn Habits.exchange_at(self, lines: [Text], is_in_results: Bool) -> Exchange? {
     return none
   }
 
-  Exchange { prompt, typed, line_count: 1 }
+  Passage { prompt, typed, line_count: 1 }
 }
 
 // Splits a line into a prompt and what was typed. After a default, there needn't be a space between
