@@ -4,10 +4,10 @@ import ./figures { Figure }
 import ./labels { Label }
 import ./likeness { Topic }
 import ./matching
+import ./measures
 import ./numbers { Number, Template, Tolerance }
 import ./origins
 import ./sentences
-import ./units { closings_differ }
 
 // `special` has tolerances for the figures with certain names, of which the last that fits counts.
 pub data Rules {
@@ -133,7 +133,7 @@ fn compare_pair(before: Figure, after: Figure, rules: Rules) -> Comparison {
   claim if holds(before, after, rules) { result == Comparison { before, shift: :held(after) } }
 
   var comparison = Comparison { before, shift: :held(after) }
-  if has_other_units(before, after) {
+  if measures.figure_has_other_units(before, after) {
     product = converted(before, after, rules.decisions)
       else return Comparison { before, shift: :other_units(after) }
     comparison.product = product
@@ -186,18 +186,13 @@ pub fn holds(before: Figure, after: Figure, rules: Rules) -> Bool {
         rules.tolerance_for(before.label, after.label),
       ))
 
-  not has_other_units(before, after)
+  not measures.figure_has_other_units(before, after)
     and sentences.may_match(before, after)
     and agree(
       Template.of(before.value),
       Template.of(after.value),
       rules.tolerance_for(before.label, after.label),
     )
-}
-
-fn has_other_units(before: Figure, after: Figure) -> Bool {
-  before.label.units != after.label.units
-    or closings_differ(before.closing_unit, after.closing_unit)
 }
 
 // Any words in a value have to be the same, and each of its numbers within tolerance.

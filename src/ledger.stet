@@ -5,11 +5,10 @@ import ./decisions { Decisions, Separation, Source }
 import ./labels { Label }
 import ./likeness { Likeness, Topic, likeness, margin, paired, same_label }
 import ./matching
-import ./mentions
+import ./measures { answer_has_other_units, closings_agree, keeps_units }
 import ./numbers { Number }
 import ./recording { Answer }
 import ./transcript { Question }
-import ./units { closings_differ }
 
 // What was made of a live question. Each number is the position of a recorded answer.
 pub type Decision =
@@ -96,10 +95,7 @@ pub type Ledger {
   // Nor does one "in kWe" go to a question "in MWe", though those aren't known units.
   claim every exchange in @exchanges {
     if exchange.decision is :reused(at) {
-      at < @answers.size
-        and (@answers[at].question.closing_unit == exchange.question.closing_unit
-          or @answers[at].question.closing_unit == ""
-          or exchange.question.closing_unit == "")
+      at < @answers.size and closings_agree(@answers[at].question, exchange.question)
     }
   }
   // It only reaches other units as its product, by a line of the decisions that covers it.
@@ -182,9 +178,7 @@ spec fn could_be_meant(answer: Answer, question: Question) -> Bool {
 spec fn Ledger.is_unchanged(self, at: Int, question: Question) -> Bool {
   answer = @answers.get(at) else return false
   answer.question.label == question.label
-    and answer.question.doubtful_units == question.doubtful_units
-    and not answer.may_be_rescaled(question)
-    and not closings_differ(answer.question.closing_unit, question.closing_unit)
+    and keeps_units(answer, question)
     and could_be_meant(answer, question)
     and (every other, rival in @answers {
       other == at
@@ -354,9 +348,7 @@ fn Ledger.decide(self, question: Question, topic: Topic) -> Decision {
 
   claim if result.given() is some(at) { likeness(topic, @topics[at]).is_plausible }
   claim if result is :reused(at) { @answers[at].question.label.units == question.label.units }
-  claim if result is :reused(at) {
-    not closings_differ(@answers[at].question.closing_unit, question.closing_unit)
-  }
+  claim if result is :reused(at) { closings_agree(@answers[at].question, question) }
 
   claim if result.given() is some(at) {
     @exchanges.all(exchange => exchange.decision.given() != at)
@@ -386,10 +378,7 @@ fn Ledger.decide(self, question: Question, topic: Topic) -> Decision {
         and (every other in @live {
           other.label == topic.label or likeness(other, @topics[at]).points + margin <= score.points
         })
-        and answer.question.label.units == question.label.units
-        and answer.question.doubtful_units == question.doubtful_units
-        and not answer.may_be_rescaled(question)
-        and not closings_differ(answer.question.closing_unit, question.closing_unit)
+        and keeps_units(answer, question)
         and answer.keys_for(question) is not none
         and @exchanges.all(exchange => exchange.decision.given() != at) {
       result == :reused(at)
@@ -418,10 +407,7 @@ fn Ledger.decide(self, question: Question, topic: Topic) -> Decision {
             or (rival.label != recorded.label and not recorded.is_paired_with(rival.label))
         })
         and could_be_meant(answer, question)
-        and answer.question.label.units == question.label.units
-        and answer.question.doubtful_units == question.doubtful_units
-        and not answer.may_be_rescaled(question)
-        and not closings_differ(answer.question.closing_unit, question.closing_unit)
+        and keeps_units(answer, question)
         and answer.keys_for(question) is not none
         and @exchanges.all(exchange => exchange.decision.given() != at) {
       result == :reused(at)
@@ -482,7 +468,7 @@ fn Ledger.decide(self, question: Question, topic: Topic) -> Decision {
     :tied(at, rival) => :tied(at, rival)
     :contested(at, rival) => :contested(at, "{@live[rival].label}")
     :clear(at) if @conversion_of(at) is not none => :asked_again(at)
-    :clear(at) if has_other_units(@answers[at], question) => @convert(at, question)
+    :clear(at) if answer_has_other_units(@answers[at], question) => @convert(at, question)
     :clear(at) if @answers[at].keys_for(question) is none => :not_offered(at)
     :clear(at) if @exchanges.any(exchange => exchange.decision == :reused(at)) => :asked_again(at)
     :clear(at) => :reused(at)
@@ -537,25 +523,6 @@ fn Ledger.is_for_round(self, recorded: Question, round: Int) -> Bool {
       and not @answers.any(
         later => later.question.label == recorded.label and later.question.round > recorded.round
       ))
-}
-
-fn has_other_units(answer: Answer, question: Question) -> Bool {
-  claim if answer.question.label.units != question.label.units { result }
-  claim if closings_differ(answer.question.closing_unit, question.closing_unit) { result }
-  claim if answer.question.label.units == question.label.units
-      and answer.question.doubtful_units == question.doubtful_units
-      and not answer.may_be_rescaled(question)
-      and not closings_differ(answer.question.closing_unit, question.closing_unit) {
-    not result
-  }
-
-  (before, after) = (answer.question.doubtful_units, question.doubtful_units)
-  answer.question.label.units != question.label.units
-    or closings_differ(answer.question.closing_unit, question.closing_unit)
-    or answer.may_be_rescaled(question)
-    or (before != "" and after != "" and before != after and is_number(answer.value()))
-    or (mentions.in_doubtful(before) != mentions.in_doubtful(after)
-      and numbers.number_at(answer.value(), 0) is not none)
 }
 
 fn is_number(value: Str) -> Bool { Number.read(value) is not none }

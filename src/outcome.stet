@@ -252,9 +252,7 @@ fn as_figure(answer: Answer) -> Figure {
     printed = question.choices.first_where(choice => choice.text == answer.typed)?.key else printed
   }
 
-  if question.doubtful_factor != "" { label.units.in_text.push(question.doubtful_factor) }
-  figure = Figure.labeled(label.numbered(answer.repeats), question.doubtful_units, printed)
-  Figure { ..figure, closing_unit: question.closing_unit }
+  question.doubtful.figure(label.numbered(answer.repeats), printed)
 }
 
 // Returns the old default and the new one, if this exchange's question has had its default changed.

@@ -29,16 +29,6 @@ pub fn Answer.value(self) -> Text {
   if @typed != "" { @typed } else { @question.default else "" }
 }
 
-// Whether a factor may have come, gone or changed. If Enter alone was pressed, it was a default.
-pub fn Answer.may_be_rescaled(self, asked: Question) -> Bool {
-  claim if @question.doubtful_factor == asked.doubtful_factor { not result }
-
-  @typed != ""
-    and @question.doubtful_factor != asked.doubtful_factor
-    and (@question.doubtful_factor != "" or @question.default is none)
-    and (asked.doubtful_factor != "" or asked.default is none)
-}
-
 // Returns what to type at a question to give it this answer, or none if its menu doesn't offer
 // that.
 pub fn Answer.keys_for(self, asked: Question) -> Text? {

@@ -4,6 +4,7 @@ import ./figures { Figure, FinalFigures }
 import ./hints { Hints }
 import ./labels { Label }
 import ./marks
+import ./measures { DoubtfulUnits }
 import ./menus { Choice, Menu }
 import ./numbers
 import ./pauses
@@ -21,9 +22,7 @@ import ./shell
 pub data Question {
   label: Label,
   default: Text? = none,
-  doubtful_units: Text = "",
-  doubtful_factor: Text = "",
-  closing_unit: Text = "",
+  doubtful: DoubtfulUnits,
   choices: List<Choice> = [],
   round: Int = 0,
   whole_name: Text? = none,
@@ -350,25 +349,24 @@ pub fn Transcript.ask(edit self, line: Str, menu: Menu = Menu {}) -> Asked {
   is_sure = line.contains("?") or (prompt.is_surely_question and prompt.doubtful_units == "")
   @note_question(line, could_be_result: not is_sure and menu.choices.is_empty())
   if not @outline.is_after_results { @final_figures.note_question() }
-  var question = @question(prompt, menu)
   names: List<Text> = if menus.is_bare(prompt.text) or not menu.choices_for(prompt).is_empty() {
     [named, menu.title]
   } else {
     [named]
   }
 
-  question.closing_unit = names.map(prompts.closing_unit).first_where(unit => unit != "") else ""
+  closing = names.map(prompts.closing_unit).first_where(unit => unit != "") else ""
+  var question = @question(prompt, menu, closing)
   question.whole_name = bracketed.map(_ => read_prompt(line).text)
   var lettered: Lettered? = none
   if Prompt.read_lettered(without_number(named)) is some(other) and other.default is some(letter) {
-    reading = Question { ..@question(other, menu), closing_unit: question.closing_unit }
-    lettered = Lettered { letter, question: reading }
+    lettered = Lettered { letter, question: @question(other, menu, closing) }
   }
 
   Asked { question, lettered }
 }
 
-fn Transcript.question(edit self, prompt: Prompt, menu: Menu) -> Question {
+fn Transcript.question(edit self, prompt: Prompt, menu: Menu, closing: Str) -> Question {
   offered = menu.choices_for(prompt)
   title = read_prompt(menu.title)
   is_titled = menu.title != "" and menus.is_bare(prompt.text)
@@ -387,8 +385,7 @@ fn Transcript.question(edit self, prompt: Prompt, menu: Menu) -> Question {
   var question = Question {
     label,
     round: @rounds.get(label) else 0,
-    doubtful_units: prompt.doubtful_units,
-    doubtful_factor: prompt.doubtful_factor,
+    doubtful: DoubtfulUnits.of(prompt, closing),
     choices: marks.settled(offered + prompt.choices, @hints.choices),
   }
 

@@ -90,9 +90,6 @@ pub fn Units.known(self) -> List<Text> {
   @listed.split_text(", ").filter(is_known).map(unit => copy unit)
 }
 
-// Whether two names both have a closing unit (see prompts.closing_unit), and not the same one.
-pub fn closings_differ(a: Str, b: Str) -> Bool { a != "" and b != "" and a != b }
-
 pub fn is_known(text: Str) -> Bool {
   is_one_word = text.bytes.all(byte => byte.is_letter())
   (if is_one_word { symbols_of(text) } else { standard(text) }) is not none
