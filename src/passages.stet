@@ -1,6 +1,7 @@
 // Picks out the lines of a recording that are questions and answers. Nothing in a transcript marks
 // what was typed, so this goes by their shape.
 import ./menus { Menu }
+import ./messages
 import ./numbers { Number }
 import ./pauses
 import ./prompts { Prompt }
@@ -76,7 +77,7 @@ pub fn Habits.is_asked_again(self, lines: [Text], seen: Transcript) -> Bool {
   @last_opening != ""
     and next.trim().starts_with(@last_opening)
     and not lines[0].trim().starts_with(@last_opening)
-    and transcript.is_refusal(lines[0].cut('(').0)
+    and messages.is_refusal(lines[0].cut('(').0)
     and not (split(lines[0]) is some((prompt, _)) and Prompt.read(prompt).is_surely_question)
 }
 
@@ -187,7 +188,7 @@ fn is_arrow_line(line: Str) -> Bool {
 fn Habits.passage_at(self, lines: [Text], is_in_results: Bool) -> Passage? {
   line = lines[0]
   next = (lines.get(1) else "").trim()
-  if line.is_blank() or (transcript.is_message(line) and not asks_yes_or_no(line)) { return none }
+  if line.is_blank() or (messages.is_message(line) and not asks_yes_or_no(line)) { return none }
   if is_arrow_line(next) {
     return Passage { prompt: line, typed: next[1..].trim(), line_count: 2 }
   }

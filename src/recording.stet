@@ -1,4 +1,5 @@
 // Finds the answers and the final figures in the transcript of an old session.
+import ./messages
 import ./passages { Habits }
 import ./figures { Figure }
 import ./hints { Hints }
@@ -145,7 +146,7 @@ fn Recording.read_with(lines: [Text], take hints: Hints) -> Recording {
     passage = habits.read(lines[at..], seen) else {
       seen.print(lines[at])
       if not lines[at].is_blank() { is_after_answer = false }
-      if transcript.is_complaint(lines[at]) { has_complained = true }
+      if messages.may_be_complaint(lines[at]) { has_complained = true }
       at += 1
       continue
     }

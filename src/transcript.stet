@@ -6,6 +6,7 @@ import ./labels { Label }
 import ./marks
 import ./measures { DoubtfulUnits }
 import ./menus { Choice, Menu }
+import ./messages
 import ./numbers
 import ./pauses
 import ./prompts { Prompt }
@@ -143,7 +144,7 @@ fn Transcript.read_line(edit self, line: Str) {
     return @print_heading(heading, line)
   }
 
-  if is_message(line) and not @outline.is_after_results { return }
+  if messages.is_message(line) and not @outline.is_after_results { return }
   found: List<Figure> = if @outline.is_after_results and figures.is_inequality(line) {
     if @hints.has_only_inequalities { @add_figures(figures.in_results(line)) }
     []
@@ -262,7 +263,7 @@ pub fn Transcript.role_above_prompt(self, line: Str) -> Role {
 }
 
 pub fn Transcript.complains_of_open_question(self, line: Str) -> Bool {
-  @open_question is some(question) and wordless.is_complaint(line, question)
+  @open_question is some(question) and messages.only_complains(line, question)
 }
 
 // A prompt with no words and no question above it repeats the open question, if there is one.
@@ -435,27 +436,4 @@ fn Transcript.label(self, text: Str, named: Units) -> Label {
 
   is_only_units = text == "" and named.listed != ""
   Label { section: @outline.section(), text: if is_only_units { "Value" } else { text }, units }
-}
-
-// Whether the line is a message such as "Note: speeds are in rpm", which only looks like an answer.
-pub fn is_message(line: Str) -> Bool {
-  (first, some(_)) = line.cut(':') else return false
-  first.trim().lower_ascii() is "note" | "warning" | "error" | "hint" | "tip" | "info" | "version"
-}
-
-const refusals = [
-  "invalid", "must ", "out of range", "try again", "not a ", "not valid", "could not", "too high",
-  "too low", "too large", "too small",
-]
-
-// Whether the line could be the calculator's refusal of an answer.
-pub fn is_complaint(line: Str) -> Bool {
-  lower = line.lower_ascii()
-  is_refusal(line) or ["error", "expected", "please enter"].any(words => lower.contains(words))
-}
-
-// Leaves out the words that a question may well have, as "Tracking error: 3" does.
-pub fn is_refusal(line: Str) -> Bool {
-  lower = line.lower_ascii()
-  lower.trim_start().starts_with("error:") or refusals.any(words => lower.contains(words))
 }

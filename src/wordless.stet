@@ -122,23 +122,6 @@ fn is_answered(line: Str) -> Bool {
     and (typed.words().count() == 1 or Prompt.read(prompt).default is not none)
 }
 
-const demands = [
-  "a number", "a numeric", "a whole number", "a positive", "a valid", "a value between",
-  "an integer", "y or n", "yes or no",
-]
-
-// Whether the line only complains of the answer to this question, and doesn't ask another.
-pub fn is_complaint(line: Str, question: Str) -> Bool {
-  lower = line.cut('(').0.lower_ascii()
-  if lower.cut_text("must ") is (subject, some(_)) {
-    known = all_words("{question} the it that you value number answer input")
-    return transcript.is_refusal(subject) or all_words(subject).all(word => known.has(word))
-  }
-
-  transcript.is_refusal(lower)
-    or (transcript.is_complaint(lower) and demands.any(demand => lower.contains(demand)))
-}
-
 test "any line can be tried as such a prompt, or as the line above one" (line: Text) {
   _ = (split(line), role_of(line, each(true, false)))
 }
