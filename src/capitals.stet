@@ -4,8 +4,8 @@ import ./decisions { Decisions, Pairing, Source }
 import ./ledger { Ledger }
 import ./likeness { Likeness, Topic, likeness, paired }
 import ./matching { leads }
+import ./questions { Asked, Question }
 import ./recording { Answer }
-import ./transcript { Asked, Question }
 
 // The positions of a recorded answer and a live question. `lines` has any `pair` lines for them.
 data Link { answer: Size, asked: Size, score: Likeness, is_separate: Bool, lines: List<Source> }

@@ -4,8 +4,8 @@ import ./decisions { Source }
 import ./figures { Figure }
 import ./measures { is_found_in }
 import ./numbers { Number }
+import ./questions { Question }
 import ./recording { Answer }
-import ./transcript { Question }
 
 // A known unit is in its standard spelling, and "" stands for none.
 pub data Conversion { source: Source, from: Text, to: Text, factor: Number }

@@ -7,8 +7,8 @@ import ./likeness { Likeness, Topic, likeness, margin, paired, same_label }
 import ./matching
 import ./measures { answer_has_other_units, closings_agree, keeps_units }
 import ./numbers { Number }
+import ./questions { Question }
 import ./recording { Answer }
-import ./transcript { Question }
 
 // What was made of a live question. Each number is the position of a recorded answer.
 pub type Decision =

@@ -178,7 +178,7 @@ test "a yes isn't typed as a number" {
   expect play("Use notch filter? y", "Notch filter depth [3]:") == [""]
 }
 
-const questions = [
+const names = [
   "Rotor speed (rpm)",
   "Rotor speed (rad/s)",
   "Rated rotor speed (rpm)",
@@ -197,7 +197,7 @@ test "in any order, unchanged questions get their own answers and new ones get n
 ) {
   before = Set.of(old_picks.map(pick => Int(pick % 10))).keys()
   after = Set.of(new_picks.map(pick => Int(pick % 10)) + before.reversed()).keys()
-  log = before.map(at => "{questions[at]} [0]: {at}").join("\n")
-  release = after.map(at => "{questions[at]} [0]:").join("\n")
+  log = before.map(at => "{names[at]} [0]: {at}").join("\n")
+  release = after.map(at => "{names[at]} [0]:").join("\n")
   expect play(log, release) == after.map(at => if before.has(at) { "{at}" } else { "" })
 }

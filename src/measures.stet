@@ -6,8 +6,8 @@ import ./labels { Label }
 import ./mentions
 import ./numbers { Number }
 import ./prompts { Prompt }
+import ./questions { Question }
 import ./recording { Answer }
-import ./transcript { Question }
 
 // The parts of a question that may or may not be units. A figure has no default or choices, so
 // what's in its brackets is in its label, and only its closing unit is in doubt.

@@ -7,7 +7,8 @@ import ./labels { Label }
 import ./menus
 import ./pauses
 import ./prose { Prose }
-import ./transcript { Asked, Lettered, Question, Transcript }
+import ./questions { Asked, Lettered, Question }
+import ./transcript { Transcript }
 import ./shell
 
 // `typed` is empty if Enter alone was pressed, and at a menu is the text of the choice.

@@ -1,6 +1,7 @@
 // Follows the headings in a calculator's output, to know which section each line is in.
 import unicode
 import ./figures
+import ./labels { Label }
 import ./mentions
 import ./numbers { Template }
 import ./origins { Origin, Origins }
@@ -123,7 +124,7 @@ pub fn path(headings: [Heading]) -> Text {
 
 // Returns the known units of the nearest heading that states any, as "Geometry (m)" does. A factor
 // in a heading below that one counts too.
-pub fn Outline.units(self) -> Units {
+fn Outline.units(self) -> Units {
   var scaled = List<Text>()
   for _, heading in reverse @headings() {
     if heading.units is some(stated) { return Units { ..stated, in_text: stated.in_text + scaled } }
@@ -131,6 +132,21 @@ pub fn Outline.units(self) -> Units {
   }
 
   Units { in_text: scaled }
+}
+
+// Units in a heading, as in "Geometry (m)", apply to whatever is under it that has none of its own.
+pub fn Outline.label(self, text: Str, named: Units) -> Label {
+  var units = Units { ..named, are_own: true }
+  if not named.are_own { units.add(@units()) }
+
+  // "Speed (rpm, usually 12 rpm)" names no more units than "Speed (rpm)".
+  is_repeated = not units.in_text.is_empty() and units.in_text.all(unit => unit == units.listed)
+  if is_repeated and (named.listed != "" or not scales.may_count_in_tens(text)) {
+    units.in_text.clear()
+  }
+
+  is_only_units = text == "" and named.listed != ""
+  Label { section: @section(), text: if is_only_units { "Value" } else { text }, units }
 }
 
 fn has_version(title: Str) -> Bool {

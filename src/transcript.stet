@@ -2,44 +2,17 @@
 // the same text always gets the same label.
 import ./figures { Figure, FinalFigures }
 import ./hints { Hints }
-import ./labels { Label }
-import ./marks
-import ./measures { DoubtfulUnits }
-import ./menus { Choice, Menu }
+import ./menus { Menu }
 import ./messages
 import ./numbers
 import ./pauses
 import ./prompts { Prompt }
 import ./prose { Place, Prose }
-import ./scales
+import ./questions { Asked, Question, QuestionLine, read_prompt }
+import ./rounds { Rounds }
 import ./sections { Heading, Outline }
-import ./units { Units }
 import ./wordless { Role }
 import ./shell
-
-// At a menu, `default` is the text of a choice. `round` is how often the question has come up
-// before and been followed by results. `whole_name` is its words with any choices that were among
-// them.
-pub data Question {
-  label: Label,
-  default: Text? = none,
-  doubtful: DoubtfulUnits,
-  choices: List<Choice> = [],
-  round: Int = 0,
-  whole_name: Text? = none,
-}
-
-// Returns the text of the choice that has this key, or else the key itself.
-pub fn Question.spell_out(self, key: Str) -> Text {
-  @choices.first_where(choice => choice.key.equals_no_case_ascii(key))?.text else key
-}
-
-// A question as it's read if the lone capital in its square brackets is its default.
-pub data Lettered { letter: Text, question: Question }
-
-pub data Asked { question: Question, lettered: Lettered? }
-
-pub fn Asked.as_lettered(self) -> Question { @lettered?.question else @question }
 
 // The list before the last question, its lines without the title, and where it starts in the prose.
 data PossibleMenu { menu: Menu, items: List<Text>, start: Size }
@@ -59,9 +32,7 @@ pub type Transcript {
   column_titles: List<Text>? = none,
   // What those titles say if no row follows them, as with "Tower  clear".
   titles_as_figure: Figure? = none,
-  // The round that each question is in, and the questions that were asked since the last results.
-  rounds: Map<Label, Int>,
-  since_results: Set<Label>,
+  rounds: Rounds,
   // Whether a results heading has come since the last question.
   has_new_results: Bool = false,
   // The lines that were the question of a prompt with no words, and the last of them while nothing
@@ -76,8 +47,7 @@ pub fn Transcript.new(hints: Hints = Hints {}) -> Transcript {
     outline: Outline.new(),
     final_figures: FinalFigures.new(),
     prose: Prose.new(),
-    rounds: Map(),
-    since_results: Set(),
+    rounds: Rounds.new(),
     questions_above: Set(),
   }
 }
@@ -231,7 +201,7 @@ fn Transcript.add_figures(edit self, found: [Figure]) {
   for heading in @outline.headings() { @prose.dismiss(heading.position) }
   origin = @outline.note_figure()
   for figure in found {
-    label = @label(figure.label.text, figure.label.units)
+    label = @outline.label(figure.label.text, figure.label.units)
     @final_figures.add(Figure { ..figure, label }, origin)
   }
 }
@@ -336,63 +306,17 @@ pub fn Transcript.note_complaint(edit self, start: Size) { @prose.dismiss_from(s
 
 // Takes a line at which the calculator waited for an answer.
 pub fn Transcript.ask(edit self, line: Str, menu: Menu = Menu {}) -> Asked {
-  if replace(edit @has_new_results, false) {
-    for label in replace(edit @since_results, Set()) { @rounds.increment(label) }
-  }
-
+  if replace(edit @has_new_results, false) { @rounds.note_results() }
   @end_table()
   @possible_title = ""
   @open_question = none
-  bracketed = menus.with_brackets(line)
-  short = read_prompt(bracketed else line)
-  named = if @hints.whole_names.has(short.text) { copy line } else { bracketed else line }
-  prompt = Prompt { ..read_prompt(named), choices: short.choices }
-  is_sure = line.contains("?") or (prompt.is_surely_question and prompt.doubtful_units == "")
-  @note_question(line, could_be_result: not is_sure and menu.choices.is_empty())
+  question_line = QuestionLine.read(line, @hints)
+  @note_question(line, could_be_result: not question_line.is_sure and menu.choices.is_empty())
   if not @outline.is_after_results { @final_figures.note_question() }
-  names: List<Text> = if menus.is_bare(prompt.text) or not menu.choices_for(prompt).is_empty() {
-    [named, menu.title]
-  } else {
-    [named]
-  }
-
-  closing = names.map(prompts.closing_unit).first_where(unit => unit != "") else ""
-  var question = @question(prompt, menu, closing)
-  question.whole_name = bracketed.map(_ => read_prompt(line).text)
-  var lettered: Lettered? = none
-  if Prompt.read_lettered(without_number(named)) is some(other) and other.default is some(letter) {
-    lettered = Lettered { letter, question: @question(other, menu, closing) }
-  }
-
-  Asked { question, lettered }
-}
-
-fn Transcript.question(edit self, prompt: Prompt, menu: Menu, closing: Str) -> Question {
-  offered = menu.choices_for(prompt)
-  title = read_prompt(menu.title)
-  is_titled = menu.title != "" and menus.is_bare(prompt.text)
-  wording: read Prompt = if is_titled { title } else { prompt }
-  other: read Prompt = if is_titled { prompt } else { title }
-
-  // The words come from either the menu's title or the prompt, but both can name units.
-  var units = copy wording.units
-  if is_titled or not offered.is_empty() {
-    known = other.units.known().filter(unit => not menu.choices.any(choice => choice.key == unit))
-    units.add(Units { listed: known.join(", "), in_text: other.units.in_text })
-  }
-
-  label = @label(wording.text, units)
-  _ = @since_results.add(label)
-  var question = Question {
-    label,
-    round: @rounds.get(label) else 0,
-    doubtful: DoubtfulUnits.of(prompt, closing),
-    choices: marks.settled(offered + prompt.choices, @hints.choices),
-  }
-
-  shown = prompt.default else question.choices.first_where(choice => choice.is_default)?.key
-  question.default = shown.map(key => question.spell_out(key))
-  question
+  var asked = Asked.of(question_line, menu, @outline, @hints)
+  @rounds.count(edit asked.question)
+  if edit asked.lettered is some(lettered) { @rounds.count(edit lettered.question) }
+  asked
 }
 
 // A question after the results may be under "-- Export --", but not under a STABLE that's itself
@@ -409,31 +333,4 @@ fn Transcript.note_question(edit self, line: Str, could_be_result: Bool) {
   }
 
   @outline.note_question(could_be_result)
-}
-
-fn read_prompt(line: Str) -> Prompt { Prompt.read(without_number(line)) }
-
-// Leaves out the question's number, which changes when questions are reordered.
-pub fn without_number(line: Str) -> Str {
-  text = sections.without_step(line.trim().trim_prefix("? "))
-  (first, rest) = text.cut(' ')
-  is_numbered = first.size > 1
-    and first.trim_prefix("Q").trim_chars(ascii_set(".):")).to_u64() is not none
-    and not first[first.size - 1].is_digit()
-  if is_numbered { rest else text } else { text }
-}
-
-// Units in a heading, as in "Geometry (m)", apply to whatever is under it that has none of its own.
-fn Transcript.label(self, text: Str, named: Units) -> Label {
-  var units = Units { ..named, are_own: true }
-  if not named.are_own { units.add(@outline.units()) }
-
-  // "Speed (rpm, usually 12 rpm)" names no more units than "Speed (rpm)".
-  is_repeated = not units.in_text.is_empty() and units.in_text.all(unit => unit == units.listed)
-  if is_repeated and (named.listed != "" or not scales.may_count_in_tens(text)) {
-    units.in_text.clear()
-  }
-
-  is_only_units = text == "" and named.listed != ""
-  Label { section: @outline.section(), text: if is_only_units { "Value" } else { text }, units }
 }

@@ -6,9 +6,9 @@ import ./figures
 import ./numbers { Number }
 import ./pauses
 import ./prompts { Prompt }
+import ./questions
 import ./sections { Heading }
 import ./shell
-import ./transcript
 import ./units
 import ./words { all_words, is_separator }
 
@@ -70,7 +70,7 @@ fn title_between_marks(line: Str) -> Text? {
 pub type Role = question | either | output
 
 pub fn role_of(line: Str, is_after_results: Bool) -> Role {
-  text = transcript.without_number(line)
+  text = questions.without_number(line)
   if not text.char_list().any(unicode.is_letter)
       or split(line) is not none
       or is_answered(text)
