@@ -192,10 +192,10 @@ fn Recording.read_with(lines: [Text], take hints: Hints) -> Recording {
 
     has_complained = false
     is_after_answer = true
-    prose_at_answer = seen.prose.lines.size
+    prose_at_answer = seen.output.prose.lines.size
   }
 
   hints.menus = seen.answered_menus
   hints.choices = Set.of(answers.flat_map(answer => answer.question.choices)).keys()
-  Recording { answers, figures: seen.figures(), prose: seen.prose, hints }
+  Recording { answers, figures: seen.figures(), prose: seen.output.prose, hints }
 }

@@ -102,6 +102,6 @@ fn attempt(
     }
 
     last_line = (turn.lines.last_where(line => not line.is_blank()) else "").trim()
-    return Run { ledger, figures: seen.figures(), prose: seen.prose, ending, last_line }
+    return Run { ledger, figures: seen.figures(), prose: seen.output.prose, ending, last_line }
   }
 }

@@ -78,11 +78,23 @@ fn play(recording: Recording, edit ledger: Ledger, edit capitals: Capitals, rele
     question = try capitals.read(asked, recording.answers, edit ledger)
     match ledger.reply(question) {
       :enter(text) => seen.answer(question, text)
-      :give_up => return Run { ledger, figures: [], prose: seen.prose, ending: none, last_line: "" }
+      :give_up => return Run {
+        ledger,
+        figures: [],
+        prose: seen.output.prose,
+        ending: none,
+        last_line: "",
+      }
       :start_over => return none
     }
   }
 
   for line in printed { seen.print(line) }
-  Run { ledger, figures: seen.figures(), prose: seen.prose, ending: :exited(0), last_line: "" }
+  Run {
+    ledger,
+    figures: seen.figures(),
+    prose: seen.output.prose,
+    ending: :exited(0),
+    last_line: "",
+  }
 }
