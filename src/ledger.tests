@@ -17,7 +17,7 @@ fn finishes(edit ledger: Ledger, release: Str) -> Bool {
       continue
     }
 
-    match ledger.reply(seen.ask(line).question) {
+    match ledger.reply(seen.ask([], line).question) {
       :enter(_) => {}
       :give_up => break
       :start_over => return false

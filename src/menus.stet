@@ -2,6 +2,7 @@
 import ./marks
 import ./mentions
 import ./prompts { Prompt }
+import ./questions
 import ./sections
 import ./wordless
 import ./words { Wording }
@@ -211,6 +212,25 @@ pub fn Menu.at(lines: [Text], is_lenient: Bool = false) -> (Menu, Size)? {
   } else {
     (Menu { title: if has_title { first } else { "" }, choices }, at)
   }
+}
+
+// Returns the menu that the lines end with, if they do, and where it starts.
+pub fn Menu.at_end(lines: [Text], prompt: Str) -> (Size, Menu)? {
+  if lines.is_empty() { return none }
+  is_bare = asks_for_choice(questions.read_prompt(prompt))
+  for at in 0..lines.size {
+    if whole_menu(lines[at..], is_bare) is some(menu) { return (at, menu) }
+  }
+
+  none
+}
+
+// Returns the menu, if that's all that the lines are.
+fn whole_menu(lines: [Text], is_lenient: Bool) -> Menu? {
+  if Menu.at(lines) is some((menu, size)) and size == lines.size { return menu }
+  if not is_lenient { return none }
+  (menu, size) = try Menu.at(lines, is_lenient)
+  if size == lines.size { menu } else { none }
 }
 
 // Returns all that's printed of each choice, apart from its key.

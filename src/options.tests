@@ -9,7 +9,7 @@ import ./transcript { Transcript }
 // Expects all three options to pick out the name, or none of them to.
 fn check(option: Str, name: Str, is_picked: Bool, section: Str = "Setup") {
   var seen = Transcript.new(), ledger = Ledger.new([], [(option, "7")])
-  question = seen.ask_after(["== {section} =="], "{name}: ").question
+  question = seen.ask(["== {section} =="], "{name}: ").question
   [usual, wide] = ["1%", "10%"].filter_map(Tolerance.read) else panic("two tolerances")
   rules = Rules { tolerance: usual, special: [(option, wide)], ignored: [option] }
   picked = [

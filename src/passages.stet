@@ -73,7 +73,10 @@ pub fn Habits.read(edit self, lines: [Text], seen: Transcript) -> Passage? {
 // Whether the lines start with a refusal, such as "Invalid value: 7,5", and then the last question.
 pub fn Habits.is_asked_again(self, lines: [Text], seen: Transcript) -> Bool {
   next = lines[1..].first_where(line => not line.is_blank()) else return false
-  if seen.complains_of_open_question(lines[0]) and wordless.split(next) is not none { return true }
+  if seen.questions_above.is_complaint(lines[0]) and wordless.split(next) is not none {
+    return true
+  }
+
   @last_opening != ""
     and next.trim().starts_with(@last_opening)
     and not lines[0].trim().starts_with(@last_opening)

@@ -170,7 +170,7 @@ fn Recording.read_with(lines: [Text], take hints: Hints) -> Recording {
       hints.answered_pauses.push_unique(pauses.words_of(passage.prompt))
     }
 
-    Asked { question, lettered } = seen.ask_after(lead_lines, passage.prompt)
+    Asked { question, lettered } = seen.ask(lead_lines, passage.prompt)
     seen.answer(question, passage.typed)
     if has_complained
         and edit answers.last() is some(last)

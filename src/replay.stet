@@ -87,7 +87,7 @@ fn attempt(
         continue
       }
       :question(prompt) => {
-        asked = seen.ask_after(turn.lines, prompt)
+        asked = seen.ask(turn.lines, prompt)
         question = try capitals.read(asked, recording.answers, edit ledger)
         match ledger.reply(question) {
           :enter(text) => {

@@ -74,7 +74,7 @@ fn play(recording: Recording, edit ledger: Ledger, edit capitals: Capitals, rele
       continue
     }
 
-    asked = seen.ask_after(replace(edit printed, []), prompt)
+    asked = seen.ask(replace(edit printed, []), prompt)
     question = try capitals.read(asked, recording.answers, edit ledger)
     match ledger.reply(question) {
       :enter(text) => seen.answer(question, text)

@@ -3,14 +3,13 @@
 import ./figures { Figure }
 import ./hints { Hints }
 import ./menus { Menu }
-import ./messages
 import ./numbers
 import ./pauses
 import ./prompts { Prompt }
 import ./questions { Asked, Question, QuestionLine, read_prompt }
 import ./rounds { Rounds }
 import ./sections { Heading }
-import ./wordless { Role }
+import ./wordless { QuestionsAbove, Role }
 import ./output
 
 // The list before the last question, its lines without the title, and where it starts in the prose.
@@ -22,10 +21,7 @@ pub type Transcript {
   possible_menu: PossibleMenu? = none,
   pub readonly answered_menus: List<List<Text>> = [],
   rounds: Rounds,
-  // The lines that were the question of a prompt with no words, and the last of them while nothing
-  // but a complaint has followed it.
-  questions_above: Set<Text>,
-  open_question: Text? = none,
+  pub readonly questions_above: QuestionsAbove,
 }
 
 pub fn Transcript.new(hints: Hints = Hints {}) -> Transcript {
@@ -33,7 +29,7 @@ pub fn Transcript.new(hints: Hints = Hints {}) -> Transcript {
     hints,
     output: output.Output.new(hints.has_only_inequalities),
     rounds: Rounds.new(),
-    questions_above: Set(),
+    questions_above: QuestionsAbove.new(),
   }
 }
 
@@ -43,9 +39,13 @@ pub fn Transcript.is_after_results(self) -> Bool { @output.outline.is_after_resu
 
 pub fn Transcript.figures(self) -> List<Figure> { @output.figures() }
 
+pub fn Transcript.role_above_prompt(self, line: Str) -> Role {
+  @questions_above.role_of(line, @is_after_results())
+}
+
 // Takes a line that the calculator printed without waiting for an answer.
 pub fn Transcript.print(edit self, line: Str) {
-  if not line.is_blank() and not @complains_of_open_question(line) { @open_question = none }
+  @questions_above.note_printed(line)
   if pauses.is_pause(line) { return }  // A recording doesn't show whether it waited.
   @output.print(line)
 }
@@ -64,68 +64,59 @@ pub fn Transcript.pause(edit self, line: Str) {
   @output.note_pause(line, ends_results: @hints.closing_pauses.has(pauses.words_of(line)))
 }
 
-// Takes a prompt with the lines that came before it, which may end with its menu or its question.
-pub fn Transcript.ask_after(edit self, lines: [Text], prompt: Str) -> Asked {
-  if not wordless.is_prompt(prompt) or closing_menu(lines, prompt) is not none {
-    return @ask_after_menu(lines, prompt)
+// Takes a prompt at which the calculator waited, and the lines that it printed first. Every
+// question ends up in `ask_on_one_line`. But a prompt with neither words nor a menu first has its
+// question put before it, which is either the line above or the question that was just refused.
+pub fn Transcript.ask(edit self, lines: [Text], prompt: Str) -> Asked {
+  if wordless.is_prompt(prompt) and Menu.at_end(lines, prompt) is none {
+    @ask_line_above(lines, prompt)
+  } else {
+    @ask_on_one_line(lines, prompt)
   }
+}
 
-  above = lines.find_last_where(line => not line.is_blank()) else return @ask_again(lines, prompt)
+fn Transcript.ask_line_above(edit self, lines: [Text], prompt: Str) -> Asked {
+  above =
+    lines.find_last_where(line => not line.is_blank()) else return @repeat_question(lines, prompt)
   whole = wordless.joined(lines[above], prompt)
-  start = closing_menu(lines[..above], whole)?.0 else above
+
+  // The line's role depends on what comes before it, so that's printed first, up to any menu.
+  start = Menu.at_end(lines[..above], whole)?.0 else above
   for line in lines[..start] { @print(line) }
   role = @role_above_prompt(lines[above])
-  if role is :output { return @ask_again(lines[start..], prompt) }
+  if role is :output { return @repeat_question(lines[start..], prompt) }
   if role is :either and start == above { @print(lines[above]) }
-  asked = @ask_after_menu(lines[start..above], whole)
+  asked = @ask_on_one_line(lines[start..above], whole)
   @output.note_prompt(prompt)
-  @open_question = lines[above]
-  if role is :question { _ = @questions_above.add(lines[above]) }
+  @questions_above.add(lines[above], role)
   asked
 }
 
-pub fn Transcript.role_above_prompt(self, line: Str) -> Role {
-  if @questions_above.has(line) { return :question }
-  if @complains_of_open_question(line) { return :output }
-  wordless.role_of(line, @output.outline.is_after_results)
-}
-
-pub fn Transcript.complains_of_open_question(self, line: Str) -> Bool {
-  @open_question is some(question) and messages.only_complains(line, question)
-}
-
-// A prompt with no words and no question above it repeats the open question, if there is one.
-fn Transcript.ask_again(edit self, lines: [Text], prompt: Str) -> Asked {
+// With no open question to repeat, the prompt is a question that has no name.
+fn Transcript.repeat_question(edit self, lines: [Text], prompt: Str) -> Asked {
   for line in lines { @print(line) }
-  question = @open_question else return @ask(prompt)
-  asked = @ask(wordless.joined(question, prompt))
-  @open_question = question
+  question = @questions_above.open else return @ask_on_one_line([], prompt)
+  asked = @ask_on_one_line([], wordless.joined(question, prompt))
+  @questions_above.open = question
   asked
 }
 
-fn Transcript.ask_after_menu(edit self, lines: [Text], prompt: Str) -> Asked {
-  (start, menu) = closing_menu(lines, prompt) else (lines.size, Menu {})
+// The prompt is the whole question, unless the lines end with its menu.
+fn Transcript.ask_on_one_line(edit self, lines: [Text], prompt: Str) -> Asked {
+  (start, menu) = Menu.at_end(lines, prompt) else (lines.size, Menu {})
   for line in lines[..start] { @print(line) }
   if start < lines.size { @print_list(lines[start..], menu, read_prompt(prompt)) }
-  @ask(prompt, menu)
-}
 
-// Returns the menu that the lines end with, if they do, and where it starts.
-fn closing_menu(lines: [Text], prompt: Str) -> (Size, Menu)? {
-  is_bare = menus.asks_for_choice(read_prompt(prompt))
-  for at in 0..lines.size {
-    if whole_menu(lines[at..], is_bare) is some(menu) { return (at, menu) }
-  }
+  if @output.has_new_results { @rounds.note_results() }
+  @questions_above.open = none
+  question_line = QuestionLine.read(prompt, @hints)
+  could_be_result = not question_line.is_sure and menu.choices.is_empty()
+  @output.note_question(prompt, could_be_result)
 
-  none
-}
-
-// Returns the menu, if that's all that the lines are.
-fn whole_menu(lines: [Text], is_lenient: Bool) -> Menu? {
-  if Menu.at(lines) is some((menu, size)) and size == lines.size { return menu }
-  if not is_lenient { return none }
-  (menu, size) = try Menu.at(lines, is_lenient)
-  if size == lines.size { menu } else { none }
+  var asked = Asked.of(question_line, menu, @output.outline, @hints)
+  @rounds.count(edit asked.question)
+  if edit asked.lettered is some(lettered) { @rounds.count(edit lettered.question) }
+  asked
 }
 
 // Unless the prompt is like "Choice:", the list before it may not be a menu at all.
@@ -161,18 +152,3 @@ pub fn Transcript.answer(edit self, question: Question, typed: Str) {
 
 // Says that the prose from this position on was only a complaint about an answer.
 pub fn Transcript.note_complaint(edit self, start: Size) { @output.prose.dismiss_from(start) }
-
-// Takes a line at which the calculator waited for an answer.
-pub fn Transcript.ask(edit self, line: Str, menu: Menu = Menu {}) -> Asked {
-  if @output.has_new_results { @rounds.note_results() }
-  @open_question = none
-  question_line = QuestionLine.read(line, @hints)
-  @output.note_question(
-    line,
-    could_be_result: not question_line.is_sure and menu.choices.is_empty(),
-  )
-  var asked = Asked.of(question_line, menu, @output.outline, @hints)
-  @rounds.count(edit asked.question)
-  if edit asked.lettered is some(lettered) { @rounds.count(edit lettered.question) }
-  asked
-}

@@ -1,6 +1,7 @@
 // Reads a prompt that has no words of its own, such as ">> " or "[5000]: ". Its question is on the
 // line above, unless that's a result.
 import unicode
+import ./messages
 import ./passages
 import ./figures
 import ./numbers { Number }
@@ -69,7 +70,32 @@ fn title_between_marks(line: Str) -> Text? {
 // What a line above such a prompt is. One that may be `either` is read both ways.
 pub type Role = question | either | output
 
-pub fn role_of(line: Str, is_after_results: Bool) -> Role {
+// `known` has the lines that were surely such a question. `open` is the last one that was asked,
+// while nothing but a complaint has followed it.
+pub type QuestionsAbove { known: Set<Text>, pub open: Text? = none }
+
+pub fn QuestionsAbove.new() -> QuestionsAbove { QuestionsAbove { known: Set() } }
+
+pub fn QuestionsAbove.add(edit self, line: Str, role: Role) {
+  @open = line
+  if role is :question { _ = @known.add(line) }
+}
+
+pub fn QuestionsAbove.note_printed(edit self, line: Str) {
+  if not line.is_blank() and not @is_complaint(line) { @open = none }
+}
+
+// Whether the line complains of the answer to the open question.
+pub fn QuestionsAbove.is_complaint(self, line: Str) -> Bool {
+  @open is some(question) and messages.only_complains(line, question)
+}
+
+pub fn QuestionsAbove.role_of(self, line: Str, is_after_results: Bool) -> Role {
+  if @known.has(line) { return :question }
+  if @is_complaint(line) { :output } else { role_by_shape(line, is_after_results) }
+}
+
+fn role_by_shape(line: Str, is_after_results: Bool) -> Role {
   text = questions.without_number(line)
   if not text.char_list().any(unicode.is_letter)
       or split(line) is not none
@@ -123,5 +149,5 @@ fn is_answered(line: Str) -> Bool {
 }
 
 test "any line can be tried as such a prompt, or as the line above one" (line: Text) {
-  _ = (split(line), role_of(line, each(true, false)))
+  _ = (split(line), role_by_shape(line, each(true, false)))
 }
