@@ -7,6 +7,7 @@ import ./prompts
 import ./prose { Place, Prose }
 import ./sections { Heading, Outline }
 import ./shell
+import ./wordless
 
 // `as_figure` is what the titles say if no row follows them, as with "Tower  clear".
 data Table { titles: List<Text>, as_figure: Figure? = none }
@@ -67,9 +68,9 @@ pub fn Output.note_question(edit self, line: Str, could_be_result: Bool) {
   if not @outline.is_after_results { @final_figures.note_question() }
 }
 
-// Takes a line at which the calculator waited.
+// Takes a line at which the calculator waited, which a recorded remark may turn out to be.
 pub fn Output.note_prompt(edit self, line: Str) {
-  @prose.note_prompt(line, @outline.has_had_results)
+  @prose.note_prompt(wordless.without_arrow(line), @outline.has_had_results)
 }
 
 // A question after the results may be under "-- Export --", but not under a STABLE that's itself

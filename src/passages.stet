@@ -138,42 +138,51 @@ fn Habits.menu_passage_at(self, lines: [Text], seen: Transcript, is_lenient: Boo
   }
 }
 
-// Returns the passage, if the lines start with a question and then a prompt with no words.
+// Returns the passage, if the lines start with a question and then a prompt with no words. An arrow
+// is left to `passage_at` (see wordless.stet).
 fn Habits.wordless_passage_at(self, lines: [Text], seen: Transcript) -> Passage? {
-  if lines[0].is_blank() { return none }
+  above = lines[0]
+  if above.is_blank() { return none }
   at = 1 + (try lines[1..].find_where(line => not line.is_blank()))
   (prompt, typed) = try wordless.split(lines[at])
-  if (at == 1 and is_arrow_line(lines[at])) or seen.role_above_prompt(lines[0]) is :output {
-    return none
-  }
+  is_arrow = at == 1 and wordless.typed_at_arrow(lines[at]) is not none
+  if is_arrow or seen.role_above_prompt(above) is :output { return none }
+  if @took_enter_itself(above, prompt, later: lines[at + 1..]) { return none }
 
-  // In "Blades [3]: ", the space shows that the calculator waited on that line itself, unless it
-  // uses this prompt elsewhere.
-  above = Prompt.read(lines[0])
-  takes_enter = above.default is not none or menus.asks_for_choice(above)
-  if lines[0].ends_with(" ")
-      and takes_enter
-      and not @has_used(prompt)
-      and not lines[at + 1..].any(line => line.starts_with(prompt)) {
-    return none
-  }
-
-  looks_typed = @looks_typed(prompt, typed, seen.is_after_results())
-    or ((lines[0].contains("?") or offers_yes_or_no(lines[0]))
-      and @passage_at(lines[at..], is_in_results: false) is not none)
+  // A line like ">> 5" or "[1] 5" may be output, so it takes some sign that it was typed at.
   alone = @passage_at(lines[at..], seen.is_in_results())
-  is_like_row = seen.is_after_results() and prompt.trim_start().starts_with(">")
-  if not looks_typed and (alone is none or (is_like_row and not @used.has_arrow_line)) {
-    return none
-  }
-
+  has_waited = (alone is not none and not @may_be_row(prompt, seen.is_after_results()))
+    or @looks_typed(prompt, typed, seen.is_after_results())
+    or @follows_sure_question(above, lines[at..])
+  if not has_waited { return none }
   passage = alone else Passage { prompt, typed, line_count: 1 }
   Passage { ..passage, lead_size: at, line_count: at + passage.line_count }
 }
 
+// In "Blades [3]: ", the space shows that the calculator waited on that line itself, unless it uses
+// the prompt below it elsewhere too.
+fn Habits.took_enter_itself(self, above: Str, prompt: Str, later: [Text]) -> Bool {
+  if not above.ends_with(" ") or @has_used(prompt) { return false }
+  own = Prompt.read(above)
+  (own.default is not none or menus.asks_for_choice(own))
+    and not later.any(line => line.starts_with(prompt))
+}
+
+// In the results, a line like "> 25" may be a row of a table, unless a question has been put so.
+fn Habits.may_be_row(self, prompt: Str, is_after_results: Bool) -> Bool {
+  is_after_results and prompt.trim_start().starts_with(">") and not @used.has_arrow_line
+}
+
+// "Save as?" ends the results, so the lines below it are read as they would be anywhere else.
+fn Habits.follows_sure_question(self, above: Str, lines: [Text]) -> Bool {
+  (above.contains("?") or offers_yes_or_no(above))
+    and @passage_at(lines, is_in_results: false) is not none
+}
+
 fn Habits.has_used(self, prompt: Str) -> Bool { @marks.has(wordless.outside_brackets(prompt)) }
 
-// A line like ">> 5" or "[1] 5" may be output, so it takes some sign that it was typed at.
+// Enter, a number, a yes or a no counts at a prompt that has been used, or that's unlike output.
+// Another word only counts at one that has been used, and not if it's like "stable" in the results.
 fn Habits.looks_typed(self, prompt: Str, typed: Str, is_after_results: Bool) -> Bool {
   is_like_output = is_after_results or prompt is "[0]" | "[1]" or prompt.ends_with("=")
   if typed == "" or is_bare_answer(typed) { return @has_used(prompt) or not is_like_output }
@@ -181,19 +190,13 @@ fn Habits.looks_typed(self, prompt: Str, typed: Str, is_after_results: Bool) -> 
   @has_used(prompt) and typed.words().count() == 1 and not is_like_result
 }
 
-// Whether the line is like "> 25". Its question is the line straight above, whatever that says.
-fn is_arrow_line(line: Str) -> Bool {
-  text = line.trim()
-  (text == ">" or text.starts_with("> ")) and prompts.split_answer(text[1..]) is none
-}
-
 // Returns the question and answer that the lines start with, if they do.
 fn Habits.passage_at(self, lines: [Text], is_in_results: Bool) -> Passage? {
   line = lines[0]
   next = (lines.get(1) else "").trim()
   if line.is_blank() or (messages.is_message(line) and not asks_yes_or_no(line)) { return none }
-  if is_arrow_line(next) {
-    return Passage { prompt: line, typed: next[1..].trim(), line_count: 2 }
+  if wordless.typed_at_arrow(next) is some(answer) {
+    return Passage { prompt: line, typed: answer, line_count: 2 }
   }
 
   (prompt, typed) = split(line) else {

@@ -67,7 +67,7 @@ pub fn Prose.note_shell(edit self) { @is_in_shell = true }
 
 pub fn Prose.note_prompt(edit self, prompt: Str, has_had_results: Bool) {
   @is_in_shell = false
-  if has_had_results and words_of(prompt) != "" { @prompts.push_unique(prompt.trim_suffix(" > ")) }
+  if has_had_results and words_of(prompt) != "" { @prompts.push_unique(prompt) }
 }
 
 // Whether a recorded line was one of these prompts, or was typed below one. A recording doesn't

@@ -4,9 +4,9 @@ import exec
 import net
 import tasks
 import ./activity { Activity }
-import ./menus { Choice }
 import ./pauses
 import ./screen { Screen }
+import ./wordless
 
 // Wide enough that a release has no reason to break a question over two lines.
 const columns = 200
@@ -117,7 +117,7 @@ pub fn Release.next_turn(edit self) -> Turn {
       :timed_out | :canceled => {
         line = copy (open_line else @unanswered(@screen.open_line()))
         open_line = line
-        (prompt, line_count) = prompt_after(lines, line)
+        (prompt, line_count) = wordless.live_prompt(lines, line)
 
         // The look at /proc came before the read that found nothing, so the prompt is all there.
         silence = Clock.monotonic() - last_output
@@ -165,16 +165,6 @@ fn Release.wait_for_end(self) -> Ending {
     :timed_out => :timed_out
     :gone => panic("a release is only waited for once")
   }
-}
-
-// Returns the prompt, and how many of the lines come before it. It's the line that the cursor is
-// on, unless that has no words and doesn't follow a menu.
-fn prompt_after(lines: [Text], open_line: Str) -> (Text, Size) {
-  if open_line.trim() is "" | ">" and lines.last() is some(last) and Choice.read(last) is none {
-    return (if open_line.is_blank() { last } else { "{last} > " }, lines.size - 1)
-  }
-
-  (open_line, lines.size)
 }
 
 // A line editor polls the terminal, and gives itself away by turning off the kernel's own editing.

@@ -1,6 +1,12 @@
-// Reads a prompt that has no words of its own, such as ">> " or "[5000]: ". Its question is on the
-// line above, unless that's a result.
+// Reads a question that's above a prompt with no words of its own. There are two routes:
+// - An arrow, "> " straight under a line, takes that line whatever it says, so the line is never
+//   output too. The two are paired before the transcript sees them, by `live_prompt` for a release
+//   and with `typed_at_arrow` for a recording.
+// - Any other such prompt, as ">> ", "[5000]: " or "> " under a blank line, reaches the transcript
+//   by itself. It looks past blank lines, and the `Role` of the line that it finds says whether
+//   that's its question. If not, it repeats the open question.
 import unicode
+import ./menus { Choice }
 import ./messages
 import ./passages
 import ./figures
@@ -12,6 +18,30 @@ import ./sections { Heading }
 import ./shell
 import ./units
 import ./words { all_words, is_separator }
+
+// Returns the answer, if a line of a recording is like "> 25".
+pub fn typed_at_arrow(line: Str) -> Str? {
+  rest = try line.trim().strip_prefix(">")
+  is_arrow = (rest == "" or rest.starts_with(" ")) and prompts.split_answer(rest) is none
+  if is_arrow { rest.trim() } else { none }
+}
+
+// This goes after a live question so that it ends as a prompt does, which is a sign that the
+// release is waiting.
+const arrow = " > "
+
+// Returns a release's prompt, and how many of the lines come before it. If the cursor's line is
+// blank or an arrow, that's the line above, unless it's the end of a menu.
+pub fn live_prompt(lines: [Text], open_line: Str) -> (Text, Size) {
+  if open_line.trim() is "" | ">" and lines.last() is some(last) and Choice.read(last) is none {
+    return (if open_line.is_blank() { last } else { last + arrow }, lines.size - 1)
+  }
+
+  (open_line, lines.size)
+}
+
+// Returns a live prompt as a recording has it, where an arrow is on a line of its own.
+pub fn without_arrow(prompt: Str) -> Str { prompt.trim_suffix(arrow) }
 
 pub fn is_prompt(prompt: Str) -> Bool {
   not prompt.is_blank()
