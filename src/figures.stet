@@ -120,17 +120,6 @@ fn Figure.in_sentence(self, name: Str) -> Figure {
   Figure { ..self, sentence: "{words.trim()} {sentences.closing_sign(name) else ""}" }
 }
 
-// Whether the line is like "Thrust <= limit", whose equals sign names no value.
-pub fn is_inequality(line: Str) -> Bool {
-  line.cut('=') is (name, some(_))
-    and name.bytes.last() is some('<' | '>' | '!')
-    and not name.contains(":")
-    and not line.contains("....")
-    and numbers.find_number(line, 0) is none
-    and named_figures(line).is_empty()
-    and cells(line).size == 1
-}
-
 // Reads "Stable=yes", "Stable:yes", "Stable ..... yes" or "Stable   yes".
 fn word_figure(line: Str) -> Figure? {
   has_sign = sentences.closing_sign(cells(line).first() else "") is not none
@@ -169,7 +158,7 @@ pub fn is_status(cell: Str) -> Bool {
       | "true" | "false" | "on" | "off" | "none" | "n/a"
 }
 
-fn cells(line: Str) -> List<Text> {
+pub fn cells(line: Str) -> List<Text> {
   line
     .replace("\t", "  ")
     .replace("|", "  ")

@@ -1,5 +1,6 @@
 // Sorts the lines that a calculator prints into headings, figures and prose.
 import ./figures { Figure, FinalFigures }
+import ./inequalities
 import ./messages
 import ./numbers
 import ./pauses
@@ -107,17 +108,9 @@ fn Output.read_line(edit self, line: Str) {
   }
 
   if messages.is_message(line) and not @outline.is_after_results { return }
-  found: List<Figure> = if @outline.is_after_results and figures.is_inequality(line) {
-    if @has_only_inequalities { @add_figures(figures.in_results(line)) }
-    []
-  } else if @outline.is_after_results {
-    figures.in_results(line)
-  } else {
-    figures.named_figures(line)
-  }
-
+  (found, is_remark) = @figures_in(line)
   @add_figures(found)
-  if not found.is_empty() {
+  if not found.is_empty() and not is_remark {
     if numbers.find_number(line, 0) is none { @add_prose(line, is_figure: true) }
     return
   }
@@ -129,6 +122,12 @@ fn Output.read_line(edit self, line: Str) {
   }
 
   @add_prose(line, is_figure: @open_table?.as_figure is not none)
+}
+
+// Also returns whether the line is a remark in spite of them.
+fn Output.figures_in(self, line: Str) -> (List<Figure>, Bool) {
+  if not @outline.is_after_results { return (figures.named_figures(line), false) }
+  inequalities.read_result(line, @has_only_inequalities)
 }
 
 pub fn Output.add_prose(edit self, line: Str, is_figure: Bool = false) {
@@ -155,10 +154,8 @@ fn Output.end_table(edit self) {
 // A result may be marked as a heading is, as in "*** Margin 45 deg ***" or "--> Stable = yes".
 fn Output.print_heading(edit self, heading: Heading, line: Str) {
   text = heading.title.trim_prefix("> ")
-  may_be_result = @outline.is_after_results
-    and not heading.starts_results
-    and (@has_only_inequalities or not figures.is_inequality(text))
-  found: List<Figure> = if may_be_result { figures.in_results(text) } else { [] }
+  may_be_result = @outline.is_after_results and not heading.starts_results
+  found: List<Figure> = if may_be_result { @figures_in(text).0 } else { [] }
 
   // "-- Wind = 12 m/s --", "*** Notch 2 ***" and "## Pitch: gains" are also titles of what follows.
   is_pointed_at = text != heading.title or text.contains("=")

@@ -1,7 +1,7 @@
 // Keeps the lines of words in the results. Each is a remark unless it turns out to be a figure, a
 // question, a part of a menu, a heading over one of those, or the shell's.
 import unicode
-import ./figures
+import ./inequalities
 import ./labels { Label }
 import ./menus { Choice }
 import ./sentences
@@ -36,7 +36,7 @@ pub fn Prose.add(edit self, line: Str, section: Str, place: Place) -> Size? {
     words: words_of(without_numbering(line)),
     place,
     line_above: @last_line,
-    is_remark: not @is_in_shell or figures.is_inequality(line),
+    is_remark: not @is_in_shell or inequalities.outlasts_shell(line),
   })
 
   @lines.size - 1

@@ -1,4 +1,5 @@
 // Finds the answers and the final figures in the transcript of an old session.
+import ./inequalities
 import ./messages
 import ./passages { Habits }
 import ./figures { Figure }
@@ -90,8 +91,7 @@ pub fn Recording.read(all_lines: [Text]) -> Recording {
   loop {
     var recording = Recording.read_with(lines, hints)
     for name in whole_names(recording.answers) { recording.hints.whole_names.push_unique(name) }
-    if recording.figures.is_empty()
-        and recording.prose.lines.any(line => figures.is_inequality(line.label.text)) {
+    if inequalities.are_only_results(recording.figures, recording.prose) {
       recording.hints.has_only_inequalities = true
     }
 
