@@ -134,7 +134,7 @@ pub fn Output.add_prose(edit self, line: Str, is_figure: Bool = false) {
   if not @outline.has_had_results { return }
   is_in_results = @outline.is_after_results
     or (@outline.has_early_results() and numbers.find_number(line, 0) is none)
-  if not is_figure and shell.may_be_from_shell(line) { @prose.note_shell() }
+  if not is_figure and shell.sign_in(line) is not :absent { @prose.note_shell() }
   @last_position = @prose.add(line, @outline.section(), @place(@outline.headings()))
   if is_figure or not is_in_results { @prose.dismiss(@last_position) }
 }

@@ -1,4 +1,5 @@
 // Finds the answers and the final figures in the transcript of an old session.
+import ./commands
 import ./inequalities
 import ./messages
 import ./passages { Habits }
@@ -86,7 +87,7 @@ pub fn Recording.rename(edit self, renames: [(Text, Text)]) {
 }
 
 pub fn Recording.read(all_lines: [Text]) -> Recording {
-  lines = shell.without_other_commands(all_lines)
+  lines = commands.without_others(all_lines)
   var hints = Hints {}
   loop {
     var recording = Recording.read_with(lines, hints)
@@ -130,9 +131,9 @@ fn Recording.read_with(lines: [Text], take hints: Hints) -> Recording {
   var habits = Habits.new(lines), counts = Map<Label, Int>(), is_after_answer = false
   var prose_at_answer: Size = 0
   while at < lines.size {
-    is_from_shell = shell.is_from_shell(lines[at])
-    if is_from_shell or pauses.is_usual(lines[at]) {
-      if is_from_shell { seen.note_shell(lines[at]) }
+    sign = shell.sign_in(lines[at])
+    if sign.is_clear or pauses.is_usual(lines[at]) {
+      if sign is :clear { seen.note_shell() }
       at += 1
       continue
     }

@@ -1,52 +1,87 @@
-// Tells the shell's lines in a recording from the calculator's.
+// Judges whether one line is the shell's. A result may look like its prompt, so the weaker the
+// sign, the less is left out. commands.stet goes further, since it has the whole recording to go
+// by.
+import ./numbers { Number }
 import ./passages
-import ./numbers
-import ./prompts
-import ./sections { Heading }
+import ./prompts { Prompt }
 
-// Whether the line is such as "ann@rig-2:~$ ./tune", from before or after the calculator ran.
-pub fn is_from_shell(line: Str) -> Bool {
-  if line.starts_with("Last login: ") { return true }
-  (prompt, command) = shell_prompt(line, ["$ ", "# ", "% "]) else return false
+// A clear line is skipped in a recording, and is never the question above a prompt. Any other line
+// is read as the calculator's. If it has a sign and no figure, it hides the remarks up to the next
+// question, as a `clear` one that's skipped does.
+pub table Sign | is_clear: Bool {
+  absent       | false
+  faint        | false  // "rig% ls" or "logout"
+  clear        | true  // "ann@rig-2:~$ ./tune"
+  with_value   | true  // "$ per MWh = 45", which is too like a result to hide anything if it's skipped
+}
+
+// What a prompt may end with. The arrows are common in a calculator's lines too.
+const clear_marks: List<Text> = ["$ ", "# ", "% "]
+const all_marks: List<Text> = clear_marks + ["> ", "❯ "]
+
+// These are a sign even after a bare mark, as in "% ls".
+pub const commonest_commands: List<Text> = ["ls", "cd", "pwd", "cat"]
+
+pub fn sign_in(line: Str) -> Sign {
+  parts = split(line)
+  if line.starts_with("Last login: ") or (parts is not none and has_clear_prompt(line)) {
+    return if line.contains(" = ") or line.contains(": ") { :with_value } else { :clear }
+  }
+
+  is_faint = is_farewell(line)
+    or line.starts_with("➜  ")
+    or (parts is some((prompt, command)) and may_be_prompt(prompt, line[prompt.size], command))
+  if is_faint { :faint } else { :absent }
+}
+
+// Returns what's before and after the first mark that could end a prompt.
+pub fn split(line: Str, marks: [Text] = all_marks) -> (Text, Text)? {
+  spaced = "{line} "
+  at = try marks.filter_map(mark => spaced.find_bytes(mark)).min()
+  (spaced[..at], spaced[at..].cut(' ').1 else panic("a mark ends with a space"))
+}
+
+// Whether the line starts like "$ ls", "bash-5.1$ " or "ann@rig:~$ ".
+fn has_clear_prompt(line: Str) -> Bool {
+  (prompt, command) = split(line, clear_marks) else return false
   if prompt == "" {
     return line.starts_with("$") and numbers.number_at(command, 0) is none
   }
 
-  (name, version) = prompt.cut('-')
-  if name is "sh" | "bash" and version is some(rest) {
-    return numbers.Number.read(rest) is not none
-  }
+  if prompt.cut('-') is ("sh" | "bash", some(version)) { return Number.read(version) is not none }
 
   // "Overshoot@rated = 5 %" is a result, and "Overshoot@rated in % [5]: " is a question.
   (user, some(place)) = without_environment(prompt).cut('@') else return false
-  is_amount =
-    prompt.ends_with(" ") and numbers.Number.read(place.words().last() else "") is not none
+  is_amount = prompt.ends_with(" ") and Number.read(place.words().last() else "") is not none
   not user.contains(" ")
     and not is_amount
     and not [": ", "="].any(mark => place.contains(mark))
-    and not (passages.split(command) is some((rest, _))
-      and prompts.Prompt.read(rest).is_surely_question)
+    and not (passages.split(command) is some((rest, _)) and Prompt.read(rest).is_surely_question)
 }
 
-// A line that has no figure in it is also the shell's if it's like "rig% ls" or "logout".
-pub fn may_be_from_shell(line: Str) -> Bool {
-  is_farewell = line.trim() is "exit" | "logout" | "^C" | "^D"
-    or line.starts_with("Script done")
-    or (line.starts_with("Connection to ") and line.ends_with(" closed."))
-  if is_farewell or is_from_shell(line) or line.starts_with("➜  ") { return true }
-  (whole_prompt, command) = shell_prompt(line, ["$ ", "# ", "% ", "> ", "❯ "]) else return false
+// Whether they're like "% ls", "rig% make" or "~/run ❯ make". `mark` is the byte after the prompt.
+fn may_be_prompt(whole_prompt: Str, mark: u8, command: Str) -> Bool {
+  if is_exit(command) { return true }
   prompt = without_environment(whole_prompt)
-  if command.trim() is "exit" | "logout" { return true }
   if prompt == "" {
-    return line[whole_prompt.size] == '$'
+    return mark == '$'
       or (whole_prompt != "" and command.is_blank())
-      or command.cut(' ').0 is "ls" | "cd" | "pwd" | "cat"
+      or commonest_commands.has(command.cut(' ').0)
       or command.starts_with("./")
   }
 
   is_like_host = (prompt.starts_with("[") and prompt.ends_with("]"))
     or (prompt[0] is 'a'..='z' and not prompt.contains(" ") and not prompt.ends_with("-"))
   is_like_host or prompt.words().last() is some(path) and path[0] is '~' | '/'
+}
+
+fn is_exit(command: Str) -> Bool { command.trim() is "exit" | "logout" }
+
+fn is_farewell(line: Str) -> Bool {
+  is_exit(line)
+    or line.trim() is "^C" | "^D"
+    or line.starts_with("Script done")
+    or (line.starts_with("Connection to ") and line.ends_with(" closed."))
 }
 
 // Drops the "(venv) " that Python puts before a prompt.
@@ -58,130 +93,11 @@ fn without_environment(prompt: Str) -> Str {
   }
 }
 
-// Splits the line at the first mark that could end a shell's prompt.
-fn shell_prompt(line: Str, marks: [Str]) -> (Text, Text)? {
-  spaced = "{line} "
-  at = try marks.filter_map(mark => spaced.find_bytes(mark)).min()
-  (spaced[..at], spaced[at..].cut(' ').1 else panic("a mark ends with a space"))
-}
-
-// No calculator has one of these names.
-const utilities = [
-  "ls", "ll", "cd", "pwd", "cat", "cp", "mv", "rm", "mkdir", "chmod", "grep", "wc", "df", "du",
-  "ps", "git", "tar", "scp", "sed", "awk", "echo", "uname", "uptime", "whoami", "hostname",
-  "md5sum", "sha256sum", "vi", "vim", "printenv", "cmp", "gzip", "zip", "unzip", "rsync",
-  "nproc",
-]
-
-// Nor these, but a result could start with one, as "$ free cash flow" does.
-const english_utilities = [
-  "date", "dir", "diff", "head", "tail", "less", "more", "sort", "find", "file", "stat", "tree",
-  "free", "top", "who", "which", "id", "history", "clear", "exit", "touch",
-]
-
-// These run the program that's named next.
-const launchers = [
-  "python", "python2", "python3", "perl", "node", "java", "sh", "bash", "sudo", "env", "make",
-]
-
-// A command and the lines up to the next one. `command` is "" for those before the first.
-data Step { prompt: Text = "", command: Text = "", lines: List<Text> = [] }
-
-// Puts a bare prompt in place of each command that surely isn't the calculator, and of its output.
-pub fn without_other_commands(lines: [Text]) -> List<Text> {
-  steps = steps_of(lines)
-  sure_prompts = steps.filter(step => step.is_unmistakable()).map(step => step.prompt)
-  var kept = List<Text>(), calculators = List<Text>()
-  for step in steps {
-    programs = step.programs().filter(name => not is_utility(name))
-    is_other = programs.is_empty()
-      or (not calculators.is_empty()
-        and not programs.any(name => calculators.has(name))
-        and not step.has_results())
-    if is_other and step.is_command(sure_prompts) and not step.has_question() {
-      kept.push("$ ")
-    } else {
-      kept.extend(step.lines)
-      if not programs.is_empty() and step.has_results() { calculators.append(programs) }
-    }
-  }
-
-  // If nothing is left, the line that started the calculator wasn't seen.
-  if kept.any(line => passages.split(line) is not none) { kept } else { lines }
-}
-
-fn steps_of(lines: [Text]) -> List<Step> {
-  var steps: List<Step> = [Step {}]
-  for line in lines {
-    if shell_prompt(line, ["$ ", "# ", "% ", "> ", "❯ "]) is some((_, command))
-        and not command.is_blank()
-        and may_be_from_shell(line)
-        and not is_like_question(line) {
-      steps.push(Step {
-        prompt: line[..line.size + 1 - command.size].trim(),
-        command: command.trim(),
-      })
-    }
-
-    steps[steps.size - 1].lines.push(line)
-  }
-
-  steps
-}
-
-// "solver> ls" may well be the calculator's.
-fn is_like_question(line: Str) -> Bool {
-  line.cut_text("> ") is (name, some(_)) and name.bytes.all(byte => byte.is_letter() or byte == '_')
-}
-
-fn is_utility(name: Str) -> Bool { utilities.has(name) or english_utilities.has(name) }
-
-// Returns the name of each program in the command, without its folder.
-fn Step.programs(self) -> List<Text> {
-  @command.replace(">&", ">").split_in(ascii_set("|;&")).filter_map(part => {
-    name = part.words().first_where(word => not launchers.has(word) and not word.starts_with("-"))
-    copy try (try (name else part.words().first())).split('/').last()
-  })
-}
-
-// Whether no result would look like this prompt or this command.
-fn Step.is_unmistakable(self) -> Bool {
-  first = @command.cut(' ').0
-  is_usual_prompt = @prompt.bytes.last() is some('$' | '#')
-    and is_from_shell(@prompt)
-    and (@prompt.find_in(ascii_set(":~]")) is not none or @prompt.contains("sh-"))
-  is_usual_prompt
-    or (not @command.contains(" = ")
-      and not @command.contains("  ")
-      and (utilities.has(first) or launchers.has(first)))
-    or ["./", "../", "~/"].any(folder => first.starts_with(folder))
-}
-
-// `sure_prompts` has the prompts of the recording's unmistakable commands.
-fn Step.is_command(self, sure_prompts: [Text]) -> Bool {
-  if @is_unmistakable() or (@prompt.size > 1 and sure_prompts.has(@prompt)) { return true }
-  arguments = @command.words().list()
-  is_known = english_utilities.has(arguments.first() else "")
-  if not is_known and not sure_prompts.has(@prompt) { return false }
-  has_option = arguments.any(word => word.bytes is ['-', 'a'..='z' | '-', ..])
-  has_file = arguments.any(word => word.cut_last('.').1?.bytes.first()?.is_letter() == true)
-  is_short = arguments.size <= 2 and numbers.find_number(@command, 0) is none
-  has_option or has_file or (is_known and @prompt.ends_with("$") and is_short)
-}
-
-fn Step.has_results(self) -> Bool {
-  @lines.any(line => Heading.read(line)?.starts_results == true)
-}
-
-fn Step.has_question(self) -> Bool {
-  @lines[1..].any(line => {
-    passages.split(line) is some((prompt, _))
-      and prompt.trim() != "??"  // That's how git marks a new file.
-      and prompts.Prompt.read(prompt).is_surely_question
-  })
-}
-
-test "any lines can be searched for commands" (lines: List<Text>) {
-  prompt = each("", "$ ", "~ ❯ ")
-  _ = without_other_commands(lines.map(line => prompt + line))
+test sign_in {
+  "The loop is stable"  => :absent
+  "$ 45 per MWh"        => :faint
+  "rig% ls"             => :faint
+  "logout"              => :faint
+  "ann@rig-2:~$ ./tune" => :clear
+  "$ per MWh = 45"      => :with_value
 }

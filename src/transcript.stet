@@ -50,10 +50,8 @@ pub fn Transcript.print(edit self, line: Str) {
   @output.print(line)
 }
 
-// Takes a line that looks like the shell's prompt. "$ per MWh = 45" mustn't hide what follows it.
-pub fn Transcript.note_shell(edit self, line: Str) {
-  if not line.contains(" = ") and not line.contains(": ") { @output.prose.note_shell() }
-}
+// Says that the shell's prompt has been skipped.
+pub fn Transcript.note_shell(edit self) { @output.prose.note_shell() }
 
 pub fn Transcript.is_pause(self, prompt: Str) -> Bool {
   pauses.is_pause(prompt) and not @hints.answered_pauses.has(pauses.words_of(prompt))

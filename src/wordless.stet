@@ -131,7 +131,7 @@ fn role_by_shape(line: Str, is_after_results: Bool) -> Role {
       or split(line) is not none
       or is_answered(text)
       or pauses.is_pause(line)
-      or shell.is_from_shell(line)
+      or shell.sign_in(line).is_clear
       or Heading.read(line)?.starts_results == true {
     return :output
   }
