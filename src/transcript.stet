@@ -4,20 +4,21 @@ import ./figures { Figure }
 import ./hints { Hints }
 import ./menus { Menu }
 import ./numbers
+import ./output { Output }
 import ./pauses
 import ./prompts { Prompt }
 import ./questions { Asked, Question, QuestionLine, read_prompt }
 import ./rounds { Rounds }
 import ./sections { Heading }
 import ./wordless { QuestionsAbove, Role }
-import ./output
 
 // The list before the last question, its lines without the title, and where it starts in the prose.
 data PossibleMenu { menu: Menu, items: List<Text>, start: Size }
 
+// `output` reads what's printed. The other fields follow what's asked.
 pub type Transcript {
   hints: Hints,
-  pub readonly output: output.Output,
+  pub readonly output: Output,
   possible_menu: PossibleMenu? = none,
   pub readonly answered_menus: List<List<Text>> = [],
   rounds: Rounds,
@@ -27,7 +28,7 @@ pub type Transcript {
 pub fn Transcript.new(hints: Hints = Hints {}) -> Transcript {
   Transcript {
     hints,
-    output: output.Output.new(hints.has_only_inequalities),
+    output: Output.new(hints.has_only_inequalities),
     rounds: Rounds.new(),
     questions_above: QuestionsAbove.new(),
   }
