@@ -4,7 +4,7 @@ line. These are the cases that it's known to get wrong.
 
 ## Silent: a changed session can be called the same
 
-**A result changes, and nothing is reported**
+**A result changes, and the verdict doesn't**
 - A number with commas is misread, so `Kp: 0,05` holds against `0,5`, and `120,240,360` against `120,240,999`.
 - A complex number, a range or a pair may change in a result's name or a table's first column, as in
   `-0.35+0.20j` or `Exclusion zone (7.5-9.0 rpm): clear`.
@@ -16,7 +16,7 @@ line. These are the cases that it's known to get wrong.
 - A marked line with "result" or "recommended" in it is a heading, so `*** Result: ACCEPTED ***` may become
   `REJECTED`.
 - A result with `@` and a closing `%`, as in `Overshoot@rated   12%`, is taken for the shell's prompt. It's lost,
-  along with the remarks after it.
+  along with the remarks after it. A result like `$ per MWh = 45` is lost too.
 - Only the last round's value of a figure counts.
 - `== Results ==` after unrelated headings of its own level, such as `== Filter ==` and `== Observer ==`, is the
   whole session's. So the later section's figure replaces the earlier one's of that name.

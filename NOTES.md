@@ -111,7 +111,7 @@ LIMITS.md lists the layouts that are known to be misread, and so can get past th
   if it offers a value or another key, as "to use PID" and ", q to quit" do, or if the old session typed
   an answer there. One that looks like a question, as `Press [Enter] to plot:` does, ends the results
   if a line like `Copies: 2` is next.
-- An answer of more than 4,095 bytes stops the session, since Linux would cut it short.
+- An answer of more than 4,095 bytes stops the session, since Linux would cut it short. It's still listed as used.
 - The words given to an option may include the units of the question or figure, but not only those.
 
 **Decisions**

@@ -1,16 +1,33 @@
 # reprise
 
-Replays recorded tuning sessions against a new release of an interactive calculator. It runs the
-release on a pseudo-terminal, matches each live question to a recorded one by its words, units and
-section, types the old answers and compares the final figures. Then it groups the differences across
-all the sessions by their likely cause. It runs on Linux.
+reprise checks a new release of an interactive tuning calculator against your recorded sessions, even if
+its questions have been reworded or reordered. It runs the release on a pseudo-terminal, matches each
+question to a recorded one by its words, units and section, and types the old answers. Then it compares the
+results, and groups the differences from all the sessions by their likely cause. It runs on Linux.
 
-## Running it
-`stet build` writes the program to tmp/main. The demo's calculator needs Python 3.
+## Running a replay
+Run `stet build`, which writes the program to tmp/main. Give it the release and your recordings, which are
+terminal transcripts, either as `script` writes them or as plain text. The demo has two releases of a
+calculator, which need Python 3, and four sessions from the first. Against that release, nothing differs:
 
-    tmp/main replay --release demo/tune-2 demo/sessions
+    $ tmp/main replay --release demo/tune-1 demo/sessions/2021-reference.txt
+    demo/sessions/2021-reference.txt: same
+      used     Turbine / Rotor diameter (m) = 126 (the old default)
+      used     Turbine / Rated power (kW) = 5000 (the old default)
+      used     Turbine / Rated rotor speed (rpm) = 12.1 (the old default)
+      used     Pitch loop / Natural frequency (rad/s) = 0.6 (the old default)
+      used     Pitch loop / Damping ratio = 0.65
+      used     Tower / Use a notch filter = n
+      held     4 of 4 figures
 
-Each session gets a listing, with every recorded answer marked used or unused. A summary follows:
+    1 session: 1 same, 0 different, 0 unchecked
+
+Each session gets a listing like that, with every recorded answer marked used or unused. Any differences
+are summed up after the listings. This replays the whole folder against the second release, and prints just
+that summary:
+
+    $ tmp/main replay --release demo/tune-2 demo/sessions | sed -n '/^Differences/,$p'
+    Differences by likely cause
 
     1. The default changed in "Pitch controller / Damping factor"
        - from 0.7 to 0.8, and a typed answer overrode it (2 sessions)
@@ -26,9 +43,72 @@ Each session gets a listing, with every recorded answer marked used or unused. A
        - Results / Speed filter corner (Hz) moved by -12.5% (2 sessions)
        in demo/sessions/2022-hill-farm.txt, demo/sessions/2024-repower.txt
 
-The exit code is 0 if every session is the same or accepted, 1 if some are different, and 3 if some are
-unchecked, because they stopped early or had no figures. It's 2 if the replay couldn't be done at all.
+    4. Questions were reworded, and got their old answers
+       - "Pitch loop / Damping ratio" is now "Pitch controller / Damping factor" (4 sessions)
+       - "Pitch loop / Natural frequency (rad/s)" is now "Pitch controller / Enter the natural frequency (rad/s)" (4 sessions)
+       - "Turbine / Rated rotor speed (rpm)" is now "Turbine / Nominal rotor speed (rpm)" (4 sessions)
+       - "Turbine / Rotor diameter (m)" is now "Turbine / Diameter of the rotor (m)" (4 sessions)
+       - "Tower / Use a notch filter" is now "Tower / Enable the notch filter" (4 sessions)
+       in every session
 
+    4 sessions: 0 same, 4 different, 0 unchecked
+
+The exit code is 0 if every session is the same, or is accepted by your [decisions](#decisions). It's 1 if
+some are different, and 3 if some are unchecked, because they stopped early or had no figures. It's 2 if the
+replay couldn't be done at all.
+
+## Before you trust a replay
+**A recording can be misread,** because it doesn't mark what was typed, and some misreadings let a changed
+result be called the same. [LIMITS.md](LIMITS.md) lists the known ones. Check how yours are read with `show`:
+
+    tmp/main show demo/sessions/2023-north-bank.txt
+
+**Read the list of rewordings in the summary,** even if every session is the same. One changed word in a
+long question can pass as a rewording, so the answer to `Tower notch filter depth` is typed at
+`Tower notch filter width`. A `separate` line in the decisions stops that. A figure's name can pass as a
+rewording too, and **a figure that holds under another name isn't listed.**
+
+## What's proved
+The proofs start from the questions, answers and results as they were read off the screen, so **a misreading
+would pass them all.** They take your options and decisions as given, and say nothing of a crash. They cover
+a session's last run. The release is run again if a later question competes for an answer, so the abandoned
+run may have had that answer at the wrong question, which the listing doesn't show.
+
+- An old answer is used at most once, and only at a question in which the same units were found. A value
+  only reaches other units by a `convert` line for those units, and the multiplication is exact.
+- An answer only goes to a question that's paired with its own or was judged close enough, and that scores
+  clearly above its rivals. It never goes to another question that a `separate` line rules out.
+- An unchanged question that comes once in its round gets its old answer, unless the old release refused
+  it. A paired question's answer is chosen ahead of any unpaired rewording's.
+- Away from menus, an answer is typed as it was, and an accepted default as its old value. On a menu, a
+  choice that's still listed once in the same words gets its new key.
+- Nothing is handed to the terminal as an answer but those, a converted value, a value from `--answer`, or Enter.
+- Each recorded answer is listed once, and is marked used exactly if it was handed to the terminal.
+- A session is only called the same if the release exited with 0, no answer was withheld, and no reused
+  answer's default changed. Apart from what you ignore, each old figure has to match a new one in its units
+  and within tolerance, and each old remark has to be judged to have come back.
+- A session is only accepted if it ran to its end, and your decisions cover each change that would make it
+  different. Once the sessions have run, the exit code follows from their verdicts.
+- Each withheld answer, new or dropped question, changed default, figure that didn't hold, lost remark and
+  failed run is in exactly one group of differences, and that group's title is in the summary.
+
+`stet prove --list-claims` prints the exact claims, with their conditions.
+
+## What's only tested
+- Reading a screen is only tested: its prompts, units, defaults, menus, sections, figures and remarks, and
+  which lines are the shell's. So are units in brackets that could be a default, such as `[1e3 Nm]`.
+- So is judging which wordings mean one question, choice or figure, and which names an option picks out.
+  That includes comparing each figure with the right one, from the right section.
+- Only tests show that a remark has to come back as often as it was made, and not in another's place.
+- Tests cover reading the options and decisions, applying a decision wherever it fits, writing a converted
+  value's digits, and that a `pair` leaves a session alone if that lacks one of its questions.
+- They cover choosing a move's likely cause, and the words of the listing and the summary.
+- They also cover the terminal: telling a question from a slow calculation, sending the keys, the limits,
+  and leaving no process running. The scripts in test/ try those on real programs.
+
+## Reference
+
+### Options
 | Option | What it does |
 |-|-|
 | `--arg WORD` | Passes an argument to the release. |
@@ -45,18 +125,7 @@ unchecked, because they stopped early or had no figures. It's 2 if the replay co
 section, even a word like "input" or "the". Case, plurals and abbreviations such as "max" and "freq" don't
 matter. A synonym is another word, so "rated" doesn't pick out `Nominal power`.
 
-A recording is a terminal transcript, as `script` writes it or as plain text. It doesn't mark what
-was typed, so check how one of yours is read before you trust a replay:
-
-    tmp/main show demo/sessions/2023-north-bank.txt
-
-LIMITS.md lists the layouts that are known to be misread.
-
-**Read the list of rewordings in the summary,** even if every session is the same. One changed word in a
-long question can pass as a rewording, so the answer to `Tower notch filter depth` is typed at
-`Tower notch filter width`. A `separate` line in the decisions stops that.
-
-## Decisions
+### Decisions
 When a release changes something on purpose, put that in a file, so that only the other changes stand out.
 All four of the demo's sessions are accepted under its file:
 
@@ -101,7 +170,7 @@ Nothing runs, and the exit code is 2, if the file can't be read or has a malform
 or isn't positive, a backwards range, a second `convert` from and to the same units, or a `pair` and a
 `separate` with the same two names in the same order.
 
-## Remarks
+### Remarks
 In the results, a line of words is a remark unless it's a figure, a question, a part of a menu, a heading
 over one of those, or the shell's. `The loop is stable` is one, and so is a bare `STABLE`.
 
@@ -110,7 +179,7 @@ the same comparison signs, or the session is different. A lost one is listed as 
 listed as `extra`, and changes no verdict. Remarks aren't figures, so a recording with nothing else is
 unchecked, and `show` doesn't list them.
 
-## Figures in sentences
+### Figures in sentences
 A rewording can't be told from a reversal. So **if no colon, lone equals sign or column gap sets a figure's
 number apart, it only matches a figure with the same words and comparison signs.** Otherwise it's missing.
 `Thrust is within the limit of 800 kN` doesn't match `Thrust exceeds the limit of 800 kN`, nor
@@ -118,7 +187,7 @@ number apart, it only matches a figure with the same words and comparison signs.
 A row of dots is a column gap, but spaces after a sign aren't. `--rename` follows a harmless rewording of
 the words before the number.
 
-## How units are read
+### How units are read
 A unit that the program knows (see src/units.stet) counts wherever it stands in a question or a
 figure's name. It's listed in its standard spelling after the remaining words, so
 `Rated power (kilowatts electrical)` becomes `Rated power electrical (kW)`. Several units all have to
@@ -141,9 +210,10 @@ too, and `--rename` doesn't bridge it.
 
 A factor or a power is a part of the units, as in `(1e3 Nm)`, `(×10³ kg)`, `(rpm/10)` or `(deg s⁻²)`, though
 it's listed among the words. `[1e3 Nm]` could also be a default, so an answer that was typed doesn't go
-between that and `[Nm]` or `[1e6 Nm]`. After a word like "at" or "max", a number is an amount and not a factor.
+between that and `[Nm]` or `[1e6 Nm]`. After a word like "at" or "max", a number is an amount and not a
+factor.
 
-## How defaults are read
+### How defaults are read
 A default counts if it's marked on a menu, or is in round or square brackets, as in `[0.7]`, `[Y/n]`,
 `(default: 4, 8, 12)` or `[Enter for 5]`. It's typed as it's shown, even if that's `5,000` or
 `same as rated`. A hint such as `[optional]` or `[Enter to skip]` isn't one.
@@ -155,112 +225,9 @@ A default counts if it's marked on a menu, or is in round or square brackets, as
 - Failing any other default, a lone `*` on exactly one choice: `* 1) PI`, `1) *PI`, `1) PI *` or `1) PI (*)`.
   It isn't a mark in a name like `A*`, or in `LQR*` beside `LQR`.
 
-A default that's only in the sentence, as in `Mode, default fast:`, is read as words. Then Enter alone is
-pressed, and a change shows as a rewording or a new question. One that looks like a unit or a range, as
-`[A]` and `[1-3]` do, is read as that.
+A default that's only in the sentence, as in `Mode, default fast:`, is read as words. One that looks like a
+unit or a range, as `[A]` and `[1-3]` do, is read as that.
 
 But a lone capital in square brackets is a default if the two releases show different ones and no other
 default, and the old answer was Enter or a lone letter. So `Turbulence class [A]:` to `[B]` is a changed
 default, and `Rated current [A]: 1200` is in amperes.
-
-## What's proved
-These rules share four gaps:
-- They start from the questions, answers, figures and remarks as they were read off the screen. **A
-  misreading would pass them all,** and reading is only tested. LIMITS.md has misreadings that let a
-  changed result be called the same.
-- They cover a session's last run. If a later question turns out to be a rival, the release is run again.
-  **The abandoned run may have had an answer at the wrong question,** and the listing doesn't show that.
-- They take the options and decisions as given. That yours reach the replay is only tested.
-- They say nothing of a run in which this program crashes.
-
-**Answers**
-- An old answer only goes to a question in which the same units were found, and to no more than one.
-  If both questions were found to end with "in" and a word, it's the same word. Units in brackets that
-  could be a default or choices, such as `[4, 8 m/s]` or `[1e3 Nm]`, are only tested.
-- An answer or its product only goes to a question that's paired with its own, or whose wording was judged
-  close enough. The match has to score clearly above its rivals, which are the other recorded questions of
-  that round and the other live ones. A recorded question is no rival if its answer was refused, or is a
-  yes or no where the default is a number, or the other way around.
-- Neither an answer nor its product goes to a question that a `separate` line sets apart from its own.
-- If the very same question was answered twice in a round, it gets neither answer. Two wordings with
-  the same keywords, section and units score the same against any third, unless just one is separated
-  from it or paired with it.
-- An unchanged question gets its old answer, whatever else is asked, if it comes once in its round on
-  both sides. That holds even if its default has moved to another number, unless that could be a factor.
-- The replay only starts over at a question that's new to it. It forgets the questions that it has seen
-  if a lone capital is read another way, which can happen once for each question.
-- The old answer is chosen for a rewording that has the same units, is close enough and clearly leads.
-  It's also chosen for a paired question that has the same units, whatever its words, unless another pair
-  or an unchanged question is a rival. Neither holds for an answer that was refused, has been used, is no
-  longer on the menu, or is a yes or no against a number. That the replay acts on this choice is only tested.
-- Two questions are paired exactly if a line has both of their names, and a pair changes the score of no
-  other two. Following a name that loses its `(A)` to a default is only tested.
-- Away from menus, what's typed is the old answer, or the old default where that was accepted. At a
-  menu, a choice that's still listed once in the same words gets its key, and a listed key is only
-  chosen if its text was judged to be the old choice.
-- Nothing is handed to the terminal as an answer but those, a product, a value from `--answer`, or Enter.
-- Each answer that was read from the recording has one entry in the listing, marked used exactly if it
-  was handed to the terminal. One of over 4,095 bytes is marked used too, though it's never sent and the
-  session stops.
-- At a question that got its old answer or its product, a default counts as changed exactly if it has
-  come, gone or taken another value, or has a digit and can't be converted along with its answer. 0.7 and
-  0.70 are one value, as are Y and yes.
-
-**Conversions**
-- An answer or a figure is only converted by a line whose two units were found in its old name and its
-  new one, with no other unit or scale found beside them. The old value is one number with no comma, and
-  the multiplication is exact. Writing the product's digits is only tested, as are units that could be a
-  default, other words after "in", and a factor that stands apart from its unit.
-- No answer is converted twice, or both used and converted, and a product is never a key of the live menu.
-
-**Verdicts**
-- A session is only called the same if the release exited with 0, no answer was withheld or left
-  unasked, no default changed, and every old figure that isn't ignored came back in its units and
-  within tolerance. That arithmetic is exact. An answer is only excused if the old release refused it,
-  `--ignore` matched it or it's compared as a figure.
-- "Came back" means that the release printed some figure with those units and such a value. If either was
-  read as a sentence, they were judged to have the same words and signs. That it's the right figure, from the
-  right section, is only tested, and **a figure that holds under another name isn't listed.**
-- A session is only the same or accepted if each old remark is ignored or has its words on some line of
-  the replay. A remark is excused if it was judged to be a part of a live question, and all are if they
-  were judged to be only wrapped to another width.
-- A session is called the same if the release exited with 0, took every old answer, kept its defaults
-  and printed each old figure within tolerance under its old name, and no remark was judged lost. A
-  sentence has to keep its words too. There has to be a figure, and no two may be listed under one name.
-- A session that exited with 0 and has a figure is accepted exactly if it has a conversion, a changed
-  default or a moved figure, each is covered, and nothing else keeps it from being the same. A default is
-  covered exactly if a line has its name and both values. A move is only covered if a line has its name
-  and a range that holds its exact percentage.
-- A session is unchecked exactly if it didn't exit with 0 or had nothing to compare. Once the sessions have
-  run, the exit code is 0 exactly if all are the same or accepted, and 3 exactly if one is unchecked.
-
-**Differences**
-- Each withheld answer, new or dropped question, changed default, figure that didn't hold, lost remark
-  and run that broke off is among the differences. So is every session that isn't the same. A
-  covered change is there under its line of the decisions.
-- Each difference goes into exactly one group, and that group's title is in the summary.
-
-## What's only tested
-- Reading a screen: its prompts, units, defaults, menus, sections, numbers and figures. The tests begin
-  with the screen's text, and know the right answer without asking the program. They try every pair of
-  over 150 spellings of units, a unit beside any two other remarks, each way to show a default,
-  look-alike menu choices, shuffled menus, 84 forms of prompt, corrected answers in several rounds, and
-  printouts that mix some 40 layouts of a result.
-- Reading factors and powers, a menu's marks, a sentence's words and signs, and the question above a prompt
-  with no words, and telling the shell's output from the calculator's.
-- That each section keeps its own figures, and that they're compared with that section's in any order.
-- Which lines are remarks or pauses, when a lone capital is a default, and that a reordered menu after
-  the results changes nothing.
-- That a remark has to come back as often as it was made, and not in another's place, but may be spelled
-  another way, move or have new ones beside it.
-- Which keywords a wording has, and so which rewordings count as one question or choice. The vocabulary
-  is in src/words.stet. Generated tests put ties on either side, in any order.
-- Withholding several keys at once, as `1,3`, at a menu that has been renumbered.
-- That a `pair` changes no answer or verdict in a whole session that lacks either of its questions.
-- Matching a figure whose name has changed, and which names an option's words pick out.
-- Reading the decisions, that a `convert` or an `accept move` applies wherever it should, that the first
-  line that fits counts, and which lines aren't needed.
-- Choosing a figure's likely cause, and the text of the listing and of the lines under a group's title.
-- Reading the files and options, and everything to do with the terminal: telling a question from a slow
-  calculation, sending the keys, the limits, and leaving no process running. The scripts in test/ try
-  those on real programs.
