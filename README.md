@@ -79,7 +79,7 @@ run may have had that answer at the wrong question, which the listing doesn't sh
 - An answer only goes to a question that's paired with its own or was judged close enough, and that scores
   clearly above its rivals. It never goes to another question that a `separate` line rules out.
 - An unchanged question that comes once in its round gets its old answer, unless the old release refused
-  it. A paired question's answer is chosen ahead of any unpaired rewording's.
+  it or the menu doesn't clearly offer it. A `pair` scores above any unpaired rewording.
 - Away from menus, an answer is typed as it was, and an accepted default as its old value. On a menu, a
   choice that's still listed once in the same words gets its new key.
 - Nothing is handed to the terminal as an answer but those, a converted value, a value from `--answer`, or Enter.
@@ -87,6 +87,8 @@ run may have had that answer at the wrong question, which the listing doesn't sh
 - A session is only called the same if the release exited with 0, no answer was withheld, and no reused
   answer's default changed. Apart from what you ignore, each old figure has to match a new one in its units
   and within tolerance, and each old remark has to be judged to have come back.
+- A session that runs to its end, takes every old answer, keeps its defaults and repeats its results is
+  called the same, so long as it has a figure and no two figures share a name.
 - A session is only accepted if it ran to its end, and your decisions cover each change that would make it
   different. Once the sessions have run, the exit code follows from their verdicts.
 - Each withheld answer, new or dropped question, changed default, figure that didn't hold, lost remark and
